@@ -1,0 +1,51 @@
+// Says where each pair of positions is stored.
+//
+// Positions are grouped into bands of eight, and a position's lane is its place in its band. Each
+// two bands share a tile of 8 x 8 pairs, whose row is the higher position and whose column is the
+// lower. The tiles are stored a band at a time, so a new band moves nothing:
+//
+//     0
+//     1 2
+//     3 4 5
+//
+// Inside a tile the pairs are in Z order, so a cache line holds a block of them and not a row. That
+// makes a column nearly as quick to walk as a row, whatever the size of a record.
+
+pub const band_size = 8
+pub const tile_size = 64
+
+// This many would need 2^47 records, so memory runs out long before positions do.
+pub const max_positions = 1 << 24
+
+pub type Position = Int where 0 <= it < max_positions
+pub type PositionCount = Int where 0 <= it <= max_positions
+pub type Band = Int where 0 <= it < max_positions / band_size
+pub type BandCount = Int where 0 <= it <= max_positions / band_size
+pub type Lane = Int where 0 <= it < band_size
+
+// A pair's index in its tile, and its bit in any mask of that tile.
+pub type Place = Int where 0 <= it < tile_size
+
+pub data Cell { tile: Size, place: Place }
+
+// A position and itself have a cell too, which never holds a result.
+pub fn cell_of(a: Position, b: Position) -> Cell {
+  row = max(a, b)
+  column = min(a, b)
+  Cell {
+    tile: tile_of(row / band_size, column / band_size),
+    place: place_of(row % band_size, column % band_size),
+  }
+}
+
+pub fn tile_of(row: Band, column: Band) -> Size { tiles_for(row) + column }
+
+// Interleaves the bits of the two lanes.
+pub fn place_of(row: Lane, column: Lane) -> Place { 2 * spread(row) + spread(column) }
+
+// Moves a lane's three bits to bits 0, 2 and 4.
+fn spread(lane: Lane) -> Int { lane + (lane & 2) + 3 * (lane & 4) }
+
+pub fn bands_for(positions: PositionCount) -> BandCount { (positions + band_size - 1) / band_size }
+
+pub fn tiles_for(bands: BandCount) -> Size { bands * (bands + 1) / 2 }

@@ -1,0 +1,27 @@
+test "a tile is in Z order" {
+  expect List.filled_by(8, lane => place_of(0, lane)) == [0, 1, 4, 5, 16, 17, 20, 21]
+  expect List.filled_by(8, lane => place_of(lane, 0)) == [0, 2, 8, 10, 32, 34, 40, 42]
+  expect place_of(7, 7) == 63
+}
+
+test "tiles are stored a band at a time" {
+  corners = [(1, 0), (8, 0), (9, 8), (16, 0), (16, 8), (17, 16)]
+  expect corners.map(((a, b)) => cell_of(a, b).tile) == [0, 1, 2, 3, 4, 5]
+}
+
+test "each pair has a cell of its own, in the tiles that its positions need" {
+  var used = Set<Cell>()
+  for a in 0..70 {
+    for b in 0..=a {
+      cell = cell_of(a, b)
+      expect cell == cell_of(b, a)
+      expect cell.tile < tiles_for(bands_for(a + 1))
+      expect used.add(cell)
+    }
+  }
+}
+
+test "the last pair is in the last tile" {
+  last = cell_of(max_positions - 1, max_positions - 2)
+  expect last.tile == tiles_for(bands_for(max_positions)) - 1
+}
