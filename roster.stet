@@ -1,0 +1,85 @@
+// Keeps track of which candidate is at which position.
+
+import ./layout { Position, PositionCount }
+
+// Stands for one candidate, wherever it's stored. Nothing ties it to one triangle, so use it only
+// with the triangle that it came from, or a copy of that.
+pub type Candidate {
+  // How many candidates were added before this one. No number is used twice.
+  pub readonly number: Size,
+  // Its index in Roster.positions. Slots are reused, so that list doesn't grow with turnover.
+  slot: Position,
+}
+
+pub Candidate is Equal
+
+// A vacant seat remembers its last candidate, and hands that one's slot to the next.
+type Seat { candidate: Candidate, is_taken: Bool }
+
+pub type Roster {
+  // By position. Those from `extent` on are vacant, and are kept for their slots.
+  seats: List<Seat> = [],
+  // By slot.
+  positions: List<Position> = [],
+  added: Size = 0,
+  // The number of current candidates.
+  pub readonly size: PositionCount = 0,
+  // The number of positions in use, gaps included.
+  pub readonly extent: PositionCount = 0,
+}
+
+pub fn Roster.new() -> Roster { Roster {} }
+
+// Returns none if the candidate has been retired.
+pub fn Roster.position_of(self, candidate: Candidate) -> Position? {
+  position = try @positions.get(candidate.slot)
+  seat = @seats[position]
+  if seat.is_taken and seat.candidate == candidate { position } else { none }
+}
+
+pub fn Roster.is_taken(self, position: Position) -> Bool {
+  position < @extent and @seats[position].is_taken
+}
+
+pub fn Roster.candidate_at(self, position: Position) -> Candidate {
+  require @is_taken(position)
+
+  @seats[position].candidate
+}
+
+pub fn Roster.candidates(self) -> List<Candidate> {
+  @seats.filter_map(seat => if seat.is_taken { seat.candidate } else { none })
+}
+
+// Seats a new candidate in the lowest gap, or at the end if there's none.
+pub fn Roster.add(edit self) -> Candidate {
+  position = if @size < @extent { @first_gap_from(0) } else { @extent }
+  is_new_seat = position == @seats.size
+  slot = if is_new_seat { position } else { @seats[position].candidate.slot }
+  seat = Seat { candidate: Candidate { number: @added, slot }, is_taken: true }
+  if is_new_seat {
+    @seats.push(seat)
+    @positions.push(position)
+  } else {
+    @seats[position] = seat
+  }
+
+  @extent = max(@extent, position + 1)
+  @size += 1
+  @added += 1
+  seat.candidate
+}
+
+pub fn Roster.vacate(edit self, position: Position) {
+  require @is_taken(position)
+
+  @seats[position].is_taken = false
+  @size -= 1
+}
+
+// Returns `extent` if there's no gap from there on.
+fn Roster.first_gap_from(self, start: PositionCount) -> PositionCount {
+  var position = start
+  while position < @extent and @seats[position].is_taken { position += 1 }
+  position
+}
