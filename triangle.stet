@@ -1,3 +1,83 @@
 // Stores one small record for every pair of candidates, in a triangle of square tiles.
 
 pub module
+
+import ./grid { Grid }
+import ./layout
+import ./roster { Roster }
+
+pub type Position = layout.Position
+
+pub type Candidate = roster.Candidate
+pub type CandidateCount = layout.PositionCount
+
+// Why a call was refused. A refused call changes nothing.
+pub type Refusal = retired(Candidate) | paired_with_itself(Candidate)
+
+Refusal is Shown {
+  fn text(self) -> Text {
+    match self {
+      :retired(candidate) => "candidate {candidate.number} has been retired"
+      :paired_with_itself(candidate) => "candidate {candidate.number} has no pair with itself"
+    }
+  }
+}
+
+// Each pair of candidates has either one record of type R, which is its result, or none yet.
+pub type Triangle<R: Plain> { roster: Roster, grid: Grid<R> }
+
+// `blank` can be any record. It only fills unused memory, and is never taken for a result.
+// The buffer stays where it is for as long as there are at most `room_for` candidates. With more,
+// it's copied to a larger one as a List would be.
+pub fn Triangle.new(blank: R, room_for: CandidateCount = 0) -> Triangle<R> {
+  Triangle { roster: Roster.new(), grid: Grid.new(blank, room_for) }
+}
+
+// The number of candidates.
+pub fn Triangle.size(self) -> Size { @roster.size }
+
+// Whether a candidate is still here, and hasn't been retired.
+pub fn Triangle.has(self, candidate: Candidate) -> Bool {
+  @roster.position_of(candidate) is not none
+}
+
+// Lists the candidates in order of position.
+pub fn Triangle.candidates(self) -> List<Candidate> { @roster.candidates() }
+
+// Adds a candidate that has no results.
+pub fn Triangle.add(edit self) -> Candidate {
+  candidate = @roster.add()
+  @grid.grow_to(@roster.extent)
+  candidate
+}
+
+// Returns a pair's result, or none if it has none yet. That's the record itself and not a copy, so
+// "if edit pairs.get(a, b) is some(record)" can change it in place.
+pub fn Triangle.get(self, a: Candidate, b: Candidate) -> edit R? fails Refusal {
+  (first, second) = @positions(a, b)
+  @grid.get(first, second)
+}
+
+// Stores a pair's result, in place of any that it had.
+pub fn Triangle.set(edit self, a: Candidate, b: Candidate, record: R) fails Refusal {
+  (first, second) = @positions(a, b)
+  @grid.set(first, second, record)
+}
+
+// Drops a pair's result, so that it's missing again.
+pub fn Triangle.clear(edit self, a: Candidate, b: Candidate) fails Refusal {
+  (first, second) = @positions(a, b)
+  @grid.clear(first, second)
+}
+
+// Where a candidate is stored, counting from 0.
+pub fn Triangle.position(self, candidate: Candidate) -> Position fails Refusal {
+  @roster.position_of(candidate) else fail :retired(candidate)
+}
+
+fn Triangle.positions(self, a: Candidate, b: Candidate) -> (Position, Position) fails Refusal {
+  first = @position(a)
+  second = @position(b)
+  if first == second { fail :paired_with_itself(a) }
+  (first, second)
+}

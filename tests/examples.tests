@@ -1,0 +1,51 @@
+import triangle { Candidate, Triangle }
+
+data Likeness { score: F32, flags: u8 = 0 }
+
+fn with_candidates(count: Size) -> (Triangle<Int>, List<Candidate>) {
+  var pairs = Triangle<Int>.new(0)
+  all = List.filled_by(count, _ => pairs.add())
+  (pairs, all)
+}
+
+test "an edit through one order is seen through the other" {
+  var pairs = Triangle<Likeness>.new(Likeness { score: 0.0 })
+  a = pairs.add()
+  b = pairs.add()
+  pairs.set(a, b, Likeness { score: 0.5 })
+  if edit pairs.get(b, a) is some(record) { record.flags = 3 }
+  expect pairs.get(a, b) == Likeness { score: 0.5, flags: 3 }
+}
+
+test "a result that equals the blank record is still a result" {
+  var (pairs, all) = with_candidates(2)
+  expect pairs.get(all[0], all[1]) is none
+  pairs.set(all[0], all[1], 0)
+  expect pairs.get(all[0], all[1]) == 0
+  pairs.clear(all[1], all[0])
+  expect pairs.get(all[0], all[1]) is none
+}
+
+test "a candidate has no pair with itself" {
+  var (pairs, all) = with_candidates(2)
+  expect pairs.get(all[1], all[1]) fails :paired_with_itself(_)
+  expect pairs.clear(all[1], all[1]) fails :paired_with_itself(_)
+
+  var message = ""
+  pairs.set(all[1], all[1], 7) catch refusal { message = "{refusal}" }
+  expect message == "candidate 1 has no pair with itself"
+}
+
+test "results survive growth past the room that was asked for" {
+  var pairs = Triangle<Int>.new(0, room_for: 4), all = List<Candidate>()
+  for _ in 0..40 {
+    added = pairs.add()
+    for other in all { pairs.set(added, other, 100 * added.number + other.number) }
+    all.push(added)
+  }
+
+  expect pairs.size() == 40 and pairs.candidates() == all
+  for i, a in all {
+    for b in all[..i] { expect pairs.get(b, a) == 100 * a.number + b.number }
+  }
+}
