@@ -1,6 +1,6 @@
 // The buffer of records, addressed by position. It knows nothing about candidates.
 
-import ./layout { Cell, Place, Position, PositionCount, cell_of, tile_size }
+import ./layout { BandCount, Cell, Position, PositionCount, bit, cell_of, strip_of, tile_size }
 
 pub type Grid<R: Plain> {
   tiles: List<[R; tile_size]>,
@@ -9,6 +9,7 @@ pub type Grid<R: Plain> {
   known: List<u64>,
   // Fills a new tile, and is never read back.
   blank: R,
+  bands: BandCount = 0,
 }
 
 pub fn Grid.new(blank: R, room_for: PositionCount) -> Grid<R> {
@@ -21,10 +22,11 @@ pub fn Grid.new(blank: R, room_for: PositionCount) -> Grid<R> {
 
 // Adds empty tiles until there are enough for this many positions.
 pub fn Grid.grow_to(edit self, positions: PositionCount) {
-  tile_count = layout.tiles_for(layout.bands_for(positions))
-  if tile_count <= @tiles.size { return }
-  @tiles.grow_to(tile_count, [@blank; tile_size])
-  @known.grow_to(tile_count, 0)
+  bands = layout.bands_for(positions)
+  if bands <= @bands { return }
+  @tiles.grow_to(layout.tiles_for(bands), [@blank; tile_size])
+  @known.grow_to(layout.tiles_for(bands), 0)
+  @bands = bands
 }
 
 pub fn Grid.get(self, a: Position, b: Position) -> edit R? {
@@ -43,6 +45,12 @@ pub fn Grid.clear(edit self, a: Position, b: Position) {
   @known[cell.tile] &= ~bit(cell.place)
 }
 
-fn Grid.is_known(self, cell: Cell) -> Bool { (@known[cell.tile] & bit(cell.place)) != 0 }
+// Drops all of a position's results. Only the masks are touched.
+pub fn Grid.clear_all(edit self, position: Position) {
+  for band in 0..@bands {
+    strip = strip_of(position, band)
+    @known[strip.tile] &= ~strip.mask
+  }
+}
 
-fn bit(place: Place) -> u64 { u64(1) << place }
+fn Grid.is_known(self, cell: Cell) -> Bool { (@known[cell.tile] & bit(cell.place)) != 0 }

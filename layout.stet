@@ -49,3 +49,31 @@ fn spread(lane: Lane) -> Int { lane + (lane & 2) + 3 * (lane & 4) }
 pub fn bands_for(positions: PositionCount) -> BandCount { (positions + band_size - 1) / band_size }
 
 pub fn tiles_for(bands: BandCount) -> Size { bands * (bands + 1) / 2 }
+
+pub fn bit(place: Place) -> u64 { u64(1) << place }
+
+// The masks of a tile's first row and first column.
+const first_row: u64 = 0x0000_0000_0033_0033
+const first_column: u64 = 0x0000_0505_0000_0505
+
+// The places whose row is greater than their column. A band's own tile uses only these.
+const below_diagonal: u64 = 0x4f04_ffff_0000_4f04
+
+fn row_mask(row: Lane) -> u64 { first_row << place_of(row, 0) }
+fn column_mask(column: Lane) -> u64 { first_column << place_of(0, column) }
+
+// The pairs that one position has with the others of one band. They're a row of a tile if that band
+// is lower than the position's, a column if it's higher, and part of each if it's the same.
+pub data Strip { tile: Size, mask: u64 }
+
+pub fn strip_of(position: Position, band: Band) -> Strip {
+  own = position / band_size
+  lane = position % band_size
+  if band < own {
+    Strip { tile: tile_of(own, band), mask: row_mask(lane) }
+  } else if band > own {
+    Strip { tile: tile_of(band, own), mask: column_mask(lane) }
+  } else {
+    Strip { tile: tile_of(own, own), mask: (row_mask(lane) | column_mask(lane)) & below_diagonal }
+  }
+}

@@ -25,3 +25,17 @@ test "the last pair is in the last tile" {
   last = cell_of(max_positions - 1, max_positions - 2)
   expect last.tile == tiles_for(bands_for(max_positions)) - 1
 }
+
+test "a strip has just the cells that a position shares with a band" {
+  position = each(0..24)
+  band = each(0..3)
+  strip = strip_of(position, band)
+  var mask: u64 = 0
+  for other in 8 * band..8 * band + 8 {
+    cell = cell_of(position, other)
+    expect cell.tile == strip.tile
+    if other != position { mask |= bit(cell.place) }
+  }
+
+  expect strip.mask == mask
+}

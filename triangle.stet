@@ -36,6 +36,9 @@ pub fn Triangle.new(blank: R, room_for: CandidateCount = 0) -> Triangle<R> {
 // The number of candidates.
 pub fn Triangle.size(self) -> Size { @roster.size }
 
+// The number of retired positions that nobody has taken.
+pub fn Triangle.gap_count(self) -> Size { @roster.extent - @roster.size }
+
 // Whether a candidate is still here, and hasn't been retired.
 pub fn Triangle.has(self, candidate: Candidate) -> Bool {
   @roster.position_of(candidate) is not none
@@ -44,11 +47,18 @@ pub fn Triangle.has(self, candidate: Candidate) -> Bool {
 // Lists the candidates in order of position.
 pub fn Triangle.candidates(self) -> List<Candidate> { @roster.candidates() }
 
-// Adds a candidate that has no results.
+// Adds a candidate that has no results. It takes the lowest retired position, if there is one.
 pub fn Triangle.add(edit self) -> Candidate {
   candidate = @roster.add()
   @grid.grow_to(@roster.extent)
   candidate
+}
+
+// Removes a candidate and its results. That leaves a gap, and moves nobody.
+pub fn Triangle.retire(edit self, candidate: Candidate) fails Refusal {
+  position = @position(candidate)
+  @grid.clear_all(position)
+  @roster.vacate(position)
 }
 
 // Returns a pair's result, or none if it has none yet. That's the record itself and not a copy, so

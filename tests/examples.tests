@@ -49,3 +49,28 @@ test "results survive growth past the room that was asked for" {
     for b in all[..i] { expect pairs.get(b, a) == 100 * a.number + b.number }
   }
 }
+
+test "a new candidate takes a retired position, and none of its results" {
+  var (pairs, all) = with_candidates(20)
+  leaver = all[each(0..20)]
+  others = all.filter(other => other != leaver)
+  for other in others { pairs.set(leaver, other, 1) }
+
+  position = pairs.position(leaver)
+  pairs.retire(leaver)
+  newcomer = pairs.add()
+  expect pairs.position(newcomer) == position and pairs.gap_count() == 0
+  expect others.all(other => pairs.get(newcomer, other) is none)
+}
+
+test "a late result for a retired candidate doesn't reach its successor" {
+  var (pairs, all) = with_candidates(2)
+  pairs.retire(all[0])
+  newcomer = pairs.add()
+
+  var message = ""
+  pairs.set(all[1], all[0], 7) catch refusal { message = "{refusal}" }
+  expect message == "candidate 0 has been retired"
+  expect pairs.retire(all[0]) fails :retired(_)
+  expect pairs.has(newcomer) and pairs.get(newcomer, all[1]) is none
+}

@@ -1,0 +1,119 @@
+// Runs the same steps on a Triangle and on a Map of pairs, and compares all that a caller can see.
+
+import random
+import triangle { Candidate, Refusal, Triangle }
+
+// A u8 picks one of the candidates that were ever added, so it may be a retired one.
+type Step = add(Few) | retire(u8) | set(u8, u8, u32) | clear(u8, u8) | scatter(u8)
+type Few = Int where 1 <= it <= 9
+
+// The model knows candidates by their numbers, and a pair by its lower number and then its higher.
+type Model { current: Set<Size> = Set(), results: Map<(Int, Int), u32> = Map(), gap_count: Int = 0 }
+
+fn key(a: Int, b: Int) -> (Int, Int) { (min(a, b), max(a, b)) }
+
+fn Model.retire(edit self, number: Size) {
+  _ = @current.swap_remove(number)
+  @results.retain((pair, _) => pair.0 != number and pair.1 != number)
+  @gap_count += 1
+}
+
+fn Model.refusal(self, a: Candidate, b: Candidate) -> Refusal? {
+  if not @current.has(a.number) { return :retired(a) }
+  if not @current.has(b.number) { return :retired(b) }
+  if a == b { :paired_with_itself(a) } else { none }
+}
+
+type Both { pairs: Triangle<u32>, model: Model, everyone: List<Candidate> }
+
+fn Both.new(count: Size) -> Both {
+  var both = Both { pairs: Triangle<u32>.new(0), model: Model {}, everyone: [] }
+  for _ in 0..count { both.add() }
+  both
+}
+
+fn Both.pick(self, choice: u8) -> Candidate { @everyone[Int(choice) % @everyone.size] }
+
+fn Both.add(edit self) {
+  taken = @pairs.candidates().map(candidate => @pairs.position(candidate))
+  added = @pairs.add()
+  expect added.number == @everyone.size
+
+  var lowest_free = 0
+  while taken.has(lowest_free) { lowest_free += 1 }
+  expect @pairs.position(added) == lowest_free
+
+  @everyone.push(added)
+  @model.current.add(added.number)
+  if @model.gap_count > 0 { @model.gap_count -= 1 }
+}
+
+fn Both.set(edit self, a: Candidate, b: Candidate, record: u32) {
+  var refusal: Refusal? = none
+  @pairs.set(a, b, record) catch e { refusal = e }
+  expect refusal == @model.refusal(a, b)
+  if refusal is none { @model.results[key(a.number, b.number)] = record }
+}
+
+fn Both.take_step(edit self, step: Step) {
+  var refusal: Refusal? = none
+  match step {
+    :add(count) => for _ in 0..count { @add() }
+    :retire(choice) => {
+      leaver = @pick(choice)
+      @pairs.retire(leaver) catch e { refusal = e }
+      if @model.current.has(leaver.number) {
+        expect refusal is none
+        @model.retire(leaver.number)
+      } else {
+        expect refusal == :retired(leaver)
+      }
+    }
+    :set(first, second, record) => @set(@pick(first), @pick(second), record)
+    :clear(first, second) => {
+      (a, b) = (@pick(first), @pick(second))
+      @pairs.clear(a, b) catch e { refusal = e }
+      expect refusal == @model.refusal(a, b)
+      if refusal is none { _ = @model.results.swap_remove(key(a.number, b.number)) }
+    }
+    // Gives about half of the pairs a new result, so that later steps have something to damage.
+    :scatter(seed) => {
+      var rng = random.new(seed)
+      current = @pairs.candidates()
+      for i, a in current {
+        for b in current[..i] {
+          if rng.chance(0.5) { @set(a, b, u32.wrap(rng.next())) }
+        }
+      }
+    }
+  }
+}
+
+fn Both.compare(self) {
+  current = @pairs.candidates()
+  expect Set.of(current.map(candidate => candidate.number)) == @model.current
+  expect @pairs.size() == @model.current.size and current.size == @model.current.size
+  expect @pairs.gap_count() == @model.gap_count
+  expect @everyone.all(candidate => @pairs.has(candidate) == @model.current.has(candidate.number))
+
+  for a in current {
+    for b in current {
+      if a != b {
+        expect @pairs.get(a, b) == @model.results.get(key(a.number, b.number))
+      }
+    }
+  }
+}
+
+type StartingCount = Int where 1 <= it <= 26
+type Steps = List<Step> where it.size <= 16
+
+test "it behaves like a Map of pairs" (count: StartingCount, steps: Steps) {
+  set_time_limit(120s)
+  var both = Both.new(count)
+  both.take_step(:scatter(0))
+  for step in steps {
+    both.take_step(step)
+    both.compare()
+  }
+}
