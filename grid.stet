@@ -1,6 +1,8 @@
 // The buffer of records, addressed by position. It knows nothing about candidates.
 
-import ./layout { BandCount, Cell, Position, PositionCount, bit, cell_of, strip_of, tile_size }
+import ./layout {
+  BandCount, Cell, Places, Position, PositionCount, bit, cell_of, strip_of, tile_size,
+}
 
 pub type Grid<R: Plain> {
   tiles: List<[R; tile_size]>,
@@ -50,6 +52,18 @@ pub fn Grid.clear_all(edit self, position: Position) {
   for band in 0..@bands {
     strip = strip_of(position, band)
     @known[strip.tile] &= ~strip.mask
+  }
+}
+
+// Visits each of a position's results, along its row and then down its column.
+pub fn Grid.each_result<R: Plain, E>(self, position: Position, visit: fn(Position, R) fails E)
+    fails E {
+  for band in 0..@bands {
+    strip = strip_of(position, band)
+    tile = @tiles[strip.tile]
+    for place in (Places { mask: @known[strip.tile] & strip.mask }) {
+      visit(layout.partner_at(position, band, place), tile[place])
+    }
   }
 }
 

@@ -46,11 +46,31 @@ pub fn place_of(row: Lane, column: Lane) -> Place { 2 * spread(row) + spread(col
 // Moves a lane's three bits to bits 0, 2 and 4.
 fn spread(lane: Lane) -> Int { lane + (lane & 2) + 3 * (lane & 4) }
 
+// Undoes `spread`, and ignores the bits in between.
+fn gather(place: Place) -> Lane { (place & 1) | ((place >> 1) & 2) | ((place >> 2) & 4) }
+
+pub fn row_lane(place: Place) -> Lane { gather(place >> 1) }
+pub fn column_lane(place: Place) -> Lane { gather(place) }
+
+pub fn position_at(band: Band, lane: Lane) -> Position { band * band_size + lane }
+
 pub fn bands_for(positions: PositionCount) -> BandCount { (positions + band_size - 1) / band_size }
 
 pub fn tiles_for(bands: BandCount) -> Size { bands * (bands + 1) / 2 }
 
 pub fn bit(place: Place) -> u64 { u64(1) << place }
+
+// The places in a mask, from the lowest.
+pub data Places { mask: u64 }
+
+pub Places is Iterator {
+  fn next(edit self) -> Place? {
+    if @mask == 0 { return none }
+    place = Int(@mask.trailing_zeros())
+    @mask &= @mask - 1
+    place
+  }
+}
 
 // The masks of a tile's first row and first column.
 const first_row: u64 = 0x0000_0000_0033_0033
@@ -76,4 +96,10 @@ pub fn strip_of(position: Position, band: Band) -> Strip {
   } else {
     Strip { tile: tile_of(own, own), mask: (row_mask(lane) | column_mask(lane)) & below_diagonal }
   }
+}
+
+// The other position in the pair at a place of `strip_of(position, band)`. One of the place's two
+// lanes is the position's own, so that one cancels out.
+pub fn partner_at(position: Position, band: Band, place: Place) -> Position {
+  position_at(band, row_lane(place) ^ column_lane(place) ^ (position % band_size))
 }

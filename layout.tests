@@ -35,7 +35,13 @@ test "a strip has just the cells that a position shares with a band" {
     cell = cell_of(position, other)
     expect cell.tile == strip.tile
     if other != position { mask |= bit(cell.place) }
+    expect partner_at(position, band, cell.place) == other
   }
 
   expect strip.mask == mask
+}
+
+test "a mask's places are its bits" (mask: u64) {
+  all = List.filled_by(64, place => place)
+  expect Places { mask }.map(place => Int(place)) == all.filter(place => ((mask >> place) & 1) == 1)
 }

@@ -80,6 +80,19 @@ pub fn Triangle.clear(edit self, a: Candidate, b: Candidate) fails Refusal {
   @grid.clear(first, second)
 }
 
+// Calls visit with each of a candidate's results, and the other candidate of that pair, in order of
+// position. It stops at the first call that fails.
+pub fn Triangle.each_result<R: Plain, E>(
+  self,
+  candidate: Candidate,
+  visit: fn(Candidate, R) fails E,
+) fails Refusal | E {
+  @grid.each_result(
+    @position(candidate),
+    (other, record) => visit(@roster.candidate_at(other), record),
+  )
+}
+
 // Where a candidate is stored, counting from 0.
 pub fn Triangle.position(self, candidate: Candidate) -> Position fails Refusal {
   @roster.position_of(candidate) else fail :retired(candidate)

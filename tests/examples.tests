@@ -1,4 +1,4 @@
-import triangle { Candidate, Triangle }
+import triangle { Candidate, Refusal, Triangle }
 
 data Likeness { score: F32, flags: u8 = 0 }
 
@@ -73,4 +73,17 @@ test "a late result for a retired candidate doesn't reach its successor" {
   expect message == "candidate 0 has been retired"
   expect pairs.retire(all[0]) fails :retired(_)
   expect pairs.has(newcomer) and pairs.get(newcomer, all[1]) is none
+}
+
+data Found { number: Int }
+
+test "a walk stops at its closure's first failure, and refuses a retired candidate" {
+  var (pairs, all) = with_candidates(20)
+  for number in [2, 11, 19] { pairs.set(all[9], all[number], number) }
+  expect pairs.each_result(all[9], (other, record) => {
+    if record > 5 { fail Found { number: other.number } }
+  }) fails Found { number: 11 }
+
+  pairs.retire(all[9])
+  expect pairs.each_result(all[9], (_, _) => {}) fails Refusal.retired(_)
 }

@@ -97,11 +97,17 @@ fn Both.compare(self) {
   expect @everyone.all(candidate => @pairs.has(candidate) == @model.current.has(candidate.number))
 
   for a in current {
+    var results = List<(Candidate, u32)>()
     for b in current {
-      if a != b {
-        expect @pairs.get(a, b) == @model.results.get(key(a.number, b.number))
-      }
+      if a == b { continue }
+      expected = @model.results.get(key(a.number, b.number))
+      expect @pairs.get(a, b) == expected
+      if expected is some(record) { results.push((b, record)) }
     }
+
+    var walked = List<(Candidate, u32)>()
+    @pairs.each_result(a, (b, record) => walked.push((b, record)))
+    expect walked == results
   }
 }
 
