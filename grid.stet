@@ -1,7 +1,7 @@
 // The buffer of records, addressed by position. It knows nothing about candidates.
 
 import ./layout {
-  BandCount, Cell, Places, Position, PositionCount, bit, cell_of, strip_of, tile_size,
+  BandCount, Cell, Places, Position, PositionCount, Selection, bit, cell_of, strip_of, tile_size,
 }
 
 pub type Grid<R: Plain> {
@@ -11,7 +11,7 @@ pub type Grid<R: Plain> {
   known: List<u64>,
   // Fills a new tile, and is never read back.
   blank: R,
-  bands: BandCount = 0,
+  pub readonly bands: BandCount = 0,
 }
 
 pub fn Grid.new(blank: R, room_for: PositionCount) -> Grid<R> {
@@ -63,6 +63,52 @@ pub fn Grid.each_result<R: Plain, E>(self, position: Position, visit: fn(Positio
     tile = @tiles[strip.tile]
     for place in (Places { mask: @known[strip.tile] & strip.mask }) {
       visit(layout.partner_at(position, band, place), tile[place])
+    }
+  }
+}
+
+// Visits the positions that have no result with this one, in order, whether or not they're in use.
+pub fn Grid.each_missing_partner(self, position: Position, visit: fn(Position)) {
+  for band in 0..@bands {
+    strip = strip_of(position, band)
+    for place in (Places { mask: ~@known[strip.tile] & strip.mask }) {
+      visit(layout.partner_at(position, band, place))
+    }
+  }
+}
+
+pub fn Grid.result_count(self) -> Int { @known.sum(mask => Int(mask.count_ones())) }
+
+// Visits the pairs of selected positions that have no result, in the order that they're stored.
+pub fn Grid.each_missing<R: Plain, E>(self, among: Selection, visit: fn(Position, Position) fails E)
+    fails E {
+  for row in 0..@bands {
+    for column in 0..=row {
+      tile = layout.tile_of(row, column)
+      for place in (Places { mask: among.pairs_in(row, column) & ~@known[tile] }) {
+        (low, high) = layout.pair_at(row, column, place)
+        visit(low, high)
+      }
+    }
+  }
+}
+
+// Stores a result for each pair that each_missing would visit.
+pub fn Grid.fill_missing<R: Plain, E>(
+  edit self,
+  among: Selection,
+  compute: fn(Position, Position) -> R fails E,
+) fails E {
+  for row in 0..@bands {
+    for column in 0..=row {
+      tile = layout.tile_of(row, column)
+      edit records = @tiles[tile]
+      edit known = @known[tile]
+      for place in (Places { mask: among.pairs_in(row, column) & ~known }) {
+        (low, high) = layout.pair_at(row, column, place)
+        records[place] = compute(low, high)
+        known |= bit(place)
+      }
     }
   }
 }

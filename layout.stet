@@ -103,3 +103,35 @@ pub fn strip_of(position: Position, band: Band) -> Strip {
 pub fn partner_at(position: Position, band: Band, place: Place) -> Position {
   position_at(band, row_lane(place) ^ column_lane(place) ^ (position % band_size))
 }
+
+// A set of positions, kept so that a tile's pairs within the set take one step to find.
+pub type Selection {
+  // By band, the places whose row is in the set, and those whose column is.
+  rows: List<u64>,
+  columns: List<u64>,
+}
+
+pub fn Selection.of(bands: BandCount, has: fn(Position) -> Bool) -> Selection {
+  var rows = List.filled(bands, u64(0)), columns = List.filled(bands, u64(0))
+  for band in 0..bands {
+    for lane in 0..band_size {
+      if has(position_at(band, lane)) {
+        rows[band] |= row_mask(lane)
+        columns[band] |= column_mask(lane)
+      }
+    }
+  }
+
+  Selection { rows, columns }
+}
+
+// The mask of a tile's pairs that have both of their positions in the set.
+pub fn Selection.pairs_in(self, row: Band, column: Band) -> u64 {
+  pairs = @rows[row] & @columns[column]
+  if row == column { pairs & below_diagonal } else { pairs }
+}
+
+// The pair at a place of a tile, with the lower position first.
+pub fn pair_at(row: Band, column: Band, place: Place) -> (Position, Position) {
+  (position_at(column, column_lane(place)), position_at(row, row_lane(place)))
+}

@@ -93,6 +93,50 @@ pub fn Triangle.each_result<R: Plain, E>(
   )
 }
 
+// The number of pairs that have no result.
+pub fn Triangle.missing_count(self) -> Size {
+  @roster.size * (@roster.size - 1) / 2 - @grid.result_count()
+}
+
+// Calls visit once with each pair that has no result, and stops at the first call that fails.
+pub fn Triangle.each_missing<R: Plain, E>(self, visit: fn(Candidate, Candidate) fails E) fails E {
+  @grid.each_missing(@taken_positions(), (a, b) => {
+    visit(@roster.candidate_at(a), @roster.candidate_at(b))
+  })
+}
+
+type ListIsFull {}
+
+// Lists the pairs that have no result, or the first `limit` of them.
+pub fn Triangle.missing(self, limit: Size? = none) -> List<(Candidate, Candidate)> {
+  var pairs = List<(Candidate, Candidate)>()
+  @each_missing((a, b) => {
+    if pairs.size == limit { fail ListIsFull {} }
+    pairs.push((a, b))
+  }) catch ListIsFull {} {}
+
+  pairs
+}
+
+// Lists the candidates that have no result with this one, in order of position.
+pub fn Triangle.missing_partners(self, candidate: Candidate) -> List<Candidate> fails Refusal {
+  var partners = List<Candidate>()
+  @grid.each_missing_partner(@position(candidate), other => {
+    if @roster.is_taken(other) { partners.push(@roster.candidate_at(other)) }
+  })
+
+  partners
+}
+
+// Computes and stores a result for each pair that has none. If compute fails, the results so far
+// are kept, so a later call carries on with the rest.
+pub fn Triangle.fill_missing<R: Plain, E>(edit self, compute: fn(Candidate, Candidate) -> R fails E)
+    fails E {
+  @grid.fill_missing(@taken_positions(), (a, b) => {
+    compute(@roster.candidate_at(a), @roster.candidate_at(b))
+  })
+}
+
 // Where a candidate is stored, counting from 0.
 pub fn Triangle.position(self, candidate: Candidate) -> Position fails Refusal {
   @roster.position_of(candidate) else fail :retired(candidate)
@@ -103,4 +147,8 @@ fn Triangle.positions(self, a: Candidate, b: Candidate) -> (Position, Position) 
   second = @position(b)
   if first == second { fail :paired_with_itself(a) }
   (first, second)
+}
+
+fn Triangle.taken_positions(self) -> layout.Selection {
+  layout.Selection.of(@grid.bands, position => @roster.is_taken(position))
 }

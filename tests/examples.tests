@@ -87,3 +87,33 @@ test "a walk stops at its closure's first failure, and refuses a retired candida
   pairs.retire(all[9])
   expect pairs.each_result(all[9], (_, _) => {}) fails Refusal.retired(_)
 }
+
+test "no pair is missing among fewer than two candidates" {
+  (pairs, _) = with_candidates(each(0, 1))
+  expect pairs.missing().is_empty() and pairs.missing_count() == 0
+}
+
+test "a limit lists the first of the missing pairs" {
+  (pairs, _) = with_candidates(10)
+  limit = each(0, 1, 28, 44, 45, 46)
+  expect pairs.missing().size == 45
+  expect pairs.missing(limit) == pairs.missing().first_items(limit)
+}
+
+test "a fill that fails keeps what it has computed, and the next one does the rest" {
+  var (pairs, _) = with_candidates(10)
+  var calls = 0
+  expect pairs.fill_missing((_, _) => {
+    calls += 1
+    if calls > 30 { fail Found { number: calls } }
+    1
+  }) fails Found { number: 31 }
+
+  expect pairs.missing_count() == 15
+  pairs.fill_missing((_, _) => {
+    calls += 1
+    2
+  })
+
+  expect calls == 31 + 15 and pairs.missing_count() == 0
+}

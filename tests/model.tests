@@ -4,7 +4,7 @@ import random
 import triangle { Candidate, Refusal, Triangle }
 
 // A u8 picks one of the candidates that were ever added, so it may be a retired one.
-type Step = add(Few) | retire(u8) | set(u8, u8, u32) | clear(u8, u8) | scatter(u8)
+type Step = add(Few) | retire(u8) | set(u8, u8, u32) | clear(u8, u8) | scatter(u8) | fill
 type Few = Int where 1 <= it <= 9
 
 // The model knows candidates by their numbers, and a pair by its lower number and then its higher.
@@ -76,6 +76,12 @@ fn Both.take_step(edit self, step: Step) {
       expect refusal == @model.refusal(a, b)
       if refusal is none { _ = @model.results.swap_remove(key(a.number, b.number)) }
     }
+    :fill => @pairs.fill_missing((a, b) => {
+      record = u32(1000 * a.number + b.number)
+      expect @model.refusal(a, b) is none
+      expect @model.results.put(key(a.number, b.number), record) is none
+      record
+    })
     // Gives about half of the pairs a new result, so that later steps have something to damage.
     :scatter(seed) => {
       var rng = random.new(seed)
@@ -96,19 +102,26 @@ fn Both.compare(self) {
   expect @pairs.gap_count() == @model.gap_count
   expect @everyone.all(candidate => @pairs.has(candidate) == @model.current.has(candidate.number))
 
+  var missing = List<(Int, Int)>()
   for a in current {
-    var results = List<(Candidate, u32)>()
+    var results = List<(Candidate, u32)>(), partners = List<Candidate>()
     for b in current {
       if a == b { continue }
       expected = @model.results.get(key(a.number, b.number))
       expect @pairs.get(a, b) == expected
-      if expected is some(record) { results.push((b, record)) }
+      if expected is some(record) { results.push((b, record)) } else { partners.push(b) }
+      if expected is none and a.number < b.number { missing.push((a.number, b.number)) }
     }
 
     var walked = List<(Candidate, u32)>()
     @pairs.each_result(a, (b, record) => walked.push((b, record)))
     expect walked == results
+    expect @pairs.missing_partners(a) == partners
   }
+
+  listed = @pairs.missing()
+  expect listed.map(((a, b)) => key(a.number, b.number)).sorted() == missing.sorted()
+  expect @pairs.missing_count() == missing.size
 }
 
 type StartingCount = Int where 1 <= it <= 26
