@@ -55,6 +55,23 @@ pub fn Grid.clear_all(edit self, position: Position) {
   }
 }
 
+// Hands the results of `from` over to `to`, and drops the one that they have with each other. Where
+// `to` has a result already, it gets `combine(its own, the other)`.
+pub fn Grid.hand_over(edit self, from: Position, to: Position, combine: fn(R, R) -> R) {
+  @clear(from, to)
+  for band in 0..@bands {
+    strip = strip_of(from, band)
+    for place in (Places { mask: @known[strip.tile] & strip.mask }) {
+      other = layout.partner_at(from, band, place)
+      given = @tiles[strip.tile][place]
+      record = if @get(to, other) is some(own) { combine(own, given) } else { given }
+      @set(to, other, record)
+    }
+
+    @known[strip.tile] &= ~strip.mask
+  }
+}
+
 // Visits each of a position's results, along its row and then down its column.
 pub fn Grid.each_result<R: Plain, E>(self, position: Position, visit: fn(Position, R) fails E)
     fails E {

@@ -61,6 +61,15 @@ pub fn Triangle.retire(edit self, candidate: Candidate) fails Refusal {
   @roster.vacate(position)
 }
 
+// Retires `absorbed`, and gives its results to `kept`. Where both have a result with some third
+// candidate, that becomes `combine(kept's, absorbed's)`. Their result with each other is dropped.
+pub fn Triangle.merge(edit self, kept: Candidate, absorbed: Candidate, combine: fn(R, R) -> R)
+    fails Refusal {
+  (to, from) = @positions(kept, absorbed)
+  @grid.hand_over(from, to, combine)
+  @roster.vacate(from)
+}
+
 // Returns a pair's result, or none if it has none yet. That's the record itself and not a copy, so
 // "if edit pairs.get(a, b) is some(record)" can change it in place.
 pub fn Triangle.get(self, a: Candidate, b: Candidate) -> edit R? fails Refusal {

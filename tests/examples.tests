@@ -117,3 +117,17 @@ test "a fill that fails keeps what it has computed, and the next one does the re
 
   expect calls == 31 + 15 and pairs.missing_count() == 0
 }
+
+test "a merge combines the results that both have, and keeps those that one has" {
+  var (pairs, all) = with_candidates(6)
+  (kept, absorbed) = (all[0], all[1])
+  pairs.set(kept, absorbed, 99)
+  pairs.set(kept, all[2], 5)
+  pairs.set(absorbed, all[2], 3)
+  pairs.set(kept, all[3], 7)
+  pairs.set(absorbed, all[4], 8)
+
+  pairs.merge(kept, absorbed, (own, given) => own - given)
+  expect not pairs.has(absorbed) and pairs.gap_count() == 1
+  expect all[2..].map(other => pairs.get(kept, other) else -1) == [2, 7, 8, -1]
+}

@@ -4,7 +4,15 @@ import random
 import triangle { Candidate, Refusal, Triangle }
 
 // A u8 picks one of the candidates that were ever added, so it may be a retired one.
-type Step = add(Few) | retire(u8) | set(u8, u8, u32) | clear(u8, u8) | scatter(u8) | fill
+type Step =
+  | add(Few)
+  | retire(u8)
+  | set(u8, u8, u32)
+  | clear(u8, u8)
+  | merge(u8, u8)
+  | scatter(u8)
+  | fill
+
 type Few = Int where 1 <= it <= 9
 
 // The model knows candidates by their numbers, and a pair by its lower number and then its higher.
@@ -16,6 +24,20 @@ fn Model.retire(edit self, number: Size) {
   _ = @current.swap_remove(number)
   @results.retain((pair, _) => pair.0 != number and pair.1 != number)
   @gap_count += 1
+}
+
+// The order of the arguments matters here, so that a swap is noticed.
+fn blend(kept: u32, absorbed: u32) -> u32 { kept *% 3 +% absorbed }
+
+fn Model.merge(edit self, kept: Size, absorbed: Size) {
+  for other in @current.keys() {
+    if other == kept or other == absorbed { continue }
+    given = @results.get(key(absorbed, other)) else continue
+    record = if @results.get(key(kept, other)) is some(own) { blend(own, given) } else { given }
+    @results[key(kept, other)] = record
+  }
+
+  @retire(absorbed)
 }
 
 fn Model.refusal(self, a: Candidate, b: Candidate) -> Refusal? {
@@ -76,6 +98,12 @@ fn Both.take_step(edit self, step: Step) {
       expect refusal == @model.refusal(a, b)
       if refusal is none { _ = @model.results.swap_remove(key(a.number, b.number)) }
     }
+    :merge(first, second) => {
+      (kept, absorbed) = (@pick(first), @pick(second))
+      @pairs.merge(kept, absorbed, blend) catch e { refusal = e }
+      expect refusal == @model.refusal(kept, absorbed)
+      if refusal is none { @model.merge(kept.number, absorbed.number) }
+    }
     :fill => @pairs.fill_missing((a, b) => {
       record = u32(1000 * a.number + b.number)
       expect @model.refusal(a, b) is none
@@ -135,4 +163,13 @@ test "it behaves like a Map of pairs" (count: StartingCount, steps: Steps) {
     both.take_step(step)
     both.compare()
   }
+}
+
+test "any two candidates of three bands can be merged, and the gap refilled" {
+  var both = Both.new(19)
+  both.take_step(:scatter(1))
+  both.take_step(:merge(u8(each(0..19)), u8(each(0..19))))
+  both.compare()
+  both.take_step(:add(1))
+  both.compare()
 }
