@@ -31,6 +31,16 @@ pub fn Grid.grow_to(edit self, positions: PositionCount) {
   @bands = bands
 }
 
+// Drops the tiles that this many positions don't need. Their memory is kept for later growth, since
+// giving it back would copy the rest to a second buffer.
+pub fn Grid.shrink_to(edit self, positions: PositionCount) {
+  bands = layout.bands_for(positions)
+  if bands >= @bands { return }
+  @tiles.truncate(layout.tiles_for(bands))
+  @known.truncate(layout.tiles_for(bands))
+  @bands = bands
+}
+
 pub fn Grid.get(self, a: Position, b: Position) -> edit R? {
   cell = cell_of(a, b)
   if @is_known(cell) { @tiles[cell.tile][cell.place] } else { none }

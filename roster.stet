@@ -77,8 +77,24 @@ pub fn Roster.vacate(edit self, position: Position) {
   @size -= 1
 }
 
+// Takes the last position out of use. It has to be a gap.
+pub fn Roster.drop_last(edit self) {
+  require @extent > 0, not @is_taken(@extent - 1)
+
+  @extent -= 1
+}
+
+// Moves a candidate into a gap, and leaves a gap behind.
+pub fn Roster.reseat(edit self, from: Position, to: Position) {
+  require @is_taken(from), to < @extent, not @is_taken(to)
+
+  @seats.swap(from, to)
+  @positions[@seats[from].candidate.slot] = from
+  @positions[@seats[to].candidate.slot] = to
+}
+
 // Returns `extent` if there's no gap from there on.
-fn Roster.first_gap_from(self, start: PositionCount) -> PositionCount {
+pub fn Roster.first_gap_from(self, start: PositionCount) -> PositionCount {
   var position = start
   while position < @extent and @seats[position].is_taken { position += 1 }
   position

@@ -70,6 +70,23 @@ pub fn Triangle.merge(edit self, kept: Candidate, absorbed: Candidate, combine: 
   @roster.vacate(from)
 }
 
+// Closes every gap, by moving the last candidates into them. Each Candidate stays valid, and keeps
+// its results. The time that it takes grows with the number of gaps times that of candidates.
+pub fn Triangle.compact(edit self) {
+  var gap = 0
+  while @roster.size < @roster.extent {
+    last = @roster.extent - 1
+    if @roster.is_taken(last) {
+      gap = @roster.first_gap_from(gap)
+      @grid.hand_over(last, gap, (_, given) => given)
+      @roster.reseat(last, gap)
+    }
+
+    @roster.drop_last()
+    @grid.shrink_to(@roster.extent)
+  }
+}
+
 // Returns a pair's result, or none if it has none yet. That's the record itself and not a copy, so
 // "if edit pairs.get(a, b) is some(record)" can change it in place.
 pub fn Triangle.get(self, a: Candidate, b: Candidate) -> edit R? fails Refusal {
@@ -146,7 +163,7 @@ pub fn Triangle.fill_missing<R: Plain, E>(edit self, compute: fn(Candidate, Cand
   })
 }
 
-// Where a candidate is stored, counting from 0.
+// Where a candidate is stored, counting from 0. Only compaction changes that.
 pub fn Triangle.position(self, candidate: Candidate) -> Position fails Refusal {
   @roster.position_of(candidate) else fail :retired(candidate)
 }

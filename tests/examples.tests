@@ -131,3 +131,23 @@ test "a merge combines the results that both have, and keeps those that one has"
   expect not pairs.has(absorbed) and pairs.gap_count() == 1
   expect all[2..].map(other => pairs.get(kept, other) else -1) == [2, 7, 8, -1]
 }
+
+test "compaction moves the last candidates into the gaps, and nobody else" {
+  var (pairs, all) = with_candidates(8)
+  for number in [1, 3, 6] { pairs.retire(all[number]) }
+  pairs.compact()
+  expect pairs.candidates().map(candidate => candidate.number) == [0, 7, 2, 5, 4]
+}
+
+test "compaction keeps the very bits of a float" {
+  // These are -0, the least negative number and NaN, of which Stet has only one.
+  bits = each(u32(0x8000_0000), 0x8000_0001, 0x7fc0_0000)
+  var pairs = Triangle<Likeness>.new(Likeness { score: 0.0 })
+  all = List.filled_by(12, _ => pairs.add())
+  pairs.set(all[10], all[11], Likeness { score: F32.from_bits(bits), flags: 0xa5 })
+  for leaver in all[..10] { pairs.retire(leaver) }
+  pairs.compact()
+  expect pairs.get(all[10], all[11]) is some(record)
+    and record.score.bits() == bits
+    and record.flags == 0xa5
+}

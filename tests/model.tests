@@ -10,6 +10,8 @@ type Step =
   | set(u8, u8, u32)
   | clear(u8, u8)
   | merge(u8, u8)
+  | thin(u8)
+  | compact
   | scatter(u8)
   | fill
 
@@ -104,6 +106,21 @@ fn Both.take_step(edit self, step: Step) {
       expect refusal == @model.refusal(kept, absorbed)
       if refusal is none { @model.merge(kept.number, absorbed.number) }
     }
+    // Retires about half of the candidates, so that compaction frees whole bands.
+    :thin(seed) => {
+      var rng = random.new(seed)
+      for leaver in @pairs.candidates() {
+        if rng.chance(0.5) {
+          @pairs.retire(leaver)
+          @model.retire(leaver.number)
+        }
+      }
+    }
+    :compact => {
+      @pairs.compact()
+      @model.gap_count = 0
+      expect @pairs.candidates().all(candidate => @pairs.position(candidate) < @pairs.size())
+    }
     :fill => @pairs.fill_missing((a, b) => {
       record = u32(1000 * a.number + b.number)
       expect @model.refusal(a, b) is none
@@ -172,4 +189,32 @@ test "any two candidates of three bands can be merged, and the gap refilled" {
   both.compare()
   both.take_step(:add(1))
   both.compare()
+}
+
+test "every set of gaps among ten candidates can be closed, and the triangle regrown" {
+  var both = Both.new(10)
+  both.take_step(:scatter(2))
+  leavers = each(0..1 << 10)
+  for number in 0..10 {
+    if ((leavers >> number) & 1) == 1 { both.take_step(:retire(u8(number))) }
+  }
+
+  both.take_step(:compact)
+  both.compare()
+  both.take_step(:add(9))
+  both.compare()
+}
+
+test "it behaves like a Map of pairs over a long run with many bands" {
+  var both = Both.new(90), rng = random.new(each(1..=3))
+  for _ in 0..4 {
+    (a, b) = (u8.wrap(rng.next()), u8.wrap(rng.next()))
+    steps: List<Step> = [:scatter(a), :merge(a, b), :thin(b), :add(9), :compact]
+    for step in steps {
+      both.take_step(step)
+      both.compare()
+    }
+
+    for _ in 0..35 { both.add() }
+  }
 }
