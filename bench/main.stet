@@ -1,0 +1,114 @@
+// Times each operation on a large triangle, and checks every record along the way. Its argument is
+// the number of candidates.
+
+import random
+import triangle { Candidate, CandidateCount, Triangle }
+
+data Likeness { score: F32, flags: u8 }
+
+const blank = Likeness { score: 0.0, flags: 0 }
+
+// A result that depends only on who the two candidates are, so that it can be checked later.
+fn likeness(a: Candidate, b: Candidate) -> Likeness {
+  mixed = u32.wrap(min(a.number, b.number)) *% 0x9e37_79b1 +% u32.wrap(max(a.number, b.number))
+  Likeness { score: F32(mixed & 0xff_ffff), flags: u8(mixed >> 24) }
+}
+
+fn timed<E>(label: Str, count: Int, work: fn() fails E) fails E {
+  start = Clock.monotonic()
+  work()
+  elapsed = Clock.monotonic() - start
+  each_ns = elapsed.float_seconds() * 1e9 / F64(max(count, 1))
+  Console.print(
+    "{label.pad_end(36)}{"{elapsed.ms()}".pad_start(7)} ms{each_ns.to_fixed(1).pad_start(11)} ns each"
+  )
+}
+
+fn pair_count(pairs: Triangle<Likeness>) -> Int { pairs.size() * (pairs.size() - 1) / 2 }
+
+fn check_every_record(pairs: Triangle<Likeness>) {
+  var right = 0
+  for a in pairs.candidates() {
+    pairs.each_result(a, (b, record) => { right += Int(record == likeness(a, b)) })
+  }
+
+  if right != 2 * pair_count(pairs) { panic("a record was lost or changed") }
+}
+
+fn time_reads(pairs: Triangle<Likeness>, edit rng: random.Rng) {
+  var all = pairs.candidates(), flags = 0
+  rng.shuffle(edit all)
+  timed("each_result, per record", 2 * pair_count(pairs), () => {
+    for a in all {
+      pairs.each_result(a, (_, record) => { flags += record.flags })
+    }
+  })
+
+  // A walk of one of the first candidates is nearly all column, and of one of the last, row.
+  tenth = all.size / 10
+  low = all.filter(a => pairs.position(a) < tenth)
+  high = all.filter(a => pairs.position(a) >= all.size - tenth)
+  for (label, group) in [("  mostly columns", low), ("  mostly rows", high)] {
+    timed(label, tenth * (all.size - 1), () => {
+      for a in group {
+        pairs.each_result(a, (_, record) => { flags += record.flags })
+      }
+    })
+  }
+
+  timed("get, at random", 100 * (all.size - 100), () => {
+    for distance in 1..=100 {
+      for i in 0..all.size - 100 {
+        if pairs.get(all[i], all[i + distance]) is some(record) { flags += record.flags }
+      }
+    }
+  })
+
+  if flags == 0 { panic("no flags were read") }
+}
+
+// Retires some candidates at random, closes the gaps, and grows back to the same size.
+fn time_turnover(edit pairs: Triangle<Likeness>, edit rng: random.Rng, count: Size) {
+  leavers = rng.sample(pairs.candidates(), count)
+  timed("retire {count}", count, () => for leaver in leavers { pairs.retire(leaver) })
+  timed("  compact, per gap", count, () => pairs.compact())
+  check_every_record(pairs)
+
+  survivors = pair_count(pairs)
+  for _ in 0..count { _ = pairs.add() }
+  var missing = 0
+  timed("  each_missing, per pair listed", pair_count(pairs) - survivors, () => {
+    pairs.each_missing((_, _) => { missing += 1 })
+  })
+
+  if missing != pair_count(pairs) - survivors { panic("a new candidate inherited a result") }
+  pairs.fill_missing((a, b) => likeness(a, b))
+}
+
+fn main() -> u8 {
+  asked = Env.args().first()?.to_int()
+  size = CandidateCount.of(asked else 0) else 0
+  if size < 200 {
+    Log.line("give the number of candidates, which has to be at least 200")
+    return 2
+  }
+
+  var pairs = Triangle<Likeness>.new(blank, room_for: size), rng = random.new(1)
+  timed("add", size, () => for _ in 0..size { _ = pairs.add() })
+  timed(
+    "fill_missing, per pair",
+    pair_count(pairs),
+    () => pairs.fill_missing((a, b) => likeness(a, b)),
+  )
+  time_reads(pairs, edit rng)
+  for count in [size / 100, size / 10, size / 2] { time_turnover(edit pairs, edit rng, count) }
+
+  merging = rng.sample(pairs.candidates(), 200)
+  timed("merge", 100, () => {
+    for i in 0..100 { pairs.merge(merging[i], merging[100 + i], (own, _) => own) }
+  })
+
+  check_every_record(pairs)
+  Console.print("every record is right")
+  0
+}
