@@ -11,6 +11,8 @@
 // Inside a tile the pairs are in Z order, so a cache line holds a block of them and not a row. That
 // makes a column nearly as quick to walk as a row, whatever the size of a record.
 
+import arrays
+
 pub const band_size = 8
 pub const tile_size = 64
 
@@ -25,6 +27,10 @@ pub type Lane = Int where 0 <= it < band_size
 
 // A pair's index in its tile, and its bit in any mask of that tile.
 pub type Place = Int where 0 <= it < tile_size
+
+// The same two, as tables hold them.
+type ByteLane = u8 where it < band_size
+type BytePlace = u8 where it < tile_size
 
 pub data Cell { tile: Size, place: Place }
 
@@ -47,10 +53,14 @@ pub fn place_of(row: Lane, column: Lane) -> Place { 2 * spread(row) + spread(col
 fn spread(lane: Lane) -> Int { lane + (lane & 2) + 3 * (lane & 4) }
 
 // Undoes `spread`, and ignores the bits in between.
-fn gather(place: Place) -> Lane { (place & 1) | ((place >> 1) & 2) | ((place >> 2) & 4) }
+fn gather(place: Place) -> u8 { u8((place & 1) | ((place >> 1) & 2) | ((place >> 2) & 4)) }
 
-pub fn row_lane(place: Place) -> Lane { gather(place >> 1) }
-pub fn column_lane(place: Place) -> Lane { gather(place) }
+// The row and the column of each place.
+const row_lanes: [ByteLane; tile_size] = arrays.filled_by(place => gather(place >> 1))
+const column_lanes: [ByteLane; tile_size] = arrays.filled_by(place => gather(place))
+
+fn row_lane(place: Place) -> Lane { row_lanes[place] }
+fn column_lane(place: Place) -> Lane { column_lanes[place] }
 
 pub fn position_at(band: Band, lane: Lane) -> Position { band * band_size + lane }
 
@@ -96,6 +106,29 @@ pub fn strip_of(position: Position, band: Band) -> Strip {
   } else {
     Strip { tile: tile_of(own, own), mask: (row_mask(lane) | column_mask(lane)) & below_diagonal }
   }
+}
+
+pub type StripPlaces = [BytePlace; band_size]
+
+// The places of a strip, by the other position's lane. They include the position's cell with
+// itself.
+pub fn places_of(position: Position, band: Band) -> StripPlaces {
+  own = position / band_size
+  strip_places[position % band_size][Int(band >= own) + Int(band > own)]
+}
+
+// By the position's lane, and then by whether the other band is lower, the same or higher.
+const strip_places: [[StripPlaces; 3]; band_size] = arrays.filled_by(places_by_side)
+
+fn places_by_side(lane: Int) -> [StripPlaces; 3] {
+  var places: [StripPlaces; 3] = [[0; band_size]; 3]
+  for other in 0..band_size {
+    places[0][other] = u8(place_of(lane, other))
+    places[1][other] = u8(place_of(max(lane, other), min(lane, other)))
+    places[2][other] = u8(place_of(other, lane))
+  }
+
+  places
 }
 
 // The other position in the pair at a place of `strip_of(position, band)`. One of the place's two

@@ -35,6 +35,7 @@ test "a strip has just the cells that a position shares with a band" {
     cell = cell_of(position, other)
     expect cell.tile == strip.tile
     if other != position { mask |= bit(cell.place) }
+    expect places_of(position, band)[other % 8] == cell.place
     expect partner_at(position, band, cell.place) == other
   }
 
