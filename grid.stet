@@ -88,6 +88,31 @@ pub fn Grid.hand_over(edit self, from: Position, to: Position, combine: fn(R, R)
   }
 }
 
+// Moves the results of `from` to `to`, which mustn't have any. It copies each strip whole, with or
+// without results, so that it has no branch to mispredict.
+pub fn Grid.move(edit self, from: Position, to: Position) {
+  for band in 0..@bands {
+    @prefetch_after(from, band)
+    @prefetch_after(to, band)
+    @move_strip(from, to, band)
+  }
+}
+
+fn Grid.move_strip(edit self, from: Position, to: Position, band: Band) {
+  (source, target) = (strip_of(from, band), strip_of(to, band))
+  source_places = layout.places_of(from, band)
+  target_places = layout.places_of(to, band)
+  known = @known[source.tile] & source.mask
+  var moved: u64 = 0
+  for lane in 0..band_size {
+    @tiles[target.tile][target_places[lane]] = @tiles[source.tile][source_places[lane]]
+    moved |= ((known >> source_places[lane]) & 1) << target_places[lane]
+  }
+
+  @known[source.tile] &= ~source.mask
+  @known[target.tile] |= moved
+}
+
 // Visits each of a position's results, along its row and then down its column.
 pub fn Grid.each_result<R: Plain, E>(self, position: Position, visit: fn(Position, R) fails E)
     fails E {

@@ -78,7 +78,7 @@ pub fn Triangle.compact(edit self) {
     last = @roster.extent - 1
     if @roster.is_taken(last) {
       gap = @roster.first_gap_from(gap)
-      @grid.hand_over(last, gap, (_, given) => given)
+      @grid.move(last, gap)
       @roster.reseat(last, gap)
     }
 
