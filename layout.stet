@@ -11,6 +11,8 @@
 // Inside a tile the pairs are in Z order, so a cache line holds a block of them and not a row. That
 // makes a column nearly as quick to walk as a row, whatever the size of a record.
 
+part proofs/layout
+
 import arrays
 
 pub const band_size = 8
