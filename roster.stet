@@ -21,17 +21,32 @@ pub type Roster {
   seats: List<Seat> = [],
   // By slot.
   positions: List<Position> = [],
-  added: Size = 0,
+  // The number of candidates that were ever added.
+  pub readonly added: Size = 0,
   // The number of current candidates.
   pub readonly size: PositionCount = 0,
   // The number of positions in use, gaps included.
   pub readonly extent: PositionCount = 0,
 }
+  claim @positions.size == @seats.size and @extent <= @seats.size
+  claim every position in @positions { position < @seats.size }
+  claim every position, seat in @seats { @positions.get(seat.candidate.slot) == position }
+  claim every position, seat in @seats {
+    if seat.is_taken { position < @extent and seat.candidate.number < @added }
+  }
+  claim @size <= @extent and @size == @seats[..@extent].count(seat => seat.is_taken)
 
-pub fn Roster.new() -> Roster { Roster {} }
+pub fn Roster.new() -> Roster {
+  claim result.size == 0 and result.extent == 0
+
+  Roster {}
+}
 
 // Returns none if the candidate has been retired.
 pub fn Roster.position_of(self, candidate: Candidate) -> Position? {
+  claim if result is some(found) { @is_taken(found) and @seats[found].candidate == candidate }
+  claim if result is not none { candidate.number < @added }
+
   position = try @positions.get(candidate.slot)
   seat = @seats[position]
   if seat.is_taken and seat.candidate == candidate { position } else { none }
@@ -53,6 +68,17 @@ pub fn Roster.candidates(self) -> List<Candidate> {
 
 // Seats a new candidate in the lowest gap, or at the end if there's none.
 pub fn Roster.add(edit self) -> Candidate {
+  claim result.number == old @added and @added == old @added + 1 and @size == old @size + 1
+  claim @extent == if old @size < old @extent { old @extent } else { old @extent + 1 }
+  claim @position_of(result) is some(taken) and not (old self).is_taken(taken)
+  claim every p: Position {
+    @is_taken(p) == ((old self).is_taken(p) or @position_of(result) == p)
+  }
+
+  claim every other: Candidate {
+    other == result or @position_of(other) == (old self).position_of(other)
+  }
+
   position = if @size < @extent { @first_gap_from(0) } else { @extent }
   is_new_seat = position == @seats.size
   slot = if is_new_seat { position } else { @seats[position].candidate.slot }
@@ -72,6 +98,12 @@ pub fn Roster.add(edit self) -> Candidate {
 
 pub fn Roster.vacate(edit self, position: Position) {
   require @is_taken(position)
+  claim @size == old @size - 1 and @extent == old @extent and @added == old @added
+  claim every p: Position { @is_taken(p) == ((old self).is_taken(p) and p != position) }
+  claim every candidate: Candidate {
+    spec was = (old self).position_of(candidate)
+    @position_of(candidate) == if was == position { none } else { was }
+  }
 
   @seats[position].is_taken = false
   @size -= 1
@@ -80,6 +112,9 @@ pub fn Roster.vacate(edit self, position: Position) {
 // Takes the last position out of use. It has to be a gap.
 pub fn Roster.drop_last(edit self) {
   require @extent > 0, not @is_taken(@extent - 1)
+  claim @size == old @size and @extent == old @extent - 1 and @added == old @added
+  claim every p: Position { @is_taken(p) == (old self).is_taken(p) }
+  claim every candidate: Candidate { @position_of(candidate) == (old self).position_of(candidate) }
 
   @extent -= 1
 }
@@ -87,6 +122,15 @@ pub fn Roster.drop_last(edit self) {
 // Moves a candidate into a gap, and leaves a gap behind.
 pub fn Roster.reseat(edit self, from: Position, to: Position) {
   require @is_taken(from), to < @extent, not @is_taken(to)
+  claim @size == old @size and @extent == old @extent and @added == old @added
+  claim every p: Position {
+    @is_taken(p) == (p == to or ((old self).is_taken(p) and p != from))
+  }
+
+  claim every candidate: Candidate {
+    spec was = (old self).position_of(candidate)
+    @position_of(candidate) == if was == from { some(to) } else { was }
+  }
 
   @seats.swap(from, to)
   @positions[@seats[from].candidate.slot] = from
@@ -95,6 +139,12 @@ pub fn Roster.reseat(edit self, from: Position, to: Position) {
 
 // Returns `extent` if there's no gap from there on.
 pub fn Roster.first_gap_from(self, start: PositionCount) -> PositionCount {
+  require start <= @extent
+  claim start <= result <= @extent
+  claim every p in start..result { @is_taken(p) }
+  claim if result < @extent { not @is_taken(result) }
+  claim if @size < @extent and (every p in 0..start { @is_taken(p) }) { result < @extent }
+
   var position = start
   while position < @extent and @seats[position].is_taken { position += 1 }
   position
