@@ -1,8 +1,10 @@
 // The buffer of records, addressed by position. It knows nothing about candidates.
 
+part proofs/grid
+
 import ./layout {
-  Band, BandCount, Cell, Places, Position, PositionCount, Selection, band_size, bit, cell_of,
-  strip_of, tile_size,
+  Band, BandCount, Cell, Place, Places, Position, PositionCount, Selection, band_size, bit, cell_of,
+  is_in_strip, same_pair, strip_of, tile_size,
 }
 
 // How many tiles ahead a walk asks for its records.
@@ -17,8 +19,27 @@ pub type Grid<R: Plain> {
   blank: R,
   pub readonly bands: BandCount = 0,
 }
+  claim @tiles.size == layout.tiles_for(@bands) and @known.size == @tiles.size
+
+// What the grid holds for a pair. Beyond its bands, that's nothing.
+pub spec fn Grid.at(self, a: Position, b: Position) -> R? {
+  opaque
+  cell = cell_of(a, b)
+  if cell.tile < @known.size
+      and cell.tile < @tiles.size
+      and has_bit(@known[cell.tile], cell.place) {
+    @tiles[cell.tile][cell.place]
+  } else {
+    none
+  }
+}
+
+pub spec fn Grid.covers(self, position: Position) -> Bool { position < @bands * band_size }
 
 pub fn Grid.new(blank: R, room_for: PositionCount) -> Grid<R> {
+  claim result.bands == 0
+  claim every a: Position, b: Position { result.at(a, b) is none }
+
   var grid = Grid<R> { tiles: [], known: [], blank }
   tile_count = layout.tiles_for(layout.bands_for(room_for))
   grid.tiles.reserve_exact(tile_count)
@@ -28,6 +49,9 @@ pub fn Grid.new(blank: R, room_for: PositionCount) -> Grid<R> {
 
 // Adds empty tiles until there are enough for this many positions.
 pub fn Grid.grow_to(edit self, positions: PositionCount) {
+  claim @bands == max(old @bands, layout.bands_for(positions))
+  claim every a: Position, b: Position { identical(@at(a, b), (old self).at(a, b)) }
+
   bands = layout.bands_for(positions)
   if bands <= @bands { return }
   @tiles.grow_to(layout.tiles_for(bands), [@blank; tile_size])
@@ -38,6 +62,13 @@ pub fn Grid.grow_to(edit self, positions: PositionCount) {
 // Drops the tiles that this many positions don't need. Their memory is kept for later growth, since
 // giving it back would copy the rest to a second buffer.
 pub fn Grid.shrink_to(edit self, positions: PositionCount) {
+  claim @bands == min(old @bands, layout.bands_for(positions))
+  claim every a: Position, b: Position {
+    identical(@at(a, b), if @covers(a) and @covers(b) { (old self).at(a, b) } else { none })
+  } by {
+    layout.cell_is_inside(a, b, @bands)
+  }
+
   bands = layout.bands_for(positions)
   if bands >= @bands { return }
   @tiles.truncate(layout.tiles_for(bands))
@@ -51,47 +82,216 @@ pub fn Grid.get(self, a: Position, b: Position) -> edit R? {
 }
 
 pub fn Grid.set(edit self, a: Position, b: Position, record: R) {
+  claim @bands == old @bands
+  claim every c: Position, d: Position {
+    identical(@at(c, d), if same_pair(a, b, c, d) { some(record) } else { (old self).at(c, d) })
+  } by {
+    layout.cells_are_distinct(a, b, c, d)
+  }
+
   cell = cell_of(a, b)
   @tiles[cell.tile][cell.place] = record
   @known[cell.tile] |= bit(cell.place)
 }
 
 pub fn Grid.clear(edit self, a: Position, b: Position) {
+  claim @bands == old @bands
+  claim every c: Position, d: Position {
+    identical(@at(c, d), if same_pair(a, b, c, d) { none } else { (old self).at(c, d) })
+  } by {
+    layout.cells_are_distinct(a, b, c, d)
+  }
+
   cell = cell_of(a, b)
   @known[cell.tile] &= ~bit(cell.place)
 }
 
 // Drops all of a position's results. Only the masks are touched.
 pub fn Grid.clear_all(edit self, position: Position) {
-  for band in 0..@bands {
-    strip = strip_of(position, band)
-    @known[strip.tile] &= ~strip.mask
+  claim @bands == old @bands
+  claim every a: Position, b: Position {
+    identical(
+      @at(a, b),
+      if a != b and (a == position or b == position) { none } else { (old self).at(a, b) },
+    )
+  } by {
+    layout.cell_is_inside(a, b, @bands)
   }
+
+  for band in 0..@bands {
+    invariant @bands == old @bands
+    invariant every a: Position, b: Position {
+      identical(@at(a, b), if is_before(position, band, a, b) { none } else { (old self).at(a, b) })
+    }
+
+    @clear_strip(position, band)
+  }
+}
+
+fn Grid.clear_strip(edit self, position: Position, band: Band) {
+  claim @bands == old @bands
+  claim every a: Position, b: Position {
+    identical(@at(a, b), if is_in_strip(position, band, a, b) { none } else { (old self).at(a, b) })
+  } by {
+    layout.strip_has_only(position, band, a, b)
+  }
+
+  strip = strip_of(position, band)
+  @known[strip.tile] &= ~strip.mask
 }
 
 // Hands the results of `from` over to `to`, and drops the one that they have with each other. Where
 // `to` has a result already, it gets `combine(its own, the other)`.
 pub fn Grid.hand_over(edit self, from: Position, to: Position, combine: fn(R, R) -> R) {
+  proved require from != to and @at(from, from) is none
+  claim @bands == old @bands
+  claim every a: Position, b: Position {
+    spec was = (old self).at(a, b)
+    spec other = partner_of(to, a, b)
+    identical(
+      @at(a, b),
+      if a == from or b == from {
+        none
+      } else if a != b and (a == to or b == to) {
+        merged(was, (old self).at(from, other), combine)
+      } else {
+        was
+      },
+    )
+  }
+
+  proof is_empty_beyond_its_bands(self)
   @clear(from, to)
+  spec start = self
   for band in 0..@bands {
-    @prefetch_after(from, band)
-    @prefetch_after(to, band)
-    strip = strip_of(from, band)
-    for place in (Places { mask: @known[strip.tile] & strip.mask }) {
-      other = layout.partner_at(from, band, place)
-      given = @tiles[strip.tile][place]
-      record = if @get(to, other) is some(own) { combine(own, given) } else { given }
-      @set(to, other, record)
+    invariant @bands == old @bands
+    invariant every a: Position, b: Position {
+      identical(
+        @at(a, b),
+        if is_before(to, band, a, b) {
+          merged(start.at(a, b), start.at(from, partner_of(to, a, b)), combine)
+        } else {
+          start.at(a, b)
+        },
+      )
     }
 
-    @known[strip.tile] &= ~strip.mask
+    @prefetch_after(from, band)
+    @prefetch_after(to, band)
+    @combine_strip(from, to, band, combine)
+  }
+
+  @clear_all(from)
+}
+
+// The result that a merge leaves, given those that the kept and the absorbed candidate had.
+pub spec fn merged<R: Plain>(own: R?, given: R?, combine: fn(R, R) -> R) -> R? {
+  if own is some(first) and given is some(second) { combine(first, second) } else { own else given }
+}
+
+fn Grid.combine_strip(edit self, from: Position, to: Position, band: Band, combine: fn(R, R) -> R) {
+  proved require from != to and @at(from, from) is none and @at(from, to) is none
+  claim @bands == old @bands
+  claim every a: Position, b: Position {
+    spec was = (old self).at(a, b)
+    identical(
+      @at(a, b),
+      if is_in_strip(to, band, a, b) {
+        merged(was, (old self).at(from, partner_of(to, a, b)), combine)
+      } else {
+        was
+      },
+    )
+  }
+
+  strip = strip_of(from, band)
+  pending = @known[strip.tile] & strip.mask
+  prove every other: Position {
+    if other / band_size == band {
+      has_bit(pending, cell_of(from, other).place) == (@at(from, other) is not none)
+    }
+  } by {
+    layout.strip_has_only(from, band, from, other)
+    layout.strip_has_cell(from, band, other % band_size)
+  }
+
+  for place in (Places { mask: pending }) {
+    invariant @bands == old @bands
+    invariant every k: Place {
+      if has_bit(_rest.mask, k) { has_bit(pending, k) }
+    }
+
+    invariant every a: Position, b: Position {
+      spec was = (old self).at(a, b)
+      spec other = partner_of(to, a, b)
+      identical(
+        @at(a, b),
+        if is_in_strip(to, band, a, b) and not has_bit(_rest.mask, cell_of(from, other).place) {
+          merged(was, (old self).at(from, other), combine)
+        } else {
+          was
+        },
+      )
+    }
+
+    other = layout.partner_at(from, band, place)
+    proof layout.strip_place_is_pair(from, band, place)
+    prove every x: Position {
+      if x / band_size == band and cell_of(from, x).place == place { x == other }
+    } by {
+      layout.strip_has_cell(from, band, x % band_size)
+    }
+
+    given = @tiles[strip.tile][place]
+    prove identical(@at(from, other), some(given))
+    prove identical((old self).at(from, other), some(given)) and other != to
+    prove identical(@at(to, other), (old self).at(to, other))
+    proof is_symmetric(old self)
+    record = if @get(to, other) is some(own) { combine(own, given) } else { given }
+    prove identical(some(record), merged(@at(to, other), some(given), combine))
+    @set(to, other, record)
   }
 }
 
 // Moves the results of `from` to `to`, which mustn't have any. It copies each strip whole, with or
 // without results, so that it has no branch to mispredict.
 pub fn Grid.move(edit self, from: Position, to: Position) {
+  proved require from != to and @at(from, from) is none
+  proved require every other: Position { @at(to, other) is none }
+  claim @bands == old @bands
+  claim every a: Position, b: Position {
+    identical(
+      @at(a, b),
+      if a == from or b == from {
+        none
+      } else if a == to or b == to {
+        (old self).at(from, partner_of(to, a, b))
+      } else {
+        (old self).at(a, b)
+      },
+    )
+  }
+
+  proof {
+    is_empty_beyond_its_bands(self)
+    is_symmetric(self)
+  }
+
   for band in 0..@bands {
+    invariant @bands == old @bands
+    invariant every a: Position, b: Position {
+      identical(
+        @at(a, b),
+        if is_before(from, band, a, b) {
+          none
+        } else if is_before(to, band, a, b) {
+          (old self).at(from, partner_of(to, a, b))
+        } else {
+          (old self).at(a, b)
+        },
+      )
+    }
+
     @prefetch_after(from, band)
     @prefetch_after(to, band)
     @move_strip(from, to, band)
@@ -99,18 +299,99 @@ pub fn Grid.move(edit self, from: Position, to: Position) {
 }
 
 fn Grid.move_strip(edit self, from: Position, to: Position, band: Band) {
+  proved require from != to and @at(from, from) is none and @at(from, to) is none
+  proved require every other: Position {
+    if other / band_size == band { @at(to, other) is none }
+  }
+
+  claim @bands == old @bands
+  claim every a: Position, b: Position {
+    identical(
+      @at(a, b),
+      if is_in_strip(from, band, a, b) {
+        none
+      } else if is_in_strip(to, band, a, b) {
+        (old self).at(from, partner_of(to, a, b))
+      } else {
+        (old self).at(a, b)
+      },
+    )
+  }
+
   (source, target) = (strip_of(from, band), strip_of(to, band))
   source_places = layout.places_of(from, band)
   target_places = layout.places_of(to, band)
   known = @known[source.tile] & source.mask
+  prove every other: Position {
+    if other / band_size == band {
+      has_bit(known, cell_of(from, other).place) == (@at(from, other) is not none)
+    }
+  } by {
+    layout.strip_has_only(from, band, from, other)
+    layout.strip_has_cell(from, band, other % band_size)
+  }
+
   var moved: u64 = 0
   for lane in 0..band_size {
+    invariant @tiles.size == old @tiles.size
+    invariant every a: Position, b: Position {
+      spec cell = cell_of(a, b)
+      spec other = partner_of(to, a, b)
+      spec is_done = (a == to or b == to) and other / band_size == band and other % band_size < lane
+      (cell.tile == target.tile and has_bit(moved, cell.place))
+        == (is_done and has_bit(known, cell_of(from, other).place))
+    }
+
+    invariant every a: Position, b: Position {
+      spec other = partner_of(to, a, b)
+      spec is_done = (a == to or b == to) and other / band_size == band and other % band_size < lane
+      if is_done {
+        a == b or identical(stored(@tiles, a, b), stored(old @tiles, from, other))
+      } else {
+        identical(stored(@tiles, a, b), stored(old @tiles, a, b))
+      }
+    }
+
+    spec other = layout.position_at(band, lane)
+    proof {
+      layout.strip_has_cell(from, band, lane)
+      layout.strip_has_cell(to, band, lane)
+    }
+
+    prove every a: Position, b: Position {
+      (cell_of(a, b) == cell_of(to, other)) == same_pair(a, b, to, other)
+    } by {
+      layout.cells_are_distinct(a, b, to, other)
+    }
+
     @tiles[target.tile][target_places[lane]] = @tiles[source.tile][source_places[lane]]
     moved |= ((known >> source_places[lane]) & 1) << target_places[lane]
   }
 
-  @known[source.tile] &= ~source.mask
   @known[target.tile] |= moved
+  prove every other: Position {
+    if other / band_size == band { identical(@at(to, other), (old self).at(from, other)) }
+  } by {
+    layout.strip_has_cell(from, band, other % band_size)
+    layout.strip_has_cell(to, band, other % band_size)
+    spec cell = cell_of(to, other)
+    prove has_bit(moved, cell.place) == ((old self).at(from, other) is not none)
+    prove (old self).at(to, other) is none
+    prove other == to or identical(stored(@tiles, to, other), stored(old @tiles, from, other))
+  }
+
+  prove every a: Position, b: Position {
+    if not ((a == to or b == to) and partner_of(to, a, b) / band_size == band) {
+      identical(@at(a, b), (old self).at(a, b))
+    }
+  } by {
+    spec cell = cell_of(a, b)
+    prove not (cell.tile == target.tile and has_bit(moved, cell.place))
+    prove identical(stored(@tiles, a, b), stored(old @tiles, a, b))
+  }
+
+  proof is_symmetric(self)
+  @clear_strip(from, band)
 }
 
 // Visits each of a position's results, along its row and then down its column.
@@ -158,17 +439,64 @@ pub fn Grid.fill_missing<R: Plain, E>(
   among: Selection,
   compute: fn(Position, Position) -> R fails E,
 ) fails E {
+  proved require every band: Band {
+    if band < @bands { among.covers(band) }
+  }
+
+  claim @bands == old @bands and only_filled(old self, self, among)
+
   for row in 0..@bands {
+    invariant @bands == old @bands and only_filled(old self, self, among)
+
     for column in 0..=row {
-      tile = layout.tile_of(row, column)
-      edit records = @tiles[tile]
-      edit known = @known[tile]
-      for place in (Places { mask: among.pairs_in(row, column) & ~known }) {
-        (low, high) = layout.pair_at(row, column, place)
-        records[place] = compute(low, high)
-        known |= bit(place)
-      }
+      invariant @bands == old @bands and only_filled(old self, self, among)
+
+      @fill_tile(row, column, among, compute)
     }
+  }
+}
+
+// Whether the only changes are new results for pairs of selected positions.
+pub spec fn only_filled<R: Plain>(before: Grid<R>, after: Grid<R>, among: Selection) -> Bool {
+  every a: Position, b: Position {
+    identical(after.at(a, b), before.at(a, b))
+      or (before.at(a, b) is none and a != b and among.has(a) and among.has(b))
+  }
+}
+
+fn Grid.fill_tile<R: Plain, E>(
+  edit self,
+  row: Band,
+  column: Band,
+  among: Selection,
+  compute: fn(Position, Position) -> R fails E,
+) fails E {
+  require column <= row
+  proved require among.covers(row)
+  claim @bands == old @bands and only_filled(old self, self, among)
+
+  tile = layout.tile_of(row, column)
+  missing = among.pairs_in(row, column) & ~@known[tile]
+  for place in (Places { mask: missing }) {
+    invariant every k: Place {
+      if has_bit(_rest.mask, k) { has_bit(missing, k) }
+    }
+
+    invariant @bands == old @bands and only_filled(old self, self, among)
+
+    (low, high) = layout.pair_at(row, column, place)
+    proof layout.selected_place_is_pair(among, row, column, place)
+    prove (old self).at(low, high) is none
+    prove every a: Position, b: Position {
+      (cell_of(a, b) == Cell { tile, place }) == same_pair(a, b, low, high)
+    } by {
+      layout.cells_are_distinct(a, b, low, high)
+    }
+
+    proof is_symmetric(old self)
+
+    @tiles[tile][place] = compute(low, high)
+    @known[tile] |= bit(place)
   }
 }
 

@@ -77,6 +77,10 @@ pub data Places { mask: u64 }
 
 pub Places is Iterator {
   fn next(edit self) -> Place? {
+    claim (result is none) == (old @mask == 0)
+    claim if result is some(lowest) { has_bit(old @mask, lowest) }
+    claim every k: Place { has_bit(@mask, k) == (has_bit(old @mask, k) and result != k) }
+
     if @mask == 0 { return none }
     place = Int(@mask.trailing_zeros())
     @mask &= @mask - 1
@@ -147,9 +151,31 @@ pub type Selection {
 }
 
 pub fn Selection.of(bands: BandCount, has: fn(Position) -> Bool) -> Selection {
+  claim every band: Band { result.covers(band) == (band < bands) }
+  claim every position: Position {
+    if result.has(position) { has(position) }
+  }
+
   var rows = List.filled(bands, u64(0)), columns = List.filled(bands, u64(0))
   for band in 0..bands {
+    invariant rows.size == bands and columns.size == bands
+    invariant every b in 0..bands, k: Place {
+      (not has_bit(rows[b], k) or has(position_at(b, row_lane(k))))
+        and (not has_bit(columns[b], k) or has(position_at(b, column_lane(k))))
+    }
+
     for lane in 0..band_size {
+      invariant rows.size == bands and columns.size == bands
+      invariant every b in 0..bands, k: Place {
+        (not has_bit(rows[b], k) or has(position_at(b, row_lane(k))))
+          and (not has_bit(columns[b], k) or has(position_at(b, column_lane(k))))
+      }
+
+      prove every k: Place {
+        has_bit(row_mask(lane), k) == (row_lane(k) == lane)
+          and has_bit(column_mask(lane), k) == (column_lane(k) == lane)
+      }
+
       if has(position_at(band, lane)) {
         rows[band] |= row_mask(lane)
         columns[band] |= column_mask(lane)
@@ -158,6 +184,19 @@ pub fn Selection.of(bands: BandCount, has: fn(Position) -> Bool) -> Selection {
   }
 
   Selection { rows, columns }
+}
+
+pub spec fn Selection.covers(self, band: Band) -> Bool {
+  band < @rows.size and band < @columns.size
+}
+
+pub spec fn Selection.has(self, position: Position) -> Bool {
+  band = position / band_size
+  lane = position % band_size
+  any k: Place {
+    (band < @rows.size and has_bit(@rows[band], k) and row_lane(k) == lane)
+      or (band < @columns.size and has_bit(@columns[band], k) and column_lane(k) == lane)
+  }
 }
 
 // The mask of a tile's pairs that have both of their positions in the set.

@@ -25,11 +25,38 @@ Refusal is Shown {
 
 // Each pair of candidates has either one record of type R, which is its result, or none yet.
 pub type Triangle<R: Plain> { roster: Roster, grid: Grid<R> }
+  claim @grid.bands == layout.bands_for(@roster.extent)
+  // A gap holds no results, so whoever takes it has nothing to inherit.
+  claim every a: Position, b: Position {
+    if @grid.at(a, b) is not none { a != b and @roster.is_taken(a) and @roster.is_taken(b) }
+  }
+  // A retired candidate never comes back.
+  claim every pub method except [get] {
+    every candidate: Candidate {
+      if (old self).has_retired(candidate) { @has_retired(candidate) }
+    }
+  }
+
+// A pair's result. It's none if the pair has none yet, or isn't a pair of current candidates.
+pub spec fn Triangle.result_of(self, a: Candidate, b: Candidate) -> R? {
+  @grid.at(try @roster.position_of(a), try @roster.position_of(b))
+}
+
+pub spec fn Triangle.is_pair(self, a: Candidate, b: Candidate) -> Bool {
+  a != b and @has(a) and @has(b)
+}
+
+// Whether a candidate was added to this triangle at some time, and is gone.
+pub spec fn Triangle.has_retired(self, candidate: Candidate) -> Bool {
+  candidate.number < @roster.added and not @has(candidate)
+}
 
 // `blank` can be any record. It only fills unused memory, and is never taken for a result.
 // The buffer stays where it is for as long as there are at most `room_for` candidates. With more,
 // it's copied to a larger one as a List would be.
 pub fn Triangle.new(blank: R, room_for: CandidateCount = 0) -> Triangle<R> {
+  claim result.size() == 0 and result.gap_count() == 0
+
   Triangle { roster: Roster.new(), grid: Grid.new(blank, room_for) }
 }
 
@@ -49,6 +76,16 @@ pub fn Triangle.candidates(self) -> List<Candidate> { @roster.candidates() }
 
 // Adds a candidate that has no results. It takes the lowest retired position, if there is one.
 pub fn Triangle.add(edit self) -> Candidate {
+  claim @has(result) and not (old self).has(result) and not (old self).has_retired(result)
+  claim @size() == (old self).size() + 1 and @gap_count() == max((old self).gap_count() - 1, 0)
+  claim if (old self).gap_count() > 0 {
+    @position(result) < (old self).size() + (old self).gap_count()
+  }
+
+  claim every other: Candidate { @result_of(result, other) is none }
+  claim every other: Candidate { other == result or @has(other) == (old self).has(other) }
+  claim every a: Candidate, b: Candidate { identical(@result_of(a, b), (old self).result_of(a, b)) }
+
   candidate = @roster.add()
   @grid.grow_to(@roster.extent)
   candidate
@@ -56,6 +93,17 @@ pub fn Triangle.add(edit self) -> Candidate {
 
 // Removes a candidate and its results. That leaves a gap, and moves nobody.
 pub fn Triangle.retire(edit self, candidate: Candidate) fails Refusal {
+  claim succeeds == (old self).has(candidate)
+  claim if succeeds { @has_retired(candidate) }
+  claim if fails { identical(self, old self) } else { @gap_count() == (old self).gap_count() + 1 }
+  claim every other: Candidate {
+    @has(other) == ((old self).has(other) and other != candidate)
+  }
+
+  claim every a: Candidate, b: Candidate {
+    a == candidate or b == candidate or identical(@result_of(a, b), (old self).result_of(a, b))
+  }
+
   position = @position(candidate)
   @grid.clear_all(position)
   @roster.vacate(position)
@@ -65,6 +113,30 @@ pub fn Triangle.retire(edit self, candidate: Candidate) fails Refusal {
 // candidate, that becomes `combine(kept's, absorbed's)`. Their result with each other is dropped.
 pub fn Triangle.merge(edit self, kept: Candidate, absorbed: Candidate, combine: fn(R, R) -> R)
     fails Refusal {
+  claim succeeds == (old self).is_pair(kept, absorbed)
+  claim if fails { identical(self, old self) }
+  claim if succeeds { @has_retired(absorbed) }
+  claim if succeeds {
+    every other: Candidate { @has(other) == ((old self).has(other) and other != absorbed) }
+  }
+
+  claim every other: Candidate {
+    spec own = (old self).result_of(kept, other)
+    spec given = (old self).result_of(absorbed, other)
+    if succeeds and @is_pair(kept, other) {
+      identical(@result_of(kept, other), grid.merged(own, given, combine))
+    }
+  }
+
+  claim every a: Candidate, b: Candidate {
+    a == kept
+      or b == kept
+      or a == absorbed
+      or b == absorbed
+      or identical(@result_of(a, b), (old self).result_of(a, b))
+  }
+
+  proof grid.is_symmetric(@grid)
   (to, from) = @positions(kept, absorbed)
   @grid.hand_over(from, to, combine)
   @roster.vacate(from)
@@ -73,8 +145,28 @@ pub fn Triangle.merge(edit self, kept: Candidate, absorbed: Candidate, combine: 
 // Closes every gap, by moving the last candidates into them. Each Candidate stays valid, and keeps
 // its results. The time that it takes grows with the number of gaps times that of candidates.
 pub fn Triangle.compact(edit self) {
+  claim never allocates
+  claim terminates
+  claim @gap_count() == 0 and @size() == (old self).size()
+  claim every candidate: Candidate { @has(candidate) == (old self).has(candidate) }
+  claim every a: Candidate, b: Candidate { identical(@result_of(a, b), (old self).result_of(a, b)) }
+
   var gap = 0
   while @roster.size < @roster.extent {
+    decreases @roster.extent
+    invariant @roster.size == old @roster.size and @roster.added == old @roster.added
+    invariant @grid.bands == layout.bands_for(@roster.extent)
+    invariant 0 <= gap <= @roster.extent and every p in 0..gap { @roster.is_taken(p) }
+    invariant every a: Position, b: Position {
+      if @grid.at(a, b) is not none { a != b and @roster.is_taken(a) and @roster.is_taken(b) }
+    }
+
+    invariant every candidate: Candidate { @has(candidate) == (old self).has(candidate) }
+    invariant every a: Candidate, b: Candidate {
+      identical(@result_of(a, b), (old self).result_of(a, b))
+    }
+
+    proof grid.is_symmetric(@grid)
     last = @roster.extent - 1
     if @roster.is_taken(last) {
       gap = @roster.first_gap_from(gap)
@@ -96,12 +188,26 @@ pub fn Triangle.get(self, a: Candidate, b: Candidate) -> edit R? fails Refusal {
 
 // Stores a pair's result, in place of any that it had.
 pub fn Triangle.set(edit self, a: Candidate, b: Candidate, record: R) fails Refusal {
+  claim succeeds == (old self).is_pair(a, b)
+  claim if fails { identical(self, old self) } else { identical(@roster, old @roster) }
+  claim every c: Candidate, d: Candidate {
+    spec is_changed = succeeds and ((c == a and d == b) or (c == b and d == a))
+    identical(@result_of(c, d), if is_changed { some(record) } else { (old self).result_of(c, d) })
+  }
+
   (first, second) = @positions(a, b)
   @grid.set(first, second, record)
 }
 
 // Drops a pair's result, so that it's missing again.
 pub fn Triangle.clear(edit self, a: Candidate, b: Candidate) fails Refusal {
+  claim succeeds == (old self).is_pair(a, b)
+  claim if fails { identical(self, old self) } else { identical(@roster, old @roster) }
+  claim every c: Candidate, d: Candidate {
+    spec is_changed = succeeds and ((c == a and d == b) or (c == b and d == a))
+    identical(@result_of(c, d), if is_changed { none } else { (old self).result_of(c, d) })
+  }
+
   (first, second) = @positions(a, b)
   @grid.clear(first, second)
 }
@@ -158,6 +264,11 @@ pub fn Triangle.missing_partners(self, candidate: Candidate) -> List<Candidate> 
 // are kept, so a later call carries on with the rest.
 pub fn Triangle.fill_missing<R: Plain, E>(edit self, compute: fn(Candidate, Candidate) -> R fails E)
     fails E {
+  claim identical(@roster, old @roster)
+  claim every a: Candidate, b: Candidate {
+    (old self).result_of(a, b) is none or identical(@result_of(a, b), (old self).result_of(a, b))
+  }
+
   @grid.fill_missing(@taken_positions(), (a, b) => {
     compute(@roster.candidate_at(a), @roster.candidate_at(b))
   })
@@ -177,4 +288,30 @@ fn Triangle.positions(self, a: Candidate, b: Candidate) -> (Position, Position) 
 
 fn Triangle.taken_positions(self) -> layout.Selection {
   layout.Selection.of(@grid.bands, position => @roster.is_taken(position))
+}
+
+// Two pairs of candidates are stored in the same cell exactly when they're the same pair.
+pub proof fn pairs_have_own_cells<R: Plain>(
+  pairs: Triangle<R>,
+  a: Candidate,
+  b: Candidate,
+  c: Candidate,
+  d: Candidate,
+) {
+  claim if pairs.cell_of(a, b) is some(first) and pairs.cell_of(c, d) is some(second) {
+    (first == second) == ((a == c and b == d) or (a == d and b == c))
+  }
+
+  if pairs.has(a) and pairs.has(b) and pairs.has(c) and pairs.has(d) {
+    layout.cells_are_distinct(
+      pairs.position(a),
+      pairs.position(b),
+      pairs.position(c),
+      pairs.position(d),
+    )
+  }
+}
+
+spec fn Triangle.cell_of(self, a: Candidate, b: Candidate) -> layout.Cell? {
+  layout.cell_of(try @roster.position_of(a), try @roster.position_of(b))
 }

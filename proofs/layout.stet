@@ -43,6 +43,31 @@ pub proof fn strip_has_only(position: Position, band: Band, a: Position, b: Posi
   masks_have_lanes(position % band_size, row % band_size, column % band_size)
 }
 
+// Each place in a strip's mask is the position's pair with the partner there.
+pub proof fn strip_place_is_pair(position: Position, band: Band, place: Place) {
+  require has_bit(strip_of(position, band).mask, place)
+
+  spec other = partner_at(position, band, place)
+  claim other != position and other / band_size == band
+  claim cell_of(position, other) == Cell { tile: strip_of(position, band).tile, place }
+
+  masks_have_lanes(position % band_size, row_lane(place), column_lane(place))
+  prove place_of(row_lane(place), column_lane(place)) == place
+}
+
+// Each place of `pairs_in` is the cell of two different positions that are in the set.
+pub proof fn selected_place_is_pair(among: Selection, row: Band, column: Band, place: Place) {
+  require column <= row, among.covers(row), has_bit(among.pairs_in(row, column), place)
+
+  spec low = pair_at(row, column, place).0
+  spec high = pair_at(row, column, place).1
+  claim low < high and among.has(low) and among.has(high)
+  claim cell_of(low, high) == Cell { tile: tile_of(row, column), place }
+
+  prove has_bit(below_diagonal, place) == (row_lane(place) > column_lane(place))
+  prove place_of(row_lane(place), column_lane(place)) == place
+}
+
 proof fn tiles_are_distinct(row: Band, column: Band, other_row: Band, other_column: Band) {
   require column <= row, other_column <= other_row
   claim (tile_of(row, column) == tile_of(other_row, other_column))

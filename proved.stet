@@ -1,0 +1,58 @@
+// This file is only here for its proofs. Generic code is proved for the types and closures that
+// it's called with, so this calls each method that edits a triangle.
+
+import ./triangle { Candidate, Triangle }
+
+pub data Likeness { score: F32, flags: u8 }
+
+// `get` lends a place, so it can't have claims of its own. The others speak of `result_of`, and
+// this says that `get` gives just that, in either order.
+pub fn look_up(pairs: Triangle<Likeness>, a: Candidate, b: Candidate) -> Likeness? {
+  claim succeeds == pairs.is_pair(a, b)
+  claim if succeeds {
+    identical(result, pairs.result_of(a, b)) and identical(result, pairs.result_of(b, a))
+  }
+
+  if pairs.get(a, b) is some(record) { record } else { none }
+}
+
+// An edit through `get` is seen in both orders, and by no other pair.
+pub fn overwrite(edit pairs: Triangle<Likeness>, a: Candidate, b: Candidate, value: Likeness) {
+  claim every c: Candidate, d: Candidate {
+    spec was = (old pairs).result_of(c, d)
+    spec is_changed = succeeds and was is not none and ((c == a and d == b) or (c == b and d == a))
+    identical(pairs.result_of(c, d), if is_changed { some(value) } else { was })
+  } by {
+    triangle.pairs_have_own_cells(old pairs, a, b, c, d)
+  }
+
+  if edit pairs.get(a, b) is some(record) { record = value }
+}
+
+pub type Change =
+  | add
+  | retire(Candidate)
+  | merge(Candidate, Candidate)
+  | set(Candidate, Candidate, Likeness)
+  | clear(Candidate, Candidate)
+  | fill(Likeness)
+  | compact
+
+pub fn after(changes: [Change]) -> Triangle<Likeness> {
+  var pairs = Triangle<Likeness>.new(Likeness { score: 0.0, flags: 0 })
+  for change in changes {
+    match change {
+      :add => _ = pairs.add()
+      :retire(candidate) => pairs.retire(candidate)
+      // The order of this closure's arguments matters, so the proof covers that too.
+      :merge(kept, absorbed) =>
+        pairs.merge(kept, absorbed, (own, given) => Likeness { ..own, flags: given.flags })
+      :set(a, b, record) => pairs.set(a, b, record)
+      :clear(a, b) => pairs.clear(a, b)
+      :fill(record) => pairs.fill_missing((_, _) => record)
+      :compact => pairs.compact()
+    }
+  }
+
+  pairs
+}
