@@ -119,7 +119,6 @@ pub fn Grid.clear_all(edit self, position: Position) {
   }
 
   for band in 0..@bands {
-    invariant @bands == old @bands
     invariant every a: Position, b: Position {
       identical(@at(a, b), if is_before(position, band, a, b) { none } else { (old self).at(a, b) })
     }
@@ -160,11 +159,9 @@ pub fn Grid.hand_over(edit self, from: Position, to: Position, combine: fn(R, R)
     )
   }
 
-  proof is_empty_beyond_its_bands(self)
   @clear(from, to)
   spec start = self
   for band in 0..@bands {
-    invariant @bands == old @bands
     invariant every a: Position, b: Position {
       identical(
         @at(a, b),
@@ -216,7 +213,6 @@ fn Grid.combine_strip(edit self, from: Position, to: Position, band: Band, combi
   }
 
   for place in (Places { mask: pending }) {
-    invariant @bands == old @bands
     invariant every k: Place {
       if has_bit(_rest.mask, k) { has_bit(pending, k) }
     }
@@ -238,14 +234,11 @@ fn Grid.combine_strip(edit self, from: Position, to: Position, band: Band, combi
     proof layout.strip_place_is_pair(from, band, place)
     prove every x: Position {
       if x / band_size == band and cell_of(from, x).place == place { x == other }
-    } by {
-      layout.strip_has_cell(from, band, x % band_size)
     }
 
     given = @tiles[strip.tile][place]
     prove identical(@at(from, other), some(given))
     prove identical((old self).at(from, other), some(given)) and other != to
-    prove identical(@at(to, other), (old self).at(to, other))
     proof is_symmetric(old self)
     record = if @get(to, other) is some(own) { combine(own, given) } else { given }
     prove identical(some(record), merged(@at(to, other), some(given), combine))
@@ -278,7 +271,6 @@ pub fn Grid.move(edit self, from: Position, to: Position) {
   }
 
   for band in 0..@bands {
-    invariant @bands == old @bands
     invariant every a: Position, b: Position {
       identical(
         @at(a, b),
@@ -446,13 +438,7 @@ pub fn Grid.fill_missing<R: Plain, E>(
   claim @bands == old @bands and only_filled(old self, self, among)
 
   for row in 0..@bands {
-    invariant @bands == old @bands and only_filled(old self, self, among)
-
-    for column in 0..=row {
-      invariant @bands == old @bands and only_filled(old self, self, among)
-
-      @fill_tile(row, column, among, compute)
-    }
+    for column in 0..=row { @fill_tile(row, column, among, compute) }
   }
 }
 

@@ -136,7 +136,6 @@ pub fn Triangle.merge(edit self, kept: Candidate, absorbed: Candidate, combine: 
       or identical(@result_of(a, b), (old self).result_of(a, b))
   }
 
-  proof grid.is_symmetric(@grid)
   (to, from) = @positions(kept, absorbed)
   @grid.hand_over(from, to, combine)
   @roster.vacate(from)
@@ -154,7 +153,6 @@ pub fn Triangle.compact(edit self) {
   var gap = 0
   while @roster.size < @roster.extent {
     decreases @roster.extent
-    invariant @roster.size == old @roster.size and @roster.added == old @roster.added
     invariant @grid.bands == layout.bands_for(@roster.extent)
     invariant 0 <= gap <= @roster.extent and every p in 0..gap { @roster.is_taken(p) }
     invariant every a: Position, b: Position {

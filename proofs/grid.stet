@@ -21,8 +21,6 @@ spec fn stored<R: Plain>(tiles: [[R; tile_size]], a: Position, b: Position) -> R
 proof fn is_empty_beyond_its_bands<R: Plain>(grid: Grid<R>) {
   claim every a: Position, b: Position {
     if not (grid.covers(a) and grid.covers(b)) { grid.at(a, b) is none }
-  } by {
-    layout.cell_is_inside(a, b, grid.bands)
   }
 }
 

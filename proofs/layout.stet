@@ -64,7 +64,6 @@ pub proof fn selected_place_is_pair(among: Selection, row: Band, column: Band, p
   claim low < high and among.has(low) and among.has(high)
   claim cell_of(low, high) == Cell { tile: tile_of(row, column), place }
 
-  prove has_bit(below_diagonal, place) == (row_lane(place) > column_lane(place))
   prove place_of(row_lane(place), column_lane(place)) == place
 }
 
