@@ -1,4 +1,7 @@
 // The buffer of records, addressed by position. It knows nothing about candidates.
+//
+// Keep any function that has a `proved require` internal. If it were pub, each user's release would
+// have to prove this whole module again for their own closures, which is slow and can fail.
 
 part proofs/grid
 
@@ -141,7 +144,7 @@ fn Grid.clear_strip(edit self, position: Position, band: Band) {
 
 // Hands the results of `from` over to `to`, and drops the one that they have with each other. Where
 // `to` has a result already, it gets `combine(its own, the other)`.
-pub fn Grid.hand_over(edit self, from: Position, to: Position, combine: fn(R, R) -> R) {
+internal fn Grid.hand_over(edit self, from: Position, to: Position, combine: fn(R, R) -> R) {
   proved require from != to and @at(from, from) is none
   claim @bands == old @bands
   claim every a: Position, b: Position {
@@ -248,7 +251,7 @@ fn Grid.combine_strip(edit self, from: Position, to: Position, band: Band, combi
 
 // Moves the results of `from` to `to`, which mustn't have any. It copies each strip whole, with or
 // without results, so that it has no branch to mispredict.
-pub fn Grid.move(edit self, from: Position, to: Position) {
+internal fn Grid.move(edit self, from: Position, to: Position) {
   proved require from != to and @at(from, from) is none
   proved require every other: Position { @at(to, other) is none }
   claim @bands == old @bands
@@ -426,7 +429,7 @@ pub fn Grid.each_missing<R: Plain, E>(self, among: Selection, visit: fn(Position
 }
 
 // Stores a result for each pair that each_missing would visit.
-pub fn Grid.fill_missing<R: Plain, E>(
+internal fn Grid.fill_missing<R: Plain, E>(
   edit self,
   among: Selection,
   compute: fn(Position, Position) -> R fails E,
