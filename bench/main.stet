@@ -85,10 +85,13 @@ fn time_turnover(edit pairs: Triangle<Likeness>, edit rng: random.Rng, count: Si
   pairs.fill_missing((a, b) => likeness(a, b))
 }
 
+fn asked_size() -> CandidateCount? {
+  size = try Env.args().first()?.to_int()
+  if size >= 200 { CandidateCount.of(size) } else { none }
+}
+
 fn main() -> u8 {
-  asked = Env.args().first()?.to_int()
-  size = CandidateCount.of(asked else 0) else 0
-  if size < 200 {
+  size = asked_size() else {
     Log.line("give the number of candidates, which has to be at least 200")
     return 2
   }

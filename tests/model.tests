@@ -166,6 +166,7 @@ fn Both.compare(self) {
 
   listed = @pairs.missing()
   expect listed.map(((a, b)) => key(a.number, b.number)).sorted() == missing.sorted()
+  expect listed.all(((a, b)) => @pairs.position(a) < @pairs.position(b))
   expect @pairs.missing_count() == missing.size
 }
 
