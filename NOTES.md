@@ -4,9 +4,9 @@
 - **What does a merge do to the results?** SPEC.md doesn't say. Here one candidate is kept and the
   other is retired. The kept one gains each result that only the other had, and where both have
   one, the caller's function decides. The result of the two with each other is dropped.
-- **May the buffer move as it grows?** It's one allocation, sized by `room_for`. Adding more
-  candidates than that isn't refused: the buffer is moved to a larger one, and both exist for that
-  moment. Nothing else ever moves it.
+- **May the buffer move as it grows?** The records are one allocation, sized by `room_for`. Adding
+  more candidates than that isn't refused: the buffer may be copied to a larger one, and both exist
+  for that moment. Nothing else ever moves it.
 - **Must compaction keep the candidates in order?** It doesn't here. It fills each gap with the
   last candidate, so its work grows with the gaps and not with the whole triangle.
 
@@ -21,7 +21,7 @@
 6. The pairs that are listed as missing are exactly the current pairs with no result, each once.
 
 ## Other rules
-- A candidate has no pair with itself, and asking for one is refused.
 - A new candidate takes the lowest retired position.
 - A retired position stays a gap until it's taken or compacted, even if it's the last one.
 - A retired candidate's records can't be reached, but their bytes aren't wiped.
+- Missing pairs are listed in the order that they're stored, each with its lower position first.

@@ -1,3 +1,79 @@
 # triangle
+A Stet package that stores one small record for every pair among thousands of candidates, such as a
+similarity score and a few flags for each two antibodies. Candidates can be added, retired and
+merged while it's in use, and it can list the pairs that still lack a result.
 
-A package that stores one small record for every pair of candidates, in a tiled triangle.
+Add it to a program with `stet add PATH/TO/THIS/FOLDER lab/triangle`.
+
+    import lab/triangle { Triangle }
+
+    data Likeness { score: F32, flags: u8 = 0 }
+
+    fn main() {
+      var pairs = Triangle<Likeness>.new(Likeness { score: 0.0 }, room_for: 5000)
+      (a, b, c) = (pairs.add(), pairs.add(), pairs.add())
+      pairs.set(b, c, Likeness { score: 0.75 })
+      Console.print("{pairs.missing_count()} pairs lack a result")  // 2
+
+      pairs.retire(a)
+      pairs.compact()  // This moves c, which is still valid.
+      if pairs.get(c, b) is some(found) { Console.print("{found.score}") }  // 0.75
+    }
+
+demo/main.stet goes through a whole design round. Build it with `stet build demo/main.stet -o tmp/demo`.
+
+| Call | What it does |
+|-|-|
+| `new(blank, room_for)` | Makes an empty triangle. `blank` is any record, and only fills unused memory. |
+| `add()` | Returns a new candidate with no results, in a retired position if there is one. |
+| `retire(c)` | Removes a candidate and its results, and leaves a gap. |
+| `merge(kept, absorbed, combine)` | Retires `absorbed` and gives its results to `kept`. `combine` decides where both have one. |
+| `compact()` | Closes the gaps in place, by moving the last candidates into them. |
+| `get(a, b)` | Returns the pair's result, which you can edit in place, or none. |
+| `set(a, b, record)`, `clear(a, b)` | Stores or drops a pair's result. |
+| `each_result(c, visit)` | Walks one candidate's results, along its row and down its column. |
+| `missing(limit)`, `each_missing(visit)`, `missing_count()` | List, visit or count the pairs with no result. The limit is optional. |
+| `missing_partners(c)` | Lists the candidates that have no result with this one. |
+| `fill_missing(compute)` | Computes and stores each missing result. |
+| `size()`, `gap_count()`, `candidates()`, `has(c)`, `position(c)` | Say who is there, and where. |
+
+A record can be any plain type. A `Candidate` stays valid through compaction, and its `number` counts
+the additions from 0, so it can index a list of your own. A call that's given a retired candidate,
+or the same one twice, fails with a `Refusal`, so a late result can't land on a newcomer. Nothing
+ties a candidate to its triangle, so don't use it with another.
+
+## Memory and speed
+Each pair is stored once, in tiles of 8 x 8 that layout.stet describes, and takes its record and one
+bit. Up to `room_for` candidates the buffer never moves, and beyond that it grows as a List does.
+Compaction keeps the freed memory for later candidates.
+
+These are for 10,000 candidates with the record above, which take 245 MiB, on one core of a Xeon. To
+repeat them, run `stet build bench/main.stet -o tmp/bench && tmp/bench 10000`.
+
+| Work | Time |
+|-|-|
+| Walking a row, or a column | About 3 ns a record, or 4 |
+| `get` at random | 40 ns |
+| `each_missing` or `fill_missing` | 3 ns a missing pair, after a scan of the bits |
+| `retire`, or `merge` | 3 us, or 130 us |
+| `compact` with 100 gaps, or with 5,000 | 3 ms, or 55 ms |
+
+## What's proved
+- A pair reaches the same record in either order, and no two pairs share one. `set`, `clear` and an
+  edit through `get` change that pair and no other.
+- Compaction closes every gap, keeps every candidate and every pair's result, and allocates nothing.
+- A new candidate takes a retired position when there is one, has no results, and changes nobody's.
+- Retiring a candidate leaves the other pairs alone. So does a merge, apart from giving the kept
+  candidate the results that are described above.
+- A retired candidate never comes back. `get`, `set`, `clear`, `retire` and `merge` refuse exactly a
+  retired or unknown candidate, or a pair of one with itself, and then change nothing.
+- `fill_missing` never changes a result that's already there.
+
+The proofs are checked for a record of an F32 and a u8, and for the closures that proved.stet, the
+demo and the benchmark pass. They cover the calls that return. That none panics isn't proved: indexes
+and sums are checked as it runs.
+
+## What's only tested
+The walks, the lists and counts of missing pairs, `candidates`, and what `fill_missing` stores are
+compared with a Map of pairs over generated steps, in tests/model.tests. test/large.sh checks every
+record of 10,000 candidates after each compaction.
