@@ -13,8 +13,6 @@
 
 part proofs/layout
 
-import arrays
-
 pub const band_size = 8
 pub const tile_size = 64
 
@@ -58,8 +56,14 @@ fn spread(lane: Lane) -> Int { lane + (lane & 2) + 3 * (lane & 4) }
 fn gather(place: Place) -> u8 { u8((place & 1) | ((place >> 1) & 2) | ((place >> 2) & 4)) }
 
 // The row and the column of each place.
-const row_lanes: [ByteLane; tile_size] = arrays.filled_by(place => gather(place >> 1))
-const column_lanes: [ByteLane; tile_size] = arrays.filled_by(place => gather(place))
+const row_lanes: [ByteLane; tile_size] = lanes_by_place(1)
+const column_lanes: [ByteLane; tile_size] = lanes_by_place(0)
+
+fn lanes_by_place(first_bit: Int) -> [ByteLane; tile_size] {
+  var lanes: [ByteLane; tile_size] = [0; tile_size]
+  for place in 0..tile_size { lanes[place] = gather(place >> first_bit) }
+  lanes
+}
 
 fn row_lane(place: Place) -> Lane { row_lanes[place] }
 fn column_lane(place: Place) -> Lane { column_lanes[place] }
@@ -124,14 +128,16 @@ pub fn places_of(position: Position, band: Band) -> StripPlaces {
 }
 
 // By the position's lane, and then by whether the other band is lower, the same or higher.
-const strip_places: [[StripPlaces; 3]; band_size] = arrays.filled_by(places_by_side)
+const strip_places: [[StripPlaces; 3]; band_size] = all_strip_places()
 
-fn places_by_side(lane: Int) -> [StripPlaces; 3] {
-  var places: [StripPlaces; 3] = [[0; band_size]; 3]
-  for other in 0..band_size {
-    places[0][other] = u8(place_of(lane, other))
-    places[1][other] = u8(place_of(max(lane, other), min(lane, other)))
-    places[2][other] = u8(place_of(other, lane))
+fn all_strip_places() -> [[StripPlaces; 3]; band_size] {
+  var places: [[StripPlaces; 3]; band_size] = [[[0; band_size]; 3]; band_size]
+  for lane in 0..band_size {
+    for other in 0..band_size {
+      places[lane][0][other] = u8(place_of(lane, other))
+      places[lane][1][other] = u8(place_of(max(lane, other), min(lane, other)))
+      places[lane][2][other] = u8(place_of(other, lane))
+    }
   }
 
   places
