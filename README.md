@@ -52,11 +52,11 @@ repeat them, run `stet build bench/main.stet -o tmp/bench && tmp/bench 10000`.
 
 | Work | Time |
 |-|-|
-| Walking a row, or a column | About 3 ns a record, or 4 |
+| `each_result` | 5 to 6 ns a record on average. A plain row takes about 3, and a column 4 |
 | `get` at random | 40 ns |
-| `each_missing` or `fill_missing` | 3 ns a missing pair, after a scan of the bits |
-| `retire`, or `merge` | 3 us, or 130 us |
-| `compact` with 100 gaps, or with 5,000 | 3 ms, or 55 ms |
+| `each_missing` or `fill_missing` | 2 to 5 ns a missing pair, after a scan of the bits |
+| `retire`, or `merge` | 4 us, or 130 us |
+| `compact` with 100 gaps, or with 5,000 | 3 ms, or 55 to 80 ms |
 
 ## What's proved
 - A pair reaches the same record in either order, and no two pairs share one. `set`, `clear` and an
