@@ -1,4 +1,5 @@
-// Runs the same steps on a Triangle and on a Map of pairs, and compares all that a caller can see.
+// Runs the same steps on a Triangle and on a plain version that keeps a Map of pairs. It compares
+// all that a caller can see, including the order of each list and of the calls to each closure.
 
 import random
 import triangle { Candidate, Refusal, Triangle }
@@ -14,28 +15,68 @@ type Step =
   | compact
   | scatter(u8)
   | fill
+  | fill_some(u8)
+  | batch(u8)
 
 type Few = Int where 1 <= it <= 9
 
 // The model knows candidates by their numbers, and a pair by its lower number and then its higher.
-type Model { current: Set<Size> = Set(), results: Map<(Int, Int), u32> = Map(), gap_count: Int = 0 }
+type Model {
+  // By position. A gap is none.
+  seats: List<Size?> = [],
+  results: Map<(Int, Int), u32> = Map(),
+}
 
 fn key(a: Int, b: Int) -> (Int, Int) { (min(a, b), max(a, b)) }
 
+fn Model.has(self, number: Size) -> Bool { @seats.has(number) }
+
+fn Model.current(self) -> List<Size> { @seats.filter_map(seat => seat) }
+
+fn Model.add(edit self, number: Size) {
+  if @seats.find(none) is some(gap) { @seats[gap] = number } else { @seats.push(number) }
+}
+
 fn Model.retire(edit self, number: Size) {
-  _ = @current.swap_remove(number)
+  @seats[@seats.find(number) else panic("it was retired already")] = none
   @results.retain((pair, _) => pair.0 != number and pair.1 != number)
-  @gap_count += 1
+}
+
+fn Model.compact(edit self) {
+  while @seats.find(none) is some(gap) { _ = @seats.swap_remove(gap) }
+}
+
+// Pairs are stored by tiles of 8 x 8, and within a tile by the interleaved bits of their positions.
+fn storage_order(low: Int, high: Int) -> [Int; 8] {
+  [high / 8, low / 8, high & 4, low & 4, high & 2, low & 2, high & 1, low & 1]
+}
+
+// Each pair has the number at the lower position first.
+fn Model.missing(self) -> List<(Size, Size)> {
+  var found = List<([Int; 8], (Size, Size))>()
+  for high, second in @seats {
+    for low, first in @seats[..high] {
+      if first is some(a) and second is some(b) and not @results.has(key(a, b)) {
+        found.push((storage_order(low, high), (a, b)))
+      }
+    }
+  }
+
+  found.sorted().map(((_, pair)) => pair)
+}
+
+fn numbers(pairs: [(Candidate, Candidate)]) -> List<(Size, Size)> {
+  pairs.map(((a, b)) => (a.number, b.number))
 }
 
 // The order of the arguments matters here, so that a swap is noticed.
 fn blend(kept: u32, absorbed: u32) -> u32 { kept *% 3 +% absorbed }
 
-fn Model.merge(edit self, kept: Size, absorbed: Size) {
-  for other in @current.keys() {
+fn Model.merge(edit self, kept: Size, absorbed: Size, combine: fn(u32, u32) -> u32) {
+  for other in @current() {
     if other == kept or other == absorbed { continue }
     given = @results.get(key(absorbed, other)) else continue
-    record = if @results.get(key(kept, other)) is some(own) { blend(own, given) } else { given }
+    record = if @results.get(key(kept, other)) is some(own) { combine(own, given) } else { given }
     @results[key(kept, other)] = record
   }
 
@@ -43,8 +84,8 @@ fn Model.merge(edit self, kept: Size, absorbed: Size) {
 }
 
 fn Model.refusal(self, a: Candidate, b: Candidate) -> Refusal? {
-  if not @current.has(a.number) { return :retired(a) }
-  if not @current.has(b.number) { return :retired(b) }
+  if not @has(a.number) { return :retired(a) }
+  if not @has(b.number) { return :retired(b) }
   if a == b { :paired_with_itself(a) } else { none }
 }
 
@@ -59,17 +100,11 @@ fn Both.new(count: Size) -> Both {
 fn Both.pick(self, choice: u8) -> Candidate { @everyone[Int(choice) % @everyone.size] }
 
 fn Both.add(edit self) {
-  taken = @pairs.candidates().map(candidate => @pairs.position(candidate))
   added = @pairs.add()
   expect added.number == @everyone.size
-
-  var lowest_free = 0
-  while taken.has(lowest_free) { lowest_free += 1 }
-  expect @pairs.position(added) == lowest_free
-
   @everyone.push(added)
-  @model.current.add(added.number)
-  if @model.gap_count > 0 { @model.gap_count -= 1 }
+  @model.add(added.number)
+  expect @pairs.position(added) == @model.seats.find(added.number)
 }
 
 fn Both.set(edit self, a: Candidate, b: Candidate, record: u32) {
@@ -79,6 +114,24 @@ fn Both.set(edit self, a: Candidate, b: Candidate, record: u32) {
   if refusal is none { @model.results[key(a.number, b.number)] = record }
 }
 
+type Enough {}
+
+// Fills the missing pairs until `limit` are done, and then fails the computation.
+fn Both.fill(edit self, limit: Size) {
+  expected = @model.missing()
+  var done = 0
+  @pairs.fill_missing((a, b) => {
+    expect (a.number, b.number) == expected[done]
+    if done == limit { fail Enough {} }
+    record = u32(1000 * a.number + b.number)
+    @model.results[key(a.number, b.number)] = record
+    done += 1
+    record
+  }) catch Enough {} {}
+
+  expect done == min(limit, expected.size)
+}
+
 fn Both.take_step(edit self, step: Step) {
   var refusal: Refusal? = none
   match step {
@@ -86,7 +139,7 @@ fn Both.take_step(edit self, step: Step) {
     :retire(choice) => {
       leaver = @pick(choice)
       @pairs.retire(leaver) catch e { refusal = e }
-      if @model.current.has(leaver.number) {
+      if @model.has(leaver.number) {
         expect refusal is none
         @model.retire(leaver.number)
       } else {
@@ -102,9 +155,23 @@ fn Both.take_step(edit self, step: Step) {
     }
     :merge(first, second) => {
       (kept, absorbed) = (@pick(first), @pick(second))
-      @pairs.merge(kept, absorbed, blend) catch e { refusal = e }
+      var calls = List<(u32, u32)>(), expected = List<(u32, u32)>()
+      @pairs.merge(kept, absorbed, (own, given) => {
+        calls.push((own, given))
+        blend(own, given)
+      }) catch e {
+        refusal = e
+      }
+
       expect refusal == @model.refusal(kept, absorbed)
-      if refusal is none { @model.merge(kept.number, absorbed.number) }
+      if refusal is none {
+        @model.merge(kept.number, absorbed.number, (own, given) => {
+          expected.push((own, given))
+          blend(own, given)
+        })
+      }
+
+      expect calls == expected
     }
     // Retires about half of the candidates, so that compaction frees whole bands.
     :thin(seed) => {
@@ -118,15 +185,16 @@ fn Both.take_step(edit self, step: Step) {
     }
     :compact => {
       @pairs.compact()
-      @model.gap_count = 0
+      @model.compact()
       expect @pairs.candidates().all(candidate => @pairs.position(candidate) < @pairs.size())
     }
-    :fill => @pairs.fill_missing((a, b) => {
-      record = u32(1000 * a.number + b.number)
-      expect @model.refusal(a, b) is none
-      expect @model.results.put(key(a.number, b.number), record) is none
-      record
-    })
+    :fill => @fill(1 << 32)
+    :fill_some(limit) => @fill(limit)
+    :batch(limit) => {
+      batch = @pairs.missing(limit)
+      expect numbers(batch) == @model.missing().first_items(limit)
+      for (a, b) in batch { @set(a, b, u32(7000 * a.number + b.number)) }
+    }
     // Gives about half of the pairs a new result, so that later steps have something to damage.
     :scatter(seed) => {
       var rng = random.new(seed)
@@ -142,12 +210,11 @@ fn Both.take_step(edit self, step: Step) {
 
 fn Both.compare(self) {
   current = @pairs.candidates()
-  expect Set.of(current.map(candidate => candidate.number)) == @model.current
-  expect @pairs.size() == @model.current.size and current.size == @model.current.size
-  expect @pairs.gap_count() == @model.gap_count
-  expect @everyone.all(candidate => @pairs.has(candidate) == @model.current.has(candidate.number))
+  expect current.map(candidate => candidate.number) == @model.current()
+  expect current.all(candidate => @model.seats[@pairs.position(candidate)] == candidate.number)
+  expect @pairs.size() == current.size and @pairs.gap_count() == @model.seats.size - current.size
+  expect @everyone.all(candidate => @pairs.has(candidate) == @model.has(candidate.number))
 
-  var missing = List<(Int, Int)>()
   for a in current {
     var results = List<(Candidate, u32)>(), partners = List<Candidate>()
     for b in current {
@@ -155,7 +222,6 @@ fn Both.compare(self) {
       expected = @model.results.get(key(a.number, b.number))
       expect @pairs.get(a, b) == expected
       if expected is some(record) { results.push((b, record)) } else { partners.push(b) }
-      if expected is none and a.number < b.number { missing.push((a.number, b.number)) }
     }
 
     var walked = List<(Candidate, u32)>()
@@ -164,9 +230,10 @@ fn Both.compare(self) {
     expect @pairs.missing_partners(a) == partners
   }
 
-  listed = @pairs.missing()
-  expect listed.map(((a, b)) => key(a.number, b.number)).sorted() == missing.sorted()
-  expect listed.all(((a, b)) => @pairs.position(a) < @pairs.position(b))
+  missing = @model.missing()
+  var visited = List<(Candidate, Candidate)>()
+  @pairs.each_missing((a, b) => visited.push((a, b)))
+  expect numbers(visited) == missing and @pairs.missing() == visited
   expect @pairs.missing_count() == missing.size
 }
 
@@ -219,3 +286,20 @@ test "it behaves like a Map of pairs over a long run with many bands" {
     for _ in 0..35 { both.add() }
   }
 }
+
+// Most steps here meet a triangle with every result, or with only a newcomer's missing.
+test "it behaves like a Map of pairs over the rounds of a campaign" {
+  set_time_limit(120s)
+  var both = Both.new(each(40, 64, 131)), rng = random.new(4)
+  for _ in 0..2 {
+    var steps: List<Step> = [:fill, :merge(any_choice(edit rng), any_choice(edit rng))]
+    for _ in 0..5 { steps.push(:retire(any_choice(edit rng))) }
+    steps.append([:add(2), :compact, :add(9), :batch(200), :fill_some(200)])
+    for step in steps {
+      both.take_step(step)
+      if step is not :retire(_) { both.compare() }
+    }
+  }
+}
+
+fn any_choice(edit rng: random.Rng) -> u8 { u8.wrap(rng.next()) }
