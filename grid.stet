@@ -22,7 +22,7 @@ pub type Grid<R: Plain> {
   blank: R,
   pub readonly bands: BandCount = 0,
 }
-  claim @tiles.size == layout.tiles_for(@bands) and @known.size == @tiles.size
+  tested claim @tiles.size == layout.tiles_for(@bands) and @known.size == @tiles.size
 
 // What the grid holds for a pair. Beyond its bands, that's nothing.
 pub spec fn Grid.at(self, a: Position, b: Position) -> R? {
@@ -40,8 +40,8 @@ pub spec fn Grid.at(self, a: Position, b: Position) -> R? {
 pub spec fn Grid.covers(self, position: Position) -> Bool { position < @bands * band_size }
 
 pub fn Grid.new(blank: R, room_for: PositionCount) -> Grid<R> {
-  claim result.bands == 0
-  claim every a: Position, b: Position { result.at(a, b) is none }
+  tested claim result.bands == 0
+  tested claim every a: Position, b: Position { result.at(a, b) is none }
 
   var grid = Grid<R> { tiles: [], known: [], blank }
   tile_count = layout.tiles_for(layout.bands_for(room_for))
@@ -52,8 +52,8 @@ pub fn Grid.new(blank: R, room_for: PositionCount) -> Grid<R> {
 
 // Adds empty tiles until there are enough for this many positions.
 pub fn Grid.grow_to(edit self, positions: PositionCount) {
-  claim @bands == max(old @bands, layout.bands_for(positions))
-  claim every a: Position, b: Position { identical(@at(a, b), (old self).at(a, b)) }
+  tested claim @bands == max(old @bands, layout.bands_for(positions))
+  tested claim every a: Position, b: Position { identical(@at(a, b), (old self).at(a, b)) }
 
   bands = layout.bands_for(positions)
   if bands <= @bands { return }
@@ -65,8 +65,8 @@ pub fn Grid.grow_to(edit self, positions: PositionCount) {
 // Drops the tiles that this many positions don't need. Their memory is kept for later growth, since
 // giving it back would copy the rest to a second buffer.
 pub fn Grid.shrink_to(edit self, positions: PositionCount) {
-  claim @bands == min(old @bands, layout.bands_for(positions))
-  claim every a: Position, b: Position {
+  tested claim @bands == min(old @bands, layout.bands_for(positions))
+  tested claim every a: Position, b: Position {
     identical(@at(a, b), if @covers(a) and @covers(b) { (old self).at(a, b) } else { none })
   } by {
     layout.cell_is_inside(a, b, @bands)
@@ -85,8 +85,8 @@ pub fn Grid.get(self, a: Position, b: Position) -> edit R? {
 }
 
 pub fn Grid.set(edit self, a: Position, b: Position, record: R) {
-  claim @bands == old @bands
-  claim every c: Position, d: Position {
+  tested claim @bands == old @bands
+  tested claim every c: Position, d: Position {
     identical(@at(c, d), if same_pair(a, b, c, d) { some(record) } else { (old self).at(c, d) })
   } by {
     layout.cells_are_distinct(a, b, c, d)
@@ -98,8 +98,8 @@ pub fn Grid.set(edit self, a: Position, b: Position, record: R) {
 }
 
 pub fn Grid.clear(edit self, a: Position, b: Position) {
-  claim @bands == old @bands
-  claim every c: Position, d: Position {
+  tested claim @bands == old @bands
+  tested claim every c: Position, d: Position {
     identical(@at(c, d), if same_pair(a, b, c, d) { none } else { (old self).at(c, d) })
   } by {
     layout.cells_are_distinct(a, b, c, d)
@@ -111,8 +111,8 @@ pub fn Grid.clear(edit self, a: Position, b: Position) {
 
 // Drops all of a position's results. Only the masks are touched.
 pub fn Grid.clear_all(edit self, position: Position) {
-  claim @bands == old @bands
-  claim every a: Position, b: Position {
+  tested claim @bands == old @bands
+  tested claim every a: Position, b: Position {
     identical(
       @at(a, b),
       if a != b and (a == position or b == position) { none } else { (old self).at(a, b) },
@@ -131,8 +131,8 @@ pub fn Grid.clear_all(edit self, position: Position) {
 }
 
 fn Grid.clear_strip(edit self, position: Position, band: Band) {
-  claim @bands == old @bands
-  claim every a: Position, b: Position {
+  tested claim @bands == old @bands
+  tested claim every a: Position, b: Position {
     identical(@at(a, b), if is_in_strip(position, band, a, b) { none } else { (old self).at(a, b) })
   } by {
     layout.strip_has_only(position, band, a, b)
@@ -146,8 +146,8 @@ fn Grid.clear_strip(edit self, position: Position, band: Band) {
 // `to` has a result already, it gets `combine(its own, the other)`.
 internal fn Grid.hand_over(edit self, from: Position, to: Position, combine: fn(R, R) -> R) {
   proved require from != to and @at(from, from) is none
-  claim @bands == old @bands
-  claim every a: Position, b: Position {
+  tested claim @bands == old @bands
+  tested claim every a: Position, b: Position {
     spec was = (old self).at(a, b)
     spec other = partner_of(to, a, b)
     identical(
@@ -191,8 +191,8 @@ pub spec fn merged<R: Plain>(own: R?, given: R?, combine: fn(R, R) -> R) -> R? {
 
 fn Grid.combine_strip(edit self, from: Position, to: Position, band: Band, combine: fn(R, R) -> R) {
   proved require from != to and @at(from, from) is none and @at(from, to) is none
-  claim @bands == old @bands
-  claim every a: Position, b: Position {
+  tested claim @bands == old @bands
+  tested claim every a: Position, b: Position {
     spec was = (old self).at(a, b)
     identical(
       @at(a, b),
@@ -254,8 +254,8 @@ fn Grid.combine_strip(edit self, from: Position, to: Position, band: Band, combi
 internal fn Grid.move(edit self, from: Position, to: Position) {
   proved require from != to and @at(from, from) is none
   proved require every other: Position { @at(to, other) is none }
-  claim @bands == old @bands
-  claim every a: Position, b: Position {
+  tested claim @bands == old @bands
+  tested claim every a: Position, b: Position {
     identical(
       @at(a, b),
       if a == from or b == from {
@@ -299,8 +299,8 @@ fn Grid.move_strip(edit self, from: Position, to: Position, band: Band) {
     if other / band_size == band { @at(to, other) is none }
   }
 
-  claim @bands == old @bands
-  claim every a: Position, b: Position {
+  tested claim @bands == old @bands
+  tested claim every a: Position, b: Position {
     identical(
       @at(a, b),
       if is_in_strip(from, band, a, b) {
@@ -438,7 +438,7 @@ internal fn Grid.fill_missing<R: Plain, E>(
     if band < @bands { among.covers(band) }
   }
 
-  claim @bands == old @bands and only_filled(old self, self, among)
+  tested claim @bands == old @bands and only_filled(old self, self, among)
 
   for row in 0..@bands {
     for column in 0..=row { @fill_tile(row, column, among, compute) }
@@ -462,7 +462,7 @@ fn Grid.fill_tile<R: Plain, E>(
 ) fails E {
   require column <= row
   proved require among.covers(row)
-  claim @bands == old @bands and only_filled(old self, self, among)
+  tested claim @bands == old @bands and only_filled(old self, self, among)
 
   tile = layout.tile_of(row, column)
   missing = among.pairs_in(row, column) & ~@known[tile]

@@ -28,24 +28,27 @@ pub type Roster {
   // The number of positions in use, gaps included.
   pub readonly extent: PositionCount = 0,
 }
-  claim @positions.size == @seats.size and @extent <= @seats.size
-  claim every position in @positions { position < @seats.size }
-  claim every position, seat in @seats { @positions.get(seat.candidate.slot) == position }
-  claim every position, seat in @seats {
+  tested claim @positions.size == @seats.size and @extent <= @seats.size
+  tested claim every position in @positions { position < @seats.size }
+  tested claim every position, seat in @seats { @positions.get(seat.candidate.slot) == position }
+  tested claim every position, seat in @seats {
     if seat.is_taken { position < @extent and seat.candidate.number < @added }
   }
-  claim @size <= @extent and @size == @seats[..@extent].count(seat => seat.is_taken)
+  tested claim @size <= @extent and @size == @seats[..@extent].count(seat => seat.is_taken)
 
 pub fn Roster.new() -> Roster {
-  claim result.size == 0 and result.extent == 0
+  tested claim result.size == 0 and result.extent == 0
 
   Roster {}
 }
 
 // Returns none if the candidate has been retired.
 pub fn Roster.position_of(self, candidate: Candidate) -> Position? {
-  claim if result is some(found) { @is_taken(found) and @seats[found].candidate == candidate }
-  claim if result is not none { candidate.number < @added }
+  tested claim if result is some(found) {
+    @is_taken(found) and @seats[found].candidate == candidate
+  }
+
+  tested claim if result is not none { candidate.number < @added }
 
   position = try @positions.get(candidate.slot)
   seat = @seats[position]
@@ -68,14 +71,14 @@ pub fn Roster.candidates(self) -> List<Candidate> {
 
 // Seats a new candidate in the lowest gap, or at the end if there's none.
 pub fn Roster.add(edit self) -> Candidate {
-  claim result.number == old @added and @added == old @added + 1 and @size == old @size + 1
-  claim @extent == if old @size < old @extent { old @extent } else { old @extent + 1 }
-  claim @position_of(result) is some(taken) and not (old self).is_taken(taken)
-  claim every p: Position {
+  tested claim result.number == old @added and @added == old @added + 1 and @size == old @size + 1
+  tested claim @extent == if old @size < old @extent { old @extent } else { old @extent + 1 }
+  tested claim @position_of(result) is some(taken) and not (old self).is_taken(taken)
+  tested claim every p: Position {
     @is_taken(p) == ((old self).is_taken(p) or @position_of(result) == p)
   }
 
-  claim every other: Candidate {
+  tested claim every other: Candidate {
     other == result or @position_of(other) == (old self).position_of(other)
   }
 
@@ -98,9 +101,9 @@ pub fn Roster.add(edit self) -> Candidate {
 
 pub fn Roster.vacate(edit self, position: Position) {
   require @is_taken(position)
-  claim @size == old @size - 1 and @extent == old @extent and @added == old @added
-  claim every p: Position { @is_taken(p) == ((old self).is_taken(p) and p != position) }
-  claim every candidate: Candidate {
+  tested claim @size == old @size - 1 and @extent == old @extent and @added == old @added
+  tested claim every p: Position { @is_taken(p) == ((old self).is_taken(p) and p != position) }
+  tested claim every candidate: Candidate {
     spec was = (old self).position_of(candidate)
     @position_of(candidate) == if was == position { none } else { was }
   }
@@ -112,9 +115,11 @@ pub fn Roster.vacate(edit self, position: Position) {
 // Takes the last position out of use. It has to be a gap.
 pub fn Roster.drop_last(edit self) {
   require @extent > 0, not @is_taken(@extent - 1)
-  claim @size == old @size and @extent == old @extent - 1 and @added == old @added
-  claim every p: Position { @is_taken(p) == (old self).is_taken(p) }
-  claim every candidate: Candidate { @position_of(candidate) == (old self).position_of(candidate) }
+  tested claim @size == old @size and @extent == old @extent - 1 and @added == old @added
+  tested claim every p: Position { @is_taken(p) == (old self).is_taken(p) }
+  tested claim every candidate: Candidate {
+    @position_of(candidate) == (old self).position_of(candidate)
+  }
 
   @extent -= 1
 }
@@ -122,12 +127,12 @@ pub fn Roster.drop_last(edit self) {
 // Moves a candidate into a gap, and leaves a gap behind.
 pub fn Roster.reseat(edit self, from: Position, to: Position) {
   require @is_taken(from), to < @extent, not @is_taken(to)
-  claim @size == old @size and @extent == old @extent and @added == old @added
-  claim every p: Position {
+  tested claim @size == old @size and @extent == old @extent and @added == old @added
+  tested claim every p: Position {
     @is_taken(p) == (p == to or ((old self).is_taken(p) and p != from))
   }
 
-  claim every candidate: Candidate {
+  tested claim every candidate: Candidate {
     spec was = (old self).position_of(candidate)
     @position_of(candidate) == if was == from { some(to) } else { was }
   }
@@ -140,10 +145,10 @@ pub fn Roster.reseat(edit self, from: Position, to: Position) {
 // Returns `extent` if there's no gap from there on.
 pub fn Roster.first_gap_from(self, start: PositionCount) -> PositionCount {
   require start <= @extent
-  claim start <= result <= @extent
-  claim every p in start..result { @is_taken(p) }
-  claim if result < @extent { not @is_taken(result) }
-  claim if @size < @extent and (every p in 0..start { @is_taken(p) }) { result < @extent }
+  tested claim start <= result <= @extent
+  tested claim every p in start..result { @is_taken(p) }
+  tested claim if result < @extent { not @is_taken(result) }
+  tested claim if @size < @extent and (every p in 0..start { @is_taken(p) }) { result < @extent }
 
   var position = start
   while position < @extent and @seats[position].is_taken { position += 1 }

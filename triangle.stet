@@ -25,9 +25,9 @@ Refusal is Shown {
 
 // Each pair of candidates has either one record of type R, which is its result, or none yet.
 pub type Triangle<R: Plain> { roster: Roster, grid: Grid<R> }
-  claim @grid.bands == layout.bands_for(@roster.extent)
+  tested claim @grid.bands == layout.bands_for(@roster.extent)
   // A gap holds no results, so whoever takes it has nothing to inherit.
-  claim every a: Position, b: Position {
+  tested claim every a: Position, b: Position {
     if @grid.at(a, b) is not none { a != b and @roster.is_taken(a) and @roster.is_taken(b) }
   }
   // A retired candidate never comes back.
@@ -55,7 +55,7 @@ pub spec fn Triangle.has_retired(self, candidate: Candidate) -> Bool {
 // The buffer stays where it is for as long as there are at most `room_for` candidates. With more,
 // it's copied to a larger one as a List would be.
 pub fn Triangle.new(blank: R, room_for: CandidateCount = 0) -> Triangle<R> {
-  claim result.size() == 0 and result.gap_count() == 0
+  tested claim result.size() == 0 and result.gap_count() == 0
 
   Triangle { roster: Roster.new(), grid: Grid.new(blank, room_for) }
 }
@@ -76,15 +76,18 @@ pub fn Triangle.candidates(self) -> List<Candidate> { @roster.candidates() }
 
 // Adds a candidate that has no results. It takes the lowest retired position, if there is one.
 pub fn Triangle.add(edit self) -> Candidate {
-  claim @has(result) and not (old self).has(result) and not (old self).has_retired(result)
-  claim @size() == (old self).size() + 1 and @gap_count() == max((old self).gap_count() - 1, 0)
-  claim if (old self).gap_count() > 0 {
+  tested claim @has(result) and not (old self).has(result) and not (old self).has_retired(result)
+  tested claim @size() == (old self).size() + 1
+    and @gap_count() == max((old self).gap_count() - 1, 0)
+  tested claim if (old self).gap_count() > 0 {
     @position(result) < (old self).size() + (old self).gap_count()
   }
 
-  claim every other: Candidate { @result_of(result, other) is none }
-  claim every other: Candidate { other == result or @has(other) == (old self).has(other) }
-  claim every a: Candidate, b: Candidate { identical(@result_of(a, b), (old self).result_of(a, b)) }
+  tested claim every other: Candidate { @result_of(result, other) is none }
+  tested claim every other: Candidate { other == result or @has(other) == (old self).has(other) }
+  tested claim every a: Candidate, b: Candidate {
+    identical(@result_of(a, b), (old self).result_of(a, b))
+  }
 
   candidate = @roster.add()
   @grid.grow_to(@roster.extent)
@@ -93,14 +96,19 @@ pub fn Triangle.add(edit self) -> Candidate {
 
 // Removes a candidate and its results. That leaves a gap, and moves nobody.
 pub fn Triangle.retire(edit self, candidate: Candidate) fails Refusal {
-  claim succeeds == (old self).has(candidate)
-  claim if succeeds { @has_retired(candidate) }
-  claim if fails { identical(self, old self) } else { @gap_count() == (old self).gap_count() + 1 }
-  claim every other: Candidate {
+  tested claim succeeds == (old self).has(candidate)
+  tested claim if succeeds { @has_retired(candidate) }
+  tested claim if fails {
+    identical(self, old self)
+  } else {
+    @gap_count() == (old self).gap_count() + 1
+  }
+
+  tested claim every other: Candidate {
     @has(other) == ((old self).has(other) and other != candidate)
   }
 
-  claim every a: Candidate, b: Candidate {
+  tested claim every a: Candidate, b: Candidate {
     a == candidate or b == candidate or identical(@result_of(a, b), (old self).result_of(a, b))
   }
 
@@ -113,14 +121,14 @@ pub fn Triangle.retire(edit self, candidate: Candidate) fails Refusal {
 // candidate, that becomes `combine(kept's, absorbed's)`. Their result with each other is dropped.
 pub fn Triangle.merge(edit self, kept: Candidate, absorbed: Candidate, combine: fn(R, R) -> R)
     fails Refusal {
-  claim succeeds == (old self).is_pair(kept, absorbed)
-  claim if fails { identical(self, old self) }
-  claim if succeeds { @has_retired(absorbed) }
-  claim if succeeds {
+  tested claim succeeds == (old self).is_pair(kept, absorbed)
+  tested claim if fails { identical(self, old self) }
+  tested claim if succeeds { @has_retired(absorbed) }
+  tested claim if succeeds {
     every other: Candidate { @has(other) == ((old self).has(other) and other != absorbed) }
   }
 
-  claim every other: Candidate {
+  tested claim every other: Candidate {
     spec own = (old self).result_of(kept, other)
     spec given = (old self).result_of(absorbed, other)
     if succeeds and @is_pair(kept, other) {
@@ -128,7 +136,7 @@ pub fn Triangle.merge(edit self, kept: Candidate, absorbed: Candidate, combine: 
     }
   }
 
-  claim every a: Candidate, b: Candidate {
+  tested claim every a: Candidate, b: Candidate {
     a == kept
       or b == kept
       or a == absorbed
@@ -146,9 +154,11 @@ pub fn Triangle.merge(edit self, kept: Candidate, absorbed: Candidate, combine: 
 pub fn Triangle.compact(edit self) {
   claim never allocates
   claim terminates
-  claim @gap_count() == 0 and @size() == (old self).size()
-  claim every candidate: Candidate { @has(candidate) == (old self).has(candidate) }
-  claim every a: Candidate, b: Candidate { identical(@result_of(a, b), (old self).result_of(a, b)) }
+  tested claim @gap_count() == 0 and @size() == (old self).size()
+  tested claim every candidate: Candidate { @has(candidate) == (old self).has(candidate) }
+  tested claim every a: Candidate, b: Candidate {
+    identical(@result_of(a, b), (old self).result_of(a, b))
+  }
 
   var gap = 0
   while @roster.size < @roster.extent {
@@ -186,9 +196,9 @@ pub fn Triangle.get(self, a: Candidate, b: Candidate) -> edit R? fails Refusal {
 
 // Stores a pair's result, in place of any that it had.
 pub fn Triangle.set(edit self, a: Candidate, b: Candidate, record: R) fails Refusal {
-  claim succeeds == (old self).is_pair(a, b)
-  claim if fails { identical(self, old self) } else { identical(@roster, old @roster) }
-  claim every c: Candidate, d: Candidate {
+  tested claim succeeds == (old self).is_pair(a, b)
+  tested claim if fails { identical(self, old self) } else { identical(@roster, old @roster) }
+  tested claim every c: Candidate, d: Candidate {
     spec is_changed = succeeds and ((c == a and d == b) or (c == b and d == a))
     identical(@result_of(c, d), if is_changed { some(record) } else { (old self).result_of(c, d) })
   }
@@ -199,9 +209,9 @@ pub fn Triangle.set(edit self, a: Candidate, b: Candidate, record: R) fails Refu
 
 // Drops a pair's result, so that it's missing again.
 pub fn Triangle.clear(edit self, a: Candidate, b: Candidate) fails Refusal {
-  claim succeeds == (old self).is_pair(a, b)
-  claim if fails { identical(self, old self) } else { identical(@roster, old @roster) }
-  claim every c: Candidate, d: Candidate {
+  tested claim succeeds == (old self).is_pair(a, b)
+  tested claim if fails { identical(self, old self) } else { identical(@roster, old @roster) }
+  tested claim every c: Candidate, d: Candidate {
     spec is_changed = succeeds and ((c == a and d == b) or (c == b and d == a))
     identical(@result_of(c, d), if is_changed { none } else { (old self).result_of(c, d) })
   }
@@ -262,8 +272,8 @@ pub fn Triangle.missing_partners(self, candidate: Candidate) -> List<Candidate> 
 // are kept, so a later call carries on with the rest.
 pub fn Triangle.fill_missing<R: Plain, E>(edit self, compute: fn(Candidate, Candidate) -> R fails E)
     fails E {
-  claim identical(@roster, old @roster)
-  claim every a: Candidate, b: Candidate {
+  tested claim identical(@roster, old @roster)
+  tested claim every a: Candidate, b: Candidate {
     (old self).result_of(a, b) is none or identical(@result_of(a, b), (old self).result_of(a, b))
   }
 
@@ -296,7 +306,7 @@ pub proof fn pairs_have_own_cells<R: Plain>(
   c: Candidate,
   d: Candidate,
 ) {
-  claim if pairs.cell_of(a, b) is some(first) and pairs.cell_of(c, d) is some(second) {
+  tested claim if pairs.cell_of(a, b) is some(first) and pairs.cell_of(c, d) is some(second) {
     (first == second) == ((a == c and b == d) or (a == d and b == c))
   }
 
