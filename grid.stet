@@ -6,8 +6,8 @@
 part proofs/grid
 
 import ./layout {
-  Band, BandCount, Cell, Place, Places, Position, PositionCount, Selection, band_size, bit, cell_of,
-  is_in_strip, same_pair, strip_of, tile_size,
+  Band, BandCount, Cell, Lanes, Place, Places, Position, PositionCount, band_size, bit, cell_of,
+  is_among, is_in_strip, same_pair, strip_of, tile_size,
 }
 
 // How many tiles ahead a walk asks for its records.
@@ -415,12 +415,12 @@ pub fn Grid.each_missing_partner(self, position: Position, visit: fn(Position)) 
 pub fn Grid.result_count(self) -> Int { @known.sum(mask => Int(mask.count_ones())) }
 
 // Visits the pairs of selected positions that have no result, in the order that they're stored.
-pub fn Grid.each_missing<R: Plain, E>(self, among: Selection, visit: fn(Position, Position) fails E)
+pub fn Grid.each_missing<R: Plain, E>(self, among: [Lanes], visit: fn(Position, Position) fails E)
     fails E {
   for row in 0..@bands {
     for column in 0..=row {
       tile = layout.tile_of(row, column)
-      for place in (Places { mask: among.pairs_in(row, column) & ~@known[tile] }) {
+      for place in (Places { mask: layout.pairs_among(among, row, column) & ~@known[tile] }) {
         (low, high) = layout.pair_at(row, column, place)
         visit(low, high)
       }
@@ -429,15 +429,11 @@ pub fn Grid.each_missing<R: Plain, E>(self, among: Selection, visit: fn(Position
 }
 
 // Stores a result for each pair that each_missing would visit.
-internal fn Grid.fill_missing<R: Plain, E>(
+pub fn Grid.fill_missing<R: Plain, E>(
   edit self,
-  among: Selection,
+  among: [Lanes],
   compute: fn(Position, Position) -> R fails E,
 ) fails E {
-  proved require every band: Band {
-    if band < @bands { among.covers(band) }
-  }
-
   tested claim @bands == old @bands and only_filled(old self, self, among)
 
   for row in 0..@bands {
@@ -446,10 +442,10 @@ internal fn Grid.fill_missing<R: Plain, E>(
 }
 
 // Whether the only changes are new results for pairs of selected positions.
-pub spec fn only_filled<R: Plain>(before: Grid<R>, after: Grid<R>, among: Selection) -> Bool {
+pub spec fn only_filled<R: Plain>(before: Grid<R>, after: Grid<R>, among: [Lanes]) -> Bool {
   every a: Position, b: Position {
     identical(after.at(a, b), before.at(a, b))
-      or (before.at(a, b) is none and a != b and among.has(a) and among.has(b))
+      or (before.at(a, b) is none and a != b and is_among(among, a) and is_among(among, b))
   }
 }
 
@@ -457,15 +453,14 @@ fn Grid.fill_tile<R: Plain, E>(
   edit self,
   row: Band,
   column: Band,
-  among: Selection,
+  among: [Lanes],
   compute: fn(Position, Position) -> R fails E,
 ) fails E {
   require column <= row
-  proved require among.covers(row)
   tested claim @bands == old @bands and only_filled(old self, self, among)
 
   tile = layout.tile_of(row, column)
-  missing = among.pairs_in(row, column) & ~@known[tile]
+  missing = layout.pairs_among(among, row, column) & ~@known[tile]
   for place in (Places { mask: missing }) {
     invariant every k: Place {
       if has_bit(_rest.mask, k) { has_bit(missing, k) }

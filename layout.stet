@@ -149,65 +149,34 @@ pub fn partner_at(position: Position, band: Band, place: Place) -> Position {
   position_at(band, row_lane(place) ^ column_lane(place) ^ (position % band_size))
 }
 
-// A set of positions, kept so that a tile's pairs within the set take one step to find.
-pub type Selection {
-  // By band, the places whose row is in the set, and those whose column is.
-  rows: List<u64>,
-  columns: List<u64>,
+// Some of a band's positions, with a bit for each lane. A list of these, by band, is a set of
+// positions.
+pub type Lanes = u8
+
+pub fn lane_bit(position: Position) -> Lanes { u8(1) << (position % band_size) }
+
+pub fn is_among(set: [Lanes], position: Position) -> Bool {
+  set.get(position / band_size) is some(lanes) and (lanes & lane_bit(position)) != 0
 }
 
-pub fn Selection.of(bands: BandCount, has: fn(Position) -> Bool) -> Selection {
-  claim every band: Band { result.covers(band) == (band < bands) }
-  claim every position: Position {
-    if result.has(position) { has(position) }
-  }
+// For each set of lanes, the places whose row is in it, and those whose column is.
+const rows_of: [u64; 256] = masks_by_lanes(row_mask)
+const columns_of: [u64; 256] = masks_by_lanes(column_mask)
 
-  var rows = List.filled(bands, u64(0)), columns = List.filled(bands, u64(0))
-  for band in 0..bands {
-    invariant rows.size == bands and columns.size == bands
-    invariant every b in 0..bands, k: Place {
-      (not has_bit(rows[b], k) or has(position_at(b, row_lane(k))))
-        and (not has_bit(columns[b], k) or has(position_at(b, column_lane(k))))
-    }
-
+fn masks_by_lanes(mask_of: fn(Lane) -> u64) -> [u64; 256] {
+  var masks = [u64(0); 256]
+  for lanes in 0..256 {
     for lane in 0..band_size {
-      invariant rows.size == bands and columns.size == bands
-      invariant every b in 0..bands, k: Place {
-        (not has_bit(rows[b], k) or has(position_at(b, row_lane(k))))
-          and (not has_bit(columns[b], k) or has(position_at(b, column_lane(k))))
-      }
-
-      prove every k: Place {
-        has_bit(row_mask(lane), k) == (row_lane(k) == lane)
-          and has_bit(column_mask(lane), k) == (column_lane(k) == lane)
-      }
-
-      if has(position_at(band, lane)) {
-        rows[band] |= row_mask(lane)
-        columns[band] |= column_mask(lane)
-      }
+      if ((lanes >> lane) & 1) == 1 { masks[lanes] |= mask_of(lane) }
     }
   }
 
-  Selection { rows, columns }
-}
-
-pub spec fn Selection.covers(self, band: Band) -> Bool {
-  band < @rows.size and band < @columns.size
-}
-
-pub spec fn Selection.has(self, position: Position) -> Bool {
-  band = position / band_size
-  lane = position % band_size
-  any k: Place {
-    (band < @rows.size and has_bit(@rows[band], k) and row_lane(k) == lane)
-      or (band < @columns.size and has_bit(@columns[band], k) and column_lane(k) == lane)
-  }
+  masks
 }
 
 // The mask of a tile's pairs that have both of their positions in the set.
-pub fn Selection.pairs_in(self, row: Band, column: Band) -> u64 {
-  pairs = @rows[row] & @columns[column]
+pub fn pairs_among(set: [Lanes], row: Band, column: Band) -> u64 {
+  pairs = rows_of[set[row]] & columns_of[set[column]]
   if row == column { pairs & below_diagonal } else { pairs }
 }
 

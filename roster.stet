@@ -1,26 +1,32 @@
 // Keeps track of which candidate is at which position.
 
-import ./layout { Position, PositionCount }
+import ./layout { Lanes, Position, PositionCount, band_size, lane_bit }
 
 // Stands for one candidate, wherever it's stored. Nothing ties it to one triangle, so use it only
 // with the triangle that it came from, or a copy of that.
 pub type Candidate {
   // How many candidates were added before this one. No number is used twice.
   pub readonly number: Size,
-  // Its index in Roster.positions. Slots are reused, so that list doesn't grow with turnover.
-  slot: Position,
+  // Its index in Roster.entries. Slots are reused, so that list doesn't grow with turnover.
+  slot: u32,
 }
 
 pub Candidate is Equal
 
-// A vacant seat remembers its last candidate, and hands that one's slot to the next.
-type Seat { candidate: Candidate, is_taken: Bool }
+// Who has a slot, and where they sit. It's all that finding a candidate has to read.
+type Entry { number: Int, position: u32 where it < layout.max_positions }
+
+// The number in the entry of a slot that's free.
+const nobody = -1
 
 pub type Roster {
-  // By position. Those from `extent` on are vacant, and are kept for their slots.
-  seats: List<Seat> = [],
+  // By position. A vacant seat remembers its last candidate, and hands that one's slot to the next.
+  // Those from `extent` on are vacant, and are kept for their slots.
+  pub readonly seats: List<Candidate> = [],
+  // The positions that have a candidate.
+  pub readonly taken: List<Lanes> = [],
   // By slot.
-  positions: List<Position> = [],
+  entries: List<Entry> = [],
   // The number of candidates that were ever added.
   pub readonly added: Size = 0,
   // The number of current candidates.
@@ -28,13 +34,18 @@ pub type Roster {
   // The number of positions in use, gaps included.
   pub readonly extent: PositionCount = 0,
 }
-  tested claim @positions.size == @seats.size and @extent <= @seats.size
-  tested claim every position in @positions { position < @seats.size }
-  tested claim every position, seat in @seats { @positions.get(seat.candidate.slot) == position }
+  tested claim @entries.size == @seats.size and @extent <= @seats.size
+  tested claim @seats.size <= @taken.size * band_size
+  tested claim every slot, entry in @entries { @seats.get(entry.position)?.slot == slot }
+  tested claim every position, seat in @seats { @entries.get(seat.slot)?.position == position }
   tested claim every position, seat in @seats {
-    if seat.is_taken { position < @extent and seat.candidate.number < @added }
+    @entries.get(seat.slot)?.number
+      == if layout.is_among(@taken, position) { seat.number } else { nobody }
   }
-  tested claim @size <= @extent and @size == @seats[..@extent].count(seat => seat.is_taken)
+  tested claim every position: Position {
+    if layout.is_among(@taken, position) { position < @extent and @seats[position].number < @added }
+  }
+  tested claim @size <= @extent and @size == @entries.count(entry => entry.number != nobody)
 
 pub fn Roster.new() -> Roster {
   tested claim result.size == 0 and result.extent == 0
@@ -44,29 +55,24 @@ pub fn Roster.new() -> Roster {
 
 // Returns none if the candidate has been retired.
 pub fn Roster.position_of(self, candidate: Candidate) -> Position? {
-  tested claim if result is some(found) {
-    @is_taken(found) and @seats[found].candidate == candidate
-  }
+  tested claim if result is some(found) { @is_taken(found) and @seats[found] == candidate }
 
   tested claim if result is not none { candidate.number < @added }
 
-  position = try @positions.get(candidate.slot)
-  seat = @seats[position]
-  if seat.is_taken and seat.candidate == candidate { position } else { none }
+  entry = try @entries.get(candidate.slot)
+  if entry.number == candidate.number { Position(entry.position) } else { none }
 }
 
-pub fn Roster.is_taken(self, position: Position) -> Bool {
-  position < @extent and @seats[position].is_taken
-}
-
-pub fn Roster.candidate_at(self, position: Position) -> Candidate {
-  require @is_taken(position)
-
-  @seats[position].candidate
-}
+pub fn Roster.is_taken(self, position: Position) -> Bool { layout.is_among(@taken, position) }
 
 pub fn Roster.candidates(self) -> List<Candidate> {
-  @seats.filter_map(seat => if seat.is_taken { seat.candidate } else { none })
+  var all = List<Candidate>()
+  all.reserve_exact(@size)
+  for position in 0..@extent {
+    if @is_taken(position) { all.push(@seats[position]) }
+  }
+
+  all
 }
 
 // Seats a new candidate in the lowest gap, or at the end if there's none.
@@ -84,19 +90,23 @@ pub fn Roster.add(edit self) -> Candidate {
 
   position = if @size < @extent { @first_gap_from(0) } else { @extent }
   is_new_seat = position == @seats.size
-  slot = if is_new_seat { position } else { @seats[position].candidate.slot }
-  seat = Seat { candidate: Candidate { number: @added, slot }, is_taken: true }
+  slot = if is_new_seat { u32(position) } else { @seats[position].slot }
+  candidate = Candidate { number: @added, slot }
+  entry = Entry { number: @added, position: u32(position) }
   if is_new_seat {
-    @seats.push(seat)
-    @positions.push(position)
+    @seats.push(candidate)
+    @entries.push(entry)
+    @taken.grow_to(position / band_size + 1, 0)
   } else {
-    @seats[position] = seat
+    @seats[position] = candidate
+    @entries[slot] = entry
   }
 
+  @taken[position / band_size] |= lane_bit(position)
   @extent = max(@extent, position + 1)
   @size += 1
   @added += 1
-  seat.candidate
+  candidate
 }
 
 pub fn Roster.vacate(edit self, position: Position) {
@@ -108,7 +118,8 @@ pub fn Roster.vacate(edit self, position: Position) {
     @position_of(candidate) == if was == position { none } else { was }
   }
 
-  @seats[position].is_taken = false
+  @entries[@seats[position].slot].number = nobody
+  @taken[position / band_size] &= ~lane_bit(position)
   @size -= 1
 }
 
@@ -138,8 +149,10 @@ pub fn Roster.reseat(edit self, from: Position, to: Position) {
   }
 
   @seats.swap(from, to)
-  @positions[@seats[from].candidate.slot] = from
-  @positions[@seats[to].candidate.slot] = to
+  @entries[@seats[from].slot].position = u32(from)
+  @entries[@seats[to].slot].position = u32(to)
+  @taken[from / band_size] &= ~lane_bit(from)
+  @taken[to / band_size] |= lane_bit(to)
 }
 
 // Returns `extent` if there's no gap from there on.
@@ -151,6 +164,10 @@ pub fn Roster.first_gap_from(self, start: PositionCount) -> PositionCount {
   tested claim if @size < @extent and (every p in 0..start { @is_taken(p) }) { result < @extent }
 
   var position = start
-  while position < @extent and @seats[position].is_taken { position += 1 }
+  while position < @extent and @is_taken(position) {
+    is_band_full = @taken[position / band_size] == 0xff
+    position += if is_band_full { band_size - position % band_size } else { 1 }
+  }
+
   position
 }

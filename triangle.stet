@@ -227,10 +227,7 @@ pub fn Triangle.each_result<R: Plain, E>(
   candidate: Candidate,
   visit: fn(Candidate, R) fails E,
 ) fails Refusal | E {
-  @grid.each_result(
-    @position(candidate),
-    (other, record) => visit(@roster.candidate_at(other), record),
-  )
+  @grid.each_result(@position(candidate), (other, record) => visit(@roster.seats[other], record))
 }
 
 // The number of pairs that have no result.
@@ -240,9 +237,7 @@ pub fn Triangle.missing_count(self) -> Size {
 
 // Calls visit once with each pair that has no result, and stops at the first call that fails.
 pub fn Triangle.each_missing<R: Plain, E>(self, visit: fn(Candidate, Candidate) fails E) fails E {
-  @grid.each_missing(@taken_positions(), (a, b) => {
-    visit(@roster.candidate_at(a), @roster.candidate_at(b))
-  })
+  @grid.each_missing(@roster.taken, (a, b) => { visit(@roster.seats[a], @roster.seats[b]) })
 }
 
 type ListIsFull {}
@@ -262,7 +257,7 @@ pub fn Triangle.missing(self, limit: Size? = none) -> List<(Candidate, Candidate
 pub fn Triangle.missing_partners(self, candidate: Candidate) -> List<Candidate> fails Refusal {
   var partners = List<Candidate>()
   @grid.each_missing_partner(@position(candidate), other => {
-    if @roster.is_taken(other) { partners.push(@roster.candidate_at(other)) }
+    if @roster.is_taken(other) { partners.push(@roster.seats[other]) }
   })
 
   partners
@@ -277,9 +272,7 @@ pub fn Triangle.fill_missing<R: Plain, E>(edit self, compute: fn(Candidate, Cand
     (old self).result_of(a, b) is none or identical(@result_of(a, b), (old self).result_of(a, b))
   }
 
-  @grid.fill_missing(@taken_positions(), (a, b) => {
-    compute(@roster.candidate_at(a), @roster.candidate_at(b))
-  })
+  @grid.fill_missing(@roster.taken, (a, b) => { compute(@roster.seats[a], @roster.seats[b]) })
 }
 
 // Where a candidate is stored, counting from 0. Only compaction changes that.
@@ -292,10 +285,6 @@ fn Triangle.positions(self, a: Candidate, b: Candidate) -> (Position, Position) 
   second = @position(b)
   if first == second { fail :paired_with_itself(a) }
   (first, second)
-}
-
-fn Triangle.taken_positions(self) -> layout.Selection {
-  layout.Selection.of(@grid.bands, position => @roster.is_taken(position))
 }
 
 // Two pairs of candidates are stored in the same cell exactly when they're the same pair.

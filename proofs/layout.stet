@@ -55,13 +55,13 @@ pub proof fn strip_place_is_pair(position: Position, band: Band, place: Place) {
   prove place_of(row_lane(place), column_lane(place)) == place
 }
 
-// Each place of `pairs_in` is the cell of two different positions that are in the set.
-pub proof fn selected_place_is_pair(among: Selection, row: Band, column: Band, place: Place) {
-  require column <= row, among.covers(row), has_bit(among.pairs_in(row, column), place)
+// Each place of `pairs_among` is the cell of two different positions that are in the set.
+pub proof fn selected_place_is_pair(among: [Lanes], row: Band, column: Band, place: Place) {
+  require column <= row, row < among.size, has_bit(pairs_among(among, row, column), place)
 
   spec low = pair_at(row, column, place).0
   spec high = pair_at(row, column, place).1
-  claim low < high and among.has(low) and among.has(high)
+  claim low < high and is_among(among, low) and is_among(among, high)
   claim cell_of(low, high) == Cell { tile: tile_of(row, column), place }
 
   prove place_of(row_lane(place), column_lane(place)) == place
