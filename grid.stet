@@ -18,6 +18,9 @@ pub type Grid<R: Plain> {
   // A mask for each tile, of the places that hold a result. The masks are kept apart so that a
   // search for missing results reads no records.
   known: List<u64>,
+  // By band, the number of results in its row of tiles. A search for missing results skips the rows
+  // that have all of theirs.
+  counts: List<Int>,
   // Fills a new tile, and is never read back.
   blank: R,
   pub readonly bands: BandCount = 0,
@@ -43,7 +46,7 @@ pub fn Grid.new(blank: R, room_for: PositionCount) -> Grid<R> {
   tested claim result.bands == 0
   tested claim every a: Position, b: Position { result.at(a, b) is none }
 
-  var grid = Grid<R> { tiles: [], known: [], blank }
+  var grid = Grid<R> { tiles: [], known: [], counts: [], blank }
   tile_count = layout.tiles_for(layout.bands_for(room_for))
   grid.tiles.reserve_exact(tile_count)
   grid.known.reserve_exact(tile_count)
@@ -59,6 +62,7 @@ pub fn Grid.grow_to(edit self, positions: PositionCount) {
   if bands <= @bands { return }
   @tiles.grow_to(layout.tiles_for(bands), [@blank; tile_size])
   @known.grow_to(layout.tiles_for(bands), 0)
+  @counts.grow_to(bands, 0)
   @bands = bands
 }
 
@@ -76,6 +80,7 @@ pub fn Grid.shrink_to(edit self, positions: PositionCount) {
   if bands >= @bands { return }
   @tiles.truncate(layout.tiles_for(bands))
   @known.truncate(layout.tiles_for(bands))
+  @counts.truncate(bands)
   @bands = bands
 }
 
@@ -94,7 +99,7 @@ pub fn Grid.set(edit self, a: Position, b: Position, record: R) {
 
   cell = cell_of(a, b)
   @tiles[cell.tile][cell.place] = record
-  @known[cell.tile] |= bit(cell.place)
+  @mark(max(a, b) / band_size, cell.tile, bit(cell.place))
 }
 
 pub fn Grid.clear(edit self, a: Position, b: Position) {
@@ -106,7 +111,7 @@ pub fn Grid.clear(edit self, a: Position, b: Position) {
   }
 
   cell = cell_of(a, b)
-  @known[cell.tile] &= ~bit(cell.place)
+  @unmark(max(a, b) / band_size, cell.tile, bit(cell.place))
 }
 
 // Drops all of a position's results. Only the masks are touched.
@@ -139,7 +144,7 @@ fn Grid.clear_strip(edit self, position: Position, band: Band) {
   }
 
   strip = strip_of(position, band)
-  @known[strip.tile] &= ~strip.mask
+  @unmark(max(position / band_size, band), strip.tile, strip.mask)
 }
 
 // Hands the results of `from` over to `to`, and drops the one that they have with each other. Where
@@ -363,7 +368,7 @@ fn Grid.move_strip(edit self, from: Position, to: Position, band: Band) {
     moved |= ((known >> source_places[lane]) & 1) << target_places[lane]
   }
 
-  @known[target.tile] |= moved
+  @mark(max(to / band_size, band), target.tile, moved)
   prove every other: Position {
     if other / band_size == band { identical(@at(to, other), (old self).at(from, other)) }
   } by {
@@ -412,12 +417,14 @@ pub fn Grid.each_missing_partner(self, position: Position, visit: fn(Position)) 
   }
 }
 
-pub fn Grid.result_count(self) -> Int { @known.sum(mask => Int(mask.count_ones())) }
+pub fn Grid.result_count(self) -> Int { @counts.sum() }
 
 // Visits the pairs of selected positions that have no result, in the order that they're stored.
 pub fn Grid.each_missing<R: Plain, E>(self, among: [Lanes], visit: fn(Position, Position) fails E)
     fails E {
+  var below = 0
   for row in 0..@bands {
+    if @has_whole_row(row, among, edit below) { continue }
     for column in 0..=row {
       tile = layout.tile_of(row, column)
       for place in (Places { mask: layout.pairs_among(among, row, column) & ~@known[tile] }) {
@@ -436,7 +443,9 @@ pub fn Grid.fill_missing<R: Plain, E>(
 ) fails E {
   tested claim @bands == old @bands and only_filled(old self, self, among)
 
+  var below = 0
   for row in 0..@bands {
+    if @has_whole_row(row, among, edit below) { continue }
     for column in 0..=row { @fill_tile(row, column, among, compute) }
   }
 }
@@ -480,8 +489,28 @@ fn Grid.fill_tile<R: Plain, E>(
     proof is_symmetric(old self)
 
     @tiles[tile][place] = compute(low, high)
-    @known[tile] |= bit(place)
+    @mark(row, tile, bit(place))
   }
+}
+
+// Whether a row of tiles has a result for each of its pairs in the set. `below` counts the set's
+// positions in the lower bands, and this adds the row's own.
+inline fn Grid.has_whole_row(self, row: Band, among: [Lanes], edit below: Int) -> Bool {
+  own = Int(among[row].count_ones())
+  pairs = own * below + own * (own - 1) / 2
+  below += own
+  @counts[row] == pairs
+}
+
+// Notes that some places of a tile in this row hold results.
+inline fn Grid.mark(edit self, row: Band, tile: Size, places: u64) {
+  @counts[row] += Int((places & ~@known[tile]).count_ones())
+  @known[tile] |= places
+}
+
+inline fn Grid.unmark(edit self, row: Band, tile: Size, places: u64) {
+  @counts[row] -= Int((places & @known[tile]).count_ones())
+  @known[tile] &= ~places
 }
 
 fn Grid.is_known(self, cell: Cell) -> Bool { (@known[cell.tile] & bit(cell.place)) != 0 }
