@@ -6,15 +6,16 @@
 part proofs/grid
 
 import ./layout {
-  Band, BandCount, Cell, Lanes, Place, Places, Position, PositionCount, band_size, bit, cell_of,
-  is_among, is_in_strip, same_pair, strip_of, tile_size,
+  Address, Band, BandCount, Cell, Lanes, Place, Places, Position, PositionCount, address_of,
+  band_size, bit, cell_of, is_among, is_in_strip, same_pair, strip_of, tile_size,
 }
 
 // How many tiles ahead a walk asks for its records.
 const prefetch_distance = 8
 
 pub type Grid<R: Plain> {
-  tiles: List<[R; tile_size]>,
+  // The tiles, end to end. Those of bands that have been dropped stay here for later growth.
+  records: List<R>,
   // A mask for each tile, of the places that hold a result. The masks are kept apart so that a
   // search for missing results reads no records.
   known: List<u64>,
@@ -25,16 +26,17 @@ pub type Grid<R: Plain> {
   blank: R,
   pub readonly bands: BandCount = 0,
 }
-  tested claim @tiles.size == layout.tiles_for(@bands) and @known.size == @tiles.size
+  tested claim @known.size == layout.tiles_for(@bands) and @counts.size == @bands
+  tested claim @records.size >= @known.size * tile_size
 
 // What the grid holds for a pair. Beyond its bands, that's nothing.
 pub spec fn Grid.at(self, a: Position, b: Position) -> R? {
   opaque
   cell = cell_of(a, b)
   if cell.tile < @known.size
-      and cell.tile < @tiles.size
+      and cell.index() < @records.size
       and has_bit(@known[cell.tile], cell.place) {
-    @tiles[cell.tile][cell.place]
+    @records[cell.index()]
   } else {
     none
   }
@@ -46,9 +48,9 @@ pub fn Grid.new(blank: R, room_for: PositionCount) -> Grid<R> {
   tested claim result.bands == 0
   tested claim every a: Position, b: Position { result.at(a, b) is none }
 
-  var grid = Grid<R> { tiles: [], known: [], counts: [], blank }
+  var grid = Grid<R> { records: [], known: [], counts: [], blank }
   tile_count = layout.tiles_for(layout.bands_for(room_for))
-  grid.tiles.reserve_exact(tile_count)
+  grid.records.reserve_exact(tile_count * tile_size)
   grid.known.reserve_exact(tile_count)
   grid
 }
@@ -60,7 +62,7 @@ pub fn Grid.grow_to(edit self, positions: PositionCount) {
 
   bands = layout.bands_for(positions)
   if bands <= @bands { return }
-  @tiles.grow_to(layout.tiles_for(bands), [@blank; tile_size])
+  @records.grow_to(layout.tiles_for(bands) * tile_size, @blank)
   @known.grow_to(layout.tiles_for(bands), 0)
   @counts.grow_to(bands, 0)
   @bands = bands
@@ -78,40 +80,40 @@ pub fn Grid.shrink_to(edit self, positions: PositionCount) {
 
   bands = layout.bands_for(positions)
   if bands >= @bands { return }
-  @tiles.truncate(layout.tiles_for(bands))
   @known.truncate(layout.tiles_for(bands))
   @counts.truncate(bands)
   @bands = bands
 }
 
-pub fn Grid.get(self, a: Position, b: Position) -> edit R? {
-  cell = cell_of(a, b)
-  if @is_known(cell) { @tiles[cell.tile][cell.place] } else { none }
+pub fn Grid.get(self, a: Address, b: Address) -> edit R? {
+  index = layout.index_of(a, b)
+  if @is_known(index) { @records[index] } else { none }
 }
 
-pub fn Grid.set(edit self, a: Position, b: Position, record: R) {
+pub fn Grid.set(edit self, a: Address, b: Address, record: R) {
   tested claim @bands == old @bands
   tested claim every c: Position, d: Position {
-    identical(@at(c, d), if same_pair(a, b, c, d) { some(record) } else { (old self).at(c, d) })
-  } by {
-    layout.cells_are_distinct(a, b, c, d)
+    spec is_changed = same_pair(a.position(), b.position(), c, d)
+    identical(@at(c, d), if is_changed { some(record) } else { (old self).at(c, d) })
   }
 
-  cell = cell_of(a, b)
-  @tiles[cell.tile][cell.place] = record
-  @mark(max(a, b) / band_size, cell.tile, bit(cell.place))
+  index = layout.index_of(a, b)
+  @records[index] = record
+  if not @is_known(index) {
+    @known[index / tile_size] |= bit(index % tile_size)
+    @counts[layout.band_of(a, b)] += 1
+  }
 }
 
-pub fn Grid.clear(edit self, a: Position, b: Position) {
+pub fn Grid.clear(edit self, a: Address, b: Address) {
   tested claim @bands == old @bands
   tested claim every c: Position, d: Position {
-    identical(@at(c, d), if same_pair(a, b, c, d) { none } else { (old self).at(c, d) })
-  } by {
-    layout.cells_are_distinct(a, b, c, d)
+    spec is_changed = same_pair(a.position(), b.position(), c, d)
+    identical(@at(c, d), if is_changed { none } else { (old self).at(c, d) })
   }
 
-  cell = cell_of(a, b)
-  @unmark(max(a, b) / band_size, cell.tile, bit(cell.place))
+  index = layout.index_of(a, b)
+  @unmark(layout.band_of(a, b), index / tile_size, bit(index % tile_size))
 }
 
 // Drops all of a position's results. Only the masks are touched.
@@ -167,7 +169,7 @@ internal fn Grid.hand_over(edit self, from: Position, to: Position, combine: fn(
     )
   }
 
-  @clear(from, to)
+  @clear(address_of(from), address_of(to))
   spec start = self
   for band in 0..@bands {
     invariant every a: Position, b: Position {
@@ -244,13 +246,18 @@ fn Grid.combine_strip(edit self, from: Position, to: Position, band: Band, combi
       if x / band_size == band and cell_of(from, x).place == place { x == other }
     }
 
-    given = @tiles[strip.tile][place]
+    given = @records[strip.tile * tile_size + place]
     prove identical(@at(from, other), some(given))
     prove identical((old self).at(from, other), some(given)) and other != to
     proof is_symmetric(old self)
-    record = if @get(to, other) is some(own) { combine(own, given) } else { given }
+    record = if @get(address_of(to), address_of(other)) is some(own) {
+      combine(own, given)
+    } else {
+      given
+    }
+
     prove identical(some(record), merged(@at(to, other), some(given), combine))
-    @set(to, other, record)
+    @set(address_of(to), address_of(other), record)
   }
 }
 
@@ -333,7 +340,7 @@ fn Grid.move_strip(edit self, from: Position, to: Position, band: Band) {
 
   var moved: u64 = 0
   for lane in 0..band_size {
-    invariant @tiles.size == old @tiles.size
+    invariant @records.size == old @records.size
     invariant every a: Position, b: Position {
       spec cell = cell_of(a, b)
       spec other = partner_of(to, a, b)
@@ -346,9 +353,9 @@ fn Grid.move_strip(edit self, from: Position, to: Position, band: Band) {
       spec other = partner_of(to, a, b)
       spec is_done = (a == to or b == to) and other / band_size == band and other % band_size < lane
       if is_done {
-        a == b or identical(stored(@tiles, a, b), stored(old @tiles, from, other))
+        a == b or identical(stored(@records, a, b), stored(old @records, from, other))
       } else {
-        identical(stored(@tiles, a, b), stored(old @tiles, a, b))
+        identical(stored(@records, a, b), stored(old @records, a, b))
       }
     }
 
@@ -364,7 +371,8 @@ fn Grid.move_strip(edit self, from: Position, to: Position, band: Band) {
       layout.cells_are_distinct(a, b, to, other)
     }
 
-    @tiles[target.tile][target_places[lane]] = @tiles[source.tile][source_places[lane]]
+    @records[target.tile * tile_size + target_places[lane]] =
+      @records[source.tile * tile_size + source_places[lane]]
     moved |= ((known >> source_places[lane]) & 1) << target_places[lane]
   }
 
@@ -377,7 +385,7 @@ fn Grid.move_strip(edit self, from: Position, to: Position, band: Band) {
     spec cell = cell_of(to, other)
     prove has_bit(moved, cell.place) == ((old self).at(from, other) is not none)
     prove (old self).at(to, other) is none
-    prove other == to or identical(stored(@tiles, to, other), stored(old @tiles, from, other))
+    prove other == to or identical(stored(@records, to, other), stored(old @records, from, other))
   }
 
   prove every a: Position, b: Position {
@@ -387,7 +395,7 @@ fn Grid.move_strip(edit self, from: Position, to: Position, band: Band) {
   } by {
     spec cell = cell_of(a, b)
     prove not (cell.tile == target.tile and has_bit(moved, cell.place))
-    prove identical(stored(@tiles, a, b), stored(old @tiles, a, b))
+    prove identical(stored(@records, a, b), stored(old @records, a, b))
   }
 
   proof is_symmetric(self)
@@ -400,7 +408,7 @@ pub fn Grid.each_result<R: Plain, E>(self, position: Position, visit: fn(Positio
   for band in 0..@bands {
     @prefetch_after(position, band)
     strip = strip_of(position, band)
-    tile = @tiles[strip.tile]
+    tile = @records.chunk(strip.tile, tile_size)
     for place in (Places { mask: @known[strip.tile] & strip.mask }) {
       visit(layout.partner_at(position, band, place), tile[place])
     }
@@ -488,7 +496,7 @@ fn Grid.fill_tile<R: Plain, E>(
 
     proof is_symmetric(old self)
 
-    @tiles[tile][place] = compute(low, high)
+    @records[tile * tile_size + place] = compute(low, high)
     @mark(row, tile, bit(place))
   }
 }
@@ -513,7 +521,9 @@ inline fn Grid.unmark(edit self, row: Band, tile: Size, places: u64) {
   @known[tile] &= ~places
 }
 
-fn Grid.is_known(self, cell: Cell) -> Bool { (@known[cell.tile] & bit(cell.place)) != 0 }
+fn Grid.is_known(self, index: Size) -> Bool {
+  (@known[index / tile_size] & bit(index % tile_size)) != 0
+}
 
 // A column's tiles are ever further apart, so the processor can't guess the next one. Asking for
 // them early halves the time of a walk.
@@ -525,5 +535,5 @@ inline fn Grid.prefetch_after(self, position: Position, band: Band) {
 
   // Two neighboring lanes usually share a cache line.
   places = layout.places_of(position, ahead)
-  for lane in 0..band_size by 2 { @tiles[tile].prefetch(places[lane]) }
+  for lane in 0..band_size by 2 { @records.prefetch(tile * tile_size + places[lane]) }
 }

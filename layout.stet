@@ -44,6 +44,31 @@ pub fn cell_of(a: Position, b: Position) -> Cell {
   }
 }
 
+// A cell's index among the cells of all the tiles.
+pub fn Cell.index(self) -> Size { @tile * tile_size + @place }
+
+// A position's two shares of a cell's index, which are worked out once so that a lookup only has to
+// add. Both grow with the position, so the index is the greater row plus the lesser column.
+pub data Address { row: Int where 0 <= it < 1 << 48, column: u32 where it < max_positions * 8 }
+
+pub fn address_of(position: Position) -> Address {
+  (band, lane) = (position / band_size, position % band_size)
+  Address {
+    row: tiles_for(band) * tile_size + place_of(lane, 0),
+    column: u32(band * tile_size + place_of(0, lane)),
+  }
+}
+
+pub fn Address.position(self) -> Position {
+  position_at(Int(@column) / tile_size, column_lane(Int(@column) % tile_size))
+}
+
+// The index of a pair's cell.
+pub fn index_of(a: Address, b: Address) -> Size { max(a.row, b.row) + Int(min(a.column, b.column)) }
+
+// The band whose row of tiles has a pair's cell.
+pub fn band_of(a: Address, b: Address) -> Band { Int(max(a.column, b.column)) / tile_size }
+
 pub fn tile_of(row: Band, column: Band) -> Size { tiles_for(row) + column }
 
 // Interleaves the bits of the two lanes.

@@ -26,6 +26,15 @@ test "the last pair is in the last tile" {
   expect last.tile == tiles_for(bands_for(max_positions)) - 1
 }
 
+test "two addresses add up to their pair's cell" (a: Position, b: Position, lane: Lane) {
+  for other in [b, position_at(a / 8, lane)] {
+    expect index_of(address_of(a), address_of(other)) == cell_of(a, other).index()
+    expect band_of(address_of(a), address_of(other)) == max(a, other) / 8
+  }
+
+  expect address_of(a).position() == a
+}
+
 test "a strip has just the cells that a position shares with a band" {
   position = each(0..24)
   band = each(0..3)

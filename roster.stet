@@ -1,6 +1,6 @@
 // Keeps track of which candidate is at which position.
 
-import ./layout { Lanes, Position, PositionCount, band_size, lane_bit }
+import ./layout { Address, Lanes, Position, PositionCount, address_of, band_size, lane_bit }
 
 // Stands for one candidate, wherever it's stored. Nothing ties it to one triangle, so use it only
 // with the triangle that it came from, or a copy of that.
@@ -14,7 +14,7 @@ pub type Candidate {
 pub Candidate is Equal
 
 // Who has a slot, and where they sit. It's all that finding a candidate has to read.
-type Entry { number: Int, position: u32 where it < layout.max_positions }
+type Entry { number: Int, address: Address }
 
 // The number in the entry of a slot that's free.
 const nobody = -1
@@ -36,8 +36,10 @@ pub type Roster {
 }
   tested claim @entries.size == @seats.size and @extent <= @seats.size
   tested claim @seats.size <= @taken.size * band_size
-  tested claim every slot, entry in @entries { @seats.get(entry.position)?.slot == slot }
-  tested claim every position, seat in @seats { @entries.get(seat.slot)?.position == position }
+  tested claim every slot, entry in @entries { @seats.get(entry.address.position())?.slot == slot }
+  tested claim every position, seat in @seats {
+    @entries.get(seat.slot)?.address == address_of(position)
+  }
   tested claim every position, seat in @seats {
     @entries.get(seat.slot)?.number
       == if layout.is_among(@taken, position) { seat.number } else { nobody }
@@ -59,8 +61,12 @@ pub fn Roster.position_of(self, candidate: Candidate) -> Position? {
 
   tested claim if result is not none { candidate.number < @added }
 
+  @address(candidate)?.position()
+}
+
+pub fn Roster.address(self, candidate: Candidate) -> Address? {
   entry = try @entries.get(candidate.slot)
-  if entry.number == candidate.number { Position(entry.position) } else { none }
+  if entry.number == candidate.number { entry.address } else { none }
 }
 
 pub fn Roster.is_taken(self, position: Position) -> Bool { layout.is_among(@taken, position) }
@@ -92,7 +98,7 @@ pub fn Roster.add(edit self) -> Candidate {
   is_new_seat = position == @seats.size
   slot = if is_new_seat { u32(position) } else { @seats[position].slot }
   candidate = Candidate { number: @added, slot }
-  entry = Entry { number: @added, position: u32(position) }
+  entry = Entry { number: @added, address: address_of(position) }
   if is_new_seat {
     @seats.push(candidate)
     @entries.push(entry)
@@ -149,8 +155,8 @@ pub fn Roster.reseat(edit self, from: Position, to: Position) {
   }
 
   @seats.swap(from, to)
-  @entries[@seats[from].slot].position = u32(from)
-  @entries[@seats[to].slot].position = u32(to)
+  @entries[@seats[from].slot].address = address_of(from)
+  @entries[@seats[to].slot].address = address_of(to)
   @taken[from / band_size] &= ~lane_bit(from)
   @taken[to / band_size] |= lane_bit(to)
 }

@@ -3,7 +3,7 @@
 pub module
 
 import ./grid { Grid }
-import ./layout
+import ./layout { Address }
 import ./roster { Roster }
 
 pub type Position = layout.Position
@@ -144,9 +144,9 @@ pub fn Triangle.merge(edit self, kept: Candidate, absorbed: Candidate, combine: 
       or identical(@result_of(a, b), (old self).result_of(a, b))
   }
 
-  (to, from) = @positions(kept, absorbed)
-  @grid.hand_over(from, to, combine)
-  @roster.vacate(from)
+  (to, from) = @addresses(kept, absorbed)
+  @grid.hand_over(from.position(), to.position(), combine)
+  @roster.vacate(from.position())
 }
 
 // Closes every gap, by moving the last candidates into them. Each Candidate stays valid, and keeps
@@ -190,7 +190,7 @@ pub fn Triangle.compact(edit self) {
 // Returns a pair's result, or none if it has none yet. That's the record itself and not a copy, so
 // "if edit pairs.get(a, b) is some(record)" can change it in place.
 pub fn Triangle.get(self, a: Candidate, b: Candidate) -> edit R? fails Refusal {
-  (first, second) = @positions(a, b)
+  (first, second) = @addresses(a, b)
   @grid.get(first, second)
 }
 
@@ -203,7 +203,7 @@ pub fn Triangle.set(edit self, a: Candidate, b: Candidate, record: R) fails Refu
     identical(@result_of(c, d), if is_changed { some(record) } else { (old self).result_of(c, d) })
   }
 
-  (first, second) = @positions(a, b)
+  (first, second) = @addresses(a, b)
   @grid.set(first, second, record)
 }
 
@@ -216,7 +216,7 @@ pub fn Triangle.clear(edit self, a: Candidate, b: Candidate) fails Refusal {
     identical(@result_of(c, d), if is_changed { none } else { (old self).result_of(c, d) })
   }
 
-  (first, second) = @positions(a, b)
+  (first, second) = @addresses(a, b)
   @grid.clear(first, second)
 }
 
@@ -280,10 +280,10 @@ pub fn Triangle.position(self, candidate: Candidate) -> Position fails Refusal {
   @roster.position_of(candidate) else fail :retired(candidate)
 }
 
-fn Triangle.positions(self, a: Candidate, b: Candidate) -> (Position, Position) fails Refusal {
-  first = @position(a)
-  second = @position(b)
-  if first == second { fail :paired_with_itself(a) }
+fn Triangle.addresses(self, a: Candidate, b: Candidate) -> (Address, Address) fails Refusal {
+  first = @roster.address(a) else fail :retired(a)
+  second = @roster.address(b) else fail :retired(b)
+  if first.column == second.column { fail :paired_with_itself(a) }
   (first, second)
 }
 

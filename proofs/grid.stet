@@ -13,9 +13,9 @@ spec fn partner_of(position: Position, a: Position, b: Position) -> Position {
 }
 
 // What's in a pair's cell, whether or not it's a result.
-spec fn stored<R: Plain>(tiles: [[R; tile_size]], a: Position, b: Position) -> R? {
+spec fn stored<R: Plain>(records: [R], a: Position, b: Position) -> R? {
   cell = cell_of(a, b)
-  if cell.tile < tiles.size { tiles[cell.tile][cell.place] } else { none }
+  if cell.index() < records.size { records[cell.index()] } else { none }
 }
 
 proof fn is_empty_beyond_its_bands<R: Plain>(grid: Grid<R>) {
