@@ -5,13 +5,14 @@
 
 part proofs/grid
 
+import hint
 import ./layout {
-  Address, Band, BandCount, Cell, Lanes, Place, Places, Position, PositionCount, address_of,
-  band_size, bit, cell_of, is_among, is_in_strip, same_pair, strip_of, tile_size,
+  Address, Band, BandCount, Cell, Lane, Lanes, Place, Places, Position, PositionCount, address_of,
+  band_size, bit, cell_of, is_among, is_in_strip, place_of, same_pair, strip_of, tile_size,
 }
 
 // How many tiles ahead a walk asks for its records.
-const prefetch_distance = 8
+const prefetch_distance = 16
 
 pub type Grid<R: Plain> {
   // The tiles, end to end. Those of bands that have been dropped stay here for later growth.
@@ -22,6 +23,7 @@ pub type Grid<R: Plain> {
   // By band, the number of results in its row of tiles. A search for missing results skips the rows
   // that have all of theirs.
   counts: List<Int>,
+  pub readonly result_count: Int = 0,
   // Fills a new tile, and is never read back.
   blank: R,
   pub readonly bands: BandCount = 0,
@@ -102,6 +104,7 @@ pub fn Grid.set(edit self, a: Address, b: Address, record: R) {
   if not @is_known(index) {
     @known[index / tile_size] |= bit(index % tile_size)
     @counts[layout.band_of(a, b)] += 1
+    @result_count += 1
   }
 }
 
@@ -402,16 +405,64 @@ fn Grid.move_strip(edit self, from: Position, to: Position, band: Band) {
   @clear_strip(from, band)
 }
 
-// Visits each of a position's results, along its row and then down its column.
-pub fn Grid.each_result<R: Plain, E>(self, position: Position, visit: fn(Position, R) fails E)
-    fails E {
-  for band in 0..@bands {
-    @prefetch_after(position, band)
-    strip = strip_of(position, band)
-    tile = @records.chunk(strip.tile, tile_size)
-    for place in (Places { mask: @known[strip.tile] & strip.mask }) {
-      visit(layout.partner_at(position, band, place), tile[place])
+// Visits each of a position's results, along its row and then down its column. `labels` has an item
+// for each position in use, and `visit` gets the other position's.
+pub fn Grid.each_result<R: Plain, L: Plain, E>(
+  self,
+  position: Position,
+  labels: [L],
+  visit: fn(L, R) fails E,
+) fails E {
+  // Inlined, a search for the best result gets conditional moves, which each wait for the last.
+  hint.no_inline()
+
+  // If no result is missing anywhere, the bands that are wholly in use need no masks.
+  is_full = @result_count == labels.size * (labels.size - 1) / 2
+  full_bands = if is_full { labels.size / band_size } else { 0 }
+  (own, lane) = (position / band_size, position % band_size)
+
+  // Callers mostly walk the positions in order. So each walk also asks for an eighth of the next
+  // band's records, which then arrive while this one computes.
+  next_row = layout.tiles_for(own) + own + 1
+  for band in 0..own {
+    tile = layout.tile_of(own, band)
+    @prefetch_row(tile + prefetch_distance, lane)
+    @records.prefetch(next_row * tile_size + (lane * own + band) * band_size)
+    if band < full_bands or @has_all(tile, layout.row_mask(lane)) {
+      (others, records) = (labels.chunk(band, band_size), @tile(tile))
+      for k in 0..band_size { visit(others[k], records[place_of(lane, k)]) }
+    } else {
+      @visit_strip(position, band, labels, visit)
     }
+  }
+
+  @visit_strip(position, own, labels, visit)
+  for band in own + 1..@bands {
+    tile = layout.tile_of(band, own)
+    ahead = layout.tile_below(tile, band, prefetch_distance)
+    @prefetch_column(ahead, lane)
+    @records.prefetch((tile + 1) * tile_size + lane * band_size)
+    if not is_full { @known.prefetch(ahead) }
+    if band < full_bands or @has_all(tile, layout.column_mask(lane)) {
+      (others, records) = (labels.chunk(band, band_size), @tile(tile))
+      for k in 0..band_size { visit(others[k], records[place_of(k, lane)]) }
+    } else {
+      @visit_strip(position, band, labels, visit)
+    }
+  }
+}
+
+inline fn Grid.visit_strip<R: Plain, L: Plain, E>(
+  self,
+  position: Position,
+  band: Band,
+  labels: [L],
+  visit: fn(L, R) fails E,
+) fails E {
+  strip = strip_of(position, band)
+  records = @tile(strip.tile)
+  for place in (Places { mask: @known[strip.tile] & strip.mask }) {
+    visit(labels[layout.partner_at(position, band, place)], records[place])
   }
 }
 
@@ -424,8 +475,6 @@ pub fn Grid.each_missing_partner(self, position: Position, visit: fn(Position)) 
     }
   }
 }
-
-pub fn Grid.result_count(self) -> Int { @counts.sum() }
 
 // Visits the pairs of selected positions that have no result, in the order that they're stored.
 pub fn Grid.each_missing<R: Plain, E>(self, among: [Lanes], visit: fn(Position, Position) fails E)
@@ -512,13 +561,30 @@ inline fn Grid.has_whole_row(self, row: Band, among: [Lanes], edit below: Int) -
 
 // Notes that some places of a tile in this row hold results.
 inline fn Grid.mark(edit self, row: Band, tile: Size, places: u64) {
-  @counts[row] += Int((places & ~@known[tile]).count_ones())
+  gained = Int((places & ~@known[tile]).count_ones())
+  @counts[row] += gained
+  @result_count += gained
   @known[tile] |= places
 }
 
 inline fn Grid.unmark(edit self, row: Band, tile: Size, places: u64) {
-  @counts[row] -= Int((places & @known[tile]).count_ones())
+  lost = Int((places & @known[tile]).count_ones())
+  @counts[row] -= lost
+  @result_count -= lost
   @known[tile] &= ~places
+}
+
+inline fn Grid.tile(self, tile: Size) -> edit [R] { @records.chunk(tile, tile_size) }
+
+inline fn Grid.has_all(self, tile: Size, places: u64) -> Bool { (@known[tile] & places) == places }
+
+// Two neighboring lanes usually share a cache line.
+inline fn Grid.prefetch_row(self, tile: Size, lane: Lane) {
+  for k in 0..band_size by 2 { @records.prefetch(tile * tile_size + place_of(lane, k)) }
+}
+
+inline fn Grid.prefetch_column(self, tile: Size, lane: Lane) {
+  for k in 0..band_size by 2 { @records.prefetch(tile * tile_size + place_of(k, lane)) }
 }
 
 fn Grid.is_known(self, index: Size) -> Bool {

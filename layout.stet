@@ -71,6 +71,9 @@ pub fn band_of(a: Address, b: Address) -> Band { Int(max(a.column, b.column)) / 
 
 pub fn tile_of(row: Band, column: Band) -> Size { tiles_for(row) + column }
 
+// The tile that's some rows further down the column from one in this row.
+pub fn tile_below(tile: Size, row: Band, rows: Band) -> Size { tile + rows * row + tiles_for(rows) }
+
 // Interleaves the bits of the two lanes.
 pub fn place_of(row: Lane, column: Lane) -> Place { 2 * spread(row) + spread(column) }
 
@@ -124,8 +127,8 @@ const first_column: u64 = 0x0000_0505_0000_0505
 // The places whose row is greater than their column. A band's own tile uses only these.
 const below_diagonal: u64 = 0x4f04_ffff_0000_4f04
 
-fn row_mask(row: Lane) -> u64 { first_row << place_of(row, 0) }
-fn column_mask(column: Lane) -> u64 { first_column << place_of(0, column) }
+pub fn row_mask(row: Lane) -> u64 { first_row << place_of(row, 0) }
+pub fn column_mask(column: Lane) -> u64 { first_column << place_of(0, column) }
 
 // The pairs that one position has with the others of one band. They're a row of a tile if that band
 // is lower than the position's, a column if it's higher, and part of each if it's the same.

@@ -21,6 +21,8 @@ test "each pair has a cell of its own, in the tiles that its positions need" {
   }
 }
 
+expect tile_below(tile_of(5, 2), 5, 16) == tile_of(21, 2)
+
 test "the last pair is in the last tile" {
   last = cell_of(max_positions - 1, max_positions - 2)
   expect last.tile == tiles_for(bands_for(max_positions)) - 1

@@ -8,7 +8,9 @@ pub type Candidate {
   // How many candidates were added before this one. No number is used twice.
   pub readonly number: Size,
   // Its index in Roster.entries. Slots are reused, so that list doesn't grow with turnover.
-  slot: u32,
+  // It's an array so that a caller's Candidate variable stays in memory. A walk that keeps the best
+  // candidate so far then gets a branch in place of conditional moves, and takes half the time.
+  slot: [u32; 1],
 }
 
 pub Candidate is Equal
@@ -36,12 +38,14 @@ pub type Roster {
 }
   tested claim @entries.size == @seats.size and @extent <= @seats.size
   tested claim @seats.size <= @taken.size * band_size
-  tested claim every slot, entry in @entries { @seats.get(entry.address.position())?.slot == slot }
-  tested claim every position, seat in @seats {
-    @entries.get(seat.slot)?.address == address_of(position)
+  tested claim every slot, entry in @entries {
+    @seats.get(entry.address.position())?.slot[0] == slot
   }
   tested claim every position, seat in @seats {
-    @entries.get(seat.slot)?.number
+    @entries.get(seat.slot[0])?.address == address_of(position)
+  }
+  tested claim every position, seat in @seats {
+    @entries.get(seat.slot[0])?.number
       == if layout.is_among(@taken, position) { seat.number } else { nobody }
   }
   tested claim every position: Position {
@@ -65,7 +69,7 @@ pub fn Roster.position_of(self, candidate: Candidate) -> Position? {
 }
 
 pub fn Roster.address(self, candidate: Candidate) -> Address? {
-  entry = try @entries.get(candidate.slot)
+  entry = try @entries.get(candidate.slot[0])
   if entry.number == candidate.number { entry.address } else { none }
 }
 
@@ -96,8 +100,8 @@ pub fn Roster.add(edit self) -> Candidate {
 
   position = if @size < @extent { @first_gap_from(0) } else { @extent }
   is_new_seat = position == @seats.size
-  slot = if is_new_seat { u32(position) } else { @seats[position].slot }
-  candidate = Candidate { number: @added, slot }
+  slot = if is_new_seat { u32(position) } else { @seats[position].slot[0] }
+  candidate = Candidate { number: @added, slot: [slot] }
   entry = Entry { number: @added, address: address_of(position) }
   if is_new_seat {
     @seats.push(candidate)
@@ -124,7 +128,7 @@ pub fn Roster.vacate(edit self, position: Position) {
     @position_of(candidate) == if was == position { none } else { was }
   }
 
-  @entries[@seats[position].slot].number = nobody
+  @entries[@seats[position].slot[0]].number = nobody
   @taken[position / band_size] &= ~lane_bit(position)
   @size -= 1
 }
@@ -155,8 +159,8 @@ pub fn Roster.reseat(edit self, from: Position, to: Position) {
   }
 
   @seats.swap(from, to)
-  @entries[@seats[from].slot].address = address_of(from)
-  @entries[@seats[to].slot].address = address_of(to)
+  @entries[@seats[from].slot[0]].address = address_of(from)
+  @entries[@seats[to].slot[0]].address = address_of(to)
   @taken[from / band_size] &= ~lane_bit(from)
   @taken[to / band_size] |= lane_bit(to)
 }

@@ -227,12 +227,12 @@ pub fn Triangle.each_result<R: Plain, E>(
   candidate: Candidate,
   visit: fn(Candidate, R) fails E,
 ) fails Refusal | E {
-  @grid.each_result(@position(candidate), (other, record) => visit(@roster.seats[other], record))
+  @grid.each_result(@position(candidate), @roster.seats[..@roster.extent], visit)
 }
 
 // The number of pairs that have no result.
 pub fn Triangle.missing_count(self) -> Size {
-  @roster.size * (@roster.size - 1) / 2 - @grid.result_count()
+  @roster.size * (@roster.size - 1) / 2 - @grid.result_count
 }
 
 // Calls visit once with each pair that has no result, and stops at the first call that fails.
