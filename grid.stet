@@ -476,20 +476,57 @@ pub fn Grid.each_missing_partner(self, position: Position, visit: fn(Position)) 
   }
 }
 
-// Visits the pairs of selected positions that have no result, in the order that they're stored.
-pub fn Grid.each_missing<R: Plain, E>(self, among: [Lanes], visit: fn(Position, Position) fails E)
-    fails E {
+// Visits the tiles in which pairs of the set's positions have no result, in the order that they're
+// stored. `visit` gets a tile's row and column, and the mask of those pairs.
+inline fn Grid.each_short_tile<R: Plain, E>(
+  self,
+  among: [Lanes],
+  visit: fn(Band, Band, u64) fails E,
+) fails E {
   var below = 0
   for row in 0..@bands {
     if @has_whole_row(row, among, edit below) { continue }
     for column in 0..=row {
-      tile = layout.tile_of(row, column)
-      for place in (Places { mask: layout.pairs_among(among, row, column) & ~@known[tile] }) {
-        (low, high) = layout.pair_at(row, column, place)
-        visit(low, high)
-      }
+      missing = layout.pairs_among(among, row, column) & ~@known[layout.tile_of(row, column)]
+      if missing != 0 { visit(row, column, missing) }
     }
   }
+}
+
+// Visits the labels of each pair of the set's positions that has no result.
+pub fn Grid.each_missing<R: Plain, L: Plain, E>(
+  self,
+  among: [Lanes],
+  labels: [L],
+  visit: fn(L, L) fails E,
+) fails E {
+  @each_short_tile(among, (row, column, missing) => {
+    layout.each_pair(row, column, missing, labels, (_, low, high) => visit(low, high))
+  })
+}
+
+type ListIsFull {}
+
+// Lists the first `count` pairs that each_missing would visit.
+pub fn Grid.missing<R: Plain, L: Plain>(
+  self,
+  among: [Lanes],
+  labels: [L],
+  count: Size,
+) -> List<(L, L)> {
+  hint.no_inline()
+  var pairs = List<(L, L)>()
+  if count == 0 { return pairs }
+  pairs.reserve_exact(count + tile_size)
+  @each_short_tile(among, (row, column, missing) => {
+    // A caller who lists pairs is about to store their results.
+    @prefetch_tile(layout.tile_of(row, column))
+    layout.each_pair(row, column, missing, labels, (_, low, high) => pairs.push((low, high)))
+    if pairs.size >= count { fail ListIsFull {} }
+  }) catch ListIsFull {} {}
+
+  pairs.truncate(count)
+  pairs
 }
 
 // Stores a result for each pair that each_missing would visit.
@@ -577,6 +614,10 @@ inline fn Grid.unmark(edit self, row: Band, tile: Size, places: u64) {
 inline fn Grid.tile(self, tile: Size) -> edit [R] { @records.chunk(tile, tile_size) }
 
 inline fn Grid.has_all(self, tile: Size, places: u64) -> Bool { (@known[tile] & places) == places }
+
+inline fn Grid.prefetch_tile(self, tile: Size) {
+  for place in 0..tile_size by 12 { @records.prefetch(tile * tile_size + place) }
+}
 
 // Two neighboring lanes usually share a cache line.
 inline fn Grid.prefetch_row(self, tile: Size, lane: Lane) {

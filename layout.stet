@@ -212,3 +212,24 @@ pub fn pairs_among(set: [Lanes], row: Band, column: Band) -> u64 {
 pub fn pair_at(row: Band, column: Band, place: Place) -> (Position, Position) {
   (position_at(column, column_lane(place)), position_at(row, row_lane(place)))
 }
+
+// Visits a mask's places in a tile, from the lowest, with the labels of each pair's two positions.
+pub inline fn each_pair<L: Plain, E>(
+  row: Band,
+  column: Band,
+  mask: u64,
+  labels: [L],
+  visit: fn(Place, L, L) fails E,
+) fails E {
+  if mask == u64.max_value() {
+    (lows, highs) = (labels.chunk(column, band_size), labels.chunk(row, band_size))
+    for place in 0..tile_size {
+      visit(place, lows[column_lane(place)], highs[row_lane(place)])
+    }
+  } else {
+    for place in (Places { mask }) {
+      (low, high) = pair_at(row, column, place)
+      visit(place, labels[low], labels[high])
+    }
+  }
+}

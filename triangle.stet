@@ -237,20 +237,13 @@ pub fn Triangle.missing_count(self) -> Size {
 
 // Calls visit once with each pair that has no result, and stops at the first call that fails.
 pub fn Triangle.each_missing<R: Plain, E>(self, visit: fn(Candidate, Candidate) fails E) fails E {
-  @grid.each_missing(@roster.taken, (a, b) => { visit(@roster.seats[a], @roster.seats[b]) })
+  @grid.each_missing(@roster.taken, @roster.seats, visit)
 }
-
-type ListIsFull {}
 
 // Lists the pairs that have no result, or the first `limit` of them.
 pub fn Triangle.missing(self, limit: Size? = none) -> List<(Candidate, Candidate)> {
-  var pairs = List<(Candidate, Candidate)>()
-  @each_missing((a, b) => {
-    if pairs.size == limit { fail ListIsFull {} }
-    pairs.push((a, b))
-  }) catch ListIsFull {} {}
-
-  pairs
+  count = @missing_count()
+  @grid.missing(@roster.taken, @roster.seats, min(count, limit else count))
 }
 
 // Lists the candidates that have no result with this one, in order of position.
