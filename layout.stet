@@ -72,7 +72,7 @@ pub fn band_of(a: Address, b: Address) -> Band { Int(max(a.column, b.column)) / 
 pub fn tile_of(row: Band, column: Band) -> Size { tiles_for(row) + column }
 
 // The tile that's some rows further down the column from one in this row.
-pub fn tile_below(tile: Size, row: Band, rows: Band) -> Size { tile + rows * row + tiles_for(rows) }
+pub fn tile_below(tile: Size, row: Band, rows: Band) -> Int { tile + rows * row + tiles_for(rows) }
 
 // Interleaves the bits of the two lanes.
 pub fn place_of(row: Lane, column: Lane) -> Place { 2 * spread(row) + spread(column) }
@@ -130,19 +130,53 @@ const below_diagonal: u64 = 0x4f04_ffff_0000_4f04
 pub fn row_mask(row: Lane) -> u64 { first_row << place_of(row, 0) }
 pub fn column_mask(column: Lane) -> u64 { first_column << place_of(0, column) }
 
-// The pairs that one position has with the others of one band. They're a row of a tile if that band
-// is lower than the position's, a column if it's higher, and part of each if it's the same.
-pub data Strip { tile: Size, mask: u64 }
+// Some of a band's positions, with a bit for each lane. A list of these, by band, is a set of
+// positions.
+pub type Lanes = u8
 
-pub fn strip_of(position: Position, band: Band) -> Strip {
-  own = position / band_size
-  lane = position % band_size
+pub const all_lanes: Lanes = 0xff
+
+pub fn lane_bit(position: Position) -> Lanes { u8(1) << (position % band_size) }
+
+// The lane of a position if it's in this band, and otherwise no lanes.
+pub fn lanes_of(position: Position, band: Band) -> Lanes {
+  if position / band_size == band { lane_bit(position) } else { 0 }
+}
+
+pub fn is_among(set: [Lanes], position: Position) -> Bool {
+  set.get(position / band_size) is some(lanes) and (lanes & lane_bit(position)) != 0
+}
+
+// For each set of lanes, the places whose row is in it, and those whose column is.
+const rows_of: [u64; 256] = masks_by_lanes(row_mask)
+const columns_of: [u64; 256] = masks_by_lanes(column_mask)
+
+fn masks_by_lanes(mask_of: fn(Lane) -> u64) -> [u64; 256] {
+  var masks = [u64(0); 256]
+  for lanes in 0..256 {
+    for lane in 0..band_size {
+      if ((lanes >> lane) & 1) == 1 { masks[lanes] |= mask_of(lane) }
+    }
+  }
+
+  masks
+}
+
+// The pairs that one position has with some lanes of one band. They're in a row of a tile if that
+// band is lower than the position's, a column if it's higher, and part of each if it's the same.
+// `row` is the band whose row has that tile.
+pub data Strip { row: Band, tile: Size, mask: u64 }
+
+pub inline fn strip_of(position: Position, band: Band, lanes: Lanes) -> Strip {
+  (own, lane) = (position / band_size, position % band_size)
+  across = row_mask(lane) & columns_of[lanes]
+  down = column_mask(lane) & rows_of[lanes]
   if band < own {
-    Strip { tile: tile_of(own, band), mask: row_mask(lane) }
+    Strip { row: own, tile: tile_of(own, band), mask: across }
   } else if band > own {
-    Strip { tile: tile_of(band, own), mask: column_mask(lane) }
+    Strip { row: band, tile: tile_of(band, own), mask: down }
   } else {
-    Strip { tile: tile_of(own, own), mask: (row_mask(lane) | column_mask(lane)) & below_diagonal }
+    Strip { row: own, tile: tile_of(own, own), mask: (across | down) & below_diagonal }
   }
 }
 
@@ -171,41 +205,10 @@ fn all_strip_places() -> [[StripPlaces; 3]; band_size] {
   places
 }
 
-// The other position in the pair at a place of `strip_of(position, band)`. One of the place's two
-// lanes is the position's own, so that one cancels out.
+// The other position in the pair at a place of a strip of this position and band. One of the
+// place's two lanes is the position's own, so that one cancels out.
 pub fn partner_at(position: Position, band: Band, place: Place) -> Position {
   position_at(band, row_lane(place) ^ column_lane(place) ^ (position % band_size))
-}
-
-// Some of a band's positions, with a bit for each lane. A list of these, by band, is a set of
-// positions.
-pub type Lanes = u8
-
-pub fn lane_bit(position: Position) -> Lanes { u8(1) << (position % band_size) }
-
-pub fn is_among(set: [Lanes], position: Position) -> Bool {
-  set.get(position / band_size) is some(lanes) and (lanes & lane_bit(position)) != 0
-}
-
-// For each set of lanes, the places whose row is in it, and those whose column is.
-const rows_of: [u64; 256] = masks_by_lanes(row_mask)
-const columns_of: [u64; 256] = masks_by_lanes(column_mask)
-
-fn masks_by_lanes(mask_of: fn(Lane) -> u64) -> [u64; 256] {
-  var masks = [u64(0); 256]
-  for lanes in 0..256 {
-    for lane in 0..band_size {
-      if ((lanes >> lane) & 1) == 1 { masks[lanes] |= mask_of(lane) }
-    }
-  }
-
-  masks
-}
-
-// The mask of a tile's pairs that have both of their positions in the set.
-pub fn pairs_among(set: [Lanes], row: Band, column: Band) -> u64 {
-  pairs = rows_of[set[row]] & columns_of[set[column]]
-  if row == column { pairs & below_diagonal } else { pairs }
 }
 
 // The pair at a place of a tile, with the lower position first.

@@ -40,12 +40,13 @@ test "two addresses add up to their pair's cell" (a: Position, b: Position, lane
 test "a strip has just the cells that a position shares with a band" {
   position = each(0..24)
   band = each(0..3)
-  strip = strip_of(position, band)
+  lanes: Lanes = each(0xff, 0xa6, 0x59, 0)
+  strip = strip_of(position, band, lanes)
   var mask: u64 = 0
   for other in 8 * band..8 * band + 8 {
     cell = cell_of(position, other)
-    expect cell.tile == strip.tile
-    if other != position { mask |= bit(cell.place) }
+    expect cell.tile == strip.tile and strip.row == max(position, other) / 8
+    if other != position and (lanes & lane_bit(other)) != 0 { mask |= bit(cell.place) }
     expect places_of(position, band)[other % 8] == cell.place
     expect partner_at(position, band, cell.place) == other
   }

@@ -26,9 +26,9 @@ Refusal is Shown {
 // Each pair of candidates has either one record of type R, which is its result, or none yet.
 pub type Triangle<R: Plain> { roster: Roster, grid: Grid<R> }
   tested claim @grid.bands == layout.bands_for(@roster.extent)
-  // A gap holds no results, so whoever takes it has nothing to inherit.
+  // A gap isn't waiting for any results.
   tested claim every a: Position, b: Position {
-    if @grid.at(a, b) is not none { a != b and @roster.is_taken(a) and @roster.is_taken(b) }
+    if @grid.lacks(a, b) { a != b and @roster.is_taken(a) and @roster.is_taken(b) }
   }
   // A retired candidate never comes back.
   claim every pub method except [get] {
@@ -39,7 +39,11 @@ pub type Triangle<R: Plain> { roster: Roster, grid: Grid<R> }
 
 // A pair's result. It's none if the pair has none yet, or isn't a pair of current candidates.
 pub spec fn Triangle.result_of(self, a: Candidate, b: Candidate) -> R? {
-  @grid.at(try @roster.position_of(a), try @roster.position_of(b))
+  if a == b {
+    none
+  } else {
+    @grid.at(try @roster.position_of(a), try @roster.position_of(b))
+  }
 }
 
 pub spec fn Triangle.is_pair(self, a: Candidate, b: Candidate) -> Bool {
@@ -91,6 +95,7 @@ pub fn Triangle.add(edit self) -> Candidate {
 
   candidate = @roster.add()
   @grid.grow_to(@roster.extent)
+  @grid.enter(@roster.position_of(candidate) else panic("it was just seated"), @roster.taken)
   candidate
 }
 
@@ -113,7 +118,7 @@ pub fn Triangle.retire(edit self, candidate: Candidate) fails Refusal {
   }
 
   position = @position(candidate)
-  @grid.clear_all(position)
+  @grid.leave(position)
   @roster.vacate(position)
 }
 
@@ -145,7 +150,8 @@ pub fn Triangle.merge(edit self, kept: Candidate, absorbed: Candidate, combine: 
   }
 
   (to, from) = @addresses(kept, absorbed)
-  @grid.hand_over(from.position(), to.position(), combine)
+  @grid.hand_over(from.position(), to.position(), @roster.taken, combine)
+  @grid.leave(from.position())
   @roster.vacate(from.position())
 }
 
@@ -163,18 +169,7 @@ pub fn Triangle.compact(edit self) {
   var gap = 0
   while @roster.size < @roster.extent {
     decreases @roster.extent
-    invariant @grid.bands == layout.bands_for(@roster.extent)
-    invariant 0 <= gap <= @roster.extent and every p in 0..gap { @roster.is_taken(p) }
-    invariant every a: Position, b: Position {
-      if @grid.at(a, b) is not none { a != b and @roster.is_taken(a) and @roster.is_taken(b) }
-    }
 
-    invariant every candidate: Candidate { @has(candidate) == (old self).has(candidate) }
-    invariant every a: Candidate, b: Candidate {
-      identical(@result_of(a, b), (old self).result_of(a, b))
-    }
-
-    proof grid.is_symmetric(@grid)
     last = @roster.extent - 1
     if @roster.is_taken(last) {
       gap = @roster.first_gap_from(gap)
@@ -227,32 +222,27 @@ pub fn Triangle.each_result<R: Plain, E>(
   candidate: Candidate,
   visit: fn(Candidate, R) fails E,
 ) fails Refusal | E {
-  @grid.each_result(@position(candidate), @roster.seats[..@roster.extent], visit)
+  @grid.each_result(@position(candidate), @roster.taken, @gap_count() > 0, @roster.seats, visit)
 }
 
 // The number of pairs that have no result.
-pub fn Triangle.missing_count(self) -> Size {
-  @roster.size * (@roster.size - 1) / 2 - @grid.result_count
-}
+pub fn Triangle.missing_count(self) -> Size { @grid.missing_count() }
 
 // Calls visit once with each pair that has no result, and stops at the first call that fails.
 pub fn Triangle.each_missing<R: Plain, E>(self, visit: fn(Candidate, Candidate) fails E) fails E {
-  @grid.each_missing(@roster.taken, @roster.seats, visit)
+  @grid.each_missing(@roster.seats, visit)
 }
 
 // Lists the pairs that have no result, or the first `limit` of them.
 pub fn Triangle.missing(self, limit: Size? = none) -> List<(Candidate, Candidate)> {
   count = @missing_count()
-  @grid.missing(@roster.taken, @roster.seats, min(count, limit else count))
+  @grid.missing(@roster.seats, min(count, limit else count))
 }
 
 // Lists the candidates that have no result with this one, in order of position.
 pub fn Triangle.missing_partners(self, candidate: Candidate) -> List<Candidate> fails Refusal {
   var partners = List<Candidate>()
-  @grid.each_missing_partner(@position(candidate), other => {
-    if @roster.is_taken(other) { partners.push(@roster.seats[other]) }
-  })
-
+  @grid.each_missing_partner(@position(candidate), other => partners.push(@roster.seats[other]))
   partners
 }
 
@@ -265,7 +255,7 @@ pub fn Triangle.fill_missing<R: Plain, E>(edit self, compute: fn(Candidate, Cand
     (old self).result_of(a, b) is none or identical(@result_of(a, b), (old self).result_of(a, b))
   }
 
-  @grid.fill_missing(@roster.taken, (a, b) => { compute(@roster.seats[a], @roster.seats[b]) })
+  @grid.fill_missing(@roster.seats, compute)
 }
 
 // Where a candidate is stored, counting from 0. Only compaction changes that.

@@ -19,7 +19,7 @@ pub proof fn cell_is_inside(a: Position, b: Position, bands: BandCount) {
 // A strip has the cell of each pair that the position has in that band.
 pub proof fn strip_has_cell(position: Position, band: Band, lane: Lane) {
   spec cell = cell_of(position, position_at(band, lane))
-  claim cell.tile == strip_of(position, band).tile
+  claim cell.tile == strip_of(position, band, all_lanes).tile
   claim cell.place == places_of(position, band)[lane]
   claim partner_at(position, band, cell.place) == position_at(band, lane)
 }
@@ -31,7 +31,7 @@ pub spec fn is_in_strip(position: Int, band: Int, a: Int, b: Int) -> Bool {
 
 // A strip's mask has those pairs, and no others.
 pub proof fn strip_has_only(position: Position, band: Band, a: Position, b: Position) {
-  spec strip = strip_of(position, band)
+  spec strip = strip_of(position, band, all_lanes)
   spec cell = cell_of(a, b)
   claim (cell.tile == strip.tile and has_bit(strip.mask, cell.place))
     == is_in_strip(position, band, a, b)
@@ -45,25 +45,13 @@ pub proof fn strip_has_only(position: Position, band: Band, a: Position, b: Posi
 
 // Each place in a strip's mask is the position's pair with the partner there.
 pub proof fn strip_place_is_pair(position: Position, band: Band, place: Place) {
-  require has_bit(strip_of(position, band).mask, place)
+  require has_bit(strip_of(position, band, all_lanes).mask, place)
 
   spec other = partner_at(position, band, place)
   claim other != position and other / band_size == band
-  claim cell_of(position, other) == Cell { tile: strip_of(position, band).tile, place }
+  claim cell_of(position, other) == Cell { tile: strip_of(position, band, all_lanes).tile, place }
 
   masks_have_lanes(position % band_size, row_lane(place), column_lane(place))
-  prove place_of(row_lane(place), column_lane(place)) == place
-}
-
-// Each place of `pairs_among` is the cell of two different positions that are in the set.
-pub proof fn selected_place_is_pair(among: [Lanes], row: Band, column: Band, place: Place) {
-  require column <= row, row < among.size, has_bit(pairs_among(among, row, column), place)
-
-  spec low = pair_at(row, column, place).0
-  spec high = pair_at(row, column, place).1
-  claim low < high and is_among(among, low) and is_among(among, high)
-  claim cell_of(low, high) == Cell { tile: tile_of(row, column), place }
-
   prove place_of(row_lane(place), column_lane(place)) == place
 }
 
