@@ -132,23 +132,74 @@ pub spec fn merged<R: Plain>(own: R?, given: R?, combine: fn(R, R) -> R) -> R? {
   if own is some(first) and given is some(second) { combine(first, second) } else { own else given }
 }
 
-// Moves the pairs of `from` to `to`, which has to be a gap.
-pub fn Grid.move(edit self, from: Position, to: Position) {
-  for band in 0..@bands {
-    @prefetch_after(from, band)
-    @prefetch_after(to, band)
-    missing = @missing_lanes(from, band)
-    (source, target) = (strip_of(from, band, missing), strip_of(to, band, missing))
-    source_places = layout.places_of(from, band)
-    target_places = layout.places_of(to, band)
-    for lane in 0..band_size {
-      @tile(target.tile)[target_places[lane]] = @tile(source.tile)[source_places[lane]]
-    }
+pub data Move { from: Address, to: Address }
 
-    if missing != 0 {
-      @backlog.remove(source.row, source.tile, source.mask)
-      @backlog.add(target.row, target.tile, target.mask)
+// Moves some positions' pairs into gaps. Each `from` has to be at or above `extent`, and lower than
+// the one before. Each `to` has to be below `extent`, and higher than the one before.
+pub fn Grid.move_all(edit self, moves: [Move], extent: PositionCount) {
+  hint.no_inline()
+
+  // This is one sweep through the tiles, so that gaps which share a tile fetch it only once. Strips
+  // are copied whole, which also writes leftovers to the cells of positions that aren't taken.
+  rows_ahead = 1 + prefetch_distance / max(moves.size, 1)
+  for row in 0..layout.bands_for(extent) {
+    start = layout.tiles_for(row) * tile_size
+    ahead = layout.tile_below(layout.tiles_for(row), row, rows_ahead) * tile_size
+    for move in moves {
+      if move.to.band() > row { break }
+      if move.to.band() == row {
+        @move_row(move)
+        continue
+      }
+
+      (source, target) = (move.from.row + row * tile_size, start + move.to.column)
+      @prefetch_column(ahead + move.to.column)
+      @records.prefetch(source + 2 * tile_size)
+      for k in 0..band_size {
+        @records[target + place_of(k, 0)] = @records[source + place_of(0, k)]
+      }
     }
+  }
+
+  // The sweep gave each pair of two moved positions a leftover, so those come last.
+  for i, later in moves {
+    for earlier in moves[..i] {
+      @records[later.to.row + earlier.to.column] = @records[earlier.from.row + later.from.column]
+    }
+  }
+
+  if @backlog.size == 0 { return }
+  for move in moves { @move_marks(move.from.position(), move.to.position()) }
+}
+
+// Copies the records that a move puts in its gap's own row of tiles.
+fn Grid.move_row(edit self, move: Move) {
+  hint.no_inline()
+  own = move.to.band()
+  for band in 0..own {
+    (source, target) = (move.from.row + band * tile_size, move.to.row + band * tile_size)
+    @prefetch_row(source + prefetch_distance * tile_size)
+    @prefetch_row(target + prefetch_distance * tile_size)
+    for k in 0..band_size {
+      @records[target + place_of(0, k)] = @records[source + place_of(0, k)]
+    }
+  }
+
+  for lane in 0..band_size {
+    other = address_of(layout.position_at(own, lane))
+    @records[layout.index_of(move.to, other)] = @records[layout.index_of(move.from, other)]
+  }
+}
+
+fn Grid.move_marks(edit self, from: Position, to: Position) {
+  hint.no_inline()
+  for band in 0..@bands {
+    @backlog.prefetch(strip_of(to, min(band + 32, @bands - 1), 0).tile)
+    missing = @missing_lanes(from, band)
+    if missing == 0 { continue }
+    (source, target) = (strip_of(from, band, missing), strip_of(to, band, missing))
+    @backlog.remove(source.row, source.tile, source.mask)
+    @backlog.add(target.row, target.tile, target.mask)
   }
 }
 
@@ -188,7 +239,7 @@ inline fn Grid.walk<R: Plain, L: Plain, E>(
   next_row = layout.tiles_for(own) + own + 1
   for band in 0..own {
     tile = layout.tile_of(own, band)
-    @prefetch_row(tile + prefetch_distance, lane)
+    @prefetch_row((tile + prefetch_distance) * tile_size + place_of(lane, 0))
     @records.prefetch(next_row * tile_size + (lane * own + band) * band_size)
     if is_full or @is_whole(taken[band], tile, layout.row_mask(lane)) {
       (others, records) = (labels.chunk(band, band_size), @tile(tile))
@@ -203,7 +254,7 @@ inline fn Grid.walk<R: Plain, L: Plain, E>(
   for band in own + 1..last {
     tile = layout.tile_of(band, own)
     ahead = layout.tile_below(tile, band, prefetch_distance)
-    @prefetch_column(ahead, lane)
+    @prefetch_column(ahead * tile_size + place_of(0, lane))
     @records.prefetch((tile + 1) * tile_size + lane * band_size)
     if not is_full { @backlog.prefetch(ahead) }
     if is_full or @is_whole(taken[band], tile, layout.column_mask(lane)) {
@@ -310,13 +361,13 @@ inline fn Grid.prefetch_tile(self, tile: Size) {
   for place in 0..tile_size by 12 { @records.prefetch(tile * tile_size + place) }
 }
 
-// Two neighboring lanes usually share a cache line.
-inline fn Grid.prefetch_row(self, tile: Size, lane: Lane) {
-  for k in 0..band_size by 2 { @records.prefetch(tile * tile_size + place_of(lane, k)) }
+// These take the index of a strip's first cell. Two neighboring cells usually share a cache line.
+inline fn Grid.prefetch_row(self, first: Int) {
+  for k in 0..band_size by 2 { @records.prefetch(first + place_of(0, k)) }
 }
 
-inline fn Grid.prefetch_column(self, tile: Size, lane: Lane) {
-  for k in 0..band_size by 2 { @records.prefetch(tile * tile_size + place_of(k, lane)) }
+inline fn Grid.prefetch_column(self, first: Int) {
+  for k in 0..band_size by 2 { @records.prefetch(first + place_of(k, 0)) }
 }
 
 // A column's tiles are ever further apart, so the processor can't guess the next one. Asking for

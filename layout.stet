@@ -59,9 +59,11 @@ pub fn address_of(position: Position) -> Address {
   }
 }
 
-pub fn Address.position(self) -> Position {
-  position_at(Int(@column) / tile_size, column_lane(Int(@column) % tile_size))
-}
+pub fn Address.position(self) -> Position { position_at(@band(), @lane()) }
+
+pub fn Address.band(self) -> Band { Int(@column) / tile_size }
+
+pub fn Address.lane(self) -> Lane { column_lane(Int(@column) % tile_size) }
 
 // The index of a pair's cell.
 pub fn index_of(a: Address, b: Address) -> Size { max(a.row, b.row) + Int(min(a.column, b.column)) }

@@ -2,9 +2,12 @@
 
 pub module
 
-import ./grid { Grid }
-import ./layout { Address }
+import ./grid { Grid, Move }
+import ./layout { Address, address_of }
 import ./roster { Roster }
+
+// Compaction makes up to this many moves in each sweep. They're listed on the stack.
+const max_moves = 256
 
 pub type Position = layout.Position
 
@@ -166,20 +169,26 @@ pub fn Triangle.compact(edit self) {
     identical(@result_of(a, b), (old self).result_of(a, b))
   }
 
-  var gap = 0
+  var moves = [Move { from: address_of(0), to: address_of(0) }; max_moves], count = 0, gap = 0
   while @roster.size < @roster.extent {
     decreases @roster.extent
 
     last = @roster.extent - 1
     if @roster.is_taken(last) {
       gap = @roster.first_gap_from(gap)
-      @grid.move(last, gap)
       @roster.reseat(last, gap)
+      moves[count] = Move { from: address_of(last), to: address_of(gap) }
+      count += 1
     }
 
     @roster.drop_last()
-    @grid.shrink_to(@roster.extent)
+    if count == max_moves or @roster.size == @roster.extent {
+      @grid.move_all(moves[..count], @roster.extent)
+      count = 0
+    }
   }
+
+  @grid.shrink_to(@roster.extent)
 }
 
 // Returns a pair's result, or none if it has none yet. That's the record itself and not a copy, so

@@ -151,3 +151,26 @@ test "compaction keeps the very bits of a float" {
     and record.score.bits() == bits
     and record.flags == 0xa5
 }
+
+test "compaction keeps results and missing pairs apart when it takes several sweeps" {
+  set_time_limit(120s)
+  var (pairs, all) = with_candidates(each(523, 528))
+  pairs.fill_missing((a, b) => 1000 * a.number + b.number)
+  for leaver in all[..261] { pairs.retire(leaver) }
+  left = all[261..]
+  for i, b in left {
+    for a in left[..i] {
+      if (a.number + 3 * b.number) % 50 == 0 { pairs.clear(a, b) }
+    }
+  }
+
+  missing_count = pairs.missing_count()
+  pairs.compact()
+  expect pairs.missing_count() == missing_count and pairs.missing().size == missing_count
+  for i, b in left {
+    for a in left[..i] {
+      is_missing = (a.number + 3 * b.number) % 50 == 0
+      expect pairs.get(a, b) == if is_missing { none } else { some(1000 * a.number + b.number) }
+    }
+  }
+}
