@@ -107,24 +107,36 @@ pub fn Grid.hand_over(
   taken: [Lanes],
   combine: fn(R, R) -> R,
 ) {
+  hint.no_inline()
+  (source, target) = (address_of(from), address_of(to))
   for band in 0..@bands {
-    @prefetch_after(from, band)
-    @prefetch_after(to, band)
+    @prefetch_strip(source, band + prefetch_distance)
+    @prefetch_strip(target, band + prefetch_distance)
     others = taken[band] & ~layout.lanes_of(from, band) & ~layout.lanes_of(to, band)
-    given = others & ~@missing_lanes(from, band)
-    gained = given & @missing_lanes(to, band)
-    (source, target) = (strip_of(from, band, given), strip_of(to, band, gained))
-    source_places = layout.places_of(from, band)
-    target_places = layout.places_of(to, band)
-    for lane in 0..band_size {
-      if (given & lane_bit(lane)) == 0 { continue }
-      record = @tile(source.tile)[source_places[lane]]
-      edit own = @tile(target.tile)[target_places[lane]]
-      own = if (gained & lane_bit(lane)) != 0 { record } else { combine(own, record) }
-    }
-
-    if gained != 0 { @backlog.remove(target.row, target.tile, target.mask) }
+    @hand_over_strip(from, to, band, others, combine)
   }
+}
+
+inline fn Grid.hand_over_strip(
+  edit self,
+  from: Position,
+  to: Position,
+  band: Band,
+  others: Lanes,
+  combine: fn(R, R) -> R,
+) {
+  given = others & ~@missing_lanes(from, band)
+  gained = given & @missing_lanes(to, band)
+  (source, target) = (strip_of(from, band, given), strip_of(to, band, gained))
+  source_places = layout.places_of(from, band)
+  target_places = layout.places_of(to, band)
+  for lane in (Places { mask: given }) {
+    record = @tile(source.tile)[source_places[lane]]
+    edit own = @tile(target.tile)[target_places[lane]]
+    own = if (gained & lane_bit(lane)) != 0 { record } else { combine(own, record) }
+  }
+
+  if gained != 0 { @backlog.remove(target.row, target.tile, target.mask) }
 }
 
 // The result that a merge leaves, given those that the kept and the absorbed candidate had.
@@ -370,15 +382,13 @@ inline fn Grid.prefetch_column(self, first: Int) {
   for k in 0..band_size by 2 { @records.prefetch(first + place_of(k, 0)) }
 }
 
-// A column's tiles are ever further apart, so the processor can't guess the next one. Asking for
-// them early halves the time of a walk.
-inline fn Grid.prefetch_after(self, position: Position, band: Band) {
-  ahead = band + prefetch_distance
-  if ahead >= @bands { return }
-  tile = strip_of(position, ahead, all_lanes).tile
-  @backlog.prefetch(tile)
-
-  // Two neighboring lanes usually share a cache line.
-  places = layout.places_of(position, ahead)
-  for lane in 0..band_size by 2 { @records.prefetch(tile * tile_size + places[lane]) }
+// A column's tiles are ever further apart, so the processor can't guess the next one.
+inline fn Grid.prefetch_strip(self, address: Address, band: Int) {
+  if band < address.band() {
+    @prefetch_row(address.row + band * tile_size)
+  } else if band < @bands {
+    first = layout.tiles_for(band) * tile_size + address.column
+    @prefetch_column(first)
+    @backlog.prefetch(first / tile_size)
+  }
 }
