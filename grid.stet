@@ -339,16 +339,38 @@ pub fn Grid.fill_missing<R: Plain, L: Plain, E>(
 ) fails E {
   tested claim @bands == old @bands
 
+  hint.no_inline()
   for row in 0..@bands {
     if @backlog.is_done(row) { continue }
     for column in 0..=row {
       tile = layout.tile_of(row, column)
-      layout.each_pair(row, column, @backlog.mask(row, tile), labels, (place, low, high) => {
-        @tile(tile)[place] = compute(low, high)
-        @backlog.remove(row, tile, bit(place))
-      })
+      missing = @backlog.mask(row, tile)
+      if missing != 0 { @fill_tile(row, column, missing, labels, compute) }
     }
   }
+}
+
+inline fn Grid.fill_tile<R: Plain, L: Plain, E>(
+  edit self,
+  row: Band,
+  column: Band,
+  missing: u64,
+  labels: [L],
+  compute: fn(L, L) -> R fails E,
+) fails E {
+  tile = layout.tile_of(row, column)
+  @prefetch_tile(tile + 8)
+  edit records = @tile(tile)
+  var reached: layout.Place = 0
+  layout.each_pair(row, column, missing, labels, (place, low, high) => {
+    reached = place
+    records[place] = compute(low, high)
+  }) catch e {
+    @backlog.remove(row, tile, bit(reached) - 1)
+    fail e
+  }
+
+  @backlog.remove(row, tile, missing)
 }
 
 // The lanes of a band that have no result with this position.
