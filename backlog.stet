@@ -1,7 +1,10 @@
 // Keeps track of the pairs that lack a result. It marks those and not the others, so a tile that
 // needs no work has a mask of 0, whichever of its positions are in use.
 
-import ./layout { Address, Band, BandCount, bit, tile_size, tiles_for }
+import hint
+import ./layout {
+  Address, Band, BandCount, Lanes, Position, band_size, bit, strip_of, tile_size, tiles_for,
+}
 
 pub type Backlog {
   // By tile.
@@ -56,6 +59,22 @@ pub inline fn Backlog.add(edit self, row: Band, tile: Size, places: u64) {
   @masks[tile] = before | places
   @size += Int((places & ~before).count_ones())
   @open_tiles[row] += Int((before == 0) & (places != 0))
+}
+
+// Marks a position's pair with each other position that's taken.
+pub fn Backlog.add_position(edit self, position: Position, taken: [Lanes]) {
+  hint.no_inline()
+  own = position / band_size
+  for band in 0..own {
+    strip = strip_of(position, band, taken[band])
+    @add(strip.row, strip.tile, strip.mask)
+  }
+
+  for band in own..taken.size {
+    strip = strip_of(position, band, taken[band])
+    @masks.prefetch(layout.tile_below(strip.tile, band, 32))
+    @add(strip.row, strip.tile, strip.mask)
+  }
 }
 
 pub inline fn Backlog.remove(edit self, row: Band, tile: Size, places: u64) {

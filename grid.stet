@@ -83,10 +83,7 @@ pub fn Grid.clear(edit self, a: Address, b: Address) {
 
 // Marks all of a newcomer's pairs as missing, so that it inherits nothing from their cells.
 pub fn Grid.enter(edit self, position: Position, taken: [Lanes]) {
-  for band in 0..@bands {
-    strip = strip_of(position, band, taken[band])
-    @backlog.add(strip.row, strip.tile, strip.mask)
-  }
+  @backlog.add_position(position, taken[..@bands])
 }
 
 // Takes a position's pairs out of the backlog. Its records are left as they are.
