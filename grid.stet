@@ -373,12 +373,8 @@ inline fn Grid.fill_tile<R: Plain, L: Plain, E>(
 // The lanes of a band that have no result with this position.
 inline fn Grid.missing_lanes(self, position: Position, band: Band) -> Lanes {
   strip = strip_of(position, band, all_lanes)
-  var lanes: Lanes = 0
-  for place in (Places { mask: strip.mask & @backlog.mask(strip.row, strip.tile) }) {
-    lanes |= lane_bit(layout.partner_at(position, band, place))
-  }
-
-  lanes
+  marks = strip.mask & @backlog.mask(strip.row, strip.tile)
+  if marks == 0 { 0 } else { layout.lanes_in(position, band, marks) }
 }
 
 // Whether a strip has a result in each of its eight cells.

@@ -182,6 +182,26 @@ pub inline fn strip_of(position: Position, band: Band, lanes: Lanes) -> Strip {
   }
 }
 
+// Undoes `strip_of`, by giving the lanes whose pairs are in some of a strip's places.
+pub inline fn lanes_in(position: Position, band: Band, mask: u64) -> Lanes {
+  (own, lane) = (position / band_size, position % band_size)
+  across = if band <= own { pack_row((mask >> place_of(lane, 0)) & first_row) } else { 0 }
+  down = if band >= own { pack_column((mask >> place_of(0, lane)) & first_column) } else { 0 }
+  across | down
+}
+
+// These move the eight bits of a tile's first row, or first column, together.
+fn pack_row(mask: u64) -> Lanes {
+  halves = (mask | (mask >> 2)) & 0x000f_000f
+  u8((halves | (halves >> 12)) & 0xff)
+}
+
+fn pack_column(mask: u64) -> Lanes {
+  quarters = (mask | (mask >> 1)) & 0x0303_0000_0303
+  halves = (quarters | (quarters >> 6)) & 0x000f_0000_000f
+  u8((halves | (halves >> 28)) & 0xff)
+}
+
 pub type StripPlaces = [BytePlace; band_size]
 
 // The places of a strip, by the other position's lane. They include the position's cell with

@@ -54,6 +54,14 @@ test "a strip has just the cells that a position shares with a band" {
   expect strip.mask == mask
 }
 
+test "a strip's places give back its lanes" {
+  (position, band) = (each(8..16), each(0..3))
+  for lanes in 0..256 {
+    expected = u8(lanes) & ~lanes_of(position, band)
+    expect lanes_in(position, band, strip_of(position, band, u8(lanes)).mask) == expected
+  }
+}
+
 test "a mask's places are its bits" (mask: u64) {
   all = List.filled_by(64, place => place)
   expect Places { mask }.map(place => Int(place)) == all.filter(place => ((mask >> place) & 1) == 1)

@@ -7,7 +7,7 @@ import ./layout { Address, address_of }
 import ./roster { Roster }
 
 // Compaction makes up to this many moves in each sweep. They're listed on the stack.
-const max_moves = 256
+const max_moves = 64
 
 pub type Position = layout.Position
 
