@@ -1,12 +1,18 @@
 // The buffer of records, addressed by position. It knows nothing about candidates, so its callers
 // say which positions are `taken`. The cells of the others hold leftovers, and aren't in the
 // backlog.
+//
+// Keep any function that has a `proved require` private. If it were pub, each user's release would
+// have to prove this whole module again for their own closures, which is slow and can fail.
+
+part proofs/grid
 
 import hint
 import ./backlog { Backlog }
 import ./layout {
   Address, Band, BandCount, Lane, Lanes, Places, Position, PositionCount, address_of, all_lanes,
-  band_size, bit, cell_of, lane_bit, place_of, strip_of, tile_size,
+  band_size, bit, cell_of, is_among, is_before, is_in_strip, lane_bit, same_pair, place_of,
+  strip_of, tile_size,
 }
 
 // How many tiles ahead a walk asks for its records.
@@ -21,18 +27,19 @@ pub type Grid<R: Plain> {
   blank: R,
   pub readonly bands: BandCount = 0,
 }
-  tested claim @records.size >= layout.tiles_for(@bands) * tile_size
+  claim @records.size >= layout.tiles_for(@bands) * tile_size
 
 pub spec fn Grid.lacks(self, a: Position, b: Position) -> Bool { @backlog.holds(cell_of(a, b)) }
 
 // The result of a pair of taken positions.
 pub spec fn Grid.at(self, a: Position, b: Position) -> R? {
-  index = cell_of(a, b).index()
-  if index < @records.size and not @lacks(a, b) { @records[index] } else { none }
+  if @lacks(a, b) { none } else { stored(@records, a, b) }
 }
 
+pub spec fn Grid.covers(self, position: Position) -> Bool { position < @bands * band_size }
+
 pub fn Grid.new(blank: R, room_for: PositionCount) -> Grid<R> {
-  tested claim result.bands == 0
+  claim result.bands == 0
 
   bands = layout.bands_for(room_for)
   var grid = Grid<R> { records: [], backlog: Backlog.new(bands), blank }
@@ -42,7 +49,12 @@ pub fn Grid.new(blank: R, room_for: PositionCount) -> Grid<R> {
 
 // Adds tiles until there are enough for this many positions.
 pub fn Grid.grow_to(edit self, positions: PositionCount) {
-  tested claim @bands == max(old @bands, layout.bands_for(positions))
+  claim @bands == max(old @bands, layout.bands_for(positions))
+  claim every a: Position, b: Position {
+    if (old self).covers(a) and (old self).covers(b) { identical(@at(a, b), (old self).at(a, b)) }
+  } by {
+    layout.cell_is_inside(a, b, old @bands)
+  }
 
   bands = layout.bands_for(positions)
   if bands <= @bands { return }
@@ -54,7 +66,7 @@ pub fn Grid.grow_to(edit self, positions: PositionCount) {
 // Drops the bands that this many positions don't need. Their memory is kept for later growth, since
 // giving it back would copy the rest to a second buffer.
 pub fn Grid.shrink_to(edit self, positions: PositionCount) {
-  tested claim @bands == min(old @bands, layout.bands_for(positions))
+  claim @bands == min(old @bands, layout.bands_for(positions))
 
   @bands = min(@bands, layout.bands_for(positions))
 }
@@ -67,7 +79,11 @@ pub fn Grid.get(self, a: Address, b: Address) -> edit R? {
 }
 
 pub fn Grid.set(edit self, a: Address, b: Address, record: R) {
-  tested claim @bands == old @bands
+  claim @bands == old @bands
+  claim every c: Position, d: Position {
+    spec is_changed = cell_of(c, d).index() == layout.index_of(a, b)
+    identical(@at(c, d), if is_changed { some(record) } else { (old self).at(c, d) })
+  }
 
   index = layout.index_of(a, b)
   @records[index] = record
@@ -75,7 +91,11 @@ pub fn Grid.set(edit self, a: Address, b: Address, record: R) {
 }
 
 pub fn Grid.clear(edit self, a: Address, b: Address) {
-  tested claim @bands == old @bands
+  claim @bands == old @bands
+  claim every c: Position, d: Position {
+    spec is_changed = cell_of(c, d).index() == layout.index_of(a, b)
+    identical(@at(c, d), if is_changed { none } else { (old self).at(c, d) })
+  }
 
   index = layout.index_of(a, b)
   @backlog.add(layout.band_of(a, b), index / tile_size, bit(index % tile_size))
@@ -83,16 +103,26 @@ pub fn Grid.clear(edit self, a: Address, b: Address) {
 
 // Marks all of a newcomer's pairs as missing, so that it inherits nothing from their cells.
 pub fn Grid.enter(edit self, position: Position, taken: [Lanes]) {
+  claim @bands == old @bands
+  claim every a: Position, b: Position {
+    a == position or b == position or identical(@at(a, b), (old self).at(a, b))
+  }
+
+  claim every other: Position {
+    if other != position and @covers(other) and is_among(taken, other) { @lacks(position, other) }
+  }
+
   @backlog.add_position(position, taken[..@bands])
 }
 
 // Takes a position's pairs out of the backlog. Its records are left as they are.
 pub fn Grid.leave(edit self, position: Position) {
-  if @backlog.size == 0 { return }
-  for band in 0..@bands {
-    strip = strip_of(position, band, all_lanes)
-    @backlog.remove(strip.row, strip.tile, strip.mask)
+  claim @bands == old @bands
+  claim every a: Position, b: Position {
+    a == position or b == position or identical(@at(a, b), (old self).at(a, b))
   }
+
+  @backlog.remove_position(position, @bands)
 }
 
 // Gives the results of `from` to `to`. Where `to` has a result already, it gets
@@ -104,9 +134,24 @@ pub fn Grid.hand_over(
   taken: [Lanes],
   combine: fn(R, R) -> R,
 ) {
+  require from != to, from < @bands * band_size, to < @bands * band_size
+  claim @bands == old @bands
+  claim every a: Position, b: Position {
+    a == to or b == to or identical(@at(a, b), (old self).at(a, b))
+  }
+
+  claim every other: Position {
+    spec (own, given) = ((old self).at(to, other), (old self).at(from, other))
+    if other != from and other != to and @covers(other) and is_among(taken, other) {
+      identical(@at(to, other), merged(own, given, combine))
+    }
+  }
+
   hint.no_inline()
   (source, target) = (address_of(from), address_of(to))
   for band in 0..@bands {
+    invariant has_handed_over(old self, self, from, to, taken, band, combine)
+
     @prefetch_strip(source, band + prefetch_distance)
     @prefetch_strip(target, band + prefetch_distance)
     others = taken[band] & ~layout.lanes_of(from, band) & ~layout.lanes_of(to, band)
@@ -122,18 +167,83 @@ inline fn Grid.hand_over_strip(
   others: Lanes,
   combine: fn(R, R) -> R,
 ) {
-  given = others & ~@missing_lanes(from, band)
-  gained = given & @missing_lanes(to, band)
-  (source, target) = (strip_of(from, band, given), strip_of(to, band, gained))
+  proved require from != to and @covers(from) and @covers(to) and band < @bands
+  proved require (others & (layout.lanes_of(from, band) | layout.lanes_of(to, band))) == 0
+  claim @bands == old @bands
+  claim every a: Position, b: Position {
+    spec (was, other) = ((old self).at(a, b), partner_of(to, a, b))
+    spec is_changed = is_in_strip(to, band, a, b) and (others & lane_bit(other)) != 0
+    identical(
+      @at(a, b),
+      if is_changed { merged(was, (old self).at(from, other), combine) } else { was },
+    )
+  } by {
+    layout.cell_is_inside(a, b, @bands)
+    layout.cell_is_inside(from, partner_of(to, a, b), @bands)
+  }
+
+  given = others & ~@backlog.lanes_with(from, band)
+  gained = given & @backlog.lanes_with(to, band)
+  (source, target) = (strip_of(from, band, given), strip_of(to, band, given))
   source_places = layout.places_of(from, band)
   target_places = layout.places_of(to, band)
+  prove every other: Position {
+    if other / band_size == band and (others & lane_bit(other)) != 0 {
+      other != from
+        and other != to
+        and ((given & lane_bit(other)) != 0) == not @lacks(from, other)
+        and ((gained & lane_bit(other)) != 0) == (not @lacks(from, other) and @lacks(to, other))
+    }
+  }
+
   for lane in (Places { mask: given }) {
-    record = @tile(source.tile)[source_places[lane]]
-    edit own = @tile(target.tile)[target_places[lane]]
+    invariant @records.size == old @records.size
+    invariant every k: layout.Place {
+      if has_bit(_rest.mask, k) { k < band_size and (given & lane_bit(k)) != 0 }
+    }
+
+    invariant every a: Position, b: Position {
+      spec other = partner_of(to, a, b)
+      spec (own, record) = (stored(old @records, a, b), stored(old @records, from, other))
+      spec is_done = (given & lane_bit(other)) != 0 and not has_bit(_rest.mask, other % band_size)
+      identical(
+        stored(@records, a, b),
+        if not (is_in_strip(to, band, a, b) and is_done) {
+          own
+        } else if (gained & lane_bit(other)) != 0 {
+          record
+        } else {
+          merged(own, record, combine)
+        },
+      )
+    }
+
+    spec other = layout.position_at(band, lane)
+    proof {
+      layout.strip_has_cell(from, band, given, lane)
+      layout.strip_has_cell(to, band, given, lane)
+    }
+
+    prove every a: Position, b: Position {
+      (cell_of(a, b).index() == cell_of(to, other).index()) == same_pair(a, b, to, other)
+    } by {
+      layout.cells_are_distinct(a, b, to, other)
+    }
+
+    record = @records[source.tile * tile_size + source_places[lane]]
+    prove identical(stored(old @records, from, other), some(record))
+    edit own = @records[target.tile * tile_size + target_places[lane]]
+    prove identical(stored(old @records, to, other), some(own))
     own = if (gained & lane_bit(lane)) != 0 { record } else { combine(own, record) }
   }
 
-  if gained != 0 { @backlog.remove(target.row, target.tile, target.mask) }
+  if gained != 0 { @backlog.remove_strip(to, band, gained) }
+  prove every a: Position, b: Position {
+    spec is_gained = is_in_strip(to, band, a, b) and (gained & lane_bit(partner_of(to, a, b))) != 0
+    @lacks(a, b) == ((old self).lacks(a, b) and not is_gained)
+  }
+
+  prove every other: Position { cell_of(to, other) == cell_of(other, to) }
 }
 
 // The result that a merge leaves, given those that the kept and the absorbed candidate had.
@@ -141,11 +251,14 @@ pub spec fn merged<R: Plain>(own: R?, given: R?, combine: fn(R, R) -> R) -> R? {
   if own is some(first) and given is some(second) { combine(first, second) } else { own else given }
 }
 
+// The pairs of one position go to another.
 pub data Move { from: Address, to: Address }
 
 // Moves some positions' pairs into gaps. Each `from` has to be at or above `extent`, and lower than
 // the one before. Each `to` has to be below `extent`, and higher than the one before.
 pub fn Grid.move_all(edit self, moves: [Move], extent: PositionCount) {
+  claim @bands == old @bands
+
   hint.no_inline()
 
   // This is one sweep through the tiles, so that gaps which share a tile fetch it only once. Strips
@@ -203,12 +316,11 @@ fn Grid.move_row(edit self, move: Move) {
 fn Grid.move_marks(edit self, from: Position, to: Position) {
   hint.no_inline()
   for band in 0..@bands {
-    @backlog.prefetch(strip_of(to, min(band + 32, @bands - 1), 0).tile)
-    missing = @missing_lanes(from, band)
+    @backlog.prefetch(strip_of(to, min(band + backlog.prefetch_distance, @bands - 1), 0).tile)
+    missing = @backlog.lanes_with(from, band)
     if missing == 0 { continue }
-    (source, target) = (strip_of(from, band, missing), strip_of(to, band, missing))
-    @backlog.remove(source.row, source.tile, source.mask)
-    @backlog.add(target.row, target.tile, target.mask)
+    @backlog.remove_strip(from, band, missing)
+    @backlog.add_strip(to, band, missing)
   }
 }
 
@@ -287,7 +399,7 @@ inline fn Grid.visit_strip<R: Plain, L: Plain, E>(
 ) fails E {
   strip = strip_of(position, band, lanes)
   records = @tile(strip.tile)
-  for place in (Places { mask: strip.mask & ~@backlog.mask(strip.row, strip.tile) }) {
+  for place in (Places { mask: strip.mask & ~@backlog.mask(strip.tile) }) {
     visit(labels[layout.partner_at(position, band, place)], records[place])
   }
 }
@@ -295,7 +407,7 @@ inline fn Grid.visit_strip<R: Plain, L: Plain, E>(
 // Visits the positions that have no result with this one, in order.
 pub fn Grid.each_missing_partner(self, position: Position, visit: fn(Position)) {
   for band in 0..@bands {
-    for lane in (Places { mask: @missing_lanes(position, band) }) {
+    for lane in (Places { mask: @backlog.lanes_with(position, band) }) {
       visit(layout.position_at(band, lane))
     }
   }
@@ -316,7 +428,9 @@ pub fn Grid.missing<R: Plain, L: Plain>(self, labels: [L], count: Size) -> List<
   hint.no_inline()
   var pairs = List<(L, L)>()
   if count == 0 { return pairs }
-  pairs.reserve_exact(count + tile_size)
+
+  // Whole tiles are listed, and the extra pairs are dropped at the end.
+  pairs.reserve_exact(min(count + tile_size, @missing_count()))
   @backlog.each_tile((row, column, missing) => {
     // A caller who lists pairs is about to store their results.
     @prefetch_tile(layout.tile_of(row, column))
@@ -334,14 +448,14 @@ pub fn Grid.fill_missing<R: Plain, L: Plain, E>(
   labels: [L],
   compute: fn(L, L) -> R fails E,
 ) fails E {
-  tested claim @bands == old @bands
+  claim @bands == old @bands
 
   hint.no_inline()
   for row in 0..@bands {
     if @backlog.is_done(row) { continue }
     for column in 0..=row {
       tile = layout.tile_of(row, column)
-      missing = @backlog.mask(row, tile)
+      missing = @backlog.mask(tile)
       if missing != 0 { @fill_tile(row, column, missing, labels, compute) }
     }
   }
@@ -356,8 +470,10 @@ inline fn Grid.fill_tile<R: Plain, L: Plain, E>(
   compute: fn(L, L) -> R fails E,
 ) fails E {
   tile = layout.tile_of(row, column)
-  @prefetch_tile(tile + 8)
+  @prefetch_tile(tile + prefetch_distance)
   edit records = @tile(tile)
+
+  // The tile leaves the backlog in one step, so a failure has to say how far it got.
   var reached: layout.Place = 0
   layout.each_pair(row, column, missing, labels, (place, low, high) => {
     reached = place
@@ -370,20 +486,14 @@ inline fn Grid.fill_tile<R: Plain, L: Plain, E>(
   @backlog.remove(row, tile, missing)
 }
 
-// The lanes of a band that have no result with this position.
-inline fn Grid.missing_lanes(self, position: Position, band: Band) -> Lanes {
-  strip = strip_of(position, band, all_lanes)
-  marks = strip.mask & @backlog.mask(strip.row, strip.tile)
-  if marks == 0 { 0 } else { layout.lanes_in(position, band, marks) }
-}
-
 // Whether a strip has a result in each of its eight cells.
 inline fn Grid.is_whole(self, lanes: Lanes, tile: Size, places: u64) -> Bool {
-  lanes == all_lanes and not @backlog.has_any(tile, places)
+  lanes == all_lanes and (@backlog.mask(tile) & places) == 0
 }
 
 inline fn Grid.tile(self, tile: Size) -> edit [R] { @records.chunk(tile, tile_size) }
 
+// A cache line holds about twelve records of a float and a byte.
 inline fn Grid.prefetch_tile(self, tile: Size) {
   for place in 0..tile_size by 12 { @records.prefetch(tile * tile_size + place) }
 }

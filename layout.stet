@@ -52,6 +52,8 @@ pub fn Cell.index(self) -> Size { @tile * tile_size + @place }
 pub data Address { row: Int where 0 <= it < 1 << 48, column: u32 where it < max_positions * 8 }
 
 pub fn address_of(position: Position) -> Address {
+  claim result.position() == position
+
   (band, lane) = (position / band_size, position % band_size)
   Address {
     row: tiles_for(band) * tile_size + place_of(lane, 0),
@@ -149,6 +151,18 @@ pub fn is_among(set: [Lanes], position: Position) -> Bool {
   set.get(position / band_size) is some(lanes) and (lanes & lane_bit(position)) != 0
 }
 
+pub fn include(edit set: [Lanes], position: Position) {
+  claim every p: Position { is_among(set, p) == (p == position or is_among(old set, p)) }
+
+  set[position / band_size] |= lane_bit(position)
+}
+
+pub fn exclude(edit set: [Lanes], position: Position) {
+  claim every p: Position { is_among(set, p) == (p != position and is_among(old set, p)) }
+
+  set[position / band_size] &= ~lane_bit(position)
+}
+
 // For each set of lanes, the places whose row is in it, and those whose column is.
 const rows_of: [u64; 256] = masks_by_lanes(row_mask)
 const columns_of: [u64; 256] = masks_by_lanes(column_mask)
@@ -184,6 +198,14 @@ pub inline fn strip_of(position: Position, band: Band, lanes: Lanes) -> Strip {
 
 // Undoes `strip_of`, by giving the lanes whose pairs are in some of a strip's places.
 pub inline fn lanes_in(position: Position, band: Band, mask: u64) -> Lanes {
+  claim every other: Position {
+    if other / band_size == band and (mask & ~strip_of(position, band, all_lanes).mask) == 0 {
+      ((result & lane_bit(other)) != 0) == has_bit(mask, cell_of(position, other).place)
+    }
+  } by {
+    lanes_come_back(position % band_size, other % band_size, mask)
+  }
+
   (own, lane) = (position / band_size, position % band_size)
   across = if band <= own { pack_row((mask >> place_of(lane, 0)) & first_row) } else { 0 }
   down = if band >= own { pack_column((mask >> place_of(0, lane)) & first_column) } else { 0 }

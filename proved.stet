@@ -8,8 +8,8 @@ pub data Likeness { score: F32, flags: u8 }
 // `get` lends a place, so it can't have claims of its own. The others speak of `result_of`, and
 // this says that `get` gives just that, in either order.
 pub fn look_up(pairs: Triangle<Likeness>, a: Candidate, b: Candidate) -> Likeness? {
-  tested claim succeeds == pairs.is_pair(a, b)
-  tested claim if succeeds {
+  claim succeeds == pairs.is_pair(a, b)
+  claim if succeeds {
     identical(result, pairs.result_of(a, b)) and identical(result, pairs.result_of(b, a))
   }
 
@@ -18,7 +18,7 @@ pub fn look_up(pairs: Triangle<Likeness>, a: Candidate, b: Candidate) -> Likenes
 
 // An edit through `get` is seen in both orders, and by no other pair.
 pub fn overwrite(edit pairs: Triangle<Likeness>, a: Candidate, b: Candidate, value: Likeness) {
-  tested claim every c: Candidate, d: Candidate {
+  claim every c: Candidate, d: Candidate {
     spec was = (old pairs).result_of(c, d)
     spec is_changed = succeeds and was is not none and ((c == a and d == b) or (c == b and d == a))
     identical(pairs.result_of(c, d), if is_changed { some(value) } else { was })

@@ -1,6 +1,8 @@
 // Keeps track of which candidate is at which position.
 
-import ./layout { Address, Lanes, Position, PositionCount, address_of, band_size, lane_bit }
+part proofs/roster
+
+import ./layout { Address, Lanes, Position, PositionCount, address_of, band_size, is_among }
 
 // Stands for one candidate, wherever it's stored. Nothing ties it to one triangle, so use it only
 // with the triangle that it came from, or a copy of that.
@@ -36,44 +38,46 @@ pub type Roster {
   // The number of positions in use, gaps included.
   pub readonly extent: PositionCount = 0,
 }
-  tested claim @entries.size == @seats.size and @extent <= @seats.size
-  tested claim @seats.size <= @taken.size * band_size
-  tested claim every slot, entry in @entries {
-    @seats.get(entry.address.position())?.slot[0] == slot
+  claim @entries.size == @seats.size and @extent <= @seats.size <= layout.max_positions
+  claim @seats.size <= @taken.size * band_size
+  claim every slot, entry in @entries {
+    spec position = entry.address.position()
+    position < @seats.size
+      and @seats[position].slot[0] == slot
+      and entry.address == address_of(position)
+      and entry.number == if is_among(@taken, position) { @seats[position].number } else { nobody }
   }
-  tested claim every position, seat in @seats {
-    @entries.get(seat.slot[0])?.address == address_of(position)
+  claim every position, seat in @seats {
+    seat.slot[0] < @entries.size and @entries[seat.slot[0]].address.position() == position
   }
-  tested claim every position, seat in @seats {
-    @entries.get(seat.slot[0])?.number
-      == if layout.is_among(@taken, position) { seat.number } else { nobody }
+  claim every position: Position {
+    if is_among(@taken, position) { position < @extent and @seats[position].number < @added }
   }
-  tested claim every position: Position {
-    if layout.is_among(@taken, position) { position < @extent and @seats[position].number < @added }
-  }
-  tested claim @size <= @extent and @size == @entries.count(entry => entry.number != nobody)
+  claim @size <= @extent and @size == taken_below(@taken, @extent)
 
 pub fn Roster.new() -> Roster {
-  tested claim result.size == 0 and result.extent == 0
+  claim result.size == 0 and result.extent == 0
 
   Roster {}
 }
 
 // Returns none if the candidate has been retired.
 pub fn Roster.position_of(self, candidate: Candidate) -> Position? {
-  tested claim if result is some(found) { @is_taken(found) and @seats[found] == candidate }
+  claim if result is some(found) { @is_taken(found) and @seats[found] == candidate }
 
-  tested claim if result is not none { candidate.number < @added }
+  claim if result is not none { candidate.number < @added }
 
   @address(candidate)?.position()
 }
 
 pub fn Roster.address(self, candidate: Candidate) -> Address? {
+  claim if result is some(found) { found == address_of(found.position()) }
+
   entry = try @entries.get(candidate.slot[0])
   if entry.number == candidate.number { entry.address } else { none }
 }
 
-pub fn Roster.is_taken(self, position: Position) -> Bool { layout.is_among(@taken, position) }
+pub fn Roster.is_taken(self, position: Position) -> Bool { is_among(@taken, position) }
 
 pub fn Roster.candidates(self) -> List<Candidate> {
   var all = List<Candidate>()
@@ -87,14 +91,14 @@ pub fn Roster.candidates(self) -> List<Candidate> {
 
 // Seats a new candidate in the lowest gap, or at the end if there's none.
 pub fn Roster.add(edit self) -> Candidate {
-  tested claim result.number == old @added and @added == old @added + 1 and @size == old @size + 1
-  tested claim @extent == if old @size < old @extent { old @extent } else { old @extent + 1 }
-  tested claim @position_of(result) is some(taken) and not (old self).is_taken(taken)
-  tested claim every p: Position {
+  claim result.number == old @added and @added == old @added + 1 and @size == old @size + 1
+  claim @extent == if old @size < old @extent { old @extent } else { old @extent + 1 }
+  claim @position_of(result) is some(taken) and not (old self).is_taken(taken)
+  claim every p: Position {
     @is_taken(p) == ((old self).is_taken(p) or @position_of(result) == p)
   }
 
-  tested claim every other: Candidate {
+  claim every other: Candidate {
     other == result or @position_of(other) == (old self).position_of(other)
   }
 
@@ -107,13 +111,19 @@ pub fn Roster.add(edit self) -> Candidate {
     @seats.push(candidate)
     @entries.push(entry)
     @taken.grow_to(position / band_size + 1, 0)
+    prove every p: Position { is_among(@taken, p) == is_among(old @taken, p) }
   } else {
     @seats[position] = candidate
     @entries[slot] = entry
   }
 
-  @taken[position / band_size] |= lane_bit(position)
+  layout.include(edit @taken, position)
   @extent = max(@extent, position + 1)
+  proof {
+    one_more(old @taken, @taken, position, @extent)
+    bounds(old @taken, old @extent)
+  }
+
   @size += 1
   @added += 1
   candidate
@@ -121,39 +131,39 @@ pub fn Roster.add(edit self) -> Candidate {
 
 pub fn Roster.vacate(edit self, position: Position) {
   require @is_taken(position)
-  tested claim @size == old @size - 1 and @extent == old @extent and @added == old @added
-  tested claim every p: Position { @is_taken(p) == ((old self).is_taken(p) and p != position) }
-  tested claim every candidate: Candidate {
+  claim @size == old @size - 1 and @extent == old @extent and @added == old @added
+  claim every p: Position { @is_taken(p) == ((old self).is_taken(p) and p != position) }
+  claim every candidate: Candidate {
     spec was = (old self).position_of(candidate)
     @position_of(candidate) == if was == position { none } else { was }
   }
 
   @entries[@seats[position].slot[0]].number = nobody
-  @taken[position / band_size] &= ~lane_bit(position)
+  layout.exclude(edit @taken, position)
+  proof one_more(@taken, old @taken, position, @extent)
   @size -= 1
 }
 
 // Takes the last position out of use. It has to be a gap.
 pub fn Roster.drop_last(edit self) {
   require @extent > 0, not @is_taken(@extent - 1)
-  tested claim @size == old @size and @extent == old @extent - 1 and @added == old @added
-  tested claim every p: Position { @is_taken(p) == (old self).is_taken(p) }
-  tested claim every candidate: Candidate {
-    @position_of(candidate) == (old self).position_of(candidate)
-  }
+  claim @size == old @size and @extent == old @extent - 1 and @added == old @added
+  claim every p: Position { @is_taken(p) == (old self).is_taken(p) }
+  claim every candidate: Candidate { @position_of(candidate) == (old self).position_of(candidate) }
 
+  proof bounds(@taken, @extent - 1)
   @extent -= 1
 }
 
 // Moves a candidate into a gap, and leaves a gap behind.
 pub fn Roster.reseat(edit self, from: Position, to: Position) {
   require @is_taken(from), to < @extent, not @is_taken(to)
-  tested claim @size == old @size and @extent == old @extent and @added == old @added
-  tested claim every p: Position {
+  claim @size == old @size and @extent == old @extent and @added == old @added
+  claim every p: Position {
     @is_taken(p) == (p == to or ((old self).is_taken(p) and p != from))
   }
 
-  tested claim every candidate: Candidate {
+  claim every candidate: Candidate {
     spec was = (old self).position_of(candidate)
     @position_of(candidate) == if was == from { some(to) } else { was }
   }
@@ -161,21 +171,30 @@ pub fn Roster.reseat(edit self, from: Position, to: Position) {
   @seats.swap(from, to)
   @entries[@seats[from].slot[0]].address = address_of(from)
   @entries[@seats[to].slot[0]].address = address_of(to)
-  @taken[from / band_size] &= ~lane_bit(from)
-  @taken[to / band_size] |= lane_bit(to)
+  layout.exclude(edit @taken, from)
+  spec between = @taken
+  layout.include(edit @taken, to)
+  proof {
+    one_more(between, old @taken, from, @extent)
+    one_more(between, @taken, to, @extent)
+  }
 }
 
 // Returns `extent` if there's no gap from there on.
 pub fn Roster.first_gap_from(self, start: PositionCount) -> PositionCount {
   require start <= @extent
-  tested claim start <= result <= @extent
-  tested claim every p in start..result { @is_taken(p) }
-  tested claim if result < @extent { not @is_taken(result) }
-  tested claim if @size < @extent and (every p in 0..start { @is_taken(p) }) { result < @extent }
+  claim start <= result <= @extent
+  claim every p in start..result { @is_taken(p) }
+  claim if result < @extent { not @is_taken(result) }
+  claim if @size < @extent and (every p in 0..start { @is_taken(p) }) { result < @extent }
 
+  proof bounds(@taken, @extent)
   var position = start
   while position < @extent and @is_taken(position) {
-    is_band_full = @taken[position / band_size] == 0xff
+    invariant start <= position <= @extent and every p in start..position { @is_taken(p) }
+
+    is_band_full = @taken[position / band_size] == layout.all_lanes
+    prove if is_band_full { @is_taken(position / band_size * band_size + 7) }
     position += if is_band_full { band_size - position % band_size } else { 1 }
   }
 

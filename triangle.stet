@@ -28,11 +28,7 @@ Refusal is Shown {
 
 // Each pair of candidates has either one record of type R, which is its result, or none yet.
 pub type Triangle<R: Plain> { roster: Roster, grid: Grid<R> }
-  tested claim @grid.bands == layout.bands_for(@roster.extent)
-  // A gap isn't waiting for any results.
-  tested claim every a: Position, b: Position {
-    if @grid.lacks(a, b) { a != b and @roster.is_taken(a) and @roster.is_taken(b) }
-  }
+  claim @grid.bands == layout.bands_for(@roster.extent)
   // A retired candidate never comes back.
   claim every pub method except [get] {
     every candidate: Candidate {
@@ -62,7 +58,7 @@ pub spec fn Triangle.has_retired(self, candidate: Candidate) -> Bool {
 // The buffer stays where it is for as long as there are at most `room_for` candidates. With more,
 // it's copied to a larger one as a List would be.
 pub fn Triangle.new(blank: R, room_for: CandidateCount = 0) -> Triangle<R> {
-  tested claim result.size() == 0 and result.gap_count() == 0
+  claim result.size() == 0 and result.gap_count() == 0
 
   Triangle { roster: Roster.new(), grid: Grid.new(blank, room_for) }
 }
@@ -83,18 +79,15 @@ pub fn Triangle.candidates(self) -> List<Candidate> { @roster.candidates() }
 
 // Adds a candidate that has no results. It takes the lowest retired position, if there is one.
 pub fn Triangle.add(edit self) -> Candidate {
-  tested claim @has(result) and not (old self).has(result) and not (old self).has_retired(result)
-  tested claim @size() == (old self).size() + 1
-    and @gap_count() == max((old self).gap_count() - 1, 0)
-  tested claim if (old self).gap_count() > 0 {
+  claim @has(result) and not (old self).has(result) and not (old self).has_retired(result)
+  claim @size() == (old self).size() + 1 and @gap_count() == max((old self).gap_count() - 1, 0)
+  claim if (old self).gap_count() > 0 {
     @position(result) < (old self).size() + (old self).gap_count()
   }
 
-  tested claim every other: Candidate { @result_of(result, other) is none }
-  tested claim every other: Candidate { other == result or @has(other) == (old self).has(other) }
-  tested claim every a: Candidate, b: Candidate {
-    identical(@result_of(a, b), (old self).result_of(a, b))
-  }
+  claim every other: Candidate { @result_of(result, other) is none }
+  claim every other: Candidate { other == result or @has(other) == (old self).has(other) }
+  claim every a: Candidate, b: Candidate { identical(@result_of(a, b), (old self).result_of(a, b)) }
 
   candidate = @roster.add()
   @grid.grow_to(@roster.extent)
@@ -104,19 +97,15 @@ pub fn Triangle.add(edit self) -> Candidate {
 
 // Removes a candidate and its results. That leaves a gap, and moves nobody.
 pub fn Triangle.retire(edit self, candidate: Candidate) fails Refusal {
-  tested claim succeeds == (old self).has(candidate)
-  tested claim if succeeds { @has_retired(candidate) }
-  tested claim if fails {
-    identical(self, old self)
-  } else {
-    @gap_count() == (old self).gap_count() + 1
-  }
+  claim succeeds == (old self).has(candidate)
+  claim if succeeds { @has_retired(candidate) }
+  claim if fails { identical(self, old self) } else { @gap_count() == (old self).gap_count() + 1 }
 
-  tested claim every other: Candidate {
+  claim every other: Candidate {
     @has(other) == ((old self).has(other) and other != candidate)
   }
 
-  tested claim every a: Candidate, b: Candidate {
+  claim every a: Candidate, b: Candidate {
     a == candidate or b == candidate or identical(@result_of(a, b), (old self).result_of(a, b))
   }
 
@@ -129,14 +118,14 @@ pub fn Triangle.retire(edit self, candidate: Candidate) fails Refusal {
 // candidate, that becomes `combine(kept's, absorbed's)`. Their result with each other is dropped.
 pub fn Triangle.merge(edit self, kept: Candidate, absorbed: Candidate, combine: fn(R, R) -> R)
     fails Refusal {
-  tested claim succeeds == (old self).is_pair(kept, absorbed)
-  tested claim if fails { identical(self, old self) }
-  tested claim if succeeds { @has_retired(absorbed) }
-  tested claim if succeeds {
+  claim succeeds == (old self).is_pair(kept, absorbed)
+  claim if fails { identical(self, old self) }
+  claim if succeeds { @has_retired(absorbed) }
+  claim if succeeds {
     every other: Candidate { @has(other) == ((old self).has(other) and other != absorbed) }
   }
 
-  tested claim every other: Candidate {
+  claim every other: Candidate {
     spec own = (old self).result_of(kept, other)
     spec given = (old self).result_of(absorbed, other)
     if succeeds and @is_pair(kept, other) {
@@ -144,7 +133,7 @@ pub fn Triangle.merge(edit self, kept: Candidate, absorbed: Candidate, combine: 
     }
   }
 
-  tested claim every a: Candidate, b: Candidate {
+  claim every a: Candidate, b: Candidate {
     a == kept
       or b == kept
       or a == absorbed
@@ -152,10 +141,11 @@ pub fn Triangle.merge(edit self, kept: Candidate, absorbed: Candidate, combine: 
       or identical(@result_of(a, b), (old self).result_of(a, b))
   }
 
-  (to, from) = @addresses(kept, absorbed)
-  @grid.hand_over(from.position(), to.position(), @roster.taken, combine)
-  @grid.leave(from.position())
-  @roster.vacate(from.position())
+  (to, from) = (@position(kept), @position(absorbed))
+  if to == from { fail :paired_with_itself(kept) }
+  @grid.hand_over(from, to, @roster.taken, combine)
+  @grid.leave(from)
+  @roster.vacate(from)
 }
 
 // Closes every gap, by moving the last candidates into them. Each Candidate stays valid, and keeps
@@ -163,8 +153,8 @@ pub fn Triangle.merge(edit self, kept: Candidate, absorbed: Candidate, combine: 
 pub fn Triangle.compact(edit self) {
   claim never allocates
   claim terminates
-  tested claim @gap_count() == 0 and @size() == (old self).size()
-  tested claim every candidate: Candidate { @has(candidate) == (old self).has(candidate) }
+  claim @gap_count() == 0 and @size() == (old self).size()
+  claim every candidate: Candidate { @has(candidate) == (old self).has(candidate) }
   tested claim every a: Candidate, b: Candidate {
     identical(@result_of(a, b), (old self).result_of(a, b))
   }
@@ -172,6 +162,8 @@ pub fn Triangle.compact(edit self) {
   var moves = [Move { from: address_of(0), to: address_of(0) }; max_moves], count = 0, gap = 0
   while @roster.size < @roster.extent {
     decreases @roster.extent
+    invariant @grid.bands == old @grid.bands
+    invariant 0 <= gap <= @roster.extent and every p in 0..gap { @roster.is_taken(p) }
 
     last = @roster.extent - 1
     if @roster.is_taken(last) {
@@ -200,11 +192,13 @@ pub fn Triangle.get(self, a: Candidate, b: Candidate) -> edit R? fails Refusal {
 
 // Stores a pair's result, in place of any that it had.
 pub fn Triangle.set(edit self, a: Candidate, b: Candidate, record: R) fails Refusal {
-  tested claim succeeds == (old self).is_pair(a, b)
-  tested claim if fails { identical(self, old self) } else { identical(@roster, old @roster) }
-  tested claim every c: Candidate, d: Candidate {
+  claim succeeds == (old self).is_pair(a, b)
+  claim if fails { identical(self, old self) } else { identical(@roster, old @roster) }
+  claim every c: Candidate, d: Candidate {
     spec is_changed = succeeds and ((c == a and d == b) or (c == b and d == a))
     identical(@result_of(c, d), if is_changed { some(record) } else { (old self).result_of(c, d) })
+  } by {
+    pairs_have_own_cells(old self, a, b, c, d)
   }
 
   (first, second) = @addresses(a, b)
@@ -213,11 +207,13 @@ pub fn Triangle.set(edit self, a: Candidate, b: Candidate, record: R) fails Refu
 
 // Drops a pair's result, so that it's missing again.
 pub fn Triangle.clear(edit self, a: Candidate, b: Candidate) fails Refusal {
-  tested claim succeeds == (old self).is_pair(a, b)
-  tested claim if fails { identical(self, old self) } else { identical(@roster, old @roster) }
-  tested claim every c: Candidate, d: Candidate {
+  claim succeeds == (old self).is_pair(a, b)
+  claim if fails { identical(self, old self) } else { identical(@roster, old @roster) }
+  claim every c: Candidate, d: Candidate {
     spec is_changed = succeeds and ((c == a and d == b) or (c == b and d == a))
     identical(@result_of(c, d), if is_changed { none } else { (old self).result_of(c, d) })
+  } by {
+    pairs_have_own_cells(old self, a, b, c, d)
   }
 
   (first, second) = @addresses(a, b)
@@ -259,7 +255,7 @@ pub fn Triangle.missing_partners(self, candidate: Candidate) -> List<Candidate> 
 // are kept, so a later call carries on with the rest.
 pub fn Triangle.fill_missing<R: Plain, E>(edit self, compute: fn(Candidate, Candidate) -> R fails E)
     fails E {
-  tested claim identical(@roster, old @roster)
+  claim identical(@roster, old @roster)
   tested claim every a: Candidate, b: Candidate {
     (old self).result_of(a, b) is none or identical(@result_of(a, b), (old self).result_of(a, b))
   }
@@ -273,6 +269,13 @@ pub fn Triangle.position(self, candidate: Candidate) -> Position fails Refusal {
 }
 
 fn Triangle.addresses(self, a: Candidate, b: Candidate) -> (Address, Address) fails Refusal {
+  claim succeeds == @is_pair(a, b)
+  claim if succeeds {
+    @cell_of(a, b)?.index() == layout.index_of(result.0, result.1)
+  } by {
+    layout.addresses_add_up(result.0.position(), result.1.position())
+  }
+
   first = @roster.address(a) else fail :retired(a)
   second = @roster.address(b) else fail :retired(b)
   if first.column == second.column { fail :paired_with_itself(a) }
@@ -287,7 +290,7 @@ pub proof fn pairs_have_own_cells<R: Plain>(
   c: Candidate,
   d: Candidate,
 ) {
-  tested claim if pairs.cell_of(a, b) is some(first) and pairs.cell_of(c, d) is some(second) {
+  claim if pairs.cell_of(a, b) is some(first) and pairs.cell_of(c, d) is some(second) {
     (first == second) == ((a == c and b == d) or (a == d and b == c))
   }
 

@@ -16,12 +16,21 @@ pub proof fn cell_is_inside(a: Position, b: Position, bands: BandCount) {
   claim (cell_of(a, b).tile < tiles_for(bands)) == (max(a, b) < bands * band_size)
 }
 
+// Two addresses add up to the index of their pair's cell.
+pub proof fn addresses_add_up(a: Position, b: Position) {
+  claim index_of(address_of(a), address_of(b)) == cell_of(a, b).index()
+}
+
 // A strip has the cell of each pair that the position has in that band.
-pub proof fn strip_has_cell(position: Position, band: Band, lane: Lane) {
+pub proof fn strip_has_cell(position: Position, band: Band, lanes: Lanes, lane: Lane) {
   spec cell = cell_of(position, position_at(band, lane))
-  claim cell.tile == strip_of(position, band, all_lanes).tile
+  claim cell.tile == strip_of(position, band, lanes).tile
   claim cell.place == places_of(position, band)[lane]
-  claim partner_at(position, band, cell.place) == position_at(band, lane)
+}
+
+// Whether a pair is in one of a position's strips before this band's.
+pub spec fn is_before(position: Int, band: Int, a: Int, b: Int) -> Bool {
+  a != b and ((a == position and b < band * band_size) or (b == position and a < band * band_size))
 }
 
 pub spec fn is_in_strip(position: Int, band: Int, a: Int, b: Int) -> Bool {
@@ -29,30 +38,40 @@ pub spec fn is_in_strip(position: Int, band: Int, a: Int, b: Int) -> Bool {
     and ((a == position and b / band_size == band) or (b == position and a / band_size == band))
 }
 
-// A strip's mask has those pairs, and no others.
-pub proof fn strip_has_only(position: Position, band: Band, a: Position, b: Position) {
-  spec strip = strip_of(position, band, all_lanes)
+// A strip's mask has those of the pairs whose other position is in its lanes, and no others.
+pub proof fn strip_has_only(
+  position: Position,
+  band: Band,
+  lanes: Lanes,
+  a: Position,
+  b: Position,
+) {
+  spec strip = strip_of(position, band, lanes)
   spec cell = cell_of(a, b)
   claim (cell.tile == strip.tile and has_bit(strip.mask, cell.place))
-    == is_in_strip(position, band, a, b)
+    == (is_in_strip(position, band, a, b)
+      and (lanes & lane_bit(if a == position { b } else { a })) != 0)
 
   row = max(a, b)
   column = min(a, b)
   own = position / band_size
   tiles_are_distinct(row / band_size, column / band_size, max(own, band), min(own, band))
   masks_have_lanes(position % band_size, row % band_size, column % band_size)
+  tables_have_lanes(lanes, row % band_size, column % band_size)
 }
 
-// Each place in a strip's mask is the position's pair with the partner there.
-pub proof fn strip_place_is_pair(position: Position, band: Band, place: Place) {
-  require has_bit(strip_of(position, band, all_lanes).mask, place)
+proof fn lanes_come_back(lane: Lane, other: Lane, mask: u64) {
+  spec across = pack_row((mask >> place_of(lane, 0)) & first_row)
+  spec down = pack_column((mask >> place_of(0, lane)) & first_column)
+  claim ((across & lane_bit(other)) != 0) == has_bit(mask, place_of(lane, other))
+  claim ((down & lane_bit(other)) != 0) == has_bit(mask, place_of(other, lane))
+  claim has_bit(below_diagonal, place_of(lane, other)) == (lane > other)
+  claim has_bit(below_diagonal, place_of(other, lane)) == (other > lane)
+}
 
-  spec other = partner_at(position, band, place)
-  claim other != position and other / band_size == band
-  claim cell_of(position, other) == Cell { tile: strip_of(position, band, all_lanes).tile, place }
-
-  masks_have_lanes(position % band_size, row_lane(place), column_lane(place))
-  prove place_of(row_lane(place), column_lane(place)) == place
+proof fn tables_have_lanes(lanes: Lanes, row: Lane, column: Lane) {
+  claim has_bit(rows_of[lanes], place_of(row, column)) == ((lanes & lane_bit(row)) != 0)
+  claim has_bit(columns_of[lanes], place_of(row, column)) == ((lanes & lane_bit(column)) != 0)
 }
 
 proof fn tiles_are_distinct(row: Band, column: Band, other_row: Band, other_column: Band) {
@@ -65,6 +84,5 @@ proof fn masks_have_lanes(lane: Lane, row: Lane, column: Lane) {
   spec place = place_of(row, column)
   claim has_bit(row_mask(lane), place) == (row == lane)
   claim has_bit(column_mask(lane), place) == (column == lane)
-  claim has_bit((row_mask(lane) | column_mask(lane)) & below_diagonal, place)
-    == (row > column and (row == lane or column == lane))
+  claim has_bit(below_diagonal, place) == (row > column)
 }
