@@ -142,13 +142,7 @@ pub fn Backlog.remove_position(edit self, position: Position, bands: BandCount) 
   }
 
   if @size == 0 { return }
-  for band in 0..bands {
-    invariant every a: Position, b: Position {
-      a == position or b == position or @holds(cell_of(a, b)) == (old self).holds(cell_of(a, b))
-    }
-
-    @remove_strip(position, band, layout.all_lanes)
-  }
+  for band in 0..bands { @remove_strip(position, band, layout.all_lanes) }
 }
 
 pub inline fn Backlog.remove_strip(edit self, position: Position, band: Band, lanes: Lanes) {

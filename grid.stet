@@ -177,9 +177,6 @@ inline fn Grid.hand_over_strip(
       @at(a, b),
       if is_changed { merged(was, (old self).at(from, other), combine) } else { was },
     )
-  } by {
-    layout.cell_is_inside(a, b, @bands)
-    layout.cell_is_inside(from, partner_of(to, a, b), @bands)
   }
 
   given = others & ~@backlog.lanes_with(from, band)
@@ -197,7 +194,6 @@ inline fn Grid.hand_over_strip(
   }
 
   for lane in (Places { mask: given }) {
-    invariant @records.size == old @records.size
     invariant every k: layout.Place {
       if has_bit(_rest.mask, k) { k < band_size and (given & lane_bit(k)) != 0 }
     }

@@ -111,7 +111,6 @@ pub fn Roster.add(edit self) -> Candidate {
     @seats.push(candidate)
     @entries.push(entry)
     @taken.grow_to(position / band_size + 1, 0)
-    prove every p: Position { is_among(@taken, p) == is_among(old @taken, p) }
   } else {
     @seats[position] = candidate
     @entries[slot] = entry
@@ -119,10 +118,7 @@ pub fn Roster.add(edit self) -> Candidate {
 
   layout.include(edit @taken, position)
   @extent = max(@extent, position + 1)
-  proof {
-    one_more(old @taken, @taken, position, @extent)
-    bounds(old @taken, old @extent)
-  }
+  proof { one_more(old @taken, @taken, position, @extent) }
 
   @size += 1
   @added += 1
@@ -188,11 +184,8 @@ pub fn Roster.first_gap_from(self, start: PositionCount) -> PositionCount {
   claim if result < @extent { not @is_taken(result) }
   claim if @size < @extent and (every p in 0..start { @is_taken(p) }) { result < @extent }
 
-  proof bounds(@taken, @extent)
   var position = start
   while position < @extent and @is_taken(position) {
-    invariant start <= position <= @extent and every p in start..position { @is_taken(p) }
-
     is_band_full = @taken[position / band_size] == layout.all_lanes
     prove if is_band_full { @is_taken(position / band_size * band_size + 7) }
     position += if is_band_full { band_size - position % band_size } else { 1 }

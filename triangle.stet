@@ -162,8 +162,6 @@ pub fn Triangle.compact(edit self) {
   var moves = [Move { from: address_of(0), to: address_of(0) }; max_moves], count = 0, gap = 0
   while @roster.size < @roster.extent {
     decreases @roster.extent
-    invariant @grid.bands == old @grid.bands
-    invariant 0 <= gap <= @roster.extent and every p in 0..gap { @roster.is_taken(p) }
 
     last = @roster.extent - 1
     if @roster.is_taken(last) {
