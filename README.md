@@ -47,33 +47,48 @@ Each pair is stored once, in tiles of 8 x 8 that layout.stet describes, and take
 bit. Up to `room_for` candidates the buffer never moves, and beyond that it grows as a List does.
 Compaction keeps the freed memory for later candidates.
 
-These are for 10,000 candidates with the record above, which take 245 MiB, on one core of a Xeon. To
-repeat them, run `stet build bench/main.stet -o tmp/bench && tmp/bench 10000`.
+These are for 10,000 candidates with the record above, on one core of a Xeon, and vary by a fifth from
+run to run. They take 245 MiB, of which the records are 238. To repeat them, run
+`stet build bench/main.stet -o tmp/bench && tmp/bench 10000`, and the same for bench/campaign.stet,
+which runs ten design rounds in about 2.4 s.
 
 | Work | Time |
 |-|-|
-| `each_result` | 5 to 6 ns a record on average. A plain row takes about 3, and a column 4 |
-| `get` at random | 40 ns |
-| `each_missing` or `fill_missing` | 2 to 5 ns a missing pair, after a scan of the bits |
-| `retire`, or `merge` | 4 us, or 130 us |
-| `compact` with 100 gaps, or with 5,000 | 3 ms, or 55 to 80 ms |
+| `each_result` | 0.8 ns a record for the candidates in order of position, and 2.4 ns in any other order |
+| `get` at random | 25 ns |
+| `fill_missing` | 1.3 ns a missing pair |
+| `missing(10_000)`, and a `set` for each | 7 ns a pair |
+| `missing_count` | It reads one number |
+| `add` | 4 to 6 us |
+| `retire` | Up to 5 us, and next to nothing while no result is missing |
+| `merge` | 85 us |
+| `compact` with 100 gaps, or with 5,000 | 3 ms, or 35 ms |
+
+Walks are quickest while there are no gaps and no result is missing. To find a candidate's best
+result, keep the other `Candidate` in your variable, as bench/campaign.stet does. Keeping only its
+`number` compiles to slower code, which takes twice as long.
 
 ## What's proved
 - A pair reaches the same record in either order, and no two pairs share one. `set`, `clear` and an
   edit through `get` change that pair and no other.
-- Compaction closes every gap, keeps every candidate and every pair's result, and allocates nothing.
+- Compaction closes every gap, keeps every candidate, and allocates nothing. That it keeps their
+  results is only tested.
 - A new candidate takes a retired position when there is one, has no results, and changes nobody's.
 - Retiring a candidate leaves the other pairs alone. So does a merge, apart from giving the kept
   candidate the results that are described above.
 - A retired candidate never comes back. `get`, `set`, `clear`, `retire` and `merge` refuse exactly a
   retired or unknown candidate, or a pair of one with itself, and then change nothing.
-- `fill_missing` never changes a result that's already there.
 
 The proofs are checked for a record of an F32 and a u8, and for the closures that proved.stet, the
-demo and the benchmark pass. They cover the calls that return. That none panics isn't proved: indexes
+demo and the benchmarks pass. They cover the calls that return. That none panics isn't proved: indexes
 and sums are checked as it runs.
 
 ## What's only tested
-The walks, the lists and counts of missing pairs, `candidates`, and what `fill_missing` stores are
-compared with a Map of pairs over generated steps, in tests/model.tests. test/large.sh checks every
-record of 10,000 candidates after each compaction.
+Two claims were proved before the package was tuned, and are now marked `tested`:
+- Compaction keeps every surviving pair's result.
+- `fill_missing` never changes a result that's already there.
+
+Those, the walks, the lists and counts of missing pairs and their order, `candidates`, and what
+`fill_missing` stores are compared with a Map of pairs over generated steps, in tests/model.tests.
+test/large.sh checks every record of 10,000 candidates after each compaction, and test/campaign.sh
+checks that a campaign gets the answers that it got before the tuning.
