@@ -1,7 +1,6 @@
 // Keeps track of the pairs that lack a result. It marks those and not the others, so a tile that
 // needs no work has a mask of 0, whichever of its positions are in use.
 
-import hint
 import ./layout {
   Address, Band, BandCount, Cell, Lanes, Position, band_size, bit, cell_of, is_among, is_before,
   is_in_strip, lane_bit, strip_of, tile_size, tiles_for,
@@ -87,8 +86,6 @@ pub inline fn Backlog.add(edit self, row: Band, tile: Size, places: u64) {
 // Marks a position's pair with each other position that's taken.
 pub fn Backlog.add_position(edit self, position: Position, taken: [Lanes]) {
   claim has_added(old self, self, position, taken, taken.size)
-
-  hint.no_inline()
 
   // The row's masks are side by side, and only the column's need prefetching.
   own = position / band_size

@@ -7,7 +7,6 @@
 
 part proofs/grid
 
-import hint
 import ./backlog { Backlog }
 import ./layout {
   Address, Band, BandCount, Lane, Lanes, Places, Position, PositionCount, address_of, all_lanes,
@@ -147,7 +146,6 @@ pub fn Grid.hand_over(
     }
   }
 
-  hint.no_inline()
   (source, target) = (address_of(from), address_of(to))
   for band in 0..@bands {
     invariant has_handed_over(old self, self, from, to, taken, band, combine)
@@ -255,8 +253,6 @@ pub data Move { from: Address, to: Address }
 pub fn Grid.move_all(edit self, moves: [Move], extent: PositionCount) {
   claim @bands == old @bands
 
-  hint.no_inline()
-
   // This is one sweep through the tiles, so that gaps which share a tile fetch it only once. Strips
   // are copied whole, which also writes leftovers to the cells of positions that aren't taken.
   rows_ahead = 1 + prefetch_distance / max(moves.size, 1)
@@ -292,7 +288,6 @@ pub fn Grid.move_all(edit self, moves: [Move], extent: PositionCount) {
 
 // Copies the records that a move puts in its gap's own row of tiles.
 fn Grid.move_row(edit self, move: Move) {
-  hint.no_inline()
   own = move.to.band()
   for band in 0..own {
     (source, target) = (move.from.row + band * tile_size, move.to.row + band * tile_size)
@@ -310,7 +305,6 @@ fn Grid.move_row(edit self, move: Move) {
 }
 
 fn Grid.move_marks(edit self, from: Position, to: Position) {
-  hint.no_inline()
   for band in 0..@bands {
     @backlog.prefetch(strip_of(to, min(band + backlog.prefetch_distance, @bands - 1), 0).tile)
     missing = @backlog.lanes_with(from, band)
@@ -321,8 +315,9 @@ fn Grid.move_marks(edit self, from: Position, to: Position) {
 }
 
 // Visits each of a position's results, along its row and then down its column. `visit` gets the
-// other position's label.
-pub fn Grid.each_result<R: Plain, L: Plain, E>(
+// other position's label. `simd` keeps this from being inlined, where a search for the best result
+// would get conditional moves that each wait for the last.
+pub simd fn Grid.each_result<R: Plain, L: Plain, E>(
   self,
   position: Position,
   taken: [Lanes],
@@ -330,8 +325,6 @@ pub fn Grid.each_result<R: Plain, L: Plain, E>(
   labels: [L],
   visit: fn(L, R) fails E,
 ) fails E {
-  // Inlined, a search for the best result gets conditional moves, which each wait for the last.
-  hint.no_inline()
   if has_gaps or @backlog.size != 0 {
     @walk(position, taken, false, labels, visit)
   } else {
@@ -421,7 +414,6 @@ type ListIsFull {}
 
 // Lists the first `count` pairs that each_missing would visit.
 pub fn Grid.missing<R: Plain, L: Plain>(self, labels: [L], count: Size) -> List<(L, L)> {
-  hint.no_inline()
   var pairs = List<(L, L)>()
   if count == 0 { return pairs }
 
@@ -446,7 +438,6 @@ pub fn Grid.fill_missing<R: Plain, L: Plain, E>(
 ) fails E {
   claim @bands == old @bands
 
-  hint.no_inline()
   for row in 0..@bands {
     if @backlog.is_done(row) { continue }
     for column in 0..=row {
