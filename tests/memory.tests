@@ -1,0 +1,36 @@
+// A buffer can only move by being allocated again, so these count the bytes that are asked for.
+
+import sim
+import triangle { CandidateCount, Triangle }
+
+// Grows to `size` candidates, through retirements, merges and compactions, and returns how many
+// bytes that allocated.
+fn bytes_to_grow<R: Plain>(blank: R, room_for: CandidateCount, size: CandidateCount) -> Int {
+  var pairs = Triangle<R>.new(blank, room_for)
+  sim.bytes_allocated(() => {
+    for round in 0..3 {
+      while pairs.size() < size { _ = pairs.add() }
+      pairs.fill_missing((_, _) => blank)
+      all = pairs.candidates()
+      for leaver in all[..size / 2] { pairs.retire(leaver) }
+      if size > 2 { pairs.merge(all[size - 1], all[size - 2], (own, _) => own) }
+      if round > 0 { pairs.compact() }
+    }
+  })
+}
+
+// The lists that say who is where do grow, but by the same amount for any record.
+test "no records are allocated while there are at most room_for candidates" {
+  room_for: CandidateCount = each(1, 7, 8, 9, 64, 65, 100)
+  expect bytes_to_grow([u64(0); 4], room_for, room_for) == bytes_to_grow(u8(0), room_for, room_for)
+}
+
+test "the buffer does move once it's outgrown" {
+  expect bytes_to_grow([u64(0); 4], 64, 65) > bytes_to_grow(u8(0), 64, 65)
+}
+
+test "room_for reserves a record and a bit for each cell of the tiles that it needs" {
+  (room_for, tiles) = each((0, 0), (64, 36), (65, 45), (100, 91))
+  reserved = sim.bytes_allocated(() => { _ = Triangle<u32>.new(0, room_for) })
+  expect reserved == tiles * (64 * 4 + 8)
+}
