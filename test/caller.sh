@@ -1,0 +1,76 @@
+#!/bin/sh
+# Adds the package to a new program outside this project, and builds and releases that, as a user
+# would. The program has its own record and closures, and calls every method.
+set -e
+
+package=$PWD
+program=$(mktemp -d)
+trap 'rm -rf "$program"' EXIT
+cd "$program"
+
+stet new . tool empty
+stet add "$package" lab/triangle
+
+cat > src/main.stet <<'END'
+import lab/triangle { Candidate, Triangle }
+
+data Distance { edits: u16, weights: [F64; 2] }
+
+data TooFar {}
+
+fn measure(a: Candidate, b: Candidate) -> Distance {
+  edits = u16.of(100 * a.number + b.number) else fail TooFar {}
+  Distance { edits, weights: [0.5, 0.25] }
+}
+
+fn main() {
+  var pairs = Triangle<Distance>.new(Distance { edits: 0, weights: [0.0, 0.0] }, room_for: 20)
+  all = List.filled_by(20, _ => pairs.add())
+  var computed = 0, combined = 0
+  pairs.fill_missing((a, b) => {
+    computed += 1
+    measure(a, b)
+  })
+
+  pairs.merge(all[0], all[1], (own, given) => {
+    combined += 1
+    Distance { ..own, edits: max(own.edits, given.edits) }
+  })
+
+  for leaver in all[2..17] { pairs.retire(leaver) }
+  Console.print("{computed} computed, {combined} combined, {pairs.gap_count()} gaps")
+
+  pairs.clear(all[19], all[18])
+  pairs.compact()
+  Console.print("{pairs.size()} left, 19 at {pairs.position(all[19])}, has 1: {pairs.has(all[1])}")
+  pairs.each_missing((a, b) => Console.print("{a.number} lacks {b.number}"))
+  Console.print("{pairs.missing_count()} missing, {pairs.missing_partners(all[18]).size} for 18")
+
+  for (a, b) in pairs.missing(10) { pairs.set(a, b, measure(a, b)) }
+  if edit pairs.get(all[17], all[19]) is some(distance) { distance.edits = 7 }
+  pairs.each_result(pairs.candidates()[1], (other, distance) => {
+    Console.print("{other.number}: {distance.edits}")
+  })
+}
+END
+
+cat > expected.txt <<'END'
+190 computed, 18 combined, 16 gaps
+4 left, 19 at 1, has 1: false
+19 lacks 18
+1 missing, 1 for 18
+0: 119
+18: 1918
+17: 7
+END
+
+stet check --fix
+stet build -o tmp/built
+tmp/built | diff expected.txt -
+
+stet accept
+stet release > release.txt 2>&1 || { cat release.txt; exit 1; }
+out/main | diff expected.txt -
+
+# A program with no claims of its own shouldn't have to prove the package's.
+if grep claim release.txt; then exit 1; fi
