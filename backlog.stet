@@ -1,9 +1,11 @@
 // Keeps track of the pairs that lack a result. It marks those and not the others, so a tile that
 // needs no work has a mask of 0, whichever of its positions are in use.
 
+part proofs/backlog
+
 import ./layout {
-  Address, Band, BandCount, Cell, Lanes, Position, band_size, bit, cell_of, is_among, is_before,
-  is_in_strip, lane_bit, strip_of, tile_size, tiles_for,
+  Band, BandCount, Cell, Lanes, Place, Position, are_pairs, band_size, bit, cell_of, is_among,
+  is_before, is_in_strip, lane_bit, strip_of, tile_size, tiles_for,
 }
 
 // How many rows ahead a pass down a column asks for its masks.
@@ -18,27 +20,50 @@ pub type Backlog {
   pub readonly size: Int = 0,
 }
   claim @size == @masks.sum(mask => Int(mask.count_ones()))
+  claim @open_tiles.size <= layout.max_bands and @masks.size == tiles_for(@open_tiles.size)
+  claim rows_are_right(@masks, @open_tiles)
+
+spec fn rows_are_right(masks: [u64], open_tiles: [Int]) -> Bool {
+  opaque
+
+  open_tiles.size <= layout.max_bands
+    and masks.size == tiles_for(open_tiles.size)
+    and every row, open in open_tiles { is_row_right(masks, row, open) }
+}
+
+// A row's count of open tiles matches its masks, and its last tile has marks only for real pairs.
+spec fn is_row_right(masks: [u64], row: Band, open: Int) -> Bool {
+  last = tiles_for(row) + row
+  open == open_among(masks, tiles_for(row), last + 1)
+    and are_pairs(row, last, masks.get(last) else 0)
+}
+
+pub spec fn Backlog.bands(self) -> Int { @open_tiles.size }
 
 pub spec fn Backlog.holds(self, cell: Cell) -> Bool {
   cell.tile < @masks.size and has_bit(@masks[cell.tile], cell.place)
 }
 
 pub fn Backlog.new(room_for: BandCount) -> Backlog {
+  claim result.bands() == 0
+
   var backlog = Backlog {}
   backlog.masks.reserve_exact(tiles_for(room_for))
   backlog
 }
 
 pub fn Backlog.grow_to(edit self, bands: BandCount) {
+  claim @bands() == max((old self).bands(), bands)
   claim every cell: Cell { @holds(cell) == (old self).holds(cell) }
 
   @masks.grow_to(tiles_for(bands), 0)
   @open_tiles.grow_to(bands, 0)
+  proof rows_are_added(old @masks, old @open_tiles, @masks, @open_tiles)
 }
 
 // A mask is usually a cache miss, so an empty backlog reads none.
 pub inline fn Backlog.mask(self, tile: Size) -> u64 {
-  claim every place: layout.Place { has_bit(result, place) == @holds(Cell { tile, place }) }
+  claim every place: Place { has_bit(result, place) == @holds(Cell { tile, place }) }
 
   if @size == 0 { 0 } else { @masks[tile] }
 }
@@ -65,26 +90,45 @@ pub inline fn Backlog.lanes_with(self, position: Position, band: Band) -> Lanes 
   if marks == 0 { 0 } else { layout.lanes_in(position, band, marks) }
 }
 
-pub fn Backlog.is_done(self, row: Band) -> Bool { @open_tiles[row] == 0 }
+internal fn Backlog.is_done(self, row: Band) -> Bool {
+  proved require row < @bands()
+  claim if result {
+    every tile in tiles_for(row)..=tiles_for(row) + row { @masks[tile] == 0 }
+  } by {
+    prove every tile in tiles_for(row)..=tiles_for(row) + row {
+      tile < @masks.size and @masks[tile] == 0
+    } by {
+      tile_is_right(@masks, @open_tiles, row, tile)
+    }
+  }
+
+  @open_tiles[row] == 0
+}
 
 pub inline fn Backlog.prefetch(self, tile: Size) {
   if @size != 0 { @masks.prefetch(tile) }
 }
 
 // Marks some places of a tile in this row.
-pub inline fn Backlog.add(edit self, row: Band, tile: Size, places: u64) {
+internal inline fn Backlog.add(edit self, row: Band, tile: Size, places: u64) {
+  proved require row < @bands() and are_pairs(row, tile, places)
+  claim @bands() == (old self).bands()
   claim every cell: Cell {
     @holds(cell) == ((old self).holds(cell) or (cell.tile == tile and has_bit(places, cell.place)))
   }
 
+  proof tile_is_right(@masks, @open_tiles, row, tile)
   before = @masks[tile]
+  proof mask_is_replaced(@masks, @open_tiles, row, tile, before | places)
   @masks[tile] = before | places
   @size += Int((before | places).count_ones()) - Int(before.count_ones())
   @open_tiles[row] += Int((before == 0) & (places != 0))
 }
 
 // Marks a position's pair with each other position that's taken.
-pub fn Backlog.add_position(edit self, position: Position, taken: [Lanes]) {
+internal fn Backlog.add_position(edit self, position: Position, taken: [Lanes]) {
+  proved require position / band_size < taken.size <= @bands()
+  claim @bands() == (old self).bands()
   claim has_added(old self, self, position, taken, taken.size)
 
   // The row's masks are side by side, and only the column's need prefetching.
@@ -118,7 +162,9 @@ pub spec fn has_added(
   }
 }
 
-pub inline fn Backlog.add_strip(edit self, position: Position, band: Band, lanes: Lanes) {
+internal inline fn Backlog.add_strip(edit self, position: Position, band: Band, lanes: Lanes) {
+  proved require position / band_size < @bands() and band < @bands()
+  claim @bands() == (old self).bands()
   claim every a: Position, b: Position {
     @holds(cell_of(a, b))
       == ((old self).holds(cell_of(a, b))
@@ -129,11 +175,14 @@ pub inline fn Backlog.add_strip(edit self, position: Position, band: Band, lanes
   }
 
   strip = strip_of(position, band, lanes)
+  proof layout.strip_is_in_row(position, band, lanes)
   @add(strip.row, strip.tile, strip.mask)
 }
 
 // Unmarks all of a position's pairs in the first bands.
-pub fn Backlog.remove_position(edit self, position: Position, bands: BandCount) {
+internal fn Backlog.remove_position(edit self, position: Position, bands: BandCount) {
+  proved require position / band_size < bands <= @bands()
+  claim @bands() == (old self).bands()
   claim every a: Position, b: Position {
     a == position or b == position or @holds(cell_of(a, b)) == (old self).holds(cell_of(a, b))
   }
@@ -142,7 +191,9 @@ pub fn Backlog.remove_position(edit self, position: Position, bands: BandCount) 
   for band in 0..bands { @remove_strip(position, band, layout.all_lanes) }
 }
 
-pub inline fn Backlog.remove_strip(edit self, position: Position, band: Band, lanes: Lanes) {
+internal inline fn Backlog.remove_strip(edit self, position: Position, band: Band, lanes: Lanes) {
+  proved require position / band_size < @bands() and band < @bands()
+  claim @bands() == (old self).bands()
   claim every a: Position, b: Position {
     @holds(cell_of(a, b))
       == ((old self).holds(cell_of(a, b))
@@ -153,36 +204,45 @@ pub inline fn Backlog.remove_strip(edit self, position: Position, band: Band, la
   }
 
   strip = strip_of(position, band, lanes)
+  proof layout.strip_is_in_row(position, band, lanes)
   @remove(strip.row, strip.tile, strip.mask)
 }
 
-pub inline fn Backlog.remove(edit self, row: Band, tile: Size, places: u64) {
+internal inline fn Backlog.remove(edit self, row: Band, tile: Size, places: u64) {
+  proved require row < @bands() and are_pairs(row, tile, 0)
+  claim @bands() == (old self).bands()
   claim every cell: Cell {
     @holds(cell)
       == ((old self).holds(cell) and not (cell.tile == tile and has_bit(places, cell.place)))
   }
 
+  proof tile_is_right(@masks, @open_tiles, row, tile)
   before = @masks[tile]
   after = before & ~places
+  proof mask_is_replaced(@masks, @open_tiles, row, tile, after)
   @masks[tile] = after
   @size -= Int(before.count_ones()) - Int(after.count_ones())
   @open_tiles[row] -= Int((before != 0) & (after == 0))
 }
 
-// Does what `remove` does for one pair, in fewer steps.
-pub inline fn Backlog.remove_pair(edit self, a: Address, b: Address) {
+// Does what `remove` does for one place, in fewer steps.
+internal inline fn Backlog.remove_cell(edit self, row: Band, tile: Size, place: Place) {
+  proved require row < @bands() and are_pairs(row, tile, 0)
+  claim @bands() == (old self).bands()
   claim every cell: Cell {
-    @holds(cell) == ((old self).holds(cell) and cell.index() != layout.index_of(a, b))
+    @holds(cell) == ((old self).holds(cell) and not (cell.tile == tile and cell.place == place))
   }
 
-  index = layout.index_of(a, b)
-  (tile, place) = (index / tile_size, bit(index % tile_size))
-  before = @masks[tile]
-  if (before & place) == 0 { return }
-  prove Int((before ^ place).count_ones()) == Int(before.count_ones()) - 1
-  @masks[tile] = before ^ place
+  proof tile_is_right(@masks, @open_tiles, row, tile)
+  (before, mark) = (@masks[tile], bit(place))
+  if (before & mark) == 0 { return }
+  prove Int((before ^ mark).count_ones()) == Int(before.count_ones()) - 1
+  proof mask_is_replaced(@masks, @open_tiles, row, tile, before ^ mark)
+  @masks[tile] = before ^ mark
   @size -= 1
-  if before == place { @open_tiles[layout.band_of(a, b)] -= 1 }
+  if before == mark { @open_tiles[row] -= 1 }
+  prove @open_tiles
+    == (old @open_tiles).with_item_at(row, (old @open_tiles)[row] - Int(before == mark))
 }
 
 // Visits the row, the column and the mask of each tile that has a mark, in the order that they're

@@ -2,8 +2,8 @@
 // say which positions are `taken`. The cells of the others hold leftovers, and aren't in the
 // backlog.
 //
-// Keep any function that has a `proved require` private. If it were pub, each user's release would
-// have to prove this whole module again for their own closures, which is slow and can fail.
+// A function that has a `proved require` has to be private or `internal`. If it were pub, each
+// user's release would prove this whole module again, which test/caller.sh checks for.
 
 part proofs/grid
 
@@ -27,6 +27,7 @@ pub type Grid<R: Plain> {
   pub readonly bands: BandCount = 0,
 }
   claim @records.size >= layout.tiles_for(@bands) * tile_size
+  claim @bands <= @backlog.bands()
 
 pub spec fn Grid.lacks(self, a: Position, b: Position) -> Bool { @backlog.holds(cell_of(a, b)) }
 
@@ -77,7 +78,8 @@ pub fn Grid.get(self, a: Address, b: Address) -> edit R? {
   if @backlog.has(index) { none } else { @records[index] }
 }
 
-pub fn Grid.set(edit self, a: Address, b: Address, record: R) {
+internal fn Grid.set(edit self, a: Address, b: Address, record: R) {
+  proved require layout.is_pair(a, b) and @covers(a.position()) and @covers(b.position())
   claim @bands == old @bands
   claim every c: Position, d: Position {
     spec is_changed = cell_of(c, d).index() == layout.index_of(a, b)
@@ -86,10 +88,12 @@ pub fn Grid.set(edit self, a: Address, b: Address, record: R) {
 
   index = layout.index_of(a, b)
   @records[index] = record
-  @backlog.remove_pair(a, b)
+  proof layout.pair_is_in_row(a, b)
+  @backlog.remove_cell(layout.band_of(a, b), index / tile_size, index % tile_size)
 }
 
-pub fn Grid.clear(edit self, a: Address, b: Address) {
+internal fn Grid.clear(edit self, a: Address, b: Address) {
+  proved require layout.is_pair(a, b) and @covers(a.position()) and @covers(b.position())
   claim @bands == old @bands
   claim every c: Position, d: Position {
     spec is_changed = cell_of(c, d).index() == layout.index_of(a, b)
@@ -97,11 +101,13 @@ pub fn Grid.clear(edit self, a: Address, b: Address) {
   }
 
   index = layout.index_of(a, b)
+  proof layout.pair_is_in_row(a, b)
   @backlog.add(layout.band_of(a, b), index / tile_size, bit(index % tile_size))
 }
 
 // Marks all of a newcomer's pairs as missing, so that it inherits nothing from their cells.
-pub fn Grid.enter(edit self, position: Position, taken: [Lanes]) {
+internal fn Grid.enter(edit self, position: Position, taken: [Lanes]) {
+  proved require @covers(position) and @bands <= taken.size
   claim @bands == old @bands
   claim every a: Position, b: Position {
     a == position or b == position or identical(@at(a, b), (old self).at(a, b))
@@ -115,7 +121,8 @@ pub fn Grid.enter(edit self, position: Position, taken: [Lanes]) {
 }
 
 // Takes a position's pairs out of the backlog. Its records are left as they are.
-pub fn Grid.leave(edit self, position: Position) {
+internal fn Grid.leave(edit self, position: Position) {
+  proved require @covers(position)
   claim @bands == old @bands
   claim every a: Position, b: Position {
     a == position or b == position or identical(@at(a, b), (old self).at(a, b))
@@ -250,7 +257,11 @@ pub data Move { from: Address, to: Address }
 
 // Moves some positions' pairs into gaps. Each `from` has to be at or above `extent`, and lower than
 // the one before. Each `to` has to be below `extent`, and higher than the one before.
-pub fn Grid.move_all(edit self, moves: [Move], extent: PositionCount) {
+internal fn Grid.move_all(edit self, moves: [Move], extent: PositionCount) {
+  proved require every move in moves {
+    @covers(move.from.position()) and @covers(move.to.position())
+  }
+
   claim @bands == old @bands
 
   // This is one sweep through the tiles, so that gaps which share a tile fetch it only once. Strips
@@ -305,6 +316,9 @@ fn Grid.move_row(edit self, move: Move) {
 }
 
 fn Grid.move_marks(edit self, from: Position, to: Position) {
+  proved require @covers(from) and @covers(to)
+  claim @bands == old @bands
+
   for band in 0..@bands {
     @backlog.prefetch(strip_of(to, min(band + backlog.prefetch_distance, @bands - 1), 0).tile)
     missing = @backlog.lanes_with(from, band)
@@ -456,6 +470,9 @@ inline fn Grid.fill_tile<R: Plain, L: Plain, E>(
   labels: [L],
   compute: fn(L, L) -> R fails E,
 ) fails E {
+  proved require column <= row < @bands
+  claim @bands == old @bands
+
   tile = layout.tile_of(row, column)
   @prefetch_tile(tile + prefetch_distance)
   edit records = @tile(tile)

@@ -18,11 +18,12 @@ pub const tile_size = 64
 
 // This many would need 2^47 records, so memory runs out long before positions do.
 pub const max_positions = 1 << 24
+pub const max_bands = max_positions / band_size
 
 pub type Position = Int where 0 <= it < max_positions
 pub type PositionCount = Int where 0 <= it <= max_positions
-pub type Band = Int where 0 <= it < max_positions / band_size
-pub type BandCount = Int where 0 <= it <= max_positions / band_size
+pub type Band = Int where 0 <= it < max_bands
+pub type BandCount = Int where 0 <= it <= max_bands
 pub type Lane = Int where 0 <= it < band_size
 
 // A pair's index in its tile, and its bit in any mask of that tile.

@@ -162,6 +162,9 @@ pub fn Triangle.compact(edit self) {
   var moves = [Move { from: address_of(0), to: address_of(0) }; max_moves], count = 0, gap = 0
   while @roster.size < @roster.extent {
     decreases @roster.extent
+    invariant every move in moves[..count] {
+      @grid.covers(move.from.position()) and @grid.covers(move.to.position())
+    }
 
     last = @roster.extent - 1
     if @roster.is_taken(last) {
@@ -268,6 +271,10 @@ pub fn Triangle.position(self, candidate: Candidate) -> Position fails Refusal {
 
 fn Triangle.addresses(self, a: Candidate, b: Candidate) -> (Address, Address) fails Refusal {
   claim succeeds == @is_pair(a, b)
+  claim if succeeds {
+    result == (address_of(@position(a)), address_of(@position(b)))
+  }
+
   claim if succeeds {
     @cell_of(a, b)?.index() == layout.index_of(result.0, result.1)
   } by {

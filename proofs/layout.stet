@@ -16,9 +16,50 @@ pub proof fn cell_is_inside(a: Position, b: Position, bands: BandCount) {
   claim (cell_of(a, b).tile < tiles_for(bands)) == (max(a, b) < bands * band_size)
 }
 
+// A row's tiles all come before those of a later row.
+pub proof fn rows_are_in_order(row: Band, other: BandCount) {
+  claim if row < other {
+    tiles_for(row) + row < tiles_for(other)
+  } else {
+    tiles_for(other) <= tiles_for(row)
+  }
+}
+
+// Whether a tile is in this row, and each of these places in it is the cell of two positions.
+pub spec fn are_pairs(row: Band, tile: Int, places: u64) -> Bool {
+  tiles_for(row) <= tile <= tiles_for(row) + row
+    and (tile < tiles_for(row) + row or (places & ~below_diagonal) == 0)
+}
+
+pub spec fn Address.is_valid(self) -> Bool { self == address_of(@position()) }
+
+// Whether these are the addresses of two different positions.
+pub spec fn is_pair(a: Address, b: Address) -> Bool {
+  a.is_valid() and b.is_valid() and a.position() != b.position()
+}
+
 // Two addresses add up to the index of their pair's cell.
 pub proof fn addresses_add_up(a: Position, b: Position) {
   claim index_of(address_of(a), address_of(b)) == cell_of(a, b).index()
+}
+
+pub proof fn pair_is_in_row(a: Address, b: Address) {
+  require is_pair(a, b)
+
+  spec cell = cell_of(a.position(), b.position())
+  claim index_of(a, b) / tile_size == cell.tile and index_of(a, b) % tile_size == cell.place
+  claim band_of(a, b) == max(a.position(), b.position()) / band_size
+  claim are_pairs(band_of(a, b), cell.tile, bit(cell.place))
+
+  addresses_add_up(a.position(), b.position())
+  (row, column) = (max(a.position(), b.position()), min(a.position(), b.position()))
+  masks_have_lanes(0, row % band_size, column % band_size)
+}
+
+pub proof fn strip_is_in_row(position: Position, band: Band, lanes: Lanes) {
+  spec strip = strip_of(position, band, lanes)
+  claim strip.row == max(position / band_size, band)
+  claim are_pairs(strip.row, strip.tile, strip.mask)
 }
 
 // A strip has the cell of each pair that the position has in that band.

@@ -1,0 +1,93 @@
+// What the backlog's proofs need to know about its rows of masks.
+
+part of backlog
+
+// How many of the tiles from `first` to just before `end` have a mark.
+spec fn open_among(masks: [u64], first: Int, end: Int) -> Int {
+  decreases max(end - first, 0)
+
+  if end <= first {
+    0
+  } else {
+    open_among(masks, first, end - 1) + Int(is_open(masks, end - 1))
+  }
+}
+
+spec fn is_open(masks: [u64], tile: Int) -> Bool { 0 <= tile < masks.size and masks[tile] != 0 }
+
+proof fn open_bounds(masks: [u64], first: Int, end: Int) {
+  require first <= end
+  decreases end - first
+  claim 0 <= open_among(masks, first, end) <= end - first
+  claim (open_among(masks, first, end) == 0)
+    == every tile in first..end { not is_open(masks, tile) }
+
+  if first < end { open_bounds(masks, first, end - 1) }
+}
+
+proof fn open_differs_at(before: [u64], after: [u64], tile: Int, first: Int, end: Int) {
+  require every other in first..end {
+    other == tile or is_open(after, other) == is_open(before, other)
+  }
+
+  decreases max(end - first, 0)
+  claim open_among(after, first, end) - open_among(before, first, end)
+    == if first <= tile < end { Int(is_open(after, tile)) - Int(is_open(before, tile)) } else { 0 }
+
+  if first < end { open_differs_at(before, after, tile, first, end - 1) }
+}
+
+// What becomes of the rows when one mask is replaced.
+proof fn mask_is_replaced(masks: [u64], open_tiles: [Int], row: Band, tile: Size, mask: u64) {
+  require rows_are_right(masks, open_tiles), row < open_tiles.size, are_pairs(row, tile, mask)
+  claim tile < masks.size
+  claim rows_are_right(
+    masks.with_item_at(tile, mask),
+    open_tiles.with_item_at(row, open_tiles[row] + Int(mask != 0) - Int(masks[tile] != 0)),
+  )
+
+  unfold rows_are_right
+  layout.rows_are_in_order(row, open_tiles.size)
+  after = masks.with_item_at(tile, mask)
+  counts = open_tiles.with_item_at(row, open_tiles[row] + Int(mask != 0) - Int(masks[tile] != 0))
+  prove every other in 0..open_tiles.size { is_row_right(after, other, counts[other]) } by {
+    layout.rows_are_in_order(row, other)
+    layout.rows_are_in_order(other, row)
+    layout.rows_are_in_order(other, open_tiles.size)
+    prove is_row_right(masks, other, open_tiles[other])
+    open_differs_at(masks, after, tile, tiles_for(other), tiles_for(other) + other + 1)
+  }
+}
+
+// What the rows say about one tile.
+proof fn tile_is_right(masks: [u64], open_tiles: [Int], row: Band, tile: Size) {
+  require rows_are_right(masks, open_tiles), row < open_tiles.size, are_pairs(row, tile, 0)
+  claim tile < masks.size and are_pairs(row, tile, masks[tile])
+  claim Int(masks[tile] != 0) <= open_tiles[row] <= row + 1
+
+  unfold rows_are_right
+  prove is_row_right(masks, row, open_tiles[row])
+  layout.rows_are_in_order(row, open_tiles.size)
+  open_bounds(masks, tiles_for(row), tiles_for(row) + row + 1)
+}
+
+proof fn rows_are_added(masks: [u64], open_tiles: [Int], more: [u64], counts: [Int]) {
+  require rows_are_right(masks, open_tiles)
+  require open_tiles.size <= counts.size <= layout.max_bands, more.size == tiles_for(counts.size)
+  require every tile, mask in more { mask == (masks.get(tile) else 0) }
+  require every row, count in counts { count == (open_tiles.get(row) else 0) }
+  claim rows_are_right(more, counts)
+
+  unfold rows_are_right
+  prove every row in 0..counts.size { is_row_right(more, row, counts[row]) } by {
+    (first, end) = (tiles_for(row), tiles_for(row) + row + 1)
+    layout.rows_are_in_order(row, counts.size)
+    layout.rows_are_in_order(row, open_tiles.size)
+    if row < open_tiles.size {
+      prove is_row_right(masks, row, open_tiles[row])
+      open_differs_at(masks, more, -1, first, end)
+    } else {
+      open_bounds(more, first, end)
+    }
+  }
+}
