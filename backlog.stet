@@ -44,8 +44,15 @@ pub spec fn Backlog.holds(self, cell: Cell) -> Bool {
   cell.tile < @masks.size and has_bit(@masks[cell.tile], cell.place)
 }
 
+pub spec fn Backlog.has_pair(self, a: Position, b: Position) -> Bool {
+  opaque
+
+  @holds(cell_of(a, b))
+}
+
 pub fn Backlog.new(room_for: BandCount) -> Backlog {
   claim result.bands() == 0
+  claim every cell: Cell { not result.holds(cell) }
 
   var backlog = Backlog {}
   backlog.masks.reserve_exact(tiles_for(room_for))
@@ -59,6 +66,18 @@ pub fn Backlog.grow_to(edit self, bands: BandCount) {
   @masks.grow_to(tiles_for(bands), 0)
   @open_tiles.grow_to(bands, 0)
   proof rows_are_added(old @masks, old @open_tiles, @masks, @open_tiles)
+}
+
+pub fn Backlog.is_empty(self) -> Bool {
+  claim if result {
+    every a: Position, b: Position { not @has_pair(a, b) }
+  }
+
+  prove if @size == 0 {
+    every cell: Cell { not @holds(cell) }
+  }
+
+  @size == 0
 }
 
 // A mask is usually a cache miss, so an empty backlog reads none.
@@ -79,7 +98,7 @@ pub fn Backlog.has(self, index: Size) -> Bool {
 pub inline fn Backlog.lanes_with(self, position: Position, band: Band) -> Lanes {
   claim every other: Position {
     if other / band_size == band {
-      ((result & lane_bit(other)) != 0) == (other != position and @holds(cell_of(position, other)))
+      ((result & lane_bit(other)) != 0) == (other != position and @has_pair(position, other))
     }
   } by {
     layout.strip_has_only(position, band, layout.all_lanes, position, other)
@@ -156,8 +175,8 @@ pub spec fn has_added(
   band: Int,
 ) -> Bool {
   every a: Position, b: Position {
-    after.holds(cell_of(a, b))
-      == (before.holds(cell_of(a, b))
+    after.has_pair(a, b)
+      == (before.has_pair(a, b)
         or (is_before(position, band, a, b) and is_among(taken, if a == position { b } else { a })))
   }
 }
@@ -166,8 +185,8 @@ internal inline fn Backlog.add_strip(edit self, position: Position, band: Band, 
   proved require position / band_size < @bands() and band < @bands()
   claim @bands() == (old self).bands()
   claim every a: Position, b: Position {
-    @holds(cell_of(a, b))
-      == ((old self).holds(cell_of(a, b))
+    @has_pair(a, b)
+      == ((old self).has_pair(a, b)
         or (is_in_strip(position, band, a, b)
           and (lanes & lane_bit(if a == position { b } else { a })) != 0))
   } by {
@@ -184,19 +203,25 @@ internal fn Backlog.remove_position(edit self, position: Position, bands: BandCo
   proved require position / band_size < bands <= @bands()
   claim @bands() == (old self).bands()
   claim every a: Position, b: Position {
-    a == position or b == position or @holds(cell_of(a, b)) == (old self).holds(cell_of(a, b))
+    @has_pair(a, b) == ((old self).has_pair(a, b) and not is_before(position, bands, a, b))
   }
 
-  if @size == 0 { return }
-  for band in 0..bands { @remove_strip(position, band, layout.all_lanes) }
+  if @is_empty() { return }
+  for band in 0..bands {
+    invariant every a: Position, b: Position {
+      @has_pair(a, b) == ((old self).has_pair(a, b) and not is_before(position, band, a, b))
+    }
+
+    @remove_strip(position, band, layout.all_lanes)
+  }
 }
 
 internal inline fn Backlog.remove_strip(edit self, position: Position, band: Band, lanes: Lanes) {
   proved require position / band_size < @bands() and band < @bands()
   claim @bands() == (old self).bands()
   claim every a: Position, b: Position {
-    @holds(cell_of(a, b))
-      == ((old self).holds(cell_of(a, b))
+    @has_pair(a, b)
+      == ((old self).has_pair(a, b)
         and not (is_in_strip(position, band, a, b)
           and (lanes & lane_bit(if a == position { b } else { a })) != 0))
   } by {

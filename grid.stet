@@ -29,7 +29,7 @@ pub type Grid<R: Plain> {
   claim @records.size >= layout.tiles_for(@bands) * tile_size
   claim @bands <= @backlog.bands()
 
-pub spec fn Grid.lacks(self, a: Position, b: Position) -> Bool { @backlog.holds(cell_of(a, b)) }
+pub spec fn Grid.lacks(self, a: Position, b: Position) -> Bool { @backlog.has_pair(a, b) }
 
 // The result of a pair of taken positions.
 pub spec fn Grid.at(self, a: Position, b: Position) -> R? {
@@ -38,8 +38,16 @@ pub spec fn Grid.at(self, a: Position, b: Position) -> R? {
 
 pub spec fn Grid.covers(self, position: Position) -> Bool { position < @bands * band_size }
 
+// Whether each pair that's marked as missing is of two different positions that are taken.
+pub spec fn Grid.marks_only(self, taken: [Lanes]) -> Bool {
+  every a: Position, b: Position {
+    if @lacks(a, b) { a != b and is_among(taken, a) and is_among(taken, b) }
+  }
+}
+
 pub fn Grid.new(blank: R, room_for: PositionCount) -> Grid<R> {
   claim result.bands == 0
+  claim every a: Position, b: Position { not result.lacks(a, b) }
 
   bands = layout.bands_for(room_for)
   var grid = Grid<R> { records: [], backlog: Backlog.new(bands), blank }
@@ -50,6 +58,7 @@ pub fn Grid.new(blank: R, room_for: PositionCount) -> Grid<R> {
 // Adds tiles until there are enough for this many positions.
 pub fn Grid.grow_to(edit self, positions: PositionCount) {
   claim @bands == max(old @bands, layout.bands_for(positions))
+  claim every a: Position, b: Position { @lacks(a, b) == (old self).lacks(a, b) }
   claim every a: Position, b: Position {
     if (old self).covers(a) and (old self).covers(b) { identical(@at(a, b), (old self).at(a, b)) }
   } by {
@@ -86,6 +95,8 @@ internal fn Grid.set(edit self, a: Address, b: Address, record: R) {
     identical(@at(c, d), if is_changed { some(record) } else { (old self).at(c, d) })
   }
 
+  claim has_no_new_marks(old self, self)
+
   index = layout.index_of(a, b)
   @records[index] = record
   proof layout.pair_is_in_row(a, b)
@@ -98,6 +109,12 @@ internal fn Grid.clear(edit self, a: Address, b: Address) {
   claim every c: Position, d: Position {
     spec is_changed = cell_of(c, d).index() == layout.index_of(a, b)
     identical(@at(c, d), if is_changed { none } else { (old self).at(c, d) })
+  }
+
+  claim every c: Position, d: Position {
+    @lacks(c, d) == ((old self).lacks(c, d) or same_pair(c, d, a.position(), b.position()))
+  } by {
+    layout.cells_are_distinct(c, d, a.position(), b.position())
   }
 
   index = layout.index_of(a, b)
@@ -117,6 +134,8 @@ internal fn Grid.enter(edit self, position: Position, taken: [Lanes]) {
     if other != position and @covers(other) and is_among(taken, other) { @lacks(position, other) }
   }
 
+  claim if (old self).marks_only(taken) and is_among(taken, position) { @marks_only(taken) }
+
   @backlog.add_position(position, taken[..@bands])
 }
 
@@ -126,6 +145,10 @@ internal fn Grid.leave(edit self, position: Position) {
   claim @bands == old @bands
   claim every a: Position, b: Position {
     a == position or b == position or identical(@at(a, b), (old self).at(a, b))
+  }
+
+  claim every a: Position, b: Position {
+    @lacks(a, b) == ((old self).lacks(a, b) and not is_before(position, @bands, a, b))
   }
 
   @backlog.remove_position(position, @bands)
@@ -141,7 +164,7 @@ pub fn Grid.hand_over(
   combine: fn(R, R) -> R,
 ) {
   require from != to, from < @bands * band_size, to < @bands * band_size
-  claim @bands == old @bands
+  claim @bands == old @bands and has_no_new_marks(old self, self)
   claim every a: Position, b: Position {
     a == to or b == to or identical(@at(a, b), (old self).at(a, b))
   }
@@ -156,6 +179,7 @@ pub fn Grid.hand_over(
   (source, target) = (address_of(from), address_of(to))
   for band in 0..@bands {
     invariant has_handed_over(old self, self, from, to, taken, band, combine)
+    invariant has_no_new_marks(old self, self)
 
     @prefetch_strip(source, band + prefetch_distance)
     @prefetch_strip(target, band + prefetch_distance)
@@ -174,7 +198,7 @@ inline fn Grid.hand_over_strip(
 ) {
   proved require from != to and @covers(from) and @covers(to) and band < @bands
   proved require (others & (layout.lanes_of(from, band) | layout.lanes_of(to, band))) == 0
-  claim @bands == old @bands
+  claim @bands == old @bands and has_no_new_marks(old self, self)
   claim every a: Position, b: Position {
     spec (was, other) = ((old self).at(a, b), partner_of(to, a, b))
     spec is_changed = is_in_strip(to, band, a, b) and (others & lane_bit(other)) != 0
@@ -255,14 +279,39 @@ pub spec fn merged<R: Plain>(own: R?, given: R?, combine: fn(R, R) -> R) -> R? {
 // The pairs of one position go to another.
 pub data Move { from: Address, to: Address }
 
-// Moves some positions' pairs into gaps. Each `from` has to be at or above `extent`, and lower than
-// the one before. Each `to` has to be below `extent`, and higher than the one before.
-internal fn Grid.move_all(edit self, moves: [Move], extent: PositionCount) {
-  proved require every move in moves {
-    @covers(move.from.position()) and @covers(move.to.position())
-  }
+// Whether each `from` is at or above `extent`, and lower than those before it, and each `to` is
+// below `extent`, and higher than those before it.
+pub spec fn is_plan(moves: [Move], extent: Int) -> Bool {
+  (every move in moves {
+    move.from.is_valid()
+      and move.to.is_valid()
+      and move.to.position() < extent <= move.from.position()
+  })
+    and every j in 0..moves.size {
+      every i in 0..j {
+        moves[i].to.position() < moves[j].to.position()
+          and moves[i].from.position() > moves[j].from.position()
+      }
+    }
+}
 
+// Where whatever is at a position was before these moves. Each one leaves its gap behind.
+pub spec fn origin(moves: [Move], position: Position) -> Position {
+  last = moves.last() else return position
+  origin(moves[..moves.size - 1], swapped(last.from.position(), last.to.position(), position))
+}
+
+pub spec fn swapped(from: Position, to: Position, position: Position) -> Position {
+  if position == to { from } else if position == from { to } else { position }
+}
+
+// Moves some positions' pairs into gaps.
+internal fn Grid.move_all(edit self, moves: [Move], extent: PositionCount) {
+  proved require is_plan(moves, extent) and @are_gaps(moves)
   claim @bands == old @bands
+  claim every a: Position, b: Position {
+    @lacks(a, b) == (old self).lacks(origin(moves, a), origin(moves, b))
+  }
 
   // This is one sweep through the tiles, so that gaps which share a tile fetch it only once. Strips
   // are copied whole, which also writes leftovers to the cells of positions that aren't taken.
@@ -293,8 +342,17 @@ internal fn Grid.move_all(edit self, moves: [Move], extent: PositionCount) {
     }
   }
 
-  if @backlog.size == 0 { return }
-  for move in moves { @move_marks(move.from.position(), move.to.position()) }
+  if @backlog.is_empty() { return }
+  for i, move in moves {
+    invariant @marks_are_covered()
+    invariant every j in i..moves.size { @has_no_marks(moves[j].to.position()) }
+    invariant every a: Position, b: Position {
+      @lacks(a, b) == (old self).lacks(origin(moves[..i], a), origin(moves[..i], b))
+    }
+
+    proof origin_after(moves[..i], move, moves[..i + 1])
+    @move_marks(move.from.position(), move.to.position())
+  }
 }
 
 // Copies the records that a move puts in its gap's own row of tiles.
@@ -316,10 +374,22 @@ fn Grid.move_row(edit self, move: Move) {
 }
 
 fn Grid.move_marks(edit self, from: Position, to: Position) {
-  proved require @covers(from) and @covers(to)
+  proved require @covers(from) and @covers(to) and @marks_are_covered() and @has_no_marks(to)
   claim @bands == old @bands
+  claim every a: Position, b: Position {
+    @lacks(a, b) == (old self).lacks(swapped(from, to, a), swapped(from, to, b))
+  }
 
   for band in 0..@bands {
+    invariant every a: Position, b: Position {
+      @lacks(a, b)
+        == if is_before(from, band, a, b) or is_before(to, band, a, b) {
+          (old self).lacks(swapped(from, to, a), swapped(from, to, b))
+        } else {
+          (old self).lacks(a, b)
+        }
+    }
+
     @backlog.prefetch(strip_of(to, min(band + backlog.prefetch_distance, @bands - 1), 0).tile)
     missing = @backlog.lanes_with(from, band)
     if missing == 0 { continue }
@@ -450,7 +520,7 @@ pub fn Grid.fill_missing<R: Plain, L: Plain, E>(
   labels: [L],
   compute: fn(L, L) -> R fails E,
 ) fails E {
-  claim @bands == old @bands
+  claim @bands == old @bands and has_no_new_marks(old self, self)
 
   for row in 0..@bands {
     if @backlog.is_done(row) { continue }
@@ -471,7 +541,7 @@ inline fn Grid.fill_tile<R: Plain, L: Plain, E>(
   compute: fn(L, L) -> R fails E,
 ) fails E {
   proved require column <= row < @bands
-  claim @bands == old @bands
+  claim @bands == old @bands and has_no_new_marks(old self, self)
 
   tile = layout.tile_of(row, column)
   @prefetch_tile(tile + prefetch_distance)

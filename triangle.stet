@@ -2,7 +2,7 @@
 
 pub module
 
-import ./grid { Grid, Move }
+import ./grid { Grid, Move, is_plan, origin }
 import ./layout { Address, address_of }
 import ./roster { Roster }
 
@@ -29,6 +29,8 @@ Refusal is Shown {
 // Each pair of candidates has either one record of type R, which is its result, or none yet.
 pub type Triangle<R: Plain> { roster: Roster, grid: Grid<R> }
   claim @grid.bands == layout.bands_for(@roster.extent)
+  // Only pairs of current candidates are marked as missing.
+  claim @grid.marks_only(@roster.taken)
   // A retired candidate never comes back.
   claim every pub method except [get] {
     every candidate: Candidate {
@@ -159,29 +161,73 @@ pub fn Triangle.compact(edit self) {
     identical(@result_of(a, b), (old self).result_of(a, b))
   }
 
-  var moves = [Move { from: address_of(0), to: address_of(0) }; max_moves], count = 0, gap = 0
   while @roster.size < @roster.extent {
     decreases @roster.extent
+
+    @close_some_gaps()
+  }
+}
+
+fn Triangle.close_some_gaps(edit self) {
+  proved require @roster.size < @roster.extent
+  claim @roster.extent < old @roster.extent
+  claim @size() == (old self).size() and @roster.added == old @roster.added
+  claim every candidate: Candidate { @has(candidate) == (old self).has(candidate) }
+
+  var moves = [Move { from: address_of(0), to: address_of(0) }; max_moves]
+  count = reseat_some(edit @roster, edit moves)
+  @grid.move_all(moves[..count], @roster.extent)
+  @grid.shrink_to(@roster.extent)
+}
+
+// Moves the last candidates into the first gaps, until there are no gaps or `moves` is full. It
+// returns how many moves it has listed there.
+fn reseat_some(edit roster: Roster, edit moves: [Move; max_moves]) -> Size {
+  proved require roster.size < roster.extent
+  claim result <= max_moves and roster.extent < old roster.extent
+  claim has_reseated(old roster, roster, moves[..result])
+
+  var count = 0, gap = 0
+  while roster.size < roster.extent and count < max_moves {
+    decreases roster.extent
+    invariant 0 <= count <= max_moves and roster.extent + count <= old roster.extent
+    invariant has_reseated(old roster, roster, moves[..count])
+    invariant 0 <= gap <= roster.extent and every p in 0..gap { roster.is_taken(p) }
     invariant every move in moves[..count] {
-      @grid.covers(move.from.position()) and @grid.covers(move.to.position())
+      move.to.position() <= gap and roster.is_taken(move.to.position())
     }
 
-    last = @roster.extent - 1
-    if @roster.is_taken(last) {
-      gap = @roster.first_gap_from(gap)
-      @roster.reseat(last, gap)
+    invariant every p in 0..roster.extent { roster.is_taken(p) or not (old roster).is_taken(p) }
+
+    last = roster.extent - 1
+    if roster.is_taken(last) {
+      gap = roster.first_gap_from(gap)
+      roster.reseat(last, gap)
+      spec earlier = moves[..count]
       moves[count] = Move { from: address_of(last), to: address_of(gap) }
+      proof grid.origin_after(earlier, moves[count], moves[..count + 1])
       count += 1
     }
 
-    @roster.drop_last()
-    if count == max_moves or @roster.size == @roster.extent {
-      @grid.move_all(moves[..count], @roster.extent)
-      count = 0
-    }
+    roster.drop_last()
   }
 
-  @grid.shrink_to(@roster.extent)
+  count
+}
+
+// Whether the only change is that these moves were made, into gaps, and the last gaps dropped.
+spec fn has_reseated(before: Roster, after: Roster, moves: [Move]) -> Bool {
+  is_plan(moves, after.extent)
+    and after.size == before.size
+    and after.added == before.added
+    and (every move in moves {
+      move.from.position() < before.extent and not before.is_taken(move.to.position())
+    })
+    and (every p: Position { after.is_taken(p) == before.is_taken(origin(moves, p)) })
+    and every candidate: Candidate {
+      before.position_of(candidate)
+        == if after.position_of(candidate) is some(p) { some(origin(moves, p)) } else { none }
+    }
 }
 
 // Returns a pair's result, or none if it has none yet. That's the record itself and not a copy, so

@@ -1,4 +1,4 @@
-// The terms that only the grid's own proofs use.
+// The terms and lemmas of the grid's proofs.
 
 part of grid
 
@@ -32,4 +32,38 @@ spec fn has_handed_over<R: Plain>(
       if is_changed { merged(was, before.at(from, other), combine) } else { was },
     )
   }
+}
+
+pub spec fn has_no_new_marks<R: Plain>(before: Grid<R>, after: Grid<R>) -> Bool {
+  every a: Position, b: Position {
+    if after.lacks(a, b) { before.lacks(a, b) }
+  }
+}
+
+spec fn Grid.marks_are_covered(self) -> Bool {
+  every a: Position, b: Position {
+    if @lacks(a, b) { a != b and @covers(a) and @covers(b) }
+  }
+}
+
+spec fn Grid.has_no_marks(self, position: Position) -> Bool {
+  every a: Position, b: Position {
+    if @lacks(a, b) { a != position and b != position }
+  }
+}
+
+// Whether these moves go from inside the grid to positions that have no marks.
+pub spec fn Grid.are_gaps(self, moves: [Move]) -> Bool {
+  @marks_are_covered() and every move in moves {
+    @covers(move.from.position()) and @has_no_marks(move.to.position())
+  }
+}
+
+pub proof fn origin_after(earlier: [Move], last: Move, all: [Move]) {
+  require all == earlier + [last]
+  claim every p: Position {
+    origin(all, p) == origin(earlier, swapped(last.from.position(), last.to.position(), p))
+  }
+
+  prove all[..all.size - 1] == earlier
 }
