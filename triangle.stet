@@ -157,9 +157,7 @@ pub fn Triangle.compact(edit self) {
   claim terminates
   claim @gap_count() == 0 and @size() == (old self).size()
   claim every candidate: Candidate { @has(candidate) == (old self).has(candidate) }
-  tested claim every a: Candidate, b: Candidate {
-    identical(@result_of(a, b), (old self).result_of(a, b))
-  }
+  claim every a: Candidate, b: Candidate { identical(@result_of(a, b), (old self).result_of(a, b)) }
 
   while @roster.size < @roster.extent {
     decreases @roster.extent
@@ -173,11 +171,23 @@ fn Triangle.close_some_gaps(edit self) {
   claim @roster.extent < old @roster.extent
   claim @size() == (old self).size() and @roster.added == old @roster.added
   claim every candidate: Candidate { @has(candidate) == (old self).has(candidate) }
+  claim every a: Candidate, b: Candidate { identical(@result_of(a, b), (old self).result_of(a, b)) }
 
   var moves = [Move { from: address_of(0), to: address_of(0) }; max_moves]
   count = reseat_some(edit @roster, edit moves)
   @grid.move_all(moves[..count], @roster.extent)
   @grid.shrink_to(@roster.extent)
+  prove every a: Candidate, b: Candidate {
+    if a != b and @roster.position_of(a) is some(p) and @roster.position_of(b) is some(q) {
+      p != q
+        and p < @roster.extent
+        and q < @roster.extent
+        and identical(
+          @grid.at(p, q),
+          (old @grid).at(origin(moves[..count], p), origin(moves[..count], q)),
+        )
+    }
+  }
 }
 
 // Moves the last candidates into the first gaps, until there are no gaps or `moves` is full. It

@@ -43,6 +43,28 @@ pub proof fn addresses_add_up(a: Position, b: Position) {
   claim index_of(address_of(a), address_of(b)) == cell_of(a, b).index()
 }
 
+// A strip's indexes, worked out from an address. In the position's own band, the lanes above its
+// own give cells that no pair has.
+pub proof fn index_in_row(address: Address, band: Band, lane: Lane) {
+  require address.is_valid(), band <= address.band()
+
+  spec other = position_at(band, lane)
+  spec index = address.row + band * tile_size + place_of(0, lane)
+  claim index < tiles_for(address.band() + 1) * tile_size
+  claim if other <= address.position() { index == cell_of(address.position(), other).index() }
+}
+
+pub proof fn index_in_column(address: Address, band: Band, lane: Lane) {
+  require address.is_valid(), band > address.band()
+  claim tiles_for(band) * tile_size + address.column + place_of(lane, 0)
+    == cell_of(address.position(), position_at(band, lane)).index()
+}
+
+pub proof fn index_of_ordered(high: Address, low: Address) {
+  require high.is_valid(), low.is_valid(), low.position() < high.position()
+  claim high.row + low.column == cell_of(high.position(), low.position()).index()
+}
+
 pub proof fn pair_is_in_row(a: Address, b: Address) {
   require is_pair(a, b)
 
