@@ -5,7 +5,7 @@ part proofs/backlog
 
 import ./layout {
   Band, BandCount, Cell, Lanes, Place, Position, are_pairs, band_size, bit, cell_of, is_among,
-  is_before, is_in_strip, lane_bit, strip_of, tile_size, tiles_for,
+  is_before, is_in_strip, is_in_tile, lane_bit, place_of_pair, strip_of, tile_size, tiles_for,
 }
 
 // How many rows ahead a pass down a column asks for its masks.
@@ -109,15 +109,36 @@ pub inline fn Backlog.lanes_with(self, position: Position, band: Band) -> Lanes 
   if marks == 0 { 0 } else { layout.lanes_in(position, band, marks) }
 }
 
+// The mask of the tile at this row and column.
+internal inline fn Backlog.mask_at(self, row: Band, column: Band) -> u64 {
+  proved require column <= row < @bands()
+  claim @is_mask_at(row, column, result)
+
+  proof mask_has_pairs(self, row, column)
+  @mask(layout.tile_of(row, column))
+}
+
+// Whether a mask has the places of the marked pairs in this tile, and no other places.
+pub spec fn Backlog.is_mask_at(self, row: Band, column: Band, mask: u64) -> Bool {
+  layout.has_only_pairs(row, column, mask)
+    and (every place: Place {
+      has_bit(mask, place) == @holds(Cell { tile: layout.tile_of(row, column), place })
+    })
+    and every low: Position, high: Position {
+      if is_in_tile(row, column, low, high) {
+        @has_pair(low, high) == has_bit(mask, place_of_pair(low, high))
+          and layout.pair_at(row, column, place_of_pair(low, high)) == (low, high)
+      }
+    }
+}
+
 internal fn Backlog.is_done(self, row: Band) -> Bool {
   proved require row < @bands()
-  claim if result {
-    every tile in tiles_for(row)..=tiles_for(row) + row { @masks[tile] == 0 }
+  claim every low: Position, high: Position {
+    if result and low <= high and high / band_size == row { not @has_pair(low, high) }
   } by {
-    prove every tile in tiles_for(row)..=tiles_for(row) + row {
-      tile < @masks.size and @masks[tile] == 0
-    } by {
-      tile_is_right(@masks, @open_tiles, row, tile)
+    if low <= high and high / band_size == row {
+      tile_is_right(@masks, @open_tiles, row, cell_of(low, high).tile)
     }
   }
 

@@ -10,8 +10,8 @@ part proofs/grid
 import ./backlog { Backlog }
 import ./layout {
   Address, Band, BandCount, Lane, Lanes, Places, Position, PositionCount, address_of, all_lanes,
-  band_size, bit, cell_of, is_among, is_before, is_in_strip, lane_bit, same_pair, place_of,
-  strip_of, tile_size,
+  band_size, bit, cell_of, is_among, is_before, is_in_strip, is_in_tile, is_rest_from, pair_at,
+  lane_bit, place_of_pair, same_pair, place_of, strip_of, tile_size,
 }
 
 // How many tiles ahead a walk asks for its records.
@@ -622,16 +622,50 @@ pub fn Grid.fill_missing<R: Plain, L: Plain, E>(
   labels: [L],
   compute: fn(L, L) -> R fails E,
 ) fails E {
-  claim @bands == old @bands and has_no_new_marks(old self, self)
+  claim @bands == old @bands and has_filled(old self, self, labels)
+  claim every a: Position, b: Position {
+    if succeeds and a != b and @covers(a) and @covers(b) { @at(a, b) is not none }
+  } by {
+    none_means_marked(self, a, b)
+  }
+
+  claim before call_compute<R, L>(pair, low, high, _) {
+    are_labels(labels, pair, low, high) and (old self).lacks(pair.0, pair.1)
+  }
 
   for row in 0..@bands {
+    invariant has_filled(old self, self, labels) and @is_filled_before(row, 0)
+
     if @backlog.is_done(row) { continue }
-    for column in 0..=row {
-      tile = layout.tile_of(row, column)
-      missing = @backlog.mask(tile)
+    for column in 0..row + 1 {
+      invariant has_filled(old self, self, labels) and @is_filled_before(row, column)
+
+      missing = @backlog.mask_at(row, column)
       if missing != 0 { @fill_tile(row, column, missing, labels, compute) }
     }
   }
+}
+
+// Whether the only change is that some pairs which lacked a result have got what call_compute
+// returned for them.
+pub spec fn has_filled<R: Plain, L: Plain>(before: Grid<R>, after: Grid<R>, labels: [L]) -> Bool {
+  has_no_new_marks(before, after)
+    and (every a: Position, b: Position {
+      before.lacks(a, b) or identical(after.at(a, b), before.at(a, b))
+    })
+    and (every low: Position, high: Position {
+      (call_compute<R, L>((low, high)) returned _)
+        == (low < high and before.lacks(low, high) and not after.lacks(low, high))
+    })
+    and every call_compute<R, L>(pair, low, high, _) returned record {
+      are_labels(labels, pair, low, high) and identical(after.at(pair.0, pair.1), some(record))
+    }
+}
+
+pub spec fn are_labels<L: Plain>(labels: [L], pair: (Position, Position), low: L, high: L) -> Bool {
+  pair.0 < pair.1 < labels.size
+    and identical(labels[pair.0], low)
+    and identical(labels[pair.1], high)
 }
 
 inline fn Grid.fill_tile<R: Plain, L: Plain, E>(
@@ -642,24 +676,90 @@ inline fn Grid.fill_tile<R: Plain, L: Plain, E>(
   labels: [L],
   compute: fn(L, L) -> R fails E,
 ) fails E {
-  proved require column <= row < @bands
-  claim @bands == old @bands and has_no_new_marks(old self, self)
+  proved require column <= row < @bands and @backlog.is_mask_at(row, column, missing)
+  claim @bands == old @bands and has_filled(old self, self, labels)
+  claim before call_compute<R, L>(pair, low, high, _) {
+    are_labels(labels, pair, low, high) and (old self).lacks(pair.0, pair.1)
+  }
+
+  claim every low: Position, high: Position {
+    if succeeds and is_in_tile(row, column, low, high) { not @lacks(low, high) }
+  }
 
   tile = layout.tile_of(row, column)
   @prefetch_tile(tile + prefetch_distance)
-  edit records = @tile(tile)
 
   // The tile leaves the backlog in one step, so a failure has to say how far it got.
   var reached: layout.Place = 0
-  layout.each_pair(row, column, missing, labels, (place, low, high) => {
-    reached = place
-    records[place] = compute(low, high)
-  }) catch e {
+  compute_tile(edit @tile(tile), row, column, missing, labels, edit reached, compute) catch e {
     @backlog.remove(row, tile, bit(reached) - 1)
+    proof tile_is_filled(old self, self, row, column, missing, reached)
     fail e
   }
 
   @backlog.remove(row, tile, missing)
+  proof tile_is_filled(old self, self, row, column, missing, tile_size)
+}
+
+// Computes the records at some places of a tile. If that fails, `reached` is the place where it
+// did.
+inline fn compute_tile<R: Plain, L: Plain, E>(
+  edit records: [R],
+  row: Band,
+  column: Band,
+  missing: u64,
+  labels: [L],
+  edit reached: layout.Place,
+  compute: fn(L, L) -> R fails E,
+) fails E {
+  proved require records.size == tile_size and layout.has_only_pairs(row, column, missing)
+  claim before call_compute<R, L>(pair, low, high, _) {
+    are_labels(labels, pair, low, high)
+      and is_in_tile(row, column, pair.0, pair.1)
+      and has_bit(missing, place_of_pair(pair.0, pair.1))
+  }
+
+  claim has_computed(
+    old records,
+    records,
+    row,
+    column,
+    missing,
+    labels,
+    if fails { reached } else { tile_size },
+  )
+
+  if missing == u64.max_value() {
+    (lows, highs) = (labels.chunk(column, band_size), labels.chunk(row, band_size))
+    for place in 0..tile_size {
+      invariant has_computed(old records, records, row, column, missing, labels, place)
+
+      reached = place
+      (low, high) = (lows[layout.column_lane(place)], highs[layout.row_lane(place)])
+      records[place] = call_compute(pair_at(row, column, place), low, high, compute)
+    }
+  } else {
+    spec var done = 0
+    for place in (Places { mask: missing }) {
+      invariant is_rest_from(missing, done, _rest.mask)
+      invariant has_computed(old records, records, row, column, missing, labels, done)
+
+      reached = place
+      pair = pair_at(row, column, place)
+      records[place] = call_compute(pair, labels[pair.0], labels[pair.1], compute)
+      spec done = place + 1
+    }
+  }
+}
+
+// A claim can't ask about a closure's calls, so it asks about those of this function.
+pub inline fn call_compute<R: Plain, L: Plain, E>(
+  _pair: (Position, Position),
+  low: L,
+  high: L,
+  compute: fn(L, L) -> R fails E,
+) -> R fails E {
+  compute(low, high)
 }
 
 // Whether a strip has a result in each of its eight cells.

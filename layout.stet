@@ -98,8 +98,8 @@ fn lanes_by_place(first_bit: Int) -> [ByteLane; tile_size] {
   lanes
 }
 
-fn row_lane(place: Place) -> Lane { row_lanes[place] }
-fn column_lane(place: Place) -> Lane { column_lanes[place] }
+pub fn row_lane(place: Place) -> Lane { row_lanes[place] }
+pub fn column_lane(place: Place) -> Lane { column_lanes[place] }
 
 pub fn position_at(band: Band, lane: Lane) -> Position { band * band_size + lane }
 
@@ -116,6 +116,10 @@ pub Places is Iterator {
   fn next(edit self) -> Place? {
     claim (result is none) == (old @mask == 0)
     claim if result is some(lowest) { has_bit(old @mask, lowest) }
+    claim every k: Place {
+      if result is some(lowest) and k < lowest { not has_bit(old @mask, k) }
+    }
+
     claim every k: Place { has_bit(@mask, k) == (has_bit(old @mask, k) and result != k) }
 
     if @mask == 0 { return none }

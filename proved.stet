@@ -29,13 +29,15 @@ pub fn overwrite(edit pairs: Triangle<Likeness>, a: Candidate, b: Candidate, val
   if edit pairs.get(a, b) is some(record) { record = value }
 }
 
+pub data Stopped {}
+
 pub type Change =
   | add
   | retire(Candidate)
   | merge(Candidate, Candidate)
   | set(Candidate, Candidate, Likeness)
   | clear(Candidate, Candidate)
-  | fill(Likeness)
+  | fill(List<Likeness>)
   | compact
 
 pub fn after(changes: [Change]) -> Triangle<Likeness> {
@@ -49,7 +51,11 @@ pub fn after(changes: [Change]) -> Triangle<Likeness> {
         pairs.merge(kept, absorbed, (own, given) => Likeness { ..own, flags: given.flags })
       :set(a, b, record) => pairs.set(a, b, record)
       :clear(a, b) => pairs.clear(a, b)
-      :fill(record) => pairs.fill_missing((_, _) => record)
+      // This closure can give any answers, whatever it's asked, and can fail at any call.
+      :fill(records) => {
+        var left = copy records
+        pairs.fill_missing((_, _) => left.pop() else fail Stopped {})
+      }
       :compact => pairs.compact()
     }
   }

@@ -2,7 +2,7 @@
 
 pub module
 
-import ./grid { Grid, Move, is_plan, origin }
+import ./grid { Grid, Move, call_compute, is_plan, origin }
 import ./layout { Address, address_of }
 import ./roster { Roster }
 
@@ -49,6 +49,15 @@ pub spec fn Triangle.result_of(self, a: Candidate, b: Candidate) -> R? {
 
 pub spec fn Triangle.is_pair(self, a: Candidate, b: Candidate) -> Bool {
   a != b and @has(a) and @has(b)
+}
+
+// Whether this is a pair of current candidates that has no result. So that a pair is only missing
+// once, `a` has to be the one at the lower position.
+pub spec fn Triangle.is_missing(self, a: Candidate, b: Candidate) -> Bool {
+  @roster.position_of(a) is some(low)
+    and @roster.position_of(b) is some(high)
+    and low < high
+    and @result_of(a, b) is none
 }
 
 // Whether a candidate was added to this triangle at some time, and is gone.
@@ -313,8 +322,23 @@ pub fn Triangle.missing_partners(self, candidate: Candidate) -> List<Candidate> 
 pub fn Triangle.fill_missing<R: Plain, E>(edit self, compute: fn(Candidate, Candidate) -> R fails E)
     fails E {
   claim identical(@roster, old @roster)
-  tested claim every a: Candidate, b: Candidate {
+  claim every a: Candidate, b: Candidate {
     (old self).result_of(a, b) is none or identical(@result_of(a, b), (old self).result_of(a, b))
+  }
+
+  claim before call_compute<R, Candidate>(_, a, b, _) { (old self).is_missing(a, b) }
+  claim every call_compute<R, Candidate>(_, a, b, _) returned record {
+    identical(@result_of(a, b), some(record))
+  }
+
+  claim every a: Candidate, b: Candidate {
+    if (old self).is_missing(a, b) and not @is_missing(a, b) {
+      call_compute<R, Candidate>(low: a, high: b) returned _
+    }
+  }
+
+  claim if succeeds {
+    every a: Candidate, b: Candidate { (@result_of(a, b) is not none) == @is_pair(a, b) }
   }
 
   @grid.fill_missing(@roster.seats, compute)

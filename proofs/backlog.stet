@@ -96,3 +96,31 @@ pub proof fn order_is_ignored(backlog: Backlog, a: Position, b: Position) {
   about backlog.has_pair(a, b)
   claim backlog.has_pair(a, b) == backlog.has_pair(b, a)
 }
+
+proof fn mask_has_pairs(backlog: Backlog, row: Band, column: Band) {
+  require column <= row < backlog.bands()
+
+  spec tile = layout.tile_of(row, column)
+  claim tile < backlog.masks.size and backlog.is_mask_at(row, column, backlog.masks[tile])
+  claim backlog.size != 0 or backlog.masks[tile] == 0
+
+  tile_is_right(backlog.masks, backlog.open_tiles, row, tile)
+  mask = backlog.masks[tile]
+  prove every place: Place {
+    spec (low, high) = layout.pair_at(row, column, place)
+    if has_bit(mask, place) {
+      is_in_tile(row, column, low, high) and place_of_pair(low, high) == place
+    }
+  } by {
+    if has_bit(mask, place) { layout.place_has_pair(row, column, mask, place) }
+  }
+
+  prove every low: Position, high: Position {
+    if is_in_tile(row, column, low, high) {
+      backlog.has_pair(low, high) == has_bit(mask, place_of_pair(low, high))
+        and layout.pair_at(row, column, place_of_pair(low, high)) == (low, high)
+    }
+  } by {
+    if low <= high { layout.pair_has_place(row, column, low, high) }
+  }
+}

@@ -78,6 +78,62 @@ pub proof fn pair_is_in_row(a: Address, b: Address) {
   masks_have_lanes(0, row % band_size, column % band_size)
 }
 
+// Whether `rest` has just the places of a mask from `first` on.
+pub spec fn is_rest_from(mask: u64, first: Int, rest: u64) -> Bool {
+  0 <= first <= tile_size
+    and every k: Place { has_bit(rest, k) == (has_bit(mask, k) and k >= first) }
+}
+
+// Whether a pair is in this tile, and has its lower position first.
+pub spec fn is_in_tile(row: Band, column: Band, low: Int, high: Int) -> Bool {
+  low < high and high / band_size == row and low / band_size == column
+}
+
+pub spec fn place_of_pair(low: Position, high: Position) -> Place {
+  place_of(high % band_size, low % band_size)
+}
+
+// Whether each place in a tile's mask is that of a pair.
+pub spec fn has_only_pairs(row: Band, column: Band, mask: u64) -> Bool {
+  every place: Place {
+    spec (low, high) = pair_at(row, column, place)
+    if has_bit(mask, place) {
+      is_in_tile(row, column, low, high) and place_of_pair(low, high) == place
+    }
+  }
+}
+
+pub proof fn place_has_pair(row: Band, column: Band, mask: u64, place: Place) {
+  require column <= row, are_pairs(row, tile_of(row, column), mask), has_bit(mask, place)
+
+  spec pair = pair_at(row, column, place)
+  claim is_in_tile(row, column, pair.0, pair.1) and place_of_pair(pair.0, pair.1) == place
+
+  lanes_make_place(place)
+  masks_have_lanes(0, row_lane(place), column_lane(place))
+}
+
+pub proof fn pair_has_place(row: Band, column: Band, low: Position, high: Position) {
+  require column <= row, low <= high
+
+  spec cell = cell_of(low, high)
+  claim cell.place == place_of_pair(low, high)
+  claim (cell.tile == tile_of(row, column))
+    == (high / band_size == row and low / band_size == column)
+  claim if cell.tile == tile_of(row, column) { pair_at(row, column, cell.place) == (low, high) }
+
+  tiles_are_distinct(row, column, high / band_size, low / band_size)
+  place_has_lanes(high % band_size, low % band_size)
+}
+
+proof fn lanes_make_place(place: Place) {
+  claim place_of(row_lane(place), column_lane(place)) == place
+}
+
+proof fn place_has_lanes(row: Lane, column: Lane) {
+  claim row_lane(place_of(row, column)) == row and column_lane(place_of(row, column)) == column
+}
+
 pub proof fn strip_is_in_row(position: Position, band: Band, lanes: Lanes) {
   spec strip = strip_of(position, band, lanes)
   claim strip.row == max(position / band_size, band)
