@@ -38,7 +38,8 @@ spec fn is_row_right(masks: [u64], row: Band, open: Int) -> Bool {
     and are_pairs(row, last, masks.get(last) else 0)
 }
 
-pub spec fn Backlog.bands(self) -> Int { @open_tiles.size }
+// The number of rows, which never falls.
+pub fn Backlog.bands(self) -> BandCount { @open_tiles.size }
 
 pub spec fn Backlog.holds(self, cell: Cell) -> Bool {
   cell.tile < @masks.size and has_bit(@masks[cell.tile], cell.place)
@@ -289,15 +290,4 @@ internal inline fn Backlog.remove_cell(edit self, row: Band, tile: Size, place: 
   if before == mark { @open_tiles[row] -= 1 }
   prove @open_tiles
     == (old @open_tiles).with_item_at(row, (old @open_tiles)[row] - Int(before == mark))
-}
-
-// Visits the row, the column and the mask of each tile that has a mark, in the order that they're
-// stored.
-pub inline fn Backlog.each_tile<E>(self, visit: fn(Band, Band, u64) fails E) fails E {
-  for row, open in @open_tiles {
-    if open == 0 { continue }
-    for column, mask in @masks[tiles_for(row)..=tiles_for(row) + row] {
-      if mask != 0 { visit(row, column, mask) }
-    }
-  }
 }

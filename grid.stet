@@ -10,8 +10,8 @@ part proofs/grid
 import ./backlog { Backlog }
 import ./layout {
   Address, Band, BandCount, Lane, Lanes, Places, Position, PositionCount, address_of, all_lanes,
-  band_size, bit, cell_of, is_among, is_before, is_in_strip, is_in_tile, is_rest_from, pair_at,
-  lane_bit, place_of_pair, same_pair, place_of, strip_of, tile_size,
+  band_size, bit, cell_of, is_among, is_before, is_in_strip, is_in_tile, rank_at, rank_of,
+  is_rest_from, pair_at, lane_bit, place_of_pair, same_pair, place_of, strip_of, tile_size,
 }
 
 // How many tiles ahead a walk asks for its records.
@@ -579,41 +579,216 @@ inline fn Grid.visit_strip<R: Plain, L: Plain, E>(
   }
 }
 
-// Visits the positions that have no result with this one, in order.
-pub fn Grid.each_missing_partner(self, position: Position, visit: fn(Position)) {
-  for band in 0..@bands {
-    for lane in (Places { mask: @backlog.lanes_with(position, band) }) {
-      visit(layout.position_at(band, lane))
+// The lanes of a band whose positions have no result with this one.
+pub inline fn Grid.missing_lanes(self, position: Position, band: Band) -> Lanes {
+  claim every other: Position {
+    if other / band_size == band {
+      has_bit(result, other % band_size) == (other != position and @lacks(position, other))
     }
   }
+
+  @backlog.lanes_with(position, band)
 }
 
 // Visits the labels of each pair that has no result, in the order that they're stored.
 pub fn Grid.each_missing<R: Plain, L: Plain, E>(self, labels: [L], visit: fn(L, L) fails E)
     fails E {
-  @backlog.each_tile((row, column, missing) => {
-    layout.each_pair(row, column, missing, labels, (_, low, high) => visit(low, high))
-  })
+  claim before visit_pair<L>(pair, low, high, _) {
+    are_labels(labels, pair, low, high)
+      and @lacks(pair.0, pair.1)
+      and every visit_pair<L>(earlier, first, second, _) returned _ {
+        earlier != pair and are_labels(labels, earlier, first, second)
+      }
+  }
+
+  claim if succeeds { @has_visited(labels, rank_at(layout.max_bands, 0)) }
+
+  proof backlog.marks_are_inside(@backlog)
+  for row in 0..@backlog.bands() {
+    invariant @has_visited(labels, rank_at(row, 0))
+
+    if @backlog.is_done(row) { continue }
+    for column in 0..row + 1 {
+      invariant @has_visited(labels, rank_at(row, column))
+
+      missing = @backlog.mask_at(row, column)
+      if missing != 0 { visit_tile(row, column, missing, labels, visit) }
+    }
+  }
 }
 
-type ListIsFull {}
+// Whether visit_pair has had the missing pairs below this rank, and no others.
+pub spec fn Grid.has_visited<R: Plain, L: Plain>(self, labels: [L], end: Int) -> Bool {
+  (every low: Position, high: Position {
+    if low < high and @lacks(low, high) and rank_of(low, high) < end {
+      visit_pair<L>((low, high)) returned _
+    }
+  })
+    and every visit_pair<L>(pair, low, high, _) returned _ {
+      are_labels(labels, pair, low, high) and rank_of(pair.0, pair.1) < end
+    }
+}
 
-// Lists the first `count` pairs that each_missing would visit.
-pub fn Grid.missing<R: Plain, L: Plain>(self, labels: [L], count: Size) -> List<(L, L)> {
+inline fn visit_tile<L: Plain, E>(
+  row: Band,
+  column: Band,
+  missing: u64,
+  labels: [L],
+  visit: fn(L, L) fails E,
+) fails E {
+  proved require layout.has_only_pairs(row, column, missing)
+  claim before visit_pair<L>(pair, low, high, _) {
+    are_labels(labels, pair, low, high)
+      and is_in_tile(row, column, pair.0, pair.1)
+      and has_bit(missing, place_of_pair(pair.0, pair.1))
+      and every visit_pair<L>(earlier, first, second, _) returned _ {
+        earlier != pair and are_labels(labels, earlier, first, second)
+      }
+  }
+
+  claim if succeeds { has_visited_tile(row, column, missing, labels, tile_size) }
+
+  if missing == u64.max_value() {
+    (lows, highs) = (labels.chunk(column, band_size), labels.chunk(row, band_size))
+    for place in 0..tile_size {
+      invariant has_visited_tile(row, column, missing, labels, place)
+
+      (low, high) = (lows[layout.column_lane(place)], highs[layout.row_lane(place)])
+      visit_pair(pair_at(row, column, place), low, high, visit)
+    }
+  } else {
+    spec var done = 0
+    for place in (Places { mask: missing }) {
+      invariant is_rest_from(missing, done, _rest.mask)
+      invariant has_visited_tile(row, column, missing, labels, done)
+
+      pair = pair_at(row, column, place)
+      visit_pair(pair, labels[pair.0], labels[pair.1], visit)
+      spec done = place + 1
+    }
+  }
+}
+
+pub inline fn visit_pair<L: Plain, E>(
+  _pair: (Position, Position),
+  low: L,
+  high: L,
+  visit: fn(L, L) fails E,
+) fails E {
+  visit(low, high)
+}
+
+// Lists the first `count` pairs that each_missing would visit. `listed` gets their positions.
+internal fn Grid.missing<R: Plain, L: Plain>(
+  self,
+  labels: [L],
+  count: Size,
+  edit listed: ProofOnly<List<(Position, Position)>>,
+) -> List<(L, L)> {
+  proved require count <= @missing_count() and listed.size == 0
+  claim result.size == count and @is_list(labels, listed, result)
+  claim if count == @missing_count() { @is_list_complete(listed, rank_at(layout.max_bands, 0)) }
+
   var pairs = List<(L, L)>()
+  prove if @backlog.is_empty() { @is_list_complete(listed, rank_at(layout.max_bands, 0)) }
   if count == 0 { return pairs }
 
   // Whole tiles are listed, and the extra pairs are dropped at the end.
   pairs.reserve_exact(min(count + tile_size, @missing_count()))
-  @backlog.each_tile((row, column, missing) => {
-    // A caller who lists pairs is about to store their results.
-    @prefetch_tile(layout.tile_of(row, column))
-    layout.each_pair(row, column, missing, labels, (_, low, high) => pairs.push((low, high)))
-    if pairs.size >= count { fail ListIsFull {} }
-  }) catch ListIsFull {} {}
+  proof backlog.count_at_ends(@backlog)
+  proof backlog.marks_are_inside(@backlog)
+  for row in 0..@backlog.bands() {
+    invariant pairs.size == @backlog.count_before(row, 0) and pairs.size <= count
+    invariant @has_listed(labels, listed, pairs, rank_at(row, 0))
 
-  pairs.truncate(count)
+    proof backlog.count_past_row(@backlog, row)
+    if @backlog.is_done(row) { continue }
+    for column in 0..row + 1 {
+      invariant pairs.size == @backlog.count_before(row, column) and pairs.size <= count
+      invariant @has_listed(labels, listed, pairs, rank_at(row, column))
+
+      proof backlog.count_past_tile(@backlog, row, column)
+      missing = @backlog.mask_at(row, column)
+      if missing == 0 { continue }
+
+      // A caller who lists pairs is about to store their results.
+      @prefetch_tile(layout.tile_of(row, column))
+      @list_tile(row, column, missing, labels, edit listed, edit pairs)
+      if pairs.size > count {
+        pairs.truncate(count)
+        listed = proof_only(listed[..count])
+        return pairs
+      }
+    }
+  }
+
   pairs
+}
+
+// Whether `listed` has missing pairs, in the order that they're stored, and `pairs` has their
+// labels.
+pub spec fn Grid.is_list<R: Plain, L: Plain>(
+  self,
+  labels: [L],
+  listed: [(Position, Position)],
+  pairs: [(L, L)],
+) -> Bool {
+  listed.size == pairs.size
+    and (every i, pair in listed {
+      are_labels(labels, pair, pairs[i].0, pairs[i].1) and @lacks(pair.0, pair.1)
+    })
+    and every j in 0..listed.size {
+      every i in 0..j {
+        rank_of(listed[i].0, listed[i].1) < rank_of(listed[j].0, listed[j].1)
+      }
+    }
+}
+
+// Whether a list has every missing pair below this rank.
+pub spec fn Grid.is_list_complete(self, listed: [(Position, Position)], end: Int) -> Bool {
+  every low: Position, high: Position {
+    if low < high and @lacks(low, high) and rank_of(low, high) < end { listed.has((low, high)) }
+  }
+}
+
+inline fn Grid.list_tile<R: Plain, L: Plain>(
+  self,
+  row: Band,
+  column: Band,
+  missing: u64,
+  labels: [L],
+  edit listed: ProofOnly<List<(Position, Position)>>,
+  edit pairs: List<(L, L)>,
+) {
+  proved require column <= row and @backlog.is_mask_at(row, column, missing)
+  proved require @has_listed(labels, listed, pairs, rank_at(row, column))
+  claim @has_listed(labels, listed, pairs, rank_at(row, column + 1))
+  claim pairs.size == old pairs.size + missing.count_ones()
+
+  if missing == u64.max_value() {
+    (lows, highs) = (labels.chunk(column, band_size), labels.chunk(row, band_size))
+    for place in 0..tile_size {
+      invariant pairs.size == old pairs.size + place
+      invariant @has_listed(labels, listed, pairs, rank_at(row, column) + place)
+
+      proof listing_goes_on(self, labels, listed, pairs, row, column, missing, place, place)
+      pairs.push((lows[layout.column_lane(place)], highs[layout.row_lane(place)]))
+      listed = proof_only(listed + [pair_at(row, column, place)])
+    }
+  } else {
+    spec var done = 0
+    for place in (Places { mask: missing }) {
+      invariant is_rest_from(missing, done, _rest.mask)
+      invariant pairs.size + _rest.mask.count_ones() == old pairs.size + missing.count_ones()
+      invariant @has_listed(labels, listed, pairs, rank_at(row, column) + done)
+
+      proof listing_goes_on(self, labels, listed, pairs, row, column, missing, done, place)
+      (low, high) = pair_at(row, column, place)
+      pairs.push((labels[low], labels[high]))
+      listed = proof_only(listed + [(low, high)])
+      spec done = place + 1
+    }
+  }
 }
 
 // Stores a result for each pair that each_missing would visit.

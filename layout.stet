@@ -120,6 +120,7 @@ pub Places is Iterator {
       if result is some(lowest) and k < lowest { not has_bit(old @mask, k) }
     }
 
+    claim Int(@mask.count_ones()) == Int((old @mask).count_ones()) - Int(result is not none)
     claim every k: Place { has_bit(@mask, k) == (has_bit(old @mask, k) and result != k) }
 
     if @mask == 0 { return none }
@@ -263,25 +264,4 @@ pub fn partner_at(position: Position, band: Band, place: Place) -> Position {
 // The pair at a place of a tile, with the lower position first.
 pub fn pair_at(row: Band, column: Band, place: Place) -> (Position, Position) {
   (position_at(column, column_lane(place)), position_at(row, row_lane(place)))
-}
-
-// Visits a mask's places in a tile, from the lowest, with the labels of each pair's two positions.
-pub inline fn each_pair<L: Plain, E>(
-  row: Band,
-  column: Band,
-  mask: u64,
-  labels: [L],
-  visit: fn(Place, L, L) fails E,
-) fails E {
-  if mask == u64.max_value() {
-    (lows, highs) = (labels.chunk(column, band_size), labels.chunk(row, band_size))
-    for place in 0..tile_size {
-      visit(place, lows[column_lane(place)], highs[row_lane(place)])
-    }
-  } else {
-    for place in (Places { mask }) {
-      (low, high) = pair_at(row, column, place)
-      visit(place, labels[low], labels[high])
-    }
-  }
 }

@@ -1,5 +1,5 @@
 // This file is only here for its proofs. Generic code is proved for the types and closures that
-// it's called with, so this calls each method that edits a triangle.
+// it's called with, so this calls each method of a triangle.
 
 import ./triangle { Candidate, Triangle }
 
@@ -61,4 +61,29 @@ pub fn after(changes: [Change]) -> Triangle<Likeness> {
   }
 
   pairs
+}
+
+// This closure can fail at any call.
+pub fn visit_missing(pairs: Triangle<Likeness>, limit: Size) {
+  var left = limit
+  pairs.each_missing((_, _) => { left = Size.of(left - 1) else fail Stopped {} })
+}
+
+pub fn list_missing(pairs: Triangle<Likeness>, limit: Size?) -> List<(Candidate, Candidate)> {
+  // Only a complete triangle has nothing to list, so a caller who stops there has missed no pair.
+  claim every a: Candidate, b: Candidate {
+    if result.is_empty() and limit != 0 and pairs.is_pair(a, b) {
+      pairs.result_of(a, b) is not none
+    }
+  } by {
+    prove if pairs.is_pair(a, b) and pairs.result_of(a, b) is none {
+      pairs.is_missing(a, b) or pairs.is_missing(b, a)
+    }
+  }
+
+  pairs.missing(limit)
+}
+
+pub fn list_partners(pairs: Triangle<Likeness>, candidate: Candidate) -> List<Candidate> {
+  pairs.missing_partners(candidate)
 }

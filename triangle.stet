@@ -2,7 +2,7 @@
 
 pub module
 
-import ./grid { Grid, Move, call_compute, is_plan, origin }
+import ./grid { Grid, Move, call_compute, visit_pair, is_plan, origin }
 import ./layout { Address, address_of }
 import ./roster { Roster }
 
@@ -301,21 +301,84 @@ pub fn Triangle.missing_count(self) -> Size { @grid.missing_count() }
 
 // Calls visit once with each pair that has no result, and stops at the first call that fails.
 pub fn Triangle.each_missing<R: Plain, E>(self, visit: fn(Candidate, Candidate) fails E) fails E {
+  claim before visit_pair<Candidate>(_, a, b, _) {
+    @is_missing(a, b) and not (visit_pair<Candidate>(low: a, high: b) returned _)
+  }
+
+  claim every a: Candidate, b: Candidate {
+    if succeeds and @is_missing(a, b) { visit_pair<Candidate>(low: a, high: b) returned _ }
+  }
+
+  proof missing_means_marked(self)
   @grid.each_missing(@roster.seats, visit)
 }
 
 // Lists the pairs that have no result, or the first `limit` of them.
 pub fn Triangle.missing(self, limit: Size? = none) -> List<(Candidate, Candidate)> {
+  claim result.size == min(@missing_count(), limit else @missing_count())
+  claim every pair in result { @is_missing(pair.0, pair.1) }
+  claim every j in 0..result.size {
+    every i in 0..j { result[i] != result[j] }
+  }
+
+  claim every a: Candidate, b: Candidate {
+    if result.size == @missing_count() and @is_missing(a, b) { result.has((a, b)) }
+  }
+
+  proof missing_means_marked(self)
   count = @missing_count()
-  @grid.missing(@roster.seats, min(count, limit else count))
+  var listed: ProofOnly<List<(Position, Position)>> = proof_only([])
+  @grid.missing(@roster.seats, min(count, limit else count), edit listed)
 }
 
 // Lists the candidates that have no result with this one, in order of position.
 pub fn Triangle.missing_partners(self, candidate: Candidate) -> List<Candidate> fails Refusal {
+  claim succeeds == @has(candidate)
+  claim if succeeds {
+    @are_missing_partners(candidate, result, layout.max_positions)
+  }
+
+  position = @position(candidate)
   var partners = List<Candidate>()
-  @grid.each_missing_partner(@position(candidate), other => partners.push(@roster.seats[other]))
+  proof missing_means_marked(self)
+  for band in 0..@grid.bands {
+    invariant @are_missing_partners(candidate, partners, band * layout.band_size)
+
+    lanes = @grid.missing_lanes(position, band)
+    spec var done = 0
+    for lane in (layout.Places { mask: lanes }) {
+      invariant layout.is_rest_from(lanes, done, _rest.mask) and done <= layout.band_size
+      invariant @are_missing_partners(candidate, partners, band * layout.band_size + done)
+
+      partners.push(@roster.seats[layout.position_at(band, lane)])
+      spec done = lane + 1
+    }
+  }
+
   partners
 }
+
+// Whether a list has just the candidates below position `end` that have no result with this one, in
+// order of position.
+pub spec fn Triangle.are_missing_partners(
+  self,
+  candidate: Candidate,
+  partners: [Candidate],
+  end: Int,
+) -> Bool {
+  (every other: Candidate {
+    partners.has(other)
+      == (@is_pair(candidate, other)
+        and @result_of(candidate, other) is none
+        and @rank(other) < end)
+  })
+    and every j in 0..partners.size {
+      every i in 0..j { @rank(partners[i]) < @rank(partners[j]) }
+    }
+}
+
+// A candidate's position, or -1 if it has none.
+spec fn Triangle.rank(self, candidate: Candidate) -> Int { @roster.position_of(candidate) else -1 }
 
 // Computes and stores a result for each pair that has none. If compute fails, the results so far
 // are kept, so a later call carries on with the rest.
@@ -391,4 +454,19 @@ pub proof fn pairs_have_own_cells<R: Plain>(
 
 spec fn Triangle.cell_of(self, a: Candidate, b: Candidate) -> layout.Cell? {
   layout.cell_of(try @roster.position_of(a), try @roster.position_of(b))
+}
+
+// What the grid says of positions is true of the candidates who sit there.
+proof fn missing_means_marked<R: Plain>(pairs: Triangle<R>) {
+  claim every p: Position, q: Position {
+    if pairs.roster.is_taken(p) and pairs.roster.is_taken(q) {
+      (pairs.grid.at(p, q) is none) == pairs.grid.lacks(p, q)
+    }
+  } by {
+    grid.none_means_marked(pairs.grid, p, q)
+  }
+
+  claim every p: Position {
+    if pairs.roster.is_taken(p) { pairs.roster.position_of(pairs.roster.seats[p]) == p }
+  }
 }

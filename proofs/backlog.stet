@@ -124,3 +124,55 @@ proof fn mask_has_pairs(backlog: Backlog, row: Band, column: Band) {
     if low <= high { layout.pair_has_place(row, column, low, high) }
   }
 }
+
+// The number of marks in the tiles before the one at this row and column.
+pub spec fn Backlog.count_before(self, row: BandCount, column: Int) -> Int {
+  opaque
+
+  @masks[..min(max(tiles_for(row) + column, 0), @masks.size)].sum(mask => Int(mask.count_ones()))
+}
+
+pub proof fn count_at_ends(backlog: Backlog) {
+  claim backlog.count_before(0, 0) == 0 and backlog.count_before(backlog.bands(), 0) == backlog.size
+
+  unfold Backlog.count_before
+}
+
+pub proof fn marks_are_inside(backlog: Backlog) {
+  claim every a: Position, b: Position {
+    if backlog.has_pair(a, b) { max(a, b) / band_size < backlog.bands() }
+  } by {
+    unfold Backlog.has_pair
+    layout.cell_is_inside(a, b, backlog.bands())
+  }
+}
+
+pub proof fn count_past_tile(backlog: Backlog, row: Band, column: Band) {
+  require column <= row < backlog.bands()
+  claim backlog.count_before(row, column + 1)
+    == backlog.count_before(row, column) + backlog.mask_at(row, column).count_ones()
+  claim backlog.count_before(row, column + 1) <= backlog.size
+
+  unfold Backlog.count_before
+  mask_has_pairs(backlog, row, column)
+}
+
+pub proof fn count_past_row(backlog: Backlog, row: Band) {
+  require row < backlog.bands()
+  claim backlog.count_before(row + 1, 0) == backlog.count_before(row, row + 1)
+  claim if backlog.is_done(row) {
+    backlog.count_before(row + 1, 0) == backlog.count_before(row, 0)
+  }
+
+  unfold Backlog.count_before
+  (first, end) = (tiles_for(row), tiles_for(row) + row + 1)
+  prove tiles_for(row + 1) == end
+  tile_is_right(backlog.masks, backlog.open_tiles, row, end - 1)
+  if backlog.is_done(row) {
+    prove every tile in first..end { backlog.masks[tile] == 0 } by {
+      tile_is_right(backlog.masks, backlog.open_tiles, row, tile)
+    }
+
+    prove backlog.masks[first..end].sum(mask => Int(mask.count_ones())) == 0
+  }
+}

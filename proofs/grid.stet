@@ -373,3 +373,64 @@ pub proof fn none_means_marked<R: Plain>(grid: Grid<R>, a: Position, b: Position
   unfold stored
   layout.cell_is_inside(a, b, grid.bands)
 }
+
+// Whether visit_pair has had the missing places of a tile below `end`, and no others.
+spec fn has_visited_tile<L: Plain>(
+  row: Band,
+  column: Band,
+  missing: u64,
+  labels: [L],
+  end: Int,
+) -> Bool {
+  (every k: layout.Place {
+    if has_bit(missing, k) and k < end { visit_pair<L>(pair_at(row, column, k)) returned _ }
+  })
+    and every visit_pair<L>(pair, low, high, _) returned _ {
+      are_labels(labels, pair, low, high)
+        and is_in_tile(row, column, pair.0, pair.1)
+        and place_of_pair(pair.0, pair.1) < end
+    }
+}
+
+// Whether the list has just the missing pairs below this rank.
+spec fn Grid.has_listed<R: Plain, L: Plain>(
+  self,
+  labels: [L],
+  listed: [(Position, Position)],
+  pairs: [(L, L)],
+  end: Int,
+) -> Bool {
+  @is_list(labels, listed, pairs)
+    and @is_list_complete(listed, end)
+    and every pair in listed { rank_of(pair.0, pair.1) < end }
+}
+
+// The next place that's listed is the first one in the mask from `done` on.
+proof fn listing_goes_on<R: Plain, L: Plain>(
+  grid: Grid<R>,
+  labels: [L],
+  listed: [(Position, Position)],
+  pairs: [(L, L)],
+  row: Band,
+  column: Band,
+  missing: u64,
+  done: Int,
+  place: layout.Place,
+) {
+  spec pair = pair_at(row, column, place)
+
+  require grid.backlog.is_mask_at(row, column, missing), 0 <= done <= place, has_bit(missing, place)
+  require every k: layout.Place { not (done <= k < place and has_bit(missing, k)) }
+  require grid.has_listed(labels, listed, pairs, rank_at(row, column) + done)
+
+  claim if pair.1 < labels.size {
+    grid.has_listed(
+      labels,
+      listed + [pair],
+      pairs + [(labels[pair.0], labels[pair.1])],
+      rank_at(row, column) + place + 1,
+    )
+  }
+
+  prove rank_of(pair.0, pair.1) == rank_at(row, column) + place
+}

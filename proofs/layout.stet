@@ -93,6 +93,14 @@ pub spec fn place_of_pair(low: Position, high: Position) -> Place {
   place_of(high % band_size, low % band_size)
 }
 
+// A number that grows in the order that pairs are stored.
+pub spec fn rank_of(low: Position, high: Position) -> Int {
+  rank_at(high / band_size, low / band_size) + place_of_pair(low, high)
+}
+
+// The rank of a tile's first place.
+pub spec fn rank_at(row: Int, column: Int) -> Int { (row * max_bands + column) * tile_size }
+
 // Whether each place in a tile's mask is that of a pair.
 pub spec fn has_only_pairs(row: Band, column: Band, mask: u64) -> Bool {
   every place: Place {
