@@ -503,7 +503,7 @@ fn Grid.move_marks(edit self, from: Position, to: Position) {
 // Visits each of a position's results, along its row and then down its column. `visit` gets the
 // other position's label. `simd` keeps this from being inlined, where a search for the best result
 // would get conditional moves that each wait for the last.
-pub simd fn Grid.each_result<R: Plain, L: Plain, E>(
+internal simd fn Grid.each_result<R: Plain, L: Plain, E>(
   self,
   position: Position,
   taken: [Lanes],
@@ -511,11 +511,72 @@ pub simd fn Grid.each_result<R: Plain, L: Plain, E>(
   labels: [L],
   visit: fn(L, R) fails E,
 ) fails E {
-  if has_gaps or @backlog.size != 0 {
+  proved require @covers(position) and @bands <= taken.size
+  proved require has_gaps or are_taken_before(taken, @bands - 1)
+  claim before visit_result<R, L>(other, label, record, _) {
+    @is_next(position, taken, labels, other, label, record)
+  }
+
+  claim if succeeds { @has_walked(position, taken, labels, 0, @bands * band_size) }
+
+  if has_gaps or not @backlog.is_empty() {
     @walk(position, taken, false, labels, visit)
   } else {
     @walk(position, taken, true, labels, visit)
   }
+}
+
+// Whether every position is taken in the bands before this one.
+pub spec fn are_taken_before(taken: [Lanes], band: Int) -> Bool {
+  every p: Position {
+    if p / band_size < band { is_among(taken, p) }
+  }
+}
+
+pub spec fn Grid.has_result(self, position: Position, taken: [Lanes], other: Position) -> Bool {
+  other != position and is_among(taken, other) and not @lacks(position, other)
+}
+
+// Whether a walk may pass these to visit_result now. They have to be a result and its partner, who
+// comes after those so far.
+pub spec fn Grid.is_next<R: Plain, L: Plain>(
+  self,
+  position: Position,
+  taken: [Lanes],
+  labels: [L],
+  other: Position,
+  label: L,
+  record: R,
+) -> Bool {
+  @has_result(position, taken, other)
+    and identical(@at(position, other), some(record))
+    and is_label(labels, other, label)
+    and every visit_result<R, L>(earlier, its_label, _, _) returned _ {
+      earlier < other and is_among(taken, earlier) and is_label(labels, earlier, its_label)
+    }
+}
+
+// Whether visit_result has had the results with the positions from `first` to just before `end`.
+pub spec fn Grid.has_walked<R: Plain, L: Plain>(
+  self,
+  position: Position,
+  taken: [Lanes],
+  labels: [L],
+  first: Int,
+  end: Int,
+) -> Bool {
+  (every other: Position {
+    if first <= other < end and @has_result(position, taken, other) {
+      visit_result<R, L>(other) returned _
+    }
+  })
+    and every visit_result<R, L>(other, label, _, _) returned _ {
+      first <= other < end and is_among(taken, other) and is_label(labels, other, label)
+    }
+}
+
+pub spec fn is_label<L: Plain>(labels: [L], position: Position, label: L) -> Bool {
+  position < labels.size and identical(labels[position], label)
 }
 
 // With `is_full`, only the last band can have a lane that isn't taken, and no result is missing.
@@ -528,55 +589,135 @@ inline fn Grid.walk<R: Plain, L: Plain, E>(
   labels: [L],
   visit: fn(L, R) fails E,
 ) fails E {
+  proved require @covers(position) and @bands <= taken.size
+  proved require not is_full or (are_taken_before(taken, @bands - 1) and @backlog.is_empty())
+  claim before visit_result<R, L>(other, label, record, _) {
+    @is_next(position, taken, labels, other, label, record)
+  }
+
+  claim if succeeds { @has_walked(position, taken, labels, 0, @bands * band_size) }
+
   (own, lane) = (position / band_size, position % band_size)
 
   // Callers mostly walk the positions in order. So each walk also asks for an eighth of the next
   // band's records, which then arrive while this one computes.
   next_row = layout.tiles_for(own) + own + 1
   for band in 0..own {
+    invariant @has_walked(position, taken, labels, 0, band * band_size)
+
     tile = layout.tile_of(own, band)
+    proof whole_strip_has_results(self, position, taken, band)
     @prefetch_row((tile + prefetch_distance) * tile_size + place_of(lane, 0))
     @records.prefetch(next_row * tile_size + (lane * own + band) * band_size)
     if is_full or @is_whole(taken[band], tile, layout.row_mask(lane)) {
-      (others, records) = (labels.chunk(band, band_size), @tile(tile))
-      for k in 0..band_size { visit(others[k], records[place_of(lane, k)]) }
+      @visit_whole_strip(position, taken, band, tile, true, labels, visit)
     } else {
-      @visit_strip(position, band, taken[band], labels, visit)
+      @visit_strip(position, taken, band, labels, visit)
     }
   }
 
-  @visit_strip(position, own, taken[own], labels, visit)
+  @visit_strip(position, taken, own, labels, visit)
   last = @bands - 1
   for band in own + 1..last {
+    invariant @has_walked(position, taken, labels, 0, band * band_size)
+
     tile = layout.tile_of(band, own)
+    proof whole_strip_has_results(self, position, taken, band)
     ahead = layout.tile_below(tile, band, prefetch_distance)
     @prefetch_column(ahead * tile_size + place_of(0, lane))
     @records.prefetch((tile + 1) * tile_size + lane * band_size)
     if not is_full { @backlog.prefetch(ahead) }
     if is_full or @is_whole(taken[band], tile, layout.column_mask(lane)) {
-      (others, records) = (labels.chunk(band, band_size), @tile(tile))
-      for k in 0..band_size { visit(others[k], records[place_of(k, lane)]) }
+      @visit_whole_strip(position, taken, band, tile, false, labels, visit)
     } else {
-      @visit_strip(position, band, taken[band], labels, visit)
+      @visit_strip(position, taken, band, labels, visit)
     }
   }
 
-  if own < last { @visit_strip(position, last, taken[last], labels, visit) }
+  if own < last { @visit_strip(position, taken, last, labels, visit) }
+}
+
+// The strip is in a row of this tile, or else in a column.
+inline fn Grid.visit_whole_strip<R: Plain, L: Plain, E>(
+  self,
+  position: Position,
+  taken: [Lanes],
+  band: Band,
+  tile: Size,
+  is_row: Bool,
+  labels: [L],
+  visit: fn(L, R) fails E,
+) fails E {
+  spec own = position / band_size
+  proved require if is_row {
+    band < own and tile == layout.tile_of(own, band)
+  } else {
+    band > own and tile == layout.tile_of(band, own)
+  }
+
+  proved require @has_all_results(position, taken, band)
+  claim before visit_result<R, L>(other, label, record, _) {
+    other / band_size == band and @is_next(position, taken, labels, other, label, record)
+  }
+
+  claim if succeeds {
+    @has_walked(position, taken, labels, band * band_size, (band + 1) * band_size)
+  }
+
+  lane = position % band_size
+  (others, records) = (labels.chunk(band, band_size), @tile(tile))
+  for k in 0..band_size {
+    invariant @has_walked(position, taken, labels, band * band_size, band * band_size + k)
+
+    place = if is_row { place_of(lane, k) } else { place_of(k, lane) }
+    proof result_is_in_cell(self, position, layout.position_at(band, k), tile, place)
+    visit_result(layout.position_at(band, k), others[k], records[place], visit)
+  }
 }
 
 inline fn Grid.visit_strip<R: Plain, L: Plain, E>(
   self,
   position: Position,
+  taken: [Lanes],
   band: Band,
-  lanes: Lanes,
   labels: [L],
   visit: fn(L, R) fails E,
 ) fails E {
-  strip = strip_of(position, band, lanes)
-  records = @tile(strip.tile)
-  for place in (Places { mask: strip.mask & ~@backlog.mask(strip.tile) }) {
-    visit(labels[layout.partner_at(position, band, place)], records[place])
+  proved require band < taken.size
+  claim before visit_result<R, L>(other, label, record, _) {
+    other / band_size == band and @is_next(position, taken, labels, other, label, record)
   }
+
+  claim if succeeds {
+    @has_walked(position, taken, labels, band * band_size, (band + 1) * band_size)
+  }
+
+  strip = strip_of(position, band, taken[band])
+  records = @tile(strip.tile)
+  found = strip.mask & ~@backlog.mask(strip.tile)
+  proof strip_has_results(self, position, taken, band, found)
+  spec var done = 0, next = band * band_size
+  for place in (Places { mask: found }) {
+    invariant is_rest_from(found, done, _rest.mask)
+      and band * band_size <= next <= (band + 1) * band_size
+    invariant @is_strip_rest(position, taken, band, found, done, next)
+    invariant @has_walked(position, taken, labels, band * band_size, next)
+
+    other = layout.partner_at(position, band, place)
+    proof strip_goes_on(self, position, taken, band, found, done, next, place)
+    visit_result(other, labels[other], records[place], visit)
+    spec done = place + 1
+    spec next = other + 1
+  }
+}
+
+pub inline fn visit_result<R: Plain, L: Plain, E>(
+  _other: Position,
+  label: L,
+  record: R,
+  visit: fn(L, R) fails E,
+) fails E {
+  visit(label, record)
 }
 
 // The lanes of a band whose positions have no result with this one.
@@ -838,9 +979,7 @@ pub spec fn has_filled<R: Plain, L: Plain>(before: Grid<R>, after: Grid<R>, labe
 }
 
 pub spec fn are_labels<L: Plain>(labels: [L], pair: (Position, Position), low: L, high: L) -> Bool {
-  pair.0 < pair.1 < labels.size
-    and identical(labels[pair.0], low)
-    and identical(labels[pair.1], high)
+  pair.0 < pair.1 and is_label(labels, pair.0, low) and is_label(labels, pair.1, high)
 }
 
 inline fn Grid.fill_tile<R: Plain, L: Plain, E>(

@@ -63,7 +63,12 @@ pub fn after(changes: [Change]) -> Triangle<Likeness> {
   pairs
 }
 
-// This closure can fail at any call.
+// The closures of these two can fail at any call.
+pub fn visit_results(pairs: Triangle<Likeness>, candidate: Candidate, limit: Size) {
+  var left = limit
+  pairs.each_result(candidate, (_, _) => { left = Size.of(left - 1) else fail Stopped {} })
+}
+
 pub fn visit_missing(pairs: Triangle<Likeness>, limit: Size) {
   var left = limit
   pairs.each_missing((_, _) => { left = Size.of(left - 1) else fail Stopped {} })

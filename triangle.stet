@@ -2,7 +2,7 @@
 
 pub module
 
-import ./grid { Grid, Move, call_compute, visit_pair, is_plan, origin }
+import ./grid { Grid, Move, call_compute, visit_result, visit_pair, is_plan, origin }
 import ./layout { Address, address_of }
 import ./roster { Roster }
 
@@ -293,6 +293,22 @@ pub fn Triangle.each_result<R: Plain, E>(
   candidate: Candidate,
   visit: fn(Candidate, R) fails E,
 ) fails Refusal | E {
+  claim (fails Refusal) == not @has(candidate)
+  claim before visit_result<R, Candidate>(_, other, record, _) {
+    identical(@result_of(candidate, other), some(record))
+      and every visit_result<R, Candidate>(_, earlier, _, _) returned _ {
+        @rank(earlier) < @rank(other)
+      }
+  }
+
+  claim every other: Candidate {
+    if succeeds and @result_of(candidate, other) is not none {
+      visit_result<R, Candidate>(label: other) returned _
+    }
+  }
+
+  proof missing_means_marked(self)
+  proof roster.gaps_are_counted(@roster)
   @grid.each_result(@position(candidate), @roster.taken, @gap_count() > 0, @roster.seats, visit)
 }
 

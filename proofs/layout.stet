@@ -187,6 +187,44 @@ pub proof fn strip_has_only(
   tables_have_lanes(lanes, row % band_size, column % band_size)
 }
 
+// Each place in a strip is the cell of the position and its partner there.
+pub proof fn place_has_partner(position: Position, band: Band, lanes: Lanes, place: Place) {
+  require has_bit(strip_of(position, band, lanes).mask, place)
+
+  spec other = partner_at(position, band, place)
+  claim other / band_size == band and cell_of(position, other).place == place
+
+  (lane, row, column) = (position % band_size, row_lane(place), column_lane(place))
+  lanes_make_place(place)
+  masks_have_lanes(lane, row, column)
+  prove row == lane or column == lane
+  prove other == position_at(band, if row == lane { column } else { row })
+}
+
+// A strip's places are in the order of the other positions.
+pub proof fn strip_is_in_order(position: Position, a: Position, b: Position) {
+  require a / band_size == b / band_size
+  claim (cell_of(position, a).place < cell_of(position, b).place) == (a < b)
+}
+
+pub proof fn whole_strip_has_cell(position: Position, other: Position) {
+  spec (own, band) = (position / band_size, other / band_size)
+  spec cell = cell_of(position, other)
+  claim if band < own {
+    cell.tile == tile_of(own, band) and has_bit(row_mask(position % band_size), cell.place)
+  }
+
+  claim if band > own {
+    cell.tile == tile_of(band, own) and has_bit(column_mask(position % band_size), cell.place)
+  }
+
+  masks_have_lanes(
+    position % band_size,
+    max(position, other) % band_size,
+    min(position, other) % band_size,
+  )
+}
+
 proof fn lanes_come_back(lane: Lane, other: Lane, mask: u64) {
   spec across = pack_row((mask >> place_of(lane, 0)) & first_row)
   spec down = pack_column((mask >> place_of(0, lane)) & first_column)

@@ -27,3 +27,9 @@ proof fn one_more(fewer: [Lanes], more: [Lanes], extra: Position, end: PositionC
 
   if end > 0 { one_more(fewer, more, extra, end - 1) }
 }
+
+pub proof fn gaps_are_counted(roster: Roster) {
+  claim (roster.size == roster.extent) == every p in 0..roster.extent { roster.is_taken(p) }
+
+  bounds(roster.taken, roster.extent)
+}
