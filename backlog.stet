@@ -4,7 +4,7 @@
 part proofs/backlog
 
 import ./layout {
-  Band, BandCount, Cell, Lanes, Place, Position, are_pairs, band_size, bit, cell_of, is_among,
+  Band, BandCount, Cell, Lanes, Place, Position, Tile, are_pairs, band_size, bit, cell_of, is_among,
   is_before, is_in_strip, is_in_tile, lane_bit, place_of_pair, strip_of, tile_size, tiles_for,
 }
 
@@ -82,7 +82,7 @@ pub fn Backlog.is_empty(self) -> Bool {
 }
 
 // A mask is usually a cache miss, so an empty backlog reads none.
-pub inline fn Backlog.mask(self, tile: Size) -> u64 {
+pub inline fn Backlog.mask(self, tile: Tile) -> u64 {
   claim every place: Place { has_bit(result, place) == @holds(Cell { tile, place }) }
 
   if @size == 0 { 0 } else { @masks[tile] }
@@ -90,7 +90,9 @@ pub inline fn Backlog.mask(self, tile: Size) -> u64 {
 
 // Whether the cell with this index is marked.
 pub fn Backlog.has(self, index: Size) -> Bool {
-  claim result == @holds(Cell { tile: index / tile_size, place: index % tile_size })
+  claim every cell: Cell {
+    if cell.index() == index { result == @holds(cell) }
+  }
 
   @size != 0 and (@masks[index / tile_size] & bit(index % tile_size)) != 0
 }
@@ -146,12 +148,12 @@ internal fn Backlog.is_done(self, row: Band) -> Bool {
   @open_tiles[row] == 0
 }
 
-pub inline fn Backlog.prefetch(self, tile: Size) {
+pub inline fn Backlog.prefetch(self, tile: Tile) {
   if @size != 0 { @masks.prefetch(tile) }
 }
 
 // Marks some places of a tile in this row.
-internal inline fn Backlog.add(edit self, row: Band, tile: Size, places: u64) {
+internal inline fn Backlog.add(edit self, row: Band, tile: Tile, places: u64) {
   proved require row < @bands() and are_pairs(row, tile, places)
   claim @bands() == (old self).bands()
   claim every cell: Cell {
@@ -255,7 +257,7 @@ internal inline fn Backlog.remove_strip(edit self, position: Position, band: Ban
   @remove(strip.row, strip.tile, strip.mask)
 }
 
-internal inline fn Backlog.remove(edit self, row: Band, tile: Size, places: u64) {
+internal inline fn Backlog.remove(edit self, row: Band, tile: Tile, places: u64) {
   proved require row < @bands() and are_pairs(row, tile, 0)
   claim @bands() == (old self).bands()
   claim every cell: Cell {
@@ -273,7 +275,7 @@ internal inline fn Backlog.remove(edit self, row: Band, tile: Size, places: u64)
 }
 
 // Does what `remove` does for one place, in fewer steps.
-internal inline fn Backlog.remove_cell(edit self, row: Band, tile: Size, place: Place) {
+internal inline fn Backlog.remove_cell(edit self, row: Band, tile: Tile, place: Place) {
   proved require row < @bands() and are_pairs(row, tile, 0)
   claim @bands() == (old self).bands()
   claim every cell: Cell {

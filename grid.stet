@@ -9,9 +9,9 @@ part proofs/grid
 
 import ./backlog { Backlog }
 import ./layout {
-  Address, Band, BandCount, Lane, Lanes, Places, Position, PositionCount, address_of, all_lanes,
-  band_size, bit, cell_of, is_among, is_before, is_in_strip, is_in_tile, rank_at, rank_of,
-  is_rest_from, pair_at, lane_bit, place_of_pair, same_pair, place_of, strip_of, tile_size,
+  Address, Band, BandCount, Lane, Lanes, Places, Position, Tile, PositionCount, address_of,
+  all_lanes, band_size, bit, cell_of, is_among, is_before, is_in_strip, is_in_tile, rank_at,
+  rank_of, is_rest_from, pair_at, lane_bit, place_of_pair, same_pair, place_of, strip_of, tile_size,
 }
 
 // How many tiles ahead a walk asks for its records.
@@ -89,6 +89,7 @@ pub fn Grid.get(self, a: Address, b: Address) -> edit R? {
 
 internal fn Grid.set(edit self, a: Address, b: Address, record: R) {
   proved require layout.is_pair(a, b) and @covers(a.position()) and @covers(b.position())
+  claim never panics
   claim @bands == old @bands
   claim every c: Position, d: Position {
     spec is_changed = cell_of(c, d).index() == layout.index_of(a, b)
@@ -98,8 +99,12 @@ internal fn Grid.set(edit self, a: Address, b: Address, record: R) {
   claim has_no_new_marks(old self, self)
 
   index = layout.index_of(a, b)
+  proof {
+    layout.pair_is_in_row(a, b)
+    pair_has_tile(self, a.position(), b.position())
+  }
+
   @records[index] = record
-  proof layout.pair_is_in_row(a, b)
   @backlog.remove_cell(layout.band_of(a, b), index / tile_size, index % tile_size)
 }
 
@@ -156,7 +161,7 @@ internal fn Grid.leave(edit self, position: Position) {
 
 // Gives the results of `from` to `to`. Where `to` has a result already, it gets
 // `combine(its own, the other)`.
-pub fn Grid.hand_over(
+internal fn Grid.hand_over(
   edit self,
   from: Position,
   to: Position,
@@ -164,6 +169,7 @@ pub fn Grid.hand_over(
   combine: fn(R, R) -> R,
 ) {
   require from != to, from < @bands * band_size, to < @bands * band_size
+  proved require @bands <= taken.size
   claim @bands == old @bands and has_no_new_marks(old self, self)
   claim every a: Position, b: Position {
     a == to or b == to or identical(@at(a, b), (old self).at(a, b))
@@ -223,6 +229,7 @@ inline fn Grid.hand_over_strip(
   }
 
   for lane in (Places { mask: given }) {
+    decreases _rest.mask.count_ones()
     invariant every k: layout.Place {
       if has_bit(_rest.mask, k) { k < band_size and (given & lane_bit(k)) != 0 }
     }
@@ -247,19 +254,19 @@ inline fn Grid.hand_over_strip(
     proof {
       layout.strip_has_cell(from, band, given, lane)
       layout.strip_has_cell(to, band, given, lane)
-    }
-
-    prove every a: Position, b: Position {
-      (cell_of(a, b).index() == cell_of(to, other).index()) == same_pair(a, b, to, other)
-    } by {
-      layout.cells_are_distinct(a, b, to, other)
+      pair_has_tile(self, from, other)
+      pair_has_tile(self, to, other)
+      stored_is_in_cell(@records, from, other)
+      stored_is_in_cell(@records, to, other)
     }
 
     record = @records[source.tile * tile_size + source_places[lane]]
     prove identical(stored(old @records, from, other), some(record))
+    spec before = @records
     edit own = @records[target.tile * tile_size + target_places[lane]]
     prove identical(stored(old @records, to, other), some(own))
     own = if (gained & lane_bit(lane)) != 0 { record } else { combine(own, record) }
+    proof one_pair_is_written(before, to, other, own)
   }
 
   if gained != 0 { @backlog.remove_strip(to, band, gained) }
@@ -312,6 +319,7 @@ pub spec fn swapped(from: Position, to: Position, position: Position) -> Positio
 // Moves some positions' pairs into gaps.
 internal fn Grid.move_all(edit self, moves: [Move], extent: PositionCount) {
   proved require is_plan(moves, extent) and @are_gaps(moves)
+  claim never panics
   claim @bands == old @bands
   claim every a: Position, b: Position {
     @lacks(a, b) == (old self).lacks(origin(moves, a), origin(moves, b))
@@ -335,6 +343,7 @@ internal fn Grid.move_all(edit self, moves: [Move], extent: PositionCount) {
 // leftovers to the cells of positions that aren't taken.
 inline fn Grid.sweep(edit self, moves: [Move], extent: PositionCount) {
   proved require is_plan(moves, extent) and @covers_all(moves)
+  claim never panics
   claim @bands == old @bands and identical(@backlog, old @backlog)
   claim has_swept(old @records, @records, moves, extent, layout.bands_for(extent), 0)
 
@@ -363,6 +372,7 @@ inline fn Grid.sweep(edit self, moves: [Move], extent: PositionCount) {
 // Copies the records that a move puts in its gap's own row of tiles.
 fn Grid.move_row(edit self, move: Move) {
   proved require move.is_valid() and @covers(move.from.position())
+  claim never panics
   claim @bands == old @bands and identical(@backlog, old @backlog)
   claim has_copied(old @records, @records, move, 0, (move.to.band() + 1) * band_size)
 
@@ -377,6 +387,8 @@ fn Grid.move_row(edit self, move: Move) {
       invariant has_copied(old @records, @records, move, 0, band * band_size + k)
 
       proof {
+        rows_have_records(self, move.from.band())
+        rows_have_records(self, own)
         layout.index_in_row(move.from, band, k)
         layout.index_in_row(move.to, band, k)
         copy_goes_on(old @records, @records, move, 0, band * band_size + k, source + place_of(0, k))
@@ -391,6 +403,8 @@ fn Grid.move_row(edit self, move: Move) {
 
     other = address_of(layout.position_at(own, lane))
     proof {
+      pair_has_tile(self, move.from.position(), other.position())
+      pair_has_tile(self, move.to.position(), other.position())
       layout.addresses_add_up(move.from.position(), other.position())
       layout.addresses_add_up(move.to.position(), other.position())
       copy_goes_on(
@@ -411,6 +425,7 @@ fn Grid.move_row(edit self, move: Move) {
 inline fn Grid.move_column(edit self, move: Move, row: Band) {
   proved require move.is_valid() and @covers(move.from.position())
   proved require move.to.band() < row <= move.from.band()
+  claim never panics
   claim @bands == old @bands and identical(@backlog, old @backlog)
   claim has_copied(old @records, @records, move, row * band_size, (row + 1) * band_size)
 
@@ -421,6 +436,8 @@ inline fn Grid.move_column(edit self, move: Move, row: Band) {
     invariant has_copied(old @records, @records, move, row * band_size, row * band_size + k)
 
     proof {
+      rows_have_records(self, move.from.band())
+      pair_has_tile(self, move.to.position(), layout.position_at(row, k))
       layout.index_in_row(move.from, row, k)
       layout.index_in_column(move.to, row, k)
       copy_goes_on(
@@ -440,6 +457,7 @@ inline fn Grid.move_column(edit self, move: Move, row: Band) {
 // The sweep gives each pair of two moved positions a leftover, so this has to come after it.
 inline fn Grid.copy_among(edit self, moves: [Move]) {
   proved require are_in_order(moves) and @covers_all(moves)
+  claim never panics
   claim @bands == old @bands and identical(@backlog, old @backlog)
   claim has_copied_among(old @records, @records, moves, moves.size, 0)
 
@@ -449,7 +467,14 @@ inline fn Grid.copy_among(edit self, moves: [Move]) {
     for j, earlier in moves[..i] {
       invariant has_copied_among(old @records, @records, moves, i, j)
 
-      proof copy_among_goes_on(old @records, @records, moves, i, j)
+      proof {
+        layout.index_of_ordered(later.to, earlier.to)
+        layout.index_of_ordered(earlier.from, later.from)
+        pair_has_tile(self, later.to.position(), earlier.to.position())
+        pair_has_tile(self, earlier.from.position(), later.from.position())
+        copy_among_goes_on(old @records, @records, moves, i, j)
+      }
+
       @records[later.to.row + earlier.to.column] = @records[earlier.from.row + later.from.column]
     }
   }
@@ -457,6 +482,7 @@ inline fn Grid.copy_among(edit self, moves: [Move]) {
 
 inline fn Grid.move_all_marks(edit self, moves: [Move]) {
   proved require are_in_order(moves) and @are_gaps(moves)
+  claim never panics
   claim @bands == old @bands and identical(@records, old @records)
   claim every a: Position, b: Position {
     @lacks(a, b) == (old self).lacks(origin(moves, a), origin(moves, b))
@@ -477,6 +503,7 @@ inline fn Grid.move_all_marks(edit self, moves: [Move]) {
 
 fn Grid.move_marks(edit self, from: Position, to: Position) {
   proved require @covers(from) and @covers(to) and @marks_are_covered() and @has_no_marks(to)
+  claim never panics
   claim @bands == old @bands and identical(@records, old @records)
   claim every a: Position, b: Position {
     @lacks(a, b) == (old self).lacks(swapped(from, to, a), swapped(from, to, b))
@@ -513,6 +540,7 @@ internal simd fn Grid.each_result<R: Plain, L: Plain, E>(
 ) fails E {
   proved require @covers(position) and @bands <= taken.size
   proved require has_gaps or are_taken_before(taken, @bands - 1)
+  proved require labels_cover(labels, taken)
   claim before visit_result<R, L>(other, label, record, _) {
     @is_next(position, taken, labels, other, label, record)
   }
@@ -591,6 +619,7 @@ inline fn Grid.walk<R: Plain, L: Plain, E>(
 ) fails E {
   proved require @covers(position) and @bands <= taken.size
   proved require not is_full or (are_taken_before(taken, @bands - 1) and @backlog.is_empty())
+  proved require labels_cover(labels, taken)
   claim before visit_result<R, L>(other, label, record, _) {
     @is_next(position, taken, labels, other, label, record)
   }
@@ -643,7 +672,7 @@ inline fn Grid.visit_whole_strip<R: Plain, L: Plain, E>(
   position: Position,
   taken: [Lanes],
   band: Band,
-  tile: Size,
+  tile: Tile,
   is_row: Bool,
   labels: [L],
   visit: fn(L, R) fails E,
@@ -655,6 +684,8 @@ inline fn Grid.visit_whole_strip<R: Plain, L: Plain, E>(
     band > own and tile == layout.tile_of(band, own)
   }
 
+  proved require labels_cover(labels, taken) and @covers(position) and band < @bands
+
   proved require @has_all_results(position, taken, band)
   claim before visit_result<R, L>(other, label, record, _) {
     other / band_size == band and @is_next(position, taken, labels, other, label, record)
@@ -664,8 +695,10 @@ inline fn Grid.visit_whole_strip<R: Plain, L: Plain, E>(
     @has_walked(position, taken, labels, band * band_size, (band + 1) * band_size)
   }
 
+  proof pair_has_tile(self, position, layout.position_at(band, 0))
+  prove @has_result(position, taken, layout.position_at(band, 7))
   lane = position % band_size
-  (others, records) = (labels.chunk(band, band_size), @tile(tile))
+  (others, records) = (labels_of_band(labels, band), @tile(tile))
   for k in 0..band_size {
     invariant @has_walked(position, taken, labels, band * band_size, band * band_size + k)
 
@@ -684,6 +717,7 @@ inline fn Grid.visit_strip<R: Plain, L: Plain, E>(
   visit: fn(L, R) fails E,
 ) fails E {
   proved require band < taken.size
+  proved require labels_cover(labels, taken) and @covers(position) and band < @bands
   claim before visit_result<R, L>(other, label, record, _) {
     other / band_size == band and @is_next(position, taken, labels, other, label, record)
   }
@@ -692,12 +726,11 @@ inline fn Grid.visit_strip<R: Plain, L: Plain, E>(
     @has_walked(position, taken, labels, band * band_size, (band + 1) * band_size)
   }
 
-  strip = strip_of(position, band, taken[band])
-  records = @tile(strip.tile)
-  found = strip.mask & ~@backlog.mask(strip.tile)
-  proof strip_has_results(self, position, taken, band, found)
+  (tile, found) = @find_results(position, taken, band)
+  records = @tile(tile)
   spec var done = 0, next = band * band_size
   for place in (Places { mask: found }) {
+    decreases _rest.mask.count_ones()
     invariant is_rest_from(found, done, _rest.mask)
       and band * band_size <= next <= (band + 1) * band_size
     invariant @is_strip_rest(position, taken, band, found, done, next)
@@ -711,6 +744,32 @@ inline fn Grid.visit_strip<R: Plain, L: Plain, E>(
   }
 }
 
+// A strip's tile, and the places in it that have a result.
+inline fn Grid.find_results(self, position: Position, taken: [Lanes], band: Band) -> (Tile, u64) {
+  proved require band < taken.size and band < @bands and @covers(position)
+  spec whole = strip_of(position, band, taken[band])
+  claim never panics
+  claim result.0 == whole.tile and @has_tile(result.0)
+  claim @is_strip_rest(position, taken, band, result.1, 0, band * band_size)
+  claim every k: layout.Place {
+    if has_bit(result.1, k) {
+      has_bit(whole.mask, k) and is_among(taken, layout.partner_at(position, band, k))
+    }
+  } by {
+    if has_bit(whole.mask, k) { layout.place_has_partner(position, band, taken[band], k) }
+  }
+
+  strip = strip_of(position, band, taken[band])
+  proof {
+    pair_has_tile(self, position, layout.position_at(band, 0))
+    layout.strip_has_cell(position, band, taken[band], 0)
+  }
+
+  found = strip.mask & ~@backlog.mask(strip.tile)
+  proof strip_has_results(self, position, taken, band, found)
+  (strip.tile, found)
+}
+
 pub inline fn visit_result<R: Plain, L: Plain, E>(
   _other: Position,
   label: L,
@@ -721,7 +780,8 @@ pub inline fn visit_result<R: Plain, L: Plain, E>(
 }
 
 // The lanes of a band whose positions have no result with this one.
-pub inline fn Grid.missing_lanes(self, position: Position, band: Band) -> Lanes {
+internal inline fn Grid.missing_lanes(self, position: Position, band: Band) -> Lanes {
+  proved require @covers(position) and band < @bands
   claim every other: Position {
     if other / band_size == band {
       has_bit(result, other % band_size) == (other != position and @lacks(position, other))
@@ -732,8 +792,9 @@ pub inline fn Grid.missing_lanes(self, position: Position, band: Band) -> Lanes 
 }
 
 // Visits the labels of each pair that has no result, in the order that they're stored.
-pub fn Grid.each_missing<R: Plain, L: Plain, E>(self, labels: [L], visit: fn(L, L) fails E)
+internal fn Grid.each_missing<R: Plain, L: Plain, E>(self, labels: [L], visit: fn(L, L) fails E)
     fails E {
+  proved require @has_labels_for_marks(labels)
   claim before visit_pair<L>(pair, low, high, _) {
     are_labels(labels, pair, low, high)
       and @lacks(pair.0, pair.1)
@@ -753,6 +814,7 @@ pub fn Grid.each_missing<R: Plain, L: Plain, E>(self, labels: [L], visit: fn(L, 
       invariant @has_visited(labels, rank_at(row, column))
 
       missing = @backlog.mask_at(row, column)
+      proof tile_has_labels(self, labels, row, column, missing)
       if missing != 0 { visit_tile(row, column, missing, labels, visit) }
     }
   }
@@ -778,6 +840,7 @@ inline fn visit_tile<L: Plain, E>(
   visit: fn(L, L) fails E,
 ) fails E {
   proved require layout.has_only_pairs(row, column, missing)
+  proved require has_labels_for_tile(labels, row, column, missing)
   claim before visit_pair<L>(pair, low, high, _) {
     are_labels(labels, pair, low, high)
       and is_in_tile(row, column, pair.0, pair.1)
@@ -800,6 +863,7 @@ inline fn visit_tile<L: Plain, E>(
   } else {
     spec var done = 0
     for place in (Places { mask: missing }) {
+      decreases _rest.mask.count_ones()
       invariant is_rest_from(missing, done, _rest.mask)
       invariant has_visited_tile(row, column, missing, labels, done)
 
@@ -827,6 +891,8 @@ internal fn Grid.missing<R: Plain, L: Plain>(
   edit listed: ProofOnly<List<(Position, Position)>>,
 ) -> List<(L, L)> {
   proved require count <= @missing_count() and listed.size == 0
+  proved require @has_labels_for_marks(labels)
+  claim never panics
   claim result.size == count and @is_list(labels, listed, result)
   claim if count == @missing_count() { @is_list_complete(listed, rank_at(layout.max_bands, 0)) }
 
@@ -903,9 +969,12 @@ inline fn Grid.list_tile<R: Plain, L: Plain>(
 ) {
   proved require column <= row and @backlog.is_mask_at(row, column, missing)
   proved require @has_listed(labels, listed, pairs, rank_at(row, column))
+  proved require @has_labels_for_marks(labels)
+  claim never panics
   claim @has_listed(labels, listed, pairs, rank_at(row, column + 1))
   claim pairs.size == old pairs.size + missing.count_ones()
 
+  proof tile_has_labels(self, labels, row, column, missing)
   if missing == u64.max_value() {
     (lows, highs) = (labels.chunk(column, band_size), labels.chunk(row, band_size))
     for place in 0..tile_size {
@@ -919,6 +988,7 @@ inline fn Grid.list_tile<R: Plain, L: Plain>(
   } else {
     spec var done = 0
     for place in (Places { mask: missing }) {
+      decreases _rest.mask.count_ones()
       invariant is_rest_from(missing, done, _rest.mask)
       invariant pairs.size + _rest.mask.count_ones() == old pairs.size + missing.count_ones()
       invariant @has_listed(labels, listed, pairs, rank_at(row, column) + done)
@@ -933,11 +1003,12 @@ inline fn Grid.list_tile<R: Plain, L: Plain>(
 }
 
 // Stores a result for each pair that each_missing would visit.
-pub fn Grid.fill_missing<R: Plain, L: Plain, E>(
+internal fn Grid.fill_missing<R: Plain, L: Plain, E>(
   edit self,
   labels: [L],
   compute: fn(L, L) -> R fails E,
 ) fails E {
+  proved require @has_labels_for_marks(labels)
   claim @bands == old @bands and has_filled(old self, self, labels)
   claim every a: Position, b: Position {
     if succeeds and a != b and @covers(a) and @covers(b) { @at(a, b) is not none }
@@ -991,6 +1062,7 @@ inline fn Grid.fill_tile<R: Plain, L: Plain, E>(
   compute: fn(L, L) -> R fails E,
 ) fails E {
   proved require column <= row < @bands and @backlog.is_mask_at(row, column, missing)
+  proved require @has_labels_for_marks(labels)
   claim @bands == old @bands and has_filled(old self, self, labels)
   claim before call_compute<R, L>(pair, low, high, _) {
     are_labels(labels, pair, low, high) and (old self).lacks(pair.0, pair.1)
@@ -1005,6 +1077,7 @@ inline fn Grid.fill_tile<R: Plain, L: Plain, E>(
 
   // The tile leaves the backlog in one step, so a failure has to say how far it got.
   var reached: layout.Place = 0
+  proof tile_has_labels(self, labels, row, column, missing)
   compute_tile(edit @tile(tile), row, column, missing, labels, edit reached, compute) catch e {
     @backlog.remove(row, tile, bit(reached) - 1)
     proof tile_is_filled(old self, self, row, column, missing, reached)
@@ -1027,6 +1100,7 @@ inline fn compute_tile<R: Plain, L: Plain, E>(
   compute: fn(L, L) -> R fails E,
 ) fails E {
   proved require records.size == tile_size and layout.has_only_pairs(row, column, missing)
+  proved require has_labels_for_tile(labels, row, column, missing)
   claim before call_compute<R, L>(pair, low, high, _) {
     are_labels(labels, pair, low, high)
       and is_in_tile(row, column, pair.0, pair.1)
@@ -1055,6 +1129,7 @@ inline fn compute_tile<R: Plain, L: Plain, E>(
   } else {
     spec var done = 0
     for place in (Places { mask: missing }) {
+      decreases _rest.mask.count_ones()
       invariant is_rest_from(missing, done, _rest.mask)
       invariant has_computed(old records, records, row, column, missing, labels, done)
 
@@ -1076,15 +1151,24 @@ pub inline fn call_compute<R: Plain, L: Plain, E>(
   compute(low, high)
 }
 
+// A walk can't claim that it never panics, since its closure might. This can, which makes its
+// callers' proofs shorter.
+inline fn labels_of_band<L: Plain>(labels: [L], band: Band) -> [L] {
+  proved require (band + 1) * band_size <= labels.size
+  claim never panics
+
+  labels.chunk(band, band_size)
+}
+
 // Whether a strip has a result in each of its eight cells.
-inline fn Grid.is_whole(self, lanes: Lanes, tile: Size, places: u64) -> Bool {
+inline fn Grid.is_whole(self, lanes: Lanes, tile: Tile, places: u64) -> Bool {
   lanes == all_lanes and (@backlog.mask(tile) & places) == 0
 }
 
-inline fn Grid.tile(self, tile: Size) -> edit [R] { @records.chunk(tile, tile_size) }
+inline fn Grid.tile(self, tile: Tile) -> edit [R] { @records.chunk(tile, tile_size) }
 
 // A cache line holds about twelve records of a float and a byte.
-inline fn Grid.prefetch_tile(self, tile: Size) {
+inline fn Grid.prefetch_tile(self, tile: Tile) {
   for place in 0..tile_size by 12 { @records.prefetch(tile * tile_size + place) }
 }
 

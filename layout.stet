@@ -29,11 +29,14 @@ pub type Lane = Int where 0 <= it < band_size
 // A pair's index in its tile, and its bit in any mask of that tile.
 pub type Place = Int where 0 <= it < tile_size
 
-// The same two, as tables hold them.
+// A tile's index among all the tiles.
+pub type Tile = Int where 0 <= it < 1 << 43
+
+// A lane and a place, as tables hold them.
 type ByteLane = u8 where it < band_size
 type BytePlace = u8 where it < tile_size
 
-pub data Cell { tile: Size, place: Place }
+pub data Cell { tile: Tile, place: Place }
 
 // A position and itself have a cell too, which never holds a result.
 pub fn cell_of(a: Position, b: Position) -> Cell {
@@ -74,7 +77,7 @@ pub fn index_of(a: Address, b: Address) -> Size { max(a.row, b.row) + Int(min(a.
 // The band whose row of tiles has a pair's cell.
 pub fn band_of(a: Address, b: Address) -> Band { Int(max(a.column, b.column)) / tile_size }
 
-pub fn tile_of(row: Band, column: Band) -> Size { tiles_for(row) + column }
+pub fn tile_of(row: Band, column: Band) -> Tile { tiles_for(row) + column }
 
 // The tile that's some rows further down the column from one in this row.
 pub fn tile_below(tile: Size, row: Band, rows: Band) -> Int { tile + rows * row + tiles_for(rows) }
@@ -92,7 +95,7 @@ fn gather(place: Place) -> u8 { u8((place & 1) | ((place >> 1) & 2) | ((place >>
 const row_lanes: [ByteLane; tile_size] = lanes_by_place(1)
 const column_lanes: [ByteLane; tile_size] = lanes_by_place(0)
 
-fn lanes_by_place(first_bit: Int) -> [ByteLane; tile_size] {
+fn lanes_by_place(first_bit: Lane) -> [ByteLane; tile_size] {
   var lanes: [ByteLane; tile_size] = [0; tile_size]
   for place in 0..tile_size { lanes[place] = gather(place >> first_bit) }
   lanes
@@ -187,7 +190,7 @@ fn masks_by_lanes(mask_of: fn(Lane) -> u64) -> [u64; 256] {
 // The pairs that one position has with some lanes of one band. They're in a row of a tile if that
 // band is lower than the position's, a column if it's higher, and part of each if it's the same.
 // `row` is the band whose row has that tile.
-pub data Strip { row: Band, tile: Size, mask: u64 }
+pub data Strip { row: Band, tile: Tile, mask: u64 }
 
 pub inline fn strip_of(position: Position, band: Band, lanes: Lanes) -> Strip {
   (own, lane) = (position / band_size, position % band_size)

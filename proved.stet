@@ -1,13 +1,16 @@
 // This file is only here for its proofs. Generic code is proved for the types and closures that
 // it's called with, so this calls each method of a triangle.
 
-import ./triangle { Candidate, Triangle }
+import ./roster
+import ./triangle { Candidate, CandidateCount, Triangle }
 
 pub data Likeness { score: F32, flags: u8 }
 
 // `get` lends a place, so it can't have claims of its own. The others speak of `result_of`, and
 // this says that `get` gives just that, in either order.
 pub fn look_up(pairs: Triangle<Likeness>, a: Candidate, b: Candidate) -> Likeness? {
+  claim never panics
+  claim terminates
   claim succeeds == pairs.is_pair(a, b)
   claim if succeeds {
     identical(result, pairs.result_of(a, b)) and identical(result, pairs.result_of(b, a))
@@ -18,6 +21,8 @@ pub fn look_up(pairs: Triangle<Likeness>, a: Candidate, b: Candidate) -> Likenes
 
 // An edit through `get` is seen in both orders, and by no other pair.
 pub fn overwrite(edit pairs: Triangle<Likeness>, a: Candidate, b: Candidate, value: Likeness) {
+  claim never panics
+  claim terminates
   claim every c: Candidate, d: Candidate {
     spec was = (old pairs).result_of(c, d)
     spec is_changed = succeeds and was is not none and ((c == a and d == b) or (c == b and d == a))
@@ -32,6 +37,7 @@ pub fn overwrite(edit pairs: Triangle<Likeness>, a: Candidate, b: Candidate, val
 pub data Stopped {}
 
 pub type Change =
+  | start(Likeness, CandidateCount)
   | add
   | retire(Candidate)
   | merge(Candidate, Candidate)
@@ -40,36 +46,43 @@ pub type Change =
   | fill(List<Likeness>)
   | compact
 
-pub fn after(changes: [Change]) -> Triangle<Likeness> {
-  var pairs = Triangle<Likeness>.new(Likeness { score: 0.0, flags: 0 })
-  for change in changes {
-    match change {
-      :add => _ = pairs.add()
-      :retire(candidate) => pairs.retire(candidate)
-      // The order of this closure's arguments matters, so the proof covers that too.
-      :merge(kept, absorbed) =>
-        pairs.merge(kept, absorbed, (own, given) => Likeness { ..own, flags: given.flags })
-      :set(a, b, record) => pairs.set(a, b, record)
-      :clear(a, b) => pairs.clear(a, b)
-      // This closure can give any answers, whatever it's asked, and can fail at any call.
-      :fill(records) => {
-        var left = copy records
-        pairs.fill_missing((_, _) => left.pop() else fail Stopped {})
-      }
-      :compact => pairs.compact()
-    }
-  }
+// A method that takes a closure can't claim that it never panics or that it ends, since its
+// caller's closure might not. So that's claimed here, for closures that are safe.
+pub fn apply(edit pairs: Triangle<Likeness>, change: Change) {
+  claim never panics except [roster.out_of_room]
+  claim terminates
 
-  pairs
+  match change {
+    :start(blank, room_for) => pairs = Triangle.new(blank, room_for)
+    :add => _ = pairs.add()
+    :retire(candidate) => pairs.retire(candidate)
+    // The order of this closure's arguments matters, so the proof covers that too.
+    :merge(kept, absorbed) =>
+      pairs.merge(kept, absorbed, (own, given) => Likeness { ..own, flags: given.flags })
+    :set(a, b, record) => pairs.set(a, b, record)
+    :clear(a, b) => pairs.clear(a, b)
+    // This closure can give any answers, whatever it's asked, and can fail at any call.
+    :fill(records) => {
+      var left = copy records
+      pairs.fill_missing((_, _) => left.pop() else fail Stopped {})
+    }
+    :compact => pairs.compact()
+  }
 }
 
 // The closures of these two can fail at any call.
 pub fn visit_results(pairs: Triangle<Likeness>, candidate: Candidate, limit: Size) {
+  claim never panics
+  claim terminates
+
   var left = limit
   pairs.each_result(candidate, (_, _) => { left = Size.of(left - 1) else fail Stopped {} })
 }
 
 pub fn visit_missing(pairs: Triangle<Likeness>, limit: Size) {
+  claim never panics
+  claim terminates
+
   var left = limit
   pairs.each_missing((_, _) => { left = Size.of(left - 1) else fail Stopped {} })
 }

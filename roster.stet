@@ -23,6 +23,9 @@ type Entry { number: Int, address: Address }
 // The number in the entry of a slot that's free.
 const nobody = -1
 
+// A candidate's number is a Size.
+const max_additions = 1 << 56
+
 pub type Roster {
   // By position. A vacant seat remembers its last candidate, and hands that one's slot to the next.
   // Those from `extent` on are vacant, and are kept for their slots.
@@ -102,6 +105,7 @@ pub fn Roster.add(edit self) -> Candidate {
     other == result or @position_of(other) == (old self).position_of(other)
   }
 
+  if @size == layout.max_positions or @added == max_additions { out_of_room() }
   position = if @size < @extent { @first_gap_from(0) } else { @extent }
   is_new_seat = position == @seats.size
   slot = if is_new_seat { u32(position) } else { @seats[position].slot[0] }
@@ -124,6 +128,9 @@ pub fn Roster.add(edit self) -> Candidate {
   @added += 1
   candidate
 }
+
+// Memory runs out long before positions do, and time long before numbers do.
+pub fn out_of_room() -> never { panic("the triangle has no position or number left") }
 
 pub fn Roster.vacate(edit self, position: Position) {
   require @is_taken(position)

@@ -69,27 +69,46 @@ pub spec fn Triangle.has_retired(self, candidate: Candidate) -> Bool {
 // The buffer stays where it is for as long as there are at most `room_for` candidates. With more,
 // it's copied to a larger one as a List would be.
 pub fn Triangle.new(blank: R, room_for: CandidateCount = 0) -> Triangle<R> {
+  claim never panics
+  claim terminates
   claim result.size() == 0 and result.gap_count() == 0
 
   Triangle { roster: Roster.new(), grid: Grid.new(blank, room_for) }
 }
 
 // The number of candidates.
-pub fn Triangle.size(self) -> Size { @roster.size }
+pub fn Triangle.size(self) -> Size {
+  claim never panics
+
+  @roster.size
+}
 
 // The number of retired positions that nobody has taken.
-pub fn Triangle.gap_count(self) -> Size { @roster.extent - @roster.size }
+pub fn Triangle.gap_count(self) -> Size {
+  claim never panics
+
+  @roster.extent - @roster.size
+}
 
 // Whether a candidate is still here, and hasn't been retired.
 pub fn Triangle.has(self, candidate: Candidate) -> Bool {
+  claim never panics
+
   @roster.position_of(candidate) is not none
 }
 
 // Lists the candidates in order of position.
-pub fn Triangle.candidates(self) -> List<Candidate> { @roster.candidates() }
+pub fn Triangle.candidates(self) -> List<Candidate> {
+  claim never panics
+  claim terminates
+
+  @roster.candidates()
+}
 
 // Adds a candidate that has no results. It takes the lowest retired position, if there is one.
 pub fn Triangle.add(edit self) -> Candidate {
+  claim never panics except [roster.out_of_room]
+  claim terminates
   claim @has(result) and not (old self).has(result) and not (old self).has_retired(result)
   claim @size() == (old self).size() + 1 and @gap_count() == max((old self).gap_count() - 1, 0)
   claim if (old self).gap_count() > 0 {
@@ -108,6 +127,8 @@ pub fn Triangle.add(edit self) -> Candidate {
 
 // Removes a candidate and its results. That leaves a gap, and moves nobody.
 pub fn Triangle.retire(edit self, candidate: Candidate) fails Refusal {
+  claim never panics
+  claim terminates
   claim succeeds == (old self).has(candidate)
   claim if succeeds { @has_retired(candidate) }
   claim if fails { identical(self, old self) } else { @gap_count() == (old self).gap_count() + 1 }
@@ -162,6 +183,7 @@ pub fn Triangle.merge(edit self, kept: Candidate, absorbed: Candidate, combine: 
 // Closes every gap, by moving the last candidates into them. Each Candidate stays valid, and keeps
 // its results. The time that it takes grows with the number of gaps times that of candidates.
 pub fn Triangle.compact(edit self) {
+  claim never panics
   claim never allocates
   claim terminates
   claim @gap_count() == 0 and @size() == (old self).size()
@@ -177,6 +199,7 @@ pub fn Triangle.compact(edit self) {
 
 fn Triangle.close_some_gaps(edit self) {
   proved require @roster.size < @roster.extent
+  claim never panics
   claim @roster.extent < old @roster.extent
   claim @size() == (old self).size() and @roster.added == old @roster.added
   claim every candidate: Candidate { @has(candidate) == (old self).has(candidate) }
@@ -203,6 +226,7 @@ fn Triangle.close_some_gaps(edit self) {
 // returns how many moves it has listed there.
 fn reseat_some(edit roster: Roster, edit moves: [Move; max_moves]) -> Size {
   proved require roster.size < roster.extent
+  claim never panics
   claim result <= max_moves and roster.extent < old roster.extent
   claim has_reseated(old roster, roster, moves[..result])
 
@@ -258,6 +282,8 @@ pub fn Triangle.get(self, a: Candidate, b: Candidate) -> edit R? fails Refusal {
 
 // Stores a pair's result, in place of any that it had.
 pub fn Triangle.set(edit self, a: Candidate, b: Candidate, record: R) fails Refusal {
+  claim never panics
+  claim terminates
   claim succeeds == (old self).is_pair(a, b)
   claim if fails { identical(self, old self) } else { identical(@roster, old @roster) }
   claim every c: Candidate, d: Candidate {
@@ -273,6 +299,8 @@ pub fn Triangle.set(edit self, a: Candidate, b: Candidate, record: R) fails Refu
 
 // Drops a pair's result, so that it's missing again.
 pub fn Triangle.clear(edit self, a: Candidate, b: Candidate) fails Refusal {
+  claim never panics
+  claim terminates
   claim succeeds == (old self).is_pair(a, b)
   claim if fails { identical(self, old self) } else { identical(@roster, old @roster) }
   claim every c: Candidate, d: Candidate {
@@ -313,7 +341,11 @@ pub fn Triangle.each_result<R: Plain, E>(
 }
 
 // The number of pairs that have no result.
-pub fn Triangle.missing_count(self) -> Size { @grid.missing_count() }
+pub fn Triangle.missing_count(self) -> Size {
+  claim never panics
+
+  @grid.missing_count()
+}
 
 // Calls visit once with each pair that has no result, and stops at the first call that fails.
 pub fn Triangle.each_missing<R: Plain, E>(self, visit: fn(Candidate, Candidate) fails E) fails E {
@@ -331,6 +363,8 @@ pub fn Triangle.each_missing<R: Plain, E>(self, visit: fn(Candidate, Candidate) 
 
 // Lists the pairs that have no result, or the first `limit` of them.
 pub fn Triangle.missing(self, limit: Size? = none) -> List<(Candidate, Candidate)> {
+  claim never panics
+  claim terminates
   claim result.size == min(@missing_count(), limit else @missing_count())
   claim every pair in result { @is_missing(pair.0, pair.1) }
   claim every j in 0..result.size {
@@ -349,6 +383,8 @@ pub fn Triangle.missing(self, limit: Size? = none) -> List<(Candidate, Candidate
 
 // Lists the candidates that have no result with this one, in order of position.
 pub fn Triangle.missing_partners(self, candidate: Candidate) -> List<Candidate> fails Refusal {
+  claim never panics
+  claim terminates
   claim succeeds == @has(candidate)
   claim if succeeds {
     @are_missing_partners(candidate, result, layout.max_positions)
@@ -363,9 +399,11 @@ pub fn Triangle.missing_partners(self, candidate: Candidate) -> List<Candidate> 
     lanes = @grid.missing_lanes(position, band)
     spec var done = 0
     for lane in (layout.Places { mask: lanes }) {
+      decreases _rest.mask.count_ones()
       invariant layout.is_rest_from(lanes, done, _rest.mask) and done <= layout.band_size
       invariant @are_missing_partners(candidate, partners, band * layout.band_size + done)
 
+      prove @grid.lacks(position, layout.position_at(band, lane))
       partners.push(@roster.seats[layout.position_at(band, lane)])
       spec done = lane + 1
     }
@@ -425,6 +463,8 @@ pub fn Triangle.fill_missing<R: Plain, E>(edit self, compute: fn(Candidate, Cand
 
 // Where a candidate is stored, counting from 0. Only compaction changes that.
 pub fn Triangle.position(self, candidate: Candidate) -> Position fails Refusal {
+  claim never panics
+
   @roster.position_of(candidate) else fail :retired(candidate)
 }
 
@@ -438,6 +478,13 @@ fn Triangle.addresses(self, a: Candidate, b: Candidate) -> (Address, Address) fa
     @cell_of(a, b)?.index() == layout.index_of(result.0, result.1)
   } by {
     layout.addresses_add_up(result.0.position(), result.1.position())
+  }
+
+  claim if succeeds {
+    @grid.has_tile(layout.index_of(result.0, result.1) / layout.tile_size)
+  } by {
+    layout.pair_is_in_row(result.0, result.1)
+    grid.pair_has_tile(@grid, result.0.position(), result.1.position())
   }
 
   first = @roster.address(a) else fail :retired(a)

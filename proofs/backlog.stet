@@ -38,7 +38,7 @@ proof fn open_differs_at(before: [u64], after: [u64], tile: Int, first: Int, end
 }
 
 // What becomes of the rows when one mask is replaced.
-proof fn mask_is_replaced(masks: [u64], open_tiles: [Int], row: Band, tile: Size, mask: u64) {
+proof fn mask_is_replaced(masks: [u64], open_tiles: [Int], row: Band, tile: Tile, mask: u64) {
   require rows_are_right(masks, open_tiles), row < open_tiles.size, are_pairs(row, tile, mask)
   claim tile < masks.size
   claim rows_are_right(
@@ -60,7 +60,7 @@ proof fn mask_is_replaced(masks: [u64], open_tiles: [Int], row: Band, tile: Size
 }
 
 // What the rows say about one tile.
-proof fn tile_is_right(masks: [u64], open_tiles: [Int], row: Band, tile: Size) {
+proof fn tile_is_right(masks: [u64], open_tiles: [Int], row: Band, tile: Tile) {
   require rows_are_right(masks, open_tiles), row < open_tiles.size, are_pairs(row, tile, 0)
   claim tile < masks.size and are_pairs(row, tile, masks[tile])
   claim Int(masks[tile] != 0) <= open_tiles[row] <= row + 1

@@ -79,6 +79,13 @@ proof fn stored_in_either_order<R: Plain>(records: [R], a: Position, b: Position
   claim identical(stored(records, a, b), stored(records, b, a))
 }
 
+proof fn stored_is_in_cell<R: Plain>(records: [R], a: Position, b: Position) {
+  spec index = cell_of(a, b).index()
+  claim if index < records.size { identical(stored(records, a, b), some(records[index])) }
+
+  unfold stored
+}
+
 // A write to a pair's cell changes that pair and no other.
 proof fn one_pair_is_written<R: Plain>(records: [R], c: Position, d: Position, record: R) {
   spec index = cell_of(c, d).index()
@@ -451,6 +458,8 @@ proof fn whole_strip_has_results<R: Plain>(
 
   require band != own, band < taken.size, max(band, own) < grid.bands
 
+  claim grid.has_tile(layout.tile_of(max(own, band), min(own, band)))
+
   claim if band < own
         and grid.is_whole(taken[band], layout.tile_of(own, band), layout.row_mask(lane))
       or band > own
@@ -458,6 +467,7 @@ proof fn whole_strip_has_results<R: Plain>(
     grid.has_all_results(position, taken, band)
   }
 
+  pair_has_tile(grid, position, layout.position_at(band, 0))
   tile = layout.tile_of(max(own, band), min(own, band))
   places = if band < own { layout.row_mask(lane) } else { layout.column_mask(lane) }
   if grid.is_whole(taken[band], tile, places) {
@@ -475,7 +485,7 @@ proof fn result_is_in_cell<R: Plain>(
   grid: Grid<R>,
   a: Position,
   b: Position,
-  tile: Size,
+  tile: Tile,
   place: layout.Place,
 ) {
   require cell_of(a, b).tile == tile, cell_of(a, b).place == place, not grid.lacks(a, b)
@@ -580,4 +590,65 @@ proof fn strip_goes_on<R: Plain>(
     layout.strip_is_in_order(position, p, other)
     layout.strip_is_in_order(position, other, p)
   }
+}
+
+pub spec fn labels_cover<L: Plain>(labels: [L], taken: [Lanes]) -> Bool {
+  every p: Position {
+    if is_among(taken, p) { p < labels.size }
+  }
+}
+
+pub spec fn Grid.has_labels_for_marks<R: Plain, L: Plain>(self, labels: [L]) -> Bool {
+  every a: Position, b: Position {
+    if @lacks(a, b) { a < labels.size and b < labels.size }
+  }
+}
+
+spec fn has_labels_for_tile<L: Plain>(labels: [L], row: Band, column: Band, mask: u64) -> Bool {
+  (mask != u64.max_value() or (max(row, column) + 1) * band_size <= labels.size)
+    and every place: layout.Place {
+      if has_bit(mask, place) { pair_at(row, column, place).1 < labels.size }
+    }
+}
+
+proof fn tile_has_labels<R: Plain, L: Plain>(
+  grid: Grid<R>,
+  labels: [L],
+  row: Band,
+  column: Band,
+  mask: u64,
+) {
+  require column <= row,
+    grid.has_labels_for_marks(labels),
+    grid.backlog.is_mask_at(row, column, mask)
+  claim has_labels_for_tile(labels, row, column, mask)
+
+  prove every place: layout.Place {
+    spec (low, high) = pair_at(row, column, place)
+    if has_bit(mask, place) { grid.lacks(low, high) }
+  }
+
+  prove if mask == u64.max_value() {
+    has_bit(mask, 63) and pair_at(row, column, 63).1 == row * band_size + 7
+  }
+}
+
+// Whether there are records and a mask for a tile.
+pub spec fn Grid.has_tile(self, tile: Int) -> Bool {
+  (tile + 1) * tile_size <= @records.size and tile < layout.tiles_for(@backlog.bands())
+}
+
+pub proof fn pair_has_tile<R: Plain>(grid: Grid<R>, a: Position, b: Position) {
+  require grid.covers(a), grid.covers(b)
+  claim grid.has_tile(cell_of(a, b).tile)
+
+  layout.cell_is_inside(a, b, grid.bands)
+  layout.cell_is_inside(a, b, grid.backlog.bands())
+}
+
+proof fn rows_have_records<R: Plain>(grid: Grid<R>, row: Band) {
+  require row < grid.bands
+  claim layout.tiles_for(row + 1) * tile_size <= grid.records.size
+
+  layout.rows_are_in_order(row, grid.bands)
 }
