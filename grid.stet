@@ -9,7 +9,7 @@ part proofs/grid
 
 import ./backlog { Backlog }
 import ./layout {
-  Address, Band, BandCount, Lane, Lanes, Places, Position, Tile, PositionCount, address_of,
+  Address, Band, BandCount, Lane, Lanes, take_lowest, Position, Tile, PositionCount, address_of,
   all_lanes, band_size, bit, cell_of, is_among, is_before, is_in_strip, is_in_tile, rank_at,
   rank_of, is_rest_from, pair_at, lane_bit, place_of_pair, same_pair, place_of, strip_of, tile_size,
 }
@@ -228,16 +228,17 @@ inline fn Grid.hand_over_strip(
     }
   }
 
-  for lane in (Places { mask: given }) {
-    decreases _rest.mask.count_ones()
+  var rest: u64 = given
+  while rest != 0 {
+    decreases rest
     invariant every k: layout.Place {
-      if has_bit(_rest.mask, k) { k < band_size and (given & lane_bit(k)) != 0 }
+      if has_bit(rest, k) { k < band_size and (given & lane_bit(k)) != 0 }
     }
 
     invariant every a: Position, b: Position {
       spec other = partner_of(to, a, b)
       spec (own, record) = (stored(old @records, a, b), stored(old @records, from, other))
-      spec is_done = (given & lane_bit(other)) != 0 and not has_bit(_rest.mask, other % band_size)
+      spec is_done = (given & lane_bit(other)) != 0 and not has_bit(rest, other % band_size)
       identical(
         stored(@records, a, b),
         if not (is_in_strip(to, band, a, b) and is_done) {
@@ -250,6 +251,7 @@ inline fn Grid.hand_over_strip(
       )
     }
 
+    lane = take_lowest(edit rest)
     spec other = layout.position_at(band, lane)
     proof {
       layout.strip_has_cell(from, band, given, lane)
@@ -729,13 +731,14 @@ inline fn Grid.visit_strip<R: Plain, L: Plain, E>(
   (tile, found) = @find_results(position, taken, band)
   records = @tile(tile)
   spec var done = 0, next = band * band_size
-  for place in (Places { mask: found }) {
-    decreases _rest.mask.count_ones()
-    invariant is_rest_from(found, done, _rest.mask)
-      and band * band_size <= next <= (band + 1) * band_size
+  var rest = found
+  while rest != 0 {
+    decreases rest
+    invariant is_rest_from(found, done, rest) and band * band_size <= next <= (band + 1) * band_size
     invariant @is_strip_rest(position, taken, band, found, done, next)
     invariant @has_walked(position, taken, labels, band * band_size, next)
 
+    place = take_lowest(edit rest)
     other = layout.partner_at(position, band, place)
     proof strip_goes_on(self, position, taken, band, found, done, next, place)
     visit_result(other, labels[other], records[place], visit)
@@ -862,11 +865,13 @@ inline fn visit_tile<L: Plain, E>(
     }
   } else {
     spec var done = 0
-    for place in (Places { mask: missing }) {
-      decreases _rest.mask.count_ones()
-      invariant is_rest_from(missing, done, _rest.mask)
+    var rest = missing
+    while rest != 0 {
+      decreases rest
+      invariant is_rest_from(missing, done, rest)
       invariant has_visited_tile(row, column, missing, labels, done)
 
+      place = take_lowest(edit rest)
       pair = pair_at(row, column, place)
       visit_pair(pair, labels[pair.0], labels[pair.1], visit)
       spec done = place + 1
@@ -987,12 +992,14 @@ inline fn Grid.list_tile<R: Plain, L: Plain>(
     }
   } else {
     spec var done = 0
-    for place in (Places { mask: missing }) {
-      decreases _rest.mask.count_ones()
-      invariant is_rest_from(missing, done, _rest.mask)
-      invariant pairs.size + _rest.mask.count_ones() == old pairs.size + missing.count_ones()
+    var rest = missing
+    while rest != 0 {
+      decreases rest
+      invariant is_rest_from(missing, done, rest)
+      invariant pairs.size + rest.count_ones() == old pairs.size + missing.count_ones()
       invariant @has_listed(labels, listed, pairs, rank_at(row, column) + done)
 
+      place = take_lowest(edit rest)
       proof listing_goes_on(self, labels, listed, pairs, row, column, missing, done, place)
       (low, high) = pair_at(row, column, place)
       pairs.push((labels[low], labels[high]))
@@ -1128,11 +1135,13 @@ inline fn compute_tile<R: Plain, L: Plain, E>(
     }
   } else {
     spec var done = 0
-    for place in (Places { mask: missing }) {
-      decreases _rest.mask.count_ones()
-      invariant is_rest_from(missing, done, _rest.mask)
+    var rest = missing
+    while rest != 0 {
+      decreases rest
+      invariant is_rest_from(missing, done, rest)
       invariant has_computed(old records, records, row, column, missing, labels, done)
 
+      place = take_lowest(edit rest)
       reached = place
       pair = pair_at(row, column, place)
       records[place] = call_compute(pair, labels[pair.0], labels[pair.1], compute)

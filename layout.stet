@@ -112,25 +112,20 @@ pub fn tiles_for(bands: BandCount) -> Size { bands * (bands + 1) / 2 }
 
 pub fn bit(place: Place) -> u64 { u64(1) << place }
 
-// The places in a mask, from the lowest.
-pub data Places { mask: u64 }
-
-pub Places is Iterator {
-  fn next(edit self) -> Place? {
-    claim (result is none) == (old @mask == 0)
-    claim if result is some(lowest) { has_bit(old @mask, lowest) }
-    claim every k: Place {
-      if result is some(lowest) and k < lowest { not has_bit(old @mask, k) }
-    }
-
-    claim Int(@mask.count_ones()) == Int((old @mask).count_ones()) - Int(result is not none)
-    claim every k: Place { has_bit(@mask, k) == (has_bit(old @mask, k) and result != k) }
-
-    if @mask == 0 { return none }
-    place = Int(@mask.trailing_zeros())
-    @mask &= @mask - 1
-    place
+// Removes the lowest place from a mask, and returns it.
+pub inline fn take_lowest(edit mask: u64) -> Place {
+  require mask != 0
+  claim mask < old mask
+  claim has_bit(old mask, result) and every k: Place {
+    if k < result { not has_bit(old mask, k) }
   }
+
+  claim every k: Place { has_bit(mask, k) == (has_bit(old mask, k) and k != result) }
+  claim Int(mask.count_ones()) == Int((old mask).count_ones()) - 1
+
+  place = Int(mask.trailing_zeros())
+  mask &= mask - 1
+  place
 }
 
 // The masks of a tile's first row and first column.

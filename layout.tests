@@ -64,5 +64,7 @@ test "a strip's places give back its lanes" {
 
 test "a mask's places are its bits" (mask: u64) {
   all = List.filled_by(64, place => place)
-  expect Places { mask }.map(place => Int(place)) == all.filter(place => ((mask >> place) & 1) == 1)
+  var rest = mask, taken = List<Int>()
+  while rest != 0 { taken.push(take_lowest(edit rest)) }
+  expect taken == all.filter(place => ((mask >> place) & 1) == 1)
 }

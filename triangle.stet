@@ -198,7 +198,7 @@ pub fn Triangle.compact(edit self) {
 }
 
 fn Triangle.close_some_gaps(edit self) {
-  proved require @roster.size < @roster.extent
+  require @roster.size < @roster.extent
   claim never panics
   claim @roster.extent < old @roster.extent
   claim @size() == (old self).size() and @roster.added == old @roster.added
@@ -225,7 +225,7 @@ fn Triangle.close_some_gaps(edit self) {
 // Moves the last candidates into the first gaps, until there are no gaps or `moves` is full. It
 // returns how many moves it has listed there.
 fn reseat_some(edit roster: Roster, edit moves: [Move; max_moves]) -> Size {
-  proved require roster.size < roster.extent
+  require roster.size < roster.extent
   claim never panics
   claim result <= max_moves and roster.extent < old roster.extent
   claim has_reseated(old roster, roster, moves[..result])
@@ -398,11 +398,13 @@ pub fn Triangle.missing_partners(self, candidate: Candidate) -> List<Candidate> 
 
     lanes = @grid.missing_lanes(position, band)
     spec var done = 0
-    for lane in (layout.Places { mask: lanes }) {
-      decreases _rest.mask.count_ones()
-      invariant layout.is_rest_from(lanes, done, _rest.mask) and done <= layout.band_size
+    var rest: u64 = lanes
+    while rest != 0 {
+      decreases rest
+      invariant layout.is_rest_from(lanes, done, rest) and done <= layout.band_size
       invariant @are_missing_partners(candidate, partners, band * layout.band_size + done)
 
+      lane = layout.take_lowest(edit rest)
       prove @grid.lacks(position, layout.position_at(band, lane))
       partners.push(@roster.seats[layout.position_at(band, lane)])
       spec done = lane + 1

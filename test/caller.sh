@@ -9,7 +9,8 @@ trap 'rm -rf "$program"' EXIT
 cd "$program"
 
 stet new . tool empty
-stet add "$package" lab/triangle
+stet add "$package" lab/triangle > added.txt 2>&1 || { cat added.txt; exit 1; }
+if grep "may not terminate" added.txt; then exit 1; fi
 
 cat > src/main.stet <<'END'
 import lab/triangle { Candidate, Triangle }
