@@ -2,6 +2,8 @@
 
 pub module
 
+part proofs/triangle
+
 import ./grid { Grid, Move, call_compute, visit_result, visit_pair, is_plan, origin }
 import ./layout { Address, address_of }
 import ./roster { Roster }
@@ -258,21 +260,6 @@ fn reseat_some(edit roster: Roster, edit moves: [Move; max_moves]) -> Size {
   count
 }
 
-// Whether the only change is that these moves were made, into gaps, and the last gaps dropped.
-spec fn has_reseated(before: Roster, after: Roster, moves: [Move]) -> Bool {
-  is_plan(moves, after.extent)
-    and after.size == before.size
-    and after.added == before.added
-    and (every move in moves {
-      move.from.position() < before.extent and not before.is_taken(move.to.position())
-    })
-    and (every p: Position { after.is_taken(p) == before.is_taken(origin(moves, p)) })
-    and every candidate: Candidate {
-      before.position_of(candidate)
-        == if after.position_of(candidate) is some(p) { some(origin(moves, p)) } else { none }
-    }
-}
-
 // Returns a pair's result, or none if it has none yet. That's the record itself and not a copy, so
 // "if edit pairs.get(a, b) is some(record)" can change it in place.
 pub fn Triangle.get(self, a: Candidate, b: Candidate) -> edit R? fails Refusal {
@@ -493,45 +480,4 @@ fn Triangle.addresses(self, a: Candidate, b: Candidate) -> (Address, Address) fa
   second = @roster.address(b) else fail :retired(b)
   if first.column == second.column { fail :paired_with_itself(a) }
   (first, second)
-}
-
-// Two pairs of candidates are stored in the same cell exactly when they're the same pair.
-pub proof fn pairs_have_own_cells<R: Plain>(
-  pairs: Triangle<R>,
-  a: Candidate,
-  b: Candidate,
-  c: Candidate,
-  d: Candidate,
-) {
-  claim if pairs.cell_of(a, b) is some(first) and pairs.cell_of(c, d) is some(second) {
-    (first == second) == ((a == c and b == d) or (a == d and b == c))
-  }
-
-  if pairs.has(a) and pairs.has(b) and pairs.has(c) and pairs.has(d) {
-    layout.cells_are_distinct(
-      pairs.position(a),
-      pairs.position(b),
-      pairs.position(c),
-      pairs.position(d),
-    )
-  }
-}
-
-spec fn Triangle.cell_of(self, a: Candidate, b: Candidate) -> layout.Cell? {
-  layout.cell_of(try @roster.position_of(a), try @roster.position_of(b))
-}
-
-// What the grid says of positions is true of the candidates who sit there.
-proof fn missing_means_marked<R: Plain>(pairs: Triangle<R>) {
-  claim every p: Position, q: Position {
-    if pairs.roster.is_taken(p) and pairs.roster.is_taken(q) {
-      (pairs.grid.at(p, q) is none) == pairs.grid.lacks(p, q)
-    }
-  } by {
-    grid.none_means_marked(pairs.grid, p, q)
-  }
-
-  claim every p: Position {
-    if pairs.roster.is_taken(p) { pairs.roster.position_of(pairs.roster.seats[p]) == p }
-  }
 }

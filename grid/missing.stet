@@ -1,0 +1,192 @@
+// Visits and lists the pairs that have no result.
+
+part of grid
+
+// The lanes of a band whose positions have no result with this one.
+internal inline fn Grid.missing_lanes(self, position: Position, band: Band) -> Lanes {
+  proved require @covers(position) and band < @bands
+  claim every other: Position {
+    if other / band_size == band {
+      has_bit(result, other % band_size) == (other != position and @lacks(position, other))
+    }
+  }
+
+  @backlog.lanes_with(position, band)
+}
+
+// Visits the labels of each pair that has no result, in the order that they're stored.
+internal fn Grid.each_missing<R: Plain, L: Plain, E>(self, labels: [L], visit: fn(L, L) fails E)
+    fails E {
+  proved require @has_labels_for_marks(labels)
+  claim before visit_pair<L>(pair, low, high, _) {
+    are_labels(labels, pair, low, high)
+      and @lacks(pair.0, pair.1)
+      and every visit_pair<L>(earlier, first, second, _) returned _ {
+        earlier != pair and are_labels(labels, earlier, first, second)
+      }
+  }
+
+  claim if succeeds { @has_visited(labels, rank_at(layout.max_bands, 0)) }
+
+  proof backlog.marks_are_inside(@backlog)
+  for row in 0..@backlog.bands() {
+    invariant @has_visited(labels, rank_at(row, 0))
+
+    if @backlog.is_done(row) { continue }
+    for column in 0..row + 1 {
+      invariant @has_visited(labels, rank_at(row, column))
+
+      missing = @backlog.mask_at(row, column)
+      proof tile_has_labels(self, labels, row, column, missing)
+      if missing != 0 { visit_tile(row, column, missing, labels, visit) }
+    }
+  }
+}
+
+inline fn visit_tile<L: Plain, E>(
+  row: Band,
+  column: Band,
+  missing: u64,
+  labels: [L],
+  visit: fn(L, L) fails E,
+) fails E {
+  proved require layout.has_only_pairs(row, column, missing)
+  proved require has_labels_for_tile(labels, row, column, missing)
+  claim before visit_pair<L>(pair, low, high, _) {
+    are_labels(labels, pair, low, high)
+      and is_in_tile(row, column, pair.0, pair.1)
+      and has_bit(missing, place_of_pair(pair.0, pair.1))
+      and every visit_pair<L>(earlier, first, second, _) returned _ {
+        earlier != pair and are_labels(labels, earlier, first, second)
+      }
+  }
+
+  claim if succeeds { has_visited_tile(row, column, missing, labels, tile_size) }
+
+  if missing == u64.max_value() {
+    (lows, highs) = (labels.chunk(column, band_size), labels.chunk(row, band_size))
+    for place in 0..tile_size {
+      invariant has_visited_tile(row, column, missing, labels, place)
+
+      (low, high) = (lows[layout.column_lane(place)], highs[layout.row_lane(place)])
+      visit_pair(pair_at(row, column, place), low, high, visit)
+    }
+  } else {
+    spec var done = 0
+    var rest = missing
+    while rest != 0 {
+      decreases rest
+      invariant is_rest_from(missing, done, rest)
+      invariant has_visited_tile(row, column, missing, labels, done)
+
+      place = take_lowest(edit rest)
+      pair = pair_at(row, column, place)
+      visit_pair(pair, labels[pair.0], labels[pair.1], visit)
+      spec done = place + 1
+    }
+  }
+}
+
+pub inline fn visit_pair<L: Plain, E>(
+  _pair: (Position, Position),
+  low: L,
+  high: L,
+  visit: fn(L, L) fails E,
+) fails E {
+  visit(low, high)
+}
+
+// Lists the first `count` pairs that each_missing would visit. `listed` gets their positions.
+internal fn Grid.missing<R: Plain, L: Plain>(
+  self,
+  labels: [L],
+  count: Size,
+  edit listed: ProofOnly<List<(Position, Position)>>,
+) -> List<(L, L)> {
+  proved require count <= @missing_count() and listed.size == 0
+  proved require @has_labels_for_marks(labels)
+  claim never panics
+  claim result.size == count and @is_list(labels, listed, result)
+  claim if count == @missing_count() { @is_list_complete(listed, rank_at(layout.max_bands, 0)) }
+
+  var pairs = List<(L, L)>()
+  prove if @backlog.is_empty() { @is_list_complete(listed, rank_at(layout.max_bands, 0)) }
+  if count == 0 { return pairs }
+
+  // Whole tiles are listed, and the extra pairs are dropped at the end.
+  pairs.reserve_exact(min(count + tile_size, @missing_count()))
+  proof backlog.count_at_ends(@backlog)
+  proof backlog.marks_are_inside(@backlog)
+  for row in 0..@backlog.bands() {
+    invariant pairs.size == @backlog.count_before(row, 0) and pairs.size <= count
+    invariant @has_listed(labels, listed, pairs, rank_at(row, 0))
+
+    proof backlog.count_past_row(@backlog, row)
+    if @backlog.is_done(row) { continue }
+    for column in 0..row + 1 {
+      invariant pairs.size == @backlog.count_before(row, column) and pairs.size <= count
+      invariant @has_listed(labels, listed, pairs, rank_at(row, column))
+
+      proof backlog.count_past_tile(@backlog, row, column)
+      missing = @backlog.mask_at(row, column)
+      if missing == 0 { continue }
+
+      // A caller who lists pairs is about to store their results.
+      @prefetch_tile(layout.tile_of(row, column))
+      @list_tile(row, column, missing, labels, edit listed, edit pairs)
+      if pairs.size > count {
+        pairs.truncate(count)
+        listed = proof_only(listed[..count])
+        return pairs
+      }
+    }
+  }
+
+  pairs
+}
+
+inline fn Grid.list_tile<R: Plain, L: Plain>(
+  self,
+  row: Band,
+  column: Band,
+  missing: u64,
+  labels: [L],
+  edit listed: ProofOnly<List<(Position, Position)>>,
+  edit pairs: List<(L, L)>,
+) {
+  proved require column <= row and @backlog.is_mask_at(row, column, missing)
+  proved require @has_listed(labels, listed, pairs, rank_at(row, column))
+  proved require @has_labels_for_marks(labels)
+  claim never panics
+  claim @has_listed(labels, listed, pairs, rank_at(row, column + 1))
+  claim pairs.size == old pairs.size + missing.count_ones()
+
+  proof tile_has_labels(self, labels, row, column, missing)
+  if missing == u64.max_value() {
+    (lows, highs) = (labels.chunk(column, band_size), labels.chunk(row, band_size))
+    for place in 0..tile_size {
+      invariant pairs.size == old pairs.size + place
+      invariant @has_listed(labels, listed, pairs, rank_at(row, column) + place)
+
+      proof listing_goes_on(self, labels, listed, pairs, row, column, missing, place, place)
+      pairs.push((lows[layout.column_lane(place)], highs[layout.row_lane(place)]))
+      listed = proof_only(listed + [pair_at(row, column, place)])
+    }
+  } else {
+    spec var done = 0
+    var rest = missing
+    while rest != 0 {
+      decreases rest
+      invariant is_rest_from(missing, done, rest)
+      invariant pairs.size + rest.count_ones() == old pairs.size + missing.count_ones()
+      invariant @has_listed(labels, listed, pairs, rank_at(row, column) + done)
+
+      place = take_lowest(edit rest)
+      proof listing_goes_on(self, labels, listed, pairs, row, column, missing, done, place)
+      (low, high) = pair_at(row, column, place)
+      pairs.push((labels[low], labels[high]))
+      listed = proof_only(listed + [(low, high)])
+      spec done = place + 1
+    }
+  }
+}

@@ -1,0 +1,29 @@
+// The terms of the proof that a merge combines the right results.
+
+part of grid
+
+// The other half of a pair that has this position in it.
+spec fn partner_of(position: Position, a: Position, b: Position) -> Position {
+  if a == position { b } else { a }
+}
+
+// Whether the only change is that `to` has merged in the results that `from` has with the taken
+// positions below a band.
+spec fn has_handed_over<R: Plain>(
+  before: Grid<R>,
+  after: Grid<R>,
+  from: Position,
+  to: Position,
+  taken: [Lanes],
+  band: Int,
+  combine: fn(R, R) -> R,
+) -> Bool {
+  every a: Position, b: Position {
+    spec (was, other) = (before.at(a, b), partner_of(to, a, b))
+    spec is_changed = is_before(to, band, a, b) and other != from and is_among(taken, other)
+    identical(
+      after.at(a, b),
+      if is_changed { merged(was, before.at(from, other), combine) } else { was },
+    )
+  }
+}
