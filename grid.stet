@@ -2,6 +2,9 @@
 // say which positions are `taken`. The cells of the others hold leftovers, and aren't in the
 // backlog.
 //
+// A claim can't ask about a closure's calls, so it asks about those of visit_result, visit_pair or
+// call_compute, which only pass them on. Their first argument is just there for the claims.
+//
 // A function that has a `proved require` has to be private or `internal`. If it were pub, each
 // user's release would prove this whole module again, which test/caller.sh checks for.
 
@@ -10,9 +13,9 @@ part proofs/grid, proofs/merging, proofs/compaction, proofs/walks, proofs/missin
 
 import ./backlog { Backlog }
 import ./layout {
-  Address, Band, BandCount, Lane, Lanes, take_lowest, Position, Tile, PositionCount, address_of,
-  all_lanes, band_size, bit, cell_of, is_among, is_before, is_in_strip, is_in_tile, rank_at,
-  rank_of, is_rest_from, pair_at, lane_bit, place_of_pair, same_pair, place_of, strip_of, tile_size,
+  Address, Band, BandCount, Lane, Lanes, Position, PositionCount, Tile, address_of, all_lanes,
+  band_size, bit, cell_of, is_among, is_before, is_in_strip, is_in_tile, is_rest_from, lane_bit,
+  pair_at, place_of, place_of_pair, rank_at, rank_of, same_pair, strip_of, take_lowest, tile_size,
 }
 
 // How many tiles ahead a walk asks for its records.

@@ -4,7 +4,7 @@ pub module
 
 part proofs/triangle
 
-import ./grid { Grid, Move, call_compute, visit_result, visit_pair, is_plan, origin }
+import ./grid { Grid, Move, call_compute, is_plan, origin, visit_pair, visit_result }
 import ./layout { Address, address_of }
 import ./roster { Roster }
 
@@ -199,6 +199,7 @@ pub fn Triangle.compact(edit self) {
   }
 }
 
+// Closes up to max_moves gaps, in one sweep through the records.
 fn Triangle.close_some_gaps(edit self) {
   require @roster.size < @roster.extent
   claim never panics
@@ -309,13 +310,16 @@ pub fn Triangle.each_result<R: Plain, E>(
   visit: fn(Candidate, R) fails E,
 ) fails Refusal | E {
   claim (fails Refusal) == not @has(candidate)
+
+  // Each call gets a result and its partner, who sits after all the earlier ones.
   claim before visit_result<R, Candidate>(_, other, record, _) {
     identical(@result_of(candidate, other), some(record))
       and every visit_result<R, Candidate>(_, earlier, _, _) returned _ {
-        @rank(earlier) < @rank(other)
+        @seat_of(earlier) < @seat_of(other)
       }
   }
 
+  // No result is left out.
   claim every other: Candidate {
     if succeeds and @result_of(candidate, other) is not none {
       visit_result<R, Candidate>(label: other) returned _
@@ -413,15 +417,17 @@ pub spec fn Triangle.are_missing_partners(
     partners.has(other)
       == (@is_pair(candidate, other)
         and @result_of(candidate, other) is none
-        and @rank(other) < end)
+        and @seat_of(other) < end)
   })
     and every j in 0..partners.size {
-      every i in 0..j { @rank(partners[i]) < @rank(partners[j]) }
+      every i in 0..j { @seat_of(partners[i]) < @seat_of(partners[j]) }
     }
 }
 
 // A candidate's position, or -1 if it has none.
-spec fn Triangle.rank(self, candidate: Candidate) -> Int { @roster.position_of(candidate) else -1 }
+spec fn Triangle.seat_of(self, candidate: Candidate) -> Int {
+  @roster.position_of(candidate) else -1
+}
 
 // Computes and stores a result for each pair that has none. If compute fails, the results so far
 // are kept, so a later call carries on with the rest.
@@ -432,6 +438,7 @@ pub fn Triangle.fill_missing<R: Plain, E>(edit self, compute: fn(Candidate, Cand
     (old self).result_of(a, b) is none or identical(@result_of(a, b), (old self).result_of(a, b))
   }
 
+  // It only asks for missing pairs, stores each answer for its pair, and stores nothing else.
   claim before call_compute<R, Candidate>(_, a, b, _) { (old self).is_missing(a, b) }
   claim every call_compute<R, Candidate>(_, a, b, _) returned record {
     identical(@result_of(a, b), some(record))

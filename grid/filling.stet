@@ -68,8 +68,7 @@ inline fn Grid.fill_tile<R: Plain, L: Plain, E>(
   proof tile_is_filled(old self, self, row, column, missing, tile_size)
 }
 
-// Computes the records at some places of a tile. If that fails, `reached` is the place where it
-// did.
+// Computes the records at some places of a tile. If that fails, `reached` says where.
 inline fn compute_tile<R: Plain, L: Plain, E>(
   edit records: [R],
   row: Band,
@@ -123,7 +122,7 @@ inline fn compute_tile<R: Plain, L: Plain, E>(
   }
 }
 
-// A claim can't ask about a closure's calls, so it asks about those of this function.
+// Every call of `compute` has to go through here, or the claims won't see it.
 pub inline fn call_compute<R: Plain, L: Plain, E>(
   _pair: (Position, Position),
   low: L,

@@ -87,6 +87,7 @@ inline fn visit_tile<L: Plain, E>(
   }
 }
 
+// Every call of `visit` has to go through here, or the claims won't see it.
 pub inline fn visit_pair<L: Plain, E>(
   _pair: (Position, Position),
   low: L,
@@ -134,6 +135,8 @@ internal fn Grid.missing<R: Plain, L: Plain>(
       // A caller who lists pairs is about to store their results.
       @prefetch_tile(layout.tile_of(row, column))
       @list_tile(row, column, missing, labels, edit listed, edit pairs)
+
+      // Stopping only past `count` shows that this isn't meant to be the whole list.
       if pairs.size > count {
         pairs.truncate(count)
         listed = proof_only(listed[..count])

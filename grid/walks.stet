@@ -107,7 +107,6 @@ inline fn Grid.visit_whole_strip<R: Plain, L: Plain, E>(
   }
 
   proved require labels_cover(labels, taken) and @covers(position) and band < @bands
-
   proved require @has_all_results(position, taken, band)
   claim before visit_result<R, L>(other, label, record, _) {
     other / band_size == band and @is_next(position, taken, labels, other, label, record)
@@ -120,7 +119,7 @@ inline fn Grid.visit_whole_strip<R: Plain, L: Plain, E>(
   proof pair_has_tile(self, position, layout.position_at(band, 0))
   prove @has_result(position, taken, layout.position_at(band, 7))
   lane = position % band_size
-  (others, records) = (labels_of_band(labels, band), @tile(tile))
+  (others, records) = (labels.chunk(band, band_size), @tile(tile))
   for k in 0..band_size {
     invariant @has_walked(position, taken, labels, band * band_size, band * band_size + k)
 
@@ -138,8 +137,8 @@ inline fn Grid.visit_strip<R: Plain, L: Plain, E>(
   labels: [L],
   visit: fn(L, R) fails E,
 ) fails E {
-  proved require band < taken.size
-  proved require labels_cover(labels, taken) and @covers(position) and band < @bands
+  proved require band < taken.size and band < @bands and @covers(position)
+  proved require labels_cover(labels, taken)
   claim before visit_result<R, L>(other, label, record, _) {
     other / band_size == band and @is_next(position, taken, labels, other, label, record)
   }
@@ -193,6 +192,7 @@ inline fn Grid.find_results(self, position: Position, taken: [Lanes], band: Band
   (strip.tile, found)
 }
 
+// Every call of `visit` has to go through here, or the claims won't see it.
 pub inline fn visit_result<R: Plain, L: Plain, E>(
   _other: Position,
   label: L,
@@ -200,15 +200,6 @@ pub inline fn visit_result<R: Plain, L: Plain, E>(
   visit: fn(L, R) fails E,
 ) fails E {
   visit(label, record)
-}
-
-// A walk can't claim that it never panics, since its closure might. This can, which makes its
-// callers' proofs shorter.
-inline fn labels_of_band<L: Plain>(labels: [L], band: Band) -> [L] {
-  proved require (band + 1) * band_size <= labels.size
-  claim never panics
-
-  labels.chunk(band, band_size)
 }
 
 // Whether a strip has a result in each of its eight cells.

@@ -92,6 +92,7 @@ proof fn rows_are_added(masks: [u64], open_tiles: [Int], more: [u64], counts: [I
   }
 }
 
+// The prover uses this wherever it meets has_pair, which is opaque.
 pub proof fn order_is_ignored(backlog: Backlog, a: Position, b: Position) {
   about backlog.has_pair(a, b)
   claim backlog.has_pair(a, b) == backlog.has_pair(b, a)
