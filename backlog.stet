@@ -218,7 +218,6 @@ internal inline fn Backlog.add_strip(edit self, position: Position, band: Band, 
   }
 
   strip = strip_of(position, band, lanes)
-  proof layout.strip_is_in_row(position, band, lanes)
   @add(strip.row, strip.tile, strip.mask)
 }
 
@@ -231,13 +230,7 @@ internal fn Backlog.remove_position(edit self, position: Position, bands: BandCo
   }
 
   if @is_empty() { return }
-  for band in 0..bands {
-    invariant every a: Position, b: Position {
-      @has_pair(a, b) == ((old self).has_pair(a, b) and not is_before(position, band, a, b))
-    }
-
-    @remove_strip(position, band, layout.all_lanes)
-  }
+  for band in 0..bands { @remove_strip(position, band, layout.all_lanes) }
 }
 
 internal inline fn Backlog.remove_strip(edit self, position: Position, band: Band, lanes: Lanes) {
@@ -253,7 +246,6 @@ internal inline fn Backlog.remove_strip(edit self, position: Position, band: Ban
   }
 
   strip = strip_of(position, band, lanes)
-  proof layout.strip_is_in_row(position, band, lanes)
   @remove(strip.row, strip.tile, strip.mask)
 }
 

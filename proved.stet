@@ -93,10 +93,6 @@ pub fn list_missing(pairs: Triangle<Likeness>, limit: Size?) -> List<(Candidate,
     if result.is_empty() and limit != 0 and pairs.is_pair(a, b) {
       pairs.result_of(a, b) is not none
     }
-  } by {
-    prove if pairs.is_pair(a, b) and pairs.result_of(a, b) is none {
-      pairs.is_missing(a, b) or pairs.is_missing(b, a)
-    }
   }
 
   pairs.missing(limit)

@@ -103,8 +103,6 @@ fn Grid.move_row(edit self, move: Move) {
     @prefetch_row(source + prefetch_distance * tile_size)
     @prefetch_row(target + prefetch_distance * tile_size)
     for k in 0..band_size {
-      invariant has_copied(old @records, @records, move, 0, band * band_size + k)
-
       proof {
         rows_have_records(self, move.from.band())
         rows_have_records(self, own)
@@ -152,8 +150,6 @@ inline fn Grid.move_column(edit self, move: Move, row: Band) {
   target = layout.tiles_for(row) * tile_size + move.to.column
   @records.prefetch(source + 2 * tile_size)
   for k in 0..band_size {
-    invariant has_copied(old @records, @records, move, row * band_size, row * band_size + k)
-
     proof {
       rows_have_records(self, move.from.band())
       pair_has_tile(self, move.to.position(), layout.position_at(row, k))
@@ -184,8 +180,6 @@ inline fn Grid.copy_among(edit self, moves: [Move]) {
     invariant has_copied_among(old @records, @records, moves, i, 0)
 
     for j, earlier in moves[..i] {
-      invariant has_copied_among(old @records, @records, moves, i, j)
-
       proof {
         layout.index_of_ordered(later.to, earlier.to)
         layout.index_of_ordered(earlier.from, later.from)
@@ -209,13 +203,13 @@ inline fn Grid.move_all_marks(edit self, moves: [Move]) {
 
   if @backlog.is_empty() { return }
   for i, move in moves {
-    invariant @marks_are_covered()
     invariant every j in i..moves.size { @has_no_marks(moves[j].to.position()) }
+
+    // The marks have followed the moves so far.
     invariant every a: Position, b: Position {
       @lacks(a, b) == (old self).lacks(origin(moves[..i], a), origin(moves[..i], b))
     }
 
-    proof origin_after(moves[..i], move, moves[..i + 1])
     @move_marks(move.from.position(), move.to.position())
   }
 }

@@ -28,7 +28,6 @@ internal fn Grid.hand_over(
   (source, target) = (address_of(from), address_of(to))
   for band in 0..@bands {
     invariant has_handed_over(old self, self, from, to, taken, band, combine)
-    invariant has_no_new_marks(old self, self)
 
     @prefetch_strip(source, band + prefetch_distance)
     @prefetch_strip(target, band + prefetch_distance)

@@ -111,22 +111,21 @@ internal fn Grid.missing<R: Plain, L: Plain>(
   claim if count == @missing_count() { @is_list_complete(listed, rank_at(layout.max_bands, 0)) }
 
   var pairs = List<(L, L)>()
-  prove if @backlog.is_empty() { @is_list_complete(listed, rank_at(layout.max_bands, 0)) }
   if count == 0 { return pairs }
 
   // Whole tiles are listed, and the extra pairs are dropped at the end.
   pairs.reserve_exact(min(count + tile_size, @missing_count()))
-  proof backlog.count_at_ends(@backlog)
   proof backlog.marks_are_inside(@backlog)
   for row in 0..@backlog.bands() {
     invariant pairs.size == @backlog.count_before(row, 0) and pairs.size <= count
+
+    // The list has just the missing pairs of the earlier rows.
     invariant @has_listed(labels, listed, pairs, rank_at(row, 0))
 
     proof backlog.count_past_row(@backlog, row)
     if @backlog.is_done(row) { continue }
     for column in 0..row + 1 {
       invariant pairs.size == @backlog.count_before(row, column) and pairs.size <= count
-      invariant @has_listed(labels, listed, pairs, rank_at(row, column))
 
       proof backlog.count_past_tile(@backlog, row, column)
       missing = @backlog.mask_at(row, column)

@@ -116,13 +116,10 @@ inline fn Grid.visit_whole_strip<R: Plain, L: Plain, E>(
     @has_walked(position, taken, labels, band * band_size, (band + 1) * band_size)
   }
 
-  proof pair_has_tile(self, position, layout.position_at(band, 0))
   prove @has_result(position, taken, layout.position_at(band, 7))
   lane = position % band_size
   (others, records) = (labels.chunk(band, band_size), @tile(tile))
   for k in 0..band_size {
-    invariant @has_walked(position, taken, labels, band * band_size, band * band_size + k)
-
     place = if is_row { place_of(lane, k) } else { place_of(k, lane) }
     proof result_is_in_cell(self, position, layout.position_at(band, k), tile, place)
     visit_result(layout.position_at(band, k), others[k], records[place], visit)
@@ -154,6 +151,8 @@ inline fn Grid.visit_strip<R: Plain, L: Plain, E>(
   while rest != 0 {
     decreases rest
     invariant is_rest_from(found, done, rest) and band * band_size <= next <= (band + 1) * band_size
+
+    // A strip's places are in the order of the other positions, so `next` keeps step with `done`.
     invariant @is_strip_rest(position, taken, band, found, done, next)
     invariant @has_walked(position, taken, labels, band * band_size, next)
 
@@ -182,11 +181,6 @@ inline fn Grid.find_results(self, position: Position, taken: [Lanes], band: Band
   }
 
   strip = strip_of(position, band, taken[band])
-  proof {
-    pair_has_tile(self, position, layout.position_at(band, 0))
-    layout.strip_has_cell(position, band, taken[band], 0)
-  }
-
   found = strip.mask & ~@backlog.mask(strip.tile)
   proof strip_has_results(self, position, taken, band, found)
   (strip.tile, found)

@@ -46,15 +46,10 @@ proof fn mask_is_replaced(masks: [u64], open_tiles: [Int], row: Band, tile: Tile
     open_tiles.with_item_at(row, open_tiles[row] + Int(mask != 0) - Int(masks[tile] != 0)),
   )
 
-  unfold rows_are_right
-  layout.rows_are_in_order(row, open_tiles.size)
   after = masks.with_item_at(tile, mask)
   counts = open_tiles.with_item_at(row, open_tiles[row] + Int(mask != 0) - Int(masks[tile] != 0))
   prove every other in 0..open_tiles.size { is_row_right(after, other, counts[other]) } by {
-    layout.rows_are_in_order(row, other)
     layout.rows_are_in_order(other, row)
-    layout.rows_are_in_order(other, open_tiles.size)
-    prove is_row_right(masks, other, open_tiles[other])
     open_differs_at(masks, after, tile, tiles_for(other), tiles_for(other) + other + 1)
   }
 }
@@ -64,11 +59,6 @@ proof fn tile_is_right(masks: [u64], open_tiles: [Int], row: Band, tile: Tile) {
   require rows_are_right(masks, open_tiles), row < open_tiles.size, are_pairs(row, tile, 0)
   claim tile < masks.size and are_pairs(row, tile, masks[tile])
   claim Int(masks[tile] != 0) <= open_tiles[row] <= row + 1
-
-  unfold rows_are_right
-  prove is_row_right(masks, row, open_tiles[row])
-  layout.rows_are_in_order(row, open_tiles.size)
-  open_bounds(masks, tiles_for(row), tiles_for(row) + row + 1)
 }
 
 proof fn rows_are_added(masks: [u64], open_tiles: [Int], more: [u64], counts: [Int]) {
@@ -78,17 +68,11 @@ proof fn rows_are_added(masks: [u64], open_tiles: [Int], more: [u64], counts: [I
   require every row, count in counts { count == (open_tiles.get(row) else 0) }
   claim rows_are_right(more, counts)
 
-  unfold rows_are_right
   prove every row in 0..counts.size { is_row_right(more, row, counts[row]) } by {
     (first, end) = (tiles_for(row), tiles_for(row) + row + 1)
     layout.rows_are_in_order(row, counts.size)
     layout.rows_are_in_order(row, open_tiles.size)
-    if row < open_tiles.size {
-      prove is_row_right(masks, row, open_tiles[row])
-      open_differs_at(masks, more, -1, first, end)
-    } else {
-      open_bounds(more, first, end)
-    }
+    if row >= open_tiles.size { open_bounds(more, first, end) }
   }
 }
 
@@ -112,8 +96,6 @@ proof fn mask_has_pairs(backlog: Backlog, row: Band, column: Band) {
     if has_bit(mask, place) {
       is_in_tile(row, column, low, high) and place_of_pair(low, high) == place
     }
-  } by {
-    if has_bit(mask, place) { layout.place_has_pair(row, column, mask, place) }
   }
 
   prove every low: Position, high: Position {
@@ -133,18 +115,9 @@ pub spec fn Backlog.count_before(self, row: BandCount, column: Int) -> Int {
   @masks[..min(max(tiles_for(row) + column, 0), @masks.size)].sum(mask => Int(mask.count_ones()))
 }
 
-pub proof fn count_at_ends(backlog: Backlog) {
-  claim backlog.count_before(0, 0) == 0 and backlog.count_before(backlog.bands(), 0) == backlog.size
-
-  unfold Backlog.count_before
-}
-
 pub proof fn marks_are_inside(backlog: Backlog) {
   claim every a: Position, b: Position {
     if backlog.has_pair(a, b) { max(a, b) / band_size < backlog.bands() }
-  } by {
-    unfold Backlog.has_pair
-    layout.cell_is_inside(a, b, backlog.bands())
   }
 }
 
@@ -154,7 +127,6 @@ pub proof fn count_past_tile(backlog: Backlog, row: Band, column: Band) {
     == backlog.count_before(row, column) + backlog.mask_at(row, column).count_ones()
   claim backlog.count_before(row, column + 1) <= backlog.size
 
-  unfold Backlog.count_before
   mask_has_pairs(backlog, row, column)
 }
 
@@ -165,15 +137,10 @@ pub proof fn count_past_row(backlog: Backlog, row: Band) {
     backlog.count_before(row + 1, 0) == backlog.count_before(row, 0)
   }
 
-  unfold Backlog.count_before
   (first, end) = (tiles_for(row), tiles_for(row) + row + 1)
-  prove tiles_for(row + 1) == end
-  tile_is_right(backlog.masks, backlog.open_tiles, row, end - 1)
   if backlog.is_done(row) {
     prove every tile in first..end { backlog.masks[tile] == 0 } by {
       tile_is_right(backlog.masks, backlog.open_tiles, row, tile)
     }
-
-    prove backlog.masks[first..end].sum(mask => Int(mask.count_ones())) == 0
   }
 }

@@ -30,15 +30,11 @@ pub proof fn origin_after(earlier: [Move], last: Move, all: [Move]) {
   claim every p: Position {
     origin(all, p) == origin(earlier, swapped(last.from.position(), last.to.position(), p))
   }
-
-  prove all[..all.size - 1] == earlier
 }
 
 proof fn rows_have_records<R: Plain>(grid: Grid<R>, row: Band) {
   require row < grid.bands
   claim layout.tiles_for(row + 1) * tile_size <= grid.records.size
-
-  layout.rows_are_in_order(row, grid.bands)
 }
 
 // Whether the only change is to the pairs of a move's gap with the positions from `first` to just

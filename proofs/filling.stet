@@ -94,7 +94,6 @@ proof fn tile_is_filled<R: Plain>(
     }
   } by {
     unfold stored
-    unfold Backlog.has_pair
     if low <= high { layout.pair_has_place(row, column, low, high) }
   }
 }

@@ -55,9 +55,6 @@ pub spec fn Grid.has_tile(self, tile: Int) -> Bool {
 pub proof fn pair_has_tile<R: Plain>(grid: Grid<R>, a: Position, b: Position) {
   require grid.covers(a), grid.covers(b)
   claim grid.has_tile(cell_of(a, b).tile)
-
-  layout.cell_is_inside(a, b, grid.bands)
-  layout.cell_is_inside(a, b, grid.backlog.bands())
 }
 
 // Every pair in the grid has a cell, so it only lacks a result if it's marked.

@@ -111,16 +111,6 @@ pub spec fn has_only_pairs(row: Band, column: Band, mask: u64) -> Bool {
   }
 }
 
-pub proof fn place_has_pair(row: Band, column: Band, mask: u64, place: Place) {
-  require column <= row, are_pairs(row, tile_of(row, column), mask), has_bit(mask, place)
-
-  spec pair = pair_at(row, column, place)
-  claim is_in_tile(row, column, pair.0, pair.1) and place_of_pair(pair.0, pair.1) == place
-
-  lanes_make_place(place)
-  masks_have_lanes(0, row_lane(place), column_lane(place))
-}
-
 pub proof fn pair_has_place(row: Band, column: Band, low: Position, high: Position) {
   require column <= row, low <= high
 
@@ -129,23 +119,10 @@ pub proof fn pair_has_place(row: Band, column: Band, low: Position, high: Positi
   claim (cell.tile == tile_of(row, column))
     == (high / band_size == row and low / band_size == column)
   claim if cell.tile == tile_of(row, column) { pair_at(row, column, cell.place) == (low, high) }
-
-  tiles_are_distinct(row, column, high / band_size, low / band_size)
-  place_has_lanes(high % band_size, low % band_size)
 }
 
 proof fn lanes_make_place(place: Place) {
   claim place_of(row_lane(place), column_lane(place)) == place
-}
-
-proof fn place_has_lanes(row: Lane, column: Lane) {
-  claim row_lane(place_of(row, column)) == row and column_lane(place_of(row, column)) == column
-}
-
-pub proof fn strip_is_in_row(position: Position, band: Band, lanes: Lanes) {
-  spec strip = strip_of(position, band, lanes)
-  claim strip.row == max(position / band_size, band)
-  claim are_pairs(strip.row, strip.tile, strip.mask)
 }
 
 // A strip has the cell of each pair that the position has in that band.

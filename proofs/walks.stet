@@ -82,16 +82,13 @@ proof fn whole_strip_has_results<R: Plain>(
     grid.has_all_results(position, taken, band)
   }
 
-  pair_has_tile(grid, position, layout.position_at(band, 0))
   tile = layout.tile_of(max(own, band), min(own, band))
   places = if band < own { layout.row_mask(lane) } else { layout.column_mask(lane) }
   if grid.is_whole(taken[band], tile, places) {
     prove every other: Position {
       if other / band_size == band { grid.has_result(position, taken, other) }
     } by {
-      unfold Backlog.has_pair
       layout.whole_strip_has_cell(position, other)
-      prove not has_bit(grid.backlog.mask(tile), cell_of(position, other).place)
     }
   }
 }
@@ -157,7 +154,6 @@ proof fn strip_has_results<R: Plain>(
   } by {
     unfold Backlog.has_pair
     layout.strip_has_only(position, band, taken[band], position, other)
-    layout.strip_has_cell(position, band, taken[band], other % band_size)
   }
 }
 
@@ -203,6 +199,5 @@ proof fn strip_goes_on<R: Plain>(
     }
   } by {
     layout.strip_is_in_order(position, p, other)
-    layout.strip_is_in_order(position, other, p)
   }
 }
