@@ -81,6 +81,7 @@ pub fn Triangle.new(blank: R, room_for: CandidateCount = 0) -> Triangle<R> {
 // The number of candidates.
 pub fn Triangle.size(self) -> Size {
   claim never panics
+  claim terminates
 
   @roster.size
 }
@@ -88,6 +89,7 @@ pub fn Triangle.size(self) -> Size {
 // The number of retired positions that nobody has taken.
 pub fn Triangle.gap_count(self) -> Size {
   claim never panics
+  claim terminates
 
   @roster.extent - @roster.size
 }
@@ -95,6 +97,7 @@ pub fn Triangle.gap_count(self) -> Size {
 // Whether a candidate is still here, and hasn't been retired.
 pub fn Triangle.has(self, candidate: Candidate) -> Bool {
   claim never panics
+  claim terminates
 
   @roster.position_of(candidate) is not none
 }
@@ -334,6 +337,7 @@ pub fn Triangle.each_result<R: Plain, E>(
 // The number of pairs that have no result.
 pub fn Triangle.missing_count(self) -> Size {
   claim never panics
+  claim terminates
 
   @grid.missing_count()
 }
@@ -460,6 +464,7 @@ pub fn Triangle.fill_missing<R: Plain, E>(edit self, compute: fn(Candidate, Cand
 // Where a candidate is stored, counting from 0. Only compaction changes that.
 pub fn Triangle.position(self, candidate: Candidate) -> Position fails Refusal {
   claim never panics
+  claim terminates
 
   @roster.position_of(candidate) else fail :retired(candidate)
 }
