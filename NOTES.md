@@ -19,6 +19,8 @@
 5. Changing one pair or one candidate leaves everyone else's results alone, and a call that's
    refused changes nothing.
 6. The pairs that are listed as missing are exactly the current pairs with no result, each once.
+7. The buffer of records never moves while there are at most `room_for` candidates.
+8. A walk gives each of a candidate's results once, with the right partner.
 
 ## Other rules
 - A new candidate takes the lowest retired position.

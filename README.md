@@ -71,24 +71,45 @@ result, keep the other `Candidate` in your variable, as bench/campaign.stet does
 ## What's proved
 - A pair reaches the same record in either order, and no two pairs share one. `set`, `clear` and an
   edit through `get` change that pair and no other.
-- Compaction closes every gap, keeps every candidate, and allocates nothing. That it keeps their
-  results is only tested.
+- Compaction closes every gap, keeps every candidate, and allocates nothing. Each pair keeps its
+  result exactly, and one that had none still has none.
 - A new candidate takes a retired position when there is one, has no results, and changes nobody's.
 - Retiring a candidate leaves the other pairs alone. So does a merge, apart from giving the kept
   candidate the results that are described above.
-- A retired candidate never comes back. `get`, `set`, `clear`, `retire` and `merge` refuse exactly a
-  retired or unknown candidate, or a pair of one with itself, and then change nothing.
+- A retired candidate never comes back. `get`, `set`, `clear`, `retire`, `merge`, `each_result` and
+  `missing_partners` refuse exactly a retired or unknown candidate, or a pair of one with itself,
+  and then change nothing.
+- `each_result` gives each of a candidate's results once, with the right partner, in order of
+  position, and gives nothing else. It only stops short if your closure fails.
+- `missing` and `each_missing` give exactly the current pairs with no result, each once, and
+  `missing_count` is their number. With a limit, `missing` gives that many of them, if there are
+  enough. `missing_partners` gives exactly one candidate's, in order of position.
+- `fill_missing` never changes a result that's already there. It only asks for missing pairs, stores
+  each answer for the pair that it was computed for, and stores nothing else. That holds even if
+  your closure fails, and otherwise nothing is left missing.
+- No call panics or loops forever, unless your closure does or memory runs out. The one exception is
+  checked as it runs: `add` panics if there are 2^24 candidates already, or 2^56 have been added.
 
-The proofs are checked for a record of an F32 and a u8, and for the closures that proved.stet, the
-demo and the benchmarks pass. They cover the calls that return. That none panics isn't proved: indexes
-and sums are checked as it runs.
+### Where the proofs stop
+- They're checked for a record of an F32 and a u8, and for the closures that proved.stet passes. Some
+  are also checked for the demo's and the benchmarks'. To prove a rule for your own record or
+  closure, put a claim on your function that calls the package.
+- A claim can't name a closure's calls. So those of `each_result`, `each_missing` and `fill_missing`
+  are about the calls of a one-line helper that passes its arguments on. That the helpers do so, and
+  that nothing else calls your closure, is only tested.
+- `stet add` still warns of about 70 unproved guards and two calls of `panic`, because it doesn't use
+  the claims. Those guards stay in your program, and the proofs show that they don't fail.
+  `stet prove deps` checks that again on your machine.
 
 ## What's only tested
-Two claims were proved before the package was tuned, and are now marked `tested`:
-- Compaction keeps every surviving pair's result.
-- `fill_missing` never changes a result that's already there.
+- tests/model.tests compares every method with a Map of pairs, over generated steps. Only that and
+  the examples check `candidates`, which position a candidate is given or moved to, the order of the
+  missing pairs, and that a limit gives the first of them.
+- tests/memory.tests checks that the buffer never moves up to `room_for` candidates, and how much
+  memory that reserves.
+- test/caller.sh adds the package to an outside program with its own record and closures, and
+  builds, releases and runs that.
+- test/large.sh checks every record of 10,000 candidates after each compaction, and test/campaign.sh
+  checks that a campaign gets the answers that it got before the tuning.
 
-Those, the walks, the lists and counts of missing pairs and their order, `candidates`, and what
-`fill_missing` stores are compared with a Map of pairs over generated steps, in tests/model.tests.
-test/large.sh checks every record of 10,000 candidates after each compaction, and test/campaign.sh
-checks that a campaign gets the answers that it got before the tuning.
+Nothing checks the timings above.
