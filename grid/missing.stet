@@ -127,6 +127,9 @@ internal fn Grid.missing<R: Plain, L: Plain>(
     for column in 0..row + 1 {
       invariant pairs.size == @backlog.count_before(row, column) and pairs.size <= count
 
+      // It also has those of this row's earlier tiles.
+      invariant @has_listed(labels, listed, pairs, rank_at(row, column))
+
       proof backlog.count_past_tile(@backlog, row, column)
       missing = @backlog.mask_at(row, column)
       if missing == 0 { continue }
