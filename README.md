@@ -108,7 +108,7 @@ result, keep the other `Candidate` in your variable, as bench/campaign.stet does
 - tests/memory.tests checks that the buffer never moves up to `room_for` candidates, and how much
   memory that reserves.
 - test/caller.sh adds the package to an outside program with its own record and closures, and
-  builds, releases and runs that.
+  builds, releases and runs that. test/caller_claim.sh has such a program prove a claim of its own.
 - test/large.sh checks every record of 10,000 candidates after each compaction, and test/campaign.sh
   checks that a campaign gets the answers that it got before the tuning.
 

@@ -5,10 +5,16 @@ part of roster
 spec fn taken_below(taken: [Lanes], end: PositionCount) -> Int {
   decreases end
 
-  if end == 0 { 0 } else { taken_below(taken, end - 1) + Int(is_among(taken, end - 1)) }
+  // is_among is ordinary code. In a user's proofs, nothing else says that `taken` is short enough.
+  if end == 0 or taken.size > Size.max_items() {
+    0
+  } else {
+    taken_below(taken, end - 1) + Int(is_among(taken, end - 1))
+  }
 }
 
 proof fn bounds(taken: [Lanes], end: PositionCount) {
+  require taken.size <= Size.max_items()
   decreases end
   claim 0 <= taken_below(taken, end) <= end
   claim if (every p in 0..end { is_among(taken, p) }) { taken_below(taken, end) == end }
@@ -20,6 +26,7 @@ proof fn bounds(taken: [Lanes], end: PositionCount) {
 }
 
 proof fn one_more(fewer: [Lanes], more: [Lanes], extra: Position, end: PositionCount) {
+  require fewer.size <= Size.max_items(), more.size <= Size.max_items()
   require not is_among(fewer, extra)
   require every p: Position { is_among(more, p) == (p == extra or is_among(fewer, p)) }
   decreases end

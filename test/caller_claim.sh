@@ -1,0 +1,31 @@
+#!/bin/sh
+# An outside program relies on one of the package's claims, for its own record. It then proves the
+# package's code again, and can't lean on anything that only holds inside this project.
+set -e
+
+package=$PWD
+program=$(mktemp -d)
+trap 'rm -rf "$program"' EXIT
+cd "$program"
+
+stet new . tool empty
+stet add "$package" lab/triangle
+
+cat > src/main.stet <<'END'
+import lab/triangle { Candidate, Triangle }
+
+fn tidy(edit pairs: Triangle<u16>) {
+  claim every a: Candidate, b: Candidate { pairs.result_of(a, b) == (old pairs).result_of(a, b) }
+
+  pairs.compact()
+}
+
+fn main() {
+  var pairs = Triangle<u16>.new(0)
+  all = List.filled_by(3, _ => pairs.add())
+  pairs.retire(all[0])
+  tidy(edit pairs)
+}
+END
+
+stet prove --thorough
