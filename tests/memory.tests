@@ -34,3 +34,27 @@ test "room_for reserves a record and a bit for each cell of the tiles that it ne
   reserved = sim.bytes_allocated(() => { _ = Triangle<u32>.new(0, room_for) })
   expect reserved == tiles * (64 * 4 + 8)
 }
+
+// Two triangles that differ only in the size of a record, and are given the same calls.
+type Twins { wide: Triangle<[u64; 4]>, narrow: Triangle<u8> }
+
+fn Twins.new(room_for: CandidateCount) -> Twins {
+  Twins { wide: Triangle.new([u64(0); 4], room_for), narrow: Triangle.new(u8(0), room_for) }
+}
+
+// Adds candidates until there are `size`, and returns how many times that moved the buffer.
+fn Twins.moves_to_reach(edit self, size: CandidateCount) -> Int {
+  var moves = 0
+  while @wide.size() < size {
+    wide = sim.bytes_allocated(() => { _ = @wide.add() })
+    narrow = sim.bytes_allocated(() => { _ = @narrow.add() })
+    moves += Int(wide != narrow)
+  }
+
+  moves
+}
+
+test "each triangle of a filled list gets its room in one allocation" {
+  var targets = List.filled(3, Twins.new(100))
+  for edit twins in targets { expect twins.moves_to_reach(100) <= 1 }
+}
