@@ -42,19 +42,56 @@ fn Twins.new(room_for: CandidateCount) -> Twins {
   Twins { wide: Triangle.new([u64(0); 4], room_for), narrow: Triangle.new(u8(0), room_for) }
 }
 
+// Adds a candidate, and returns whether that allocated records.
+fn Twins.add(edit self) -> Bool {
+  sim.bytes_allocated(() => { _ = @wide.add() }) != sim.bytes_allocated(() => { _ = @narrow.add() })
+}
+
 // Adds candidates until there are `size`, and returns how many times that moved the buffer.
 fn Twins.moves_to_reach(edit self, size: CandidateCount) -> Int {
   var moves = 0
-  while @wide.size() < size {
-    wide = sim.bytes_allocated(() => { _ = @wide.add() })
-    narrow = sim.bytes_allocated(() => { _ = @narrow.add() })
-    moves += Int(wide != narrow)
+  while @wide.size() < size { moves += Int(@add()) }
+  moves
+}
+
+// Retires the first candidates until there are `size`, and closes their gaps.
+fn shrink<R: Plain>(edit pairs: Triangle<R>, size: CandidateCount) {
+  for leaver in pairs.candidates() {
+    if pairs.size() > size { pairs.retire(leaver) }
   }
 
-  moves
+  pairs.compact()
 }
 
 test "each triangle of a filled list gets its room in one allocation" {
   var targets = List.filled(3, Twins.new(100))
   for edit twins in targets { expect twins.moves_to_reach(100) <= 1 }
+}
+
+type Count = Int where 0 <= it <= 100
+type Step = grow_to(Count) | shrink_to(Count) | switch_to_copy
+type Steps = List<Step> where it.size <= 12
+
+test "within its room, a triangle's buffer never moves, and a copy's at most once" (
+  room_for: Count,
+  steps: Steps,
+) {
+  var twins = Twins.new(room_for), originals = List<Twins>(), moves_left = 0
+  for step in steps {
+    match step {
+      :grow_to(size) => moves_left -= twins.moves_to_reach(min(size, room_for))
+      :shrink_to(size) => {
+        shrink(edit twins.wide, size)
+        shrink(edit twins.narrow, size)
+      }
+      // The original is kept, so that the copy can't be turned into a move.
+      :switch_to_copy => {
+        duplicate = copy twins
+        originals.push(replace(edit twins, duplicate))
+        moves_left = 1
+      }
+    }
+
+    expect moves_left >= 0
+  }
 }
