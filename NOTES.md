@@ -6,7 +6,8 @@
   one, the caller's function decides. The result of the two with each other is dropped.
 - **May the buffer move as it grows?** The records are one allocation, sized by `room_for`. Adding
   more candidates than that isn't refused: the buffer may be copied to a larger one, and both exist
-  for that moment. Nothing else ever moves it.
+  for that moment. A copy of a triangle also moves once, to get its room back. Filling the whole
+  room in `new` would prevent that, but unused room would then take real memory.
 - **Must compaction keep the candidates in order?** It doesn't here. It fills each gap with the
   last candidate, so its work grows with the gaps and not with the whole triangle.
 
@@ -19,7 +20,8 @@
 5. Changing one pair or one candidate leaves everyone else's results alone, and a call that's
    refused changes nothing.
 6. The pairs that are listed as missing are exactly the current pairs with no result, each once.
-7. The buffer of records never moves while there are at most `room_for` candidates.
+7. The buffer of records never moves while there are at most `room_for` candidates, except that a
+   copy's may move once.
 8. A walk gives each of a candidate's results once, with the right partner.
 
 ## Other rules

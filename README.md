@@ -45,6 +45,7 @@ ties a candidate to its triangle, so don't use it with another.
 ## Memory and speed
 Each pair is stored once, in tiles of 8 x 8 that layout.stet describes, and takes its record and one
 bit. Up to `room_for` candidates the buffer never moves, and beyond that it grows as a List does.
+A copy of a triangle only reserves that room when it first needs more, so its buffer moves once.
 Compaction keeps the freed memory for later candidates.
 
 These are for 10,000 candidates with the record above, on one core of a Xeon, and vary by a fifth from

@@ -28,6 +28,8 @@ pub type Grid<R: Plain> {
   backlog: Backlog,
   // Fills a new tile, and is never taken for a result.
   blank: R,
+  // How many bands the caller asked to have room for.
+  room: BandCount,
   pub readonly bands: BandCount = 0,
 }
   claim @records.size >= layout.tiles_for(@bands) * tile_size
@@ -53,10 +55,16 @@ pub fn Grid.new(blank: R, room_for: PositionCount) -> Grid<R> {
   claim result.bands == 0
   claim every a: Position, b: Position { not result.lacks(a, b) }
 
-  bands = layout.bands_for(room_for)
-  var grid = Grid<R> { records: [], backlog: Backlog.new(bands), blank }
-  grid.records.reserve_exact(layout.tiles_for(bands) * tile_size)
+  room = layout.bands_for(room_for)
+  var grid = Grid<R> { records: [], backlog: Backlog.new(room), blank, room }
+  reserve_room(edit grid.records, room)
   grid
+}
+
+// Does nothing if there's room for this many bands already.
+fn reserve_room<R: Plain>(edit records: List<R>, bands: BandCount) {
+  more = layout.tiles_for(bands) * tile_size - records.size
+  if more > 0 { records.reserve_exact(more) }
 }
 
 // Adds tiles until there are enough for this many positions.
@@ -71,6 +79,9 @@ pub fn Grid.grow_to(edit self, positions: PositionCount) {
 
   bands = layout.bands_for(positions)
   if bands <= @bands { return }
+
+  // A copy of a List has no spare capacity, so a copy of a grid has to get its room back.
+  reserve_room(edit @records, @room)
   @records.grow_to(layout.tiles_for(bands) * tile_size, @blank)
   @backlog.grow_to(bands)
   @bands = bands

@@ -69,7 +69,8 @@ pub spec fn Triangle.has_retired(self, candidate: Candidate) -> Bool {
 
 // `blank` can be any record. It only fills unused memory, and is never taken for a result.
 // The buffer stays where it is for as long as there are at most `room_for` candidates. With more,
-// it's copied to a larger one as a List would be.
+// it's copied to a larger one as a List would be. A copy of a triangle starts with no spare room,
+// so its buffer moves once, when it first needs some.
 pub fn Triangle.new(blank: R, room_for: CandidateCount = 0) -> Triangle<R> {
   claim never panics
   claim terminates
