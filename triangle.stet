@@ -114,6 +114,7 @@ pub fn Triangle.candidates(self) -> List<Candidate> {
 // Adds a candidate that has no results. It takes the lowest retired position, if there is one.
 pub fn Triangle.add(edit self) -> Candidate {
   claim never panics except [roster.out_of_room]
+  claim before roster.out_of_room { (old self).size() == 1 << 24 or old @roster.added == 1 << 56 }
   claim terminates
   claim @has(result) and not (old self).has(result) and not (old self).has_retired(result)
   claim @size() == (old self).size() + 1 and @gap_count() == max((old self).gap_count() - 1, 0)
