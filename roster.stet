@@ -59,7 +59,7 @@ pub type Roster {
   claim @size <= @extent and @size == taken_below(@taken, @extent)
 
 pub fn Roster.new() -> Roster {
-  claim result.size == 0 and result.extent == 0
+  claim result.size == 0 and result.extent == 0 and result.added == 0
 
   Roster {}
 }
@@ -97,6 +97,7 @@ pub fn Roster.add(edit self) -> Candidate {
   claim result.number == old @added and @added == old @added + 1 and @size == old @size + 1
   claim @extent == if old @size < old @extent { old @extent } else { old @extent + 1 }
   claim @position_of(result) is some(taken) and not (old self).is_taken(taken)
+  claim @position_of(result) is some(taken) and every p in 0..taken { (old self).is_taken(p) }
   claim every p: Position {
     @is_taken(p) == ((old self).is_taken(p) or @position_of(result) == p)
   }
@@ -106,6 +107,7 @@ pub fn Roster.add(edit self) -> Candidate {
   }
 
   if @size == layout.max_positions or @added == max_additions { out_of_room() }
+  proof gaps_are_counted(self)
   position = if @size < @extent { @first_gap_from(0) } else { @extent }
   is_new_seat = position == @seats.size
   slot = if is_new_seat { u32(position) } else { @seats[position].slot[0] }

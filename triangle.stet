@@ -39,6 +39,16 @@ pub type Triangle<R: Plain> { roster: Roster, grid: Grid<R> }
       if (old self).has_retired(candidate) { @has_retired(candidate) }
     }
   }
+  // Only compaction moves a candidate.
+  claim every pub method except [get, compact] {
+    every candidate: Candidate {
+      if (old self).has(candidate) and @has(candidate) {
+        @seat_of(candidate) == (old self).seat_of(candidate)
+      }
+    }
+  }
+  // Only an addition uses up a number.
+  claim every pub method except [get, add] { @roster.added == old @roster.added }
 
 // A pair's result. It's none if the pair has none yet, or isn't a pair of current candidates.
 pub spec fn Triangle.result_of(self, a: Candidate, b: Candidate) -> R? {
@@ -74,7 +84,7 @@ pub spec fn Triangle.has_retired(self, candidate: Candidate) -> Bool {
 pub fn Triangle.new(blank: R, room_for: CandidateCount = 0) -> Triangle<R> {
   claim never panics
   claim terminates
-  claim result.size() == 0 and result.gap_count() == 0
+  claim result.size() == 0 and result.gap_count() == 0 and result.roster.added == 0
 
   Triangle { roster: Roster.new(), grid: Grid.new(blank, room_for) }
 }
@@ -122,6 +132,8 @@ pub fn Triangle.add(edit self) -> Candidate {
     @position(result) < (old self).size() + (old self).gap_count()
   }
 
+  claim every position in 0..@seat_of(result) { (old @roster).is_taken(position) }
+  claim result.number == old @roster.added and @roster.added == old @roster.added + 1
   claim every other: Candidate { @result_of(result, other) is none }
   claim every other: Candidate { other == result or @has(other) == (old self).has(other) }
   claim every a: Candidate, b: Candidate { identical(@result_of(a, b), (old self).result_of(a, b)) }
@@ -196,11 +208,21 @@ pub fn Triangle.compact(edit self) {
   claim @gap_count() == 0 and @size() == (old self).size()
   claim every candidate: Candidate { @has(candidate) == (old self).has(candidate) }
   claim every a: Candidate, b: Candidate { identical(@result_of(a, b), (old self).result_of(a, b)) }
+  claim has_moved_only_last(old @roster, @roster)
 
   while @roster.size < @roster.extent {
     decreases @roster.extent
 
     @close_some_gaps()
+  }
+}
+
+// Whether nobody has moved whose position is still needed once there are no gaps.
+spec fn has_moved_only_last(before: Roster, after: Roster) -> Bool {
+  every candidate: Candidate {
+    if before.position_of(candidate) is some(position) and position < before.size {
+      after.position_of(candidate) == position
+    }
   }
 }
 
@@ -212,6 +234,7 @@ fn Triangle.close_some_gaps(edit self) {
   claim @size() == (old self).size() and @roster.added == old @roster.added
   claim every candidate: Candidate { @has(candidate) == (old self).has(candidate) }
   claim every a: Candidate, b: Candidate { identical(@result_of(a, b), (old self).result_of(a, b)) }
+  claim has_moved_only_last(old @roster, @roster)
 
   var moves = [Move { from: address_of(0), to: address_of(0) }; max_moves]
   count = reseat_some(edit @roster, edit moves)
@@ -237,12 +260,14 @@ fn reseat_some(edit roster: Roster, edit moves: [Move; max_moves]) -> Size {
   claim never panics
   claim result <= max_moves and roster.extent < old roster.extent
   claim has_reseated(old roster, roster, moves[..result])
+  claim has_moved_only_last(old roster, roster)
 
   var count = 0, gap = 0
   while roster.size < roster.extent and count < max_moves {
     decreases roster.extent
     invariant 0 <= count <= max_moves and roster.extent + count <= old roster.extent
     invariant has_reseated(old roster, roster, moves[..count])
+    invariant has_moved_only_last(old roster, roster)
     invariant 0 <= gap <= roster.extent and every p in 0..gap { roster.is_taken(p) }
     invariant every move in moves[..count] {
       move.to.position() <= gap and roster.is_taken(move.to.position())
