@@ -98,6 +98,8 @@ pub fn list_missing(pairs: Triangle<Likeness>, limit: Size?) -> List<(Candidate,
   pairs.missing(limit)
 }
 
+pub fn list_candidates(pairs: Triangle<Likeness>) -> List<Candidate> { pairs.candidates() }
+
 pub fn list_partners(pairs: Triangle<Likeness>, candidate: Candidate) -> List<Candidate> {
   pairs.missing_partners(candidate)
 }

@@ -83,13 +83,29 @@ pub fn Roster.address(self, candidate: Candidate) -> Address? {
 pub fn Roster.is_taken(self, position: Position) -> Bool { is_among(@taken, position) }
 
 pub fn Roster.candidates(self) -> List<Candidate> {
+  claim result.size == @size and @are_seated_below(result, @extent)
+
   var all = List<Candidate>()
   all.reserve_exact(@size)
   for position in 0..@extent {
+    invariant all.size == taken_below(@taken, position) and @are_seated_below(all, position)
+
     if @is_taken(position) { all.push(@seats[position]) }
   }
 
   all
+}
+
+// Whether a list has just the candidates below position `end`, in order of position.
+pub spec fn Roster.are_seated_below(self, all: [Candidate], end: Int) -> Bool {
+  (every candidate: Candidate {
+    all.has(candidate) == (@position_of(candidate) is some(position) and position < end)
+  })
+    and every j in 0..all.size {
+      every i in 0..j {
+        (@position_of(all[i]) else -1) < (@position_of(all[j]) else -1)
+      }
+    }
 }
 
 // Seats a new candidate in the lowest gap, or at the end if there's none.

@@ -117,6 +117,11 @@ pub fn Triangle.has(self, candidate: Candidate) -> Bool {
 pub fn Triangle.candidates(self) -> List<Candidate> {
   claim never panics
   claim terminates
+  claim result.size == @size()
+  claim every candidate: Candidate { result.has(candidate) == @has(candidate) }
+  claim every j in 0..result.size {
+    every i in 0..j { @seat_of(result[i]) < @seat_of(result[j]) }
+  }
 
   @roster.candidates()
 }
