@@ -2,7 +2,7 @@
 // it's called with, so this calls each method of a triangle.
 
 import ./roster
-import ./triangle { Candidate, CandidateCount, Triangle }
+import ./triangle { Candidate, CandidateCount, Refusal, Triangle }
 
 pub data Likeness { score: F32, flags: u8 }
 
@@ -12,6 +12,7 @@ pub fn look_up(pairs: Triangle<Likeness>, a: Candidate, b: Candidate) -> Likenes
   claim never panics
   claim terminates
   claim succeeds == pairs.is_pair(a, b)
+  claim if fails Refusal(why) { why == pairs.refusal_for(a, b) }
   claim if succeeds {
     identical(result, pairs.result_of(a, b)) and identical(result, pairs.result_of(b, a))
   }

@@ -63,6 +63,12 @@ pub spec fn Triangle.is_pair(self, a: Candidate, b: Candidate) -> Bool {
   a != b and @has(a) and @has(b)
 }
 
+// The reason that's given for two candidates that aren't a pair.
+pub spec fn Triangle.refusal_for(self, a: Candidate, b: Candidate) -> Refusal {
+  if not @has(a) { return :retired(a) }
+  if @has(b) { :paired_with_itself(a) } else { :retired(b) }
+}
+
 // Whether this is a pair of current candidates that has no result. So that a pair is only missing
 // once, `a` has to be the one at the lower position.
 pub spec fn Triangle.is_missing(self, a: Candidate, b: Candidate) -> Bool {
@@ -154,6 +160,7 @@ pub fn Triangle.retire(edit self, candidate: Candidate) fails Refusal {
   claim never panics
   claim terminates
   claim succeeds == (old self).has(candidate)
+  claim if fails Refusal(why) { why == :retired(candidate) }
   claim if succeeds { @has_retired(candidate) }
   claim if fails { identical(self, old self) } else { @gap_count() == (old self).gap_count() + 1 }
 
@@ -175,6 +182,7 @@ pub fn Triangle.retire(edit self, candidate: Candidate) fails Refusal {
 pub fn Triangle.merge(edit self, kept: Candidate, absorbed: Candidate, combine: fn(R, R) -> R)
     fails Refusal {
   claim succeeds == (old self).is_pair(kept, absorbed)
+  claim if fails Refusal(why) { why == (old self).refusal_for(kept, absorbed) }
   claim if fails { identical(self, old self) }
   claim if succeeds { @has_retired(absorbed) }
   claim if succeeds {
@@ -308,6 +316,7 @@ pub fn Triangle.set(edit self, a: Candidate, b: Candidate, record: R) fails Refu
   claim never panics
   claim terminates
   claim succeeds == (old self).is_pair(a, b)
+  claim if fails Refusal(why) { why == (old self).refusal_for(a, b) }
   claim if fails { identical(self, old self) } else { identical(@roster, old @roster) }
   claim every c: Candidate, d: Candidate {
     spec is_changed = succeeds and ((c == a and d == b) or (c == b and d == a))
@@ -325,6 +334,7 @@ pub fn Triangle.clear(edit self, a: Candidate, b: Candidate) fails Refusal {
   claim never panics
   claim terminates
   claim succeeds == (old self).is_pair(a, b)
+  claim if fails Refusal(why) { why == (old self).refusal_for(a, b) }
   claim if fails { identical(self, old self) } else { identical(@roster, old @roster) }
   claim every c: Candidate, d: Candidate {
     spec is_changed = succeeds and ((c == a and d == b) or (c == b and d == a))
@@ -345,6 +355,7 @@ pub fn Triangle.each_result<R: Plain, E>(
   visit: fn(Candidate, R) fails E,
 ) fails Refusal | E {
   claim (fails Refusal) == not @has(candidate)
+  claim if fails Refusal(why) { why == :retired(candidate) }
 
   // Each call gets a result and its partner, who sits after all the earlier ones.
   claim before visit_result<R, Candidate>(_, other, record, _) {
@@ -413,6 +424,7 @@ pub fn Triangle.missing_partners(self, candidate: Candidate) -> List<Candidate> 
   claim never panics
   claim terminates
   claim succeeds == @has(candidate)
+  claim if fails Refusal(why) { why == :retired(candidate) }
   claim if succeeds {
     @are_missing_partners(candidate, result, layout.max_positions)
   }
@@ -497,12 +509,15 @@ pub fn Triangle.fill_missing<R: Plain, E>(edit self, compute: fn(Candidate, Cand
 pub fn Triangle.position(self, candidate: Candidate) -> Position fails Refusal {
   claim never panics
   claim terminates
+  claim succeeds == @has(candidate)
+  claim if fails Refusal(why) { why == :retired(candidate) }
 
   @roster.position_of(candidate) else fail :retired(candidate)
 }
 
 fn Triangle.addresses(self, a: Candidate, b: Candidate) -> (Address, Address) fails Refusal {
   claim succeeds == @is_pair(a, b)
+  claim if fails Refusal(why) { why == @refusal_for(a, b) }
   claim if succeeds {
     result == (address_of(@position(a)), address_of(@position(b)))
   }

@@ -208,12 +208,24 @@ fn Both.take_step(edit self, step: Step) {
   }
 }
 
+fn refusal_of(call: fn() fails Refusal) -> Refusal? {
+  call() catch refusal { return refusal }
+  none
+}
+
 fn Both.compare(self) {
   current = @pairs.candidates()
   expect current.map(candidate => candidate.number) == @model.current()
   expect current.all(candidate => @model.seats[@pairs.position(candidate)] == candidate.number)
   expect @pairs.size() == current.size and @pairs.gap_count() == @model.seats.size - current.size
   expect @everyone.all(candidate => @pairs.has(candidate) == @model.has(candidate.number))
+
+  for gone in @everyone.filter(candidate => not @model.has(candidate.number)) {
+    expect refusal_of(() => { _ = @pairs.position(gone) }) == :retired(gone)
+    expect refusal_of(() => { _ = @pairs.missing_partners(gone) }) == :retired(gone)
+    expect refusal_of(() => @pairs.each_result(gone, (_, _) => {})) == :retired(gone)
+    expect refusal_of(() => { _ = @pairs.get(@pick(0), gone) }) == @model.refusal(@pick(0), gone)
+  }
 
   for a in current {
     var results = List<(Candidate, u32)>(), partners = List<Candidate>()
