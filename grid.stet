@@ -4,6 +4,7 @@
 //
 // A claim can't ask about a closure's calls, so it asks about those of visit_result, visit_pair or
 // call_compute, which only pass them on. Their first argument is just there for the claims.
+// proved.stet shows that the closure gets exactly those calls.
 //
 // A function that has a `proved require` has to be private or `internal`. If it were pub, each
 // user's release would prove this whole module again, which test/caller.sh checks for.

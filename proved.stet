@@ -1,8 +1,9 @@
 // This file is only here for its proofs. Generic code is proved for the types and closures that
 // it's called with, so this calls each method of a triangle.
 
+import ./grid
 import ./roster
-import ./triangle { Candidate, CandidateCount, Refusal, Triangle }
+import ./triangle { Candidate, CandidateCount, Position, Refusal, Triangle }
 
 pub data Likeness { score: F32, flags: u8 }
 
@@ -103,4 +104,81 @@ pub fn list_candidates(pairs: Triangle<Likeness>) -> List<Candidate> { pairs.can
 
 pub fn list_partners(pairs: Triangle<Likeness>, candidate: Candidate) -> List<Candidate> {
   pairs.missing_partners(candidate)
+}
+
+// The triangle's claims about a closure's calls are written about those of a helper. The rest of
+// this file shows that they're the same calls.
+
+// Each helper calls the closure once, with its own arguments, and ends as the closure does.
+pub fn pass_result(
+  position: Position,
+  other: Candidate,
+  record: Likeness,
+  stops: Bool,
+  edit calls: List<(Candidate, Likeness)>,
+) {
+  claim identical(calls, old calls + [(other, record)]) and fails == stops
+
+  grid.visit_result(position, other, record, (label, given) => {
+    calls.push((label, given))
+    if stops { fail Stopped {} }
+  })
+}
+
+pub fn pass_pair(
+  positions: (Position, Position),
+  pair: (Candidate, Candidate),
+  stops: Bool,
+  edit calls: List<(Candidate, Candidate)>,
+) {
+  claim calls == old calls + [pair] and fails == stops
+
+  grid.visit_pair(positions, pair.0, pair.1, (low, high) => {
+    calls.push((low, high))
+    if stops { fail Stopped {} }
+  })
+}
+
+pub fn pass_question(
+  positions: (Position, Position),
+  pair: (Candidate, Candidate),
+  answer: Likeness?,
+  edit calls: List<(Candidate, Candidate)>,
+) -> Likeness {
+  claim calls == old calls + [pair]
+  claim identical(answer, if succeeds { some(result) } else { none })
+
+  grid.call_compute(positions, pair.0, pair.1, (low, high) => {
+    calls.push((low, high))
+    answer else fail Stopped {}
+  })
+}
+
+// Each method calls its closure as often as its helper, so no call goes round the helper.
+pub fn count_missing(pairs: Triangle<Likeness>) -> Int {
+  claim result == grid.visit_pair<Candidate>.calls.size
+
+  var count = 0
+  pairs.each_missing((_, _) => { count += 1 })
+  count
+}
+
+pub fn count_results(pairs: Triangle<Likeness>, candidate: Candidate) -> Int {
+  claim if succeeds { result == grid.visit_result<Likeness, Candidate>.calls.size }
+
+  var count = 0
+  pairs.each_result(candidate, (_, _) => { count += 1 })
+  count
+}
+
+pub fn count_questions(edit pairs: Triangle<Likeness>, answer: Likeness) -> Int {
+  claim result == grid.call_compute<Likeness, Candidate>.calls.size
+
+  var count = 0
+  pairs.fill_missing((_, _) => {
+    count += 1
+    answer
+  })
+
+  count
 }

@@ -88,6 +88,18 @@ test "a walk stops at its closure's first failure, and refuses a retired candida
   expect pairs.each_result(all[9], (_, _) => {}) fails Refusal.retired(_)
 }
 
+test "a visit of the missing pairs stops at its closure's first failure" {
+  (pairs, _) = with_candidates(16)
+  last = each(1, 28, 29, 92, 120)
+  var calls = 0
+  expect pairs.each_missing((_, _) => {
+    calls += 1
+    if calls >= last { fail Found { number: calls } }
+  }) fails Found { .. }
+
+  expect calls == last
+}
+
 test "no pair is missing among fewer than two candidates" {
   (pairs, _) = with_candidates(each(0, 1))
   expect pairs.missing().is_empty() and pairs.missing_count() == 0
