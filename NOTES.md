@@ -1,6 +1,11 @@
 # Notes
 
 ## Open questions
+- **Must a triangle refuse another triangle's candidates?** It can't tell them from its own, so
+  `x.set(c, d, r)` with two of y's may store r for one of x's pairs. A candidate that was added after
+  a snapshot is mistaken in the same way once the snapshot is restored. To refuse those, `add` would
+  need an id from the caller, or the package a grant of `Random`. The rules below assume that a
+  triangle is only given its own candidates.
 - **What does a merge do to the results?** SPEC.md doesn't say. Here one candidate is kept and the
   other is retired. The kept one gains each result that only the other had, and where both have
   one, the caller's function decides. The result of the two with each other is dropped.

@@ -40,7 +40,11 @@ demo/main.stet goes through a whole design round. Build it with `stet build demo
 A record can be any plain type. A `Candidate` stays valid through compaction, and its `number` counts
 the additions from 0, so it can index a list of your own. A call that's given a retired candidate,
 or the same one twice, fails with a `Refusal`, so a late result can't land on a newcomer. Nothing
-ties a candidate to its triangle, so don't use it with another.
+ties a candidate to its triangle, so don't use it with another, or with a copy from before it was
+added. That one may silently take it for a candidate of its own.
+
+If the closure of `each_result` makes a call that can be refused, such as `get`, Stet won't let one
+`catch e` stand for both refusals. Catch the closure's inside it.
 
 ## Memory and speed
 Each pair is stored once, in tiles of 8 x 8 that layout.stet describes, and takes its record and one

@@ -5,7 +5,8 @@ part proofs/roster
 import ./layout { Address, Lanes, Position, PositionCount, address_of, band_size, is_among }
 
 // Stands for one candidate, wherever it's stored. Nothing ties it to one triangle, so use it only
-// with the triangle that it came from, or a copy of that.
+// with the triangle that it came from, or a copy that was made after it was added. Any other may
+// take it for one of its own candidates.
 pub type Candidate {
   // How many candidates were added before this one. No number is used twice.
   pub readonly number: Size,
