@@ -78,12 +78,15 @@ result, keep the other `Candidate` in your variable, as bench/campaign.stet does
   edit through `get` change that pair and no other.
 - Compaction closes every gap, keeps every candidate, and allocates nothing. Each pair keeps its
   result exactly, and one that had none still has none.
-- A new candidate takes a retired position when there is one, has no results, and changes nobody's.
+- Only compaction moves a candidate, and only one whose position is at least `size()`.
+- A new candidate takes the next number, and the lowest retired position when there is one. It has no
+  results, and changes nobody's.
+- `candidates` lists each current candidate once, in order of position, and `size` is their number.
 - Retiring a candidate leaves the other pairs alone. So does a merge, apart from giving the kept
   candidate the results that are described above.
-- A retired candidate never comes back. `get`, `set`, `clear`, `retire`, `merge`, `each_result` and
-  `missing_partners` refuse exactly a retired or unknown candidate, or a pair of one with itself,
-  and then change nothing.
+- A retired candidate never comes back. `get`, `set`, `clear`, `retire`, `merge`, `position`,
+  `each_result` and `missing_partners` refuse exactly a candidate for which `has` is false, or a pair
+  of one with itself. They then say which candidate and why, and change nothing.
 - `each_result` gives each of a candidate's results once, with the right partner, in order of
   position, and gives nothing else. It only stops short if your closure fails.
 - `missing` and `each_missing` give exactly the current pairs with no result, each once, and
@@ -93,25 +96,27 @@ result, keep the other `Candidate` in your variable, as bench/campaign.stet does
   each answer for the pair that it was computed for, and stores nothing else. That holds even if
   your closure fails, and otherwise nothing is left missing.
 - No call panics or loops forever, unless your closure does or memory runs out. The one exception is
-  checked as it runs: `add` panics if there are 2^24 candidates already, or 2^56 have been added.
+  `add`, which only panics if there are 2^24 candidates already, or 2^56 have been added.
 
 ### Where the proofs stop
 - They're checked for a record of an F32 and a u8, and for the closures that proved.stet passes. Some
   are also checked for the demo's and the benchmarks'. To prove a rule for your own record or
   closure, put a claim on your function that calls the package.
 - A claim can't name a closure's calls. So those of `each_result`, `each_missing` and `fill_missing`
-  are about the calls of a one-line helper that passes its arguments on. That the helpers do so, and
-  that nothing else calls your closure, is only tested.
+  are about the calls of a one-line helper that passes its arguments on. proved.stet proves that
+  the helpers do so, and that nothing else calls the closure, for closures that record their calls.
+- They don't say that another triangle's candidate is refused, and it may not be.
 - `stet add` still warns of about 70 unproved guards and two calls of `panic`, because it doesn't use
   the claims. Those guards stay in your program, and the proofs show that they don't fail.
   `stet prove deps` checks that again on your machine.
 
 ## What's only tested
 - tests/model.tests compares every method with a Map of pairs, over generated steps. Only that and
-  the examples check `candidates`, which position a candidate is given or moved to, the order of the
-  missing pairs, and that a limit gives the first of them.
-- tests/memory.tests checks that the buffer never moves up to `room_for` candidates, and how much
-  memory that reserves.
+  the examples check which gap compaction moves a candidate to, the order of the missing pairs, that
+  a limit gives the first of them, and that `merge` calls `combine` just once for each result that
+  both have.
+- tests/memory.tests checks that the buffer never moves up to `room_for` candidates, that a copy's
+  moves at most once, and how much memory `new` reserves.
 - test/caller.sh adds the package to an outside program with its own record and closures, and
   builds, releases and runs that. test/caller_claim.sh has such a program prove a claim of its own.
 - test/large.sh checks every record of 10,000 candidates after each compaction, and test/campaign.sh
