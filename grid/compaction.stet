@@ -68,6 +68,7 @@ inline fn Grid.sweep(edit self, moves: [Move], extent: PositionCount) {
 
   rows_ahead = 1 + prefetch_distance / max(moves.size, 1)
   for row in 0..layout.bands_for(extent) {
+    // The earlier rows have the records of every move.
     invariant has_swept(old @records, @records, moves, extent, row, 0)
 
     ahead = layout.tile_below(layout.tiles_for(row), row, rows_ahead) * tile_size
@@ -152,7 +153,6 @@ inline fn Grid.move_column(edit self, move: Move, row: Band) {
   for k in 0..band_size {
     proof {
       rows_have_records(self, move.from.band())
-      pair_has_tile(self, move.to.position(), layout.position_at(row, k))
       layout.index_in_row(move.from, row, k)
       layout.index_in_column(move.to, row, k)
       copy_goes_on(
@@ -177,6 +177,7 @@ inline fn Grid.copy_among(edit self, moves: [Move]) {
   claim has_copied_among(old @records, @records, moves, moves.size, 0)
 
   for i, later in moves {
+    // Each pair of the earlier moves has its record.
     invariant has_copied_among(old @records, @records, moves, i, 0)
 
     for j, earlier in moves[..i] {

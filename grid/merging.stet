@@ -95,6 +95,8 @@ inline fn Grid.hand_over_strip(
 
     lane = take_lowest(edit rest)
     spec other = layout.position_at(band, lane)
+
+    // The two indexes below are those of the pairs that `from` and `to` have with `other`.
     proof {
       layout.strip_has_cell(from, band, given, lane)
       layout.strip_has_cell(to, band, given, lane)
@@ -114,11 +116,14 @@ inline fn Grid.hand_over_strip(
   }
 
   if gained != 0 { @backlog.remove_strip(to, band, gained) }
+
+  // Only the pairs that gained a result have lost their marks.
   prove every a: Position, b: Position {
     spec is_gained = is_in_strip(to, band, a, b) and (gained & lane_bit(partner_of(to, a, b))) != 0
     @lacks(a, b) == ((old self).lacks(a, b) and not is_gained)
   }
 
+  // The claim is about a pair in either order.
   prove every other: Position { cell_of(to, other) == cell_of(other, to) }
 }
 

@@ -49,7 +49,6 @@ proof fn mask_is_replaced(masks: [u64], open_tiles: [Int], row: Band, tile: Tile
   after = masks.with_item_at(tile, mask)
   counts = open_tiles.with_item_at(row, open_tiles[row] + Int(mask != 0) - Int(masks[tile] != 0))
   prove every other in 0..open_tiles.size { is_row_right(after, other, counts[other]) } by {
-    layout.rows_are_in_order(other, row)
     open_differs_at(masks, after, tile, tiles_for(other), tiles_for(other) + other + 1)
   }
 }
@@ -70,7 +69,6 @@ proof fn rows_are_added(masks: [u64], open_tiles: [Int], more: [u64], counts: [I
 
   prove every row in 0..counts.size { is_row_right(more, row, counts[row]) } by {
     (first, end) = (tiles_for(row), tiles_for(row) + row + 1)
-    layout.rows_are_in_order(row, counts.size)
     layout.rows_are_in_order(row, open_tiles.size)
     if row >= open_tiles.size { open_bounds(more, first, end) }
   }

@@ -152,7 +152,6 @@ proof fn strip_has_results<R: Plain>(
       has_bit(found, cell_of(position, other).place) == grid.has_result(position, taken, other)
     }
   } by {
-    unfold Backlog.has_pair
     layout.strip_has_only(position, band, taken[band], position, other)
   }
 }
@@ -190,8 +189,6 @@ proof fn strip_goes_on<R: Plain>(
   claim grid.is_strip_rest(position, taken, band, found, place + 1, other + 1)
 
   layout.place_has_partner(position, band, taken[band], place)
-  layout.strip_has_cell(position, band, taken[band], other % band_size)
-  result_is_in_cell(grid, position, other, strip.tile, place)
   prove every p: Position {
     spec its = cell_of(position, p).place
     if p / band_size == band {
