@@ -6,15 +6,6 @@
   a snapshot is mistaken in the same way once the snapshot is restored. To refuse those, `add` would
   need an id from the caller, or the package a grant of `Random`. The rules below assume that a
   triangle is only given its own candidates.
-- **What does a merge do to the results?** SPEC.md doesn't say. Here one candidate is kept and the
-  other is retired. The kept one gains each result that only the other had, and where both have
-  one, the caller's function decides. The result of the two with each other is dropped.
-- **May the buffer move as it grows?** The records are one allocation, sized by `room_for`. Adding
-  more candidates than that isn't refused: the buffer may be copied to a larger one, and both exist
-  for that moment. A copy of a triangle also moves once, to get its room back. Filling the whole
-  room in `new` would prevent that, but unused room would then take real memory.
-- **Must compaction keep the candidates in order?** It doesn't here. It fills each gap with the
-  last candidate, so its work grows with the gaps and not with the whole triangle.
 
 ## Rules that must always hold
 1. Asking for a pair in either order reaches the same bytes, and no two pairs share any.
@@ -30,6 +21,13 @@
 8. A walk gives each of a candidate's results once, with the right partner.
 
 ## Other rules
+- A merge keeps one candidate and retires the other. The kept one gains each result that only the
+  other had, and where both have one, the caller's function decides. The result of the two with each
+  other is dropped.
+- Adding more than `room_for` candidates isn't refused. The buffer may then be copied to a larger
+  one, and both exist for that moment.
+- `new` reserves its room and must not fill it, so that unused room takes no real memory.
+- Compaction needn't keep the candidates in order. It fills each gap with the last candidate.
 - A new candidate takes the lowest retired position.
 - A retired position stays a gap until it's taken or compacted, even if it's the last one.
 - A retired candidate's records can't be reached, but their bytes aren't wiped.
