@@ -39,7 +39,7 @@ pub fn overwrite(edit pairs: Triangle<Likeness>, a: Candidate, b: Candidate, val
 pub data Stopped {}
 
 pub type Change =
-  | start(Likeness, CandidateCount)
+  | start(Likeness, CandidateCount, u32)
   | add
   | retire(Candidate)
   | merge(Candidate, Candidate)
@@ -55,7 +55,7 @@ pub fn apply(edit pairs: Triangle<Likeness>, change: Change) {
   claim terminates
 
   match change {
-    :start(blank, room_for) => pairs = Triangle.new(blank, room_for)
+    :start(blank, room_for, id) => pairs = Triangle.new(blank, room_for, id)
     :add => _ = pairs.add()
     :retire(candidate) => pairs.retire(candidate)
     // The order of this closure's arguments matters, so the proof covers that too.

@@ -28,6 +28,8 @@ const nobody = -1
 const max_additions = 1 << 56
 
 pub type Roster {
+  // The triangle's id.
+  pub readonly id: u32,
   // By position. A vacant seat remembers its last candidate, and hands that one's slot to the next.
   // Those from `extent` on are vacant, and are kept for their slots.
   pub readonly seats: List<Candidate> = [],
@@ -59,10 +61,10 @@ pub type Roster {
   }
   claim @size <= @extent and @size == taken_below(@taken, @extent)
 
-pub fn Roster.new() -> Roster {
-  claim result.size == 0 and result.extent == 0 and result.added == 0
+pub fn Roster.new(id: u32) -> Roster {
+  claim result.id == id and result.size == 0 and result.extent == 0 and result.added == 0
 
-  Roster {}
+  Roster { id }
 }
 
 // Returns none if the candidate has been retired.

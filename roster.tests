@@ -1,5 +1,5 @@
 fn roster_of(count: Size) -> Roster {
-  var roster = Roster.new()
+  var roster = Roster.new(id: 0)
   for _ in 0..count { _ = roster.add() }
   roster
 }
@@ -18,7 +18,7 @@ test "a new candidate takes the lowest gap, and then the end" {
 }
 
 test "a retired candidate isn't mistaken for the one that takes its position" {
-  var roster = Roster.new()
+  var roster = Roster.new(id: 0)
   first = roster.add()
   roster.vacate(0)
   expect roster.position_of(first) is none

@@ -33,6 +33,8 @@ pub type Triangle<R: Plain> { roster: Roster, grid: Grid<R> }
   claim @grid.bands == layout.bands_for(@roster.extent)
   // Only pairs of current candidates are marked as missing.
   claim @grid.marks_only(@roster.taken)
+  // The id never changes.
+  claim every pub method except [get] { @id() == (old self).id() }
   // A retired candidate never comes back.
   claim every pub method except [get] {
     every candidate: Candidate {
@@ -87,12 +89,21 @@ pub spec fn Triangle.has_retired(self, candidate: Candidate) -> Bool {
 // The buffer stays where it is for as long as there are at most `room_for` candidates. With more,
 // it's copied to a larger one as a List would be. A copy of a triangle starts with no spare room,
 // so its buffer moves once, when it first needs some.
-pub fn Triangle.new(blank: R, room_for: CandidateCount = 0) -> Triangle<R> {
+pub fn Triangle.new(blank: R, room_for: CandidateCount = 0, id: u32 = 0) -> Triangle<R> {
   claim never panics
   claim terminates
   claim result.size() == 0 and result.gap_count() == 0 and result.roster.added == 0
+  claim result.id() == id
 
-  Triangle { roster: Roster.new(), grid: Grid.new(blank, room_for) }
+  Triangle { roster: Roster.new(id), grid: Grid.new(blank, room_for) }
+}
+
+// The id that `new` was given. A copy has the same one.
+pub fn Triangle.id(self) -> u32 {
+  claim never panics
+  claim terminates
+
+  @roster.id
 }
 
 // The number of candidates.
