@@ -3,6 +3,7 @@
 
 import random
 import triangle { Candidate, Refusal, Triangle }
+import ./helpers { refusal_of }
 
 // A u8 picks one of the candidates that were ever added, so it may be a retired one.
 type Step =
@@ -206,11 +207,6 @@ fn Both.take_step(edit self, step: Step) {
       }
     }
   }
-}
-
-fn refusal_of(call: fn() fails Refusal) -> Refusal? {
-  call() catch refusal { return refusal }
-  none
 }
 
 fn Both.compare(self) {
