@@ -36,6 +36,14 @@ pub fn overwrite(edit pairs: Triangle<Likeness>, a: Candidate, b: Candidate, val
   if edit pairs.get(a, b) is some(record) { record = value }
 }
 
+// Triangles with different ids never share a candidate, whatever has happened to either. `home` may
+// be an earlier state, so this covers a candidate that it has since retired. The methods' own
+// claims say that a candidate for which `has` is false reads and changes nothing.
+pub proof fn strangers_stay_out(home: Triangle<Likeness>, other: Triangle<Likeness>) {
+  require home.id() != other.id()
+  claim every candidate: Candidate { not (home.has(candidate) and other.has(candidate)) }
+}
+
 pub data Stopped {}
 
 pub type Change =
