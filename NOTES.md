@@ -1,11 +1,7 @@
 # Notes
 
 ## Open questions
-- **Must a triangle refuse another triangle's candidates?** It can't tell them from its own, so
-  `x.set(c, d, r)` with two of y's may store r for one of x's pairs. A candidate that was added after
-  a snapshot is mistaken in the same way once the snapshot is restored. To refuse those, `add` would
-  need an id from the caller, or the package a grant of `Random`. The rules below assume that a
-  triangle is only given its own candidates.
+None.
 
 ## Rules that must always hold
 1. Asking for a pair in either order reaches the same bytes, and no two pairs share any.
@@ -19,6 +15,8 @@
 7. The buffer of records never moves while there are at most `room_for` candidates, except that a
    copy's may move once.
 8. A walk gives each of a candidate's results once, with the right partner.
+9. A candidate from a triangle with another id never reads or changes anything here. A triangle's id
+   never changes.
 
 ## Other rules
 - A merge keeps one candidate and retires the other. The kept one gains each result that only the

@@ -24,7 +24,8 @@ demo/main.stet goes through a whole design round. Build it with `stet build demo
 
 | Call | What it does |
 |-|-|
-| `new(blank, room_for)` | Makes an empty triangle. `blank` is any record, and only fills unused memory. |
+| `new(blank, room_for, id)` | Makes an empty triangle. `blank` is any record, and only fills unused memory. The other two are 0 if they're left out. |
+| `id()` | Returns the id, which is a u32. It never changes, and a copy has the same one. |
 | `add()` | Returns a new candidate with no results, in a retired position if there is one. |
 | `retire(c)` | Removes a candidate and its results, and leaves a gap. |
 | `merge(kept, absorbed, combine)` | Retires `absorbed` and gives its results to `kept`. `combine` decides where both have one. |
@@ -39,12 +40,25 @@ demo/main.stet goes through a whole design round. Build it with `stet build demo
 
 A record can be any plain type. A `Candidate` stays valid through compaction, and its `number` counts
 the additions from 0, so it can index a list of your own. A call that's given a retired candidate,
-or the same one twice, fails with a `Refusal`, so a late result can't land on a newcomer. Nothing
-ties a candidate to its triangle, so don't use it with another, or with a copy from before it was
-added. That one may silently take it for a candidate of its own.
+or the same one twice, fails with a `Refusal`, so a late result can't land on a newcomer. Don't use
+a candidate with a copy from before it was added, which may silently take it for one of its own.
 
 If the closure of `each_result` makes a call that can be refused, such as `get`, Stet won't let one
 `catch e` stand for both refusals. Catch the closure's inside it.
+
+## A triangle for each target
+Give each triangle its own id, and it refuses the others' candidates with `:from_another_triangle`,
+whether or not they've been retired at home. If both of a call's candidates are bad, the first is
+named.
+
+    var targets = List.filled_by(2, target => Triangle<Int>.new(0, id: u32(target + 1)))
+    (c, d) = (targets[1].add(), targets[1].add())
+    targets[0].set(c, d, 7) catch refusal {
+      Console.print("{refusal}")  // candidate 0 belongs to another triangle
+    }
+
+Triangles with the same id can't be told apart, so one may silently take the other's candidate for
+its own. That goes for all that are made with no id, and for copies, such as those of `List.filled`.
 
 ## Memory and speed
 Each pair is stored once, in tiles of 8 x 8 that layout.stet describes, and takes its record and one
@@ -87,6 +101,8 @@ result, keep the other `Candidate` in your variable, as bench/campaign.stet does
 - A retired candidate never comes back. `get`, `set`, `clear`, `retire`, `merge`, `position`,
   `each_result` and `missing_partners` refuse exactly a candidate for which `has` is false, or a pair
   of one with itself. They then say which candidate and why, and change nothing.
+- Triangles with different ids never have a candidate in common, and no call changes an id. So those
+  calls refuse a candidate from a triangle with another id, and they give that as the reason.
 - `each_result` gives each of a candidate's results once, with the right partner, in order of
   position, and gives nothing else. It only stops short if your closure fails.
 - `missing` and `each_missing` give exactly the current pairs with no result, each once, and
@@ -105,7 +121,7 @@ result, keep the other `Candidate` in your variable, as bench/campaign.stet does
 - A claim can't name a closure's calls. So those of `each_result`, `each_missing` and `fill_missing`
   are about the calls of a one-line helper that passes its arguments on. proved.stet proves that
   the helpers do so, and that nothing else calls the closure, for closures that record their calls.
-- They don't say that another triangle's candidate is refused, and it may not be.
+- They don't say that a candidate of another triangle with the same id is refused, and it may not be.
 - `stet add` still warns of about 70 unproved guards and two calls of `panic`, because it doesn't use
   the claims. Those guards stay in your program, and the proofs show that they don't fail.
   `stet prove deps` checks that again on your machine.

@@ -21,10 +21,12 @@ pub fn look_up(pairs: Triangle<Likeness>, a: Candidate, b: Candidate) -> Likenes
   if pairs.get(a, b) is some(record) { record } else { none }
 }
 
-// An edit through `get` is seen in both orders, and by no other pair.
+// An edit through `get` is seen in both orders, and changes nothing else.
 pub fn overwrite(edit pairs: Triangle<Likeness>, a: Candidate, b: Candidate, value: Likeness) {
   claim never panics
   claim terminates
+  claim pairs.id() == (old pairs).id()
+  claim every c: Candidate { pairs.has(c) == (old pairs).has(c) }
   claim every c: Candidate, d: Candidate {
     spec was = (old pairs).result_of(c, d)
     spec is_changed = succeeds and was is not none and ((c == a and d == b) or (c == b and d == a))
@@ -42,6 +44,25 @@ pub fn overwrite(edit pairs: Triangle<Likeness>, a: Candidate, b: Candidate, val
 pub proof fn strangers_stay_out(home: Triangle<Likeness>, other: Triangle<Likeness>) {
   require home.id() != other.id()
   claim every candidate: Candidate { not (home.has(candidate) and other.has(candidate)) }
+}
+
+// A stranger is refused as one, and nobody else is. The other methods claim to give the same reason
+// as `position`.
+pub fn locate(
+  home: Triangle<Likeness>,
+  other: Triangle<Likeness>,
+  candidate: Candidate,
+) -> Position {
+  require home.has(candidate)
+  claim if fails Refusal(why) {
+    if home.id() == other.id() {
+      why == :retired(candidate)
+    } else {
+      why == :from_another_triangle(candidate)
+    }
+  }
+
+  other.position(candidate)
 }
 
 pub data Stopped {}

@@ -4,9 +4,8 @@ part proofs/roster
 
 import ./layout { Address, Lanes, Position, PositionCount, address_of, band_size, is_among }
 
-// Stands for one candidate, wherever it's stored. Nothing ties it to one triangle, so use it only
-// with the triangle that it came from, or a copy that was made after it was added. Any other may
-// take it for one of its own candidates.
+// Stands for one candidate, wherever it's stored. A triangle with another id refuses it. One with
+// the same id may take it for one of its own, and so may a copy that was made before it was added.
 pub type Candidate {
   // How many candidates were added before this one. No number is used twice.
   pub readonly number: Size,
@@ -14,6 +13,8 @@ pub type Candidate {
   // It's an array so that a caller's Candidate variable stays in memory. A walk that keeps the best
   // candidate so far then gets a branch in place of conditional moves, and takes half the time.
   slot: [u32; 1],
+  // The id of the triangle that it was added to.
+  home: u32,
 }
 
 pub Candidate is Equal
@@ -56,6 +57,7 @@ pub type Roster {
   claim every position, seat in @seats {
     seat.slot[0] < @entries.size and @entries[seat.slot[0]].address.position() == position
   }
+  claim every seat in @seats { seat.home == @id }
   claim every position: Position {
     if is_among(@taken, position) { position < @extent and @seats[position].number < @added }
   }
@@ -67,7 +69,10 @@ pub fn Roster.new(id: u32) -> Roster {
   Roster { id }
 }
 
-// Returns none if the candidate has been retired.
+// Whether a candidate is from a triangle with another id.
+pub fn Roster.is_stranger(self, candidate: Candidate) -> Bool { candidate.home != @id }
+
+// Returns none if the candidate has been retired, or is a stranger.
 pub fn Roster.position_of(self, candidate: Candidate) -> Position? {
   claim if result is some(found) { @is_taken(found) and @seats[found] == candidate }
 
@@ -79,6 +84,7 @@ pub fn Roster.position_of(self, candidate: Candidate) -> Position? {
 pub fn Roster.address(self, candidate: Candidate) -> Address? {
   claim if result is some(found) { found == address_of(found.position()) }
 
+  if @is_stranger(candidate) { return none }
   entry = try @entries.get(candidate.slot[0])
   if entry.number == candidate.number { entry.address } else { none }
 }
@@ -130,7 +136,7 @@ pub fn Roster.add(edit self) -> Candidate {
   position = if @size < @extent { @first_gap_from(0) } else { @extent }
   is_new_seat = position == @seats.size
   slot = if is_new_seat { u32(position) } else { @seats[position].slot[0] }
-  candidate = Candidate { number: @added, slot: [slot] }
+  candidate = Candidate { number: @added, slot: [slot], home: @id }
   entry = Entry { number: @added, address: address_of(position) }
   if is_new_seat {
     @seats.push(candidate)

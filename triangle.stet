@@ -17,13 +17,18 @@ pub type Candidate = roster.Candidate
 pub type CandidateCount = layout.PositionCount
 
 // Why a call was refused. A refused call changes nothing.
-pub type Refusal = retired(Candidate) | paired_with_itself(Candidate)
+pub type Refusal =
+  | retired(Candidate)
+  | paired_with_itself(Candidate)
+  | from_another_triangle(Candidate)
 
 Refusal is Shown {
   fn text(self) -> Text {
     match self {
       :retired(candidate) => "candidate {candidate.number} has been retired"
       :paired_with_itself(candidate) => "candidate {candidate.number} has no pair with itself"
+      :from_another_triangle(candidate) =>
+        "candidate {candidate.number} belongs to another triangle"
     }
   }
 }
@@ -67,8 +72,14 @@ pub spec fn Triangle.is_pair(self, a: Candidate, b: Candidate) -> Bool {
 
 // The reason that's given for two candidates that aren't a pair.
 pub spec fn Triangle.refusal_for(self, a: Candidate, b: Candidate) -> Refusal {
-  if not @has(a) { return :retired(a) }
-  if @has(b) { :paired_with_itself(a) } else { :retired(b) }
+  if not @has(a) { return @why_absent(a) }
+  if @has(b) { :paired_with_itself(a) } else { @why_absent(b) }
+}
+
+// The reason that's given for a candidate that isn't here.
+fn Triangle.why_absent(self, candidate: Candidate) -> Refusal {
+  if @roster.is_stranger(candidate) { return :from_another_triangle(candidate) }
+  :retired(candidate)
 }
 
 // Whether this is a pair of current candidates that has no result. So that a pair is only missing
@@ -82,13 +93,14 @@ pub spec fn Triangle.is_missing(self, a: Candidate, b: Candidate) -> Bool {
 
 // Whether a candidate was added to this triangle at some time, and is gone.
 pub spec fn Triangle.has_retired(self, candidate: Candidate) -> Bool {
-  candidate.number < @roster.added and not @has(candidate)
+  not @roster.is_stranger(candidate) and candidate.number < @roster.added and not @has(candidate)
 }
 
 // `blank` can be any record. It only fills unused memory, and is never taken for a result.
 // The buffer stays where it is for as long as there are at most `room_for` candidates. With more,
 // it's copied to a larger one as a List would be. A copy of a triangle starts with no spare room,
 // so its buffer moves once, when it first needs some.
+// Give each triangle its own `id`, and it will refuse the others' candidates.
 pub fn Triangle.new(blank: R, room_for: CandidateCount = 0, id: u32 = 0) -> Triangle<R> {
   claim never panics
   claim terminates
@@ -122,7 +134,7 @@ pub fn Triangle.gap_count(self) -> Size {
   @roster.extent - @roster.size
 }
 
-// Whether a candidate is still here, and hasn't been retired.
+// Whether a candidate is one of this triangle's, and hasn't been retired.
 pub fn Triangle.has(self, candidate: Candidate) -> Bool {
   claim never panics
   claim terminates
@@ -171,7 +183,7 @@ pub fn Triangle.retire(edit self, candidate: Candidate) fails Refusal {
   claim never panics
   claim terminates
   claim succeeds == (old self).has(candidate)
-  claim if fails Refusal(why) { why == :retired(candidate) }
+  claim if fails Refusal(why) { why == (old self).why_absent(candidate) }
   claim if succeeds { @has_retired(candidate) }
   claim if fails { identical(self, old self) } else { @gap_count() == (old self).gap_count() + 1 }
 
@@ -366,7 +378,7 @@ pub fn Triangle.each_result<R: Plain, E>(
   visit: fn(Candidate, R) fails E,
 ) fails Refusal | E {
   claim (fails Refusal) == not @has(candidate)
-  claim if fails Refusal(why) { why == :retired(candidate) }
+  claim if fails Refusal(why) { why == @why_absent(candidate) }
 
   // Each call gets a result and its partner, who sits after all the earlier ones.
   claim before visit_result<R, Candidate>(_, other, record, _) {
@@ -435,7 +447,7 @@ pub fn Triangle.missing_partners(self, candidate: Candidate) -> List<Candidate> 
   claim never panics
   claim terminates
   claim succeeds == @has(candidate)
-  claim if fails Refusal(why) { why == :retired(candidate) }
+  claim if fails Refusal(why) { why == @why_absent(candidate) }
   claim if succeeds {
     @are_missing_partners(candidate, result, layout.max_positions)
   }
@@ -521,9 +533,9 @@ pub fn Triangle.position(self, candidate: Candidate) -> Position fails Refusal {
   claim never panics
   claim terminates
   claim succeeds == @has(candidate)
-  claim if fails Refusal(why) { why == :retired(candidate) }
+  claim if fails Refusal(why) { why == @why_absent(candidate) }
 
-  @roster.position_of(candidate) else fail :retired(candidate)
+  @roster.position_of(candidate) else fail @why_absent(candidate)
 }
 
 fn Triangle.addresses(self, a: Candidate, b: Candidate) -> (Address, Address) fails Refusal {
@@ -546,8 +558,8 @@ fn Triangle.addresses(self, a: Candidate, b: Candidate) -> (Address, Address) fa
     grid.pair_has_tile(@grid, result.0.position(), result.1.position())
   }
 
-  first = @roster.address(a) else fail :retired(a)
-  second = @roster.address(b) else fail :retired(b)
+  first = @roster.address(a) else fail @why_absent(a)
+  second = @roster.address(b) else fail @why_absent(b)
   if first.column == second.column { fail :paired_with_itself(a) }
   (first, second)
 }
