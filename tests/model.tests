@@ -18,6 +18,7 @@ type Step =
   | fill
   | fill_some(u8)
   | batch(u8)
+  | intrude(u8, u8)
 
 type Few = Int where 1 <= it <= 9
 
@@ -115,6 +116,27 @@ fn Both.set(edit self, a: Candidate, b: Candidate, record: u32) {
   if refusal is none { @model.results[key(a.number, b.number)] = record }
 }
 
+// Gives every call a stranger that has the same number as `twin`, alone and on each side of `own`.
+fn Both.intrude(edit self, own: Candidate, twin: Candidate) {
+  var neighbor = Triangle<u32>.new(0, id: 1)
+  for _ in 0..twin.number { _ = neighbor.add() }
+  stranger = neighbor.add()
+  refusal = Refusal.from_another_triangle(stranger)
+  expect stranger != twin and not @pairs.has(stranger)
+  expect refusal_of(() => @pairs.retire(stranger)) == refusal
+  expect refusal_of(() => { _ = @pairs.position(stranger) }) == refusal
+  expect refusal_of(() => { _ = @pairs.missing_partners(stranger) }) == refusal
+  expect refusal_of(() => @pairs.each_result(stranger, (_, _) => panic("it visited"))) == refusal
+
+  for (a, b) in [(own, stranger), (stranger, own), (stranger, stranger)] {
+    expected = if a == own and not @model.has(own.number) { Refusal.retired(own) } else { refusal }
+    expect refusal_of(() => { _ = @pairs.get(a, b) }) == expected
+    expect refusal_of(() => @pairs.set(a, b, 7)) == expected
+    expect refusal_of(() => @pairs.clear(a, b)) == expected
+    expect refusal_of(() => @pairs.merge(a, b, (_, _) => panic("it combined"))) == expected
+  }
+}
+
 type Enough {}
 
 // Fills the missing pairs until `limit` are done, and then fails the computation.
@@ -189,6 +211,7 @@ fn Both.take_step(edit self, step: Step) {
       @model.compact()
       expect @pairs.candidates().all(candidate => @pairs.position(candidate) < @pairs.size())
     }
+    :intrude(own, twin) => @intrude(@pick(own), @pick(twin))
     :fill => @fill(1 << 32)
     :fill_some(limit) => @fill(limit)
     :batch(limit) => {
