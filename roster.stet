@@ -38,8 +38,8 @@ pub type Roster {
   pub readonly taken: List<Lanes> = [],
   // By slot.
   entries: List<Entry> = [],
-  // The number of candidates that were ever added.
-  pub readonly added: Size = 0,
+  // The number that the next new candidate will get.
+  pub readonly next_number: Size = 0,
   // The number of current candidates.
   pub readonly size: PositionCount = 0,
   // The number of positions in use, gaps included.
@@ -59,12 +59,14 @@ pub type Roster {
   }
   claim every seat in @seats { seat.home == @id }
   claim every position: Position {
-    if is_among(@taken, position) { position < @extent and @seats[position].number < @added }
+    if is_among(@taken, position) {
+      position < @extent and @seats[position].number < @next_number
+    }
   }
   claim @size <= @extent and @size == taken_below(@taken, @extent)
 
 pub fn Roster.new(id: u32) -> Roster {
-  claim result.id == id and result.size == 0 and result.extent == 0 and result.added == 0
+  claim result.id == id and result.size == 0 and result.extent == 0 and result.next_number == 0
 
   Roster { id }
 }
@@ -76,7 +78,7 @@ pub fn Roster.is_stranger(self, candidate: Candidate) -> Bool { candidate.home !
 pub fn Roster.position_of(self, candidate: Candidate) -> Position? {
   claim if result is some(found) { @is_taken(found) and @seats[found] == candidate }
 
-  claim if result is not none { candidate.number < @added }
+  claim if result is not none { candidate.number < @next_number }
 
   @address(candidate)?.position()
 }
@@ -119,7 +121,9 @@ pub spec fn Roster.are_seated_below(self, all: [Candidate], end: Int) -> Bool {
 
 // Seats a new candidate in the lowest gap, or at the end if there's none.
 pub fn Roster.add(edit self) -> Candidate {
-  claim result.number == old @added and @added == old @added + 1 and @size == old @size + 1
+  claim result.number == old @next_number
+    and @next_number == old @next_number + 1
+    and @size == old @size + 1
   claim @extent == if old @size < old @extent { old @extent } else { old @extent + 1 }
   claim @position_of(result) is some(taken) and not (old self).is_taken(taken)
   claim @position_of(result) is some(taken) and every p in 0..taken { (old self).is_taken(p) }
@@ -131,13 +135,13 @@ pub fn Roster.add(edit self) -> Candidate {
     other == result or @position_of(other) == (old self).position_of(other)
   }
 
-  if @size == layout.max_positions or @added == max_additions { out_of_room() }
+  if @size == layout.max_positions or @next_number == max_additions { out_of_room() }
   proof gaps_are_counted(self)
   position = if @size < @extent { @first_gap_from(0) } else { @extent }
   is_new_seat = position == @seats.size
   slot = if is_new_seat { u32(position) } else { @seats[position].slot[0] }
-  candidate = Candidate { number: @added, slot: [slot], home: @id }
-  entry = Entry { number: @added, address: address_of(position) }
+  candidate = Candidate { number: @next_number, slot: [slot], home: @id }
+  entry = Entry { number: @next_number, address: address_of(position) }
   if is_new_seat {
     @seats.push(candidate)
     @entries.push(entry)
@@ -152,7 +156,7 @@ pub fn Roster.add(edit self) -> Candidate {
   proof { one_more(old @taken, @taken, position, @extent) }
 
   @size += 1
-  @added += 1
+  @next_number += 1
   candidate
 }
 
@@ -161,7 +165,7 @@ pub fn out_of_room() -> never { panic("the triangle has no position or number le
 
 pub fn Roster.vacate(edit self, position: Position) {
   require @is_taken(position)
-  claim @size == old @size - 1 and @extent == old @extent and @added == old @added
+  claim @size == old @size - 1 and @extent == old @extent and @next_number == old @next_number
   claim every p: Position { @is_taken(p) == ((old self).is_taken(p) and p != position) }
   claim every candidate: Candidate {
     spec was = (old self).position_of(candidate)
@@ -177,7 +181,7 @@ pub fn Roster.vacate(edit self, position: Position) {
 // Takes the last position out of use. It has to be a gap.
 pub fn Roster.drop_last(edit self) {
   require @extent > 0, not @is_taken(@extent - 1)
-  claim @size == old @size and @extent == old @extent - 1 and @added == old @added
+  claim @size == old @size and @extent == old @extent - 1 and @next_number == old @next_number
   claim every p: Position { @is_taken(p) == (old self).is_taken(p) }
   claim every candidate: Candidate { @position_of(candidate) == (old self).position_of(candidate) }
 
@@ -188,7 +192,7 @@ pub fn Roster.drop_last(edit self) {
 // Moves a candidate into a gap, and leaves a gap behind.
 pub fn Roster.reseat(edit self, from: Position, to: Position) {
   require @is_taken(from), to < @extent, not @is_taken(to)
-  claim @size == old @size and @extent == old @extent and @added == old @added
+  claim @size == old @size and @extent == old @extent and @next_number == old @next_number
   claim every p: Position {
     @is_taken(p) == (p == to or ((old self).is_taken(p) and p != from))
   }

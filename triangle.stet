@@ -55,7 +55,7 @@ pub type Triangle<R: Plain> { roster: Roster, grid: Grid<R> }
     }
   }
   // Only an addition uses up a number.
-  claim every pub method except [get, add] { @roster.added == old @roster.added }
+  claim every pub method except [get, add] { @next_number() == (old self).next_number() }
 
 // A pair's result. It's none if the pair has none yet, or isn't a pair of current candidates.
 pub spec fn Triangle.result_of(self, a: Candidate, b: Candidate) -> R? {
@@ -93,7 +93,9 @@ pub spec fn Triangle.is_missing(self, a: Candidate, b: Candidate) -> Bool {
 
 // Whether a candidate was added to this triangle at some time, and is gone.
 pub spec fn Triangle.has_retired(self, candidate: Candidate) -> Bool {
-  not @roster.is_stranger(candidate) and candidate.number < @roster.added and not @has(candidate)
+  not @roster.is_stranger(candidate)
+    and candidate.number < @roster.next_number
+    and not @has(candidate)
 }
 
 // `blank` can be any record. It only fills unused memory, and is never taken for a result.
@@ -104,7 +106,7 @@ pub spec fn Triangle.has_retired(self, candidate: Candidate) -> Bool {
 pub fn Triangle.new(blank: R, room_for: CandidateCount = 0, id: u32 = 0) -> Triangle<R> {
   claim never panics
   claim terminates
-  claim result.size() == 0 and result.gap_count() == 0 and result.roster.added == 0
+  claim result.size() == 0 and result.gap_count() == 0 and result.next_number() == 0
   claim result.id() == id
 
   Triangle { roster: Roster.new(id), grid: Grid.new(blank, room_for) }
@@ -155,10 +157,21 @@ pub fn Triangle.candidates(self) -> List<Candidate> {
   @roster.candidates()
 }
 
+// The number that the next new candidate will get.
+pub fn Triangle.next_number(self) -> Size {
+  claim never panics
+  claim terminates
+
+  @roster.next_number
+}
+
 // Adds a candidate that has no results. It takes the lowest retired position, if there is one.
 pub fn Triangle.add(edit self) -> Candidate {
   claim never panics except [roster.out_of_room]
-  claim before roster.out_of_room { (old self).size() == 1 << 24 or old @roster.added == 1 << 56 }
+  claim before roster.out_of_room {
+    (old self).size() == 1 << 24 or (old self).next_number() == 1 << 56
+  }
+
   claim terminates
   claim @has(result) and not (old self).has(result) and not (old self).has_retired(result)
   claim @size() == (old self).size() + 1 and @gap_count() == max((old self).gap_count() - 1, 0)
@@ -167,7 +180,7 @@ pub fn Triangle.add(edit self) -> Candidate {
   }
 
   claim every position in 0..@seat_of(result) { (old @roster).is_taken(position) }
-  claim result.number == old @roster.added and @roster.added == old @roster.added + 1
+  claim result.number == (old self).next_number() and @next_number() == result.number + 1
   claim every other: Candidate { @result_of(result, other) is none }
   claim every other: Candidate { other == result or @has(other) == (old self).has(other) }
   claim every a: Candidate, b: Candidate { identical(@result_of(a, b), (old self).result_of(a, b)) }
@@ -267,7 +280,7 @@ fn Triangle.close_some_gaps(edit self) {
   require @roster.size < @roster.extent
   claim never panics
   claim @roster.extent < old @roster.extent
-  claim @size() == (old self).size() and @roster.added == old @roster.added
+  claim @size() == (old self).size() and @roster.next_number == old @roster.next_number
   claim every candidate: Candidate { @has(candidate) == (old self).has(candidate) }
   claim every a: Candidate, b: Candidate { identical(@result_of(a, b), (old self).result_of(a, b)) }
   claim has_moved_only_last(old @roster, @roster)

@@ -6,7 +6,7 @@ part of triangle
 spec fn has_reseated(before: Roster, after: Roster, moves: [Move]) -> Bool {
   is_plan(moves, after.extent)
     and after.size == before.size
-    and after.added == before.added
+    and after.next_number == before.next_number
     and (every move in moves {
       move.from.position() < before.extent and not before.is_taken(move.to.position())
     })

@@ -233,6 +233,7 @@ fn Both.take_step(edit self, step: Step) {
 }
 
 fn Both.compare(self) {
+  expect @pairs.next_number() == @everyone.size
   current = @pairs.candidates()
   expect current.map(candidate => candidate.number) == @model.current()
   expect current.all(candidate => @model.seats[@pairs.position(candidate)] == candidate.number)
