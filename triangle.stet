@@ -165,6 +165,9 @@ pub fn Triangle.next_number(self) -> Size {
   @roster.next_number
 }
 
+// This does nothing yet.
+pub fn Triangle.skip_to(edit self, _number: Size) {}
+
 // Adds a candidate that has no results. It takes the lowest retired position, if there is one.
 pub fn Triangle.add(edit self) -> Candidate {
   claim never panics except [roster.out_of_room]
