@@ -65,6 +65,27 @@ pub fn locate(
   other.position(candidate)
 }
 
+// Goes back to a copy as README.md says to. Anyone who has been here, and whom the copy doesn't
+// have, then counts as retired. The triangle's own claims say that they never come back, and that
+// no newcomer is one of them.
+pub fn go_back(edit pairs: Triangle<Likeness>, snapshot: Triangle<Likeness>) {
+  require snapshot.id() == pairs.id()
+  claim pairs.next_number() >= (old pairs).next_number()
+  claim every c: Candidate {
+    spec was_known = (old pairs).has(c) or (old pairs).has_retired(c)
+    if was_known and not snapshot.has(c) { pairs.has_retired(c) }
+  }
+
+  claim every c: Candidate { pairs.has(c) == snapshot.has(c) }
+  claim every a: Candidate, b: Candidate {
+    identical(pairs.result_of(a, b), snapshot.result_of(a, b))
+  }
+
+  next = pairs.next_number()
+  pairs = snapshot
+  pairs.skip_to(next)
+}
+
 pub data Stopped {}
 
 pub type Change =

@@ -19,6 +19,9 @@ type Step =
   | fill_some(u8)
   | batch(u8)
   | intrude(u8, u8)
+  | skip_to(u8)
+  | save
+  | go_back
 
 type Few = Int where 1 <= it <= 9
 
@@ -27,6 +30,7 @@ type Model {
   // By position. A gap is none.
   seats: List<Size?> = [],
   results: Map<(Int, Int), u32> = Map(),
+  next_number: Size = 0,
 }
 
 fn key(a: Int, b: Int) -> (Int, Int) { (min(a, b), max(a, b)) }
@@ -35,8 +39,11 @@ fn Model.has(self, number: Size) -> Bool { @seats.has(number) }
 
 fn Model.current(self) -> List<Size> { @seats.filter_map(seat => seat) }
 
-fn Model.add(edit self, number: Size) {
+fn Model.add(edit self) -> Size {
+  number = @next_number
+  @next_number += 1
   if @seats.find(none) is some(gap) { @seats[gap] = number } else { @seats.push(number) }
+  number
 }
 
 fn Model.retire(edit self, number: Size) {
@@ -91,10 +98,16 @@ fn Model.refusal(self, a: Candidate, b: Candidate) -> Refusal? {
   if a == b { :paired_with_itself(a) } else { none }
 }
 
-type Both { pairs: Triangle<u32>, model: Model, everyone: List<Candidate> }
+type Both {
+  pairs: Triangle<u32>,
+  model: Model,
+  everyone: List<Candidate>,
+  saved: (Triangle<u32>, Model),
+}
 
 fn Both.new(count: Size) -> Both {
-  var both = Both { pairs: Triangle<u32>.new(0), model: Model {}, everyone: [] }
+  (pairs, model) = (Triangle<u32>.new(0), Model {})
+  var both = Both { pairs, model, everyone: [], saved: (pairs, model) }
   for _ in 0..count { both.add() }
   both
 }
@@ -103,9 +116,8 @@ fn Both.pick(self, choice: u8) -> Candidate { @everyone[Int(choice) % @everyone.
 
 fn Both.add(edit self) {
   added = @pairs.add()
-  expect added.number == @everyone.size
+  expect added.number == @model.add()
   @everyone.push(added)
-  @model.add(added.number)
   expect @pairs.position(added) == @model.seats.find(added.number)
 }
 
@@ -212,6 +224,18 @@ fn Both.take_step(edit self, step: Step) {
       expect @pairs.candidates().all(candidate => @pairs.position(candidate) < @pairs.size())
     }
     :intrude(own, twin) => @intrude(@pick(own), @pick(twin))
+    :skip_to(number) => {
+      @pairs.skip_to(number)
+      if number > @model.next_number { @model.next_number = number }
+    }
+    :save => @saved = (@pairs, @model)
+    // Those who were added since the save stay in `everyone`, so later steps keep trying them.
+    :go_back => {
+      next = @pairs.next_number()
+      @pairs = @saved.0
+      @pairs.skip_to(next)
+      @model = Model { ..@saved.1, next_number: @model.next_number }
+    }
     :fill => @fill(1 << 32)
     :fill_some(limit) => @fill(limit)
     :batch(limit) => {
@@ -233,7 +257,7 @@ fn Both.take_step(edit self, step: Step) {
 }
 
 fn Both.compare(self) {
-  expect @pairs.next_number() == @everyone.size
+  expect @pairs.next_number() == @model.next_number
   current = @pairs.candidates()
   expect current.map(candidate => candidate.number) == @model.current()
   expect current.all(candidate => @model.seats[@pairs.position(candidate)] == candidate.number)
@@ -280,6 +304,20 @@ test "it behaves like a Map of pairs" (count: StartingCount, steps: Steps) {
     both.take_step(step)
     both.compare()
   }
+}
+
+type FewSteps = List<Step> where it.size <= 5
+
+test "going back to a copy undoes any steps, and keeps their candidates out" (
+  count: StartingCount,
+  kept: FewSteps,
+  undone: FewSteps,
+) {
+  set_time_limit(120s)
+  var both = Both.new(count)
+  both.take_step(:scatter(0))
+  for step in kept + [:save, :add(3)] + undone + [:go_back, :add(9)] { both.take_step(step) }
+  both.compare()
 }
 
 test "any two candidates of three bands can be merged, and the gap refilled" {
