@@ -8,7 +8,9 @@ None.
 2. Compaction keeps every surviving pair's record exactly, and never needs a second triangle.
 3. A new candidate takes a retired position when there is one, and inherits none of its results.
 4. A result never lands on the wrong candidate. A candidate stays the same one through any
-   compaction, and once it's retired it's refused for good.
+   compaction, and once it's retired it's refused for good. This relies on the caller to give its
+   triangles different ids, and to go back to a copy as README.md says. A copy doesn't know of a
+   retirement that came after it was made.
 5. Changing one pair or one candidate leaves everyone else's results alone, and a call that's
    refused changes nothing.
 6. The pairs that are listed as missing are exactly the current pairs with no result, each once.
@@ -17,6 +19,8 @@ None.
 8. A walk gives each of a candidate's results once, with the right partner.
 9. A candidate from a triangle with another id never reads or changes anything here. A triangle's id
    never changes.
+10. A triangle's next number never goes down, and a skipped number never belongs to a current
+    candidate.
 
 ## Other rules
 - A merge keeps one candidate and retires the other. The kept one gains each result that only the

@@ -27,6 +27,8 @@ demo/main.stet goes through a whole design round. Build it with `stet build demo
 | `new(blank, room_for, id)` | Makes an empty triangle. `blank` is any record, and only fills unused memory. The other two are 0 if they're left out. |
 | `id()` | Returns the id, which is a u32. It never changes, and a copy has the same one. |
 | `add()` | Returns a new candidate with no results, in a retired position if there is one. |
+| `next_number()` | Returns the number that the next new candidate will get. |
+| `skip_to(n)` | Makes that n, if n is larger, and changes nothing else. n is a Size, from 0 to 2^56. |
 | `retire(c)` | Removes a candidate and its results, and leaves a gap. |
 | `merge(kept, absorbed, combine)` | Retires `absorbed` and gives its results to `kept`. `combine` decides where both have one. |
 | `compact()` | Closes the gaps in place, by moving the last candidates into them. |
@@ -39,9 +41,9 @@ demo/main.stet goes through a whole design round. Build it with `stet build demo
 | `size()`, `gap_count()`, `candidates()`, `has(c)`, `position(c)` | Say who is there, and where. |
 
 A record can be any plain type. A `Candidate` stays valid through compaction, and its `number` counts
-the additions from 0, so it can index a list of your own. A call that's given a retired candidate,
-or the same one twice, fails with a `Refusal`, so a late result can't land on a newcomer. Don't use
-a candidate with a copy from before it was added, which may silently take it for one of its own.
+the additions from 0, so it can index a list of your own, with holes for any numbers that you skip.
+A call that's given a retired candidate, or the same one twice, fails with a `Refusal`, so a late
+result can't land on a newcomer.
 
 If the closure of `each_result` makes a call that can be refused, such as `get`, Stet won't let one
 `catch e` stand for both refusals. Catch the closure's inside it.
@@ -59,6 +61,31 @@ named.
 
 Triangles with the same id can't be told apart, so one may silently take the other's candidate for
 its own. That goes for all that are made with no id, and for copies, such as those of `List.filled`.
+
+## Going back to a snapshot
+A copy can't know which numbers were given out after it was made. So read `next_number()`, restore
+the copy, and skip to that number before you add anyone.
+
+    var pairs = Triangle<Int>.new(0)
+    p = pairs.add()
+    snapshot = copy pairs
+    late = pairs.add()
+
+    next = pairs.next_number()
+    pairs = snapshot
+    pairs.skip_to(next)
+
+    Console.print("{pairs.add().number}")  // 2
+    pairs.set(p, late, 55) catch refusal {
+      Console.print("{refusal}")  // candidate 1 has been retired
+    }
+
+A skipped number is never given out, and a candidate that has one is refused as retired, for good.
+Without the skip, the newcomer would get `late`'s number. The 55 would then silently be stored for
+the newcomer's pair, which would no longer be listed as missing.
+
+Anyone who was retired after the copy was made is still current in the copy, with the results that
+they had then. Retire them again if they should stay out.
 
 ## Memory and speed
 Each pair is stored once, in tiles of 8 x 8 that layout.stet describes, and takes its record and one
@@ -78,6 +105,7 @@ which runs ten design rounds in about 2.4 s.
 | `fill_missing` | 1.3 ns a missing pair |
 | `missing(10_000)`, and a `set` for each | 7 ns a pair |
 | `missing_count` | It reads one number |
+| `skip_to` | It writes one number |
 | `add` | 4 to 6 us |
 | `retire` | Up to 5 us, and next to nothing while no result is missing |
 | `merge` | 85 us |
@@ -98,11 +126,16 @@ result, keep the other `Candidate` in your variable, as bench/campaign.stet does
 - `candidates` lists each current candidate once, in order of position, and `size` is their number.
 - Retiring a candidate leaves the other pairs alone. So does a merge, apart from giving the kept
   candidate the results that are described above.
-- A retired candidate never comes back. `get`, `set`, `clear`, `retire`, `merge`, `position`,
+- No call brings a retired candidate back. `get`, `set`, `clear`, `retire`, `merge`, `position`,
   `each_result` and `missing_partners` refuse exactly a candidate for which `has` is false, or a pair
   of one with itself. They then say which candidate and why, and change nothing.
 - Triangles with different ids never have a candidate in common, and no call changes an id. So those
   calls refuse a candidate from a triangle with another id, and they give that as the reason.
+- The next number never goes down, and only `add` and `skip_to` raise it. `skip_to` allocates nothing,
+  and leaves every candidate, position, gap and result as it was. A skipped number never belongs to a
+  current candidate.
+- After going back to a copy as shown above, everyone who was added since it was made is refused as
+  retired, and no newcomer is equal to one of them.
 - `each_result` gives each of a candidate's results once, with the right partner, in order of
   position, and gives nothing else. It only stops short if your closure fails.
 - `missing` and `each_missing` give exactly the current pairs with no result, each once, and
@@ -112,7 +145,8 @@ result, keep the other `Candidate` in your variable, as bench/campaign.stet does
   each answer for the pair that it was computed for, and stores nothing else. That holds even if
   your closure fails, and otherwise nothing is left missing.
 - No call panics or loops forever, unless your closure does or memory runs out. The one exception is
-  `add`, which only panics if there are 2^24 candidates already, or 2^56 have been added.
+  `add`, which only panics if there are 2^24 candidates already, or 2^56 numbers have been given out
+  or skipped.
 
 ### Where the proofs stop
 - They're checked for a record of an F32 and a u8, and for the closures that proved.stet passes. Some
@@ -122,6 +156,7 @@ result, keep the other `Candidate` in your variable, as bench/campaign.stet does
   are about the calls of a one-line helper that passes its arguments on. proved.stet proves that
   the helpers do so, and that nothing else calls the closure, for closures that record their calls.
 - They don't say that a candidate of another triangle with the same id is refused, and it may not be.
+  The same goes for a copy that's restored without a skip.
 - `stet add` still warns of about 70 unproved guards and two calls of `panic`, because it doesn't use
   the claims. Those guards stay in your program, and the proofs show that they don't fail.
   `stet prove deps` checks that again on your machine.

@@ -25,7 +25,7 @@ pub fn look_up(pairs: Triangle<Likeness>, a: Candidate, b: Candidate) -> Likenes
 pub fn overwrite(edit pairs: Triangle<Likeness>, a: Candidate, b: Candidate, value: Likeness) {
   claim never panics
   claim terminates
-  claim pairs.id() == (old pairs).id()
+  claim pairs.id() == (old pairs).id() and pairs.next_number() == (old pairs).next_number()
   claim every c: Candidate { pairs.has(c) == (old pairs).has(c) }
   claim every c: Candidate, d: Candidate {
     spec was = (old pairs).result_of(c, d)
@@ -91,6 +91,7 @@ pub data Stopped {}
 pub type Change =
   | start(Likeness, CandidateCount, u32)
   | add
+  | skip_to(Size)
   | retire(Candidate)
   | merge(Candidate, Candidate)
   | set(Candidate, Candidate, Likeness)
@@ -107,6 +108,7 @@ pub fn apply(edit pairs: Triangle<Likeness>, change: Change) {
   match change {
     :start(blank, room_for, id) => pairs = Triangle.new(blank, room_for, id)
     :add => _ = pairs.add()
+    :skip_to(number) => pairs.skip_to(number)
     :retire(candidate) => pairs.retire(candidate)
     // The order of this closure's arguments matters, so the proof covers that too.
     :merge(kept, absorbed) =>

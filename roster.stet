@@ -5,9 +5,10 @@ part proofs/roster
 import ./layout { Address, Lanes, Position, PositionCount, address_of, band_size, is_among }
 
 // Stands for one candidate, wherever it's stored. A triangle with another id refuses it. One with
-// the same id may take it for one of its own, and so may a copy that was made before it was added.
+// the same id may take it for one of its own. So may a copy that was made before it was added,
+// unless that has skipped its number.
 pub type Candidate {
-  // How many candidates were added before this one. No number is used twice.
+  // How many numbers were given out or skipped before this one. No number is used twice.
   pub readonly number: Size,
   // Its index in Roster.entries. Slots are reused, so that list doesn't grow with turnover.
   // It's an array so that a caller's Candidate variable stays in memory. A walk that keeps the best
@@ -26,7 +27,7 @@ type Entry { number: Int, address: Address }
 const nobody = -1
 
 // A candidate's number is a Size.
-const max_additions = 1 << 56
+const max_numbers = 1 << 56
 
 pub type Roster {
   // The triangle's id.
@@ -135,7 +136,7 @@ pub fn Roster.add(edit self) -> Candidate {
     other == result or @position_of(other) == (old self).position_of(other)
   }
 
-  if @size == layout.max_positions or @next_number == max_additions { out_of_room() }
+  if @size == layout.max_positions or @next_number == max_numbers { out_of_room() }
   proof gaps_are_counted(self)
   position = if @size < @extent { @first_gap_from(0) } else { @extent }
   is_new_seat = position == @seats.size
@@ -160,8 +161,10 @@ pub fn Roster.add(edit self) -> Candidate {
   candidate
 }
 
-// Memory runs out long before positions do, and time long before numbers do.
+// Memory runs out long before positions do, and numbers only run out if nearly all are skipped.
 pub fn out_of_room() -> never { panic("the triangle has no position or number left") }
+
+pub fn Roster.skip_to(edit self, number: Size) { @next_number = max(@next_number, number) }
 
 pub fn Roster.vacate(edit self, position: Position) {
   require @is_taken(position)

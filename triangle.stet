@@ -54,8 +54,9 @@ pub type Triangle<R: Plain> { roster: Roster, grid: Grid<R> }
       }
     }
   }
-  // Only an addition uses up a number.
-  claim every pub method except [get, add] { @next_number() == (old self).next_number() }
+  // The next number never goes down, and only an addition or a skip raises it.
+  claim every pub method except [get] { @next_number() >= (old self).next_number() }
+  claim every pub method except [get, add, skip_to] { @next_number() == (old self).next_number() }
 
 // A pair's result. It's none if the pair has none yet, or isn't a pair of current candidates.
 pub spec fn Triangle.result_of(self, a: Candidate, b: Candidate) -> R? {
@@ -91,7 +92,7 @@ pub spec fn Triangle.is_missing(self, a: Candidate, b: Candidate) -> Bool {
     and @result_of(a, b) is none
 }
 
-// Whether a candidate was added to this triangle at some time, and is gone.
+// Whether a candidate has this triangle's id and a number that's used up, and isn't here.
 pub spec fn Triangle.has_retired(self, candidate: Candidate) -> Bool {
   not @roster.is_stranger(candidate)
     and candidate.number < @roster.next_number
@@ -165,8 +166,25 @@ pub fn Triangle.next_number(self) -> Size {
   @roster.next_number
 }
 
-// This does nothing yet.
-pub fn Triangle.skip_to(edit self, _number: Size) {}
+// Raises the next number to this one, if it's larger. A candidate with a skipped number is refused
+// as retired, for good. To go back to a copy, read next_number(), restore the copy and skip to
+// that.
+pub fn Triangle.skip_to(edit self, number: Size) {
+  claim never panics
+  claim never allocates
+  claim terminates
+  claim @next_number() == max((old self).next_number(), number)
+  claim if number <= (old self).next_number() { identical(self, old self) }
+  claim @size() == (old self).size() and @gap_count() == (old self).gap_count()
+  claim every candidate: Candidate { @has(candidate) == (old self).has(candidate) }
+  claim every a: Candidate, b: Candidate { identical(@result_of(a, b), (old self).result_of(a, b)) }
+  claim every candidate: Candidate {
+    spec is_skipped = (old self).next_number() <= candidate.number < number
+    if is_skipped and not @roster.is_stranger(candidate) { @has_retired(candidate) }
+  }
+
+  @roster.skip_to(number)
+}
 
 // Adds a candidate that has no results. It takes the lowest retired position, if there is one.
 pub fn Triangle.add(edit self) -> Candidate {
