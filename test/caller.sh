@@ -24,6 +24,27 @@ fn measure(a: Candidate, b: Candidate) -> Distance {
   Distance { edits, weights: [0.5, 0.25] }
 }
 
+// These two are README.md's examples.
+fn mix_up_targets() {
+  var targets = List.filled_by(2, target => Triangle<Int>.new(0, id: u32(target + 1)))
+  (c, d) = (targets[1].add(), targets[1].add())
+  targets[0].set(c, d, 7) catch refusal { Console.print("in {targets[0].id()}, {refusal}") }
+}
+
+fn go_back() {
+  var pairs = Triangle<Int>.new(0)
+  p = pairs.add()
+  snapshot = copy pairs
+  late = pairs.add()
+
+  next = pairs.next_number()
+  pairs = snapshot
+  pairs.skip_to(next)
+
+  Console.print("the newcomer is {pairs.add().number}")
+  pairs.set(p, late, 55) catch refusal { Console.print("{refusal}") }
+}
+
 fn main() {
   var pairs = Triangle<Distance>.new(Distance { edits: 0, weights: [0.0, 0.0] }, room_for: 20)
   all = List.filled_by(20, _ => pairs.add())
@@ -52,6 +73,9 @@ fn main() {
   pairs.each_result(pairs.candidates()[1], (other, distance) => {
     Console.print("{other.number}: {distance.edits}")
   })
+
+  mix_up_targets()
+  go_back()
 }
 END
 
@@ -63,6 +87,9 @@ cat > expected.txt <<'END'
 0: 119
 18: 1918
 17: 7
+in 1, candidate 0 belongs to another triangle
+the newcomer is 2
+candidate 1 has been retired
 END
 
 stet check --fix
