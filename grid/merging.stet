@@ -29,8 +29,9 @@ internal fn Grid.hand_over(
   for band in 0..@bands {
     invariant has_handed_over(old self, self, from, to, taken, band, combine)
 
-    @prefetch_strip(source, band + prefetch_distance)
-    @prefetch_strip(target, band + prefetch_distance)
+    // This asks for two strips where a walk asks for one, so it looks half as far ahead.
+    @prefetch_strip(source, band + prefetch_distance / 2)
+    @prefetch_strip(target, band + prefetch_distance / 2)
     others = taken[band] & ~layout.lanes_of(from, band) & ~layout.lanes_of(to, band)
     @hand_over_strip(from, to, band, others, combine)
   }
