@@ -1,7 +1,9 @@
 # Notes
 
 ## Open questions
-None.
+- **Is a campaign that's 3 to 4% slower close enough?** It was meant to keep its speed when
+  candidates got their triangle's id. A random `get` is about a sixth slower and the campaign's walks
+  a tenth, while merges are a third faster. No cheaper way to check the id was found.
 
 ## Rules that must always hold
 1. Asking for a pair in either order reaches the same bytes, and no two pairs share any.

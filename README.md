@@ -111,6 +111,9 @@ which runs ten design rounds in about 2.4 s.
 | `merge` | 85 us |
 | `compact` with 100 gaps, or with 5,000 | 3 ms, or 35 ms |
 
+Those times leave out the check of a candidate's id. On an EPYC it makes a random `get` about a sixth
+slower, at 30 ns, and the campaign takes 1.7 s there.
+
 Walks are quickest while there are no gaps and no result is missing. To find a candidate's best
 result, keep the other `Candidate` in your variable, as bench/campaign.stet does. Keeping only its
 `number` compiles to slower code, which takes twice as long.
@@ -162,10 +165,11 @@ result, keep the other `Candidate` in your variable, as bench/campaign.stet does
   `stet prove deps` checks that again on your machine.
 
 ## What's only tested
-- tests/model.tests compares every method with a Map of pairs, over generated steps. Only that and
-  the examples check which gap compaction moves a candidate to, the order of the missing pairs, that
-  a limit gives the first of them, and that `merge` calls `combine` just once for each result that
-  both have.
+- tests/model.tests compares every method with a Map of pairs, over generated steps. Those include
+  strangers, skips and going back to a copy. Only that and the examples check which gap compaction
+  moves a candidate to, the order of the missing pairs, that a limit gives the first of them, and
+  that `merge` calls `combine` just once for each result that both have.
+- The examples check the words of each refusal, and that the id is 0 if it's left out.
 - tests/memory.tests checks that the buffer never moves up to `room_for` candidates, that a copy's
   moves at most once, and how much memory `new` reserves.
 - test/caller.sh adds the package to an outside program with its own record and closures, and
