@@ -1,9 +1,7 @@
 # Notes
 
 ## Open questions
-- **Is a campaign that's 3 to 4% slower close enough?** It was meant to keep its speed when
-  candidates got their triangle's id. A random `get` is about a sixth slower and the campaign's walks
-  a tenth, while merges are a third faster. No cheaper way to check the id was found.
+None.
 
 ## Rules that must always hold
 1. Asking for a pair in either order reaches the same bytes, and no two pairs share any.
@@ -11,7 +9,7 @@
 3. A new candidate takes a retired position when there is one, and inherits none of its results.
 4. A result never lands on the wrong candidate. A candidate stays the same one through any
    compaction, and once it's retired it's refused for good. This relies on the caller to give its
-   triangles different ids, and to go back to a copy as README.md says. A copy doesn't know of a
+   triangles different ids, and to go back to a copy or a save as README.md says. Neither knows of a
    retirement that came after it was made.
 5. Changing one pair or one candidate leaves everyone else's results alone, and a call that's
    refused changes nothing.
@@ -23,6 +21,12 @@
    never changes.
 10. A triangle's next number never goes down, and a skipped number never belongs to a current
     candidate.
+11. Loading a save gives back exactly the candidates and results that were saved, and a candidate
+    who was retired by then stays refused. Later versions read today's saves.
+12. A load never gives part of a triangle, or one that breaks a rule. No bytes make it panic, or
+    take memory beyond the room that's out of proportion to their length.
+13. An id and a number find that very candidate, or nobody.
+14. A save has no trace of a blank, a cleared result or a retired candidate's results.
 
 ## Other rules
 - A merge keeps one candidate and retires the other. The kept one gains each result that only the
@@ -36,3 +40,8 @@
 - A retired position stays a gap until it's taken or compacted, even if it's the last one.
 - A retired candidate's records can't be reached, but their bytes aren't wiped.
 - Missing pairs are listed in the order that they're stored, each with its lower position first.
+- Checking a candidate's id may make a campaign 3 to 4% slower.
+- Finding a candidate doesn't scan the others, and its memory doesn't grow with retirements or skips.
+- Damage is never reported as a lack of room, even if the room is too small as well.
+- For 10,000 candidates and records of 5 bytes, a save is at most 260,000,000 bytes, or 7,000,000
+  with no results. Saving and loading each take at most 2 s, and 16 MiB beyond the triangle.
