@@ -65,6 +65,13 @@ pub fn locate(
   other.position(candidate)
 }
 
+// A held candidate's id and number lead back to it, and never to anyone else.
+pub fn find_again(pairs: Triangle<Likeness>, held: Candidate) -> Candidate {
+  claim if pairs.has(held) { succeeds and result == held }
+
+  pairs.find(held.triangle_id, held.number)
+}
+
 // Goes back to a copy as README.md says to. Anyone who has been here, and whom the copy doesn't
 // have, then counts as retired. The triangle's own claims say that they never come back, and that
 // no newcomer is one of them.

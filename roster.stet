@@ -15,7 +15,7 @@ pub type Candidate {
   // candidate so far then gets a branch in place of conditional moves, and takes half the time.
   slot: [u32; 1],
   // The id of the triangle that it was added to.
-  home: u32,
+  pub readonly triangle_id: u32,
 }
 
 pub Candidate is Equal
@@ -39,6 +39,8 @@ pub type Roster {
   pub readonly taken: List<Lanes> = [],
   // By slot.
   entries: List<Entry> = [],
+  // Each current candidate's slot, by its number.
+  slots: Map<Size, u32> = Map(),
   // The number that the next new candidate will get.
   pub readonly next_number: Size = 0,
   // The number of current candidates.
@@ -58,13 +60,17 @@ pub type Roster {
   claim every position, seat in @seats {
     seat.slot[0] < @entries.size and @entries[seat.slot[0]].address.position() == position
   }
-  claim every seat in @seats { seat.home == @id }
+  claim every seat in @seats { seat.triangle_id == @id }
   claim every position: Position {
     if is_among(@taken, position) {
       position < @extent and @seats[position].number < @next_number
     }
   }
   claim @size <= @extent and @size == taken_below(@taken, @extent)
+  claim every number, slot in @slots { slot < @entries.size and @entries[slot].number == number }
+  claim every slot, entry in @entries {
+    if Size.of(entry.number) is some(number) { @slots.get(number) is some(found) and found == slot }
+  }
 
 pub fn Roster.new(id: u32) -> Roster {
   claim result.id == id and result.size == 0 and result.extent == 0 and result.next_number == 0
@@ -73,7 +79,7 @@ pub fn Roster.new(id: u32) -> Roster {
 }
 
 // Whether a candidate is from a triangle with another id.
-pub fn Roster.is_stranger(self, candidate: Candidate) -> Bool { candidate.home != @id }
+pub fn Roster.is_stranger(self, candidate: Candidate) -> Bool { candidate.triangle_id != @id }
 
 // Returns none if the candidate has been retired, or is a stranger.
 pub fn Roster.position_of(self, candidate: Candidate) -> Position? {
@@ -90,6 +96,15 @@ pub fn Roster.address(self, candidate: Candidate) -> Address? {
   if @is_stranger(candidate) { return none }
   entry = try @entries.get(candidate.slot[0])
   if entry.number == candidate.number { entry.address } else { none }
+}
+
+// The current candidate who has this number.
+pub fn Roster.find(self, number: Size) -> Candidate? {
+  claim every candidate: Candidate {
+    (result == candidate) == (candidate.number == number and @position_of(candidate) is not none)
+  }
+
+  Candidate { number, slot: [try @slots.get(number)], triangle_id: @id }
 }
 
 pub fn Roster.is_taken(self, position: Position) -> Bool { is_among(@taken, position) }
@@ -141,7 +156,7 @@ pub fn Roster.add(edit self) -> Candidate {
   position = if @size < @extent { @first_gap_from(0) } else { @extent }
   is_new_seat = position == @seats.size
   slot = if is_new_seat { u32(position) } else { @seats[position].slot[0] }
-  candidate = Candidate { number: @next_number, slot: [slot], home: @id }
+  candidate = Candidate { number: @next_number, slot: [slot], triangle_id: @id }
   entry = Entry { number: @next_number, address: address_of(position) }
   if is_new_seat {
     @seats.push(candidate)
@@ -152,6 +167,7 @@ pub fn Roster.add(edit self) -> Candidate {
     @entries[slot] = entry
   }
 
+  @slots[candidate.number] = slot
   layout.include(edit @taken, position)
   @extent = max(@extent, position + 1)
   proof { one_more(old @taken, @taken, position, @extent) }
@@ -176,6 +192,7 @@ pub fn Roster.vacate(edit self, position: Position) {
   }
 
   @entries[@seats[position].slot[0]].number = nobody
+  @slots.swap_remove(@seats[position].number)
   layout.exclude(edit @taken, position)
   proof one_more(@taken, old @taken, position, @extent)
   @size -= 1

@@ -34,5 +34,5 @@ test "a steady turnover needs no more memory" {
     _ = roster.add()
   }
 
-  expect roster.seats.size == 3 and roster.entries.size == 3
+  expect roster.seats.size == 3 and roster.entries.size == 3 and roster.slots.size == 3
 }

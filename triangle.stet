@@ -33,6 +33,19 @@ Refusal is Shown {
   }
 }
 
+// Why an id and a number found nobody. Each case has the number.
+pub type NotFound = retired(Size) | not_added(Size) | from_another_triangle(Size)
+
+NotFound is Shown {
+  fn text(self) -> Text {
+    match self {
+      :retired(number) => "candidate {number} has been retired"
+      :not_added(number) => "candidate {number} hasn't been added"
+      :from_another_triangle(number) => "candidate {number} belongs to another triangle"
+    }
+  }
+}
+
 // Each pair of candidates has either one record of type R, which is its result, or none yet.
 pub type Triangle<R: Plain> { roster: Roster, grid: Grid<R> }
   claim @grid.bands == layout.bands_for(@roster.extent)
@@ -143,6 +156,33 @@ pub fn Triangle.has(self, candidate: Candidate) -> Bool {
   claim terminates
 
   @roster.position_of(candidate) is not none
+}
+
+// Returns the candidate who has this `triangle_id` and `number`.
+pub fn Triangle.find(self, id: u32, number: Size) -> Candidate fails NotFound {
+  claim never panics
+  claim terminates
+  claim if succeeds {
+    @has(result) and result.triangle_id == id and result.number == number
+  }
+
+  claim every candidate: Candidate {
+    if @has(candidate) and candidate.triangle_id == id and candidate.number == number {
+      succeeds and result == candidate
+    }
+  }
+
+  claim if fails NotFound(why) {
+    match why {
+      :from_another_triangle(named) => named == number and id != @id()
+      :not_added(named) => named == number and id == @id() and number >= @next_number()
+      :retired(named) => named == number and id == @id() and number < @next_number()
+    }
+  }
+
+  if id != @id() { fail :from_another_triangle(number) }
+  if number >= @next_number() { fail :not_added(number) }
+  @roster.find(number) else fail :retired(number)
 }
 
 // Lists the candidates in order of position.

@@ -1,4 +1,4 @@
-import triangle { Refusal }
+import triangle { Candidate, NotFound, Refusal, Triangle }
 
 pub fn refusal_of(call: fn() fails Refusal) -> Refusal? {
   call() catch refusal { return refusal }
@@ -7,4 +7,25 @@ pub fn refusal_of(call: fn() fails Refusal) -> Refusal? {
 
 pub fn message_of(call: fn() fails Refusal) -> Text {
   if refusal_of(call) is some(refusal) { "{refusal}" } else { "not refused" }
+}
+
+pub fn not_found<R: Plain>(pairs: Triangle<R>, id: u32, number: Size) -> NotFound? {
+  _ = pairs.find(id, number) catch why { return why }
+  none
+}
+
+pub fn why_not_found(pairs: Triangle<u32>, id: u32, number: Size) -> Text {
+  if not_found(pairs, id, number) is some(why) { "{why}" } else { "it was found" }
+}
+
+// Has the id 7 and five candidates, of whom number 1 has been retired.
+pub fn small_campaign() -> (Triangle<u32>, List<Candidate>) {
+  var pairs = Triangle<u32>.new(0, id: 7)
+  all = List.filled_by(5, _ => pairs.add())
+  for (a, b, record) in [(0, 1, 10), (1, 3, 13), (2, 4, 24), (3, 4, 34)] {
+    pairs.set(all[a], all[b], u32(record))
+  }
+
+  pairs.retire(all[1])
+  (pairs, all)
 }

@@ -3,7 +3,7 @@
 
 import random
 import triangle { Candidate, Refusal, Triangle }
-import ./helpers { refusal_of }
+import ./helpers { not_found, refusal_of }
 
 // A u8 picks one of the candidates that were ever added, so it may be a retired one.
 type Step =
@@ -269,9 +269,14 @@ fn Both.compare(self) {
     expect refusal_of(() => { _ = @pairs.missing_partners(gone) }) == :retired(gone)
     expect refusal_of(() => @pairs.each_result(gone, (_, _) => {})) == :retired(gone)
     expect refusal_of(() => { _ = @pairs.get(@pick(0), gone) }) == @model.refusal(@pick(0), gone)
+    expect not_found(@pairs, 0, gone.number) == :retired(gone.number)
   }
 
+  expect not_found(@pairs, 0, @model.next_number) == :not_added(@model.next_number)
   for a in current {
+    expect @pairs.find(0, a.number) == a
+    expect not_found(@pairs, 1, a.number) == :from_another_triangle(a.number)
+
     var results = List<(Candidate, u32)>(), partners = List<Candidate>()
     for b in current {
       if a == b { continue }
