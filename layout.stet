@@ -182,6 +182,14 @@ fn masks_by_lanes(mask_of: fn(Lane) -> u64) -> [u64; 256] {
   masks
 }
 
+// The places of a tile whose pairs have both of their positions in a set.
+pub fn pairs_among(set: [Lanes], row: Band, column: Band) -> u64 {
+  require column <= row < set.size
+
+  places = rows_of[set[row]] & columns_of[set[column]]
+  if row == column { places & below_diagonal } else { places }
+}
+
 // The pairs that one position has with some lanes of one band. They're in a row of a tile if that
 // band is lower than the position's, a column if it's higher, and part of each if it's the same.
 // `row` is the band whose row has that tile.

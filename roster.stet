@@ -78,6 +78,17 @@ pub fn Roster.new(id: u32) -> Roster {
   Roster { id }
 }
 
+// What a save keeps of a seat. A vacant one has no number, but its slot goes to a later candidate,
+// who has to be the same one after a load.
+pub data Seat { slot: u32, number: Size? }
+
+pub fn Roster.seat(self, position: Position) -> Seat {
+  require position < @seats.size
+
+  last = @seats[position]
+  Seat { slot: last.slot[0], number: if @is_taken(position) { last.number } else { none } }
+}
+
 // Whether a candidate is from a triangle with another id.
 pub fn Roster.is_stranger(self, candidate: Candidate) -> Bool { candidate.triangle_id != @id }
 

@@ -7,6 +7,7 @@ part proofs/triangle
 import ./grid { Grid, Move, call_compute, is_plan, origin, visit_pair, visit_result }
 import ./layout { Address, address_of }
 import ./roster { Roster }
+import ./saves
 
 // Compaction makes up to this many moves in each sweep. They're listed on the stack.
 const max_moves = 64
@@ -124,6 +125,17 @@ pub fn Triangle.new(blank: R, room_for: CandidateCount = 0, id: u32 = 0) -> Tria
   claim result.id() == id
 
   Triangle { roster: Roster.new(id), grid: Grid.new(blank, room_for) }
+}
+
+// Passes a save of this triangle to `write`, in pieces, and stops at the first call that fails.
+// `encode` gets each current result once, with `record_size` zeros to overwrite.
+pub fn Triangle.save<R: Plain, E>(
+  self,
+  record_size: Size,
+  encode: fn(R, edit [u8]) fails E,
+  write: fn([u8]) fails E,
+) fails E {
+  saves.save(@roster, @grid, record_size, encode, write)
 }
 
 // The id that `new` was given. A copy has the same one.

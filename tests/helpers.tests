@@ -29,3 +29,11 @@ pub fn small_campaign() -> (Triangle<u32>, List<Candidate>) {
   pairs.retire(all[1])
   (pairs, all)
 }
+
+pub fn encode(record: u32, edit bytes: [u8]) { bytes.store_le32(0, record) }
+
+pub fn save_of(pairs: Triangle<u32>) -> List<u8> {
+  var bytes = List<u8>()
+  pairs.save(4, encode, piece => bytes.extend(piece))
+  bytes
+}

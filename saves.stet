@@ -1,0 +1,98 @@
+// The format of a save, which README.md describes. Later versions have to read today's saves.
+
+import ./grid { Grid }
+import ./layout { PositionCount, take_lowest }
+import ./pieces { Writer }
+import ./roster { Roster, Seat }
+
+const signature: [u8; 8] = [0x89, 'P', 'A', 'I', 'R', 'S', '\r', '\n']
+const version: u32 = 1
+
+// The number that's saved for a vacant seat.
+const vacant = u64.max_value()
+
+// What follows the signature and the version.
+data Header {
+  id: u32,
+  record_size: Size,
+  next_number: Size,
+  extent: PositionCount,
+  seat_count: PositionCount,
+}
+
+const header_size = 28
+const seat_size = 12
+
+fn Header.bytes(self) -> [u8; header_size] {
+  var bytes = [u8(0); header_size]
+  bytes.store_le32(0, @id)
+  bytes.store_le64(4, u64(@record_size))
+  bytes.store_le64(12, u64(@next_number))
+  bytes.store_le32(20, u32(@extent))
+  bytes.store_le32(24, u32(@seat_count))
+  bytes
+}
+
+fn seat_bytes(seat: Seat) -> [u8; seat_size] {
+  var bytes = [u8(0); seat_size]
+  bytes.store_le32(0, seat.slot)
+  bytes.store_le64(4, if seat.number is some(number) { u64(number) } else { vacant })
+  bytes
+}
+
+// Replaces `bytes` with the records at some places of a tile, in order of place.
+fn encode_tile<R: Plain, E>(
+  records: [R],
+  places: u64,
+  record_size: Size,
+  edit bytes: List<u8>,
+  encode: fn(R, edit [u8]) fails E,
+) fails E {
+  count = Int(places.count_ones())
+
+  // Any byte that `encode` leaves alone has to be 0, and not part of an earlier record.
+  bytes.clear()
+  bytes.grow_to(count * record_size, 0)
+  var rest = places
+  for i in 0..count {
+    encode(records[take_lowest(edit rest)], edit bytes.chunk(i, record_size))
+  }
+}
+
+internal fn save<R: Plain, E>(
+  roster: Roster,
+  grid: Grid<R>,
+  record_size: Size,
+  encode: fn(R, edit [u8]) fails E,
+  write: fn([u8]) fails E,
+) fails E {
+  proved require grid.bands <= roster.taken.size
+
+  header = Header {
+    id: roster.id,
+    record_size,
+    next_number: roster.next_number,
+    extent: roster.extent,
+    seat_count: roster.seats.size,
+  }
+
+  var writer = Writer.new()
+  writer.add(signature, write)
+  writer.add(version.le_bytes(), write)
+  writer.add(header.bytes(), write)
+  writer.add_checksum()
+  for position in 0..header.seat_count { writer.add(seat_bytes(roster.seat(position)), write) }
+
+  var encoded = List<u8>()
+  for row in 0..grid.bands {
+    for column in 0..row + 1 {
+      results = grid.results_at(row, column, roster.taken)
+      encode_tile(grid.records_at(row, column), results, record_size, edit encoded, encode)
+      writer.add(results.le_bytes(), write)
+      writer.add(encoded, write)
+    }
+  }
+
+  writer.add_checksum()
+  writer.flush(write)
+}
