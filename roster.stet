@@ -89,6 +89,46 @@ pub fn Roster.seat(self, position: Position) -> Seat {
   Seat { slot: last.slot[0], number: if @is_taken(position) { last.number } else { none } }
 }
 
+// Makes the roster that has these seats, or returns none if no roster could have them.
+pub fn Roster.restore(id: u32, next_number: Size, extent: PositionCount, saved: [Seat]) -> Roster? {
+  require extent <= saved.size <= layout.max_positions
+
+  entries = try entries_for(saved)
+  var taken: List<Lanes> = List.filled(layout.bands_for(saved.size), 0)
+  var slots = Map<Size, u32>()
+  for position, seat in saved {
+    number = seat.number else continue
+    if position >= extent or number >= next_number or slots.has(number) { return none }
+    slots[number] = seat.slot
+    layout.include(edit taken, position)
+  }
+
+  // Nothing reads the number of a vacant seat.
+  seats =
+    saved.map(seat => Candidate { number: seat.number else 0, slot: [seat.slot], triangle_id: id })
+  Roster { id, seats, taken, entries, next_number, size: slots.size, extent, slots }
+}
+
+// Returns none unless each slot belongs to exactly one seat.
+fn entries_for(saved: [Seat]) -> List<Entry>? {
+  require saved.size <= layout.max_positions
+
+  var positions: List<Position?> = List.filled(saved.size, none)
+  for position, seat in saved {
+    if seat.slot >= saved.size { return none }
+    positions[seat.slot] = position
+  }
+
+  var entries = List<Entry>()
+  for found in positions {
+    position = try found
+    number: Int = saved[position].number else nobody
+    entries.push(Entry { number, address: address_of(position) })
+  }
+
+  entries
+}
+
 // Whether a candidate is from a triangle with another id.
 pub fn Roster.is_stranger(self, candidate: Candidate) -> Bool { candidate.triangle_id != @id }
 
