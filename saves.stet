@@ -1,7 +1,10 @@
 // The format of a save, which README.md describes. Later versions have to read today's saves.
 
+part saves/loading
+
+import crc
 import ./grid { Grid }
-import ./layout { PositionCount, take_lowest }
+import ./layout { Band, BandCount, PositionCount, take_lowest }
 import ./pieces { Writer }
 import ./roster { Roster, Seat }
 
@@ -18,7 +21,7 @@ data Header {
   next_number: Size,
   extent: PositionCount,
   seat_count: PositionCount,
-}
+} where extent <= seat_count
 
 const header_size = 28
 const seat_size = 12
@@ -33,11 +36,25 @@ fn Header.bytes(self) -> [u8; header_size] {
   bytes
 }
 
+fn Header.from_bytes(bytes: [u8]) -> Header? {
+  record_size = try Size.of(bytes.load_le64(4))
+  next_number = try Size.of(bytes.load_le64(12))
+  extent = try PositionCount.of(bytes.load_le32(20))
+  seat_count = try PositionCount.of(bytes.load_le32(24))
+  if extent > seat_count { return none }
+  Header { id: bytes.load_le32(0), record_size, next_number, extent, seat_count }
+}
+
 fn seat_bytes(seat: Seat) -> [u8; seat_size] {
   var bytes = [u8(0); seat_size]
   bytes.store_le32(0, seat.slot)
   bytes.store_le64(4, if seat.number is some(number) { u64(number) } else { vacant })
   bytes
+}
+
+fn seat_from(bytes: [u8]) -> Seat? {
+  (slot, number) = (bytes.load_le32(0), bytes.load_le64(4))
+  Seat { slot, number: if number == vacant { none } else { try Size.of(number) } }
 }
 
 // Replaces `bytes` with the records at some places of a tile, in order of place.
@@ -56,6 +73,21 @@ fn encode_tile<R: Plain, E>(
   var rest = places
   for i in 0..count {
     encode(records[take_lowest(edit rest)], edit bytes.chunk(i, record_size))
+  }
+}
+
+// Undoes `encode_tile`, and leaves the other places alone.
+fn decode_tile<R: Plain>(
+  edit records: [R],
+  places: u64,
+  record_size: Size,
+  bytes: [u8],
+  decode: fn([u8]) -> R?,
+) fails LoadRefusal {
+  var rest = places
+  for i in 0..Int(places.count_ones()) {
+    place = take_lowest(edit rest)
+    records[place] = decode(bytes.chunk(i, record_size)) else fail :damaged
   }
 }
 

@@ -16,6 +16,7 @@ pub type Position = layout.Position
 
 pub type Candidate = roster.Candidate
 pub type CandidateCount = layout.PositionCount
+pub type LoadRefusal = saves.LoadRefusal
 
 // Why a call was refused. A refused call changes nothing.
 pub type Refusal =
@@ -136,6 +137,21 @@ pub fn Triangle.save<R: Plain, E>(
   write: fn([u8]) fails E,
 ) fails E {
   saves.save(@roster, @grid, record_size, encode, write)
+}
+
+// Makes the triangle that was saved. `supply` gets a function, and passes all of the save's bytes
+// to it, in pieces of any size. `blank` and `room_for` are as for `new`.
+// `decode` gets `record_size` bytes, and returns none to reject them. They may be any bytes, since
+// damage is only certain to be noticed at the end.
+pub fn Triangle.load<R: Plain, E>(
+  blank: R,
+  room_for: CandidateCount,
+  record_size: Size,
+  decode: fn([u8]) -> R?,
+  supply: fn(fn([u8]) fails LoadRefusal) fails E | LoadRefusal,
+) -> Triangle<R> fails E | LoadRefusal {
+  (roster, grid) = saves.load(blank, room_for, record_size, decode, supply)
+  Triangle { roster, grid }
 }
 
 // The id that `new` was given. A copy has the same one.

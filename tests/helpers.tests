@@ -1,4 +1,4 @@
-import triangle { Candidate, NotFound, Refusal, Triangle }
+import triangle { Candidate, CandidateCount, NotFound, Refusal, Triangle }
 
 pub fn refusal_of(call: fn() fails Refusal) -> Refusal? {
   call() catch refusal { return refusal }
@@ -36,4 +36,16 @@ pub fn save_of(pairs: Triangle<u32>) -> List<u8> {
   var bytes = List<u8>()
   pairs.save(4, encode, piece => bytes.extend(piece))
   bytes
+}
+
+// A save of small_campaign, which another program wrote from the description of the format. Every
+// later version has to load it, so never replace it.
+pub const small_save: [u8] = embed "saves/small-v1.bin"
+
+pub fn decode(bytes: [u8]) -> u32? { bytes.load_le32(0) }
+
+pub fn load(bytes: [u8], room_for: CandidateCount, piece_size: Size = 1000) -> Triangle<u32> {
+  Triangle<u32>.load(77, room_for, 4, decode, give => {
+    for piece in bytes.chunks(piece_size) { give(piece) }
+  })
 }

@@ -1,10 +1,7 @@
 // What goes into a save, and what must not.
 
 import triangle { Triangle }
-import ./helpers { encode, save_of, small_campaign }
-
-// Another program wrote this one, from the description of the format.
-const small_save: [u8] = embed "saves/small-v1.bin"
+import ./helpers { encode, save_of, small_campaign, small_save }
 
 test "a save has the bytes that the format gives" {
   expect save_of(small_campaign().0) == small_save

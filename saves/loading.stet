@@ -1,0 +1,163 @@
+// Reads a save as its pieces arrive.
+
+part of saves
+
+// Why a load gave no triangle.
+pub type LoadRefusal =
+  | not_a_save
+  | unknown_version(u32)
+  | other_record_size(saved: Size)
+  | damaged
+  | too_little_room(needed: PositionCount)
+
+LoadRefusal is Shown {
+  fn text(self) -> Text {
+    match self {
+      :not_a_save => "this isn't a save of a triangle"
+      :unknown_version(found) => "the save's version, {found}, is unknown"
+      :other_record_size(saved) => "the save's records have another size, {saved.with_noun("byte")}"
+      :damaged => "the save is damaged"
+      :too_little_room(needed) => "the save needs room for {needed.with_noun("position")}"
+    }
+  }
+}
+
+// The parts of a save, in order.
+type Part =
+  | signature
+  | version
+  | header
+  | header_checksum(Header)
+  | seats(Header)
+  | mask(row: Band, column: Band)
+  | records(row: Band, column: Band, results: u64)
+  | checksum
+  | end
+  // The caller may ignore a refusal and give more bytes, so it's remembered.
+  | refused(LoadRefusal)
+
+type Loader<R: Plain> {
+  record_size: Size,
+  room_for: PositionCount,
+  // The part that's awaited, and those of its bytes that have arrived.
+  awaited: Part = :signature,
+  bytes: List<u8> = [],
+  // The checksum of the earlier parts.
+  checksum: u32 = 0,
+  // It's empty until all of the seats have arrived.
+  roster: Roster,
+  grid: Grid<R>,
+  // Each tile is decoded here first. A save that doesn't fit is still read to its end, since a lack
+  // of room is only reported if there's no damage.
+  tile: List<R>,
+}
+
+internal fn load<R: Plain, E>(
+  blank: R,
+  room_for: PositionCount,
+  record_size: Size,
+  decode: fn([u8]) -> R?,
+  supply: fn(fn([u8]) fails LoadRefusal) fails E | LoadRefusal,
+) -> (Roster, Grid<R>) fails E | LoadRefusal {
+  var loader = Loader<R> {
+    record_size,
+    room_for,
+    roster: Roster.new(0),
+    grid: Grid.new(blank, room_for),
+    tile: List.filled(layout.tile_size, blank),
+  }
+
+  supply(piece => loader.push(piece, decode))
+  loader.finish()
+}
+
+fn Loader.push(edit self, piece: [u8], decode: fn([u8]) -> R?) fails LoadRefusal {
+  var rest = piece
+  while rest.size >= @wanted() {
+    wanted = @wanted()
+    @bytes.extend(rest[..wanted])
+    rest = rest[wanted..]
+    if @awaited is not :header_checksum(_) | :checksum { @checksum = crc.crc32(@checksum, @bytes) }
+    @awaited = @read_part(decode) catch why { Part.refused(why) }
+    @bytes.clear()
+    if @awaited is :refused(why) { fail why }
+  }
+
+  @bytes.extend(rest)
+}
+
+fn Loader.finish(take self) -> (Roster, Grid<R>) fails LoadRefusal {
+  match @awaited {
+    :signature => fail :not_a_save
+    :refused(why) => fail why
+    :end => if not @has_room() { fail :too_little_room(@roster.extent) }
+    else => fail :damaged
+  }
+
+  (take @roster, take @grid)
+}
+
+fn Loader.has_room(self) -> Bool { @roster.extent <= @room_for }
+
+// How many bytes the awaited part still lacks.
+fn Loader.wanted(self) -> Int {
+  size = match @awaited {
+    :signature => signature.size
+    :version | :header_checksum(_) | :checksum => 4
+    :header => header_size
+    :seats(header) => header.seat_count * seat_size
+    :mask(_, _) => 8
+    :records(_, _, results) => Int(results.count_ones()) * @record_size
+    // One more byte is enough for a refusal.
+    :end | :refused(_) => 1
+  }
+
+  size - @bytes.size
+}
+
+// Reads the awaited part, which has all of its bytes, and returns the next one.
+fn Loader.read_part(edit self, decode: fn([u8]) -> R?) -> Part fails LoadRefusal {
+  match @awaited {
+    :signature => if @bytes == signature { :version } else { fail :not_a_save }
+    :version => {
+      found = @bytes.load_le32(0)
+      if found == version { :header } else { fail :unknown_version(found) }
+    }
+    :header => :header_checksum(Header.from_bytes(@bytes) else fail :damaged)
+    :header_checksum(header) => {
+      if @bytes.load_le32(0) != @checksum { fail :damaged }
+      if header.record_size != @record_size { fail :other_record_size(header.record_size) }
+      :seats(header)
+    }
+    :seats(header) => {
+      @roster = roster_from(header, @bytes) else fail :damaged
+      start_of_row(0, @roster.extent)
+    }
+    :mask(row, column) => {
+      results = @bytes.load_le64(0)
+      if (results & ~layout.pairs_among(@roster.taken, row, column)) != 0 { fail :damaged }
+      :records(row, column, results)
+    }
+    :records(row, column, results) => {
+      decode_tile(edit @tile, results, @record_size, @bytes, decode)
+      if @has_room() { @grid.put_tile(row, column, @roster.taken, results, @tile) }
+      if column < row { :mask(row, column + 1) } else { start_of_row(row + 1, @roster.extent) }
+    }
+    :checksum => if @bytes.load_le32(0) == @checksum { :end } else { fail :damaged }
+    :end => fail :damaged
+    :refused(why) => fail why
+  }
+}
+
+fn start_of_row(row: BandCount, extent: PositionCount) -> Part {
+  if row < layout.bands_for(extent) { :mask(row, 0) } else { :checksum }
+}
+
+fn roster_from(header: Header, bytes: [u8]) -> Roster? {
+  var seats = List<Seat>()
+  for position in 0..header.seat_count {
+    seats.push(try seat_from(bytes.chunk(position, seat_size)))
+  }
+
+  Roster.restore(header.id, header.next_number, header.extent, seats)
+}
