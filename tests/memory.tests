@@ -68,6 +68,21 @@ test "each triangle of a filled list gets its room in one allocation" {
   for edit twins in targets { expect twins.moves_to_reach(100) <= 1 }
 }
 
+fn reloaded<R: Plain>(pairs: Triangle<R>, blank: R, room_for: CandidateCount) -> Triangle<R> {
+  Triangle<R>.load(blank, room_for, 1, _ => blank, give => pairs.save(1, (_, _) => {}, give))
+}
+
+test "a loaded triangle's buffer doesn't move within its room" {
+  var saved = Twins.new(0)
+  _ = saved.moves_to_reach(each(0, 9, 64))
+  var twins = Twins {
+    wide: reloaded(saved.wide, [0; 4], 100),
+    narrow: reloaded(saved.narrow, 0, 100),
+  }
+
+  expect twins.moves_to_reach(100) == 0
+}
+
 type Count = Int where 0 <= it <= 100
 type Step = grow_to(Count) | shrink_to(Count) | switch_to_copy
 type Steps = List<Step> where it.size <= 12

@@ -3,7 +3,7 @@
 
 import random
 import triangle { Candidate, Refusal, Triangle }
-import ./helpers { not_found, refusal_of }
+import ./helpers { encode, load, not_found, refusal_of, save_of }
 
 // A u8 picks one of the candidates that were ever added, so it may be a retired one.
 type Step =
@@ -22,6 +22,7 @@ type Step =
   | skip_to(u8)
   | save
   | go_back
+  | reload(u8)
 
 type Few = Int where 1 <= it <= 9
 
@@ -167,6 +168,22 @@ fn Both.fill(edit self, limit: Size) {
   expect done == min(limit, expected.size)
 }
 
+// Carries on from a save, with just enough room. The model stays as it is.
+fn Both.reload(edit self, piece_size: Size) {
+  var bytes = List<u8>(), encoded = List<u32>()
+  @pairs.save(
+    4,
+    (record, edit into) => {
+      encoded.push(record)
+      encode(record, edit into)
+    },
+    piece => bytes.extend(piece),
+  )
+
+  expect encoded.sorted() == @model.results.values().sorted()
+  @pairs = load(bytes, @model.seats.size, piece_size)
+}
+
 fn Both.take_step(edit self, step: Step) {
   var refusal: Refusal? = none
   match step {
@@ -236,6 +253,7 @@ fn Both.take_step(edit self, step: Step) {
       @pairs.skip_to(next)
       @model = Model { ..@saved.1, next_number: @model.next_number }
     }
+    :reload(choice) => @reload(piece_size: Int(choice) + 1)
     :fill => @fill(1 << 32)
     :fill_some(limit) => @fill(limit)
     :batch(limit) => {
@@ -325,6 +343,27 @@ test "going back to a copy undoes any steps, and keeps their candidates out" (
   both.compare()
 }
 
+test "a loaded triangle and its original get the same answers from then on" (
+  count: StartingCount,
+  earlier: FewSteps,
+  later: FewSteps,
+) {
+  set_time_limit(120s)
+  var original = Both.new(count)
+  original.take_step(:scatter(0))
+  for step in earlier { original.take_step(step) }
+
+  var loaded = copy original
+  loaded.reload(piece_size: 7)
+  for step in later + [:add(9)] {
+    original.take_step(step)
+    loaded.take_step(step)
+  }
+
+  loaded.compare()
+  expect loaded.everyone == original.everyone and save_of(loaded.pairs) == save_of(original.pairs)
+}
+
 test "any two candidates of three bands can be merged, and the gap refilled" {
   var both = Both.new(19)
   both.take_step(:scatter(1))
@@ -352,7 +391,7 @@ test "it behaves like a Map of pairs over a long run with many bands" {
   var both = Both.new(90), rng = random.new(each(1..=3))
   for _ in 0..4 {
     (a, b) = (u8.wrap(rng.next()), u8.wrap(rng.next()))
-    steps: List<Step> = [:scatter(a), :merge(a, b), :thin(b), :add(9), :compact]
+    steps: List<Step> = [:scatter(a), :merge(a, b), :thin(b), :add(9), :compact, :reload(a)]
     for step in steps {
       both.take_step(step)
       both.compare()
