@@ -73,17 +73,25 @@ internal fn load<R: Plain, E>(
 
 fn Loader.push(edit self, piece: [u8], decode: fn([u8]) -> R?) fails LoadRefusal {
   var rest = piece
-  while rest.size >= @wanted() {
-    wanted = @wanted()
-    @bytes.extend(rest[..wanted])
-    rest = rest[wanted..]
-    if @awaited is not :header_checksum(_) | :checksum { @checksum = crc.crc32(@checksum, @bytes) }
-    @awaited = @read_part(decode) catch why { Part.refused(why) }
-    @bytes.clear()
-    if @awaited is :refused(why) { fail why }
-  }
+  while not rest.is_empty() {
+    count: Progress = min(rest.size, @wanted())
+    @bytes.extend(rest[..count])
+    rest = rest[count..]
+    if @wanted() == 0 { @advance(decode) }
 
-  @bytes.extend(rest)
+    // The next part may have no bytes, but then the one after it has some.
+    if @wanted() == 0 { @advance(decode) }
+  }
+}
+
+// `stet add` doesn't use claims, so this is how it sees that `push` ends.
+type Progress = Int where it > 0
+
+fn Loader.advance(edit self, decode: fn([u8]) -> R?) fails LoadRefusal {
+  if @awaited is not :header_checksum(_) | :checksum { @checksum = crc.crc32(@checksum, @bytes) }
+  @awaited = @read_part(decode) catch why { Part.refused(why) }
+  @bytes.clear()
+  if @awaited is :refused(why) { fail why }
 }
 
 fn Loader.finish(take self) -> (Roster, Grid<R>) fails LoadRefusal {

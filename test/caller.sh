@@ -74,6 +74,13 @@ fn main() {
     Console.print("{other.number}: {distance.edits}")
   })
 
+  loaded = Triangle<u16>.load(0, 4, 2, bytes => bytes.le16(0), give => {
+    pairs.save(2, (distance, edit bytes) => bytes.store_le16(0, distance.edits), give)
+  })
+
+  found = loaded.find(all[17].triangle_id, 17)
+  if loaded.get(found, all[19]) is some(edits) { Console.print("{edits} after a load") }
+
   mix_up_targets()
   go_back()
 }
@@ -87,6 +94,7 @@ cat > expected.txt <<'END'
 0: 119
 18: 1918
 17: 7
+7 after a load
 in 1, candidate 0 belongs to another triangle
 the newcomer is 2
 candidate 1 has been retired
