@@ -1,7 +1,7 @@
 # triangle
 A Stet package that stores one small record for every pair among thousands of candidates, such as a
 similarity score and a few flags for each two antibodies. Candidates can be added, retired and
-merged while it's in use, and it can list the pairs that still lack a result.
+merged while it's in use, it can list the pairs that still lack a result, and it can be saved as bytes.
 
 Add it to a program with `stet add PATH/TO/THIS/FOLDER lab/triangle`.
 
@@ -39,6 +39,9 @@ demo/main.stet goes through a whole design round. Build it with `stet build demo
 | `missing_partners(c)` | Lists the candidates that have no result with this one. |
 | `fill_missing(compute)` | Computes and stores each missing result. |
 | `size()`, `gap_count()`, `candidates()`, `has(c)`, `position(c)` | Say who is there, and where. |
+| `find(id, number)` | Returns the candidate with that `triangle_id` and `number`, or fails with a `NotFound`. |
+| `save(record_size, encode, write)` | Passes a save to `write`, in pieces. `encode` gets each result once, with `record_size` zeros to overwrite. |
+| `load(blank, room_for, record_size, decode, supply)` | Makes the triangle that was saved, or fails with a `LoadRefusal`. `supply` gets a function to give the bytes to, in pieces of any size. |
 
 A record can be any plain type. A `Candidate` stays valid through compaction, and its `number` counts
 the additions from 0, so it can index a list of your own, with holes for any numbers that you skip.
@@ -86,6 +89,106 @@ the newcomer's pair, which would no longer be listed as missing.
 
 Anyone who was retired after the copy was made is still current in the copy, with the results that
 they had then. Retire them again if they should stay out.
+
+## Restarting
+This program saves a campaign, adds one more candidate, and then loses its triangle, as it would in a
+crash. `io.save_with` only replaces the file once the new one is whole, so a crash while saving leaves
+the earlier save. The program's limits in package.stet need `may edit campaign.save, candidates.csv`,
+and the package needs no access.
+
+    import io
+    import lab/triangle { Candidate, Triangle }
+
+    fn encode(score: u32, edit bytes: [u8]) { bytes.store_le32(0, score) }
+    fn decode(bytes: [u8]) -> u32? { bytes.load_le32(0) }
+
+    // Our own list gets each number before the lab does.
+    fn enroll(edit pairs: Triangle<u32>, name: Str) -> Candidate {
+      candidate = pairs.add()
+      io.append_lines("candidates.csv", "{candidate.number},{name}\n")
+      candidate
+    }
+
+    fn first_run() {
+      var pairs = Triangle<u32>.new(0, room_for: 100, id: 7)
+      for name in ["ARDYY", "AKGGW"] { _ = enroll(edit pairs, name) }
+      io.save_with("campaign.save", write => pairs.save(4, encode, write))
+      _ = enroll(edit pairs, "TTVGA")
+    }
+
+    data BadLine { line: Text }
+
+    fn restart() -> Triangle<u32> {
+      file = io.open("campaign.save")
+      var pairs = Triangle<u32>.load(0, 100, 4, decode, give => file.read_with(give))
+      for line in io.read_text("candidates.csv").lines() {
+        number = line.cut(',').0.to_int() else fail BadLine { line }
+        pairs.skip_to(number + 1)
+      }
+
+      pairs
+    }
+
+    fn store(edit pairs: Triangle<u32>, id: u32, a: Size, b: Size, score: u32) {
+      pairs.set(pairs.find(id, a), pairs.find(id, b), score) catch why { Console.print("{why}") }
+    }
+
+    fn main() {
+      first_run()
+
+      var pairs = restart()
+      Console.print("{enroll(edit pairs, "ARDRG").number}")  // 3
+      store(edit pairs, 7, 0, 1, 88)
+      store(edit pairs, 7, 0, 2, 55)  // candidate 2 has been retired
+      Console.print("{pairs.missing_count()}")  // 2
+    }
+
+A save is a snapshot, so it can't know who was added after it. Skip before you add anyone. Without
+the skip, ARDRG would get number 2, which the lab knows as TTVGA. The 55 would then silently be stored
+for ARDRG's pair, which would no longer be listed as missing. Results and retirements that came after
+the save are lost too, so store or retire those again.
+
+`find` refuses another id as `:from_another_triangle`, whatever the number. Otherwise a retired or
+skipped number is `:retired`, and one from `next_number()` on is `:not_added`.
+
+A failure of `encode`, `write` or `supply` is passed on. `decode` may get damaged bytes before the
+damage is noticed, so have it return none for bytes that it can't read, and not panic.
+
+| A load is refused as | If |
+|-|-|
+| `:not_a_save` | The bytes don't start with the whole signature. |
+| `:unknown_version(version)` | The version isn't 1. |
+| `:other_record_size(saved)` | The header is sound, but has another size of record. |
+| `:damaged` | The rest is cut short, changed or followed by more bytes, or breaks a rule below, or `decode` rejects a record. |
+| `:too_little_room(needed)` | The save has more positions than `room_for`, gaps included. All of it has been read, and nothing else is wrong. |
+
+### The format of a save
+Every number is unsigned and little-endian.
+
+| Bytes | What |
+|-|-|
+| 8 | The signature: 0x89, `PAIRS`, CR, LF |
+| 4 | The version, 1 |
+| 4 | The id |
+| 8 | The size of a record |
+| 8 | The next number, at most 2^56 |
+| 4 | The number of positions, gaps included |
+| 4 | The number of seats, from that up to 2^24. It's the most positions that the triangle has had. |
+| 4 | The CRC-32 of those 40 bytes, as in gzip |
+| 12 for each seat | A slot in 4 bytes, and the number of the candidate at that position in 8, or 2^64 - 1 for nobody |
+| 8 and more for each tile | A mask in 8 bytes, and then a record for each bit that's set, lowest bit first |
+| 4 | The CRC-32 of everything above, apart from the first CRC |
+
+A slot is a hidden part of a `Candidate`, which lets one that you hold work after a load. The slots
+are the numbers below the number of seats, each once. Candidates' numbers are all different and below
+the next number, and nobody sits beyond the positions.
+
+A pair of positions, `low` below `high`, is in the tile with row `high / 8` and column `low / 8`. The
+tiles come as (0, 0), (1, 0), (1, 1), (2, 0) and so on, with a row for every eight positions, rounded
+up. The index of the pair's bit has the three bits of `high % 8` as its bits 5, 3 and 1, and those of
+`low % 8` as 4, 2 and 0. A bit is set only for a pair of candidates that has a result.
+
+The checksums catch accidents, but not someone who changes a save and works them out again.
 
 ## Memory and speed
 Each pair is stored once, in tiles of 8 x 8 that layout.stet describes, and takes its record and one
