@@ -11,6 +11,7 @@
 
 part grid/merging, grid/compaction, grid/walks, grid/missing, grid/filling, grid/saving
 part proofs/grid, proofs/merging, proofs/compaction, proofs/walks, proofs/missing, proofs/filling
+part proofs/saving
 
 import ./backlog { Backlog }
 import ./layout {

@@ -185,6 +185,16 @@ fn masks_by_lanes(mask_of: fn(Lane) -> u64) -> [u64; 256] {
 // The places of a tile whose pairs have both of their positions in a set.
 pub fn pairs_among(set: [Lanes], row: Band, column: Band) -> u64 {
   require column <= row < set.size
+  claim are_pairs(row, tile_of(row, column), result)
+  claim every place: Place {
+    spec (low, high) = pair_at(row, column, place)
+    has_bit(result, place) == (low < high and is_among(set, low) and is_among(set, high))
+  } by {
+    lanes_make_place(place)
+    masks_have_lanes(0, row_lane(place), column_lane(place))
+    tables_have_lanes(set[row], row_lane(place), column_lane(place))
+    tables_have_lanes(set[column], row_lane(place), column_lane(place))
+  }
 
   places = rows_of[set[row]] & columns_of[set[column]]
   if row == column { places & below_diagonal } else { places }

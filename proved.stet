@@ -2,7 +2,7 @@
 // it's called with, so this calls each method of a triangle.
 
 import ./grid
-import ./roster
+import ./roster { Roster, Seat }
 import ./triangle { Candidate, CandidateCount, Position, Refusal, Triangle }
 
 pub data Likeness { score: F32, flags: u8 }
@@ -93,6 +93,21 @@ pub fn go_back(edit pairs: Triangle<Likeness>, snapshot: Triangle<Likeness>) {
   pairs.skip_to(next)
 }
 
+// The seats that a save keeps are enough to get the same candidates back, and no others.
+pub fn restore_roster(original: Roster, saved: [Seat]) -> Roster? {
+  require saved.size == original.seats.size
+  claim if original.has_seats(saved) {
+    result is some(restored) and every candidate: Candidate {
+      restored.position_of(candidate) == original.position_of(candidate)
+    }
+  } by {
+    roster.seats_are_accepted(original, saved)
+    if result is some(restored) { roster.seats_say_who_is_where(original, restored, saved) }
+  }
+
+  Roster.restore(original.id, original.next_number, original.extent, saved)
+}
+
 pub data Stopped {}
 
 pub type Change =
@@ -146,6 +161,50 @@ pub fn visit_missing(pairs: Triangle<Likeness>, limit: Size) {
 
   var left = limit
   pairs.each_missing((_, _) => { left = Size.of(left - 1) else fail Stopped {} })
+}
+
+// These closures can fail at any call.
+pub fn save(pairs: Triangle<Likeness>, record_size: Size, limit: Size) {
+  claim never panics
+  claim terminates
+
+  var records_left = limit, pieces_left = limit
+  pairs.save(
+    record_size,
+    (record, edit bytes) => {
+      if bytes.size != record_size { panic("these aren't one record's bytes") }
+      bytes.fill(record.flags)
+      records_left = Size.of(records_left - 1) else fail Stopped {}
+    },
+    _ => { pieces_left = Size.of(pieces_left - 1) else fail Stopped {} },
+  )
+}
+
+// No bytes make a load panic, in whatever pieces they come. This caller even ignores refusals, and
+// its decoder can give any answers.
+pub fn load(
+  blank: Likeness,
+  room_for: CandidateCount,
+  record_size: Size,
+  pieces: [List<u8>],
+  records: [Likeness],
+) -> Triangle<Likeness> {
+  claim never panics
+  claim terminates
+
+  var left = copy records
+  Triangle<Likeness>.load(
+    blank,
+    room_for,
+    record_size,
+    bytes => {
+      if bytes.size != record_size { panic("these aren't one record's bytes") }
+      left.pop()
+    },
+    give => for piece in pieces {
+      give(piece) catch _ {}
+    },
+  )
 }
 
 pub fn list_missing(pairs: Triangle<Likeness>, limit: Size?) -> List<(Candidate, Candidate)> {

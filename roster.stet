@@ -92,16 +92,54 @@ pub fn Roster.seat(self, position: Position) -> Seat {
 // Makes the roster that has these seats, or returns none if no roster could have them.
 pub fn Roster.restore(id: u32, next_number: Size, extent: PositionCount, saved: [Seat]) -> Roster? {
   require extent <= saved.size <= layout.max_positions
+  claim never panics
+  claim if has_each_slot(saved) and has_valid_numbers(saved, next_number, extent) {
+    result is not none
+  }
+
+  claim if result is some(roster) {
+    roster.id == id
+      and roster.next_number == next_number
+      and roster.extent == extent
+      and roster.has_seats(saved)
+  }
 
   entries = try entries_for(saved)
   var taken: List<Lanes> = List.filled(layout.bands_for(saved.size), 0)
   var slots = Map<Size, u32>()
+  proof none_are_taken(taken, extent)
   for position, seat in saved {
+    invariant slots.size == taken_below(taken, extent)
+    invariant every p: Position {
+      is_among(taken, p) == (p < position and saved[p].number is not none)
+    }
+
+    invariant every p in 0..position {
+      if saved[p].number is some(n) {
+        p < extent and n < next_number and slots.get(n) == saved[p].slot
+      }
+    }
+
+    invariant every n, slot in slots {
+      slot < entries.size
+        and entries[slot].number == n
+        and entries[slot].address.position() < position
+    }
+
     number = seat.number else continue
+    prove if slots.get(number) is some(slot) {
+      spec earlier = entries[slot].address.position()
+      earlier < position and saved[earlier].number == number
+    }
+
     if position >= extent or number >= next_number or slots.has(number) { return none }
     slots[number] = seat.slot
+    spec fewer = taken
     layout.include(edit taken, position)
+    proof one_more(fewer, taken, position, extent)
   }
+
+  proof bounds(taken, extent)
 
   // Nothing reads the number of a vacant seat.
   seats =
@@ -112,15 +150,32 @@ pub fn Roster.restore(id: u32, next_number: Size, extent: PositionCount, saved: 
 // Returns none unless each slot belongs to exactly one seat.
 fn entries_for(saved: [Seat]) -> List<Entry>? {
   require saved.size <= layout.max_positions
+  claim never panics
+  claim if has_each_slot(saved) { result is not none }
+  claim if result is some(entries) {
+    entries.size == saved.size and are_entries(saved, entries) and every position, seat in saved {
+      seat.slot < entries.size and entries[seat.slot].address.position() == position
+    }
+  }
 
   var positions: List<Position?> = List.filled(saved.size, none)
   for position, seat in saved {
-    if seat.slot >= saved.size { return none }
+    invariant every p in 0..position {
+      saved[p].slot < saved.size and positions[saved[p].slot] == p
+    }
+
+    invariant every slot, found in positions {
+      if found is some(p) { p < position and saved[p].slot == slot }
+    }
+
+    if seat.slot >= saved.size or positions[seat.slot] is not none { return none }
     positions[seat.slot] = position
   }
 
   var entries = List<Entry>()
-  for found in positions {
+  for slot, found in positions {
+    invariant entries.size == slot and are_entries(saved, entries)
+
     position = try found
     number: Int = saved[position].number else nobody
     entries.push(Entry { number, address: address_of(position) })

@@ -4,7 +4,7 @@ part saves/loading
 
 import crc
 import ./grid { Grid }
-import ./layout { Band, BandCount, PositionCount, take_lowest }
+import ./layout { Band, BandCount, Position, PositionCount, take_lowest }
 import ./pieces { Writer }
 import ./roster { Roster, Seat }
 
@@ -27,6 +27,8 @@ const header_size = 28
 const seat_size = 12
 
 fn Header.bytes(self) -> [u8; header_size] {
+  claim Header.from_bytes(result) == self
+
   var bytes = [u8(0); header_size]
   bytes.store_le32(0, @id)
   bytes.store_le64(4, u64(@record_size))
@@ -46,6 +48,8 @@ fn Header.from_bytes(bytes: [u8]) -> Header? {
 }
 
 fn seat_bytes(seat: Seat) -> [u8; seat_size] {
+  claim seat_from(result) == seat
+
   var bytes = [u8(0); seat_size]
   bytes.store_le32(0, seat.slot)
   bytes.store_le64(4, if seat.number is some(number) { u64(number) } else { vacant })
@@ -72,6 +76,8 @@ fn encode_tile<R: Plain, E>(
   bytes.grow_to(count * record_size, 0)
   var rest = places
   for i in 0..count {
+    invariant rest.count_ones() == count - i
+
     encode(records[take_lowest(edit rest)], edit bytes.chunk(i, record_size))
   }
 }
@@ -86,6 +92,8 @@ fn decode_tile<R: Plain>(
 ) fails LoadRefusal {
   var rest = places
   for i in 0..Int(places.count_ones()) {
+    invariant rest.count_ones() == places.count_ones() - i
+
     place = take_lowest(edit rest)
     records[place] = decode(bytes.chunk(i, record_size)) else fail :damaged
   }

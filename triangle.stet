@@ -150,6 +150,8 @@ pub fn Triangle.load<R: Plain, E>(
   decode: fn([u8]) -> R?,
   supply: fn(fn([u8]) fails LoadRefusal) fails E | LoadRefusal,
 ) -> Triangle<R> fails E | LoadRefusal {
+  claim if succeeds { result.size() + result.gap_count() <= room_for }
+
   (roster, grid) = saves.load(blank, room_for, record_size, decode, supply)
   Triangle { roster, grid }
 }

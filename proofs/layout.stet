@@ -121,6 +121,18 @@ pub proof fn pair_has_place(row: Band, column: Band, low: Position, high: Positi
   claim if cell.tile == tile_of(row, column) { pair_at(row, column, cell.place) == (low, high) }
 }
 
+pub proof fn place_has_pair(row: Band, column: Band, place: Place) {
+  require column <= row
+
+  spec pair = pair_at(row, column, place)
+  claim if pair.0 < pair.1 {
+    is_in_tile(row, column, pair.0, pair.1)
+      and cell_of(pair.0, pair.1) == Cell { tile: tile_of(row, column), place }
+  }
+
+  lanes_make_place(place)
+}
+
 proof fn lanes_make_place(place: Place) {
   claim place_of(row_lane(place), column_lane(place)) == place
 }

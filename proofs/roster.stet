@@ -1,4 +1,4 @@
-// What the roster's proofs need to know about counting positions.
+// What the roster's proofs need to know about counting positions, and about saved seats.
 
 part of roster
 
@@ -39,4 +39,62 @@ pub proof fn gaps_are_counted(roster: Roster) {
   claim (roster.size == roster.extent) == every p in 0..roster.extent { roster.is_taken(p) }
 
   bounds(roster.taken, roster.extent)
+}
+
+proof fn none_are_taken(taken: [Lanes], end: PositionCount) {
+  require taken.size <= Size.max_items(), every lanes in taken { lanes == 0 }
+  decreases end
+  claim taken_below(taken, end) == 0
+
+  if end > 0 { none_are_taken(taken, end - 1) }
+}
+
+pub spec fn Roster.has_seats(self, saved: [Seat]) -> Bool {
+  saved.size == @seats.size and every position, seat in saved { seat == @seat(position) }
+}
+
+// Whether each slot belongs to exactly one seat.
+pub spec fn has_each_slot(saved: [Seat]) -> Bool {
+  (every j, seat in saved {
+    seat.slot < saved.size and every i in 0..j { saved[i].slot != seat.slot }
+  })
+    and every slot in 0..saved.size {
+      any seat in saved { seat.slot == slot }
+    }
+}
+
+// Whether the candidates sit below `extent`, and have different numbers that have been given out.
+pub spec fn has_valid_numbers(saved: [Seat], next_number: Int, extent: Int) -> Bool {
+  every j, seat in saved {
+    if seat.number is some(number) {
+      j < extent and number < next_number and every i in 0..j { saved[i].number != number }
+    }
+  }
+}
+
+// Whether these are the entries of the first slots.
+spec fn are_entries(saved: [Seat], entries: [Entry]) -> Bool {
+  every slot, entry in entries {
+    spec position = entry.address.position()
+    position < saved.size
+      and saved[position].slot == slot
+      and entry.address == address_of(position)
+      and entry.number == if saved[position].number is some(number) { number } else { nobody }
+  }
+}
+
+// A roster's own seats are never refused.
+pub proof fn seats_are_accepted(roster: Roster, saved: [Seat]) {
+  require roster.has_seats(saved)
+  claim has_each_slot(saved) and has_valid_numbers(saved, roster.next_number, roster.extent)
+
+  prove every slot in 0..saved.size { saved[roster.entries[slot].address.position()].slot == slot }
+}
+
+// The id and the seats say who is where, so nobody is lost and nobody comes back.
+pub proof fn seats_say_who_is_where(roster: Roster, other: Roster, saved: [Seat]) {
+  require roster.id == other.id, roster.has_seats(saved), other.has_seats(saved)
+  claim every candidate: Candidate {
+    roster.position_of(candidate) == other.position_of(candidate)
+  }
 }

@@ -36,20 +36,55 @@ type Part =
   // The caller may ignore a refusal and give more bytes, so it's remembered.
   | refused(LoadRefusal)
 
-type Loader<R: Plain> {
+fn Part.size(self, record_size: Size) -> Int {
+  match self {
+    :signature => signature.size
+    :version | :header_checksum(_) | :checksum => 4
+    :header => header_size
+    :seats(header) => header.seat_count * seat_size
+    :mask(_, _) => 8
+    :records(_, _, results) => Int(results.count_ones()) * record_size
+    // One more byte is enough for a refusal.
+    :end | :refused(_) => 1
+  }
+}
+
+// Gathers each part's bytes for the reader, wherever the pieces happen to end.
+type Loader<R: Plain> { reader: Reader<R>, bytes: List<u8> = [] }
+  claim @bytes.size < @reader.part_size()
+
+// Reads a save a whole part at a time.
+type Reader<R: Plain> {
   record_size: Size,
   room_for: PositionCount,
-  // The part that's awaited, and those of its bytes that have arrived.
   awaited: Part = :signature,
-  bytes: List<u8> = [],
   // The checksum of the earlier parts.
   checksum: u32 = 0,
-  // It's empty until all of the seats have arrived.
+  // It's empty until the seats have been read.
   roster: Roster,
   grid: Grid<R>,
   // Each tile is decoded here first. A save that doesn't fit is still read to its end, since a lack
   // of room is only reported if there's no damage.
   tile: List<R>,
+}
+  claim @tile.size == layout.tile_size and @grid.marks_only(@roster.taken)
+  claim can_await(@awaited, @roster, @grid, @room_for)
+
+// Whether a roster and a grid have got as far as this part.
+spec fn can_await<R: Plain>(awaited: Part, roster: Roster, grid: Grid<R>, room_for: Int) -> Bool {
+  bands = layout.bands_for(roster.extent)
+  match awaited {
+    :signature | :version | :header | :header_checksum(_) | :seats(_) => grid.bands == 0
+      and every a: Position, b: Position { not grid.lacks(a, b) }
+    :mask(row, column) =>
+      column <= row < bands and grid.bands <= row + 1 and grid.has_no_marks_from(row, column)
+    :records(row, column, results) => column <= row < bands
+      and grid.bands <= row + 1
+      and grid.has_no_marks_from(row, column)
+      and (results & ~layout.pairs_among(roster.taken, row, column)) == 0
+    :checksum | :end => roster.extent > room_for or grid.bands == bands
+    :refused(_) => true
+  }
 }
 
 internal fn load<R: Plain, E>(
@@ -59,7 +94,14 @@ internal fn load<R: Plain, E>(
   decode: fn([u8]) -> R?,
   supply: fn(fn([u8]) fails LoadRefusal) fails E | LoadRefusal,
 ) -> (Roster, Grid<R>) fails E | LoadRefusal {
-  var loader = Loader<R> {
+  claim if succeeds {
+    spec (roster, grid) = result
+    roster.extent <= room_for
+      and grid.bands == layout.bands_for(roster.extent)
+      and grid.marks_only(roster.taken)
+  }
+
+  reader = Reader<R> {
     record_size,
     room_for,
     roster: Roster.new(0),
@@ -67,34 +109,80 @@ internal fn load<R: Plain, E>(
     tile: List.filled(layout.tile_size, blank),
   }
 
+  var loader = Loader { reader }
   supply(piece => loader.push(piece, decode))
-  loader.finish()
+  (take loader.reader).finish()
 }
 
 fn Loader.push(edit self, piece: [u8], decode: fn([u8]) -> R?) fails LoadRefusal {
   var rest = piece
   while not rest.is_empty() {
-    count: Progress = min(rest.size, @wanted())
+    count: Progress = min(rest.size, @reader.part_size() - @bytes.size)
     @bytes.extend(rest[..count])
     rest = rest[count..]
-    if @wanted() == 0 { @advance(decode) }
+    if @bytes.size < @reader.part_size() { return }
+    @reader.advance(@bytes, decode)
+    @bytes.clear()
 
     // The next part may have no bytes, but then the one after it has some.
-    if @wanted() == 0 { @advance(decode) }
+    if @reader.part_size() == 0 { @reader.advance([], decode) }
+    if @reader.awaited is :refused(why) { fail why }
   }
 }
 
 // `stet add` doesn't use claims, so this is how it sees that `push` ends.
 type Progress = Int where it > 0
 
-fn Loader.advance(edit self, decode: fn([u8]) -> R?) fails LoadRefusal {
-  if @awaited is not :header_checksum(_) | :checksum { @checksum = crc.crc32(@checksum, @bytes) }
-  @awaited = @read_part(decode) catch why { Part.refused(why) }
-  @bytes.clear()
-  if @awaited is :refused(why) { fail why }
+fn Reader.part_size(self) -> Int { @awaited.size(@record_size) }
+
+fn Reader.has_room(self) -> Bool { @roster.extent <= @room_for }
+
+fn Reader.advance(edit self, bytes: [u8], decode: fn([u8]) -> R?) {
+  require bytes.size == @part_size()
+  claim if bytes.is_empty() { @part_size() > 0 }
+
+  if @awaited is not :header_checksum(_) | :checksum { @checksum = crc.crc32(@checksum, bytes) }
+  @read_part(bytes, decode) catch why { @awaited = :refused(why) }
 }
 
-fn Loader.finish(take self) -> (Roster, Grid<R>) fails LoadRefusal {
+// Reads the awaited part, and moves on to the next one.
+fn Reader.read_part(edit self, bytes: [u8], decode: fn([u8]) -> R?) fails LoadRefusal {
+  require bytes.size == @part_size()
+  claim if succeeds and bytes.is_empty() { @part_size() > 0 }
+
+  @awaited = match @awaited {
+    :signature => if bytes == signature { :version } else { fail :not_a_save }
+    :version => {
+      found = bytes.load_le32(0)
+      if found == version { :header } else { fail :unknown_version(found) }
+    }
+    :header => :header_checksum(Header.from_bytes(bytes) else fail :damaged)
+    :header_checksum(header) => {
+      if bytes.load_le32(0) != @checksum { fail :damaged }
+      if header.record_size != @record_size { fail :other_record_size(header.record_size) }
+      :seats(header)
+    }
+    :seats(header) => {
+      @roster = roster_from(header, bytes) else fail :damaged
+      start_of_row(0, @roster.extent)
+    }
+    :mask(row, column) => {
+      results = bytes.load_le64(0)
+      if (results & ~layout.pairs_among(@roster.taken, row, column)) != 0 { fail :damaged }
+      :records(row, column, results)
+    }
+    :records(row, column, results) => {
+      decode_tile(edit @tile, results, @record_size, bytes, decode)
+      if @has_room() { @grid.put_tile(row, column, @roster.taken, results, @tile) }
+      if column < row { :mask(row, column + 1) } else { start_of_row(row + 1, @roster.extent) }
+    }
+    :checksum => if bytes.load_le32(0) == @checksum { :end } else { fail :damaged }
+    :end => fail :damaged
+    :refused(why) => fail why
+  }
+}
+
+fn Reader.finish(take self) -> (Roster, Grid<R>) fails LoadRefusal {
   match @awaited {
     :signature => fail :not_a_save
     :refused(why) => fail why
@@ -103,58 +191,6 @@ fn Loader.finish(take self) -> (Roster, Grid<R>) fails LoadRefusal {
   }
 
   (take @roster, take @grid)
-}
-
-fn Loader.has_room(self) -> Bool { @roster.extent <= @room_for }
-
-// How many bytes the awaited part still lacks.
-fn Loader.wanted(self) -> Int {
-  size = match @awaited {
-    :signature => signature.size
-    :version | :header_checksum(_) | :checksum => 4
-    :header => header_size
-    :seats(header) => header.seat_count * seat_size
-    :mask(_, _) => 8
-    :records(_, _, results) => Int(results.count_ones()) * @record_size
-    // One more byte is enough for a refusal.
-    :end | :refused(_) => 1
-  }
-
-  size - @bytes.size
-}
-
-// Reads the awaited part, which has all of its bytes, and returns the next one.
-fn Loader.read_part(edit self, decode: fn([u8]) -> R?) -> Part fails LoadRefusal {
-  match @awaited {
-    :signature => if @bytes == signature { :version } else { fail :not_a_save }
-    :version => {
-      found = @bytes.load_le32(0)
-      if found == version { :header } else { fail :unknown_version(found) }
-    }
-    :header => :header_checksum(Header.from_bytes(@bytes) else fail :damaged)
-    :header_checksum(header) => {
-      if @bytes.load_le32(0) != @checksum { fail :damaged }
-      if header.record_size != @record_size { fail :other_record_size(header.record_size) }
-      :seats(header)
-    }
-    :seats(header) => {
-      @roster = roster_from(header, @bytes) else fail :damaged
-      start_of_row(0, @roster.extent)
-    }
-    :mask(row, column) => {
-      results = @bytes.load_le64(0)
-      if (results & ~layout.pairs_among(@roster.taken, row, column)) != 0 { fail :damaged }
-      :records(row, column, results)
-    }
-    :records(row, column, results) => {
-      decode_tile(edit @tile, results, @record_size, @bytes, decode)
-      if @has_room() { @grid.put_tile(row, column, @roster.taken, results, @tile) }
-      if column < row { :mask(row, column + 1) } else { start_of_row(row + 1, @roster.extent) }
-    }
-    :checksum => if @bytes.load_le32(0) == @checksum { :end } else { fail :damaged }
-    :end => fail :damaged
-    :refused(why) => fail why
-  }
 }
 
 fn start_of_row(row: BandCount, extent: PositionCount) -> Part {
