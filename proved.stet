@@ -3,6 +3,7 @@
 
 import ./grid
 import ./roster { Roster, Seat }
+import ./saves
 import ./triangle { Candidate, CandidateCount, Position, Refusal, Triangle }
 
 pub data Likeness { score: F32, flags: u8 }
@@ -272,6 +273,21 @@ pub fn pass_question(
   })
 }
 
+pub fn pass_record(
+  positions: (Position, Position),
+  record: Likeness,
+  stops: Bool,
+  edit bytes: [u8],
+  edit calls: List<Likeness>,
+) {
+  claim identical(calls, old calls + [record]) and fails == stops
+
+  saves.call_encode(positions, record, edit bytes, (given, _) => {
+    calls.push(given)
+    if stops { fail Stopped {} }
+  })
+}
+
 // Each method calls its closure as often as its helper, so no call goes round the helper.
 pub fn count_missing(pairs: Triangle<Likeness>) -> Int {
   claim result == grid.visit_pair<Candidate>.calls.size
@@ -298,5 +314,13 @@ pub fn count_questions(edit pairs: Triangle<Likeness>, answer: Likeness) -> Int 
     answer
   })
 
+  count
+}
+
+pub fn count_records(pairs: Triangle<Likeness>, record_size: Size) -> Int {
+  claim result == saves.call_encode<Likeness>.calls.size
+
+  var count = 0
+  pairs.save(record_size, (_, _) => { count += 1 }, _ => {})
   count
 }

@@ -1,10 +1,12 @@
 // The format of a save, which README.md describes. Later versions have to read today's saves.
 
-part saves/loading
+part saves/loading, proofs/saves
 
 import crc
 import ./grid { Grid }
-import ./layout { Band, BandCount, Position, PositionCount, take_lowest }
+import ./layout {
+  Band, BandCount, Position, PositionCount, pair_at, place_of_pair, rank_at, take_lowest,
+}
 import ./pieces { Writer }
 import ./roster { Roster, Seat }
 
@@ -63,23 +65,54 @@ fn seat_from(bytes: [u8]) -> Seat? {
 
 // Replaces `bytes` with the records at some places of a tile, in order of place.
 fn encode_tile<R: Plain, E>(
+  row: Band,
+  column: Band,
   records: [R],
   places: u64,
   record_size: Size,
   edit bytes: List<u8>,
   encode: fn(R, edit [u8]) fails E,
 ) fails E {
+  require records.size == layout.tile_size
+  claim before call_encode<R>(pair, record, _, _) {
+    is_at(pair, row, column, places)
+      and identical(records[place_of_pair(pair.0, pair.1)], record)
+      and not (call_encode<R>(pair) returned _)
+  }
+
+  claim if succeeds { has_encoded_tile<R>(row, column, places, layout.tile_size) }
+
   count = Int(places.count_ones())
 
   // Any byte that `encode` leaves alone has to be 0, and not part of an earlier record.
   bytes.clear()
   bytes.grow_to(count * record_size, 0)
+  spec var done = 0
   var rest = places
   for i in 0..count {
-    invariant rest.count_ones() == count - i
+    invariant rest.count_ones() == count - i and layout.is_rest_from(places, done, rest)
+    invariant has_encoded_tile<R>(row, column, places, done)
 
-    encode(records[take_lowest(edit rest)], edit bytes.chunk(i, record_size))
+    place = take_lowest(edit rest)
+    proof layout.place_has_pair(row, column, place)
+    call_encode(
+      pair_at(row, column, place),
+      records[place],
+      edit bytes.chunk(i, record_size),
+      encode,
+    )
+    spec done = place + 1
   }
+}
+
+// Every call of `encode` has to go through here, or the claims won't see it.
+pub inline fn call_encode<R: Plain, E>(
+  _pair: (Position, Position),
+  record: R,
+  edit bytes: [u8],
+  encode: fn(R, edit [u8]) fails E,
+) fails E {
+  encode(record, edit bytes)
 }
 
 // Undoes `encode_tile`, and leaves the other places alone.
@@ -107,6 +140,12 @@ internal fn save<R: Plain, E>(
   write: fn([u8]) fails E,
 ) fails E {
   proved require grid.bands <= roster.taken.size
+  claim before call_encode<R>(pair, record, _, _) {
+    identical(grid.result_among(roster.taken, pair), some(record))
+      and not (call_encode<R>(pair) returned _)
+  }
+
+  claim if succeeds { has_encoded(grid, roster.taken, rank_at(grid.bands, 0)) }
 
   header = Header {
     id: roster.id,
@@ -125,9 +164,22 @@ internal fn save<R: Plain, E>(
 
   var encoded = List<u8>()
   for row in 0..grid.bands {
+    invariant has_encoded(grid, roster.taken, rank_at(row, 0))
+
     for column in 0..row + 1 {
+      invariant has_encoded(grid, roster.taken, rank_at(row, column))
+
       results = grid.results_at(row, column, roster.taken)
-      encode_tile(grid.records_at(row, column), results, record_size, edit encoded, encode)
+      proof mask_has_results(grid, roster.taken, row, column, results, grid.records_at(row, column))
+      encode_tile(
+        row,
+        column,
+        grid.records_at(row, column),
+        results,
+        record_size,
+        edit encoded,
+        encode,
+      )
       writer.add(results.le_bytes(), write)
       writer.add(encoded, write)
     }

@@ -136,6 +136,20 @@ pub fn Triangle.save<R: Plain, E>(
   encode: fn(R, edit [u8]) fails E,
   write: fn([u8]) fails E,
 ) fails E {
+  // `encode` only gets current results, and each of them once. A `pair` is of positions.
+  claim before saves.call_encode<R>(pair, record, _, _) {
+    pair.0 < pair.1 < @roster.extent
+      and identical(@result_of(@roster.seats[pair.0], @roster.seats[pair.1]), some(record))
+      and not (saves.call_encode<R>(pair) returned _)
+  }
+
+  claim every a: Candidate, b: Candidate {
+    if succeeds and @result_of(a, b) is not none and @seat_of(a) < @seat_of(b) {
+      saves.call_encode<R>((@position(a), @position(b))) returned _
+    }
+  }
+
+  proof missing_means_marked(self)
   saves.save(@roster, @grid, record_size, encode, write)
 }
 

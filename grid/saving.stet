@@ -2,16 +2,9 @@
 
 part of grid
 
-// The result of the pair at a place of a tile. It's none unless that's two positions that are
-// taken.
-pub spec fn Grid.at_place(
-  self,
-  taken: [Lanes],
-  row: Band,
-  column: Band,
-  place: layout.Place,
-) -> R? {
-  (low, high) = pair_at(row, column, place)
+// A pair's result. It's none unless both positions are taken, and the lower one is first.
+pub spec fn Grid.result_among(self, taken: [Lanes], pair: (Position, Position)) -> R? {
+  (low, high) = pair
   if low < high and is_among(taken, low) and is_among(taken, high) { @at(low, high) } else { none }
 }
 
@@ -26,7 +19,7 @@ pub spec fn Grid.is_tile(
 ) -> Bool {
   records.size == tile_size and every place: layout.Place {
     identical(
-      @at_place(taken, row, column, place),
+      @result_among(taken, pair_at(row, column, place)),
       if has_bit(results, place) { some(records[place]) } else { none },
     )
   }

@@ -122,9 +122,8 @@ pub proof fn pair_has_place(row: Band, column: Band, low: Position, high: Positi
 }
 
 pub proof fn place_has_pair(row: Band, column: Band, place: Place) {
-  require column <= row
-
   spec pair = pair_at(row, column, place)
+  claim place_of_pair(pair.0, pair.1) == place
   claim if pair.0 < pair.1 {
     is_in_tile(row, column, pair.0, pair.1)
       and cell_of(pair.0, pair.1) == Cell { tile: tile_of(row, column), place }

@@ -1,0 +1,48 @@
+// Why a save encodes each result once, and nothing else.
+
+part of saves
+
+// Whether a pair is at one of these places of a tile.
+spec fn is_at(pair: (Position, Position), row: Band, column: Band, places: u64) -> Bool {
+  place = place_of_pair(pair.0, pair.1)
+  has_bit(places, place) and pair == pair_at(row, column, place)
+}
+
+// Whether call_encode has had these places of a tile below `end`, and no others.
+spec fn has_encoded_tile<R: Plain>(row: Band, column: Band, places: u64, end: Int) -> Bool {
+  every low: Position, high: Position {
+    (call_encode<R>((low, high)) returned _)
+      == (is_at((low, high), row, column, places) and place_of_pair(low, high) < end)
+  }
+}
+
+// Whether call_encode has had the results below this rank, and no others.
+pub spec fn has_encoded<R: Plain>(grid: Grid<R>, taken: [layout.Lanes], end: Int) -> Bool {
+  every low: Position, high: Position {
+    (call_encode<R>((low, high)) returned _)
+      == (grid.result_among(taken, (low, high)) is not none and layout.rank_of(low, high) < end)
+  }
+}
+
+// Says of pairs what's known of a tile's places.
+proof fn mask_has_results<R: Plain>(
+  grid: Grid<R>,
+  taken: [layout.Lanes],
+  row: Band,
+  column: Band,
+  results: u64,
+  records: [R],
+) {
+  require column <= row, grid.is_tile(taken, row, column, results, records)
+  claim every low: Position, high: Position {
+    spec found = grid.result_among(taken, (low, high))
+    if is_at((low, high), row, column, results) {
+      layout.is_in_tile(row, column, low, high)
+        and identical(found, some(records[place_of_pair(low, high)]))
+    } else {
+      not layout.is_in_tile(row, column, low, high) or found is none
+    }
+  } by {
+    if low <= high { layout.pair_has_place(row, column, low, high) }
+  }
+}
