@@ -41,6 +41,10 @@ fn Header.bytes(self) -> [u8; header_size] {
 }
 
 fn Header.from_bytes(bytes: [u8]) -> Header? {
+  require bytes.size == header_size
+  claim never panics
+  claim terminates
+
   record_size = try Size.of(bytes.load_le64(4))
   next_number = try Size.of(bytes.load_le64(12))
   extent = try PositionCount.of(bytes.load_le32(20))
@@ -59,6 +63,10 @@ fn seat_bytes(seat: Seat) -> [u8; seat_size] {
 }
 
 fn seat_from(bytes: [u8]) -> Seat? {
+  require bytes.size == seat_size
+  claim never panics
+  claim terminates
+
   (slot, number) = (bytes.load_le32(0), bytes.load_le64(4))
   Seat { slot, number: if number == vacant { none } else { try Size.of(number) } }
 }

@@ -1,4 +1,4 @@
-// Why a save encodes each result once, and nothing else.
+// Why a save encodes each result once and nothing else, and a load keeps the rules.
 
 part of saves
 
@@ -44,5 +44,22 @@ proof fn mask_has_results<R: Plain>(
     }
   } by {
     if low <= high { layout.pair_has_place(row, column, low, high) }
+  }
+}
+
+// Whether a roster and a grid have got as far as this part.
+spec fn can_await<R: Plain>(awaited: Part, roster: Roster, grid: Grid<R>, room_for: Int) -> Bool {
+  bands = layout.bands_for(roster.extent)
+  match awaited {
+    :signature | :version | :header | :header_checksum(_) | :seats(_) => grid.bands == 0
+      and every a: Position, b: Position { not grid.lacks(a, b) }
+    :mask(row, column) =>
+      column <= row < bands and grid.bands <= row + 1 and grid.has_no_marks_from(row, column)
+    :records(row, column, results) => column <= row < bands
+      and grid.bands <= row + 1
+      and grid.has_no_marks_from(row, column)
+      and (results & ~layout.pairs_among(roster.taken, row, column)) == 0
+    :checksum | :end => roster.extent > room_for or grid.bands == bands
+    :refused(_) => true
   }
 }

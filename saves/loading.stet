@@ -70,23 +70,6 @@ type Reader<R: Plain> {
   claim @tile.size == layout.tile_size and @grid.marks_only(@roster.taken)
   claim can_await(@awaited, @roster, @grid, @room_for)
 
-// Whether a roster and a grid have got as far as this part.
-spec fn can_await<R: Plain>(awaited: Part, roster: Roster, grid: Grid<R>, room_for: Int) -> Bool {
-  bands = layout.bands_for(roster.extent)
-  match awaited {
-    :signature | :version | :header | :header_checksum(_) | :seats(_) => grid.bands == 0
-      and every a: Position, b: Position { not grid.lacks(a, b) }
-    :mask(row, column) =>
-      column <= row < bands and grid.bands <= row + 1 and grid.has_no_marks_from(row, column)
-    :records(row, column, results) => column <= row < bands
-      and grid.bands <= row + 1
-      and grid.has_no_marks_from(row, column)
-      and (results & ~layout.pairs_among(roster.taken, row, column)) == 0
-    :checksum | :end => roster.extent > room_for or grid.bands == bands
-    :refused(_) => true
-  }
-}
-
 internal fn load<R: Plain, E>(
   blank: R,
   room_for: PositionCount,
@@ -117,6 +100,8 @@ internal fn load<R: Plain, E>(
 fn Loader.push(edit self, piece: [u8], decode: fn([u8]) -> R?) fails LoadRefusal {
   var rest = piece
   while not rest.is_empty() {
+    invariant @bytes.size < @reader.part_size()
+
     count: Progress = min(rest.size, @reader.part_size() - @bytes.size)
     @bytes.extend(rest[..count])
     rest = rest[count..]
@@ -198,6 +183,9 @@ fn start_of_row(row: BandCount, extent: PositionCount) -> Part {
 }
 
 fn roster_from(header: Header, bytes: [u8]) -> Roster? {
+  require bytes.size == header.seat_count * seat_size
+  claim never panics
+
   var seats = List<Seat>()
   for position in 0..header.seat_count {
     seats.push(try seat_from(bytes.chunk(position, seat_size)))
