@@ -1,7 +1,8 @@
 # triangle
 A Stet package that stores one small record for every pair among thousands of candidates, such as a
 similarity score and a few flags for each two antibodies. Candidates can be added, retired and
-merged while it's in use, it can list the pairs that still lack a result, and it can be saved as bytes.
+merged while it's in use, it can list the pairs that still lack a result, and it can be saved as
+bytes.
 
 Add it to a program with `stet add PATH/TO/THIS/FOLDER lab/triangle`.
 
@@ -20,7 +21,8 @@ Add it to a program with `stet add PATH/TO/THIS/FOLDER lab/triangle`.
       if pairs.get(c, b) is some(found) { Console.print("{found.score}") }  // 0.75
     }
 
-demo/main.stet goes through a whole design round. Build it with `stet build demo/main.stet -o tmp/demo`.
+demo/main.stet goes through a whole design round. Build it with `stet build demo/main.stet -o
+tmp/demo`.
 
 | Call | What it does |
 |-|-|
@@ -43,10 +45,10 @@ demo/main.stet goes through a whole design round. Build it with `stet build demo
 | `save(record_size, encode, write)` | Passes a save to `write`, in pieces. `encode` gets each result once, with `record_size` zeros to overwrite. |
 | `load(blank, room_for, record_size, decode, supply)` | Makes the triangle that was saved, or fails with a `LoadRefusal`. `supply` gets a function to give the bytes to, in pieces of any size. |
 
-A record can be any plain type. A `Candidate` stays valid through compaction, and its `number` counts
-the additions from 0, so it can index a list of your own, with holes for any numbers that you skip.
-A call that's given a retired candidate, or the same one twice, fails with a `Refusal`, so a late
-result can't land on a newcomer.
+A record can be any plain type. A `Candidate` stays valid through compaction, and its `number`
+counts the additions from 0, so it can index a list of your own, with holes for any numbers that you
+skip. A call that's given a retired candidate, or the same one twice, fails with a `Refusal`, so a
+late result can't land on a newcomer.
 
 If the closure of `each_result` makes a call that can be refused, such as `get`, Stet won't let one
 `catch e` stand for both refusals. Catch the closure's inside it.
@@ -91,10 +93,10 @@ Anyone who was retired after the copy was made is still current in the copy, wit
 they had then. Retire them again if they should stay out.
 
 ## Restarting
-This program saves a campaign, adds one more candidate, and then loses its triangle, as it would in a
-crash. `io.save_with` only replaces the file once the new one is whole, so a crash while saving leaves
-the earlier save. The program's limits in package.stet need `may edit campaign.save, candidates.csv`,
-and the package needs no access.
+This program saves a campaign, adds one more candidate, and then loses its triangle, as it would in
+a crash. `io.save_with` only replaces the file once the new one is whole, so a crash while saving
+leaves the earlier save. The program's limits in package.stet need `may edit campaign.save,
+candidates.csv`, and the package needs no access.
 
     import io
     import lab/triangle { Candidate, Triangle }
@@ -144,9 +146,9 @@ and the package needs no access.
     }
 
 A save is a snapshot, so it can't know who was added after it. Skip before you add anyone. Without
-the skip, ARDRG would get number 2, which the lab knows as TTVGA. The 55 would then silently be stored
-for ARDRG's pair, which would no longer be listed as missing. Results and retirements that came after
-the save are lost too, so store or retire those again.
+the skip, ARDRG would get number 2, which the lab knows as TTVGA. The 55 would then silently be
+stored for ARDRG's pair, which would no longer be listed as missing. Results and retirements that
+came after the save are lost too, so store or retire those again.
 
 `find` refuses another id as `:from_another_triangle`, whatever the number. Otherwise a retired or
 skipped number is `:retired`, and one from `next_number()` on is `:not_added`.
@@ -180,13 +182,13 @@ Every number is unsigned and little-endian.
 | 4 | The CRC-32 of everything above, apart from the first CRC |
 
 A slot is a hidden part of a `Candidate`, which lets one that you hold work after a load. The slots
-are the numbers below the number of seats, each once. Candidates' numbers are all different and below
-the next number, and nobody sits beyond the positions.
+are the numbers below the number of seats, each once. Candidates' numbers are all different and
+below the next number, and nobody sits beyond the positions.
 
-A pair of positions, `low` below `high`, is in the tile with row `high / 8` and column `low / 8`. The
-tiles come as (0, 0), (1, 0), (1, 1), (2, 0) and so on, with a row for every eight positions, rounded
-up. The index of the pair's bit has the three bits of `high % 8` as its bits 5, 3 and 1, and those of
-`low % 8` as 4, 2 and 0. A bit is set only for a pair of candidates that has a result.
+A pair of positions, `low` below `high`, is in the tile with row `high / 8` and column `low / 8`.
+The tiles come as (0, 0), (1, 0), (1, 1), (2, 0) and so on, with a row for every eight positions,
+rounded up. The index of the pair's bit has the three bits of `high % 8` as its bits 5, 3 and 1, and
+those of `low % 8` as 4, 2 and 0. A bit is set only for a pair of candidates that has a result.
 
 The checksums catch accidents, but not someone who changes a save and works them out again.
 
@@ -196,10 +198,10 @@ bit. Up to `room_for` candidates the buffer never moves, and beyond that it grow
 A copy of a triangle only reserves that room when it first needs more, so its buffer moves once.
 Compaction keeps the freed memory for later candidates.
 
-These are for 10,000 candidates with the record above, on one core of a Xeon, and vary by a fifth from
-run to run. They take 245 MiB, of which the records are 238. To repeat them, run
-`stet build bench/main.stet -o tmp/bench && tmp/bench 10000`, and the same for bench/campaign.stet,
-which runs ten design rounds in about 2.4 s.
+These are for 10,000 candidates with the record above, on one core of a Xeon, and vary by a fifth
+from run to run. They take 245 MiB, of which the records are 238. To repeat them, run `stet build
+bench/main.stet -o tmp/bench && tmp/bench 10000`, and the same for bench/campaign.stet, which runs
+ten design rounds in about 2.4 s.
 
 | Work | Time |
 |-|-|
@@ -210,12 +212,16 @@ which runs ten design rounds in about 2.4 s.
 | `missing_count` | It reads one number |
 | `skip_to` | It writes one number |
 | `add` | 4 to 6 us |
-| `retire` | Up to 5 us, and next to nothing while no result is missing |
+| `retire` | Up to 5 us, and 0.2 us while no result is missing |
 | `merge` | 85 us |
 | `compact` with 100 gaps, or with 5,000 | 3 ms, or 35 ms |
 
-Those times leave out the check of a candidate's id. On an EPYC it makes a random `get` about a sixth
-slower, at 30 ns, and the campaign takes 1.7 s there.
+Those times leave out the check of a candidate's id. On an EPYC it makes a random `get` about a
+sixth slower, at 30 ns, and the campaign takes 1.7 s there.
+
+On that EPYC, `find` takes 6 ns, and bench/restart.stet saves every pair in 0.1 s and loads them in
+0.1 s, apart from the disk. Either takes under 2 MiB beyond the triangle. With records of 5 bytes
+the save has 256,350,048 bytes, or 6,375,048 with no results.
 
 Walks are quickest while there are no gaps and no result is missing. To find a candidate's best
 result, keep the other `Candidate` in your variable, as bench/campaign.stet does. Keeping only its
@@ -250,6 +256,12 @@ result, keep the other `Candidate` in your variable, as bench/campaign.stet does
 - `fill_missing` never changes a result that's already there. It only asks for missing pairs, stores
   each answer for the pair that it was computed for, and stores nothing else. That holds even if
   your closure fails, and otherwise nothing is left missing.
+- `find` gives the current candidate with that id and number if there is one, and never anyone else.
+  Otherwise it gives the reason that's described above.
+- `save` changes nothing. It gives `encode` each current result once, and nothing else. It only stops
+  short if one of your closures fails.
+- Whatever bytes `load` gets, a triangle that it gives fits the room and keeps all of these rules.
+  That it's the triangle that was saved is only tested.
 - No call panics or loops forever, unless your closure does or memory runs out. The one exception is
   `add`, which only panics if there are 2^24 candidates already, or 2^56 numbers have been given out
   or skipped.
@@ -258,26 +270,38 @@ result, keep the other `Candidate` in your variable, as bench/campaign.stet does
 - They're checked for a record of an F32 and a u8, and for the closures that proved.stet passes. Some
   are also checked for the demo's and the benchmarks'. To prove a rule for your own record or
   closure, put a claim on your function that calls the package.
-- A claim can't name a closure's calls. So those of `each_result`, `each_missing` and `fill_missing`
-  are about the calls of a one-line helper that passes its arguments on. proved.stet proves that
-  the helpers do so, and that nothing else calls the closure, for closures that record their calls.
+- A claim can't name a closure's calls. So those of `each_result`, `each_missing`, `fill_missing`
+  and `save` are about the calls of a one-line helper that passes its arguments on. proved.stet
+  proves that the helpers do so, and that nothing else calls the closure, for closures that record
+  their calls.
+- A save and a load are only proved to agree in parts. The header's numbers and each seat read back
+  from their bytes, the seats give the same candidates and no others, and a tile's mask and records
+  give the same results. Packing the records, joining the parts and the checksums are only tested.
 - They don't say that a candidate of another triangle with the same id is refused, and it may not be.
   The same goes for a copy that's restored without a skip.
-- `stet add` still warns of about 70 unproved guards and two calls of `panic`, because it doesn't use
+- `stet add` still warns of about 80 unproved guards and three calls of `panic`, because it doesn't use
   the claims. Those guards stay in your program, and the proofs show that they don't fail.
   `stet prove deps` checks that again on your machine.
 
 ## What's only tested
 - tests/model.tests compares every method with a Map of pairs, over generated steps. Those include
-  strangers, skips and going back to a copy. Only that and the examples check which gap compaction
-  moves a candidate to, the order of the missing pairs, that a limit gives the first of them, and
-  that `merge` calls `combine` just once for each result that both have.
+  strangers, skips, going back to a copy, and carrying on from a save. Only that and the examples
+  check which gap compaction moves a candidate to, the order of the missing pairs, that a limit gives
+  the first of them, and that `merge` calls `combine` just once for each result that both have.
+- tests/saving.tests and tests/loading.tests check the format against a save that's kept in
+  tests/saves/. They also check that blanks and old results don't change a save's bytes, and that a
+  loaded triangle saves as the same bytes again.
+- tests/damage.tests cuts that save at every length, changes each byte to every value, and forges
+  it. Only that checks which reason a load gives, and that a forged count takes no memory.
+- tests/finding.tests checks that retirements and skips take no more memory.
 - The examples check the words of each refusal, and that the id is 0 if it's left out.
-- tests/memory.tests checks that the buffer never moves up to `room_for` candidates, that a copy's
-  moves at most once, and how much memory `new` reserves.
+- tests/memory.tests checks that the buffer never moves up to `room_for` candidates, even after a
+  load, that a copy's moves at most once, and how much memory `new` reserves.
 - test/caller.sh adds the package to an outside program with its own record and closures, and
   builds, releases and runs that. test/caller_claim.sh has such a program prove a claim of its own.
 - test/large.sh checks every record of 10,000 candidates after each compaction, and test/campaign.sh
   checks that a campaign gets the answers that it got before the tuning.
+- test/restart.sh runs the restart above. test/large_save.py saves and loads 10,000 candidates, checks
+  every record and the save's size, and allows 2 s and 16 MiB for each direction.
 
-Nothing checks the timings above.
+Nothing else checks the timings above.
