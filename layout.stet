@@ -191,7 +191,6 @@ pub fn pairs_among(set: [Lanes], row: Band, column: Band) -> u64 {
     has_bit(result, place) == (low < high and is_among(set, low) and is_among(set, high))
   } by {
     lanes_make_place(place)
-    masks_have_lanes(0, row_lane(place), column_lane(place))
     tables_have_lanes(set[row], row_lane(place), column_lane(place))
     tables_have_lanes(set[column], row_lane(place), column_lane(place))
   }

@@ -107,7 +107,6 @@ pub fn Roster.restore(id: u32, next_number: Size, extent: PositionCount, saved: 
   entries = try entries_for(saved)
   var taken: List<Lanes> = List.filled(layout.bands_for(saved.size), 0)
   var slots = Map<Size, u32>()
-  proof none_are_taken(taken, extent)
   for position, seat in saved {
     invariant slots.size == taken_below(taken, extent)
     invariant every p: Position {

@@ -128,8 +128,6 @@ pub proof fn place_has_pair(row: Band, column: Band, place: Place) {
     is_in_tile(row, column, pair.0, pair.1)
       and cell_of(pair.0, pair.1) == Cell { tile: tile_of(row, column), place }
   }
-
-  lanes_make_place(place)
 }
 
 proof fn lanes_make_place(place: Place) {

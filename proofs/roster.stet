@@ -41,14 +41,6 @@ pub proof fn gaps_are_counted(roster: Roster) {
   bounds(roster.taken, roster.extent)
 }
 
-proof fn none_are_taken(taken: [Lanes], end: PositionCount) {
-  require taken.size <= Size.max_items(), every lanes in taken { lanes == 0 }
-  decreases end
-  claim taken_below(taken, end) == 0
-
-  if end > 0 { none_are_taken(taken, end - 1) }
-}
-
 pub spec fn Roster.has_seats(self, saved: [Seat]) -> Bool {
   saved.size == @seats.size and every position, seat in saved { seat == @seat(position) }
 }

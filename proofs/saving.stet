@@ -27,8 +27,6 @@ proof fn tile_has_cells<R: Plain>(grid: Grid<R>, row: Band, column: Band) {
     unfold stored
     layout.place_has_pair(row, column, place)
   }
-
-  layout.rows_are_in_order(row, grid.bands)
 }
 
 // What becomes of each pair when one tile gets new records, and marks at these places.

@@ -100,6 +100,7 @@ internal fn load<R: Plain, E>(
 fn Loader.push(edit self, piece: [u8], decode: fn([u8]) -> R?) fails LoadRefusal {
   var rest = piece
   while not rest.is_empty() {
+    // The awaited part always lacks a byte, so each pass takes at least one.
     invariant @bytes.size < @reader.part_size()
 
     count: Progress = min(rest.size, @reader.part_size() - @bytes.size)
