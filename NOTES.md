@@ -41,7 +41,8 @@ None.
 - A retired candidate's records can't be reached, but their bytes aren't wiped.
 - Missing pairs are listed in the order that they're stored, each with its lower position first.
 - Checking a candidate's id may make a campaign 3 to 4% slower.
-- Finding a candidate doesn't scan the others, and its memory doesn't grow with retirements or skips.
+- Finding a candidate doesn't scan the others, and its memory doesn't grow with retirements or
+  skips.
 - Damage is never reported as a lack of room, even if the room is too small as well.
 - For 10,000 candidates and records of 5 bytes, a save is at most 260,000,000 bytes, or 7,000,000
   with no results. Saving and loading each take at most 2 s, and 16 MiB beyond the triangle.

@@ -41,7 +41,7 @@ tmp/demo`.
 | `missing_partners(c)` | Lists the candidates that have no result with this one. |
 | `fill_missing(compute)` | Computes and stores each missing result. |
 | `size()`, `gap_count()`, `candidates()`, `has(c)`, `position(c)` | Say who is there, and where. |
-| `find(id, number)` | Returns the candidate with that `triangle_id` and `number`, or fails with a `NotFound`. |
+| `find(id, number)` | Returns the candidate with that `triangle_id` and `number`, or fails with a `NotFound`. The number is a Size. |
 | `save(record_size, encode, write)` | Passes a save to `write`, in pieces. `encode` gets each result once, with `record_size` zeros to overwrite. |
 | `load(blank, room_for, record_size, decode, supply)` | Makes the triangle that was saved, or fails with a `LoadRefusal`. `supply` gets a function to give the bytes to, in pieces of any size. |
 
@@ -212,16 +212,16 @@ ten design rounds in about 2.4 s.
 | `missing_count` | It reads one number |
 | `skip_to` | It writes one number |
 | `add` | 4 to 6 us |
-| `retire` | Up to 5 us, and 0.2 us while no result is missing |
+| `retire` | Up to 5 us, and next to nothing while no result is missing |
 | `merge` | 85 us |
 | `compact` with 100 gaps, or with 5,000 | 3 ms, or 35 ms |
 
 Those times leave out the check of a candidate's id. On an EPYC it makes a random `get` about a
 sixth slower, at 30 ns, and the campaign takes 1.7 s there.
 
-On that EPYC, `find` takes 6 ns, and bench/restart.stet saves every pair in 0.1 s and loads them in
-0.1 s, apart from the disk. Either takes under 2 MiB beyond the triangle. With records of 5 bytes
-the save has 256,350,048 bytes, or 6,375,048 with no results.
+On that EPYC, `find` takes 6 ns, and its index adds 0.2 us to `retire`. bench/restart.stet saves
+every pair in 0.1 s and loads them in 0.1 s, apart from the disk. Either takes under 2 MiB beyond
+the triangle. With records of 5 bytes the save has 256,350,048 bytes, or 6,375,048 with no results.
 
 Walks are quickest while there are no gaps and no result is missing. To find a candidate's best
 result, keep the other `Candidate` in your variable, as bench/campaign.stet does. Keeping only its
@@ -258,8 +258,8 @@ result, keep the other `Candidate` in your variable, as bench/campaign.stet does
   your closure fails, and otherwise nothing is left missing.
 - `find` gives the current candidate with that id and number if there is one, and never anyone else.
   Otherwise it gives the reason that's described above.
-- `save` changes nothing. It gives `encode` each current result once, and nothing else. It only stops
-  short if one of your closures fails.
+- `save` changes nothing. It gives `encode` each current result once, and nothing else. It only
+  stops short if one of your closures fails.
 - Whatever bytes `load` gets, a triangle that it gives fits the room and keeps all of these rules.
   That it's the triangle that was saved is only tested.
 - No call panics or loops forever, unless your closure does or memory runs out. The one exception is
@@ -279,15 +279,16 @@ result, keep the other `Candidate` in your variable, as bench/campaign.stet does
   give the same results. Packing the records, joining the parts and the checksums are only tested.
 - They don't say that a candidate of another triangle with the same id is refused, and it may not be.
   The same goes for a copy that's restored without a skip.
-- `stet add` still warns of about 80 unproved guards and three calls of `panic`, because it doesn't use
-  the claims. Those guards stay in your program, and the proofs show that they don't fail.
-  `stet prove deps` checks that again on your machine.
+- `stet add` still warns of about 80 unproved guards and three calls of `panic`, because it doesn't
+  use the claims. Those guards stay in your program, and the proofs show that they don't fail. `stet
+  prove deps` checks that again on your machine.
 
 ## What's only tested
 - tests/model.tests compares every method with a Map of pairs, over generated steps. Those include
   strangers, skips, going back to a copy, and carrying on from a save. Only that and the examples
-  check which gap compaction moves a candidate to, the order of the missing pairs, that a limit gives
-  the first of them, and that `merge` calls `combine` just once for each result that both have.
+  check which gap compaction moves a candidate to, the order of the missing pairs, that a limit
+  gives the first of them, and that `merge` calls `combine` just once for each result that both
+  have.
 - tests/saving.tests and tests/loading.tests check the format against a save that's kept in
   tests/saves/. They also check that blanks and old results don't change a save's bytes, and that a
   loaded triangle saves as the same bytes again.
@@ -301,7 +302,7 @@ result, keep the other `Candidate` in your variable, as bench/campaign.stet does
   builds, releases and runs that. test/caller_claim.sh has such a program prove a claim of its own.
 - test/large.sh checks every record of 10,000 candidates after each compaction, and test/campaign.sh
   checks that a campaign gets the answers that it got before the tuning.
-- test/restart.sh runs the restart above. test/large_save.py saves and loads 10,000 candidates, checks
-  every record and the save's size, and allows 2 s and 16 MiB for each direction.
+- test/restart.sh runs the restart above. test/large_save.py saves and loads 10,000 candidates,
+  checks every record and the save's size, and allows 2 s and 16 MiB for each direction.
 
 Nothing else checks the timings above.
