@@ -21,8 +21,7 @@ Add it to a program with `stet add PATH/TO/THIS/FOLDER lab/triangle`.
       if pairs.get(c, b) is some(found) { Console.print("{found.score}") }  // 0.75
     }
 
-demo/main.stet goes through a whole design round. Build it with `stet build demo/main.stet -o
-tmp/demo`.
+demo/main.stet goes through a whole design round. Build it with `stet build demo/main.stet -o tmp/demo`.
 
 | Call | What it does |
 |-|-|
@@ -45,10 +44,10 @@ tmp/demo`.
 | `save(record_size, encode, write)` | Passes a save to `write`, in pieces. `encode` gets each result once, with `record_size` zeros to overwrite. |
 | `load(blank, room_for, record_size, decode, supply)` | Makes the triangle that was saved, or fails with a `LoadRefusal`. `supply` gets a function to give the bytes to, in pieces of any size. |
 
-A record can be any plain type. A `Candidate` stays valid through compaction, and its `number`
-counts the additions from 0, so it can index a list of your own, with holes for any numbers that you
-skip. A call that's given a retired candidate, or the same one twice, fails with a `Refusal`, so a
-late result can't land on a newcomer.
+A record can be any plain type. A `Candidate` stays valid through compaction, and its `number` counts
+the additions from 0, so it can index a list of your own, with holes for any numbers that you skip.
+A call that's given a retired candidate, or the same one twice, fails with a `Refusal`, so a late
+result can't land on a newcomer.
 
 If the closure of `each_result` makes a call that can be refused, such as `get`, Stet won't let one
 `catch e` stand for both refusals. Catch the closure's inside it.
@@ -198,10 +197,10 @@ bit. Up to `room_for` candidates the buffer never moves, and beyond that it grow
 A copy of a triangle only reserves that room when it first needs more, so its buffer moves once.
 Compaction keeps the freed memory for later candidates.
 
-These are for 10,000 candidates with the record above, on one core of a Xeon, and vary by a fifth
-from run to run. They take 245 MiB, of which the records are 238. To repeat them, run `stet build
-bench/main.stet -o tmp/bench && tmp/bench 10000`, and the same for bench/campaign.stet, which runs
-ten design rounds in about 2.4 s.
+These are for 10,000 candidates with the record above, on one core of a Xeon, and vary by a fifth from
+run to run. They take 245 MiB, of which the records are 238. To repeat them, run
+`stet build bench/main.stet -o tmp/bench && tmp/bench 10000`, and the same for bench/campaign.stet,
+which runs ten design rounds in about 2.4 s.
 
 | Work | Time |
 |-|-|
@@ -216,8 +215,8 @@ ten design rounds in about 2.4 s.
 | `merge` | 85 us |
 | `compact` with 100 gaps, or with 5,000 | 3 ms, or 35 ms |
 
-Those times leave out the check of a candidate's id. On an EPYC it makes a random `get` about a
-sixth slower, at 30 ns, and the campaign takes 1.7 s there.
+Those times leave out the check of a candidate's id. On an EPYC it makes a random `get` about a sixth
+slower, at 30 ns, and the campaign takes 1.7 s there.
 
 On that EPYC, `find` takes 6 ns, and its index adds 0.2 us to `retire`. bench/restart.stet saves
 every pair in 0.1 s and loads them in 0.1 s, apart from the disk. Either takes under 2 MiB beyond
@@ -280,8 +279,8 @@ result, keep the other `Candidate` in your variable, as bench/campaign.stet does
 - They don't say that a candidate of another triangle with the same id is refused, and it may not be.
   The same goes for a copy that's restored without a skip.
 - `stet add` still warns of about 80 unproved guards and three calls of `panic`, because it doesn't
-  use the claims. Those guards stay in your program, and the proofs show that they don't fail. `stet
-  prove deps` checks that again on your machine.
+  use the claims. Those guards stay in your program, and the proofs show that they don't fail.
+  `stet prove deps` checks that again on your machine.
 
 ## What's only tested
 - tests/model.tests compares every method with a Map of pairs, over generated steps. Those include
