@@ -1,7 +1,10 @@
 # Notes
 
 ## Open questions
-None.
+- When a family has several faults, where does a candidate who is named twice come in the order? For
+  now it's at the second mention, which is where a loop of merges would stop. So keeping 0 and
+  absorbing 1, a retired 3 and 1 again names 3, and absorbing 1, 2, 2 and 1 names 2. Counting from
+  the first mention would name 1 both times. Either way the call is refused, and changes nothing.
 
 ## Rules that must always hold
 1. Asking for a pair in either order reaches the same bytes, and no two pairs share any.
@@ -27,11 +30,21 @@ None.
     take memory beyond the room that's out of proportion to their length.
 13. An id and a number find that very candidate, or nobody.
 14. A save has no trace of a blank, a cleared result or a retired candidate's results.
+15. After a family is merged, the kept candidate has a result with an outsider exactly when some
+    member had one.
+16. Merging a family uses each member's result with an outsider once: the kept candidate's first, and
+    then the others in the list's order.
 
 ## Other rules
 - A merge keeps one candidate and retires the other. The kept one gains each result that only the
   other had, and where both have one, the caller's function decides. The result of the two with each
   other is dropped.
+- Merging a family keeps one candidate and retires each listed one. Results between two members are
+  dropped, and the caller's function never gets them. Its calls for different outsiders may come in
+  any order.
+- A family is refused for its first candidate who is retired, belongs to another triangle or is named
+  twice. The kept one comes first, and is checked even if the list is empty.
+- Among 10,000 candidates with every result, merging a family of 100 takes under a second.
 - Adding more than `room_for` candidates isn't refused. The buffer may then be copied to a larger
   one, and both exist for that moment.
 - `new` reserves its room and must not fill it, so that unused room takes no real memory.
