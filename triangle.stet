@@ -5,7 +5,7 @@ pub module
 part proofs/triangle
 
 import ./grid { Grid, Move, call_compute, is_plan, origin, visit_pair, visit_result }
-import ./layout { Address, address_of }
+import ./layout { Address, Lanes, address_of, is_among }
 import ./roster { Roster }
 import ./saves
 
@@ -351,6 +351,40 @@ pub fn Triangle.merge(edit self, kept: Candidate, absorbed: Candidate, combine: 
   @grid.hand_over(from, to, @roster.taken, combine)
   @grid.leave(from)
   @roster.vacate(from)
+}
+
+// Retires each of `absorbed`, and gives their results with outsiders to `kept`. An outsider is
+// anyone else. The family's results with each are combined from left to right, starting with
+// `kept`'s, as `combine(so far, next)`. Results between two members are dropped.
+pub fn Triangle.merge_family(
+  edit self,
+  kept: Candidate,
+  absorbed: [Candidate],
+  combine: fn(R, R) -> R,
+) fails Refusal {
+  // This checks the whole family before anything changes.
+  outsiders = @outsiders(kept, absorbed)
+  to = @position(kept)
+  for member in absorbed {
+    from = @position(member)
+    @grid.hand_over(from, to, outsiders, combine)
+    @grid.leave(from)
+    @roster.vacate(from)
+  }
+}
+
+// The positions of the candidates who aren't in a family. It fails at the first member who isn't
+// here, or has been named already.
+fn Triangle.outsiders(self, kept: Candidate, absorbed: [Candidate]) -> List<Lanes> fails Refusal {
+  var outsiders = copy @roster.taken
+  layout.exclude(edit outsiders, @position(kept))
+  for member in absorbed {
+    position = @position(member)
+    if not is_among(outsiders, position) { fail :paired_with_itself(member) }
+    layout.exclude(edit outsiders, position)
+  }
+
+  outsiders
 }
 
 // Closes every gap, by moving the last candidates into them. Each Candidate stays valid, and keeps

@@ -2,8 +2,8 @@
 
 part of grid
 
-// Gives the results of `from` to `to`. Where `to` has a result already, it gets
-// `combine(its own, the other)`.
+// Gives `to` the results that `from` has with the positions in `taken`, which may leave some out.
+// Where `to` has a result already, it gets `combine(its own, the other)`.
 internal fn Grid.hand_over(
   edit self,
   from: Position,
