@@ -1,5 +1,6 @@
 // Runs the same steps on a Triangle and on a plain version that keeps a Map of pairs. It compares
-// all that a caller can see, including the order of each list and of the calls to each closure.
+// all that a caller can see, including the order of each list and of the calls to each closure,
+// wherever that's promised.
 
 import random
 import triangle { Candidate, Refusal, Triangle }
@@ -12,6 +13,8 @@ type Step =
   | set(u8, u8, u32)
   | clear(u8, u8)
   | merge(u8, u8)
+  | merge_family(u8, FewChoices)
+  | merge_cluster(u8)
   | thin(u8)
   | compact
   | scatter(u8)
@@ -25,6 +28,7 @@ type Step =
   | reload(u8)
 
 type Few = Int where 1 <= it <= 9
+type FewChoices = List<u8> where it.size <= 5
 
 // The model knows candidates by their numbers, and a pair by its lower number and then its higher.
 type Model {
@@ -93,6 +97,27 @@ fn Model.merge(edit self, kept: Size, absorbed: Size, combine: fn(u32, u32) -> u
   @retire(absorbed)
 }
 
+// The family starts with the candidate to keep.
+fn Model.merge_family(edit self, family: [Size], combine: fn(u32, u32) -> u32) {
+  for outsider in @current().filter(number => not family.has(number)) {
+    records = family.filter_map(member => @results.get(key(member, outsider)))
+    var combined = records.first() else continue
+    for record in records[1..] { combined = combine(combined, record) }
+    @results[key(family[0], outsider)] = combined
+  }
+
+  for member in family[1..] { @retire(member) }
+}
+
+fn Model.family_refusal(self, family: [Candidate]) -> Refusal? {
+  for i, member in family {
+    if not @has(member.number) { return :retired(member) }
+    if family[..i].has(member) { return :paired_with_itself(member) }
+  }
+
+  none
+}
+
 fn Model.refusal(self, a: Candidate, b: Candidate) -> Refusal? {
   if not @has(a.number) { return :retired(a) }
   if not @has(b.number) { return :retired(b) }
@@ -147,7 +172,27 @@ fn Both.intrude(edit self, own: Candidate, twin: Candidate) {
     expect refusal_of(() => @pairs.set(a, b, 7)) == expected
     expect refusal_of(() => @pairs.clear(a, b)) == expected
     expect refusal_of(() => @pairs.merge(a, b, (_, _) => panic("it combined"))) == expected
+    expect refusal_of(() => @pairs.merge_family(a, [b], (_, _) => panic("it combined"))) == expected
   }
+}
+
+fn Both.merge_family(edit self, family: [Candidate]) {
+  var calls = List<(u32, u32)>(), expected = List<(u32, u32)>()
+  refusal = refusal_of(() => @pairs.merge_family(family[0], family[1..], (so_far, next) => {
+    calls.push((so_far, next))
+    blend(so_far, next)
+  }))
+
+  expect refusal == @model.family_refusal(family)
+  if refusal is none {
+    @model.merge_family(family.map(member => member.number), (so_far, next) => {
+      expected.push((so_far, next))
+      blend(so_far, next)
+    })
+  }
+
+  // The calls for different outsiders may come in any order.
+  expect calls.sorted() == expected.sorted()
 }
 
 type Enough {}
@@ -224,6 +269,13 @@ fn Both.take_step(edit self, step: Step) {
       }
 
       expect calls == expected
+    }
+    :merge_family(kept, absorbed) => @merge_family(([kept] + absorbed).map(choice => @pick(choice)))
+    // Those families are often refused. This one is of any size and order, and never is.
+    :merge_cluster(seed) => {
+      var rng = random.new(seed), current = @pairs.candidates()
+      rng.shuffle(edit current)
+      if not current.is_empty() { @merge_family(current[..1 + rng.below(current.size)]) }
     }
     // Retires about half of the candidates, so that compaction frees whole bands.
     :thin(seed) => {
@@ -371,6 +423,23 @@ test "any two candidates of three bands can be merged, and the gap refilled" {
   both.compare()
   both.take_step(:add(1))
   both.compare()
+}
+
+test "any three of six candidates can be named as a family, even if one has been retired" {
+  var both = Both.new(6)
+  for step in [Step.scatter(3), :retire(2)] { both.take_step(step) }
+  both.take_step(:merge_family(u8(each(0..6)), [u8(each(0..6)), u8(each(0..6))]))
+  both.compare()
+}
+
+test "a family of dozens can be merged across many bands, and its gaps refilled and closed" {
+  var both = Both.new(70)
+  for step in [Step.scatter(5), :retire(9), :retire(40)] { both.take_step(step) }
+  if each(false, true) { both.take_step(:fill) }
+  for step in [Step.merge_cluster(u8(each(0..6))), :reload(9), :add(9), :compact] {
+    both.take_step(step)
+    both.compare()
+  }
 }
 
 test "every set of gaps among ten candidates can be closed, and the triangle regrown" {
