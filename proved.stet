@@ -111,12 +111,16 @@ pub fn restore_roster(original: Roster, saved: [Seat]) -> Roster? {
 
 pub data Stopped {}
 
+// A closure that looks up its two records' flags here can depend on both, in any way.
+pub type Answers = Map<(u8, u8), Likeness>
+
 pub type Change =
   | start(Likeness, CandidateCount, u32)
   | add
   | skip_to(Size)
   | retire(Candidate)
   | merge(Candidate, Candidate)
+  | merge_family(Candidate, List<Candidate>, Answers)
   | set(Candidate, Candidate, Likeness)
   | clear(Candidate, Candidate)
   | fill(List<Likeness>)
@@ -136,6 +140,10 @@ pub fn apply(edit pairs: Triangle<Likeness>, change: Change) {
     // The order of this closure's arguments matters, so the proof covers that too.
     :merge(kept, absorbed) =>
       pairs.merge(kept, absorbed, (own, given) => Likeness { ..own, flags: given.flags })
+    // With some table, any other order or number of calls would give another result.
+    :merge_family(kept, absorbed, answers) => pairs.merge_family(kept, absorbed, (so_far, next) => {
+      answers.get((so_far.flags, next.flags)) else so_far
+    })
     :set(a, b, record) => pairs.set(a, b, record)
     :clear(a, b) => pairs.clear(a, b)
     // This closure can give any answers, whatever it's asked, and can fail at any call.

@@ -362,23 +362,209 @@ pub fn Triangle.merge_family(
   absorbed: [Candidate],
   combine: fn(R, R) -> R,
 ) fails Refusal {
+  claim succeeds == (old self).is_family(kept, absorbed)
+  claim if fails Refusal(why) { (old self).is_first_fault(kept, absorbed, why) }
+  claim if fails or absorbed.is_empty() { identical(self, old self) }
+  claim if succeeds {
+    @gap_count() == (old self).gap_count() + absorbed.size
+      and @size() == (old self).size() - absorbed.size
+      and every member in absorbed { @has_retired(member) }
+  }
+
+  claim if succeeds { has_absorbed(old self, self, kept, absorbed) }
+  claim every outsider: Candidate {
+    if succeeds and @is_pair(kept, outsider) {
+      identical(
+        @result_of(kept, outsider),
+        (old self).family_result(kept, absorbed, outsider, combine),
+      )
+    }
+  }
+
+  // No result with an outsider is lost, and none is made up.
+  claim every outsider: Candidate {
+    if succeeds and @is_pair(kept, outsider) {
+      (@result_of(kept, outsider) is none) == (old self).all_lack(kept, absorbed, outsider)
+    }
+  }
+
   // This checks the whole family before anything changes.
   outsiders = @outsiders(kept, absorbed)
-  to = @position(kept)
-  for member in absorbed {
-    from = @position(member)
-    @grid.hand_over(from, to, outsiders, combine)
-    @grid.leave(from)
-    @roster.vacate(from)
+  for at, member in absorbed {
+    invariant has_absorbed(old self, self, kept, absorbed[..at])
+    invariant @size() == (old self).size() - at and @roster.extent == old @roster.extent
+    invariant @next_number() == (old self).next_number() and @id() == (old self).id()
+    invariant if at == 0 { identical(self, old self) }
+    invariant every outsider: Candidate {
+      if (old self).is_pair(kept, outsider) and not absorbed.has(outsider) {
+        identical(
+          @result_of(kept, outsider),
+          (old self).family_result(kept, absorbed[..at], outsider, combine),
+        )
+      }
+    }
+
+    invariant every outsider: Candidate {
+      if (old self).is_pair(kept, outsider) and not absorbed.has(outsider) {
+        (@result_of(kept, outsider) is none) == (old self).all_lack(kept, absorbed[..at], outsider)
+      }
+    }
+
+    prove absorbed[..at + 1][..at] == absorbed[..at]
+    prove every outsider: Candidate {
+      if (old self).is_pair(kept, outsider) and not absorbed.has(outsider) {
+        identical(@result_of(member, outsider), (old self).result_of(member, outsider))
+      }
+    }
+
+    @absorb(kept, member, outsiders, combine)
+    prove has_absorbed(old self, self, kept, absorbed[..at + 1])
+    prove every outsider: Candidate {
+      if (old self).is_pair(kept, outsider) and not absorbed.has(outsider) {
+        @is_pair(kept, outsider) and is_among(outsiders, @position(outsider))
+      }
+    }
+
+    prove every outsider: Candidate {
+      spec so_far = (old self).family_result(kept, absorbed[..at], outsider, combine)
+      identical(
+        (old self).family_result(kept, absorbed[..at + 1], outsider, combine),
+        grid.merged(so_far, (old self).result_of(member, outsider), combine),
+      )
+    }
   }
+}
+
+// Retires one member of a family, and gives its results with outsiders to the kept one.
+fn Triangle.absorb(
+  edit self,
+  kept: Candidate,
+  member: Candidate,
+  outsiders: [Lanes],
+  combine: fn(R, R) -> R,
+) fails Refusal {
+  proved require @is_pair(kept, member) and @grid.bands <= outsiders.size
+  claim succeeds and has_absorbed(old self, self, kept, [member])
+  claim @size() == (old self).size() - 1 and @roster.extent == old @roster.extent
+  claim @next_number() == (old self).next_number() and @id() == (old self).id()
+  claim every other: Candidate {
+    spec (own, given) = ((old self).result_of(kept, other), (old self).result_of(member, other))
+    if @is_pair(kept, other) and is_among(outsiders, @position(other)) {
+      identical(@result_of(kept, other), grid.merged(own, given, combine))
+    }
+  }
+
+  claim every other: Candidate {
+    spec (own, given) = ((old self).result_of(kept, other), (old self).result_of(member, other))
+    if @is_pair(kept, other) and is_among(outsiders, @position(other)) {
+      (@result_of(kept, other) is none) == (own is none and given is none)
+    }
+  } by {
+    missing_means_marked(old self)
+    missing_means_marked(self)
+  }
+
+  (to, from) = (@position(kept), @position(member))
+  @grid.hand_over(from, to, outsiders, combine)
+  @grid.leave(from)
+  prove every p: Position, q: Position {
+    p == to or q == to or p == from or q == from or identical(@grid.at(p, q), (old @grid).at(p, q))
+  }
+
+  @roster.vacate(from)
+  prove every candidate: Candidate {
+    if @roster.position_of(candidate) is some(p) {
+      (old @roster).position_of(candidate) == p and p != from and (p == to) == (candidate == kept)
+    }
+  }
+}
+
+// Whether these are all current candidates, and all different.
+pub spec fn Triangle.is_family(self, kept: Candidate, absorbed: [Candidate]) -> Bool {
+  @has(kept) and every j, member in absorbed {
+    @is_pair(kept, member) and every i in 0..j { absorbed[i] != member }
+  }
+}
+
+// Whether a reason is that of the first candidate who keeps these from being a family.
+pub spec fn Triangle.is_first_fault(
+  self,
+  kept: Candidate,
+  absorbed: [Candidate],
+  why: Refusal,
+) -> Bool {
+  if not @has(kept) { return why == @why_absent(kept) }
+  every at, member in absorbed {
+    if @is_family(kept, absorbed[..at]) {
+      if not @has(member) {
+        why == @why_absent(member)
+      } else if member == kept or absorbed[..at].has(member) {
+        why == :paired_with_itself(member)
+      } else {
+        true
+      }
+    }
+  }
+}
+
+// A family's results with an outsider, combined from left to right.
+pub spec fn Triangle.family_result(
+  self,
+  kept: Candidate,
+  absorbed: [Candidate],
+  outsider: Candidate,
+  combine: fn(R, R) -> R,
+) -> R? {
+  decreases absorbed.size
+
+  last = absorbed.last() else return @result_of(kept, outsider)
+  so_far = @family_result(kept, absorbed[..absorbed.size - 1], outsider, combine)
+  grid.merged(so_far, @result_of(last, outsider), combine)
+}
+
+// Whether no member of a family has a result with an outsider.
+pub spec fn Triangle.all_lack(
+  self,
+  kept: Candidate,
+  absorbed: [Candidate],
+  outsider: Candidate,
+) -> Bool {
+  @result_of(kept, outsider) is none
+    and every member in absorbed { @result_of(member, outsider) is none }
+}
+
+// Whether just these candidates have left, nobody has moved, and only `kept` has other results.
+pub spec fn has_absorbed<R: Plain>(
+  before: Triangle<R>,
+  after: Triangle<R>,
+  kept: Candidate,
+  absorbed: [Candidate],
+) -> Bool {
+  (every candidate: Candidate {
+    after.roster.position_of(candidate)
+      == if absorbed.has(candidate) { none } else { before.roster.position_of(candidate) }
+  })
+    and every a: Candidate, b: Candidate {
+      if a != kept and b != kept and after.is_pair(a, b) {
+        identical(after.result_of(a, b), before.result_of(a, b))
+      }
+    }
 }
 
 // The positions of the candidates who aren't in a family. It fails at the first member who isn't
 // here, or has been named already.
 fn Triangle.outsiders(self, kept: Candidate, absorbed: [Candidate]) -> List<Lanes> fails Refusal {
+  claim never panics
+  claim terminates
+  claim succeeds == @is_family(kept, absorbed)
+  claim if fails Refusal(why) { @is_first_fault(kept, absorbed, why) }
+  claim if succeeds { @are_outsiders(kept, absorbed, result) }
+
   var outsiders = copy @roster.taken
   layout.exclude(edit outsiders, @position(kept))
-  for member in absorbed {
+  for at, member in absorbed {
+    invariant @is_family(kept, absorbed[..at]) and @are_outsiders(kept, absorbed[..at], outsiders)
+
     position = @position(member)
     if not is_among(outsiders, position) { fail :paired_with_itself(member) }
     layout.exclude(edit outsiders, position)

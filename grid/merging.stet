@@ -25,9 +25,18 @@ internal fn Grid.hand_over(
     }
   }
 
+  // A claim that calls `combine` says nothing if that edits something, as one that counts its calls
+  // does. So which pairs have a result is claimed apart from what the results are.
+  claim every other: Position {
+    if other != from and other != to and @covers(other) and is_among(taken, other) {
+      @lacks(to, other) == ((old self).lacks(to, other) and (old self).lacks(from, other))
+    }
+  }
+
   (source, target) = (address_of(from), address_of(to))
   for band in 0..@bands {
     invariant has_handed_over(old self, self, from, to, taken, band, combine)
+    invariant has_gained(old self, self, from, to, taken, band)
 
     // This asks for two strips where a walk asks for one, so it looks half as far ahead.
     @prefetch_strip(source, band + prefetch_distance / 2)
@@ -55,6 +64,15 @@ inline fn Grid.hand_over_strip(
       @at(a, b),
       if is_changed { merged(was, (old self).at(from, other), combine) } else { was },
     )
+  }
+
+  claim every a: Position, b: Position {
+    spec other = partner_of(to, a, b)
+    if is_in_strip(to, band, a, b) and (others & lane_bit(other)) != 0 {
+      @lacks(a, b) == ((old self).lacks(a, b) and (old self).lacks(from, other))
+    } else {
+      @lacks(a, b) == (old self).lacks(a, b) and identical(@at(a, b), (old self).at(a, b))
+    }
   }
 
   given = others & ~@backlog.lanes_with(from, band)
@@ -92,6 +110,13 @@ inline fn Grid.hand_over_strip(
           merged(own, record, combine)
         },
       )
+    }
+
+    invariant every a: Position, b: Position {
+      spec other = partner_of(to, a, b)
+      spec is_done = (given & lane_bit(other)) != 0 and not has_bit(rest, other % band_size)
+      (is_in_strip(to, band, a, b) and is_done)
+        or identical(stored(@records, a, b), stored(old @records, a, b))
     }
 
     lane = take_lowest(edit rest)

@@ -27,3 +27,23 @@ spec fn has_handed_over<R: Plain>(
     )
   }
 }
+
+// The part of that which holds whatever `combine` does: those pairs of `to` only lack a result if
+// both did, and no other pair has changed.
+spec fn has_gained<R: Plain>(
+  before: Grid<R>,
+  after: Grid<R>,
+  from: Position,
+  to: Position,
+  taken: [Lanes],
+  band: Int,
+) -> Bool {
+  every a: Position, b: Position {
+    spec other = partner_of(to, a, b)
+    if is_before(to, band, a, b) and other != from and is_among(taken, other) {
+      after.lacks(a, b) == (before.lacks(a, b) and before.lacks(from, other))
+    } else {
+      after.lacks(a, b) == before.lacks(a, b) and identical(after.at(a, b), before.at(a, b))
+    }
+  }
+}

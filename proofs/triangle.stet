@@ -17,6 +17,15 @@ spec fn has_reseated(before: Roster, after: Roster, moves: [Move]) -> Bool {
     }
 }
 
+// Whether a set has the positions of the candidates outside a family, and of no member.
+spec fn Triangle.are_outsiders(self, kept: Candidate, absorbed: [Candidate], set: [Lanes]) -> Bool {
+  set.size == @roster.taken.size and every candidate: Candidate {
+    if @roster.position_of(candidate) is some(position) {
+      is_among(set, position) == (candidate != kept and not absorbed.has(candidate))
+    }
+  }
+}
+
 // Two pairs of candidates are stored in the same cell exactly when they're the same pair.
 pub proof fn pairs_have_own_cells<R: Plain>(
   pairs: Triangle<R>,
