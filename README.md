@@ -32,6 +32,7 @@ demo/main.stet goes through a whole design round. Build it with `stet build demo
 | `skip_to(n)` | Makes that n, if n is larger, and changes nothing else. n is a Size, from 0 to 2^56. |
 | `retire(c)` | Removes a candidate and its results, and leaves a gap. |
 | `merge(kept, absorbed, combine)` | Retires `absorbed` and gives its results to `kept`. `combine` decides where both have one. |
+| `merge_family(kept, absorbed, combine)` | Retires each candidate in the list `absorbed`, and gives `kept` their results with everyone else. |
 | `compact()` | Closes the gaps in place, by moving the last candidates into them. |
 | `get(a, b)` | Returns the pair's result, which you can edit in place, or none. |
 | `set(a, b, record)`, `clear(a, b)` | Stores or drops a pair's result. |
@@ -51,6 +52,29 @@ result can't land on a newcomer.
 
 If the closure of `each_result` makes a call that can be refused, such as `get`, Stet won't let one
 `catch e` stand for both refusals. Catch the closure's inside it.
+
+## Merging a family
+A family is the candidate to keep and a list of those to absorb. Everyone else is an outsider.
+
+    var pairs = Triangle<Int>.new(0)
+    (a, b, c, outsider) = (pairs.add(), pairs.add(), pairs.add(), pairs.add())
+    pairs.set(a, outsider, 1)
+    pairs.set(b, outsider, 2)
+    pairs.set(c, outsider, 3)
+    pairs.set(a, b, 9)
+
+    pairs.merge_family(a, [c, b], (so_far, next) => 10 * so_far + next)
+    if pairs.get(a, outsider) is some(record) { Console.print("{record}") }  // 132
+
+The family's results with each outsider are combined from left to right: the kept candidate's first,
+and then in the list's order. A member who has none is passed over, a lone result is taken as it is,
+and if nobody has one, the pair stays missing. Results between two members, such as the 9, are
+dropped, and `combine` never gets them. Its calls for different outsiders may come in any order.
+
+Each listed candidate leaves a gap, and the kept one stays where it is. An empty list merges nobody.
+The call is refused at the first candidate, starting with the kept one, who is retired, belongs to
+another triangle or has been named already. The last is `:paired_with_itself`. A refused call
+changes nothing, wherever in the list the fault is.
 
 ## A triangle for each target
 Give each triangle its own id, and it refuses the others' candidates with `:from_another_triangle`,
@@ -221,6 +245,8 @@ slower, at 30 ns, and the campaign takes 1.7 s there.
 On that EPYC, `find` takes 6 ns, and its index adds 0.2 us to `retire`. bench/restart.stet saves
 every pair in 0.1 s and loads them in 0.1 s, apart from the disk. Either takes under 2 MiB beyond
 the triangle. With records of 5 bytes the save has 256,350,048 bytes, or 6,375,048 with no results.
+bench/family.stet merges a family of 100 in 2 ms there, and one of 5,000 in about 70 ms, with records
+of 4 bytes. The call takes one more bit for each position while it runs.
 
 Walks are quickest while there are no gaps and no result is missing. To find a candidate's best
 result, keep the other `Candidate` in your variable, as bench/campaign.stet does. Keeping only its
@@ -237,6 +263,11 @@ result, keep the other `Candidate` in your variable, as bench/campaign.stet does
 - `candidates` lists each current candidate once, in order of position, and `size` is their number.
 - Retiring a candidate leaves the other pairs alone. So does a merge, apart from giving the kept
   candidate the results that are described above.
+- `merge_family` retires just the listed candidates, moves nobody, and leaves the outsiders' pairs
+  alone. The kept candidate then has a result with an outsider exactly when some member had one. If
+  `combine` edits nothing, that result is the members' results combined from left to right, each once.
+- `merge_family` is refused exactly when `has` is false for a member, or one is named twice. It then
+  gives the first fault, and changes nothing. An empty list changes nothing either.
 - No call brings a retired candidate back. `get`, `set`, `clear`, `retire`, `merge`, `position`,
   `each_result` and `missing_partners` refuse exactly a candidate for which `has` is false, or a pair
   of one with itself. They then say which candidate and why, and change nothing.
@@ -287,7 +318,8 @@ result, keep the other `Candidate` in your variable, as bench/campaign.stet does
   strangers, skips, going back to a copy, and carrying on from a save. Only that and the examples
   check which gap compaction moves a candidate to, the order of the missing pairs, that a limit
   gives the first of them, and that `merge` calls `combine` just once for each result that both
-  have.
+  have. The same goes for `merge_family`'s calls: that it makes no more than it needs, and none with
+  a result between two members.
 - tests/saving.tests and tests/loading.tests check the format against a save that's kept in
   tests/saves/. They also check that blanks and old results don't change a save's bytes, and that a
   loaded triangle saves as the same bytes again.
@@ -303,5 +335,7 @@ result, keep the other `Candidate` in your variable, as bench/campaign.stet does
   checks that a campaign gets the answers that it got before the tuning.
 - test/restart.sh runs the restart above. test/large_save.py saves and loads 10,000 candidates,
   checks every record and the save's size, and allows 2 s and 16 MiB for each direction.
+- test/large_family.sh merges families of 100, 5,000 and 10,000 among 10,000 candidates, checks every
+  record and the number of calls, and allows a second for the first.
 
 Nothing else checks the timings above.

@@ -24,7 +24,19 @@ fn measure(a: Candidate, b: Candidate) -> Distance {
   Distance { edits, weights: [0.5, 0.25] }
 }
 
-// These two are README.md's examples.
+// These three are README.md's examples.
+fn merge_a_family() {
+  var pairs = Triangle<Int>.new(0)
+  (a, b, c, outsider) = (pairs.add(), pairs.add(), pairs.add(), pairs.add())
+  pairs.set(a, outsider, 1)
+  pairs.set(b, outsider, 2)
+  pairs.set(c, outsider, 3)
+  pairs.set(a, b, 9)
+
+  pairs.merge_family(a, [c, b], (so_far, next) => 10 * so_far + next)
+  if pairs.get(a, outsider) is some(record) { Console.print("the family has {record}") }
+}
+
 fn mix_up_targets() {
   var targets = List.filled_by(2, target => Triangle<Int>.new(0, id: u32(target + 1)))
   (c, d) = (targets[1].add(), targets[1].add())
@@ -81,6 +93,7 @@ fn main() {
   found = loaded.find(all[17].triangle_id, 17)
   if loaded.get(found, all[19]) is some(edits) { Console.print("{edits} after a load") }
 
+  merge_a_family()
   mix_up_targets()
   go_back()
 }
@@ -95,6 +108,7 @@ cat > expected.txt <<'END'
 18: 1918
 17: 7
 7 after a load
+the family has 132
 in 1, candidate 0 belongs to another triangle
 the newcomer is 2
 candidate 1 has been retired
