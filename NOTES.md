@@ -39,11 +39,6 @@
 - A merge keeps one candidate and retires the other. The kept one gains each result that only the
   other had, and where both have one, the caller's function decides. The result of the two with each
   other is dropped.
-- Merging a family keeps one candidate and retires each listed one. Results between two members are
-  dropped, and the caller's function never gets them. Its calls for different outsiders may come in
-  any order.
-- A family is refused for its first candidate who is retired, belongs to another triangle or is named
-  twice. The kept one comes first, and is checked even if the list is empty.
 - Among 10,000 candidates with every result, merging a family of 100 takes under a second.
 - Adding more than `room_for` candidates isn't refused. The buffer may then be copied to a larger
   one, and both exist for that moment.
