@@ -253,6 +253,8 @@ result, keep the other `Candidate` in your variable, as bench/campaign.stet does
 `number` compiles to slower code, which takes twice as long.
 
 ## What's proved
+A candidate is *current* if it belongs to this triangle and hasn't been retired, as `has` tells you.
+
 - A pair reaches the same record in either order, and no two pairs share one. `set`, `clear` and an
   edit through `get` change that pair and no other.
 - Compaction closes every gap, keeps every candidate, and allocates nothing. Each pair keeps its
@@ -261,16 +263,18 @@ result, keep the other `Candidate` in your variable, as bench/campaign.stet does
 - A new candidate takes the next number, and the lowest retired position when there is one. It has no
   results, and changes nobody's.
 - `candidates` lists each current candidate once, in order of position, and `size` is their number.
-- Retiring a candidate leaves the other pairs alone. So does a merge, apart from giving the kept
-  candidate the results that are described above.
+- `retire` removes just that candidate, and leaves the other pairs alone.
+- `merge` retires just the absorbed candidate, and leaves everyone else's pairs alone. The kept
+  candidate gains each result that only the absorbed one had, and `combine` decides where both had one.
 - `merge_family` retires just the listed candidates, moves nobody, and leaves the outsiders' pairs
-  alone. The kept candidate then has a result with an outsider exactly when some member had one. If
-  `combine` edits nothing, that result is the members' results combined from left to right, each once.
-- `merge_family` is refused exactly when `has` is false for a member, or one is named twice. It then
+  alone. The kept candidate then has a result with an outsider exactly when some member had one.
+  That result is the members' results combined from left to right, each once.
+- `merge_family` is refused exactly when a member isn't current, or is named twice. It then
   gives the first fault, and changes nothing. An empty list changes nothing either.
-- No call brings a retired candidate back. `get`, `set`, `clear`, `retire`, `merge`, `position`,
-  `each_result` and `missing_partners` refuse exactly a candidate for which `has` is false, or a pair
-  of one with itself. They then say which candidate and why, and change nothing.
+- No call on a triangle brings back a candidate that it has retired.
+- `get`, `set`, `clear`, `retire`, `merge`, `position`, `each_result` and `missing_partners` are
+  refused exactly when a candidate isn't current, or is paired with itself. They then say which
+  candidate and why, and change nothing.
 - Triangles with different ids never have a candidate in common, and no call changes an id. So those
   calls refuse a candidate from a triangle with another id, and they give that as the reason.
 - The next number never goes down, and only `add` and `skip_to` raise it. `skip_to` allocates nothing,
@@ -282,16 +286,19 @@ result, keep the other `Candidate` in your variable, as bench/campaign.stet does
   position, and gives nothing else. It only stops short if your closure fails.
 - `missing` and `each_missing` give exactly the current pairs with no result, each once, and
   `missing_count` is their number. With a limit, `missing` gives that many of them, if there are
-  enough. `missing_partners` gives exactly one candidate's, in order of position.
+  enough. `missing_partners` gives exactly those who have no result with a candidate, in order of
+  position.
 - `fill_missing` never changes a result that's already there. It only asks for missing pairs, stores
   each answer for the pair that it was computed for, and stores nothing else. That holds even if
   your closure fails, and otherwise nothing is left missing.
 - `find` gives the current candidate with that id and number if there is one, and never anyone else.
-  Otherwise it gives the reason that's described above.
-- `save` changes nothing. It gives `encode` each current result once, and nothing else. It only
-  stops short if one of your closures fails.
-- Whatever bytes `load` gets, a triangle that it gives fits the room and keeps all of these rules.
-  That it's the triangle that was saved is only tested.
+  Otherwise it gives the reason that's described under "Restarting".
+- `save` changes nothing, and only fails if one of your closures does. It gives `encode` each current
+  result once, and nothing else. That `write` then gets a whole save, with no trace of old results,
+  is only tested.
+- Whatever bytes `load` gets, a triangle that it gives fits the room, and keeps all of these rules from
+  then on. That a good save loads as the triangle that was saved, and that a damaged one is refused,
+  are only tested.
 - No call panics or loops forever, unless your closure does or memory runs out. The one exception is
   `add`, which only panics if there are 2^24 candidates already, or 2^56 numbers have been given out
   or skipped.
@@ -300,10 +307,15 @@ result, keep the other `Candidate` in your variable, as bench/campaign.stet does
 - They're checked for a record of an F32 and a u8, and for the closures that proved.stet passes. Some
   are also checked for the demo's and the benchmarks'. To prove a rule for your own record or
   closure, put a claim on your function that calls the package.
-- A claim can't name a closure's calls. So those of `each_result`, `each_missing`, `fill_missing`
-  and `save` are about the calls of a one-line helper that passes its arguments on. proved.stet
-  proves that the helpers do so, and that nothing else calls the closure, for closures that record
-  their calls.
+- The value that either merge stores is only proved for a `combine` that edits nothing. One that
+  counts its calls, for example, is only tested.
+- The rules follow one triangle through its calls. An earlier save or copy has the candidates and the
+  next number of its own time, so going back to it does bring back anyone who was retired since.
+- They take each argument to be in range. A negative number for `find` or `skip_to`, or a `room_for`
+  above 2^24, panics in your own code, so check a number that comes from outside.
+- A claim can't name a closure's calls. So `each_result`, `each_missing`, `fill_missing` and `save`
+  call `visit`, `compute` or `encode` through a one-line helper, and their claims are about that.
+  proved.stet proves that a closure which records its calls gets just the helper's calls.
 - A save and a load are only proved to agree in parts. The header's numbers and each seat read back
   from their bytes, the seats give the same candidates and no others, and a tile's mask and records
   give the same results. Packing the records, joining the parts and the checksums are only tested.
@@ -324,7 +336,8 @@ result, keep the other `Candidate` in your variable, as bench/campaign.stet does
   tests/saves/. They also check that blanks and old results don't change a save's bytes, and that a
   loaded triangle saves as the same bytes again.
 - tests/damage.tests cuts that save at every length, changes each byte to every value, and forges
-  it. Only that checks which reason a load gives, and that a forged count takes no memory.
+  it. Only that checks that damage is refused, which reason a load gives, and that a forged count
+  takes no memory.
 - tests/finding.tests checks that retirements and skips take no more memory.
 - The examples check the words of each refusal, and that the id is 0 if it's left out.
 - tests/memory.tests checks that the buffer never moves up to `room_for` candidates, even after a
