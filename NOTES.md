@@ -1,10 +1,7 @@
 # Notes
 
 ## Open questions
-- When a family has several faults, where does a candidate who is named twice come in the order? For
-  now it's at the second mention, which is where a loop of merges would stop. So keeping 0 and
-  absorbing 1, a retired 3 and 1 again names 3, and absorbing 1, 2, 2 and 1 names 2. Counting from
-  the first mention would name 1 both times. Either way the call is refused, and changes nothing.
+None.
 
 ## Rules that must always hold
 1. Asking for a pair in either order reaches the same bytes, and no two pairs share any.

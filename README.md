@@ -73,8 +73,9 @@ dropped, and `combine` never gets them. Its calls for different outsiders may co
 
 Each listed candidate leaves a gap, and the kept one stays where it is. An empty list merges nobody.
 The call is refused at the first candidate, starting with the kept one, who is retired, belongs to
-another triangle or has been named already. The last is `:paired_with_itself`. A refused call
-changes nothing, wherever in the list the fault is.
+another triangle or has been named already. The last is `:paired_with_itself`, and counts at the
+second mention, so absorbing 1, 2, 2 and 1 names 2. A refused call changes nothing, wherever in the
+list the fault is.
 
 ## A triangle for each target
 Give each triangle its own id, and it refuses the others' candidates with `:from_another_triangle`,
