@@ -1,10 +1,21 @@
 // Following README.md's advice on the changes that are lost by going back to a copy or a save.
 
+import random
 import triangle { Candidate, Triangle }
-import ./helpers { load, message_of, save_of }
+import ./helpers { load, message_of, refusal_of, save_of }
 
 // A u8 picks one of the candidates that were ever added.
-type Change = add | set(u8, u8, u32) | merge(u8, u8)
+type Change =
+  | add
+  | set(u8, u8, u32)
+  | clear(u8, u8)
+  | retire(u8)
+  | merge(u8, u8)
+  | merge_family(u8, FewChoices)
+  | fill(u32)
+  | compact
+
+type FewChoices = List<u8> where it.size <= 3
 
 type Campaign { pairs: Triangle<u32>, everyone: List<Candidate> = [] }
 
@@ -18,12 +29,31 @@ fn Campaign.pick(self, choice: u8) -> Candidate { @everyone[Int(choice) % @every
 
 fn append_digit(so_far: u32, next: u32) -> u32 { 10 *% so_far +% next }
 
+// A change that's refused does nothing.
 fn Campaign.apply(edit self, change: Change) {
-  match change {
+  _ = refusal_of(() => match change {
     :add => @everyone.push(@pairs.add())
     :set(a, b, record) => @pairs.set(@pick(a), @pick(b), record)
+    :clear(a, b) => @pairs.clear(@pick(a), @pick(b))
+    :retire(leaver) => @pairs.retire(@pick(leaver))
     :merge(kept, absorbed) => @pairs.merge(@pick(kept), @pick(absorbed), append_digit)
+    :merge_family(kept, absorbed) =>
+      @pairs.merge_family(@pick(kept), absorbed.map(choice => @pick(choice)), append_digit)
+    :fill(record) => @pairs.fill_missing((_, _) => record)
+    :compact => @pairs.compact()
+  })
+}
+
+// Who is current, and each pair's result, in order of addition. That leaves out the numbers, since
+// a candidate who is added again gets a new one.
+fn Campaign.answers(self) -> (List<Bool>, List<u32?>) {
+  current = @everyone.filter(candidate => @pairs.has(candidate))
+  var results = List<u32?>()
+  for i, a in current {
+    for b in current[..i] { results.push(@pairs.get(a, b)) }
   }
+
+  (@everyone.map(candidate => @pairs.has(candidate)), results)
 }
 
 type Snapshot = a_copy | a_save
@@ -32,12 +62,22 @@ type Snapshot = a_copy | a_save
 fn Campaign.lose_and_redo(edit self, snapshot: Snapshot, lost: [Change]) {
   var earlier = copy self
   if snapshot is :a_save { earlier.pairs = load(save_of(@pairs), @everyone.size) }
-  for change in lost { @apply(change) }
+  var made = List<Change>()
+  for change in lost {
+    before = save_of(@pairs)
+    @apply(change)
+    if save_of(@pairs) != before { made.push(change) }
+  }
 
   earlier.pairs.skip_to(@pairs.next_number())
   self = earlier
-  for change in lost {
-    if change is :merge(_, absorbed) { @pairs.retire(@pick(absorbed)) } else { @apply(change) }
+  for change in made {
+    match change {
+      :add | :set(_, _, _) | :retire(_) | :fill(_) => @apply(change)
+      :merge(_, absorbed) => @apply(:retire(absorbed))
+      :merge_family(_, absorbed) => for member in absorbed { @apply(:retire(member)) }
+      :clear(_, _) | :compact => {}
+    }
   }
 }
 
@@ -48,4 +88,23 @@ test "following the advice brings back a lost merge" {
   (a, b, c) = (campaign.pick(0), campaign.pick(1), campaign.pick(2))
   expect campaign.pairs.get(a, c) == 12 and campaign.pairs.missing_count() == 0
   expect message_of(() => campaign.pairs.retire(b)) == "candidate 1 has been retired"
+}
+
+type Changes = List<Change> where it.size <= 10
+
+test "following the advice brings back whatever was lost" (
+  seed: u8,
+  kept: Changes,
+  snapshot: Snapshot,
+  lost: Changes,
+) {
+  // About half of the first pairs have a result, so that later changes have something to lose.
+  var history = List.filled(7, Change.add), rng = random.new(seed)
+  for record in 1..=15 {
+    history.push(:set(u8(rng.below(7)), u8(rng.below(7)), u32(record)))
+  }
+
+  var campaign = Campaign.after(history + kept)
+  campaign.lose_and_redo(snapshot, lost)
+  expect campaign.answers() == Campaign.after(history + kept + lost).answers()
 }
