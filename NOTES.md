@@ -10,7 +10,7 @@ None.
 4. A result never lands on the wrong candidate. A candidate stays the same one through any
    compaction, and once it's retired it's refused for good. This relies on the caller to give its
    triangles different ids, and to go back to a copy or a save as README.md says. Neither knows of a
-   retirement that came after it was made.
+   retirement or a merge that came after it was made.
 5. Changing one pair or one candidate leaves everyone else's results alone, and a call that's
    refused changes nothing.
 6. The pairs that are listed as missing are exactly the current pairs with no result, each once.

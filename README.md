@@ -113,8 +113,15 @@ A skipped number is never given out, and a candidate that has one is refused as 
 Without the skip, the newcomer would get `late`'s number. The 55 would then silently be stored for
 the newcomer's pair, which would no longer be listed as missing.
 
-Anyone who was retired after the copy was made is still current in the copy, with the results that
-they had then. Retire them again if they should stay out.
+Every change since the copy was made is lost, so anyone who was retired or absorbed since is current
+again, with the results that they had then. After the skip, redo all the lost changes in their order:
+additions, results that were stored, edited or cleared, retirements and merges. A candidate whom you
+add again gets a new number, so use the new candidate in the changes that follow.
+
+Redo a merge by merging again, with the same `combine`. Retiring the absorbed candidates instead
+would lose the results that the merge gave to the kept one. Say that (a, c) has 1, (b, c) has 2, and
+a absorbs b with 10x + y. Merging again gives (a, c) its 12. Retiring b leaves it at 1, and it isn't
+listed as missing.
 
 ## Restarting
 This program saves a campaign, adds one more candidate, and then loses its triangle, as it would in
@@ -171,8 +178,11 @@ candidates.csv`, and the package needs no access.
 
 A save is a snapshot, so it can't know who was added after it. Skip before you add anyone. Without
 the skip, ARDRG would get number 2, which the lab knows as TTVGA. The 55 would then silently be
-stored for ARDRG's pair, which would no longer be listed as missing. Results and retirements that
-came after the save are lost too, so store or retire those again.
+stored for ARDRG's pair, which would no longer be listed as missing.
+
+Every other change since the save is lost too. After the skip, redo all the lost changes in their
+order, as for a copy, and redo a merge by merging again. Retiring the absorbed candidates instead
+would lose their results, and the kept one's old results wouldn't be listed as missing.
 
 `find` refuses another id as `:from_another_triangle`, whatever the number. Otherwise a retired or
 skipped number is `:retired`, and one from `next_number()` on is `:not_added`.
@@ -339,6 +349,8 @@ A candidate is *current* if it belongs to this triangle and hasn't been retired,
 - tests/damage.tests cuts that save at every length, changes each byte to every value, and forges
   it. Only that checks that damage is refused, which reason a load gives, and that a forged count
   takes no memory.
+- tests/redoing.tests loses generated changes to a copy or a save, and checks that redoing them in
+  their order gives back every result.
 - tests/finding.tests checks that retirements and skips take no more memory.
 - The examples check the words of each refusal, and that the id is 0 if it's left out.
 - tests/memory.tests checks that the buffer never moves up to `room_for` candidates, even after a

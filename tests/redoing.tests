@@ -62,23 +62,11 @@ type Snapshot = a_copy | a_save
 fn Campaign.lose_and_redo(edit self, snapshot: Snapshot, lost: [Change]) {
   var earlier = copy self
   if snapshot is :a_save { earlier.pairs = load(save_of(@pairs), @everyone.size) }
-  var made = List<Change>()
-  for change in lost {
-    before = save_of(@pairs)
-    @apply(change)
-    if save_of(@pairs) != before { made.push(change) }
-  }
+  for change in lost { @apply(change) }
 
   earlier.pairs.skip_to(@pairs.next_number())
   self = earlier
-  for change in made {
-    match change {
-      :add | :set(_, _, _) | :retire(_) | :fill(_) => @apply(change)
-      :merge(_, absorbed) => @apply(:retire(absorbed))
-      :merge_family(_, absorbed) => for member in absorbed { @apply(:retire(member)) }
-      :clear(_, _) | :compact => {}
-    }
-  }
+  for change in lost { @apply(change) }
 }
 
 test "following the advice brings back a lost merge" {
