@@ -135,6 +135,10 @@ candidates.csv`, and the package needs no access.
     fn encode(score: u32, edit bytes: [u8]) { bytes.store_le32(0, score) }
     fn decode(bytes: [u8]) -> u32? { bytes.load_le32(0) }
 
+    fn save(pairs: Triangle<u32>) {
+      io.save_with("campaign.save", write => pairs.save(4, encode, write))
+    }
+
     // Our own list gets each number before the lab does.
     fn enroll(edit pairs: Triangle<u32>, name: Str) -> Candidate {
       candidate = pairs.add()
@@ -145,7 +149,7 @@ candidates.csv`, and the package needs no access.
     fn first_run() {
       var pairs = Triangle<u32>.new(0, room_for: 100, id: 7)
       for name in ["ARDYY", "AKGGW"] { _ = enroll(edit pairs, name) }
-      io.save_with("campaign.save", write => pairs.save(4, encode, write))
+      save(pairs)
       _ = enroll(edit pairs, "TTVGA")
     }
 
@@ -359,7 +363,7 @@ A candidate is *current* if it belongs to this triangle and hasn't been retired,
   builds, releases and runs that. test/caller_claim.sh has such a program prove a claim of its own.
 - test/large.sh checks every record of 10,000 candidates after each compaction, and test/campaign.sh
   checks that a campaign gets the answers that it got before the tuning.
-- test/restart.sh runs the restart above. test/large_save.py saves and loads 10,000 candidates,
+- test/restart.py runs the restart above. test/large_save.py saves and loads 10,000 candidates,
   checks every record and the save's size, and allows 2 s and 16 MiB for each direction.
 - test/large_family.sh merges families of 100, 5,000 and 10,000 among 10,000 candidates, checks every
   record and the number of calls, and allows a second for the first.

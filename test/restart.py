@@ -1,0 +1,118 @@
+#!/usr/bin/env python3
+# Runs the program under "Restarting" in README.md, as an outside program.
+import pathlib, re, subprocess, tempfile, unittest
+
+package = pathlib.Path.cwd()
+section = (package / "README.md").read_text().split("\n## Restarting\n")[1].split("\n### ")[0]
+example = "".join(re.findall(r"^    (.*\n)", section, re.MULTILINE))
+limits = " ".join(re.search(r"`(may edit [^`]*)`", section)[1].split())
+
+# The same program, but once it has restarted, it obeys and answers each line of its input.
+restarted = "  var pairs = restart()\n"
+driver = example[: example.index(restarted)] + restarted + """
+  Console.print("ready")
+  while io.read_stdin_line(100) is some(line) {
+    match line.utf8_lossy().words().list() {
+      ["enroll"] => Console.print("{enroll(edit pairs, "CARDY").number}")
+      ["save"] => {
+        save(pairs)
+        Console.print("saved")
+      }
+      ["list"] => Console.print(pairs.candidates().map(held => "{held.number}").join(" "))
+      else => panic("that isn't an order")
+    }
+  }
+}
+"""
+
+scratch = tempfile.TemporaryDirectory()
+project = pathlib.Path(scratch.name)
+
+
+def stet(*arguments):
+    subprocess.run(["stet", *arguments], cwd=project, check=True)
+
+
+def setUpModule():
+    unittest.addModuleCleanup(scratch.cleanup)
+    stet("new", ".", "tool", "empty")
+    with open(project / "package.stet", "a") as settings:
+        print(f"  {limits}", file=settings)
+    stet("add", package, "lab/triangle")
+    for name, source in [("driver", driver), ("example", example)]:
+        (project / "src/main.stet").write_text(source)
+        stet("build", "-o", f"tmp/{name}")
+
+
+class Run(subprocess.Popen):
+    def __init__(self, program, folder):
+        pipe = subprocess.PIPE
+        super().__init__(
+            project / "tmp" / program, cwd=folder, stdin=pipe, stdout=pipe, stderr=pipe, text=True
+        )
+
+    def answer(self):
+        return self.stdout.readline().strip() or self.stderr.read().strip()
+
+    def ask(self, order):
+        print(order, file=self.stdin, flush=True)
+        return self.answer()
+
+    def candidates(self):
+        return [int(number) for number in self.ask("list").split()]
+
+    def outcome(self):
+        output, errors = self.communicate(timeout=60)
+        return self.returncode, output, errors
+
+    def crash(self):
+        self.kill()
+        self.__exit__(None, None, None)
+
+
+refused = (1, "", "another run is using this campaign\n")
+
+
+class Restart(unittest.TestCase):
+    def setUp(self):
+        self.folder = pathlib.Path(tempfile.mkdtemp(dir=project))
+
+    def start(self, program):
+        run = Run(program, self.folder)
+        self.addCleanup(run.crash)
+        return run
+
+    def restart(self):
+        run = self.start("driver")
+        self.assertEqual(run.answer(), "ready")
+        return run
+
+    def files(self):
+        return [(self.folder / name).read_bytes() for name in ["campaign.save", "candidates.csv"]]
+
+    def listed(self):
+        return [int(line.split(b",")[0]) for line in self.files()[1].splitlines()]
+
+    def test_it_prints_what_its_comments_say(self):
+        printed = "3\ncandidate 2 has been retired\n2\n"
+        self.assertEqual(self.start("example").outcome(), (0, printed, ""))
+
+    def test_a_second_run_is_refused_until_the_first_is_killed(self):
+        first = self.restart()
+        self.assertEqual((self.listed(), first.candidates()), ([0, 1, 2], [0, 1]))
+        before = self.files()
+        self.assertEqual(self.start("example").outcome(), refused)
+        self.assertEqual(self.files(), before)
+
+        self.assertEqual(first.ask("enroll"), "3")
+        first.crash()
+        self.assertEqual(self.restart().ask("enroll"), "4")
+
+    def test_a_later_run_carries_on_with_the_campaign(self):
+        for _ in range(2):
+            self.assertEqual(self.start("example").outcome()[0], 0)
+        self.assertEqual(self.listed(), [0, 1, 2, 3, 4])
+        self.assertEqual(self.restart().candidates(), [0, 1])
+
+
+unittest.main()
