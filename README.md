@@ -126,8 +126,8 @@ listed as missing.
 ## Restarting
 This program saves a campaign, adds one more candidate, and then loses its triangle, as it would in
 a crash. `io.save_with` only replaces the file once the new one is whole, so a crash while saving
-leaves the earlier save. The program's limits in package.stet need `may edit campaign.save,
-candidates.csv`, and the package needs no access.
+leaves the earlier save. The program's limits in package.stet need
+`may edit campaign.save, candidates.csv`, and the package needs no access.
 
     import io
     import lab/triangle { Candidate, Triangle }
