@@ -31,6 +31,8 @@ None.
     member had one.
 16. Merging a family uses each member's result with an outsider once: the kept candidate's first, and
     then the others in the list's order.
+17. README.md's restart never gives one number to two candidates, and never starts a new campaign
+    over an existing one.
 
 ## Other rules
 - A merge keeps one candidate and retires the other. The kept one gains each result that only the

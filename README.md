@@ -124,10 +124,11 @@ a absorbs b with 10x + y. Merging again gives (a, c) its 12. Retiring b leaves i
 listed as missing.
 
 ## Restarting
-This program saves a campaign, adds one more candidate, and then loses its triangle, as it would in
-a crash. `io.save_with` only replaces the file once the new one is whole, so a crash while saving
-leaves the earlier save. The program's limits in package.stet need
-`may edit campaign.save, candidates.csv`, and the package needs no access.
+This program starts a campaign if there's none, saves it, adds one more candidate, and then loses its
+triangle, as it would in a crash. A later run carries on from the save. `io.save_with` only replaces
+the file once the new one is whole, so a crash while saving leaves the earlier save. The program's
+limits in package.stet need `may edit campaign.lock, campaign.save, candidates.csv`, and the package
+needs no access.
 
     import io
     import lab/triangle { Candidate, Triangle }
@@ -146,8 +147,17 @@ leaves the earlier save. The program's limits in package.stet need
       candidate
     }
 
+    fn has_campaign() -> Bool {
+      io.exists("campaign.save") or (io.stat("candidates.csv")?.size else 0) > 0
+    }
+
     fn first_run() {
       var pairs = Triangle<u32>.new(0, room_for: 100, id: 7)
+
+      // In this order, a crash leaves either no campaign or both of its files.
+      io.append_lines("candidates.csv", "")
+      save(pairs)
+
       for name in ["ARDYY", "AKGGW"] { _ = enroll(edit pairs, name) }
       save(pairs)
       _ = enroll(edit pairs, "TTVGA")
@@ -159,7 +169,10 @@ leaves the earlier save. The program's limits in package.stet need
       file = io.open("campaign.save")
       var pairs = Triangle<u32>.load(0, 100, 4, decode, give => file.read_with(give))
       for line in io.read_text("candidates.csv").lines() {
-        number = line.cut(',').0.to_int() else fail BadLine { line }
+        // A power cut during `enroll` can leave zero bytes, but then the lab never got that number.
+        digits = line.cut(',').0
+        if digits.has(0) { continue }
+        number = digits.to_int() else fail BadLine { line }
         pairs.skip_to(number + 1)
       }
 
@@ -170,15 +183,26 @@ leaves the earlier save. The program's limits in package.stet need
       pairs.set(pairs.find(id, a), pairs.find(id, b), score) catch why { Console.print("{why}") }
     }
 
+    data InUse {}
+
+    InUse is Shown { fn text(self) -> LogLine { "another run is using this campaign" } }
+
     fn main() {
-      first_run()
+      // This has to come first, and be held until the last change.
+      _lock = io.lock("campaign.lock", 0s) catch io.Error { reason: :busy, .. } { fail InUse {} }
+      if not has_campaign() { first_run() }
 
       var pairs = restart()
-      Console.print("{enroll(edit pairs, "ARDRG").number}")  // 3
+      Console.print("{enroll(edit pairs, "ARDRG").number}")  // 3, and 4 in the next run
       store(edit pairs, 7, 0, 1, 88)
       store(edit pairs, 7, 0, 2, 55)  // candidate 2 has been retired
       Console.print("{pairs.missing_count()}")  // 2
     }
+
+Only one run may use a campaign at a time, or two would give out the same number. The lock refuses
+another at once, before it has touched the save or the list. It ends with its run, even one that's
+killed, so never remove campaign.lock. If the save or the list has been lost, the program stops and
+names that file.
 
 A save is a snapshot, so it can't know who was added after it. Skip before you add anyone. Without
 the skip, ARDRG would get number 2, which the lab knows as TTVGA. The 55 would then silently be
@@ -363,8 +387,11 @@ A candidate is *current* if it belongs to this triangle and hasn't been retired,
   builds, releases and runs that. test/caller_claim.sh has such a program prove a claim of its own.
 - test/large.sh checks every record of 10,000 candidates after each compaction, and test/campaign.sh
   checks that a campaign gets the answers that it got before the tuning.
-- test/restart.py runs the restart above. test/large_save.py saves and loads 10,000 candidates,
-  checks every record and the save's size, and allows 2 s and 16 MiB for each direction.
+- Nothing is proved of the restart above. test/restart.py runs it in turn, beside another run and
+  after a kill. test/restart_faults.sh simulates overlapping runs, kills, power cuts and a failing
+  disk, and checks that no number is given twice and that the next run gets in.
+- test/large_save.py saves and loads 10,000 candidates, checks every record and the save's size, and
+  allows 2 s and 16 MiB for each direction.
 - test/large_family.sh merges families of 100, 5,000 and 10,000 among 10,000 candidates, checks every
   record and the number of calls, and allows a second for the first.
 

@@ -70,7 +70,7 @@ class Run(subprocess.Popen):
         self.__exit__(None, None, None)
 
 
-refused = (1, "", "another run is using this campaign\n")
+refused = (1, "", "error: another run is using this campaign\n")
 
 
 class Restart(unittest.TestCase):
