@@ -18,11 +18,22 @@ driver = example[: example.index(restarted)] + restarted + """
         save(pairs)
         Console.print("saved")
       }
+      ["store", a, b, score] => {
+        store(edit pairs, 7, number_in(a), number_in(b), u32(number_in(score)))
+        Console.print("stored")
+      }
+      ["get", a, b] => {
+        found = pairs.get(pairs.find(7, number_in(a)), pairs.find(7, number_in(b)))
+        if found is some(score) { Console.print("{score}") } else { Console.print("none") }
+      }
+      ["missing"] => Console.print("{pairs.missing_count()}")
       ["list"] => Console.print(pairs.candidates().map(held => "{held.number}").join(" "))
       else => panic("that isn't an order")
     }
   }
 }
+
+fn number_in(word: Str) -> Size { word.to_int() else panic("that isn't a number") }
 """
 
 scratch = tempfile.TemporaryDirectory()
@@ -61,6 +72,10 @@ class Run(subprocess.Popen):
     def candidates(self):
         return [int(number) for number in self.ask("list").split()]
 
+    def enroll_up_to(self, count):
+        for _ in range(count - len(self.candidates())):
+            self.ask("enroll")
+
     def outcome(self):
         output, errors = self.communicate(timeout=60)
         return self.returncode, output, errors
@@ -86,6 +101,11 @@ class Restart(unittest.TestCase):
         run = self.start("driver")
         self.assertEqual(run.answer(), "ready")
         return run
+
+    def save_and_restart(self, run):
+        self.assertEqual(run.ask("save"), "saved")
+        run.crash()
+        return self.restart()
 
     def files(self):
         return [(self.folder / name).read_bytes() for name in ["campaign.save", "candidates.csv"]]
@@ -113,6 +133,15 @@ class Restart(unittest.TestCase):
             self.assertEqual(self.start("example").outcome()[0], 0)
         self.assertEqual(self.listed(), [0, 1, 2, 3, 4])
         self.assertEqual(self.restart().candidates(), [0, 1])
+
+    def test_it_loads_a_save_that_has_outgrown_its_first_room(self):
+        run = self.restart()
+        run.ask("store 0 1 88")
+        for count, missing in [(101, 5049), (2000, 1_998_999)]:
+            run.enroll_up_to(count)
+            run = self.save_and_restart(run)
+            self.assertEqual(len(run.candidates()), count)
+            self.assertEqual((run.ask("get 0 1"), run.ask("missing")), ("88", str(missing)))
 
 
 unittest.main()
