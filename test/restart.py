@@ -1,6 +1,6 @@
 #!/usr/bin/env python3
 # Runs the program under "Restarting" in README.md, as an outside program.
-import pathlib, re, subprocess, tempfile, unittest
+import pathlib, random, re, subprocess, tempfile, unittest
 
 package = pathlib.Path.cwd()
 section = (package / "README.md").read_text().split("\n## Restarting\n")[1].split("\n### ")[0]
@@ -25,6 +25,10 @@ driver = example[: example.index(restarted)] + restarted + """
       ["get", a, b] => {
         found = pairs.get(pairs.find(7, number_in(a)), pairs.find(7, number_in(b)))
         if found is some(score) { Console.print("{score}") } else { Console.print("none") }
+      }
+      ["retire", leaver] => {
+        pairs.retire(pairs.find(7, number_in(leaver)))
+        Console.print("retired")
       }
       ["missing"] => Console.print("{pairs.missing_count()}")
       ["list"] => Console.print(pairs.candidates().map(held => "{held.number}").join(" "))
@@ -142,6 +146,24 @@ class Restart(unittest.TestCase):
             run = self.save_and_restart(run)
             self.assertEqual(len(run.candidates()), count)
             self.assertEqual((run.ask("get 0 1"), run.ask("missing")), ("88", str(missing)))
+
+    def test_it_carries_on_from_whatever_it_has_saved(self):
+        for seed in range(5):
+            self.setUp()
+            rng, run = random.Random(seed), self.restart()
+            for _ in range(6):
+                # Retirements leave gaps, which need room too.
+                run.enroll_up_to(int(2 ** rng.uniform(1, 10)))
+                everyone = run.candidates()
+                for leaver in rng.sample(everyone, rng.randrange(len(everyone) - 1)):
+                    run.ask(f"retire {leaver}")
+                a, b = rng.sample(run.candidates(), 2)
+                run.ask(f"store {a} {b} {rng.randrange(1 << 32)}")
+
+                questions = ["list", "missing", f"get {a} {b}"]
+                before = [run.ask(question) for question in questions]
+                run = self.save_and_restart(run)
+                self.assertEqual([run.ask(question) for question in questions], before)
 
 
 unittest.main()
