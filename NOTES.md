@@ -35,6 +35,7 @@ None.
     over an existing one.
 
 ## Other rules
+- README.md's restart carries on from any sound save of its own that fits in memory.
 - A merge keeps one candidate and retires the other. The kept one gains each result that only the
   other had, and where both have one, the caller's function decides. The result of the two with each
   other is dropped.

@@ -131,13 +131,21 @@ limits in package.stet need `may edit campaign.lock, campaign.save, candidates.c
 needs no access.
 
     import io
-    import lab/triangle { Candidate, Triangle }
+    import lab/triangle { Candidate, CandidateCount, LoadRefusal, Triangle }
+
+    // The room that a campaign starts with, and that a larger save gets beyond what it needs.
+    const spare_room = 100
 
     fn encode(score: u32, edit bytes: [u8]) { bytes.store_le32(0, score) }
     fn decode(bytes: [u8]) -> u32? { bytes.load_le32(0) }
 
     fn save(pairs: Triangle<u32>) {
       io.save_with("campaign.save", write => pairs.save(4, encode, write))
+    }
+
+    fn load(room_for: CandidateCount) -> Triangle<u32> {
+      file = io.open("campaign.save")
+      Triangle<u32>.load(0, room_for, 4, decode, give => file.read_with(give))
     }
 
     // Our own list gets each number before the lab does.
@@ -152,7 +160,7 @@ needs no access.
     }
 
     fn first_run() {
-      var pairs = Triangle<u32>.new(0, room_for: 100, id: 7)
+      var pairs = Triangle<u32>.new(0, room_for: spare_room, id: 7)
 
       // In this order, a crash leaves either no campaign or both of its files.
       io.append_lines("candidates.csv", "")
@@ -166,8 +174,10 @@ needs no access.
     data BadLine { line: Text }
 
     fn restart() -> Triangle<u32> {
-      file = io.open("campaign.save")
-      var pairs = Triangle<u32>.load(0, 100, 4, decode, give => file.read_with(give))
+      var pairs = load(spare_room) catch LoadRefusal.too_little_room(needed) {
+        load(needed + spare_room)
+      }
+
       for line in io.read_text("candidates.csv").lines() {
         // A power cut during `enroll` can leave zero bytes, but then the lab never got that number.
         digits = line.cut(',').0
@@ -185,7 +195,9 @@ needs no access.
 
     data InUse {}
 
-    InUse is Shown { fn text(self) -> LogLine { "another run is using this campaign" } }
+    InUse is Shown {
+      fn text(self) -> LogLine { "another run is using this campaign" }
+    }
 
     fn main() {
       // This has to come first, and be held until the last change.
@@ -211,6 +223,11 @@ stored for ARDRG's pair, which would no longer be listed as missing.
 Every other change since the save is lost too. After the skip, redo all the lost changes in their
 order, as for a copy, and redo a merge by merging again. Retiring the absorbed candidates instead
 would lose their results, and the kept one's old results wouldn't be listed as missing.
+
+A triangle may outgrow its room, and its save is then refused with that same room. So `restart` loads
+again, with the room that the refusal names and some to spare. Don't pass a huge room instead. All of
+it is reserved at once, so a room far beyond the machine's memory ends the program in `new` or
+`load`, even for a few candidates. With records of 4 bytes, room for 200,000 is 80 GB.
 
 `find` refuses another id as `:from_another_triangle`, whatever the number. Otherwise a retired or
 skipped number is `:retired`, and one from `next_number()` on is `:not_added`.
@@ -387,9 +404,10 @@ A candidate is *current* if it belongs to this triangle and hasn't been retired,
   builds, releases and runs that. test/caller_claim.sh has such a program prove a claim of its own.
 - test/large.sh checks every record of 10,000 candidates after each compaction, and test/campaign.sh
   checks that a campaign gets the answers that it got before the tuning.
-- Nothing is proved of the restart above. test/restart.py runs it in turn, beside another run and
-  after a kill. test/restart_faults.sh simulates overlapping runs, kills, power cuts and a failing
-  disk, and checks that no number is given twice and that the next run gets in.
+- Nothing is proved of the restart above. test/restart.py runs it in turn, beside another run,
+  after a kill, and on saves of up to 2,000 candidates. test/restart_faults.sh simulates overlapping
+  runs, kills, power cuts and a failing disk, and checks that no number is given twice and that the
+  next run gets in.
 - test/large_save.py saves and loads 10,000 candidates, checks every record and the save's size, and
   allows 2 s and 16 MiB for each direction.
 - test/large_family.sh merges families of 100, 5,000 and 10,000 among 10,000 candidates, checks every
