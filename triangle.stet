@@ -135,6 +135,7 @@ pub fn Triangle.save<R: Plain, E>(
   record_size: Size,
   encode: fn(R, edit [u8]) fails E,
   write: fn([u8]) fails E,
+  label: u32 = 0,
 ) fails E {
   // `encode` only gets current results, and each of them once. A `pair` is of positions.
   claim before saves.call_encode<R>(pair, record, _, _) {
@@ -150,6 +151,7 @@ pub fn Triangle.save<R: Plain, E>(
   }
 
   proof missing_means_marked(self)
+  _ = label
   saves.save(@roster, @grid, record_size, encode, write)
 }
 
@@ -163,9 +165,11 @@ pub fn Triangle.load<R: Plain, E>(
   record_size: Size,
   decode: fn([u8]) -> R?,
   supply: fn(fn([u8]) fails LoadRefusal) fails E | LoadRefusal,
+  label: u32 = 0,
 ) -> Triangle<R> fails E | LoadRefusal {
   claim if succeeds { result.size() + result.gap_count() <= room_for }
 
+  _ = label
   (roster, grid) = saves.load(blank, room_for, record_size, decode, supply)
   Triangle { roster, grid }
 }

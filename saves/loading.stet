@@ -9,6 +9,7 @@ pub type LoadRefusal =
   | other_record_size(saved: Size)
   | damaged
   | too_little_room(needed: PositionCount)
+  | other_label(saved: u32)
 
 LoadRefusal is Shown {
   fn text(self) -> Text {
@@ -18,6 +19,7 @@ LoadRefusal is Shown {
       :other_record_size(saved) => "the save's records have another size, {saved.with_noun("byte")}"
       :damaged => "the save is damaged"
       :too_little_room(needed) => "the save needs room for {needed.with_noun("position")}"
+      :other_label(saved) => "the save's records have another label, {saved}"
     }
   }
 }

@@ -32,9 +32,9 @@ pub fn small_campaign() -> (Triangle<u32>, List<Candidate>) {
 
 pub fn encode(record: u32, edit bytes: [u8]) { bytes.store_le32(0, record) }
 
-pub fn save_of(pairs: Triangle<u32>) -> List<u8> {
+pub fn save_of(pairs: Triangle<u32>, label: u32 = 0) -> List<u8> {
   var bytes = List<u8>()
-  pairs.save(4, encode, piece => bytes.extend(piece))
+  pairs.save(4, encode, piece => bytes.extend(piece), label)
   bytes
 }
 
