@@ -44,8 +44,13 @@ pub const small_save: [u8] = embed "saves/small-v1.bin"
 
 pub fn decode(bytes: [u8]) -> u32? { bytes.load_le32(0) }
 
-pub fn load(bytes: [u8], room_for: CandidateCount, piece_size: Size = 1000) -> Triangle<u32> {
+pub fn load(
+  bytes: [u8],
+  room_for: CandidateCount,
+  piece_size: Size = 1000,
+  label: u32 = 0,
+) -> Triangle<u32> {
   Triangle<u32>.load(77, room_for, 4, decode, give => {
     for piece in bytes.chunks(piece_size) { give(piece) }
-  })
+  }, label)
 }

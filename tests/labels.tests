@@ -1,7 +1,7 @@
 // A label tells apart encodings whose records have the same size.
 
-import triangle { Triangle }
-import ./helpers { save_of }
+import triangle { CandidateCount, LoadRefusal, Triangle }
+import ./helpers { load, save_of, small_save }
 
 // Has the id 7 and two candidates, whose pair has 90.
 fn one_score() -> Triangle<u32> {
@@ -26,4 +26,64 @@ test "a whole number doesn't load as a float of the same size" {
   }
 
   expect pairs.get(pairs.find(7, 0), pairs.find(7, 1)) == 90.0
+}
+
+// The refusal of a load that mustn't read any record.
+fn unread(bytes: [u8], room_for: CandidateCount, record_size: Size, label: u32) -> LoadRefusal? {
+  _ = Triangle<u32>.load(
+    0,
+    room_for,
+    record_size,
+    _ => panic("it decoded"),
+    give => give(bytes),
+    label,
+  ) catch why {
+    return why
+  }
+
+  none
+}
+
+type Count = Int where 0 <= it <= 20
+
+test "a save loads with its own label, and no other" (
+  count: Count,
+  room_for: Count,
+  piece_size: Count,
+  saved: u32,
+  other: u32,
+) {
+  var pairs = Triangle<u32>.new(0)
+  for _ in 0..count { _ = pairs.add() }
+  pairs.fill_missing((a, b) => u32(100 * a.number + b.number))
+  bytes = save_of(pairs, saved)
+  expect save_of(load(bytes, count, piece_size + 1, label: saved)) == save_of(pairs)
+
+  for expected in [other, 0, saved ^ (u32(1) << (other % 32))] {
+    if expected != saved {
+      expect unread(bytes, room_for, 4, expected) == :other_label(saved)
+    }
+
+    expect unread(bytes, room_for, 8, expected) == :other_record_size(4)
+  }
+}
+
+test "a label may be any u32, and a load that leaves it out expects 0" {
+  label: u32 = each(3, 4_294_967_295)
+  bytes = save_of(one_score(), label)
+  pairs = load(bytes, 2, label: label)
+  expect pairs.get(pairs.find(7, 0), pairs.find(7, 1)) == 90
+
+  room_for: CandidateCount = each(0, 2)
+  expect unread(bytes, room_for, 4, 4) == :other_label(label)
+  expect unread(bytes, room_for, 8, 4) == :other_record_size(4)
+  expect Triangle<u32>.load(0, room_for, 4, _ => panic("it decoded"), give => give(bytes)) fails why
+    and why == :other_label(label)
+  expect load(bytes, 1, label: label) fails :too_little_room(2)
+}
+
+test "a save of version 1 has label 0" {
+  expect save_of(load(small_save, 5, label: 0), label: 0) == small_save
+  expect load(small_save, 5, label: 1) fails why
+    and "{why}" == "the save's records have another label, 0"
 }
