@@ -1,7 +1,9 @@
 # Notes
 
 ## Open questions
-None.
+- Should README.md's restart also load the saves that it made before it had a label? They have label
+  0 and it now expects 1, so it refuses them and changes nothing. README.md says to set its label to
+  0 for those. Falling back to 0 by itself would load them as nonsense once the records change.
 
 ## Rules that must always hold
 1. Asking for a pair in either order reaches the same bytes, and no two pairs share any.
@@ -33,6 +35,7 @@ None.
     then the others in the list's order.
 17. README.md's restart never gives one number to two candidates, and never starts a new campaign
     over an existing one.
+18. A save only loads with the label that it was saved with.
 
 ## Other rules
 - README.md's restart carries on from any sound save of its own that fits in memory.
@@ -51,6 +54,7 @@ None.
 - Checking a candidate's id may make a campaign 3 to 4% slower.
 - Finding a candidate doesn't scan the others, and its memory doesn't grow with retirements or
   skips.
-- Damage is never reported as a lack of room, even if the room is too small as well.
+- Damage is never reported as a lack of room or as another label, even if the room is too small or
+  the label differs as well.
 - For 10,000 candidates and records of 5 bytes, a save is at most 260,000,000 bytes, or 7,000,000
   with no results. Saving and loading each take at most 2 s, and 16 MiB beyond the triangle.

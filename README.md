@@ -42,8 +42,8 @@ demo/main.stet goes through a whole design round. Build it with `stet build demo
 | `fill_missing(compute)` | Computes and stores each missing result. |
 | `size()`, `gap_count()`, `candidates()`, `has(c)`, `position(c)` | Say who is there, and where. |
 | `find(id, number)` | Returns the candidate with that `triangle_id` and `number`, or fails with a `NotFound`. The number is a Size. |
-| `save(record_size, encode, write)` | Passes a save to `write`, in pieces. `encode` gets each result once, with `record_size` zeros to overwrite. |
-| `load(blank, room_for, record_size, decode, supply)` | Makes the triangle that was saved, or fails with a `LoadRefusal`. `supply` gets a function to give the bytes to, in pieces of any size. |
+| `save(record_size, encode, write, label)` | Passes a save to `write`, in pieces. `encode` gets each result once, with `record_size` zeros to overwrite. `label` is a u32 that stands for your encoding, and is 0 if it's left out. |
+| `load(blank, room_for, record_size, decode, supply, label)` | Makes the triangle that was saved, or fails with a `LoadRefusal`. `supply` gets a function to give the bytes to, in pieces of any size. `label` is the one to expect, and is 0 if it's left out. |
 
 A record can be any plain type. A `Candidate` stays valid through compaction, and its `number` counts
 the additions from 0, so it can index a list of your own, with holes for any numbers that you skip.
@@ -136,16 +136,19 @@ needs no access.
     // The room that a campaign starts with, and that a larger save gets beyond what it needs.
     const spare_room = 100
 
+    // Change this whenever the bytes of `encode` and `decode` get another meaning.
+    const label: u32 = 1
+
     fn encode(score: u32, edit bytes: [u8]) { bytes.store_le32(0, score) }
     fn decode(bytes: [u8]) -> u32? { bytes.load_le32(0) }
 
     fn save(pairs: Triangle<u32>) {
-      io.save_with("campaign.save", write => pairs.save(4, encode, write))
+      io.save_with("campaign.save", write => pairs.save(4, encode, write, label))
     }
 
     fn load(room_for: CandidateCount) -> Triangle<u32> {
       file = io.open("campaign.save")
-      Triangle<u32>.load(0, room_for, 4, decode, give => file.read_with(give))
+      Triangle<u32>.load(0, room_for, 4, decode, give => file.read_with(give), label)
     }
 
     // Our own list gets each number before the lab does.
@@ -229,18 +232,25 @@ again, with the room that the refusal names and some to spare. Don't pass a huge
 it is reserved at once, so a room far beyond the machine's memory ends the program in `new` or
 `load`, even for a few candidates. With records of 4 bytes, room for 200,000 is 80 GB.
 
+A save only loads with the label that it was saved with, so give each encoding its own. Encodings
+with the same size and label can't be told apart: a whole number of 90 would load as the float
+1.26e-43. A save that was made without a label has label 0, so set `label` to 0 to carry on from one.
+To move to a new encoding, load with the old label and a `decode` that converts, and save with the
+new label.
+
 `find` refuses another id as `:from_another_triangle`, whatever the number. Otherwise a retired or
 skipped number is `:retired`, and one from `next_number()` on is `:not_added`.
 
 A failure of `encode`, `write` or `supply` is passed on. `decode` may get damaged bytes before the
 damage is noticed, so have it return none for bytes that it can't read, and not panic.
 
-| A load is refused as | If |
+| A load is refused as | If, and no row above applies |
 |-|-|
 | `:not_a_save` | The bytes don't start with the whole signature. |
-| `:unknown_version(version)` | The version isn't 1. |
+| `:unknown_version(version)` | The version isn't 1 or 2. |
 | `:other_record_size(saved)` | The header is sound, but has another size of record. |
 | `:damaged` | The rest is cut short, changed or followed by more bytes, or breaks a rule below, or `decode` rejects a record. |
+| `:other_label(saved)` | The save has another label. All of its bytes have been checked for damage, but `decode` hasn't been called. |
 | `:too_little_room(needed)` | The save has more positions than `room_for`, gaps included. All of it has been read, and nothing else is wrong. |
 
 ### The format of a save
@@ -249,13 +259,14 @@ Every number is unsigned and little-endian.
 | Bytes | What |
 |-|-|
 | 8 | The signature: 0x89, `PAIRS`, CR, LF |
-| 4 | The version, 1 |
+| 4 | The version: 1 if the label is 0, and otherwise 2 |
 | 4 | The id |
 | 8 | The size of a record |
 | 8 | The next number, at most 2^56 |
 | 4 | The number of positions, gaps included |
 | 4 | The number of seats, from that up to 2^24. It's the most positions that the triangle has had. |
 | 4 | The CRC-32 of those 40 bytes, as in gzip |
+| 4, in version 2 only | The label, which isn't 0 |
 | 12 for each seat | A slot in 4 bytes, and the number of the candidate at that position in 8, or 2^64 - 1 for nobody |
 | 8 and more for each tile | A mask in 8 bytes, and then a record for each bit that's set, lowest bit first |
 | 4 | The CRC-32 of everything above, apart from the first CRC |
@@ -353,8 +364,8 @@ A candidate is *current* if it belongs to this triangle and hasn't been retired,
   result once, and nothing else. That `write` then gets a whole save, with no trace of old results,
   is only tested.
 - Whatever bytes `load` gets, a triangle that it gives fits the room, and keeps all of these rules from
-  then on. That a good save loads as the triangle that was saved, and that a damaged one is refused,
-  are only tested.
+  then on. That a good save loads as the triangle that was saved, and that a damaged one or one with
+  another label is refused, are only tested.
 - No call panics or loops forever, unless your closure does or memory runs out. The one exception is
   `add`, which only panics if there are 2^24 candidates already, or 2^56 numbers have been given out
   or skipped.
@@ -391,8 +402,10 @@ A candidate is *current* if it belongs to this triangle and hasn't been retired,
 - tests/saving.tests and tests/loading.tests check the format against a save that's kept in
   tests/saves/. They also check that blanks and old results don't change a save's bytes, and that a
   loaded triangle saves as the same bytes again.
-- tests/damage.tests cuts that save at every length, changes each byte to every value, and forges
-  it. Only that checks that damage is refused, which reason a load gives, and that a forged count
+- tests/labels.tests checks that a save loads with its own label, and that a load with another is
+  refused and decodes nothing. It checks version 2 against a second save that's kept.
+- tests/damage.tests cuts both saves at every length, changes each byte to every value, and forges
+  them. Only that checks that damage is refused, which reason a load gives, and that a forged count
   takes no memory.
 - tests/redoing.tests loses generated changes to a copy or a save, and checks that redoing them in
   their order gives back every result.

@@ -173,7 +173,7 @@ pub fn visit_missing(pairs: Triangle<Likeness>, limit: Size) {
 }
 
 // These closures can fail at any call.
-pub fn save(pairs: Triangle<Likeness>, record_size: Size, limit: Size) {
+pub fn save(pairs: Triangle<Likeness>, record_size: Size, label: u32, limit: Size) {
   claim never panics
   claim terminates
 
@@ -186,6 +186,7 @@ pub fn save(pairs: Triangle<Likeness>, record_size: Size, limit: Size) {
       records_left = Size.of(records_left - 1) else fail Stopped {}
     },
     _ => { pieces_left = Size.of(pieces_left - 1) else fail Stopped {} },
+    label,
   )
 }
 
@@ -195,6 +196,7 @@ pub fn load(
   blank: Likeness,
   room_for: CandidateCount,
   record_size: Size,
+  label: u32,
   pieces: [List<u8>],
   records: [Likeness],
 ) -> Triangle<Likeness> {
@@ -213,6 +215,7 @@ pub fn load(
     give => for piece in pieces {
       give(piece) catch _ {}
     },
+    label,
   )
 }
 
@@ -325,10 +328,10 @@ pub fn count_questions(edit pairs: Triangle<Likeness>, answer: Likeness) -> Int 
   count
 }
 
-pub fn count_records(pairs: Triangle<Likeness>, record_size: Size) -> Int {
+pub fn count_records(pairs: Triangle<Likeness>, record_size: Size, label: u32) -> Int {
   claim result == saves.call_encode<Likeness>.calls.size
 
   var count = 0
-  pairs.save(record_size, (_, _) => { count += 1 }, _ => {})
+  pairs.save(record_size, (_, _) => { count += 1 }, _ => {}, label)
   count
 }

@@ -11,7 +11,10 @@ import ./pieces { Writer }
 import ./roster { Roster, Seat }
 
 const signature: [u8; 8] = [0x89, 'P', 'A', 'I', 'R', 'S', '\r', '\n']
-const version: u32 = 1
+
+// A save with label 0 has the first version, and leaves its label out.
+const unlabeled_version: u32 = 1
+const labeled_version: u32 = 2
 
 // The number that's saved for a vacant seat.
 const vacant = u64.max_value()
@@ -144,6 +147,7 @@ internal fn save<R: Plain, E>(
   roster: Roster,
   grid: Grid<R>,
   record_size: Size,
+  label: u32,
   encode: fn(R, edit [u8]) fails E,
   write: fn([u8]) fails E,
 ) fails E {
@@ -163,11 +167,16 @@ internal fn save<R: Plain, E>(
     seat_count: roster.seats.size,
   }
 
+  version = if label == 0 { unlabeled_version } else { labeled_version }
   var writer = Writer.new()
   writer.add(signature, write)
   writer.add(version.le_bytes(), write)
   writer.add(header.bytes(), write)
   writer.add_checksum()
+
+  // The header's checksum covers the same bytes in both versions, so it's sure to catch one version
+  // that has been changed to the other.
+  if version == labeled_version { writer.add(label.le_bytes(), write) }
   for position in 0..header.seat_count { writer.add(seat_bytes(roster.seat(position)), write) }
 
   var encoded = List<u8>()

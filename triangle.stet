@@ -130,6 +130,7 @@ pub fn Triangle.new(blank: R, room_for: CandidateCount = 0, id: u32 = 0) -> Tria
 
 // Passes a save of this triangle to `write`, in pieces, and stops at the first call that fails.
 // `encode` gets each current result once, with `record_size` zeros to overwrite.
+// `label` stands for that encoding, so change it whenever the bytes' meaning changes.
 pub fn Triangle.save<R: Plain, E>(
   self,
   record_size: Size,
@@ -151,14 +152,14 @@ pub fn Triangle.save<R: Plain, E>(
   }
 
   proof missing_means_marked(self)
-  _ = label
-  saves.save(@roster, @grid, record_size, encode, write)
+  saves.save(@roster, @grid, record_size, label, encode, write)
 }
 
 // Makes the triangle that was saved. `supply` gets a function, and passes all of the save's bytes
 // to it, in pieces of any size. `blank` and `room_for` are as for `new`.
 // `decode` gets `record_size` bytes, and returns none to reject them. They may be any bytes, since
 // damage is only certain to be noticed at the end.
+// A save that has another `label` is refused, and `decode` isn't called.
 pub fn Triangle.load<R: Plain, E>(
   blank: R,
   room_for: CandidateCount,
@@ -169,8 +170,7 @@ pub fn Triangle.load<R: Plain, E>(
 ) -> Triangle<R> fails E | LoadRefusal {
   claim if succeeds { result.size() + result.gap_count() <= room_for }
 
-  _ = label
-  (roster, grid) = saves.load(blank, room_for, record_size, decode, supply)
+  (roster, grid) = saves.load(blank, room_for, record_size, label, decode, supply)
   Triangle { roster, grid }
 }
 

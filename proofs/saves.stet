@@ -47,11 +47,17 @@ proof fn mask_has_results<R: Plain>(
   }
 }
 
-// Whether a roster and a grid have got as far as this part.
-spec fn can_await<R: Plain>(awaited: Part, roster: Roster, grid: Grid<R>, room_for: Int) -> Bool {
+// Whether a roster and a grid have got as far as this part. A save that will be refused for its
+// label or its room keeps no tiles.
+spec fn can_await<R: Plain>(
+  awaited: Part,
+  roster: Roster,
+  grid: Grid<R>,
+  keeps_tiles: Bool,
+) -> Bool {
   bands = layout.bands_for(roster.extent)
   match awaited {
-    :signature | :version | :header | :header_checksum(_) | :seats(_) => grid.bands == 0
+    :signature | :version | :header | :header_checksum(_) | :label(_) | :seats(_) => grid.bands == 0
       and every a: Position, b: Position { not grid.lacks(a, b) }
     :mask(row, column) =>
       column <= row < bands and grid.bands <= row + 1 and grid.has_no_marks_from(row, column)
@@ -59,7 +65,7 @@ spec fn can_await<R: Plain>(awaited: Part, roster: Roster, grid: Grid<R>, room_f
       and grid.bands <= row + 1
       and grid.has_no_marks_from(row, column)
       and (results & ~layout.pairs_among(roster.taken, row, column)) == 0
-    :checksum | :end => roster.extent > room_for or grid.bands == bands
+    :checksum | :end => not keeps_tiles or grid.bands == bands
     :refused(_) => true
   }
 }

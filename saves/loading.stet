@@ -30,6 +30,7 @@ type Part =
   | version
   | header
   | header_checksum(Header)
+  | label(Header)
   | seats(Header)
   | mask(row: Band, column: Band)
   | records(row: Band, column: Band, results: u64)
@@ -41,7 +42,7 @@ type Part =
 fn Part.size(self, record_size: Size) -> Int {
   match self {
     :signature => signature.size
-    :version | :header_checksum(_) | :checksum => 4
+    :version | :header_checksum(_) | :label(_) | :checksum => 4
     :header => header_size
     :seats(header) => header.seat_count * seat_size
     :mask(_, _) => 8
@@ -58,24 +59,34 @@ type Loader<R: Plain> { reader: Reader<R>, bytes: List<u8> = [] }
 // Reads a save a whole part at a time.
 type Reader<R: Plain> {
   record_size: Size,
+  expected_label: u32,
   room_for: PositionCount,
   awaited: Part = :signature,
+  // These are the save's own, once they've been read.
+  version: u32 = 0,
+  label: u32 = 0,
   // The checksum of the earlier parts.
   checksum: u32 = 0,
   // It's empty until the seats have been read.
   roster: Roster,
   grid: Grid<R>,
-  // Each tile is decoded here first. A save that doesn't fit is still read to its end, since a lack
-  // of room is only reported if there's no damage.
+  // Each tile is decoded here first. A save that has another label or doesn't fit is still read to
+  // its end, since those are only reported if there's no damage.
   tile: List<R>,
 }
   claim @tile.size == layout.tile_size and @grid.marks_only(@roster.taken)
-  claim can_await(@awaited, @roster, @grid, @room_for)
+  claim can_await(
+    @awaited,
+    @roster,
+    @grid,
+    @label == @expected_label and @roster.extent <= @room_for,
+  )
 
 internal fn load<R: Plain, E>(
   blank: R,
   room_for: PositionCount,
   record_size: Size,
+  label: u32,
   decode: fn([u8]) -> R?,
   supply: fn(fn([u8]) fails LoadRefusal) fails E | LoadRefusal,
 ) -> (Roster, Grid<R>) fails E | LoadRefusal {
@@ -88,6 +99,7 @@ internal fn load<R: Plain, E>(
 
   reader = Reader<R> {
     record_size,
+    expected_label: label,
     room_for,
     roster: Roster.new(0),
     grid: Grid.new(blank, room_for),
@@ -123,6 +135,8 @@ type Progress = Int where it > 0
 
 fn Reader.part_size(self) -> Int { @awaited.size(@record_size) }
 
+fn Reader.has_expected_label(self) -> Bool { @label == @expected_label }
+
 fn Reader.has_room(self) -> Bool { @roster.extent <= @room_for }
 
 fn Reader.advance(edit self, bytes: [u8], decode: fn([u8]) -> R?) {
@@ -141,13 +155,22 @@ fn Reader.read_part(edit self, bytes: [u8], decode: fn([u8]) -> R?) fails LoadRe
   @awaited = match @awaited {
     :signature => if bytes == signature { :version } else { fail :not_a_save }
     :version => {
-      found = bytes.load_le32(0)
-      if found == version { :header } else { fail :unknown_version(found) }
+      @version = bytes.load_le32(0)
+      if @version != unlabeled_version and @version != labeled_version {
+        fail :unknown_version(@version)
+      }
+
+      :header
     }
     :header => :header_checksum(Header.from_bytes(bytes) else fail :damaged)
     :header_checksum(header) => {
       if bytes.load_le32(0) != @checksum { fail :damaged }
       if header.record_size != @record_size { fail :other_record_size(header.record_size) }
+      if @version == labeled_version { :label(header) } else { :seats(header) }
+    }
+    :label(header) => {
+      @label = bytes.load_le32(0)
+      if @label == 0 { fail :damaged }
       :seats(header)
     }
     :seats(header) => {
@@ -160,8 +183,11 @@ fn Reader.read_part(edit self, bytes: [u8], decode: fn([u8]) -> R?) fails LoadRe
       :records(row, column, results)
     }
     :records(row, column, results) => {
-      decode_tile(edit @tile, results, @record_size, bytes, decode)
-      if @has_room() { @grid.put_tile(row, column, @roster.taken, results, @tile) }
+      if @has_expected_label() {
+        decode_tile(edit @tile, results, @record_size, bytes, decode)
+        if @has_room() { @grid.put_tile(row, column, @roster.taken, results, @tile) }
+      }
+
       if column < row { :mask(row, column + 1) } else { start_of_row(row + 1, @roster.extent) }
     }
     :checksum => if bytes.load_le32(0) == @checksum { :end } else { fail :damaged }
@@ -174,7 +200,10 @@ fn Reader.finish(take self) -> (Roster, Grid<R>) fails LoadRefusal {
   match @awaited {
     :signature => fail :not_a_save
     :refused(why) => fail why
-    :end => if not @has_room() { fail :too_little_room(@roster.extent) }
+    :end => {
+      if not @has_expected_label() { fail :other_label(@label) }
+      if not @has_room() { fail :too_little_room(@roster.extent) }
+    }
     else => fail :damaged
   }
 

@@ -1,6 +1,6 @@
 #!/usr/bin/env python3
 # Runs the program under "Restarting" in README.md, as an outside program.
-import pathlib, random, re, subprocess, tempfile, unittest
+import pathlib, random, re, shutil, subprocess, tempfile, unittest
 
 package = pathlib.Path.cwd()
 section = (package / "README.md").read_text().split("\n## Restarting\n")[1].split("\n### ")[0]
@@ -137,6 +137,14 @@ class Restart(unittest.TestCase):
             self.assertEqual(self.start("example").outcome()[0], 0)
         self.assertEqual(self.listed(), [0, 1, 2, 3, 4])
         self.assertEqual(self.restart().candidates(), [0, 1])
+
+    def test_it_leaves_a_save_with_another_label_alone(self):
+        self.restart().crash()
+        shutil.copy(package / "tests/saves/small-v2.bin", self.folder / "campaign.save")
+        before = self.files()
+        message = "error: the save's records have another label, 3\n"
+        self.assertEqual(self.start("example").outcome(), (1, "", message))
+        self.assertEqual(self.files(), before)
 
     def test_it_loads_a_save_that_has_outgrown_its_first_room(self):
         run = self.restart()

@@ -3,10 +3,10 @@
 import crc
 import sim
 import triangle { CandidateCount, Triangle }
-import ./helpers { decode, load, save_of, small_save }
+import ./helpers { decode, labeled_save, load, save_of, small_save }
 
-fn verdict(bytes: [u8], room_for: CandidateCount) -> Text {
-  _ = load(bytes, room_for) catch why { return "{why}" }
+fn verdict(bytes: [u8], room_for: CandidateCount, label: u32 = 0) -> Text {
+  _ = load(bytes, room_for, label: label) catch why { return "{why}" }
   "it loaded"
 }
 
@@ -41,28 +41,40 @@ test "a rejected record is damage" {
   ) fails :damaged
 }
 
+// These are also tried on a save of each version, by loads that expect its label and another.
+fn each_save() -> [u8] {
+  if each(false, true) { labeled_save } else { small_save }
+}
+
 test "a save that's cut short is refused" {
-  size = each(0..small_save.size)
-  expect verdict(small_save[..size], each(4, 5)) == if size < 8 { not_a_save } else { damaged }
+  save = each_save()
+  size = each(0..save.size)
+  expect verdict(save[..size], each(4, 5), each(0, 3))
+    == if size < 8 { not_a_save } else { damaged }
 }
 
 test "a byte after the end is refused, even in a piece of its own" {
-  longer = concat([small_save, [u8(each(0, 255))]])
-  expect load(longer, each(4, 5), piece_size: each(small_save.size, longer.size)) fails :damaged
+  save = each_save()
+  longer = concat([save, [u8(each(0, 255))]])
+  expect load(longer, each(4, 5), each(save.size, longer.size), label: each(0, 3)) fails :damaged
 }
 
 test "a save with any one byte changed is refused" {
-  at = each(0..small_save.size)
+  save = each_save()
+  at = each(0..save.size)
   for change in 1..=255 {
-    var bytes = copy small_save
+    var bytes = copy save
     bytes[at] ^= u8(change)
+    version = bytes.load_le32(8)
     expected: Text = match at {
       0..=7 => not_a_save
-      8..=11 => "the save's version, {bytes.load_le32(8)}, is unknown"
+      8..=11 if version is not 1 | 2 => "the save's version, {version}, is unknown"
       else => damaged
     }
 
-    expect verdict(bytes, 4) == expected and verdict(bytes, 5) == expected
+    for label in [u32(0), 3] {
+      expect verdict(bytes, 4, label) == expected and verdict(bytes, 5, label) == expected
+    }
   }
 }
 
@@ -119,6 +131,13 @@ test "a forged save that breaks a rule is damaged" {
   if at == 104 { bytes.grow_by(4, 0) }
   seal(edit bytes)
   expect verdict(bytes, each(0, 10)) == damaged
+}
+
+test "a forged save of version 2 with label 0 is damaged" {
+  var bytes = copy labeled_save
+  bytes.store_le32(44, 0)
+  seal(edit bytes)
+  expect verdict(bytes, 5, each(0, 3)) == damaged
 }
 
 test "a forged count takes no memory" {

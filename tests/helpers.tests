@@ -42,6 +42,9 @@ pub fn save_of(pairs: Triangle<u32>, label: u32 = 0) -> List<u8> {
 // later version has to load it, so never replace it.
 pub const small_save: [u8] = embed "saves/small-v1.bin"
 
+// The same, with label 3.
+pub const labeled_save: [u8] = embed "saves/small-v2.bin"
+
 pub fn decode(bytes: [u8]) -> u32? { bytes.load_le32(0) }
 
 pub fn load(

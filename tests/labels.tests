@@ -1,7 +1,7 @@
 // A label tells apart encodings whose records have the same size.
 
 import triangle { CandidateCount, LoadRefusal, Triangle }
-import ./helpers { load, save_of, small_save }
+import ./helpers { labeled_save, load, save_of, small_campaign, small_save }
 
 // Has the id 7 and two candidates, whose pair has 90.
 fn one_score() -> Triangle<u32> {
@@ -13,19 +13,14 @@ fn one_score() -> Triangle<u32> {
 
 test "a whole number doesn't load as a float of the same size" {
   bytes = save_of(one_score(), label: 3)
-  pairs = Triangle<F32>.load(
+  expect Triangle<F32>.load(
     0.0,
     2,
     4,
     record => F32.from_bits(record.load_le32(0)),
     give => give(bytes),
     label: 4,
-  ) catch why {
-    expect "{why}" == "the save's records have another label, 3"
-    return
-  }
-
-  expect pairs.get(pairs.find(7, 0), pairs.find(7, 1)) == 90.0
+  ) fails why and "{why}" == "the save's records have another label, 3"
 }
 
 // The refusal of a load that mustn't read any record.
@@ -82,8 +77,29 @@ test "a label may be any u32, and a load that leaves it out expects 0" {
   expect load(bytes, 1, label: label) fails :too_little_room(2)
 }
 
+test "damage is never reported as another label, or as a lack of room" {
+  whole = save_of(one_score(), label: 3)
+  at = each(0..whole.size)
+  var spoiled: List<List<u8>> = [copy whole[..at], concat([whole, [whole[at]]])]
+  for change in 1..=255 {
+    var bytes = copy whole
+    bytes[at] ^= u8(change)
+    spoiled.push(bytes)
+  }
+
+  for bytes in spoiled {
+    expect load(bytes, 0, label: 3) fails :not_a_save | :unknown_version(_) | :damaged
+    expect load(bytes, 2, label: 3) fails :not_a_save | :unknown_version(_) | :damaged
+  }
+}
+
 test "a save of version 1 has label 0" {
   expect save_of(load(small_save, 5, label: 0), label: 0) == small_save
   expect load(small_save, 5, label: 1) fails why
     and "{why}" == "the save's records have another label, 0"
+}
+
+test "a labeled save has the bytes that the format gives" {
+  expect save_of(small_campaign().0, label: 3) == labeled_save
+  expect save_of(load(labeled_save, 5, each(1..=labeled_save.size), label: 3)) == small_save
 }
