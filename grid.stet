@@ -34,8 +34,9 @@ pub type Grid<R: Plain> {
   room: BandCount,
   pub readonly bands: BandCount = 0,
 }
-  claim @records.size >= layout.tiles_for(@bands) * tile_size
-  claim @bands <= @backlog.bands()
+  // A copy takes every item of a List, so there are only the tiles and masks that the bands need.
+  claim @records.size == layout.tiles_for(@bands) * tile_size
+  claim @bands == @backlog.bands()
 
 pub spec fn Grid.lacks(self, a: Position, b: Position) -> Bool { @backlog.has_pair(a, b) }
 

@@ -110,3 +110,31 @@ test "within its room, a triangle's buffer never moves, and a copy's at most onc
     expect moves_left >= 0
   }
 }
+
+fn bytes_to_copy<R: Plain>(pairs: Triangle<R>) -> Int {
+  var kept: Triangle<R>? = none
+  bytes = sim.bytes_allocated(() => { kept = copy pairs })
+  expect kept?.size() == pairs.size()
+  bytes
+}
+
+// What a copy takes for its records, since the rest is the same for both twins.
+fn Twins.extra_to_copy(self) -> Int { bytes_to_copy(@wide) - bytes_to_copy(@narrow) }
+
+type Sizes = List<Count> where it.size <= 6
+
+test "a copy pays for the records of its candidates, whatever size it once had" (
+  room_for: Count,
+  sizes: Sizes,
+) {
+  var twins = Twins.new(room_for)
+  for size in sizes {
+    _ = twins.moves_to_reach(size)
+    shrink(edit twins.wide, size)
+    shrink(edit twins.narrow, size)
+
+    var fresh = Twins.new(0)
+    _ = fresh.moves_to_reach(size)
+    expect twins.extra_to_copy() == fresh.extra_to_copy()
+  }
+}
