@@ -36,6 +36,7 @@
 17. README.md's restart never gives one number to two candidates, and never starts a new campaign
     over an existing one.
 18. A save only loads with the label that it was saved with.
+19. A copy gives the same answers as its original, and changing either leaves the other alone.
 
 ## Other rules
 - README.md's restart carries on from any sound save of its own that fits in memory.
@@ -51,7 +52,8 @@
 - A retired position stays a gap until it's taken or compacted, even if it's the last one.
 - A retired candidate's records can't be reached, but their bytes aren't wiped.
 - Missing pairs are listed in the order that they're stored, each with its lower position first.
-- Checking a candidate's id may make a campaign 3 to 4% slower.
+- Checking a candidate's id may make a campaign 3 to 4% slower, and keeping closed positions out of
+  copies up to 5% more.
 - Finding a candidate doesn't scan the others, and its memory doesn't grow with retirements or
   skips.
 - Damage is never reported as a lack of room or as another label, even if the room is too small or

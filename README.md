@@ -286,7 +286,9 @@ The checksums catch accidents, but not someone who changes a save and works them
 Each pair is stored once, in tiles of 8 x 8 that layout.stet describes, and takes its record and one
 bit. Up to `room_for` candidates the buffer never moves, and beyond that it grows as a List does.
 A copy of a triangle only reserves that room when it first needs more, so its buffer moves once.
-Compaction keeps the freed memory for later candidates.
+Compaction keeps the freed memory for later candidates, but a copy doesn't take it. A copy only has
+the tiles of the positions in use, gaps included, and some 65 bytes for each position that there has
+ever been. So ten copies of 10 candidates, who are left of 10,000, take 6 MiB and 3 ms on a Xeon.
 
 These are for 10,000 candidates with the record above, on one core of a Xeon, and vary by a fifth from
 run to run. They take 245 MiB, of which the records are 238. To repeat them, run
@@ -326,6 +328,8 @@ A candidate is *current* if it belongs to this triangle and hasn't been retired,
   edit through `get` change that pair and no other.
 - Compaction closes every gap, keeps every candidate, and allocates nothing. Each pair keeps its
   result exactly, and one that had none still has none.
+- A triangle holds just the tiles that its positions need, so compaction leaves no others for a copy
+  to take. The time and memory that a copy takes are only tested.
 - Only compaction moves a candidate, and only one whose position is at least `size()`.
 - A new candidate takes the next number, and the lowest retired position when there is one. It has no
   results, and changes nobody's.
@@ -394,11 +398,11 @@ A candidate is *current* if it belongs to this triangle and hasn't been retired,
 
 ## What's only tested
 - tests/model.tests compares every method with a Map of pairs, over generated steps. Those include
-  strangers, skips, going back to a copy, and carrying on from a save. Only that and the examples
-  check which gap compaction moves a candidate to, the order of the missing pairs, that a limit
-  gives the first of them, and that `merge` calls `combine` just once for each result that both
-  have. The same goes for `merge_family`'s calls: that it makes no more than it needs, and none with
-  a result between two members.
+  strangers, skips, going back to a copy, changing both a copy and its original, and carrying on from
+  a save. Only that and the examples check which gap compaction moves a candidate to, the order of
+  the missing pairs, that a limit gives the first of them, and that `merge` calls `combine` just
+  once for each result that both have. The same goes for `merge_family`'s calls: that it makes no
+  more than it needs, and none with a result between two members.
 - tests/saving.tests and tests/loading.tests check the format against a save that's kept in
   tests/saves/. They also check that blanks and old results don't change a save's bytes, and that a
   loaded triangle saves as the same bytes again.
@@ -412,7 +416,8 @@ A candidate is *current* if it belongs to this triangle and hasn't been retired,
 - tests/finding.tests checks that retirements and skips take no more memory.
 - The examples check the words of each refusal, and that the id is 0 if it's left out.
 - tests/memory.tests checks that the buffer never moves up to `room_for` candidates, even after a
-  load, that a copy's moves at most once, and how much memory `new` reserves.
+  load, that a copy's moves at most once, and how much memory `new` reserves and a copy takes.
+  test/large_copy.py allows 100 MiB and 0.3 s for ten copies of 10 candidates left of 10,000.
 - test/caller.sh adds the package to an outside program with its own record and closures, and
   builds, releases and runs that. test/caller_claim.sh has such a program prove a claim of its own.
 - test/large.sh checks every record of 10,000 candidates after each compaction, and test/campaign.sh

@@ -38,7 +38,7 @@ spec fn is_row_right(masks: [u64], row: Band, open: Int) -> Bool {
     and are_pairs(row, last, masks.get(last) else 0)
 }
 
-// The number of rows, which never falls.
+// The number of rows.
 pub fn Backlog.bands(self) -> BandCount { @open_tiles.size }
 
 pub spec fn Backlog.holds(self, cell: Cell) -> Bool {
@@ -67,6 +67,25 @@ pub fn Backlog.grow_to(edit self, bands: BandCount) {
   @masks.grow_to(tiles_for(bands), 0)
   @open_tiles.grow_to(bands, 0)
   proof rows_are_added(old @masks, old @open_tiles, @masks, @open_tiles)
+}
+
+// Drops the last rows, which have to be done.
+internal fn Backlog.shrink_to(edit self, bands: BandCount) {
+  proved require bands <= @bands() and @fits_in(bands)
+  claim @bands() == bands
+  claim every cell: Cell { @holds(cell) == (old self).holds(cell) }
+
+  proof last_masks_are_zero(self, bands, @bands())
+  @masks.truncate(tiles_for(bands))
+  @open_tiles.truncate(bands)
+  proof rows_are_dropped(old @masks, old @open_tiles, @masks, @open_tiles)
+}
+
+// Whether every marked pair is in the first rows.
+pub spec fn Backlog.fits_in(self, bands: BandCount) -> Bool {
+  every a: Position, b: Position {
+    if @has_pair(a, b) { max(a, b) / band_size < bands }
+  }
 }
 
 pub fn Backlog.is_empty(self) -> Bool {

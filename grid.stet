@@ -24,7 +24,7 @@ import ./layout {
 const prefetch_distance = 16
 
 pub type Grid<R: Plain> {
-  // The tiles, end to end. Those of bands that have been dropped stay here for later growth.
+  // The tiles, end to end.
   records: List<R>,
   // The pairs of taken positions whose cells don't hold a result.
   backlog: Backlog,
@@ -90,12 +90,24 @@ pub fn Grid.grow_to(edit self, positions: PositionCount) {
   @bands = bands
 }
 
-// Drops the bands that this many positions don't need. Their memory is kept for later growth, since
-// giving it back would copy the rest to a second buffer.
-pub fn Grid.shrink_to(edit self, positions: PositionCount) {
+// Drops the bands that this many positions don't need. Their memory stays as spare capacity for
+// later growth, since giving it back would copy the rest to a second buffer.
+internal fn Grid.shrink_to(edit self, positions: PositionCount) {
+  proved require every a: Position, b: Position {
+    if @lacks(a, b) { a < positions and b < positions }
+  }
+
   claim @bands == min(old @bands, layout.bands_for(positions))
+  claim every a: Position, b: Position { @lacks(a, b) == (old self).lacks(a, b) }
+  claim every a: Position, b: Position {
+    if @covers(a) and @covers(b) { identical(@at(a, b), (old self).at(a, b)) }
+  } by {
+    layout.cell_is_inside(a, b, @bands)
+  }
 
   @bands = min(@bands, layout.bands_for(positions))
+  @records.truncate(layout.tiles_for(@bands) * tile_size)
+  @backlog.shrink_to(@bands)
 }
 
 pub fn Grid.missing_count(self) -> Size { @backlog.size }

@@ -74,6 +74,35 @@ proof fn rows_are_added(masks: [u64], open_tiles: [Int], more: [u64], counts: [I
   }
 }
 
+proof fn rows_are_dropped(masks: [u64], open_tiles: [Int], fewer: [u64], counts: [Int]) {
+  require rows_are_right(masks, open_tiles)
+  require counts.size <= open_tiles.size, fewer.size == tiles_for(counts.size)
+  require fewer.size <= masks.size,
+    fewer == masks[..fewer.size],
+    counts == open_tiles[..counts.size]
+  claim rows_are_right(fewer, counts)
+
+  prove every row in 0..counts.size { is_row_right(fewer, row, counts[row]) } by {
+    layout.rows_are_in_order(row, counts.size)
+    open_differs_at(masks, fewer, -1, tiles_for(row), tiles_for(row) + row + 1)
+  }
+}
+
+// The rows from `bands` to just before `end` have no marks, so dropping them loses none.
+proof fn last_masks_are_zero(backlog: Backlog, bands: BandCount, end: BandCount) {
+  require bands <= end <= backlog.bands(), backlog.fits_in(bands)
+  decreases end
+  claim every tile in tiles_for(bands)..tiles_for(end) { backlog.masks[tile] == 0 }
+
+  if bands < end {
+    row = end - 1
+    last_masks_are_zero(backlog, bands, row)
+    prove every tile in tiles_for(row)..tiles_for(end) { backlog.masks[tile] == 0 } by {
+      mask_has_pairs(backlog, row, tile - tiles_for(row))
+    }
+  }
+}
+
 // The prover uses this wherever it meets has_pair, which is opaque.
 pub proof fn order_is_ignored(backlog: Backlog, a: Position, b: Position) {
   about backlog.has_pair(a, b)

@@ -138,3 +138,14 @@ test "a copy pays for the records of its candidates, whatever size it once had" 
     expect twins.extra_to_copy() == fresh.extra_to_copy()
   }
 }
+
+test "a triangle that has shrunk from 10,000 candidates grows back in the same buffer" {
+  var pairs = Triangle<u32>.new(0, room_for: 10_000)
+  for _ in 0..10_000 { _ = pairs.add() }
+  shrink(edit pairs, 10)
+
+  // Its masks alone would take 6 MB.
+  expect bytes_to_copy(pairs) < 1 << 20
+  expect sim.bytes_allocated(() => while pairs.size() < 10_000 { _ = pairs.add() }) < 1 << 20
+  expect pairs.missing_count() == 49_995_000
+}

@@ -395,6 +395,24 @@ test "going back to a copy undoes any steps, and keeps their candidates out" (
   both.compare()
 }
 
+test "a copy of a compacted triangle and its original each go their own way" (
+  count: StartingCount,
+  earlier: FewSteps,
+  own: FewSteps,
+  copied: FewSteps,
+) {
+  set_time_limit(120s)
+  var original = Both.new(count)
+  for step in [Step.scatter(0)] + earlier + [:thin(0), :compact] { original.take_step(step) }
+
+  var duplicate = copy original
+  duplicate.compare()
+  for step in own + [:add(9)] { original.take_step(step) }
+  for step in copied + [:add(9), :fill] { duplicate.take_step(step) }
+  original.compare()
+  duplicate.compare()
+}
+
 test "a loaded triangle and its original get the same answers from then on" (
   count: StartingCount,
   earlier: FewSteps,
