@@ -82,10 +82,7 @@ proof fn rows_are_dropped(masks: [u64], open_tiles: [Int], fewer: [u64], counts:
     counts == open_tiles[..counts.size]
   claim rows_are_right(fewer, counts)
 
-  prove every row in 0..counts.size { is_row_right(fewer, row, counts[row]) } by {
-    layout.rows_are_in_order(row, counts.size)
-    open_differs_at(masks, fewer, -1, tiles_for(row), tiles_for(row) + row + 1)
-  }
+  prove every row in 0..counts.size { is_row_right(fewer, row, counts[row]) }
 }
 
 // The rows from `bands` to just before `end` have no marks, so dropping them loses none.
