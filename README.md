@@ -216,8 +216,8 @@ needs no access.
 
 Only one run may use a campaign at a time, or two would give out the same number. The lock refuses
 another at once, before it has touched the save or the list. It ends with its run, even one that's
-killed, so never remove campaign.lock. If the save or the list has been lost, the program stops and
-names that file.
+killed. Leave campaign.lock where it is, since removing it during a run would let another in. If the
+save or the list has been lost, the program stops and names that file.
 
 A save is a snapshot, so it can't know who was added after it. Skip before you add anyone. Without
 the skip, ARDRG would get number 2, which the lab knows as TTVGA. The 55 would then silently be

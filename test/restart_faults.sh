@@ -27,7 +27,9 @@ fn with_folder(scene: fn()) {
   })
 }
 
-fn files() -> List<List<u8>?> { [read_file_bytes("campaign.save"), read_file_bytes("candidates.csv")] }
+fn files() -> List<List<u8>?> {
+  [read_file_bytes("campaign.save"), read_file_bytes("candidates.csv")]
+}
 
 // A line that was cut short before its comma hasn't given a number to anyone.
 fn listed() -> List<Int> {
