@@ -234,7 +234,8 @@ it is reserved at once, so a room far beyond the machine's memory ends the progr
 
 A save only loads with the label that it was saved with, so give each encoding its own. Encodings
 with the same size and label can't be told apart: a whole number of 90 would load as the float
-1.26e-43. A save that was made without a label has label 0, so set `label` to 0 to carry on from one.
+1.26e-43. A save that was made without a label has label 0. The restart doesn't fall back to that,
+so set `label` to 0 to carry on from one.
 To move to a new encoding, load with the old label and a `decode` that converts, and save with the
 new label.
 
@@ -284,7 +285,8 @@ The checksums catch accidents, but not someone who changes a save and works them
 
 ## Memory and speed
 Each pair is stored once, in tiles of 8 x 8 that layout.stet describes, and takes its record and one
-bit. Up to `room_for` candidates the buffer never moves, and beyond that it grows as a List does.
+bit. Up to `room_for` candidates the buffer never moves, and beyond that it grows as a List does:
+it may be copied to a larger buffer, and both exist for that moment.
 A copy of a triangle only reserves that room when it first needs more, so its buffer moves once.
 Compaction keeps the freed memory for later candidates, but a copy doesn't take it. A copy only has
 the tiles of the positions in use, gaps included, and some 65 bytes for each position that there has
@@ -426,8 +428,9 @@ A candidate is *current* if it belongs to this triangle and hasn't been retired,
   after a kill, and on saves of up to 2,000 candidates. test/restart_faults.sh simulates overlapping
   runs, kills, power cuts and a failing disk, and checks that no number is given twice and that the
   next run gets in.
-- test/large_save.py saves and loads 10,000 candidates, checks every record and the save's size, and
-  allows 2 s and 16 MiB for each direction.
+- test/large_save.py saves and loads 10,000 candidates, checks every record, and allows 2 s and 16 MiB
+  for each direction. With records of 5 bytes, the save may have 260,000,000 bytes, or 7,000,000 with
+  no results.
 - test/large_family.sh merges families of 100, 5,000 and 10,000 among 10,000 candidates, checks every
   record and the number of calls, and allows a second for the first.
 
