@@ -117,6 +117,10 @@ class Restart(unittest.TestCase):
     def listed(self):
         return [int(line.split(b",")[0]) for line in self.files()[1].splitlines()]
 
+    def add_to_list(self, line):
+        with open(self.folder / "candidates.csv", "a") as file:
+            print(line, file=file)
+
     def test_it_prints_what_its_comments_say(self):
         printed = "3\ncandidate 2 has been retired\n2\n"
         self.assertEqual(self.start("example").outcome(), (0, printed, ""))
@@ -137,6 +141,18 @@ class Restart(unittest.TestCase):
             self.assertEqual(self.start("example").outcome()[0], 0)
         self.assertEqual(self.listed(), [0, 1, 2, 3, 4])
         self.assertEqual(self.restart().candidates(), [0, 1])
+
+    def test_it_skips_a_number_that_is_added_to_its_list_and_stops_at_a_bad_line(self):
+        self.assertEqual(self.start("example").outcome()[0], 0)
+        self.add_to_list("9,QVQLV")
+        printed = "10\ncandidate 2 has been retired\n2\n"
+        self.assertEqual(self.start("example").outcome(), (0, printed, ""))
+
+        self.add_to_list("name,QVQLV")
+        before = self.files()
+        message = 'error: BadLine { line: "name,QVQLV" }\n'
+        self.assertEqual(self.start("example").outcome(), (1, "", message))
+        self.assertEqual(self.files(), before)
 
     def test_it_leaves_a_save_with_another_label_alone(self):
         self.restart().crash()

@@ -130,6 +130,26 @@ test "a fill that fails keeps what it has computed, and the next one does the re
   expect calls == 31 + 15 and pairs.missing_count() == 0
 }
 
+data Unscorable {}
+
+test "a pair that can't be scored stops each fill, until it has a record" {
+  var (pairs, all) = with_candidates(4)
+  for (is_flagged, expected_calls, missing) in [(false, 1, 6), (false, 1, 6), (true, 5, 0)] {
+    if is_flagged { pairs.set(all[0], all[1], 999) }
+    var calls = 0, has_stopped = false
+    pairs.fill_missing((a, b) => {
+      calls += 1
+      if (a.number, b.number) == (0, 1) { fail Unscorable {} }
+      1
+    }) catch Unscorable {} {
+      has_stopped = true
+    }
+
+    expect has_stopped != is_flagged and calls == expected_calls
+    expect pairs.missing_count() == missing and pairs.missing().size == missing
+  }
+}
+
 test "a merge combines the results that both have, and keeps those that one has" {
   var (pairs, all) = with_candidates(6)
   (kept, absorbed) = (all[0], all[1])

@@ -1,7 +1,7 @@
 // A label tells apart encodings whose records have the same size.
 
 import triangle { CandidateCount, LoadRefusal, Triangle }
-import ./helpers { labeled_save, load, save_of, small_campaign, small_save }
+import ./helpers { encode, labeled_save, load, save_of, small_campaign, small_save }
 
 // Has the id 7 and two candidates, whose pair has 90.
 fn one_score() -> Triangle<u32> {
@@ -11,16 +11,48 @@ fn one_score() -> Triangle<u32> {
   pairs
 }
 
-test "a whole number doesn't load as a float of the same size" {
-  bytes = save_of(one_score(), label: 3)
-  expect Triangle<F32>.load(
+fn load_floats(bytes: [u8], label: u32) -> Triangle<F32> {
+  Triangle<F32>.load(
     0.0,
     2,
     4,
     record => F32.from_bits(record.load_le32(0)),
     give => give(bytes),
+    label,
+  )
+}
+
+test "a whole number doesn't load as a float of the same size" {
+  expect load_floats(save_of(one_score(), label: 3), label: 4) fails why
+    and "{why}" == "the save's records have another label, 3"
+}
+
+test "a save moves to a new encoding by loading with its old label, and saving with a new one" {
+  original = one_score()
+  whole_numbers = save_of(original, label: 3)
+  expect whole_numbers.size == 88
+
+  converted = Triangle<F32>.load(
+    0.0,
+    2,
+    4,
+    record => F32(record.load_le32(0)),
+    give => give(whole_numbers),
+    label: 3,
+  )
+
+  var floats = List<u8>()
+  converted.save(
+    4,
+    (score, edit bytes) => encode(score.bits(), edit bytes),
+    piece => floats.extend(piece),
     label: 4,
-  ) fails why and "{why}" == "the save's records have another label, 3"
+  )
+
+  held = original.candidates()
+  expect load_floats(floats, label: 4).get(held[0], held[1]) == 90.0
+  expect load_floats(floats, label: 3) fails why
+    and "{why}" == "the save's records have another label, 4"
 }
 
 // The refusal of a load that mustn't read any record.

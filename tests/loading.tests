@@ -73,6 +73,22 @@ test "an empty triangle loads with no room" {
   expect pairs.id() == 4_294_967_295 and pairs.size() == 0 and pairs.next_number() == 0
 }
 
+test "a triangle whose candidates have all retired needs no room once it's compacted" {
+  var original = Triangle<u32>.new(0)
+  all = List.filled_by(20, _ => original.add())
+  original.fill_missing((_, _) => 1)
+  for leaver in all { original.retire(leaver) }
+  expect load(save_of(original), 0) fails why and "{why}" == "the save needs room for 20 positions"
+
+  original.compact()
+  bytes = save_of(original)
+  expect bytes.size == 288
+  var pairs = load(bytes, 0)
+  expect why_not_found(pairs, 0, 19) == "candidate 19 has been retired"
+  newcomer = pairs.add()
+  expect newcomer.number == 20 and pairs.position(newcomer) == 0
+}
+
 test "an empty piece changes nothing, wherever it comes" {
   cut = each(0..=small_save.size)
   pairs = Triangle<u32>.load(0, 5, 4, decode, give => {

@@ -72,6 +72,23 @@ test "a candidate that was retired after the copy was made is still current in i
   expect pairs.has(a) and pairs.get(a, b) == 90
 }
 
+test "compacting a triangle leaves the gaps of its copy open" {
+  var original = Triangle<u32>.new(0)
+  all = List.filled_by(10, _ => original.add())
+  original.set(all[7], all[8], 15)
+  for number in [2, 9] { original.retire(all[number]) }
+  var snapshot = copy original
+  original.compact()
+
+  expect original.position(all[8]) == 2 and original.gap_count() == 0
+  expect snapshot.position(all[8]) == 8 and snapshot.gap_count() == 2
+  expect original.get(all[7], all[8]) == 15 and original.missing_count() == 27
+  expect snapshot.get(all[7], all[8]) == 15 and snapshot.missing_count() == 27
+
+  (newcomer, copy_newcomer) = (original.add(), snapshot.add())
+  expect original.position(newcomer) == 8 and snapshot.position(copy_newcomer) == 2
+}
+
 test "skipped numbers count toward the limit on add" {
   var pairs = Triangle<Int>.new(0)
   pairs.skip_to((1 << 56) - 1)
