@@ -1,30 +1,6 @@
-// The terms and lemmas of the triangle's own proofs.
+// The lemmas of the triangle's own proofs.
 
 part of triangle
-
-// Whether the only change is that these moves were made, into gaps, and the last gaps dropped.
-spec fn has_reseated(before: Roster, after: Roster, moves: [Move]) -> Bool {
-  is_plan(moves, after.extent)
-    and after.size == before.size
-    and after.next_number == before.next_number
-    and (every move in moves {
-      move.from.position() < before.extent and not before.is_taken(move.to.position())
-    })
-    and (every p: Position { after.is_taken(p) == before.is_taken(origin(moves, p)) })
-    and every candidate: Candidate {
-      before.position_of(candidate)
-        == if after.position_of(candidate) is some(p) { some(origin(moves, p)) } else { none }
-    }
-}
-
-// Whether a set has the positions of the candidates outside a family, and of no member.
-spec fn Triangle.are_outsiders(self, kept: Candidate, absorbed: [Candidate], set: [Lanes]) -> Bool {
-  set.size == @roster.taken.size and every candidate: Candidate {
-    if @roster.position_of(candidate) is some(position) {
-      is_among(set, position) == (candidate != kept and not absorbed.has(candidate))
-    }
-  }
-}
 
 // Two pairs of candidates are stored in the same cell exactly when they're the same pair.
 pub proof fn pairs_have_own_cells<R: Plain>(
@@ -46,10 +22,6 @@ pub proof fn pairs_have_own_cells<R: Plain>(
       pairs.position(d),
     )
   }
-}
-
-spec fn Triangle.cell_of(self, a: Candidate, b: Candidate) -> layout.Cell? {
-  layout.cell_of(try @roster.position_of(a), try @roster.position_of(b))
 }
 
 // What the grid says of positions is true of the candidates who sit there.
