@@ -30,11 +30,8 @@ pub fn Triangle.merge(edit self, kept: Candidate, absorbed: Candidate, combine: 
       or identical(@result_of(a, b), (old self).result_of(a, b))
   }
 
-  (to, from) = (@position(kept), @position(absorbed))
-  if to == from { fail :paired_with_itself(kept) }
-  @grid.hand_over(from, to, @roster.taken, combine)
-  @grid.leave(from)
-  @roster.vacate(from)
+  if @position(kept) == @position(absorbed) { fail :paired_with_itself(kept) }
+  @absorb(kept, absorbed, outsiders: none, combine)
 }
 
 // Retires each of `absorbed`, and gives their results with outsiders to `kept`. An outsider is
@@ -142,27 +139,30 @@ fn Triangle.outsiders(self, kept: Candidate, absorbed: [Candidate]) -> List<Lane
 }
 
 // Retires one member of a family, and gives its results with outsiders to the kept one.
+// `outsiders` has their positions, or is none if everyone else is one, which saves making a list.
 fn Triangle.absorb(
   edit self,
   kept: Candidate,
   member: Candidate,
-  outsiders: [Lanes],
+  outsiders: [Lanes]?,
   combine: fn(R, R) -> R,
 ) fails Refusal {
-  proved require @is_pair(kept, member) and @grid.bands <= outsiders.size
+  spec partners = outsiders else old @roster.taken
+  proved require @is_pair(kept, member)
+  proved require if outsiders is some(listed) { @grid.bands <= listed.size }
   claim succeeds and has_absorbed(old self, self, kept, [member])
   claim @size() == (old self).size() - 1 and @roster.extent == old @roster.extent
   claim @next_number() == (old self).next_number() and @id() == (old self).id()
   claim every other: Candidate {
     spec (own, given) = ((old self).result_of(kept, other), (old self).result_of(member, other))
-    if @is_pair(kept, other) and is_among(outsiders, @position(other)) {
+    if @is_pair(kept, other) and is_among(partners, @position(other)) {
       identical(@result_of(kept, other), grid.merged(own, given, combine))
     }
   }
 
   claim every other: Candidate {
     spec (own, given) = ((old self).result_of(kept, other), (old self).result_of(member, other))
-    if @is_pair(kept, other) and is_among(outsiders, @position(other)) {
+    if @is_pair(kept, other) and is_among(partners, @position(other)) {
       (@result_of(kept, other) is none) == (own is none and given is none)
     }
   } by {
@@ -170,17 +170,6 @@ fn Triangle.absorb(
     missing_means_marked(self)
   }
 
-  (to, from) = (@position(kept), @position(member))
-  @grid.hand_over(from, to, outsiders, combine)
-  @grid.leave(from)
-  prove every p: Position, q: Position {
-    p == to or q == to or p == from or q == from or identical(@grid.at(p, q), (old @grid).at(p, q))
-  }
-
-  @roster.vacate(from)
-  prove every candidate: Candidate {
-    if @roster.position_of(candidate) is some(p) {
-      (old @roster).position_of(candidate) == p and p != from and (p == to) == (candidate == kept)
-    }
-  }
+  @grid.hand_over(@position(member), @position(kept), outsiders else @roster.taken, combine)
+  @retire(member)
 }
