@@ -72,47 +72,15 @@ pub fn Triangle.merge_family(
   // This checks the whole family before anything changes.
   outsiders = @outsiders(kept, absorbed)
   for at, member in absorbed {
-    invariant has_absorbed(old self, self, kept, absorbed[..at])
-    invariant @size() == (old self).size() - at and @roster.extent == old @roster.extent
-    invariant @next_number() == (old self).next_number() and @id() == (old self).id()
-    invariant if at == 0 { identical(self, old self) }
-    invariant every outsider: Candidate {
-      if (old self).is_pair(kept, outsider) and not absorbed.has(outsider) {
-        identical(
-          @result_of(kept, outsider),
-          (old self).family_result(kept, absorbed[..at], outsider, combine),
-        )
-      }
-    }
+    invariant has_absorbed_first(old self, self, kept, absorbed, at)
 
-    invariant every outsider: Candidate {
-      if (old self).is_pair(kept, outsider) and not absorbed.has(outsider) {
-        (@result_of(kept, outsider) is none) == (old self).all_lack(kept, absorbed[..at], outsider)
-      }
-    }
+    // This says nothing if `combine` edits something, so it's kept apart from the rest.
+    invariant has_combined_first(old self, self, kept, absorbed, at, combine)
 
-    prove absorbed[..at + 1][..at] == absorbed[..at]
-    prove every outsider: Candidate {
-      if (old self).is_pair(kept, outsider) and not absorbed.has(outsider) {
-        identical(@result_of(member, outsider), (old self).result_of(member, outsider))
-      }
-    }
-
+    spec before = self
     @absorb(kept, member, outsiders, combine)
-    prove has_absorbed(old self, self, kept, absorbed[..at + 1])
-    prove every outsider: Candidate {
-      if (old self).is_pair(kept, outsider) and not absorbed.has(outsider) {
-        @is_pair(kept, outsider) and is_among(outsiders, @position(outsider))
-      }
-    }
-
-    prove every outsider: Candidate {
-      spec so_far = (old self).family_result(kept, absorbed[..at], outsider, combine)
-      identical(
-        (old self).family_result(kept, absorbed[..at + 1], outsider, combine),
-        grid.merged(so_far, (old self).result_of(member, outsider), combine),
-      )
-    }
+    proof family_goes_on(old self, before, self, kept, absorbed, at, outsiders)
+    proof family_result_goes_on(old self, kept, absorbed, at, combine)
   }
 }
 

@@ -94,6 +94,15 @@ pub spec fn Triangle.is_first_fault(
   }
 }
 
+spec fn Triangle.is_outsider(
+  self,
+  kept: Candidate,
+  absorbed: [Candidate],
+  other: Candidate,
+) -> Bool {
+  @is_pair(kept, other) and not absorbed.has(other)
+}
+
 // Whether a set has the positions of the candidates outside a family, and of no member.
 spec fn Triangle.are_outsiders(self, kept: Candidate, absorbed: [Candidate], set: [Lanes]) -> Bool {
   set.size == @roster.taken.size and every candidate: Candidate {
@@ -145,6 +154,49 @@ pub spec fn has_absorbed<R: Plain>(
         identical(after.result_of(a, b), before.result_of(a, b))
       }
     }
+}
+
+// Whether a family's merge has absorbed the first `count` of its list. `kept` then lacks a result
+// with one of the whole family's outsiders just when it and all of those did.
+spec fn has_absorbed_first<R: Plain>(
+  before: Triangle<R>,
+  after: Triangle<R>,
+  kept: Candidate,
+  absorbed: [Candidate],
+  count: Int,
+) -> Bool {
+  0 <= count <= absorbed.size
+    and has_absorbed(before, after, kept, absorbed[..count])
+    and (count > 0 or identical(after, before))
+    and after.size() == before.size() - count
+    and after.roster.extent == before.roster.extent
+    and after.next_number() == before.next_number()
+    and after.id() == before.id()
+    and every outsider: Candidate {
+      if before.is_outsider(kept, absorbed, outsider) {
+        (after.result_of(kept, outsider) is none)
+          == before.all_lack(kept, absorbed[..count], outsider)
+      }
+    }
+}
+
+// Whether `kept`'s results with the outsiders are those of it and the first `count`, combined.
+spec fn has_combined_first<R: Plain>(
+  before: Triangle<R>,
+  after: Triangle<R>,
+  kept: Candidate,
+  absorbed: [Candidate],
+  count: Int,
+  combine: fn(R, R) -> R,
+) -> Bool {
+  0 <= count <= absorbed.size and every outsider: Candidate {
+    if before.is_outsider(kept, absorbed, outsider) {
+      identical(
+        after.result_of(kept, outsider),
+        before.family_result(kept, absorbed[..count], outsider, combine),
+      )
+    }
+  }
 }
 
 // Whether nobody has moved whose position is still needed once there are no gaps.
