@@ -1,6 +1,6 @@
 // The buffer of records, addressed by position. It knows nothing about candidates, so its callers
 // say which positions are `taken`. The cells of the others hold leftovers, and aren't in the
-// backlog.
+// backlog. A call that names pairs also gets the `occupants`, who are listed by position.
 //
 // A claim can't ask about a closure's calls, so it asks about those of visit_result, visit_pair or
 // call_compute, which only pass them on. Their first argument is just there for the claims.

@@ -249,8 +249,8 @@ pub fn pass_result(
 ) {
   claim identical(calls, old calls + [(other, record)]) and fails == stops
 
-  grid.visit_result(position, other, record, (label, given) => {
-    calls.push((label, given))
+  grid.visit_result(position, other, record, (occupant, given) => {
+    calls.push((occupant, given))
     if stops { fail Stopped {} }
   })
 }

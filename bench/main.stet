@@ -14,13 +14,13 @@ fn likeness(a: Candidate, b: Candidate) -> Likeness {
   Likeness { score: F32(mixed & 0xff_ffff), flags: u8(mixed >> 24) }
 }
 
-fn timed<E>(label: Str, count: Int, work: fn() fails E) fails E {
+fn timed<E>(title: Str, count: Int, work: fn() fails E) fails E {
   start = Clock.monotonic()
   work()
   elapsed = Clock.monotonic() - start
   each_ns = elapsed.float_seconds() * 1e9 / F64(max(count, 1))
   Console.print(
-    "{label.pad_end(36)}{"{elapsed.ms()}".pad_start(7)} ms{each_ns.to_fixed(1).pad_start(11)} ns each"
+    "{title.pad_end(36)}{"{elapsed.ms()}".pad_start(7)} ms{each_ns.to_fixed(1).pad_start(11)} ns each"
   )
 }
 
@@ -48,8 +48,8 @@ fn time_reads(pairs: Triangle<Likeness>, edit rng: random.Rng) {
   tenth = all.size / 10
   low = all.filter(a => pairs.position(a) < tenth)
   high = all.filter(a => pairs.position(a) >= all.size - tenth)
-  for (label, group) in [("  mostly columns", low), ("  mostly rows", high)] {
-    timed(label, tenth * (all.size - 1), () => {
+  for (title, group) in [("  mostly columns", low), ("  mostly rows", high)] {
+    timed(title, tenth * (all.size - 1), () => {
       for a in group {
         pairs.each_result(a, (_, record) => { flags += record.flags })
       }

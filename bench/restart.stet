@@ -23,11 +23,11 @@ fn decode(bytes: [u8]) -> Likeness? {
   Likeness { score: F32.from_bits(bytes.load_le32(0)), flags: bytes[4] }
 }
 
-fn time_save(label: Str, pairs: Triangle<Likeness>) {
+fn time_save(title: Str, pairs: Triangle<Likeness>) {
   start = Clock.monotonic()
   var size = 0
   pairs.save(record_size, encode, piece => { size += piece.size })
-  Console.print("{label} {(Clock.monotonic() - start).ms()} ms {size} bytes")
+  Console.print("{title} {(Clock.monotonic() - start).ms()} ms {size} bytes")
 }
 
 fn score_and_save(count: CandidateCount, path: Path) {

@@ -4,17 +4,22 @@ part of grid
 
 // Whether the only change is that some pairs which lacked a result have got what call_compute
 // returned for them.
-pub spec fn has_filled<R: Plain, L: Plain>(before: Grid<R>, after: Grid<R>, labels: [L]) -> Bool {
+pub spec fn has_filled<R: Plain, O: Plain>(
+  before: Grid<R>,
+  after: Grid<R>,
+  occupants: [O],
+) -> Bool {
   has_no_new_marks(before, after)
     and (every a: Position, b: Position {
       before.lacks(a, b) or identical(after.at(a, b), before.at(a, b))
     })
     and (every low: Position, high: Position {
-      (call_compute<R, L>((low, high)) returned _)
+      (call_compute<R, O>((low, high)) returned _)
         == (low < high and before.lacks(low, high) and not after.lacks(low, high))
     })
-    and every call_compute<R, L>(pair, low, high, _) returned record {
-      are_labels(labels, pair, low, high) and identical(after.at(pair.0, pair.1), some(record))
+    and every call_compute<R, O>(pair, low, high, _) returned record {
+      are_occupants(occupants, pair, low, high)
+        and identical(after.at(pair.0, pair.1), some(record))
     }
 }
 
@@ -28,13 +33,13 @@ spec fn Grid.is_filled_before(self, row: Int, column: Int) -> Bool {
 }
 
 // Whether the only change to a tile is that its missing places below `end` have been computed.
-spec fn has_computed<R: Plain, L: Plain>(
+spec fn has_computed<R: Plain, O: Plain>(
   before: [R],
   after: [R],
   row: Band,
   column: Band,
   missing: u64,
-  labels: [L],
+  occupants: [O],
   end: Int,
 ) -> Bool {
   before.size == tile_size
@@ -44,15 +49,15 @@ spec fn has_computed<R: Plain, L: Plain>(
     })
     and (every k: layout.Place {
       if has_bit(missing, k) and k < end {
-        call_compute<R, L>(layout.pair_at(row, column, k)) returned _
+        call_compute<R, O>(layout.pair_at(row, column, k)) returned _
       }
     })
-    and every call_compute<R, L>(pair, low, high, _) returned record {
+    and every call_compute<R, O>(pair, low, high, _) returned record {
       spec place = place_of_pair(pair.0, pair.1)
       is_in_tile(row, column, pair.0, pair.1)
         and has_bit(missing, place)
         and place < end
-        and are_labels(labels, pair, low, high)
+        and are_occupants(occupants, pair, low, high)
         and identical(after[place], record)
     }
 }

@@ -65,38 +65,48 @@ pub proof fn none_means_marked<R: Plain>(grid: Grid<R>, a: Position, b: Position
   layout.cell_is_inside(a, b, grid.bands)
 }
 
-pub spec fn is_label<L: Plain>(labels: [L], position: Position, label: L) -> Bool {
-  position < labels.size and identical(labels[position], label)
+pub spec fn is_occupant<O: Plain>(occupants: [O], position: Position, occupant: O) -> Bool {
+  position < occupants.size and identical(occupants[position], occupant)
 }
 
-pub spec fn are_labels<L: Plain>(labels: [L], pair: (Position, Position), low: L, high: L) -> Bool {
-  pair.0 < pair.1 and is_label(labels, pair.0, low) and is_label(labels, pair.1, high)
+pub spec fn are_occupants<O: Plain>(
+  occupants: [O],
+  pair: (Position, Position),
+  low: O,
+  high: O,
+) -> Bool {
+  pair.0 < pair.1 and is_occupant(occupants, pair.0, low) and is_occupant(occupants, pair.1, high)
 }
 
-pub spec fn Grid.has_labels_for_marks<R: Plain, L: Plain>(self, labels: [L]) -> Bool {
+pub spec fn Grid.has_occupants_for_marks<R: Plain, O: Plain>(self, occupants: [O]) -> Bool {
   every a: Position, b: Position {
-    if @lacks(a, b) { a < labels.size and b < labels.size }
+    if @lacks(a, b) { a < occupants.size and b < occupants.size }
   }
 }
 
-spec fn has_labels_for_tile<L: Plain>(labels: [L], row: Band, column: Band, mask: u64) -> Bool {
-  (mask != u64.max_value() or (max(row, column) + 1) * band_size <= labels.size)
+spec fn has_occupants_for_tile<O: Plain>(
+  occupants: [O],
+  row: Band,
+  column: Band,
+  mask: u64,
+) -> Bool {
+  (mask != u64.max_value() or (max(row, column) + 1) * band_size <= occupants.size)
     and every place: layout.Place {
-      if has_bit(mask, place) { pair_at(row, column, place).1 < labels.size }
+      if has_bit(mask, place) { pair_at(row, column, place).1 < occupants.size }
     }
 }
 
-proof fn tile_has_labels<R: Plain, L: Plain>(
+proof fn tile_has_occupants<R: Plain, O: Plain>(
   grid: Grid<R>,
-  labels: [L],
+  occupants: [O],
   row: Band,
   column: Band,
   mask: u64,
 ) {
   require column <= row,
-    grid.has_labels_for_marks(labels),
+    grid.has_occupants_for_marks(occupants),
     grid.backlog.is_mask_at(row, column, mask)
-  claim has_labels_for_tile(labels, row, column, mask)
+  claim has_occupants_for_tile(occupants, row, column, mask)
 
   prove every place: layout.Place {
     spec (low, high) = pair_at(row, column, place)

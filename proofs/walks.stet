@@ -9,9 +9,9 @@ pub spec fn are_taken_before(taken: [Lanes], band: Int) -> Bool {
   }
 }
 
-pub spec fn labels_cover<L: Plain>(labels: [L], taken: [Lanes]) -> Bool {
+pub spec fn occupants_cover<O: Plain>(occupants: [O], taken: [Lanes]) -> Bool {
   every p: Position {
-    if is_among(taken, p) { p < labels.size }
+    if is_among(taken, p) { p < occupants.size }
   }
 }
 
@@ -21,39 +21,39 @@ pub spec fn Grid.has_result(self, position: Position, taken: [Lanes], other: Pos
 
 // Whether a walk may pass these to visit_result now. They have to be a result and its partner, who
 // comes after those so far.
-pub spec fn Grid.is_next<R: Plain, L: Plain>(
+pub spec fn Grid.is_next<R: Plain, O: Plain>(
   self,
   position: Position,
   taken: [Lanes],
-  labels: [L],
+  occupants: [O],
   other: Position,
-  label: L,
+  occupant: O,
   record: R,
 ) -> Bool {
   @has_result(position, taken, other)
     and identical(@at(position, other), some(record))
-    and is_label(labels, other, label)
-    and every visit_result<R, L>(earlier, its_label, _, _) returned _ {
-      earlier < other and is_among(taken, earlier) and is_label(labels, earlier, its_label)
+    and is_occupant(occupants, other, occupant)
+    and every visit_result<R, O>(earlier, its_occupant, _, _) returned _ {
+      earlier < other and is_among(taken, earlier) and is_occupant(occupants, earlier, its_occupant)
     }
 }
 
 // Whether visit_result has had the results with the positions from `first` to just before `end`.
-pub spec fn Grid.has_walked<R: Plain, L: Plain>(
+pub spec fn Grid.has_walked<R: Plain, O: Plain>(
   self,
   position: Position,
   taken: [Lanes],
-  labels: [L],
+  occupants: [O],
   first: Int,
   end: Int,
 ) -> Bool {
   (every other: Position {
     if first <= other < end and @has_result(position, taken, other) {
-      visit_result<R, L>(other) returned _
+      visit_result<R, O>(other) returned _
     }
   })
-    and every visit_result<R, L>(other, label, _, _) returned _ {
-      first <= other < end and is_among(taken, other) and is_label(labels, other, label)
+    and every visit_result<R, O>(other, occupant, _, _) returned _ {
+      first <= other < end and is_among(taken, other) and is_occupant(occupants, other, occupant)
     }
 }
 

@@ -23,7 +23,7 @@ pub fn Triangle.each_result<R: Plain, E>(
   // No result is left out.
   claim every other: Candidate {
     if succeeds and @result_of(candidate, other) is not none {
-      visit_result<R, Candidate>(label: other) returned _
+      visit_result<R, Candidate>(occupant: other) returned _
     }
   }
 
