@@ -313,7 +313,7 @@ which runs ten design rounds in about 2.4 s.
 Those times leave out the check of a candidate's id. On an EPYC it makes a random `get` about a sixth
 slower, at 30 ns, and the campaign takes 1.7 s there.
 
-On that EPYC, `find` takes 6 ns, and its index adds 0.2 us to `retire`. bench/restart.stet saves
+On that EPYC, `find` takes 6 ns, and its index adds 0.2 us to `retire`. bench/save_and_load.stet saves
 every pair in 0.1 s and loads them in 0.1 s, apart from the disk. Either takes under 2 MiB beyond
 the triangle. With records of 5 bytes the save has 256,350,048 bytes, or 6,375,048 with no results.
 bench/family.stet merges a family of 100 in 2 ms there, and one of 5,000 in about 70 ms, with records

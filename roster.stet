@@ -246,8 +246,8 @@ pub fn Roster.add(edit self) -> Candidate {
     and @next_number == old @next_number + 1
     and @size == old @size + 1
   claim @extent == if old @size < old @extent { old @extent } else { old @extent + 1 }
-  claim @position_of(result) is some(taken) and not (old self).is_taken(taken)
-  claim @position_of(result) is some(taken) and every p in 0..taken { (old self).is_taken(p) }
+  claim @position_of(result) is some(chosen) and not (old self).is_taken(chosen)
+  claim @position_of(result) is some(chosen) and every p in 0..chosen { (old self).is_taken(p) }
   claim every p: Position {
     @is_taken(p) == ((old self).is_taken(p) or @position_of(result) == p)
   }

@@ -2,17 +2,17 @@
 
 part of grid
 
-// Gives `to` the results that `from` has with the positions in `taken`, which may leave some out.
+// Gives `to` the results that `from` has with `partners`, which may be any of the taken positions.
 // Where `to` has a result already, it gets `combine(its own, the other)`.
 internal fn Grid.hand_over(
   edit self,
   from: Position,
   to: Position,
-  taken: [Lanes],
+  partners: [Lanes],
   combine: fn(R, R) -> R,
 ) {
   require from != to, from < @bands * band_size, to < @bands * band_size
-  proved require @bands <= taken.size
+  proved require @bands <= partners.size
   claim @bands == old @bands and has_no_new_marks(old self, self)
   claim every a: Position, b: Position {
     a == to or b == to or identical(@at(a, b), (old self).at(a, b))
@@ -20,7 +20,7 @@ internal fn Grid.hand_over(
 
   claim every other: Position {
     spec (own, given) = ((old self).at(to, other), (old self).at(from, other))
-    if other != from and other != to and @covers(other) and is_among(taken, other) {
+    if other != from and other != to and @covers(other) and is_among(partners, other) {
       identical(@at(to, other), merged(own, given, combine))
     }
   }
@@ -28,20 +28,20 @@ internal fn Grid.hand_over(
   // A claim that calls `combine` says nothing if that edits something, as one that counts its calls
   // does. So which pairs have a result is claimed apart from what the results are.
   claim every other: Position {
-    if other != from and other != to and @covers(other) and is_among(taken, other) {
+    if other != from and other != to and @covers(other) and is_among(partners, other) {
       @lacks(to, other) == ((old self).lacks(to, other) and (old self).lacks(from, other))
     }
   }
 
   (source, target) = (address_of(from), address_of(to))
   for band in 0..@bands {
-    invariant has_handed_over(old self, self, from, to, taken, band, combine)
-    invariant has_gained(old self, self, from, to, taken, band)
+    invariant has_handed_over(old self, self, from, to, partners, band, combine)
+    invariant has_gained(old self, self, from, to, partners, band)
 
     // This asks for two strips where a walk asks for one, so it looks half as far ahead.
     @prefetch_strip(source, band + prefetch_distance / 2)
     @prefetch_strip(target, band + prefetch_distance / 2)
-    others = taken[band] & ~layout.lanes_of(from, band) & ~layout.lanes_of(to, band)
+    others = partners[band] & ~layout.lanes_of(from, band) & ~layout.lanes_of(to, band)
     @hand_over_strip(from, to, band, others, combine)
   }
 }

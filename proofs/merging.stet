@@ -7,20 +7,20 @@ spec fn partner_of(position: Position, a: Position, b: Position) -> Position {
   if a == position { b } else { a }
 }
 
-// Whether the only change is that `to` has merged in the results that `from` has with the taken
-// positions below a band.
+// Whether the only change is that `to` has merged in the results that `from` has with its partners
+// below a band.
 spec fn has_handed_over<R: Plain>(
   before: Grid<R>,
   after: Grid<R>,
   from: Position,
   to: Position,
-  taken: [Lanes],
+  partners: [Lanes],
   band: Int,
   combine: fn(R, R) -> R,
 ) -> Bool {
   every a: Position, b: Position {
     spec (was, other) = (before.at(a, b), partner_of(to, a, b))
-    spec is_changed = is_before(to, band, a, b) and other != from and is_among(taken, other)
+    spec is_changed = is_before(to, band, a, b) and other != from and is_among(partners, other)
     identical(
       after.at(a, b),
       if is_changed { merged(was, before.at(from, other), combine) } else { was },
@@ -35,12 +35,12 @@ spec fn has_gained<R: Plain>(
   after: Grid<R>,
   from: Position,
   to: Position,
-  taken: [Lanes],
+  partners: [Lanes],
   band: Int,
 ) -> Bool {
   every a: Position, b: Position {
     spec other = partner_of(to, a, b)
-    if is_before(to, band, a, b) and other != from and is_among(taken, other) {
+    if is_before(to, band, a, b) and other != from and is_among(partners, other) {
       after.lacks(a, b) == (before.lacks(a, b) and before.lacks(from, other))
     } else {
       after.lacks(a, b) == before.lacks(a, b) and identical(after.at(a, b), before.at(a, b))

@@ -3,8 +3,8 @@
 import os, re, subprocess, tempfile
 
 with tempfile.TemporaryDirectory() as folder:
-    program = f"{folder}/restart"
-    subprocess.run(["stet", "build", "bench/restart.stet", "-o", program], check=True)
+    program = f"{folder}/save_and_load"
+    subprocess.run(["stet", "build", "bench/save_and_load.stet", "-o", program], check=True)
     run = subprocess.Popen([program, "10000", f"{folder}/save"], stdout=subprocess.PIPE, text=True)
     report = run.stdout.read()
     _, status, usage = os.wait4(run.pid, 0)

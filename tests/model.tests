@@ -23,9 +23,9 @@ type Step =
   | batch(u8)
   | intrude(u8, u8)
   | skip_to(u8)
-  | save
+  | make_copy
   | go_back
-  | reload(u8)
+  | save_and_load(u8)
 
 type Few = Int where 1 <= it <= 9
 type FewChoices = List<u8> where it.size <= 5
@@ -128,12 +128,12 @@ type Both {
   pairs: Triangle<u32>,
   model: Model,
   everyone: List<Candidate>,
-  saved: (Triangle<u32>, Model),
+  snapshot: (Triangle<u32>, Model),
 }
 
 fn Both.new(count: Size) -> Both {
   (pairs, model) = (Triangle<u32>.new(0), Model {})
-  var both = Both { pairs, model, everyone: [], saved: (pairs, model) }
+  var both = Both { pairs, model, everyone: [], snapshot: (pairs, model) }
   for _ in 0..count { both.add() }
   both
 }
@@ -214,7 +214,7 @@ fn Both.fill(edit self, limit: Size) {
 }
 
 // Carries on from a save, with just enough room. The model stays as it is.
-fn Both.reload(edit self, piece_size: Size) {
+fn Both.save_and_load(edit self, piece_size: Size) {
   var bytes = List<u8>(), encoded = List<u32>()
   @pairs.save(
     4,
@@ -297,15 +297,15 @@ fn Both.take_step(edit self, step: Step) {
       @pairs.skip_to(number)
       if number > @model.next_number { @model.next_number = number }
     }
-    :save => @saved = (@pairs, @model)
-    // Those who were added since the save stay in `everyone`, so later steps keep trying them.
+    :make_copy => @snapshot = (@pairs, @model)
+    // Those who were added since the copy stay in `everyone`, so later steps keep trying them.
     :go_back => {
       next = @pairs.next_number()
-      @pairs = @saved.0
+      @pairs = @snapshot.0
       @pairs.skip_to(next)
-      @model = Model { ..@saved.1, next_number: @model.next_number }
+      @model = Model { ..@snapshot.1, next_number: @model.next_number }
     }
-    :reload(choice) => @reload(piece_size: Int(choice) + 1)
+    :save_and_load(choice) => @save_and_load(piece_size: Int(choice) + 1)
     :fill => @fill(1 << 32)
     :fill_some(limit) => @fill(limit)
     :batch(limit) => {
@@ -391,7 +391,7 @@ test "going back to a copy undoes any steps, and keeps their candidates out" (
   set_time_limit(120s)
   var both = Both.new(count)
   both.take_step(:scatter(0))
-  for step in kept + [:save, :add(3)] + undone + [:go_back, :add(9)] { both.take_step(step) }
+  for step in kept + [:make_copy, :add(3)] + undone + [:go_back, :add(9)] { both.take_step(step) }
   both.compare()
 }
 
@@ -424,7 +424,7 @@ test "a loaded triangle and its original get the same answers from then on" (
   for step in earlier { original.take_step(step) }
 
   var loaded = copy original
-  loaded.reload(piece_size: 7)
+  loaded.save_and_load(piece_size: 7)
   for step in later + [:add(9)] {
     original.take_step(step)
     loaded.take_step(step)
@@ -454,7 +454,7 @@ test "a family of dozens can be merged across many bands, and its gaps refilled 
   var both = Both.new(70)
   for step in [Step.scatter(5), :retire(9), :retire(40)] { both.take_step(step) }
   if each(false, true) { both.take_step(:fill) }
-  for step in [Step.merge_cluster(u8(each(0..6))), :reload(9), :add(9), :compact] {
+  for step in [Step.merge_cluster(u8(each(0..6))), :save_and_load(9), :add(9), :compact] {
     both.take_step(step)
     both.compare()
   }
@@ -478,7 +478,7 @@ test "it behaves like a Map of pairs over a long run with many bands" {
   var both = Both.new(90), rng = random.new(each(1..=3))
   for _ in 0..4 {
     (a, b) = (u8.wrap(rng.next()), u8.wrap(rng.next()))
-    steps: List<Step> = [:scatter(a), :merge(a, b), :thin(b), :add(9), :compact, :reload(a)]
+    steps: List<Step> = [:scatter(a), :merge(a, b), :thin(b), :add(9), :compact, :save_and_load(a)]
     for step in steps {
       both.take_step(step)
       both.compare()
