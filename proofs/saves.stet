@@ -47,25 +47,28 @@ proof fn mask_has_results<R: Plain>(
   }
 }
 
-// Whether a roster and a grid have got as far as this part. A save that will be refused for its
-// label or its room keeps no tiles.
+// Whether a roster and a grid have got as far as this part.
 spec fn can_await<R: Plain>(
   awaited: Part,
   roster: Roster,
   grid: Grid<R>,
-  keeps_tiles: Bool,
+  tile_use: TileUse,
 ) -> Bool {
   bands = layout.bands_for(roster.extent)
   match awaited {
-    :signature | :version | :header | :header_checksum(_) | :label(_) | :seats(_) => grid.bands == 0
-      and every a: Position, b: Position { not grid.lacks(a, b) }
+    :signature
+      | :version
+      | :header(_)
+      | :header_checksum(_, _)
+      | :label(_)
+      | :seats(_, _) => grid.bands == 0 and every a: Position, b: Position { not grid.lacks(a, b) }
     :mask(row, column) =>
       column <= row < bands and grid.bands <= row + 1 and grid.has_no_marks_from(row, column)
     :records(row, column, results) => column <= row < bands
       and grid.bands <= row + 1
       and grid.has_no_marks_from(row, column)
       and (results & ~layout.pairs_among(roster.taken, row, column)) == 0
-    :checksum | :end => not keeps_tiles or grid.bands == bands
+    :checksum | :end => tile_use is not :keep or grid.bands == bands
     :refused(_) => true
   }
 }

@@ -24,14 +24,14 @@ LoadRefusal is Shown {
   }
 }
 
-// The parts of a save, in order.
+// The parts of a save, in order. Each has what it needs from the earlier ones.
 type Part =
   | signature
   | version
-  | header
-  | header_checksum(Header)
+  | header(is_labeled: Bool)
+  | header_checksum(header: Header, is_labeled: Bool)
   | label(Header)
-  | seats(Header)
+  | seats(header: Header, label: u32)
   | mask(row: Band, column: Band)
   | records(row: Band, column: Band, results: u64)
   | checksum
@@ -42,14 +42,33 @@ type Part =
 fn Part.size(self, record_size: Size) -> Int {
   match self {
     :signature => signature.size
-    :version | :header_checksum(_) | :label(_) | :checksum => 4
-    :header => header_size
-    :seats(header) => header.seat_count * seat_size
+    :version | :header_checksum(_, _) | :label(_) | :checksum => 4
+    :header(_) => header_size
+    :seats(header, _) => header.seat_count * seat_size
     :mask(_, _) => 8
     :records(_, _, results) => Int(results.count_ones()) * record_size
     // One more byte is enough for a refusal.
     :end | :refused(_) => 1
   }
+}
+
+// What a load does with a save's tiles. A save that it can't keep is still read to its end, since
+// another label or a lack of room is only reported if there's no damage.
+type TileUse =
+  | keep
+  // The save needs more room, but a record that `decode` rejects would still be damage.
+  | only_decode(needed: PositionCount)
+  // The save has another label, so its records would mean nothing to `decode`.
+  | pass_over(label: u32)
+
+fn tile_use_for(
+  label: u32,
+  expected_label: u32,
+  needed: PositionCount,
+  room_for: PositionCount,
+) -> TileUse {
+  if label != expected_label { return :pass_over(label) }
+  if needed > room_for { :only_decode(needed) } else { :keep }
 }
 
 // Gathers each part's bytes for the reader, wherever the pieces happen to end.
@@ -62,25 +81,19 @@ type Reader<R: Plain> {
   expected_label: u32,
   room_for: PositionCount,
   awaited: Part = :signature,
-  // These are the save's own, once they've been read.
-  version: u32 = 0,
-  label: u32 = 0,
   // The checksum of the earlier parts.
   checksum: u32 = 0,
   // It's empty until the seats have been read.
   roster: Roster,
   grid: Grid<R>,
-  // Each tile is decoded here first. A save that has another label or doesn't fit is still read to
-  // its end, since those are only reported if there's no damage.
+  // It's decided along with the roster.
+  tile_use: TileUse = :keep,
+  // Each tile is decoded here first.
   tile: List<R>,
 }
   claim @tile.size == layout.tile_size and @grid.marks_only(@roster.taken)
-  claim can_await(
-    @awaited,
-    @roster,
-    @grid,
-    @label == @expected_label and @roster.extent <= @room_for,
-  )
+  claim if @tile_use is :keep { @roster.extent <= @room_for }
+  claim can_await(@awaited, @roster, @grid, @tile_use)
 
 internal fn load<R: Plain, E>(
   blank: R,
@@ -135,15 +148,11 @@ type Progress = Int where it > 0
 
 fn Reader.part_size(self) -> Int { @awaited.size(@record_size) }
 
-fn Reader.has_expected_label(self) -> Bool { @label == @expected_label }
-
-fn Reader.has_room(self) -> Bool { @roster.extent <= @room_for }
-
 fn Reader.advance(edit self, bytes: [u8], decode: fn([u8]) -> R?) {
   require bytes.size == @part_size()
   claim if bytes.is_empty() { @part_size() > 0 }
 
-  if @awaited is not :header_checksum(_) | :checksum { @checksum = crc.crc32(@checksum, bytes) }
+  if @awaited is not :header_checksum(_, _) | :checksum { @checksum = crc.crc32(@checksum, bytes) }
   @read_part(bytes, decode) catch why { @awaited = :refused(why) }
 }
 
@@ -154,60 +163,90 @@ fn Reader.read_part(edit self, bytes: [u8], decode: fn([u8]) -> R?) fails LoadRe
 
   @awaited = match @awaited {
     :signature => if bytes == signature { :version } else { fail :not_a_save }
-    :version => {
-      @version = bytes.load_le32(0)
-      if @version != unlabeled_version and @version != labeled_version {
-        fail :unknown_version(@version)
-      }
-
-      :header
-    }
-    :header => :header_checksum(Header.from_bytes(bytes) else fail :damaged)
-    :header_checksum(header) => {
-      if bytes.load_le32(0) != @checksum { fail :damaged }
-      if header.record_size != @record_size { fail :other_record_size(header.record_size) }
-      if @version == labeled_version { :label(header) } else { :seats(header) }
-    }
-    :label(header) => {
-      @label = bytes.load_le32(0)
-      if @label == 0 { fail :damaged }
-      :seats(header)
-    }
-    :seats(header) => {
-      @roster = roster_from(header, bytes) else fail :damaged
-      start_of_row(0, @roster.extent)
-    }
-    :mask(row, column) => {
-      results = bytes.load_le64(0)
-      if (results & ~layout.pairs_among(@roster.taken, row, column)) != 0 { fail :damaged }
-      :records(row, column, results)
-    }
-    :records(row, column, results) => {
-      if @has_expected_label() {
-        decode_tile(edit @tile, results, @record_size, bytes, decode)
-        if @has_room() { @grid.put_tile(row, column, @roster.taken, results, @tile) }
-      }
-
-      if column < row { :mask(row, column + 1) } else { start_of_row(row + 1, @roster.extent) }
-    }
+    :version => read_version(bytes)
+    :header(is_labeled) => :header_checksum(Header.from_bytes(bytes) else fail :damaged, is_labeled)
+    :header_checksum(header, is_labeled) => @check_header(header, is_labeled, bytes)
+    :label(header) => read_label(header, bytes)
+    :seats(header, label) => @read_seats(header, label, bytes)
+    :mask(row, column) => @read_mask(row, column, bytes)
+    :records(row, column, results) => return @read_records(row, column, results, bytes, decode)
     :checksum => if bytes.load_le32(0) == @checksum { :end } else { fail :damaged }
     :end => fail :damaged
     :refused(why) => fail why
   }
 }
 
+// Each of these five reads one part, and returns the next.
+inline fn read_version(bytes: [u8]) -> Part fails LoadRefusal {
+  version = bytes.load_le32(0)
+  if version != unlabeled_version and version != labeled_version { fail :unknown_version(version) }
+  :header(is_labeled: version == labeled_version)
+}
+
+inline fn Reader.check_header(self, header: Header, is_labeled: Bool, bytes: [u8]) -> Part
+    fails LoadRefusal {
+  if bytes.load_le32(0) != @checksum { fail :damaged }
+  if header.record_size != @record_size { fail :other_record_size(header.record_size) }
+  if is_labeled { :label(header) } else { :seats(header, label: 0) }
+}
+
+inline fn read_label(header: Header, bytes: [u8]) -> Part fails LoadRefusal {
+  label = bytes.load_le32(0)
+  if label == 0 { fail :damaged }
+  :seats(header, label)
+}
+
+inline fn Reader.read_seats(edit self, header: Header, label: u32, bytes: [u8]) -> Part
+    fails LoadRefusal {
+  proved require @awaited is :seats(_, _)
+
+  @roster = roster_from(header, bytes) else fail :damaged
+  @tile_use = tile_use_for(label, @expected_label, header.extent, @room_for)
+  start_of_row(0, header.extent)
+}
+
+inline fn Reader.read_mask(self, row: Band, column: Band, bytes: [u8]) -> Part fails LoadRefusal {
+  results = bytes.load_le64(0)
+  if (results & ~layout.pairs_among(@roster.taken, row, column)) != 0 { fail :damaged }
+  :records(row, column, results)
+}
+
+// This one moves on by itself, since the grid and the awaited part have to change together.
+inline fn Reader.read_records(
+  edit self,
+  row: Band,
+  column: Band,
+  results: u64,
+  bytes: [u8],
+  decode: fn([u8]) -> R?,
+) fails LoadRefusal {
+  proved require @awaited == :records(row, column, results)
+
+  if @tile_use is not :pass_over(_) {
+    decode_tile(edit @tile, results, @record_size, bytes, decode)
+  }
+
+  if @tile_use is :keep { @grid.put_tile(row, column, @roster.taken, results, @tile) }
+  @awaited = after_tile(row, column, @roster.extent)
+}
+
 fn Reader.finish(take self) -> (Roster, Grid<R>) fails LoadRefusal {
   match @awaited {
     :signature => fail :not_a_save
     :refused(why) => fail why
-    :end => {
-      if not @has_expected_label() { fail :other_label(@label) }
-      if not @has_room() { fail :too_little_room(@roster.extent) }
-    }
+    :end => {}
     else => fail :damaged
   }
 
-  (take @roster, take @grid)
+  match @tile_use {
+    :keep => (take @roster, take @grid)
+    :only_decode(needed) => fail :too_little_room(needed)
+    :pass_over(label) => fail :other_label(label)
+  }
+}
+
+fn after_tile(row: Band, column: Band, extent: PositionCount) -> Part {
+  if column < row { :mask(row, column + 1) } else { start_of_row(row + 1, extent) }
 }
 
 fn start_of_row(row: BandCount, extent: PositionCount) -> Part {
