@@ -1,12 +1,7 @@
 import triangle { Candidate, Refusal, Triangle }
+import ./helpers { triangle_of }
 
 data Likeness { score: F32, flags: u8 = 0 }
-
-fn with_candidates(count: Size) -> (Triangle<Int>, List<Candidate>) {
-  var pairs = Triangle<Int>.new(0)
-  all = List.filled_by(count, _ => pairs.add())
-  (pairs, all)
-}
 
 test "an edit through one order is seen through the other" {
   var pairs = Triangle<Likeness>.new(Likeness { score: 0.0 })
@@ -18,7 +13,7 @@ test "an edit through one order is seen through the other" {
 }
 
 test "a result that equals the blank record is still a result" {
-  var (pairs, all) = with_candidates(2)
+  var (pairs, all) = triangle_of<Int>(2, blank: 0)
   expect pairs.get(all[0], all[1]) is none
   pairs.set(all[0], all[1], 0)
   expect pairs.get(all[0], all[1]) == 0
@@ -27,7 +22,7 @@ test "a result that equals the blank record is still a result" {
 }
 
 test "a candidate has no pair with itself" {
-  var (pairs, all) = with_candidates(2)
+  var (pairs, all) = triangle_of<Int>(2, blank: 0)
   expect pairs.get(all[1], all[1]) fails :paired_with_itself(_)
   expect pairs.clear(all[1], all[1]) fails :paired_with_itself(_)
 
@@ -51,7 +46,7 @@ test "results survive growth past the room that was asked for" {
 }
 
 test "a new candidate takes a retired position, and none of its results" {
-  var (pairs, all) = with_candidates(20)
+  var (pairs, all) = triangle_of<Int>(20, blank: 0)
   leaver = all[each(0..20)]
   others = all.filter(other => other != leaver)
   for other in others { pairs.set(leaver, other, 1) }
@@ -64,7 +59,7 @@ test "a new candidate takes a retired position, and none of its results" {
 }
 
 test "a late result for a retired candidate doesn't reach its successor" {
-  var (pairs, all) = with_candidates(2)
+  var (pairs, all) = triangle_of<Int>(2, blank: 0)
   pairs.retire(all[0])
   newcomer = pairs.add()
 
@@ -78,7 +73,7 @@ test "a late result for a retired candidate doesn't reach its successor" {
 data Found { number: Int }
 
 test "a walk stops at its closure's first failure, and refuses a retired candidate" {
-  var (pairs, all) = with_candidates(20)
+  var (pairs, all) = triangle_of<Int>(20, blank: 0)
   for number in [2, 11, 19] { pairs.set(all[9], all[number], number) }
   expect pairs.each_result(all[9], (other, record) => {
     if record > 5 { fail Found { number: other.number } }
@@ -89,7 +84,7 @@ test "a walk stops at its closure's first failure, and refuses a retired candida
 }
 
 test "a visit of the missing pairs stops at its closure's first failure" {
-  (pairs, _) = with_candidates(16)
+  (pairs, _) = triangle_of<Int>(16, blank: 0)
   last = each(1, 28, 29, 92, 120)
   var calls = 0
   expect pairs.each_missing((_, _) => {
@@ -101,19 +96,19 @@ test "a visit of the missing pairs stops at its closure's first failure" {
 }
 
 test "no pair is missing among fewer than two candidates" {
-  (pairs, _) = with_candidates(each(0, 1))
+  (pairs, _) = triangle_of<Int>(each(0, 1), blank: 0)
   expect pairs.missing().is_empty() and pairs.missing_count() == 0
 }
 
 test "a limit lists the first of the missing pairs" {
-  (pairs, _) = with_candidates(10)
+  (pairs, _) = triangle_of<Int>(10, blank: 0)
   limit = each(0, 1, 28, 44, 45, 46)
   expect pairs.missing().size == 45
   expect pairs.missing(limit) == pairs.missing().first_items(limit)
 }
 
 test "a fill that fails keeps what it has computed, and the next one does the rest" {
-  var (pairs, _) = with_candidates(10)
+  var (pairs, _) = triangle_of<Int>(10, blank: 0)
   var calls = 0
   expect pairs.fill_missing((_, _) => {
     calls += 1
@@ -133,7 +128,7 @@ test "a fill that fails keeps what it has computed, and the next one does the re
 data Unscorable {}
 
 test "a pair that can't be scored stops each fill, until it has a record" {
-  var (pairs, all) = with_candidates(4)
+  var (pairs, all) = triangle_of<Int>(4, blank: 0)
   for (is_flagged, expected_calls, missing) in [(false, 1, 6), (false, 1, 6), (true, 5, 0)] {
     if is_flagged { pairs.set(all[0], all[1], 999) }
     var calls = 0, has_stopped = false
@@ -151,7 +146,7 @@ test "a pair that can't be scored stops each fill, until it has a record" {
 }
 
 test "a merge combines the results that both have, and keeps those that one has" {
-  var (pairs, all) = with_candidates(6)
+  var (pairs, all) = triangle_of<Int>(6, blank: 0)
   (kept, absorbed) = (all[0], all[1])
   pairs.set(kept, absorbed, 99)
   pairs.set(kept, all[2], 5)
@@ -165,7 +160,7 @@ test "a merge combines the results that both have, and keeps those that one has"
 }
 
 test "compaction moves the last candidates into the gaps, and nobody else" {
-  var (pairs, all) = with_candidates(8)
+  var (pairs, all) = triangle_of<Int>(8, blank: 0)
   for number in [1, 3, 6] { pairs.retire(all[number]) }
   pairs.compact()
   expect pairs.candidates().map(candidate => candidate.number) == [0, 7, 2, 5, 4]
@@ -174,8 +169,7 @@ test "compaction moves the last candidates into the gaps, and nobody else" {
 test "compaction keeps the very bits of a float" {
   // These are -0, the least negative number and NaN, of which Stet has only one.
   bits = each(u32(0x8000_0000), 0x8000_0001, 0x7fc0_0000)
-  var pairs = Triangle<Likeness>.new(Likeness { score: 0.0 })
-  all = List.filled_by(12, _ => pairs.add())
+  var (pairs, all) = triangle_of(12, blank: Likeness { score: 0.0 })
   pairs.set(all[10], all[11], Likeness { score: F32.from_bits(bits), flags: 0xa5 })
   for leaver in all[..10] { pairs.retire(leaver) }
   pairs.compact()
@@ -186,7 +180,7 @@ test "compaction keeps the very bits of a float" {
 
 test "compaction keeps results and missing pairs apart when it takes several sweeps" {
   set_time_limit(120s)
-  var (pairs, all) = with_candidates(each(523, 528))
+  var (pairs, all) = triangle_of<Int>(each(523, 528), blank: 0)
   pairs.fill_missing((a, b) => 1000 * a.number + b.number)
   for leaver in all[..261] { pairs.retire(leaver) }
   left = all[261..]

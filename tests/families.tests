@@ -1,17 +1,17 @@
 import triangle { Candidate, Triangle }
-import ./helpers { message_of, save_of }
-
-// Each result is a pair's two numbers, and then its record.
-fn with_results(count: Size, results: [(Size, Size, u32)]) -> (Triangle<u32>, List<Candidate>) {
-  var pairs = Triangle<u32>.new(0)
-  all = List.filled_by(count, _ => pairs.add())
-  for (a, b, record) in results { pairs.set(all[a], all[b], record) }
-  (pairs, all)
-}
+import ./helpers { message_of, numbers, save_of, triangle_of }
 
 // Candidates 0, 1 and 2 have a 9 with each other, and everyone has a result with 4.
 fn three_alike() -> (Triangle<u32>, List<Candidate>) {
-  with_results(5, [(0, 4, 1), (1, 4, 2), (2, 4, 3), (3, 4, 7), (0, 1, 9), (0, 2, 9), (1, 2, 9)])
+  triangle_of<u32>(5, blank: 0, results: [
+    (0, 4, 1),
+    (1, 4, 2),
+    (2, 4, 3),
+    (3, 4, 7),
+    (0, 1, 9),
+    (0, 2, 9),
+    (1, 2, 9),
+  ])
 }
 
 // Merges a family by appending each result as a digit, and returns the calls that this took.
@@ -37,21 +37,16 @@ fn refusal(edit pairs: Triangle<u32>, kept: Candidate, absorbed: [Candidate]) ->
   message
 }
 
-fn missing_numbers(pairs: Triangle<u32>) -> List<(Size, Size)> {
-  pairs.missing().map(((a, b)) => (a.number, b.number))
-}
-
 fn stranger_one() -> Candidate {
-  var neighbor = Triangle<u32>.new(0, id: 1)
-  _ = neighbor.add()
-  neighbor.add()
+  (_, strangers) = triangle_of<u32>(2, blank: 0, id: 1)
+  strangers[1]
 }
 
 test "a family's results with an outsider are combined, and those inside it are dropped" {
   var (pairs, all) = three_alike()
   expect merge_digits(edit pairs, all[0], [all[1], all[2]]) == [(1, 2), (12, 3)]
   expect pairs.get(all[0], all[4]) == 123 and pairs.get(all[3], all[4]) == 7
-  expect missing_numbers(pairs) == [(0, 3)]
+  expect numbers(pairs.missing()) == [(0, 3)]
   expect pairs.size() == 3 and pairs.gap_count() == 2
   expect pairs.candidates().map(candidate => pairs.position(candidate)) == [0, 3, 4]
   expect message_of(() => { _ = pairs.get(all[1], all[4]) }) == "candidate 1 has been retired"
@@ -68,10 +63,10 @@ test "the kept candidate's result comes first, and it stays where it is" {
 }
 
 test "a member who has no result with an outsider is passed over" {
-  var (pairs, all) = with_results(6, [(1, 3, 4), (2, 3, 5), (2, 4, 6)])
+  var (pairs, all) = triangle_of<u32>(6, blank: 0, results: [(1, 3, 4), (2, 3, 5), (2, 4, 6)])
   expect merge_digits(edit pairs, all[0], [all[2], all[1]]) == [(5, 4)]
   expect pairs.get(all[0], all[3]) == 54 and pairs.get(all[0], all[4]) == 6
-  expect missing_numbers(pairs).sorted() == [(0, 5), (3, 4), (3, 5), (4, 5)]
+  expect numbers(pairs.missing()).sorted() == [(0, 5), (3, 4), (3, 5), (4, 5)]
 }
 
 test "an empty list merges nobody, and a list of one is a merge of two" {

@@ -2,7 +2,7 @@
 
 import sim
 import triangle { Triangle }
-import ./helpers { small_campaign, why_not_found }
+import ./helpers { small_campaign, triangle_of, why_not_found }
 
 test "an id and a number find that very candidate, or say why not" {
   (pairs, all) = small_campaign()
@@ -24,8 +24,7 @@ test "a skipped number is refused as retired, up to the largest" {
 }
 
 test "retirements and skips take no more memory" {
-  var pairs = Triangle<u32>.new(0)
-  var all = List.filled_by(each(1, 7, 8, 50), _ => pairs.add())
+  var (pairs, all) = triangle_of<u32>(each(1, 7, 8, 50), blank: 0)
   allocated = sim.bytes_allocated(() => {
     for round in 0..5000 {
       pairs.retire(all[round % all.size])

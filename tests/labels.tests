@@ -1,14 +1,8 @@
 // A label tells apart encodings whose records have the same size.
 
 import triangle { CandidateCount, LoadRefusal, Triangle }
-import ./helpers { encode, labeled_save, load, save_of, small_campaign, small_save }
-
-// Has the id 7 and two candidates, whose pair has 90.
-fn one_score() -> Triangle<u32> {
-  var pairs = Triangle<u32>.new(0, id: 7)
-  (a, b) = (pairs.add(), pairs.add())
-  pairs.set(a, b, 90)
-  pairs
+import ./helpers {
+  encode, labeled_save, load, one_score, save_of, scored, small_campaign, small_save,
 }
 
 fn load_floats(bytes: [u8], label: u32) -> Triangle<F32> {
@@ -23,12 +17,12 @@ fn load_floats(bytes: [u8], label: u32) -> Triangle<F32> {
 }
 
 test "a whole number doesn't load as a float of the same size" {
-  expect load_floats(save_of(one_score(), label: 3), label: 4) fails why
+  expect load_floats(save_of(one_score().0, label: 3), label: 4) fails why
     and "{why}" == "the save's records have another label, 3"
 }
 
 test "a save moves to a new encoding by loading with its old label, and saving with a new one" {
-  original = one_score()
+  (original, held) = one_score()
   whole_numbers = save_of(original, label: 3)
   expect whole_numbers.size == 88
 
@@ -49,7 +43,6 @@ test "a save moves to a new encoding by loading with its old label, and saving w
     label: 4,
   )
 
-  held = original.candidates()
   expect load_floats(floats, label: 4).get(held[0], held[1]) == 90.0
   expect load_floats(floats, label: 3) fails why
     and "{why}" == "the save's records have another label, 4"
@@ -80,9 +73,7 @@ test "a save loads with its own label, and no other" (
   saved: u32,
   other: u32,
 ) {
-  var pairs = Triangle<u32>.new(0)
-  for _ in 0..count { _ = pairs.add() }
-  pairs.fill_missing((a, b) => u32(100 * a.number + b.number))
+  (pairs, _) = scored(count)
   bytes = save_of(pairs, saved)
   expect save_of(load(bytes, count, piece_size + 1, label: saved)) == save_of(pairs)
 
@@ -97,7 +88,7 @@ test "a save loads with its own label, and no other" (
 
 test "a label may be any u32, and a load that leaves it out expects 0" {
   label: u32 = each(3, 4_294_967_295)
-  bytes = save_of(one_score(), label)
+  bytes = save_of(one_score().0, label)
   pairs = load(bytes, 2, label: label)
   expect pairs.get(pairs.find(7, 0), pairs.find(7, 1)) == 90
 
@@ -110,7 +101,7 @@ test "a label may be any u32, and a load that leaves it out expects 0" {
 }
 
 test "damage is never reported as another label, or as a lack of room" {
-  whole = save_of(one_score(), label: 3)
+  whole = save_of(one_score().0, label: 3)
   at = each(0..whole.size)
   var spoiled: List<List<u8>> = [copy whole[..at], concat([whole, [whole[at]]])]
   for change in 1..=255 {

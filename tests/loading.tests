@@ -1,7 +1,10 @@
 // Carrying on from a save.
 
 import triangle { Triangle }
-import ./helpers { decode, load, message_of, save_of, small_campaign, small_save, why_not_found }
+import ./helpers {
+  decode, load, message_of, numbers, save_of, scored, small_campaign, small_save, triangle_of,
+  why_not_found,
+}
 
 test "a save of version 1 loads, from pieces of any size" {
   (original, all) = small_campaign()
@@ -10,7 +13,7 @@ test "a save of version 1 loads, from pieces of any size" {
   expect pairs.size() == 4 and pairs.gap_count() == 1
   expect pairs.get(all[4], all[2]) == 24 and pairs.get(all[3], all[4]) == 34
   expect pairs.missing() == original.missing()
-  expect pairs.missing().map(((a, b)) => (a.number, b.number)) == [(0, 2), (0, 3), (2, 3), (0, 4)]
+  expect numbers(pairs.missing()) == [(0, 2), (0, 3), (2, 3), (0, 4)]
 
   expect pairs.find(7, 4) == all[4]
   expect why_not_found(pairs, 7, 1) == "candidate 1 has been retired"
@@ -22,9 +25,7 @@ test "a save of version 1 loads, from pieces of any size" {
 }
 
 test "candidates that were held through a compaction and a save still work" {
-  var original = Triangle<u32>.new(0)
-  all = List.filled_by(10, _ => original.add())
-  original.fill_missing((a, b) => u32(100 * a.number + b.number))
+  var (original, all) = scored(10)
   for number in [0, 3] { original.retire(all[number]) }
   original.compact()
 
@@ -47,8 +48,7 @@ test "candidates that were held through a compaction and a save still work" {
 }
 
 test "a save doesn't know who came after it, and skipped numbers take no space in it" {
-  var original = Triangle<u32>.new(0)
-  for _ in 0..2 { _ = original.add() }
+  var (original, _) = triangle_of<u32>(2, blank: 0)
   early = save_of(original)
   _ = original.add()
 
@@ -74,9 +74,7 @@ test "an empty triangle loads with no room" {
 }
 
 test "a triangle whose candidates have all retired needs no room once it's compacted" {
-  var original = Triangle<u32>.new(0)
-  all = List.filled_by(20, _ => original.add())
-  original.fill_missing((_, _) => 1)
+  var (original, all) = scored(20)
   for leaver in all { original.retire(leaver) }
   expect load(save_of(original), 0) fails why and "{why}" == "the save needs room for 20 positions"
 

@@ -4,9 +4,8 @@
 
 import random
 import triangle { Candidate, Refusal, Triangle }
-import ./helpers { encode, load, not_found, refusal_of, save_of }
+import ./helpers { FewChoices, encode, load, not_found, numbers, pick, refusal_of, save_of }
 
-// A u8 picks one of the candidates that were ever added, so it may be a retired one.
 type Step =
   | add(Few)
   | retire(u8)
@@ -28,7 +27,6 @@ type Step =
   | save_and_load(u8)
 
 type Few = Int where 1 <= it <= 9
-type FewChoices = List<u8> where it.size <= 5
 
 // The model knows candidates by their numbers, and a pair by its lower number and then its higher.
 type Model {
@@ -77,10 +75,6 @@ fn Model.missing(self) -> List<(Size, Size)> {
   }
 
   found.sorted().map(((_, pair)) => pair)
-}
-
-fn numbers(pairs: [(Candidate, Candidate)]) -> List<(Size, Size)> {
-  pairs.map(((a, b)) => (a.number, b.number))
 }
 
 // The order of the arguments matters here, so that a swap is noticed.
@@ -137,8 +131,6 @@ fn Both.new(count: Size) -> Both {
   for _ in 0..count { both.add() }
   both
 }
-
-fn Both.pick(self, choice: u8) -> Candidate { @everyone[Int(choice) % @everyone.size] }
 
 fn Both.add(edit self) {
   added = @pairs.add()
@@ -234,7 +226,7 @@ fn Both.take_step(edit self, step: Step) {
   match step {
     :add(count) => for _ in 0..count { @add() }
     :retire(choice) => {
-      leaver = @pick(choice)
+      leaver = pick(@everyone, choice)
       @pairs.retire(leaver) catch e { refusal = e }
       if @model.has(leaver.number) {
         expect refusal is none
@@ -243,15 +235,15 @@ fn Both.take_step(edit self, step: Step) {
         expect refusal == :retired(leaver)
       }
     }
-    :set(first, second, record) => @set(@pick(first), @pick(second), record)
+    :set(first, second, record) => @set(pick(@everyone, first), pick(@everyone, second), record)
     :clear(first, second) => {
-      (a, b) = (@pick(first), @pick(second))
+      (a, b) = (pick(@everyone, first), pick(@everyone, second))
       @pairs.clear(a, b) catch e { refusal = e }
       expect refusal == @model.refusal(a, b)
       if refusal is none { _ = @model.results.swap_remove(key(a.number, b.number)) }
     }
     :merge(first, second) => {
-      (kept, absorbed) = (@pick(first), @pick(second))
+      (kept, absorbed) = (pick(@everyone, first), pick(@everyone, second))
       var calls = List<(u32, u32)>(), expected = List<(u32, u32)>()
       @pairs.merge(kept, absorbed, (own, given) => {
         calls.push((own, given))
@@ -270,7 +262,8 @@ fn Both.take_step(edit self, step: Step) {
 
       expect calls == expected
     }
-    :merge_family(kept, absorbed) => @merge_family(([kept] + absorbed).map(choice => @pick(choice)))
+    :merge_family(kept, absorbed) =>
+      @merge_family(([kept] + absorbed).map(choice => pick(@everyone, choice)))
     // Those families are often refused. This one is of any size and order, and never is.
     :merge_cluster(seed) => {
       var rng = random.new(seed), current = @pairs.candidates()
@@ -292,7 +285,7 @@ fn Both.take_step(edit self, step: Step) {
       @model.compact()
       expect @pairs.candidates().all(candidate => @pairs.position(candidate) < @pairs.size())
     }
-    :intrude(own, twin) => @intrude(@pick(own), @pick(twin))
+    :intrude(own, twin) => @intrude(pick(@everyone, own), pick(@everyone, twin))
     :skip_to(number) => {
       @pairs.skip_to(number)
       if number > @model.next_number { @model.next_number = number }
@@ -338,7 +331,8 @@ fn Both.compare(self) {
     expect refusal_of(() => { _ = @pairs.position(gone) }) == :retired(gone)
     expect refusal_of(() => { _ = @pairs.missing_partners(gone) }) == :retired(gone)
     expect refusal_of(() => @pairs.each_result(gone, (_, _) => {})) == :retired(gone)
-    expect refusal_of(() => { _ = @pairs.get(@pick(0), gone) }) == @model.refusal(@pick(0), gone)
+    first = @everyone[0]
+    expect refusal_of(() => { _ = @pairs.get(first, gone) }) == @model.refusal(first, gone)
     expect not_found(@pairs, 0, gone.number) == :retired(gone.number)
   }
 

@@ -2,9 +2,8 @@
 
 import random
 import triangle { Candidate, Triangle }
-import ./helpers { load, message_of, refusal_of, save_of }
+import ./helpers { FewChoices, load, message_of, pick, refusal_of, save_of }
 
-// A u8 picks one of the candidates that were ever added.
 type Change =
   | add
   | set(u8, u8, u32)
@@ -15,8 +14,6 @@ type Change =
   | fill(u32)
   | compact
 
-type FewChoices = List<u8> where it.size <= 3
-
 type Campaign { pairs: Triangle<u32>, everyone: List<Candidate> = [] }
 
 fn Campaign.after(changes: [Change]) -> Campaign {
@@ -25,20 +22,22 @@ fn Campaign.after(changes: [Change]) -> Campaign {
   campaign
 }
 
-fn Campaign.pick(self, choice: u8) -> Candidate { @everyone[Int(choice) % @everyone.size] }
-
 fn append_digit(so_far: u32, next: u32) -> u32 { 10 *% so_far +% next }
 
 // A change that's refused does nothing.
 fn Campaign.apply(edit self, change: Change) {
   _ = refusal_of(() => match change {
     :add => @everyone.push(@pairs.add())
-    :set(a, b, record) => @pairs.set(@pick(a), @pick(b), record)
-    :clear(a, b) => @pairs.clear(@pick(a), @pick(b))
-    :retire(leaver) => @pairs.retire(@pick(leaver))
-    :merge(kept, absorbed) => @pairs.merge(@pick(kept), @pick(absorbed), append_digit)
-    :merge_family(kept, absorbed) =>
-      @pairs.merge_family(@pick(kept), absorbed.map(choice => @pick(choice)), append_digit)
+    :set(a, b, record) => @pairs.set(pick(@everyone, a), pick(@everyone, b), record)
+    :clear(a, b) => @pairs.clear(pick(@everyone, a), pick(@everyone, b))
+    :retire(leaver) => @pairs.retire(pick(@everyone, leaver))
+    :merge(kept, absorbed) =>
+      @pairs.merge(pick(@everyone, kept), pick(@everyone, absorbed), append_digit)
+    :merge_family(kept, absorbed) => @pairs.merge_family(
+      pick(@everyone, kept),
+      absorbed.map(choice => pick(@everyone, choice)),
+      append_digit,
+    )
     :fill(record) => @pairs.fill_missing((_, _) => record)
     :compact => @pairs.compact()
   })
@@ -73,7 +72,7 @@ test "following the advice brings back a lost merge" {
   var campaign = Campaign.after([:add, :add, :add, :set(0, 2, 1), :set(1, 2, 2)])
   campaign.lose_and_redo(each(Snapshot.all), [:merge(0, 1)])
 
-  (a, b, c) = (campaign.pick(0), campaign.pick(1), campaign.pick(2))
+  (a, b, c) = (campaign.everyone[0], campaign.everyone[1], campaign.everyone[2])
   expect campaign.pairs.get(a, c) == 12 and campaign.pairs.missing_count() == 0
   expect message_of(() => campaign.pairs.retire(b)) == "candidate 1 has been retired"
 }

@@ -1,7 +1,7 @@
 // What goes into a save, and what must not.
 
 import triangle { Triangle }
-import ./helpers { encode, save_of, small_campaign, small_save }
+import ./helpers { encode, save_of, scored, small_campaign, small_save, triangle_of }
 
 test "a save has the bytes that the format gives" {
   expect save_of(small_campaign().0) == small_save
@@ -14,9 +14,7 @@ test "only the current results are turned into bytes, each once" {
 }
 
 fn with_leftovers(blank: u32, leftover: u32) -> Triangle<u32> {
-  var pairs = Triangle<u32>.new(blank, id: 3)
-  all = List.filled_by(4, _ => pairs.add())
-  pairs.set(all[0], all[1], 5)
+  var (pairs, all) = triangle_of<u32>(4, blank, results: [(0, 1, 5)], id: 3)
   for (a, b) in [(0, 2), (1, 3), (2, 3)] { pairs.set(all[a], all[b], leftover) }
   pairs.clear(all[0], all[2])
   pairs.retire(all[3])
@@ -28,15 +26,8 @@ test "a save has no trace of a blank, a cleared result or a retired candidate's 
   expect save_of(with_leftovers(0, 111)) == save_of(with_leftovers(99, 222))
 }
 
-fn scored(count: Size) -> Triangle<u32> {
-  var pairs = Triangle<u32>.new(0)
-  for _ in 0..count { _ = pairs.add() }
-  pairs.fill_missing((_, _) => u32.max_value())
-  pairs
-}
-
 test "each record's bytes start as zeros" {
-  scored(20).save(
+  scored(20).0.save(
     6,
     (_, bytes) => {
       expect bytes == [0, 0, 0, 0, 0, 0]
@@ -51,7 +42,7 @@ data Unfit {}
 
 test "a failure to take a piece is passed on, and ends the save" {
   (count, failing_call) = each((0, 1), (300, 1), (300, 2), (300, 3))
-  pairs = scored(count)
+  (pairs, _) = scored(count)
   before = save_of(pairs)
   var calls = 0
   expect pairs.save(4, encode, _ => {
@@ -63,5 +54,5 @@ test "a failure to take a piece is passed on, and ends the save" {
 }
 
 test "a failure to encode is passed on, though the writer's would be of another type" {
-  expect scored(2).save(4, (_, _) => fail Unfit {}, _ => fail DiskFull {}) fails Unfit {}
+  expect scored(2).0.save(4, (_, _) => fail Unfit {}, _ => fail DiskFull {}) fails Unfit {}
 }

@@ -4,7 +4,7 @@ import sim
 import tasks
 import triangle { Triangle }
 
-import ./helpers { message_of }
+import ./helpers { message_of, triangle_of }
 
 test "a late result doesn't land on a newcomer after going back to a copy" {
   var pairs = Triangle<Int>.new(0)
@@ -23,9 +23,7 @@ test "a late result doesn't land on a newcomer after going back to a copy" {
 }
 
 test "a skip only raises the next number, and allocates nothing" {
-  var pairs = Triangle<Int>.new(0)
-  all = List.filled_by(3, _ => pairs.add())
-  pairs.set(all[0], all[2], 8)
+  var (pairs, all) = triangle_of<Int>(3, blank: 0, results: [(0, 2, 8)])
   pairs.retire(all[1])
   for number in [0, 3] {
     pairs.skip_to(number)
@@ -41,8 +39,7 @@ test "a skip only raises the next number, and allocates nothing" {
 }
 
 test "skipped candidates stay retired through compaction and growth" {
-  var pairs = Triangle<Int>.new(0)
-  early = List.filled_by(3, _ => pairs.add())
+  var (pairs, early) = triangle_of<Int>(3, blank: 0)
   snapshot = copy pairs
   late = List.filled_by(2, _ => pairs.add())
 
@@ -73,9 +70,7 @@ test "a candidate that was retired after the copy was made is still current in i
 }
 
 test "compacting a triangle leaves the gaps of its copy open" {
-  var original = Triangle<u32>.new(0)
-  all = List.filled_by(10, _ => original.add())
-  original.set(all[7], all[8], 15)
+  var (original, all) = triangle_of<u32>(10, blank: 0, results: [(7, 8, 15)])
   for number in [2, 9] { original.retire(all[number]) }
   var snapshot = copy original
   original.compact()
