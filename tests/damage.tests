@@ -3,7 +3,7 @@
 import crc
 import sim
 import triangle { CandidateCount, Triangle }
-import ./helpers { decode, labeled_save, load, save_of, small_save }
+import ./helpers { decode, labeled_save, load, one_score, save_of, small_save }
 
 fn verdict(bytes: [u8], room_for: CandidateCount, label: u32 = 0) -> Text {
   _ = load(bytes, room_for, label: label) catch why { return "{why}" }
@@ -41,26 +41,32 @@ test "a rejected record is damage" {
   ) fails :damaged
 }
 
-// These are also tried on a save of each version, by loads that expect its label and another.
-fn each_save() -> [u8] {
-  if each(false, true) { labeled_save } else { small_save }
+// The next three try saves of both versions, with each save's room, one less and none, and expect
+// its label and another. So damage is never reported as another label, or as a lack of room.
+type Attempt { save: List<u8>, room_for: CandidateCount, label: u32 }
+
+fn each_attempt() -> Attempt {
+  (save, needed) =
+    each((copy small_save, 5), (copy labeled_save, 5), (save_of(one_score().0, label: 3), 2))
+  Attempt { save, room_for: each(0, needed - 1, needed), label: each(0, 3) }
 }
 
 test "a save that's cut short is refused" {
-  save = each_save()
+  Attempt { save, room_for, label } = each_attempt()
   size = each(0..save.size)
-  expect verdict(save[..size], each(4, 5), each(0, 3))
-    == if size < 8 { not_a_save } else { damaged }
+  expect verdict(save[..size], room_for, label) == if size < 8 { not_a_save } else { damaged }
 }
 
 test "a byte after the end is refused, even in a piece of its own" {
-  save = each_save()
-  longer = concat([save, [u8(each(0, 255))]])
-  expect load(longer, each(4, 5), each(save.size, longer.size), label: each(0, 3)) fails :damaged
+  Attempt { save, room_for, label } = each_attempt()
+  piece_size = each(save.size, save.size + 1)
+  for byte in 0..=255 {
+    expect load(concat([save, [u8(byte)]]), room_for, piece_size, label) fails :damaged
+  }
 }
 
 test "a save with any one byte changed is refused" {
-  save = each_save()
+  Attempt { save, room_for, label } = each_attempt()
   at = each(0..save.size)
   for change in 1..=255 {
     var bytes = copy save
@@ -72,9 +78,7 @@ test "a save with any one byte changed is refused" {
       else => damaged
     }
 
-    for label in [u32(0), 3] {
-      expect verdict(bytes, 4, label) == expected and verdict(bytes, 5, label) == expected
-    }
+    expect verdict(bytes, room_for, label) == expected
   }
 }
 

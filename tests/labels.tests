@@ -100,22 +100,6 @@ test "a label may be any u32, and a load that leaves it out expects 0" {
   expect load(bytes, 1, label: label) fails :too_little_room(2)
 }
 
-test "damage is never reported as another label, or as a lack of room" {
-  whole = save_of(one_score().0, label: 3)
-  at = each(0..whole.size)
-  var spoiled: List<List<u8>> = [copy whole[..at], concat([whole, [whole[at]]])]
-  for change in 1..=255 {
-    var bytes = copy whole
-    bytes[at] ^= u8(change)
-    spoiled.push(bytes)
-  }
-
-  for bytes in spoiled {
-    expect load(bytes, 0, label: 3) fails :not_a_save | :unknown_version(_) | :damaged
-    expect load(bytes, 2, label: 3) fails :not_a_save | :unknown_version(_) | :damaged
-  }
-}
-
 test "a save of version 1 has label 0" {
   expect save_of(load(small_save, 5, label: 0), label: 0) == small_save
   expect load(small_save, 5, label: 1) fails why
