@@ -2,17 +2,8 @@
 // the number of candidates.
 
 import random
-import triangle { Candidate, CandidateCount, Triangle }
-
-data Likeness { score: F32, flags: u8 }
-
-const blank = Likeness { score: 0.0, flags: 0 }
-
-// A result that depends only on who the two candidates are, so that it can be checked later.
-fn likeness(a: Candidate, b: Candidate) -> Likeness {
-  mixed = u32.wrap(min(a.number, b.number)) *% 0x9e37_79b1 +% u32.wrap(max(a.number, b.number))
-  Likeness { score: F32(mixed & 0xff_ffff), flags: u8(mixed >> 24) }
-}
+import triangle { CandidateCount, Triangle }
+import ./records { Likeness, blank, check_every_record, likeness }
 
 fn timed<E>(title: Str, count: Int, work: fn() fails E) fails E {
   start = Clock.monotonic()
@@ -25,15 +16,6 @@ fn timed<E>(title: Str, count: Int, work: fn() fails E) fails E {
 }
 
 fn pair_count(pairs: Triangle<Likeness>) -> Int { pairs.size() * (pairs.size() - 1) / 2 }
-
-fn check_every_record(pairs: Triangle<Likeness>) {
-  var right = 0
-  for a in pairs.candidates() {
-    pairs.each_result(a, (b, record) => { right += Int(record == likeness(a, b)) })
-  }
-
-  if right != 2 * pair_count(pairs) { panic("a record was lost or changed") }
-}
 
 fn time_reads(pairs: Triangle<Likeness>, edit rng: random.Rng) {
   var all = pairs.candidates(), flags = 0
@@ -72,7 +54,7 @@ fn time_turnover(edit pairs: Triangle<Likeness>, edit rng: random.Rng, count: Si
   leavers = rng.sample(pairs.candidates(), count)
   timed("retire {count}", count, () => for leaver in leavers { pairs.retire(leaver) })
   timed("  compact, per gap", count, () => pairs.compact())
-  check_every_record(pairs)
+  check_every_record(pairs, pairs.size())
 
   survivors = pair_count(pairs)
   for _ in 0..count { _ = pairs.add() }
@@ -111,7 +93,7 @@ fn main() -> u8 {
     for i in 0..100 { pairs.merge(merging[i], merging[100 + i], (own, _) => own) }
   })
 
-  check_every_record(pairs)
+  check_every_record(pairs, pairs.size())
   Console.print("every record is right")
   0
 }

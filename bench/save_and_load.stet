@@ -2,17 +2,10 @@
 // number of candidates, and a file to save to. Only one triangle exists at a time.
 
 import io
-import triangle { Candidate, CandidateCount, Triangle }
+import triangle { CandidateCount, Triangle }
+import ./records { Likeness, blank, check_every_record, likeness }
 
-data Likeness { score: F32, flags: u8 }
-
-const blank = Likeness { score: 0.0, flags: 0 }
 const record_size = 5
-
-fn likeness(a: Candidate, b: Candidate) -> Likeness {
-  mixed = u32.wrap(min(a.number, b.number)) *% 0x9e37_79b1 +% u32.wrap(max(a.number, b.number))
-  Likeness { score: F32(mixed & 0xff_ffff), flags: u8(mixed >> 24) }
-}
 
 fn encode(record: Likeness, edit bytes: [u8]) {
   bytes.store_le32(0, record.score.bits())
@@ -45,12 +38,7 @@ fn load_and_check(count: CandidateCount, path: Path) {
   pairs = Triangle<Likeness>.load(blank, count, record_size, decode, give => file.read_with(give))
   Console.print("loaded {(Clock.monotonic() - start).ms()} ms")
 
-  var right = 0
-  for a in pairs.candidates() {
-    pairs.each_result(a, (b, record) => { right += Int(record == likeness(a, b)) })
-  }
-
-  if right != count * (count - 1) { panic("a record was lost or changed") }
+  check_every_record(pairs, count)
   Console.print("every record is right")
 }
 
