@@ -4,6 +4,7 @@ similarity score and a few flags for each two antibodies. Candidates can be adde
 merged while it's in use, it can list the pairs that still lack a result, and it can be saved as
 bytes.
 
+## A first program
 Add it to a program with `stet add PATH/TO/THIS/FOLDER lab/triangle`.
 
     import lab/triangle { Triangle }
@@ -14,10 +15,11 @@ Add it to a program with `stet add PATH/TO/THIS/FOLDER lab/triangle`.
       var pairs = Triangle<Likeness>.new(Likeness { score: 0.0 }, room_for: 5000)
       (a, b, c) = (pairs.add(), pairs.add(), pairs.add())
       pairs.set(b, c, Likeness { score: 0.75 })
-      Console.print("{pairs.missing_count()} pairs lack a result")  // 2
+      Console.print("{pairs.missing_count()} pairs lack a result")  // 2 pairs lack a result
 
+      // Compaction moves c into a's gap, and c is still valid.
       pairs.retire(a)
-      pairs.compact()  // This moves c, which is still valid.
+      pairs.compact()
       if pairs.get(c, b) is some(found) { Console.print("{found.score}") }  // 0.75
     }
 
@@ -207,8 +209,9 @@ needs no access.
       _lock = io.lock("campaign.lock", 0s) catch io.Error { reason: :busy, .. } { fail InUse {} }
       if not has_campaign() { first_run() }
 
+      // This is what the first run prints. The next run's newcomer gets number 4.
       var pairs = restart()
-      Console.print("{enroll(edit pairs, "ARDRG").number}")  // 3, and 4 in the next run
+      Console.print("{enroll(edit pairs, "ARDRG").number}")  // 3
       store(edit pairs, 7, 0, 1, 88)
       store(edit pairs, 7, 0, 2, 55)  // candidate 2 has been retired
       Console.print("{pairs.missing_count()}")  // 2
@@ -420,12 +423,12 @@ A candidate is *current* if it belongs to this triangle and hasn't been retired,
 - tests/memory.tests checks that the buffer never moves up to `room_for` candidates, even after a
   load, that a copy's moves at most once, and how much memory `new` reserves and a copy takes.
   test/large_copy.py allows 100 MiB and 0.3 s for ten copies of 10 candidates left of 10,000.
-- test/caller.sh adds the package to an outside program with its own record and closures, and
-  builds, releases and runs that. test/caller_claim.sh has such a program prove a claim of its own.
+- test/caller.py adds the package to an outside program with its own record and closures, and
+  builds, releases and runs that. test/caller_claim.py has such a program prove a claim of its own.
 - test/large.sh checks every record of 10,000 candidates after each compaction, and test/campaign.sh
   checks that a campaign gets the answers that it got before the tuning.
 - Nothing is proved of the restart above. test/restart.py runs it in turn, beside another run,
-  after a kill, and on saves of up to 2,000 candidates. test/restart_faults.sh simulates overlapping
+  after a kill, and on saves of up to 2,000 candidates. test/restart_faults.py simulates overlapping
   runs, kills, power cuts and a failing disk, and checks that no number is given twice and that the
   next run gets in.
 - test/large_save.py saves and loads 10,000 candidates, checks every record, and allows 2 s and 16 MiB

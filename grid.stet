@@ -7,7 +7,7 @@
 // proved.stet shows that the closure gets exactly those calls.
 //
 // A function that has a `proved require` has to be private or `internal`. If it were pub, each
-// user's release would prove this whole module again, which test/caller.sh checks for.
+// user's release would prove this whole module again, which test/caller.py checks for.
 
 part grid/merging, grid/compaction, grid/walks, grid/missing, grid/filling, grid/saving
 part proofs/grid, proofs/merging, proofs/compaction, proofs/walks, proofs/missing, proofs/filling

@@ -1,15 +1,13 @@
 #!/usr/bin/env python3
 # Runs the program under "Restarting" in README.md, as an outside program.
-import pathlib, random, re, shutil, subprocess, tempfile, unittest
+import pathlib, random, shutil, subprocess, tempfile, unittest
+from outside import Example, Program, package
 
-package = pathlib.Path.cwd()
-section = (package / "README.md").read_text().split("\n## Restarting\n")[1].split("\n### ")[0]
-example = "".join(re.findall(r"^    (.*\n)", section, re.MULTILINE))
-limits = " ".join(re.search(r"`(may edit [^`]*)`", section)[1].split())
+example = Example("Restarting")
 
 # The same program, but once it has restarted, it obeys and answers each line of its input.
 restarted = "  var pairs = restart()\n"
-driver = example[: example.index(restarted)] + restarted + """
+driver = example.source[: example.source.index(restarted)] + restarted + """
   Console.print("ready")
   while io.read_stdin_line(100) is some(line) {
     match line.utf8_lossy().words().list() {
@@ -40,30 +38,17 @@ driver = example[: example.index(restarted)] + restarted + """
 fn number_in(word: Str) -> Size { word.to_int() else panic("that isn't a number") }
 """
 
-scratch = tempfile.TemporaryDirectory()
-project = pathlib.Path(scratch.name)
-
-
-def stet(*arguments):
-    subprocess.run(["stet", *arguments], cwd=project, check=True)
-
-
-def setUpModule():
-    unittest.addModuleCleanup(scratch.cleanup)
-    stet("new", ".", "tool", "empty")
-    with open(project / "package.stet", "a") as settings:
-        print(f"  {limits}", file=settings)
-    stet("add", package, "lab/triangle")
-    for name, source in [("driver", driver), ("example", example)]:
-        (project / "src/main.stet").write_text(source)
-        stet("build", "-o", f"tmp/{name}")
+project = Program(example.source, example.limits)
+built = {"example": project.build("example")}
+project.write("main.stet", driver)
+built["driver"] = project.build("driver")
 
 
 class Run(subprocess.Popen):
     def __init__(self, program, folder):
         pipe = subprocess.PIPE
         super().__init__(
-            project / "tmp" / program, cwd=folder, stdin=pipe, stdout=pipe, stderr=pipe, text=True
+            built[program], cwd=folder, stdin=pipe, stdout=pipe, stderr=pipe, text=True
         )
 
     def answer(self):
@@ -94,7 +79,7 @@ refused = (1, "", "error: another run is using this campaign\n")
 
 class Restart(unittest.TestCase):
     def setUp(self):
-        self.folder = pathlib.Path(tempfile.mkdtemp(dir=project))
+        self.folder = pathlib.Path(tempfile.mkdtemp(dir=project.folder))
 
     def start(self, program):
         run = Run(program, self.folder)
@@ -122,8 +107,8 @@ class Restart(unittest.TestCase):
             print(line, file=file)
 
     def test_it_prints_what_its_comments_say(self):
-        printed = "3\ncandidate 2 has been retired\n2\n"
-        self.assertEqual(self.start("example").outcome(), (0, printed, ""))
+        self.assertEqual(example.output, "3\ncandidate 2 has been retired\n2\n")
+        self.assertEqual(self.start("example").outcome(), (0, example.output, ""))
 
     def test_a_second_run_is_refused_until_the_first_is_killed(self):
         first = self.restart()

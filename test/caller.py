@@ -1,18 +1,9 @@
-#!/bin/sh
+#!/usr/bin/env python3
 # Adds the package to a new program outside this project, and builds and releases that, as a user
 # would. The program has its own record and closures, and calls every method.
-set -e
+from outside import Program
 
-package=$PWD
-program=$(mktemp -d)
-trap 'rm -rf "$program"' EXIT
-cd "$program"
-
-stet new . tool empty
-stet add "$package" lab/triangle > added.txt 2>&1 || { cat added.txt; exit 1; }
-if grep "may not terminate" added.txt; then exit 1; fi
-
-cat > src/main.stet <<'END'
+source = """\
 import lab/triangle { Candidate, Triangle }
 
 data Distance { edits: u16, weights: [F64; 2] }
@@ -22,39 +13,6 @@ data TooFar {}
 fn measure(a: Candidate, b: Candidate) -> Distance {
   edits = u16.of(100 * a.number + b.number) else fail TooFar {}
   Distance { edits, weights: [0.5, 0.25] }
-}
-
-// These three are README.md's examples.
-fn merge_a_family() {
-  var pairs = Triangle<Int>.new(0)
-  (a, b, c, outsider) = (pairs.add(), pairs.add(), pairs.add(), pairs.add())
-  pairs.set(a, outsider, 1)
-  pairs.set(b, outsider, 2)
-  pairs.set(c, outsider, 3)
-  pairs.set(a, b, 9)
-
-  pairs.merge_family(a, [c, b], (so_far, next) => 10 * so_far + next)
-  if pairs.get(a, outsider) is some(record) { Console.print("the family has {record}") }
-}
-
-fn mix_up_targets() {
-  var targets = List.filled_by(2, target => Triangle<Int>.new(0, id: u32(target + 1)))
-  (c, d) = (targets[1].add(), targets[1].add())
-  targets[0].set(c, d, 7) catch refusal { Console.print("in {targets[0].id()}, {refusal}") }
-}
-
-fn go_back() {
-  var pairs = Triangle<Int>.new(0)
-  p = pairs.add()
-  snapshot = copy pairs
-  late = pairs.add()
-
-  next = pairs.next_number()
-  pairs = snapshot
-  pairs.skip_to(next)
-
-  Console.print("the newcomer is {pairs.add().number}")
-  pairs.set(p, late, 55) catch refusal { Console.print("{refusal}") }
 }
 
 fn main() {
@@ -93,13 +51,17 @@ fn main() {
   found = loaded.find(all[17].triangle_id, 17)
   if loaded.get(found, all[19]) is some(edits) { Console.print("{edits} after a load") }
 
-  merge_a_family()
-  mix_up_targets()
-  go_back()
-}
-END
+  pairs.merge_family(all[0], [all[19], all[18]], (so_far, next) => {
+    Distance { ..so_far, edits: so_far.edits + next.edits }
+  })
 
-cat > expected.txt <<'END'
+  if pairs.get(all[0], all[17]) is some(distance) { Console.print("the family has {distance.edits}") }
+  pairs.skip_to(pairs.next_number() + 5)
+  Console.print("the newcomer in {pairs.id()} is {pairs.add().number}")
+}
+"""
+
+expected = """\
 190 computed, 18 combined, 16 gaps
 4 left, 19 at 1, has 1: false
 19 lacks 18
@@ -108,19 +70,11 @@ cat > expected.txt <<'END'
 18: 1918
 17: 7
 7 after a load
-the family has 132
-in 1, candidate 0 belongs to another triangle
-the newcomer is 2
-candidate 1 has been retired
-END
+the family has 1842
+the newcomer in 0 is 25
+"""
 
-stet check --fix
-stet build -o tmp/built
-tmp/built | diff expected.txt -
-
-stet accept
-stet release > release.txt 2>&1 || { cat release.txt; exit 1; }
-out/main | diff expected.txt -
-
-# A program with no claims of its own shouldn't have to prove the package's.
-if grep claim release.txt; then exit 1; fi
+program = Program(source)
+assert "may not terminate" not in program.add_report, program.add_report
+program.stet("check", "--fix")
+program.check_output(expected)

@@ -1,19 +1,9 @@
-#!/bin/sh
+#!/usr/bin/env python3
 # Runs the program under "Restarting" in README.md on a simulated machine, where runs overlap, are
 # killed, lose power and meet a failing disk at each of their file operations.
-set -e
+from outside import Example, Program
 
-package=$PWD
-program=$(mktemp -d)
-trap 'rm -rf "$program"' EXIT
-cd "$program"
-
-stet new . tool empty
-sed -n 's/.*`\(may edit [^`]*\)`.*/  \1/p' "$package/README.md" >> package.stet
-stet add "$package" lab/triangle
-sed -n '/^## Restarting/,/^### /s/^    //p' "$package/README.md" > src/main.stet
-
-cat > src/main.tests <<'END'
+tests = r"""
 import tasks
 import server/scenarios { check_concurrent, read_file, read_file_bytes, remove_file, run_command }
 
@@ -62,6 +52,9 @@ test "a campaign that has lost one of its files isn't started afresh" {
     expect run_command("").exit_code == 1 and files() == before
   })
 }
-END
+"""
 
-stet test --thorough src/main.stet
+example = Example("Restarting")
+program = Program(example.source, example.limits)
+program.write("main.tests", tests.lstrip())
+print(program.stet("test", "--thorough", "src/main.stet"))

@@ -1,17 +1,9 @@
-#!/bin/sh
+#!/usr/bin/env python3
 # An outside program relies on one of the package's claims, for its own record. It then proves the
 # package's code again, and can't lean on anything that only holds inside this project.
-set -e
+from outside import Program
 
-package=$PWD
-program=$(mktemp -d)
-trap 'rm -rf "$program"' EXIT
-cd "$program"
-
-stet new . tool empty
-stet add "$package" lab/triangle
-
-cat > src/main.stet <<'END'
+source = """\
 import lab/triangle { Candidate, Triangle }
 
 fn tidy(edit pairs: Triangle<u16>) {
@@ -26,6 +18,6 @@ fn main() {
   pairs.retire(all[0])
   tidy(edit pairs)
 }
-END
+"""
 
-stet prove --thorough
+Program(source).stet("prove", "--thorough")
