@@ -19,12 +19,15 @@ fn pair_count(pairs: Triangle<Likeness>) -> Int { pairs.size() * (pairs.size() -
 
 fn time_reads(pairs: Triangle<Likeness>, edit rng: random.Rng) {
   var all = pairs.candidates(), flags = 0
-  rng.shuffle(edit all)
-  timed("each_result, per record", 2 * pair_count(pairs), () => {
-    for a in all {
-      pairs.each_result(a, (_, record) => { flags += record.flags })
-    }
-  })
+  for title in ["each_result in order, per record", "  in any other order"] {
+    timed(title, 2 * pair_count(pairs), () => {
+      for a in all {
+        pairs.each_result(a, (_, record) => { flags += record.flags })
+      }
+    })
+
+    rng.shuffle(edit all)
+  }
 
   // A walk of one of the first candidates is nearly all column, and of one of the last, row.
   tenth = all.size / 10
@@ -42,6 +45,14 @@ fn time_reads(pairs: Triangle<Likeness>, edit rng: random.Rng) {
     for distance in 1..=100 {
       for i in 0..all.size - 100 {
         if pairs.get(all[i], all[i + distance]) is some(record) { flags += record.flags }
+      }
+    }
+  })
+
+  timed("find", 100 * all.size, () => {
+    for _ in 0..100 {
+      for a in all {
+        if pairs.find(0, a.number) != a { panic("the wrong candidate was found") }
       }
     }
   })
@@ -67,6 +78,24 @@ fn time_turnover(edit pairs: Triangle<Likeness>, edit rng: random.Rng, count: Si
   pairs.fill_missing((a, b) => likeness(a, b))
 }
 
+// Replaces some candidates, and then their replacements, who still lack their results. It scores
+// the last ones in batches.
+fn time_batches(edit pairs: Triangle<Likeness>, edit rng: random.Rng, count: Size) {
+  for leaver in rng.sample(pairs.candidates(), count) { pairs.retire(leaver) }
+  unscored = List.filled_by(count, _ => pairs.add())
+  timed(
+    "retire, with results missing",
+    count,
+    () => for leaver in unscored { pairs.retire(leaver) },
+  )
+  timed("add, into a gap", count, () => for _ in 0..count { _ = pairs.add() })
+  timed("missing and set, per pair", pairs.missing_count(), () => {
+    while pairs.missing_count() > 0 {
+      for (a, b) in pairs.missing(10_000) { pairs.set(a, b, likeness(a, b)) }
+    }
+  })
+}
+
 fn asked_size() -> CandidateCount? {
   size = try Env.args().first()?.to_int()
   if size >= 200 { CandidateCount.of(size) } else { none }
@@ -87,6 +116,7 @@ fn main() -> u8 {
   )
   time_reads(pairs, edit rng)
   for count in [size / 100, size / 10, size / 2] { time_turnover(edit pairs, edit rng, count) }
+  time_batches(edit pairs, edit rng, size / 10)
 
   merging = rng.sample(pairs.candidates(), 200)
   timed("merge", 100, () => {
