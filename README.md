@@ -253,38 +253,12 @@ damage is noticed, so have it return none for bytes that it can't read, and not 
 | `:not_a_save` | The bytes don't start with the whole signature. |
 | `:unknown_version(version)` | The version isn't 1 or 2. |
 | `:other_record_size(saved)` | The header is sound, but has another size of record. |
-| `:damaged` | The rest is cut short, changed or followed by more bytes, or breaks a rule below, or `decode` rejects a record. |
+| `:damaged` | The rest is cut short, changed or followed by more bytes, or breaks a rule of the format, or `decode` rejects a record. |
 | `:other_label(saved)` | The save has another label. All of its bytes have been checked for damage, but `decode` hasn't been called. |
 | `:too_little_room(needed)` | The save has more positions than `room_for`, gaps included. All of it has been read, and nothing else is wrong. |
 
-### The format of a save
-Every number is unsigned and little-endian.
-
-| Bytes | What |
-|-|-|
-| 8 | The signature: 0x89, `PAIRS`, CR, LF |
-| 4 | The version: 1 if the label is 0, and otherwise 2 |
-| 4 | The id |
-| 8 | The size of a record |
-| 8 | The next number, at most 2^56 |
-| 4 | The number of positions, gaps included |
-| 4 | The number of seats, from that up to 2^24. It's the most positions that the triangle has had. |
-| 4 | The CRC-32 of those 40 bytes, as in gzip |
-| 4, in version 2 only | The label, which isn't 0 |
-| 12 for each seat | A slot in 4 bytes, and the number of the candidate at that position in 8, or 2^64 - 1 for nobody |
-| 8 and more for each tile | A mask in 8 bytes, and then a record for each bit that's set, lowest bit first |
-| 4 | The CRC-32 of everything above, apart from the first CRC |
-
-A slot is a hidden part of a `Candidate`, which lets one that you hold work after a load. The slots
-are the numbers below the number of seats, each once. Candidates' numbers are all different and
-below the next number, and nobody sits beyond the positions.
-
-A pair of positions, `low` below `high`, is in the tile with row `high / 8` and column `low / 8`.
-The tiles come as (0, 0), (1, 0), (1, 1), (2, 0) and so on, with a row for every eight positions,
-rounded up. The index of the pair's bit has the three bits of `high % 8` as its bits 5, 3 and 1, and
-those of `low % 8` as 4, 2 and 0. A bit is set only for a pair of candidates that has a result.
-
-The checksums catch accidents, but not someone who changes a save and works them out again.
+[docs/format.md](docs/format.md) gives the bytes of a save. Its checksums catch accidents, but not
+someone who changes a save and works them out again.
 
 ## Memory and speed
 Each pair is stored once, in tiles of 8 x 8 that layout.stet describes, and takes its record and one
@@ -293,38 +267,9 @@ it may be copied to a larger buffer, and both exist for that moment.
 A copy of a triangle only reserves that room when it first needs more, so its buffer moves once.
 Compaction keeps the freed memory for later candidates, but a copy doesn't take it. A copy only has
 the tiles of the positions in use, gaps included, and some 65 bytes for each position that there has
-ever been. So ten copies of 10 candidates, who are left of 10,000, take 6 MiB and 3 ms on a Xeon.
+ever been. `merge_family` takes one more bit for each position while it runs.
 
-These are for 10,000 candidates with the record above, on one core of a Xeon, and vary by a fifth from
-run to run. They take 245 MiB, of which the records are 238. To repeat them, run
-`stet build bench/main.stet -o tmp/bench && tmp/bench 10000`, and the same for bench/campaign.stet,
-which runs ten design rounds in about 2.4 s.
-
-| Work | Time |
-|-|-|
-| `each_result` | 0.8 ns a record for the candidates in order of position, and 2.4 ns in any other order |
-| `get` at random | 25 ns |
-| `fill_missing` | 1.3 ns a missing pair |
-| `missing(10_000)`, and a `set` for each | 7 ns a pair |
-| `missing_count` | It reads one number |
-| `skip_to` | It writes one number |
-| `add` | 4 to 6 us |
-| `retire` | Up to 5 us, and next to nothing while no result is missing |
-| `merge` | 85 us |
-| `compact` with 100 gaps, or with 5,000 | 3 ms, or 35 ms |
-
-Those times leave out the check of a candidate's id. On an EPYC it makes a random `get` about a sixth
-slower, at 30 ns, and the campaign takes 1.7 s there.
-
-On that EPYC, `find` takes 6 ns, and its index adds 0.2 us to `retire`. bench/save_and_load.stet saves
-every pair in 0.1 s and loads them in 0.1 s, apart from the disk. Either takes under 2 MiB beyond
-the triangle. With records of 5 bytes the save has 256,350,048 bytes, or 6,375,048 with no results.
-bench/family.stet merges a family of 100 in 2 ms there, and one of 5,000 in about 70 ms, with records
-of 4 bytes. The call takes one more bit for each position while it runs.
-
-Walks are quickest while there are no gaps and no result is missing. To find a candidate's best
-result, keep the other `Candidate` in your variable, as bench/campaign.stet does. Keeping only its
-`number` compiles to slower code, which takes twice as long.
+[docs/speed.md](docs/speed.md) has the timings.
 
 ## What's proved
 A candidate is *current* if it belongs to this triangle and hasn't been retired, as `has` tells you.
@@ -379,27 +324,7 @@ A candidate is *current* if it belongs to this triangle and hasn't been retired,
   `add`, which only panics if there are 2^24 candidates already, or 2^56 numbers have been given out
   or skipped.
 
-### Where the proofs stop
-- They're checked for a record of an F32 and a u8, and for the closures that proved.stet passes. Some
-  are also checked for the demo's and the benchmarks'. To prove a rule for your own record or
-  closure, put a claim on your function that calls the package.
-- The value that either merge stores is only proved for a `combine` that edits nothing. One that
-  counts its calls, for example, is only tested.
-- The rules follow one triangle through its calls. An earlier save or copy has the candidates and the
-  next number of its own time, so going back to it does bring back anyone who was retired since.
-- They take each argument to be in range. A negative number for `find` or `skip_to`, or a `room_for`
-  above 2^24, panics in your own code, so check a number that comes from outside.
-- A claim can't name a closure's calls. So `each_result`, `each_missing`, `fill_missing` and `save`
-  call `visit`, `compute` or `encode` through a one-line helper, and their claims are about that.
-  proved.stet proves that a closure which records its calls gets just the helper's calls.
-- A save and a load are only proved to agree in parts. The header's numbers and each seat read back
-  from their bytes, the seats give the same candidates and no others, and a tile's mask and records
-  give the same results. Packing the records, joining the parts and the checksums are only tested.
-- They don't say that a candidate of another triangle with the same id is refused, and it may not be.
-  The same goes for a copy that's restored without a skip.
-- `stet add` still warns of about 80 unproved guards and three calls of `panic`, because it doesn't
-  use the claims. Those guards stay in your program, and the proofs show that they don't fail.
-  `stet prove deps` checks that again on your machine.
+[docs/proofs.md](docs/proofs.md) says where the proofs stop.
 
 ## What's only tested
 - tests/model.tests compares every method with a Map of pairs, over generated steps. Those include
@@ -436,5 +361,3 @@ A candidate is *current* if it belongs to this triangle and hasn't been retired,
   no results.
 - test/large_family.sh merges families of 100, 5,000 and 10,000 among 10,000 candidates, checks every
   record and the number of calls, and allows a second for the first.
-
-Nothing else checks the timings above.
