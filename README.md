@@ -1,11 +1,15 @@
 # triangle
-A Stet package that stores one small record for every pair among thousands of candidates, such as a
-similarity score and a few flags for each two antibodies. Candidates can be added, retired and
-merged while it's in use, it can list the pairs that still lack a result, and it can be saved as
-bytes.
+This Stet package stores one small record for every pair among thousands of candidates, such as a
+similarity score and a few flags for each two antibodies. You can add, retire and merge candidates
+while it's in use, list the pairs that still lack a result, and save it all as bytes.
+
+A pair's record is called its *result*. Each candidate has a *position* in one buffer. A retired
+candidate leaves a *gap* there, until a newcomer takes it or *compaction* closes it.
 
 ## A first program
-Add it to a program with `stet add PATH/TO/THIS/FOLDER lab/triangle`.
+Make a folder, and in it run `stet new . tool empty` and `stet add PATH/TO/THIS/FOLDER lab/triangle`.
+Put this in src/main.stet, and run it with `stet run`. In every example here, a comment at the end of
+a line shows what that line prints.
 
     import lab/triangle { Triangle }
 
@@ -23,8 +27,84 @@ Add it to a program with `stet add PATH/TO/THIS/FOLDER lab/triangle`.
       if pairs.get(c, b) is some(found) { Console.print("{found.score}") }  // 0.75
     }
 
-demo/main.stet goes through a whole design round. Build it with `stet build demo/main.stet -o tmp/demo`.
+demo/main.stet goes through a whole design round, in which it scores the missing pairs, merges two
+candidates and replaces another. Run it from this folder with `stet run demo/main.stet`.
 
+## What's proved
+The compiler proves these rules. A candidate is *current* if it belongs to this triangle and hasn't
+been retired.
+
+- **Pairs.** A pair reaches the same record in either order, and no two pairs share one. `set`,
+  `clear` and an edit through `get` change that pair and no other.
+- **Adding and retiring.** A new candidate takes the next number, and the lowest gap if there is one.
+  It has no results, and changes nobody's. `retire` removes just that candidate and its results, and
+  no later call on that triangle brings it back. `candidates` lists each current candidate once, in
+  order of position, and `size` is their number.
+- **Compaction.** It closes every gap, keeps every candidate, and allocates nothing. Each pair keeps
+  its result exactly, and one that had none still has none. Nothing else moves a candidate, and it
+  only moves those whose position is at least `size()`. It leaves no unneeded tiles of records for a
+  copy to take.
+- **Merging.** A merge retires just the absorbed candidates, and leaves everyone else's pairs alone.
+  The kept candidate then has a result with an outsider exactly when some member of the merge had
+  one. That result is the members' results combined from left to right, each once. Absorbing an
+  empty list changes nothing.
+- **Missing pairs.** `missing` and `each_missing` give exactly the current pairs with no result, each
+  once, and `missing_count` is their number. With a limit, `missing` gives that many if there are
+  enough. `missing_partners` gives exactly those who have no result with a candidate, in order of
+  position.
+- **Filling.** `fill_missing` only asks for missing pairs, stores each answer for its own pair, and
+  changes nothing else. That holds even if your closure fails, and otherwise nothing is left missing.
+- **Walks.** `each_result` gives each of a candidate's results once, with the right partner, in order
+  of position, and gives nothing else. It only stops short if your closure fails.
+- **Refusals.** Each call that takes candidates, apart from `has`, is refused exactly when one isn't
+  current or is named twice. It then names the first fault, and changes nothing. Triangles with
+  different ids never share a candidate, and no call changes an id, so each refuses the other's and
+  gives that as the reason.
+- **Numbers.** `find` gives the current candidate with that id and number, or else the right reason.
+  The next number never goes down, and only `add` and `skip_to` raise it. `skip_to` allocates nothing
+  and changes nothing else, and a skipped number never belongs to a current candidate. After you go
+  back to a copy as shown below, everyone who was added since is refused as retired, and no newcomer
+  is equal to one of them.
+- **Saves.** `save` changes nothing, only fails if one of your closures does, and gives `encode` each
+  current result once and nothing else. Whatever bytes `load` gets, a triangle that it gives fits the
+  room and keeps all of these rules.
+- **Crashes.** No call panics or loops forever, unless your closure does or memory runs out. The one
+  exception is `add`, which panics if there are 2^24 candidates already, or 2^56 numbers have been
+  given out or skipped.
+
+The proofs are for one type of record and certain closures, and take each argument to be in range.
+[docs/proofs.md](docs/proofs.md) gives those limits and the others.
+
+## What's only tested
+Tests check these, and nothing proves them.
+
+- A whole save is written, with no trace of blanks or old results, and it loads as the triangle that
+  was saved. Saves of both versions that are kept in tests/saves/ still load.
+- A damaged save is refused with the right reason, and a forged count takes no memory. A save with
+  another label is refused, and nothing in it is decoded.
+- Compaction fills each gap with the last candidate. Missing pairs come in the order that
+  they're stored, and a limit gives the first of them.
+- A merge calls `combine` no more than it needs to, and never with a result between two members.
+- A copy and its original each go their own way. Redoing the lost changes after going back to a copy
+  or a save gives back every result.
+- The buffer stays where it is within its room, even after a load, and a copy's moves at most once.
+  `new` reserves just that room, a copy doesn't pay for closed positions, and retirements and skips
+  take no more memory.
+- Each refusal has the right words, and an id or a label that's left out is 0.
+- The examples on this page print what they say. Nothing is proved of the restart. It's run on real
+  files with up to 2,000 candidates, and in a simulation of overlapping runs, kills, power cuts and a
+  failing disk, where no number is given twice and the next run gets in.
+- Among 10,000 candidates, merging a family of 100 takes under a second. A save or a load takes at
+  most 2 s, and 16 MiB beyond the triangle. With records of 5 bytes the save has at most 260,000,000
+  bytes, or 7,000,000 with no results. Ten copies of 10 candidates who are left of those take at most
+  0.3 s and 100 MiB.
+
+The tests are in tests/, where model.tests compares every call with a plain Map of pairs over
+generated steps. The scripts in test/ run outside programs, check every record of 10,000 candidates,
+and check that a long campaign gets the answers that it always has. To run it all, use
+`stet prove --thorough` and then `stet test --thorough --scripts`.
+
+## The calls
 | Call | What it does |
 |-|-|
 | `new(blank, room_for, id)` | Makes an empty triangle. `blank` is any record, and only fills unused memory. The other two are 0 if they're left out. |
@@ -52,8 +132,18 @@ the additions from 0, so it can index a list of your own, with holes for any num
 A call that's given a retired candidate, or the same one twice, fails with a `Refusal`, so a late
 result can't land on a newcomer.
 
+`find` refuses another id as `:from_another_triangle`, whatever the number. Otherwise a retired or
+skipped number is `:retired`, and one from `next_number()` on is `:not_added`. A negative number for
+`find` or `skip_to`, or a `room_for` above 2^24, panics, so check a number that comes from outside.
+
 If the closure of `each_result` makes a call that can be refused, such as `get`, Stet won't let one
 `catch e` stand for both refusals. Catch the closure's inside it.
+
+## A pair that can't be scored
+If `compute` fails, `fill_missing` stops and keeps the results so far. So if a pair can never be
+scored, store a record for it with a flag of your own. Otherwise each `fill_missing` stops at that
+pair, and `missing` keeps listing it. The flagged record is a result like any other, so look for the
+flag in your walks and in `combine`.
 
 ## Merging a family
 A family is the candidate to keep and a list of those to absorb. Everyone else is an outsider.
@@ -94,8 +184,11 @@ Triangles with the same id can't be told apart, so one may silently take the oth
 its own. That goes for all that are made with no id, and for copies, such as those of `List.filled`.
 
 ## Going back to a snapshot
-A copy can't know which numbers were given out after it was made. So read `next_number()`, restore
-the copy, and skip to that number before you add anyone.
+A copy and a save are both snapshots, and neither knows what happened after it was made. When you go
+back to one, first skip the numbers that were given out since, and then redo the lost changes.
+
+**Skip before you add anyone.** For a copy, read `next_number()`, restore the copy, and skip to that
+number. For a save, keep your own list of the numbers, as the next section does.
 
     var pairs = Triangle<Int>.new(0)
     p = pairs.add()
@@ -112,13 +205,13 @@ the copy, and skip to that number before you add anyone.
     }
 
 A skipped number is never given out, and a candidate that has one is refused as retired, for good.
-Without the skip, the newcomer would get `late`'s number. The 55 would then silently be stored for
-the newcomer's pair, which would no longer be listed as missing.
+Nothing enforces the skip. Without it, the newcomer would get `late`'s number. The 55 would then
+silently be stored for the newcomer's pair, which would no longer be listed as missing.
 
-Every change since the copy was made is lost, so anyone who was retired or absorbed since is current
-again, with the results that they had then. After the skip, redo all the lost changes in their order:
-additions, results that were stored, edited or cleared, retirements and merges. A candidate whom you
-add again gets a new number, so use the new candidate in the changes that follow.
+**Redo all the lost changes in their order.** Those are the additions, the results that were stored,
+edited or cleared, the retirements and the merges. Until then, anyone who was retired or absorbed
+since the snapshot is current again, with the results that they had in it. A candidate whom you add
+again gets a new number, so use the new candidate in the changes that follow.
 
 Redo a merge by merging again, with the same `combine`. Retiring the absorbed candidates instead
 would lose the results that the merge gave to the kept one. Say that (a, c) has 1, (b, c) has 2, and
@@ -127,10 +220,12 @@ listed as missing.
 
 ## Restarting
 This program starts a campaign if there's none, saves it, adds one more candidate, and then loses its
-triangle, as it would in a crash. A later run carries on from the save. `io.save_with` only replaces
-the file once the new one is whole, so a crash while saving leaves the earlier save. The program's
-limits in package.stet need `may edit campaign.lock, campaign.save, candidates.csv`, and the package
-needs no access.
+triangle, as it would in a crash. It goes back to the save and skips the lost numbers, and so does
+each later run. Redoing the other lost changes is up to you, as [above](#going-back-to-a-snapshot).
+
+`io.save_with` only replaces the file once the new one is whole, so a crash while saving leaves the
+earlier save. The package needs no access, but the program does. Add the line
+`may edit campaign.lock, campaign.save, candidates.csv` to the end of its limits in package.stet.
 
     import io
     import lab/triangle { Candidate, CandidateCount, LoadRefusal, Triangle }
@@ -220,30 +315,20 @@ needs no access.
 Only one run may use a campaign at a time, or two would give out the same number. The lock refuses
 another at once, before it has touched the save or the list. It ends with its run, even one that's
 killed. Leave campaign.lock where it is, since removing it during a run would let another in. If the
-save or the list has been lost, the program stops and names that file.
+save or the list has been lost, the program stops and names that file. It also stops at a bad line in
+the list, and names that line.
 
-A save is a snapshot, so it can't know who was added after it. Skip before you add anyone. Without
-the skip, ARDRG would get number 2, which the lab knows as TTVGA. The 55 would then silently be
-stored for ARDRG's pair, which would no longer be listed as missing.
-
-Every other change since the save is lost too. After the skip, redo all the lost changes in their
-order, as for a copy, and redo a merge by merging again. Retiring the absorbed candidates instead
-would lose their results, and the kept one's old results wouldn't be listed as missing.
-
-A triangle may outgrow its room, and its save is then refused with that same room. So `restart` loads
-again, with the room that the refusal names and some to spare. Don't pass a huge room instead. All of
-it is reserved at once, so a room far beyond the machine's memory ends the program in `new` or
+## Saves and loads
+A triangle may outgrow its room, and its save is then refused with that same room. So the restart
+loads again, with the room that the refusal names and some to spare. Don't pass a huge room instead.
+All of it is reserved at once, so a room far beyond the machine's memory ends the program in `new` or
 `load`, even for a few candidates. With records of 4 bytes, room for 200,000 is 80 GB.
 
 A save only loads with the label that it was saved with, so give each encoding its own. Encodings
 with the same size and label can't be told apart: a whole number of 90 would load as the float
 1.26e-43. A save that was made without a label has label 0. The restart doesn't fall back to that,
-so set `label` to 0 to carry on from one.
-To move to a new encoding, load with the old label and a `decode` that converts, and save with the
-new label.
-
-`find` refuses another id as `:from_another_triangle`, whatever the number. Otherwise a retired or
-skipped number is `:retired`, and one from `next_number()` on is `:not_added`.
+so set its `label` to 0 to carry on from one. To move to a new encoding, load with the old label and
+a `decode` that converts, and save with the new label.
 
 A failure of `encode`, `write` or `supply` is passed on. `decode` may get damaged bytes before the
 damage is noticed, so have it return none for bytes that it can't read, and not panic.
@@ -262,102 +347,14 @@ someone who changes a save and works them out again.
 
 ## Memory and speed
 Each pair is stored once, in tiles of 8 x 8 that layout.stet describes, and takes its record and one
-bit. Up to `room_for` candidates the buffer never moves, and beyond that it grows as a List does:
-it may be copied to a larger buffer, and both exist for that moment.
-A copy of a triangle only reserves that room when it first needs more, so its buffer moves once.
+bit. So 10,000 candidates with the first program's record take 245 MiB.
+
+Up to `room_for` candidates the buffer never moves. Beyond that it grows as a List does, so it may be
+copied to a larger buffer, and both exist for that moment. A copy of a triangle only reserves its
+room when it first needs more, so its buffer moves once.
+
 Compaction keeps the freed memory for later candidates, but a copy doesn't take it. A copy only has
 the tiles of the positions in use, gaps included, and some 65 bytes for each position that there has
 ever been. `merge_family` takes one more bit for each position while it runs.
 
-[docs/speed.md](docs/speed.md) has the timings.
-
-## What's proved
-A candidate is *current* if it belongs to this triangle and hasn't been retired, as `has` tells you.
-
-- A pair reaches the same record in either order, and no two pairs share one. `set`, `clear` and an
-  edit through `get` change that pair and no other.
-- Compaction closes every gap, keeps every candidate, and allocates nothing. Each pair keeps its
-  result exactly, and one that had none still has none.
-- A triangle holds just the tiles that its positions need, so compaction leaves no others for a copy
-  to take. The time and memory that a copy takes are only tested.
-- Only compaction moves a candidate, and only one whose position is at least `size()`.
-- A new candidate takes the next number, and the lowest retired position when there is one. It has no
-  results, and changes nobody's.
-- `candidates` lists each current candidate once, in order of position, and `size` is their number.
-- `retire` removes just that candidate, and leaves the other pairs alone.
-- `merge` retires just the absorbed candidate, and leaves everyone else's pairs alone. The kept
-  candidate gains each result that only the absorbed one had, and `combine` decides where both had one.
-- `merge_family` retires just the listed candidates, moves nobody, and leaves the outsiders' pairs
-  alone. The kept candidate then has a result with an outsider exactly when some member had one.
-  That result is the members' results combined from left to right, each once.
-- `merge_family` is refused exactly when a member isn't current, or is named twice. It then
-  gives the first fault, and changes nothing. An empty list changes nothing either.
-- No call on a triangle brings back a candidate that it has retired.
-- `get`, `set`, `clear`, `retire`, `merge`, `position`, `each_result` and `missing_partners` are
-  refused exactly when a candidate isn't current, or is paired with itself. They then say which
-  candidate and why, and change nothing.
-- Triangles with different ids never have a candidate in common, and no call changes an id. So those
-  calls refuse a candidate from a triangle with another id, and they give that as the reason.
-- The next number never goes down, and only `add` and `skip_to` raise it. `skip_to` allocates nothing,
-  and leaves every candidate, position, gap and result as it was. A skipped number never belongs to a
-  current candidate.
-- After going back to a copy as shown above, everyone who was added since it was made is refused as
-  retired, and no newcomer is equal to one of them.
-- `each_result` gives each of a candidate's results once, with the right partner, in order of
-  position, and gives nothing else. It only stops short if your closure fails.
-- `missing` and `each_missing` give exactly the current pairs with no result, each once, and
-  `missing_count` is their number. With a limit, `missing` gives that many of them, if there are
-  enough. `missing_partners` gives exactly those who have no result with a candidate, in order of
-  position.
-- `fill_missing` never changes a result that's already there. It only asks for missing pairs, stores
-  each answer for the pair that it was computed for, and stores nothing else. That holds even if
-  your closure fails, and otherwise nothing is left missing.
-- `find` gives the current candidate with that id and number if there is one, and never anyone else.
-  Otherwise it gives the reason that's described under "Restarting".
-- `save` changes nothing, and only fails if one of your closures does. It gives `encode` each current
-  result once, and nothing else. That `write` then gets a whole save, with no trace of old results,
-  is only tested.
-- Whatever bytes `load` gets, a triangle that it gives fits the room, and keeps all of these rules from
-  then on. That a good save loads as the triangle that was saved, and that a damaged one or one with
-  another label is refused, are only tested.
-- No call panics or loops forever, unless your closure does or memory runs out. The one exception is
-  `add`, which only panics if there are 2^24 candidates already, or 2^56 numbers have been given out
-  or skipped.
-
-[docs/proofs.md](docs/proofs.md) says where the proofs stop.
-
-## What's only tested
-- tests/model.tests compares every method with a Map of pairs, over generated steps. Those include
-  strangers, skips, going back to a copy, changing both a copy and its original, and carrying on from
-  a save. Only that and the examples check which gap compaction moves a candidate to, the order of
-  the missing pairs, that a limit gives the first of them, and that `merge` calls `combine` just
-  once for each result that both have. The same goes for `merge_family`'s calls: that it makes no
-  more than it needs, and none with a result between two members.
-- tests/saving.tests and tests/loading.tests check the format against a save that's kept in
-  tests/saves/. They also check that blanks and old results don't change a save's bytes, and that a
-  loaded triangle saves as the same bytes again.
-- tests/labels.tests checks that a save loads with its own label, and that a load with another is
-  refused and decodes nothing. It checks version 2 against a second save that's kept.
-- tests/damage.tests cuts both saves at every length, changes each byte to every value, and forges
-  them. Only that checks that damage is refused, which reason a load gives, and that a forged count
-  takes no memory.
-- tests/redoing.tests loses generated changes to a copy or a save, and checks that redoing them in
-  their order gives back every result.
-- tests/finding.tests checks that retirements and skips take no more memory.
-- The examples check the words of each refusal, and that the id is 0 if it's left out.
-- tests/memory.tests checks that the buffer never moves up to `room_for` candidates, even after a
-  load, that a copy's moves at most once, and how much memory `new` reserves and a copy takes.
-  test/large_copy.py allows 100 MiB and 0.3 s for ten copies of 10 candidates left of 10,000.
-- test/caller.py adds the package to an outside program with its own record and closures, and
-  builds, releases and runs that. test/caller_claim.py has such a program prove a claim of its own.
-- test/large.sh checks every record of 10,000 candidates after each compaction, and test/campaign.sh
-  checks that a campaign gets the answers that it got before the tuning.
-- Nothing is proved of the restart above. test/restart.py runs it in turn, beside another run,
-  after a kill, and on saves of up to 2,000 candidates. test/restart_faults.py simulates overlapping
-  runs, kills, power cuts and a failing disk, and checks that no number is given twice and that the
-  next run gets in.
-- test/large_save.py saves and loads 10,000 candidates, checks every record, and allows 2 s and 16 MiB
-  for each direction. With records of 5 bytes, the save may have 260,000,000 bytes, or 7,000,000 with
-  no results.
-- test/large_family.sh merges families of 100, 5,000 and 10,000 among 10,000 candidates, checks every
-  record and the number of calls, and allows a second for the first.
+[docs/speed.md](docs/speed.md) has the timings, and advice on fast walks.
