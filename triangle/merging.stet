@@ -22,6 +22,13 @@ pub fn Triangle.merge(edit self, kept: Candidate, absorbed: Candidate, combine: 
     }
   }
 
+  // No result with an outsider is lost, and none is made up.
+  claim every outsider: Candidate {
+    if succeeds and @is_pair(kept, outsider) {
+      (@result_of(kept, outsider) is none) == (old self).all_lack(kept, [absorbed], outsider)
+    }
+  }
+
   claim every a: Candidate, b: Candidate {
     a == kept
       or b == kept
