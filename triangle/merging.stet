@@ -142,7 +142,6 @@ fn Triangle.absorb(
     }
   } by {
     missing_means_marked(old self)
-    missing_means_marked(self)
   }
 
   @grid.hand_over(@position(member), @position(kept), outsiders else @roster.taken, combine)
